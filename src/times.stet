@@ -1,0 +1,35 @@
+// A tick's time, and how it's written in a log: seconds, with or without a decimal fraction.
+//
+// Times are whole nanoseconds. A float that held a Unix time would be off by up to 119 ns, which
+// would show up as jitter.
+import decimal
+
+pub const second = 1_000_000_000
+pub const day = 86_400 * second
+
+// This is about 285 years, which leaves room in an Int to round.
+pub const max_seconds = 9_000_000_000
+
+pub type Nanos = Int where 0 <= it <= max_seconds * second
+
+const max_places = 9
+
+// Returns none unless the text is digits, or digits on both sides of a point, and is in range.
+// A longer fraction than nine places is rounded to the nearest nanosecond.
+pub fn parse(text: [u8]) -> Nanos? {
+  (whole, fraction) = text.cut('.')
+  seconds = try whole.parse_digits_max(10, max_seconds)
+  nanos = if fraction is some(digits) { try parse_fraction(digits) } else { 0 }
+  Nanos.of(seconds * second + nanos)
+}
+
+fn parse_fraction(digits: [u8]) -> Int? {
+  kept = digits.first_items(max_places)
+  extra = digits[kept.size..]
+  if not extra.all(byte => byte.is_digit()) { return none }
+  rounds_up = extra.first() is some(digit) and digit >= '5'
+  (try kept.parse_digits(10)) * Int(10).pow(max_places - kept.size) + Int(rounds_up)
+}
+
+// Writes a time in seconds for a message, with no more places than it needs.
+pub fn text(time: Nanos) -> Text { decimal.text(time, max_places).without_trailing_zeros() }
