@@ -1,0 +1,38 @@
+// The ticks of a clock whose gaps go round and round the pattern.
+fn ticks_with(pattern: [Int], gap_count: Size) -> List<Nanos> {
+  var ticks: List<Nanos> = [0]
+  for i in 0..gap_count { ticks.push(ticks[i] + pattern[i % pattern.size]) }
+  ticks
+}
+
+test "a steady clock's beat is found exactly" (beat: u32, gap_count: u8) {
+  expect find(ticks_with([Int(beat) + 1], Int(gap_count) + 1)) == Int(beat) + 1
+}
+
+test "missed ticks and stops don't change the beat" {
+  expect find(ticks_with([1000, 2000], 2)) == 1000
+  expect find(ticks_with([1000, 2000, 1000, 1000, 77_777], each(5, 5000))) == 1000
+}
+
+test "a sensor that misses ticks in a pattern doesn't fool the sample" {
+  expect find(ticks_with([2000, 1000, 1000, 1000], 4 * sample_size)) == 1000
+}
+
+test "a clock that's out of beat gets the mean of its tick and its tock" {
+  expect find(ticks_with([850, 1150], each(2, 5000))) == 1000
+}
+
+test "the longest possible gap is a beat" {
+  expect find([0, 9_000_000_000_000_000_000]) == 9_000_000_000_000_000_000
+}
+
+test "gaps at the edges of each kind" {
+  expect measure(749, 1000, 2) == :too_short
+  expect measure(750, 1000, 2) == :counted(1, -250)
+  expect measure(1250, 1000, 2) == :counted(1, 250)
+  expect measure(each(1251, 1749), 1000, 2) == :uncountable
+  expect measure(1750, 1000, 2) == :counted(2, -250)
+  expect measure(3250, 1000, 2) == :counted(3, 250)
+  expect measure(4000, 1000, 2) == :uncountable
+  expect measure(2000, 1000, 0) == :uncountable
+}
