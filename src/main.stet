@@ -1,13 +1,16 @@
 // pendulum report [LOG]
+// pendulum invent
 //
 // Exits with 1 for a log that can't be used, with 2 for a wrong option or a file that can't be
 // read, and with 3 if output was lost.
 import cli
 import cores
 import io
+import parallel
 import streams
 import system
 import ./beat { MaxMissed }
+import ./invent
 import ./report
 import ./tick_log { BadLine, Log, Piece }
 import ./times
@@ -16,6 +19,7 @@ import ./timing { Timing, Unusable }
 // Shows how steady a pendulum is, over intervals from seconds to weeks.
 type Command =
   | report(log: cli.FileOrDash?, ReportOptions)  // show the Allan deviation of a log of tick times
+  | invent(invent.Clock)                         // print the log of an imaginary clock
 
 data ReportOptions {
   max_missed: MaxMissed = 1000,  // take more than N missed ticks in a row as a stop
@@ -25,6 +29,7 @@ Command is cli.Cli
 ReportOptions is cli.Cli { max_missed as "--max-missed N" }
 
 const piece_bytes = 1 << 20
+const pieces_at_once = 16
 
 type Input { file: io.Reader, lines: streams.LineReader }
 
@@ -64,10 +69,25 @@ fn run_report(path: Path?, options: ReportOptions) -> u8 {
   }
 
   timing = Timing.of(log, options.max_missed) catch e { return complain(1, explain(e)) }
-  io.with_stdout(add => add(report.text(log, timing))) catch e {
-    return complain(3, "the output is incomplete: {e}")
+  print(add => add(report.text(log, timing)))
+}
+
+// Makes a few pieces at a time, so that a log of any length takes little memory.
+fn run_invent(clock: invent.Clock) -> u8 {
+  if clock.problem() is some(problem) {
+    return cli.report(cli.invalid("pendulum", problem.message))
   }
 
+  print(add => {
+    for first in 0..clock.piece_count() by pieces_at_once {
+      count = min(pieces_at_once, clock.piece_count() - first)
+      for piece in parallel.filled_by(count, i => clock.piece(first + i)) { add(piece) }
+    }
+  })
+}
+
+fn print(fill: fn(fn([u8]) fails io.Error) fails io.Error) -> u8 {
+  io.with_stdout(fill) catch e { return complain(3, "the output is incomplete: {e}") }
   0
 }
 
@@ -79,5 +99,6 @@ fn main() -> u8 {
   command = cli.read<Command>("pendulum") catch e { return cli.report(e) }
   match command {
     :report(log, options) => run_report(log?.path(), options)
+    :invent(clock) => run_invent(clock)
   }
 }

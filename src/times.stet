@@ -33,3 +33,14 @@ fn parse_fraction(digits: [u8]) -> Int? {
 
 // Writes a time in seconds for a message, with no more places than it needs.
 pub fn text(time: Nanos) -> Text { decimal.text(time, max_places).without_trailing_zeros() }
+
+// Adds a line of a log, with all nine places.
+pub fn write_line(edit out: List<u8>, time: Nanos) {
+  out.extend_number(time / second, 10)
+
+  // Adding a second keeps the fraction's leading zeros, and its 1 marks where the point goes.
+  point = out.size
+  out.extend_number(second + time % second, 10)
+  out[point] = '.'
+  out.push('\n')
+}

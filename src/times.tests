@@ -23,3 +23,10 @@ test "the latest time is read, and a later one is refused" {
 }
 
 test "a time's text reads back the same" (time: Nanos) { expect parse(text(time)) == time }
+
+test "a written line reads back the same" (time: Nanos) {
+  var line = List<u8>()
+  write_line(edit line, time)
+  expect line == "{time / second}.{(time % second).zero_pad(9)}\n".bytes
+  expect parse(line.trim()) == time
+}

@@ -1,0 +1,73 @@
+import ./allan
+import ./differences { Lag }
+import ./tick_log { Log, Piece }
+import ./timing { Timing }
+
+const perfect = Clock { ticks: 3000, jitter: 0s, gain: 0.0, drift: 0.0 }
+
+fn log_of(clock: Clock) -> Log {
+  var log = Log.new()
+  for index in 0..clock.piece_count() { log.add(Piece.parse(clock.piece(index))) }
+  log
+}
+
+fn deviation_of(clock: Clock, lag: Lag) -> F64 {
+  figure = allan.figures(Timing.of(log_of(clock), 1000), [lag])[0] else panic("there's no figure")
+  figure.deviation
+}
+
+test "a clock that gains ticks early" {
+  expect Clock { ..perfect, ticks: 2, gain: 86.4 }.piece(0) == "0.999000000\n1.998000000\n".bytes
+}
+
+test "a constant gain shows only the log's rounding" {
+  lag = each(1, 1000)
+  expect deviation_of(Clock { ..perfect, gain: each(7.0, -4320.0) }, lag) <= 1.5e-9 / F64(lag)
+}
+
+test "jitter alone gives sqrt(3) times the jitter, over the interval" {
+  lag = each(1, 100)
+  expected = F64(3).sqrt() * 50e-6 / F64(lag)
+  found = deviation_of(Clock { ..perfect, ticks: 20_000, jitter: 50us }, lag)
+  expect (found / expected - 1.0).abs() < 0.03
+}
+
+test "drift alone gives the change in rate over the interval, over sqrt(2)" {
+  lag = each(100, 1000)
+  expected = 10.0 / 86_400.0 * (F64(lag) / 86_400.0) / F64(2).sqrt()
+  expect (deviation_of(Clock { ..perfect, drift: 10.0 }, lag) / expected - 1.0).abs() < 1e-4
+}
+
+test "every tick is in one piece" {
+  ticks = each(1, piece_ticks, piece_ticks + 1)
+  expect log_of(Clock { ..perfect, ticks }).ticks.size == ticks
+}
+
+test "missing ticks leaves the others as they were" {
+  all = Set.of(log_of(Clock { ticks: 3000 }).ticks)
+  kept = log_of(Clock { ticks: 3000, miss: 0.1 }).ticks
+  expect 2600 < kept.size < 2800
+  expect kept.all(tick => all.has(tick))
+}
+
+test "the seed chooses the jitter" {
+  expect Clock { ticks: 9, seed: 5 }.piece(0) != Clock { ticks: 9, seed: 6 }.piece(0)
+}
+
+test "the wildest clocks that are allowed can still be read" (seed: Int) {
+  beat = each(100us, 1s, 7_889_400s)  // The last runs for just 250 years.
+  gain = each(-4320.0, 4320.0)
+  days = 1000.0 * beat.float_seconds() / 86_400.0
+  clock = Clock { ticks: 1000, beat, jitter: beat / 100, gain, drift: -1.99 * gain / days, seed }
+  timing = Timing.of(log_of(clock), 0)
+  expect timing.stretches.map(stretch => stretch.size) == [1000]
+}
+
+test "an impossible clock is refused" {
+  expect Clock { beat: each(0s, -1s) }.problem() == :no_beat
+  expect Clock { jitter: each(-1us, 10_001us) }.problem() == :bad_jitter
+  expect Clock { miss: each(-0.1, 1.0, F64.nan()) }.problem() == :bad_miss
+  expect Clock { gain: each(-4321.0, F64.nan()) }.problem() == :too_fast
+  expect Clock { drift: 40.0 }.problem() == :too_fast
+  expect Clock { ticks: Int.max_value() }.problem() == :too_long
+}
