@@ -1,19 +1,19 @@
 test "a seconds pendulum gets a few dozen intervals, from a second to a year" {
   found = lags(1_000_000_000)
   expect found.size == 38
-  expect found[..10] == [1, 2, 3, 5, 10, 15, 20, 30, 60, 120]
+  expect found[..10] == [1, 2, 4, 6, 10, 14, 20, 30, 60, 120]
   expect found.last() == 52 * 7 * 86_400
 }
 
-test "other beats get the nearest whole number of ticks" {
-  expect lags(750_000_000)[..9] == [1, 3, 4, 7, 13, 20, 27, 40, 80]
-  expect lags(7_500_000_000)[..5] == [1, 2, 3, 4, 8]
+test "other beats get the nearest even number of ticks, or a single one" {
+  expect lags(750_000_000)[..9] == [1, 2, 6, 8, 14, 18, 26, 40, 80]
+  expect lags(7_500_000_000)[..5] == [1, 2, 4, 8, 16]
 }
 
-test "no interval is repeated or out of order" (beat: Beat) {
+test "no interval is repeated or out of order, and only the first can be odd" (beat: Beat) {
   found = lags(beat)
   expect not found.is_empty()
-  for i in 1..found.size { expect found[i - 1] < found[i] }
+  for i in 1..found.size { expect found[i - 1] < found[i] and found[i] % 2 == 0 }
 }
 
 test "labels" {

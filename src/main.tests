@@ -20,7 +20,7 @@ test "a log is read from a file or from standard input" with scenarios {
          1 s      1        5  1.414e-03  122.188052
          2 s      2        3  0.000e+00    0.000000
 
-    The log has too few ticks for intervals of 3 s or more.
+    The log has too few ticks for intervals of 4 s or more.
 
     """
   with_tool(() => {
@@ -31,20 +31,20 @@ test "a log is read from a file or from standard input" with scenarios {
 
 test "the report says what it left out" with scenarios {
   stdout = """
-    9 ticks over 1.68 min, one every 1 s.
-    Skipped 3 missed ticks.
+    13 ticks over 1.68 min, one every 1 s.
+    Skipped 6 missed ticks.
     Lost count of the ticks at 1 gap, which no sample crosses.
     Left out the last line, which has no line ending.
 
     interval  ticks  samples  deviation     s/day
-         1 s      1  too few          -         -
+         1 s      1        3  0.000e+00  0.000000
          2 s      2  too few          -         -
-         3 s      3        3  0.000e+00  0.000000
+         4 s      4        4  0.000e+00  0.000000
 
-    The log has too few ticks for intervals of 5 s or more.
+    The log has too few ticks for intervals of 6 s or more.
 
     """
-  input = "0\n1\n3\n4\n6\n7\n9\n100\n101\n10"
+  input = "0\n1\n4\n5\n8\n9\n12\n13\n97\n98\n99\n100\n101\n10"
   with_tool(() => {
     expect run_command("report --max-missed 5", input: input) == CommandResult { stdout }
   })
@@ -71,6 +71,14 @@ test "an invented log can be reported on" with scenarios {
     expect log.starts_with("0.750000000\n1.500000000\n")
     expect run_command("report", input: log).stdout
       .starts_with("100 ticks over 1.24 min, one every 0.75 s.\n")
+  })
+}
+
+test "a clock that's out of beat shows it only at one tick" with scenarios {
+  input = List.filled_by(1000, i => "{(0.7 * F64(i) + 0.01 * F64(i % 2)).to_fixed(2)}\n").join("")
+  with_tool(() => {
+    report = run_command("report", input: input).stdout
+    expect report.count("e-02") == 1 and report.count("0.000e+00") == 10
   })
 }
 
