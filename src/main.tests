@@ -16,8 +16,8 @@ test "a log is read from a file or from standard input" with scenarios {
   stdout = """
     7 ticks over 6 s, one every 1 s.
 
-    interval  ticks  samples  deviation       s/day
-         1 s      1        5  1.414e-03  122.188052
+    interval  ticks  samples  deviation       s/day  1e-03 log scale  1e-02
+         1 s      1        5  1.414e-03  122.188052  ███▎
          2 s      2        3  0.000e+00    0.000000
 
     The log has too few ticks for intervals of 4 s or more.
@@ -78,7 +78,7 @@ test "a clock that's out of beat shows it only at one tick" with scenarios {
   input = List.filled_by(1000, i => "{(0.7 * F64(i) + 0.01 * F64(i % 2)).to_fixed(2)}\n").join("")
   with_tool(() => {
     report = run_command("report", input: input).stdout
-    expect report.count("e-02") == 1 and report.count("0.000e+00") == 10
+    expect report.count("2.020e-02") == 1 and report.count("0.000e+00") == 10
   })
 }
 

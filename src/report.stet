@@ -2,6 +2,7 @@
 import printf
 import unicode
 import ./allan { Figure }
+import ./chart { Scale }
 import ./differences { Lag }
 import ./intervals
 import ./tick_log { Log }
@@ -52,7 +53,14 @@ fn table_of(timing: Timing, lags: [Lag], figures: [Figure?]) -> Text {
     rows.push([label(timing, lag), lag.with_commas()] + cells(figures[i]))
   }
 
-  unicode.format_table(rows, [:right, :right, :right, :right, :right])
+  if Scale.around(figures.filter_map(figure => figure?.deviation)) is some(scale) {
+    rows[0].push(scale.heading())
+    for i, found in figures {
+      if found is some(figure) { rows[i + 1].push(scale.bar(figure.deviation)) }
+    }
+  }
+
+  unicode.format_table(rows, [:right, :right, :right, :right, :right, :left])
 }
 
 fn label(timing: Timing, lag: Lag) -> Text { intervals.label(F64(lag) * F64(timing.beat)) }
