@@ -1,0 +1,66 @@
+#!/usr/bin/env python3
+# Runs the built program, $PROGRAM, on four months of ticks, and checks its figures against theory
+# and against a running sum in exact integers.
+import math
+import os
+import subprocess
+from array import array
+
+PROGRAM = os.environ["PROGRAM"]
+TICKS = 10_000_000
+DAY = 86_400
+
+
+def report_on(*options):
+    """Invents ticks.log, and returns its report as {ticks: (samples, deviation)}."""
+    with open("ticks.log", "wb") as log:
+        subprocess.run([PROGRAM, "invent", "--ticks", str(TICKS), *options], stdout=log, check=True)
+
+    text = subprocess.check_output([PROGRAM, "report", "ticks.log"], encoding="utf-8")
+    _, table, footer = text.split("\n\n")
+    assert footer == "The log has too few ticks for intervals of 6 weeks or more.\n", footer
+    assert all(len(line) <= 80 for line in table.splitlines()), table
+
+    rows = [line.replace(",", "").split() for line in table.splitlines()[1:]]
+    assert len(rows) == 33, table
+    return {int(row[2]): (int(row[3]), float(row[4])) for row in rows}
+
+
+def check_theory(rows, jitter, drift):
+    for lag, (_, deviation) in rows.items():
+        expected = math.hypot(math.sqrt(3) * jitter / lag, drift / DAY * lag / DAY / math.sqrt(2))
+        assert abs(deviation / expected - 1) < 0.005, (lag, deviation, expected)
+
+
+def check_running_sum(rows, lags):
+    # The clock has to keep within half a second of the true time. Then a tick's nearest second is
+    # its number, and 0 can stand for one that was missed.
+    times = array("q", bytes(8 * TICKS))
+    with open("ticks.log", "rb") as log:
+        for line in log:
+            time = int(line.replace(b".", b""))
+            times[(time + 500_000_000) // 1_000_000_000 - 1] = time
+
+    for lag in lags:
+        squares = samples = 0
+        for early, middle, late in zip(times, times[lag:], times[2 * lag :]):
+            if early and middle and late:
+                squares += (late - 2 * middle + early) ** 2
+                samples += 1
+
+        expected = math.sqrt(squares / samples / 2) / (lag * 1e9)
+        assert rows[lag][0] == samples, (lag, rows[lag], samples)
+        assert f"{rows[lag][1]:.3e}" == f"{expected:.3e}", (lag, rows[lag], expected)
+
+
+rows = report_on("--jitter", "50us", "--gain=-0.005", "--drift", "0.0001", "--miss", "0.01")
+check_theory(rows, jitter=50e-6, drift=0.0001)
+check_running_sum(rows, [1, DAY, max(rows)])
+
+# A second difference of rounded times is off by 2 ns at most.
+for lag, (_, deviation) in report_on("--jitter", "0s", "--gain", "7", "--drift", "0").items():
+    assert deviation < 1.5e-9 / lag, (lag, deviation)
+
+# This one's beat is a whole number of nanoseconds, so nothing is rounded.
+for lag, row in report_on("--jitter", "0s", "--gain", "8.64", "--drift", "0").items():
+    assert row == (TICKS - 2 * lag, 0.0), (lag, row)
