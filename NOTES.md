@@ -15,4 +15,18 @@
 3. An interval that's too long for my log is never given a figure.
 4. A tick that my sensor missed is never made up, and never makes my clock look worse.
 5. A damaged log is refused, with the place of the damage. It never gets a report.
-6. An invented log has the jitter and drift that I asked for, and the report can read it.
+6. An invented log has the jitter and drift that I asked for.
+
+## Other rules
+- A last line with no line ending is left out, and the report says so, since a logger may have
+  written only part of it.
+- A time is from 0 to 9,000,000,000 seconds, with no sign or exponent. Places past the ninth are
+  rounded. A log needs three ticks.
+- The beat is the mean of the gaps that are within half of the median gap, so more than half of the
+  gaps have to be single beats. Otherwise the single ones are taken for damage.
+- Each interval is the nearest even number of ticks to a round time, or a single tick, so a clock
+  that's out of beat shows it only in the one-tick row. The longest is 52 weeks.
+- A figure pools the samples from both sides of each stop.
+- An interval with no figure has a row of dashes if a longer one has a figure, and otherwise no row.
+- `invent` refuses jitter of more than a hundredth of the beat, a rate that's ever off by more than
+  4,320 seconds a day, and a log of more than 250 years. The same options give the same log.
