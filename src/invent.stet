@@ -1,7 +1,8 @@
 // Invents the log of a clock that has jitter, a steady gain and a slow drift.
 import cli
+import hint
 import random
-import ./times
+import ./times { Nanos }
 
 // The comments are the command's help.
 pub data Clock {
@@ -50,6 +51,9 @@ pub fn Clock.problem(self) -> Impossible? {
 const seconds_a_day = 86_400.0
 const piece_ticks = 1 << 14
 
+// Each step is done for this many ticks before the next begins, so they stay in the nearest cache.
+const batch_size = 512
+
 // A log is made in pieces, each with its own random numbers, so they can be made on any core.
 pub fn Clock.piece_count(self) -> Int { @ticks.ceil_div(piece_ticks) }
 
@@ -57,18 +61,57 @@ pub fn Clock.piece(self, index: Int) -> List<u8> {
   require @problem() is none, 0 <= index < @piece_count()
 
   var rng = random.stream(@seed, index), out = List<u8>()
-  beat = @beat.micros() * 1000
-  jitter = F64(@jitter.micros() * 1000)
-  for tick in index * piece_ticks..min((index + 1) * piece_ticks, @ticks) {
+  var errors = [0.0; batch_size], is_logged = [false; batch_size]
+  var ticks: [Nanos; batch_size] = [0; batch_size]
+  beat: Nanos = @beat.micros() * 1000
+  end = min((index + 1) * piece_ticks, @ticks)
+  out.reserve((end - index * piece_ticks) * times.max_line_bytes)
+  for first in index * piece_ticks..end by batch_size {
+    count = min(batch_size, end - first)
+    rng = draw(rng, @miss, edit errors[..count], edit is_logged[..count])
+
     // The first tick is due after one beat, so that jitter can't make its time negative.
-    due = (tick + 1) * beat
-    days = F64(due) / F64(times.day)
-    ahead = (@gain + @drift * days / 2.0) * days * F64(times.second)
+    var due: Nanos = first * beat
+    for edit tick in ticks[..count] {
+      due += beat
+      tick = due
+    }
 
     // Only the error goes through a float, which couldn't hold the whole time to a nanosecond.
-    error = (jitter * rng.normal() - ahead).round().to_int() else panic("the rate is in range")
-    if rng.float() >= @miss { times.write_line(edit out, due + error) }
+    @find_errors(ticks[..count], edit errors[..count])
+    var logged: Size = 0
+    for i in 0..count {
+      ticks[logged] = ticks[i] + (errors[i].to_int() else panic("the rate is in range"))
+      logged += Int(is_logged[i])
+    }
+
+    times.write_lines(edit out, ticks[..logged])
   }
 
   out
+}
+
+// Draws each tick's jitter, in standard deviations, and whether it's logged.
+fn draw(take rng: random.Rng, miss: F64, edit noise: [F64], edit is_logged: [Bool]) -> random.Rng {
+  require is_logged.size == noise.size
+
+  hint.no_inline()  // By itself, this loop keeps the generator in registers.
+  for i in 0..noise.size {
+    noise[i] = rng.normal()
+    is_logged[i] = rng.float() >= miss
+  }
+
+  rng
+}
+
+// Turns each tick's jitter into how late it is, in whole nanoseconds.
+simd fn Clock.find_errors(self, due: [Nanos], edit errors: [F64]) {
+  require errors.size == due.size
+
+  jitter = F64(@jitter.micros() * 1000)
+  for i in 0..due.size {
+    days = F64(due[i]) / F64(times.day)
+    ahead = (@gain + @drift * days / 2.0) * days * F64(times.second)
+    errors[i] = (jitter * errors[i] - ahead).round()
+  }
 }

@@ -16,6 +16,31 @@ fn deviation_of(clock: Clock, lag: Lag) -> F64 {
   figure.deviation
 }
 
+// Makes a piece one tick at a time.
+fn plain_piece(clock: Clock, index: Int) -> Text {
+  var rng = random.stream(clock.seed, index), out = ""
+  beat = clock.beat.micros() * 1000
+  jitter = F64(clock.jitter.micros() * 1000)
+  for tick in index * 16_384..min((index + 1) * 16_384, clock.ticks) {
+    due = (tick + 1) * beat
+    days = F64(due) / 86_400e9
+    ahead = (clock.gain + clock.drift * days / 2.0) * days * 1e9
+    time = due + ((jitter * rng.normal() - ahead).round().to_int() else panic("it's in range"))
+    if rng.float() >= clock.miss {
+      out.add("{time / 1_000_000_000}.{(time % 1_000_000_000).zero_pad(9)}\n")
+    }
+  }
+
+  out
+}
+
+test "a piece is the one that a plain loop makes" (seed: Int, index: u8, size: u8, gain: i8) {
+  ticks = Int(index) * piece_ticks + Int(size) + 1
+  miss = each(0.0, 0.05, 0.9)
+  clock = Clock { ticks, beat: each(2ms, 1s, 30m), gain: F64(gain), miss, seed }
+  expect clock.piece(index) == plain_piece(clock, index).bytes
+}
+
 test "a clock that gains ticks early" {
   expect Clock { ..perfect, ticks: 2, gain: 86.4 }.piece(0) == "0.999000000\n1.998000000\n".bytes
 }

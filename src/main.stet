@@ -6,7 +6,6 @@
 import cli
 import cores
 import io
-import parallel
 import streams
 import system
 import ./beat { MaxMissed }
@@ -29,7 +28,6 @@ Command is cli.Cli
 ReportOptions is cli.Cli { max_missed as "--max-missed N" }
 
 const piece_bytes = 1 << 20
-const pieces_at_once = 16
 
 type Input { file: io.Reader, lines: streams.LineReader }
 
@@ -69,7 +67,8 @@ fn run_report(path: Path?, options: ReportOptions) -> u8 {
   }
 
   timing = Timing.of(log, options.max_missed) catch e { return complain(1, explain(e)) }
-  print(add => add(report.text(log, timing)))
+  io.write_stdout(report.text(log, timing)) catch e { return lost_output(e) }
+  0
 }
 
 // Makes a few pieces at a time, so that a log of any length takes little memory.
@@ -78,17 +77,24 @@ fn run_invent(clock: invent.Clock) -> u8 {
     return cli.report(cli.invalid("pendulum", problem.message))
   }
 
-  print(add => {
-    for first in 0..clock.piece_count() by pieces_at_once {
-      count = min(pieces_at_once, clock.piece_count() - first)
-      for piece in parallel.filled_by(count, i => clock.piece(first + i)) { add(piece) }
-    }
-  })
+  // Writing takes longer than the rest, so one core is always doing that.
+  _ = cores.fold_stream(
+    0,
+    (edit next) => if next < clock.piece_count() { replace(edit next, next + 1) } else { none },
+    :in_order,
+    (),
+    index => clock.piece(index),
+    (edit _, take piece) => io.write_stdout(piece),
+  ) catch e {
+    return lost_output(e)
+  }
+
+  0
 }
 
-fn print(fill: fn(fn([u8]) fails io.Error) fails io.Error) -> u8 {
-  io.with_stdout(fill) catch e { return complain(3, "the output is incomplete: {e}") }
-  0
+// A reader that has gone away ends the tool quietly, as it would a C program.
+fn lost_output(error: io.Error) -> u8 {
+  if error.reason is :closed { 141 } else { complain(3, "the output is incomplete: {error}") }
 }
 
 fn complain(exit_code: u8, message: Str) -> u8 {

@@ -111,7 +111,7 @@ test "a damaged log gets a report or a reason, and never both" (position: u8, by
 
 test "a reader that goes away ends the tool with 141" with scenarios {
   with_tool(() => {
-    process = start_command("report small.log")
+    process = start_command(each("report small.log", "invent --ticks 100"))
     process.close_output()
     expect process.wait_for_exit(1m) == 141
   })

@@ -44,3 +44,48 @@ pub fn write_line(edit out: List<u8>, time: Nanos) {
   out[point] = '.'
   out.push('\n')
 }
+
+// Ten digits, a point, nine places and the ending.
+pub const max_line_bytes = 21
+
+// Times in the same thousand seconds differ only in their last twelve digits.
+const span = 1000 * second
+
+// Adds a line for each time, as `write_line` would.
+pub simd fn write_lines(edit out: List<u8>, times: [Nanos]) {
+  var rest = times
+  while rest.first() is some(first) {
+    start = out.size
+    write_line(edit out, first)
+    rest = rest[1..]
+    if first < span { continue }  // These lines differ in length.
+
+    base = first - first % span
+    count = rest.find_where(time => (time < base) | (time >= base + span)) else rest.size
+    width = out.size - start
+    leading_digits = out.load_le64(start)
+    out.grow_by(count * width, 0)
+    fill_lines(edit out[start + width..], width, leading_digits, base, rest[..count])
+    rest = rest[count..]
+  }
+}
+
+// Each number below 10,000 as four characters, with the first in the lowest byte.
+const four_digits: List<u32> = List.filled_by(10_000, n => n.zero_pad(4).bytes.load_le32(0))
+
+fn fill_lines(edit out: [u8], width: Size, leading_digits: u64, base: Nanos, times: [Nanos]) {
+  require 15 <= width <= max_line_bytes, out.size == width * times.size
+
+  for i, time in times {
+    offset = time - base
+    low = u32(offset % 100_000_000)
+    around_point = four_digits[offset / 100_000_000]
+    edit line = out.chunk(i, width)
+    line.store_le64(0, leading_digits)
+    line.store_le32(width - 14, around_point)
+    line.store_le16(width - 11, u16(around_point >> 24) << 8 | '.')
+    line.store_le32(width - 9, four_digits[low / 10_000])
+    line.store_le32(width - 5, four_digits[low % 10_000])
+    line[width - 1] = '\n'
+  }
+}

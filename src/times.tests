@@ -30,3 +30,15 @@ test "a written line reads back the same" (time: Nanos) {
   expect line == "{time / second}.{(time % second).zero_pad(9)}\n".bytes
   expect parse(line.trim()) == time
 }
+
+test "lines that are written together are those that are written singly" (steps: List<i32>) {
+  round = Int(10).pow(each(0..=18))
+  var times: List<Nanos> = [round - 1, round, round + span - 1, round + span]
+  for step in steps { times.push((round + 997 * Int(step)).abs()) }
+  times.extend([max_seconds * second - 1, max_seconds * second, max_seconds * second])
+
+  var expected = List<u8>(), written = List<u8>()
+  for time in times { write_line(edit expected, time) }
+  write_lines(edit written, times)
+  expect written == expected
+}

@@ -30,5 +30,10 @@ seq 1 500000 | sed '400000s/$/x/' > damaged.log
 expect_exit 1 "$PROGRAM" report damaged.log
 expect_text err 'line 400000:'
 
+if [ -e /dev/full ]; then
+  expect_exit 3 sh -c '"$PROGRAM" invent > /dev/full'
+  expect_text err 'the output is incomplete'
+fi
+
 expect_exit 0 "$PROGRAM" --help
 expect_text out usage
