@@ -2,6 +2,8 @@
 //
 // The log arrives in pieces of whole lines. Each can be parsed by itself, on any core, and they're
 // then added to a Log in order.
+import masks
+import ./layout { Layout }
 import ./times { Nanos }
 
 pub table Problem | message: Str {
@@ -23,7 +25,7 @@ pub type Piece {
   problem: Problem? = none,
   is_cut_short: Bool = false,
 }
-  claim is_rising(@ticks)
+  tested claim is_rising(@ticks)
 
 pub fn Piece.parse(text: [u8]) -> Piece {
   var piece = Piece {}, at: Size = 0
@@ -34,8 +36,9 @@ pub fn Piece.parse(text: [u8]) -> Piece {
       break
     }
 
-    piece.add_line(text[at..at + length].trim())
-    at += length + 1
+    line = text[at..at + length + 1]
+    at += line.size
+    if piece.add_line(line.trim()) is some(time) { at += piece.add_similar(line, time, text[at..]) }
   }
 
   piece
@@ -43,23 +46,56 @@ pub fn Piece.parse(text: [u8]) -> Piece {
 
 fn is_skipped(line: [u8]) -> Bool { line.is_empty() or line[0] == '#' }
 
-fn Piece.add_line(edit self, line: [u8]) {
+// Returns the line's time, if that was added.
+fn Piece.add_line(edit self, line: [u8]) -> Nanos? {
   @lines += 1
-  if is_skipped(line) { return }
-  if times.parse(line) is some(time) { @add_tick(time) } else { @problem = :not_a_time }
-}
+  if is_skipped(line) { return none }
+  time = times.parse(line) else {
+    @problem = :not_a_time
+    return none
+  }
 
-fn Piece.add_tick(edit self, time: Nanos) {
   match @ticks.last() {
     none => @first_tick_line = @lines
     some(last) if time <= last => {
       @problem = :not_later
-      return
+      return none
     }
     else => {}
   }
 
   @ticks.push(time)
+  time
+}
+
+// Adds lines from the start of the text that look like the one just added, and returns their size
+// in bytes. It leaves any line that has a problem.
+fn Piece.add_similar(edit self, line: [u8], time: Nanos, text: [u8]) -> Size {
+  // Making a Layout takes as long as reading several lines, so first see if it's likely to pay.
+  for count in 1..=2 * layout.group_size {
+    if text.get(count * line.size - 1) != '\n' { return 0 }
+  }
+
+  similar = Layout.of(line, time) else return 0
+  known = @ticks.size
+  _ = similar.read(text, edit @ticks)
+  added = count_rises(@ticks[known - 1..])
+  @ticks.truncate(known + added)
+  @lines += added
+  added * line.size
+}
+
+// Returns how many ticks in a row, after the first, are later than the one before.
+simd fn count_rises(ticks: [Nanos]) -> Size {
+  var at: Size = 0
+  while at + 17 <= ticks.size {
+    row = ticks[at..at + 17]
+    if masks.bitmask_x16(k => row[k + 1] <= row[k]) != 0 { break }
+    at += 16
+  }
+
+  while at + 1 < ticks.size and ticks[at] < ticks[at + 1] { at += 1 }
+  at
 }
 
 pub type Log {

@@ -1,3 +1,5 @@
+import random
+
 fn read(pieces: [Str]) -> Log {
   var log = Log.new()
   for piece in pieces { log.add(Piece.parse(piece)) }
@@ -58,4 +60,53 @@ test "a log reads the same wherever it's cut into pieces" (lines: List<(Line, Bo
 
   expect first_bad is none
   expect log.ticks == ticks
+}
+
+// Reads one line at a time.
+fn plain_parse(text: [u8]) -> Piece {
+  var piece = Piece {}
+  for line in text.split_inclusive('\n') {
+    if piece.problem is not none { break }
+    if line.ends_with("\n") {
+      _ = piece.add_line(line.trim())
+    } else {
+      piece.is_cut_short = not is_skipped(line.trim())
+    }
+  }
+
+  piece
+}
+
+// Lines that are mostly alike, with so many places. They pass a round number of seconds.
+fn even_lines(edit rng: random.Rng, count: Int) -> List<u8> {
+  places = rng.below(12)
+  step = Int(10).pow(rng.between(9 - min(places, 9), 13))
+  before = rng.choice(["", "", " ", "000", " ".repeat(44)]) else ""
+  after = rng.choice(["\n", "\n", "\r\n", " \t\n"]) else ""
+  round = rng.choice([Int(10).pow(rng.below(10)), 2_000_000_000, 9_000_000_000]) else 0
+  var time = max(round * 1_000_000_000 - rng.below(2 * count + 1) * step, 0), text = List<u8>()
+  for _ in 0..count {
+    fraction = ".{(time % 1_000_000_000).zero_pad(9)}{rng.between(10, 99)}"
+    kept = fraction.first_bytes(places + Int(places > 0))
+    text.extend("{before}{time / 1_000_000_000}{kept}{after}")
+    time += step + rng.below(step)
+  }
+
+  text
+}
+
+test "lines that are read together give what they would singly" (seed: Int, count: u8) {
+  var rng = random.new(seed)
+  var text = even_lines(edit rng, each(Int(count) + 1, 1200))
+  expect Piece.parse(text) == plain_parse(text)
+
+  text[rng.below(text.size)] = rng.choice("/09:. #\n\u{b0}".bytes) else 0
+  expect Piece.parse(text) == plain_parse(text)
+}
+
+test "damage is found in every byte of a run of lines" {
+  var text = List<u8>()
+  for i in 0..24 { text.extend("{1_799_193_600 + i}.{123_456 + 7 * i}\n") }
+  text[each(0..24 * 18)] = each('/', '0', '9', ':', '\n')
+  expect Piece.parse(text) == plain_parse(text)
 }

@@ -12,7 +12,7 @@ pub const max_seconds = 9_000_000_000
 
 pub type Nanos = Int where 0 <= it <= max_seconds * second
 
-const max_places = 9
+pub const max_places = 9
 
 // Returns none unless the text is digits, or digits on both sides of a point, and is in range.
 // A longer fraction than nine places is rounded to the nearest nanosecond.
