@@ -1,7 +1,8 @@
 // The overlapping Allan deviation. For timing errors x and an interval of m ticks, which lasts tau:
 //
 //     deviation = sqrt(mean((x[i + 2m] - 2 x[i + m] + x[i])^2) / 2) / tau
-import ./differences { Lag, Sum }
+import ./differences { Lag }
+import ./squares { Sum }
 import ./timing { Timing }
 
 pub data Figure { deviation: F64, samples: Int }

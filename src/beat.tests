@@ -1,3 +1,7 @@
+import ./logs
+
+fn beat_of(ticks: [Nanos]) -> Beat { find(logs.of(ticks.map(tick => Int(tick))).runs) }
+
 // The ticks of a clock whose gaps go round and round the pattern.
 fn ticks_with(pattern: [Int], gap_count: Size) -> List<Nanos> {
   var ticks: List<Nanos> = [0]
@@ -6,24 +10,28 @@ fn ticks_with(pattern: [Int], gap_count: Size) -> List<Nanos> {
 }
 
 test "a steady clock's beat is found exactly" (beat: u32, gap_count: u8) {
-  expect find(ticks_with([Int(beat) + 1], Int(gap_count) + 1)) == Int(beat) + 1
+  expect beat_of(ticks_with([Int(beat) + 1], Int(gap_count) + 1)) == Int(beat) + 1
 }
 
 test "missed ticks and stops don't change the beat" {
-  expect find(ticks_with([1000, 2000], 2)) == 1000
-  expect find(ticks_with([1000, 2000, 1000, 1000, 77_777], each(5, 5000))) == 1000
+  expect beat_of(ticks_with([1000, 2000], 2)) == 1000
+  expect beat_of(ticks_with([1000, 2000, 1000, 1000, 77_777], each(5, 5000))) == 1000
 }
 
 test "a sensor that misses ticks in a pattern doesn't fool the sample" {
-  expect find(ticks_with([2000, 1000, 1000, 1000], 4 * sample_size)) == 1000
+  expect beat_of(ticks_with([2000, 1000, 1000, 1000], 4 * sample_size)) == 1000
 }
 
 test "a clock that's out of beat gets the mean of its tick and its tock" {
-  expect find(ticks_with([850, 1150], each(2, 5000))) == 1000
+  expect beat_of(ticks_with([850, 1150], each(2, 5000))) == 1000
 }
 
 test "the longest possible gap is a beat" {
-  expect find([0, 9_000_000_000_000_000_000]) == 9_000_000_000_000_000_000
+  expect beat_of([0, 9_000_000_000_000_000_000]) == 9_000_000_000_000_000_000
+}
+
+test "a guess isn't thrown by missed ticks in most of its gaps" {
+  expect guess(ticks_with([2000, 1010, 3000, 990, 2000], 60)) == 1000
 }
 
 test "gaps at the edges of each kind" {

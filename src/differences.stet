@@ -1,32 +1,23 @@
-// Adds up the squared second differences of a clock's timing errors, with vector instructions.
-//
-// A missed tick's error is NaN. That spreads to each difference that needs the tick, so one
-// comparison in each lane leaves those differences out.
+// Adds up the squared second differences of a clock's timing errors. An even beat has no second
+// difference, so those of the errors are those of the tick times themselves.
 import parallel
+import ./squares { Place, Sum }
+import ./timing { Stretch }
 
 // An averaging interval, in ticks.
 pub type Lag = Int where 1 <= it <= 1 << 56
 
-// The sum of some squared second differences, and how many there were.
-pub data Sum { squares: F64 = 0.0, samples: Int = 0 }
+type Count = Size where it >= 1
 
-pub fn Sum.add(edit self, other: Sum) {
-  @squares += other.squares
-  @samples += other.samples
-}
-
-// This is four AVX2 vectors, so that an addition needn't wait for the one before it.
-const lanes = 16
-
-// Every lag is summed over one block of starting ticks before the next block begins, so the short
+// Every lag is summed over one block of middle ticks before the next block begins, so the short
 // lags find all of their ticks in the cache. Blocks are added up in order, which keeps the rounding
 // the same on any number of cores.
 const block_size = 8192
 
-// Returns a Sum for each lag, over every tick at which a second difference can start.
-pub fn sums(errors: [F64], lags: [Lag]) -> List<Sum> {
-  blocks = parallel.filled_by(errors.size.ceil_div(block_size), block => {
-    lags.map(lag => sum_block(errors, block * block_size, lag))
+// Returns a Sum for each lag, over every second difference whose three ticks are in the stretch.
+pub fn sums(stretch: Stretch, lags: [Lag]) -> List<Sum> {
+  blocks = parallel.filled_by(stretch.size.ceil_div(block_size), block => {
+    lags.map(lag => sum_between(stretch, block * block_size, (block + 1) * block_size, lag))
   })
 
   var totals = List.filled(lags.size, Sum {})
@@ -37,43 +28,33 @@ pub fn sums(errors: [F64], lags: [Lag]) -> List<Sum> {
   totals
 }
 
-fn sum_block(errors: [F64], start: Size, lag: Lag) -> Sum {
-  end = min(start + block_size, errors.size - 2 * lag)
-  if end <= start { return Sum {} }
-  sum_lanes(
-    errors[start..end],
-    errors[start + lag..end + lag],
-    errors[start + 2 * lag..end + 2 * lag],
-  )
-}
+// Sums the differences whose middle beat is from `start` up to `end`.
+fn sum_between(stretch: Stretch, start: Size, end: Size, lag: Lag) -> Sum {
+  var total = Sum {}, at: Size = max(start, lag)
+  stop = min(end, stretch.size - lag)
+  while at < stop {
+    early = place_of(stretch, at - lag)
+    middle = place_of(stretch, at)
+    late = place_of(stretch, at + lag)
 
-simd fn sum_lanes(early: [F64], middle: [F64], late: [F64]) -> Sum {
-  require middle.size == early.size, late.size == early.size
-
-  var squares = [0.0; lanes], samples = [0; lanes], at: Size = 0
-  while at + lanes <= early.size {
-    for k in 0..lanes {
-      difference = second_difference(early[at + k], middle[at + k], late[at + k])
-      is_known = not difference.is_nan()
-      squares[k] += if is_known { difference * difference } else { 0.0 }
-      samples[k] +%= Int(is_known)  // It can't pass early.size, and a guard would slow the loop.
-    }
-
-    at += lanes
-  }
-
-  var total = Sum {}
-  for k in 0..lanes { total.add(Sum { squares: squares[k], samples: samples[k] }) }
-  for i in at..early.size {
-    difference = second_difference(early[i], middle[i], late[i])
-    if not difference.is_nan() {
-      total.add(Sum { squares: difference * difference, samples: 1 })
+    // Each pass goes as far as it can without any of the three entering or leaving a run.
+    before_runs = -min(early.slot, min(middle.slot, late.slot))
+    if before_runs > 0 {
+      at += before_runs
+    } else {
+      room = min(early.slots_left(), min(middle.slots_left(), late.slots_left()))
+      count: Count = min(stop - at, room)
+      total.add(squares.sum(early, middle, late, count))
+      at += count
     }
   }
 
   total
 }
 
-inline fn second_difference(early: F64, middle: F64, late: F64) -> F64 {
-  (late - middle) - (middle - early)
+// A beat that's between two runs gets a negative slot in the later one.
+inline fn place_of(stretch: Stretch, beat: Size) -> Place {
+  var i = stretch.starts.partition_point(start => start <= beat) - 1
+  if beat - stretch.starts[i] >= stretch.runs[i].size() { i += 1 }
+  Place { slots: stretch.runs[i].slots, slot: beat - stretch.starts[i] }
 }

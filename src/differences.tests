@@ -1,25 +1,35 @@
 import random
+import ./plain
+import ./run
+import ./times { Nanos }
 
-// The textbook's running sum, one difference at a time.
-fn plain_sum(errors: [F64], lag: Int) -> Sum {
-  var squares = 0.0, samples = 0
-  for i in 0..errors.size - 2 * lag {
-    if errors[i].is_nan() or errors[i + lag].is_nan() or errors[i + 2 * lag].is_nan() { continue }
-    difference = errors[i + 2 * lag] - 2.0 * errors[i + lag] + errors[i]
-    squares += difference * difference
-    samples += 1
+const usual = 10_000_000_000
+
+// A stretch with these timing errors, in runs of at most so many beats. NaN is a missed tick.
+fn stretch_with(errors: [F64], run_size: Int = 1 << 20) -> Stretch {
+  var stretch = Stretch {}
+  for start in 0..errors.size by run_size {
+    var ticks = List<Nanos>()
+    for i in start..min(start + run_size, errors.size) {
+      if errors[i].to_int() is some(error) { ticks.push((i + 1) * usual + error) }
+    }
+
+    for part in take run.split(ticks, usual) {
+      last = stretch.runs.last()?.last else part.first - usual
+      stretch.add((part.first - last - usual / 2) / usual, part)
+    }
   }
 
-  Sum { squares, samples }
+  stretch
 }
 
-fn expect_plain_sums(errors: [F64], lags: [Lag]) {
-  found = sums(errors, lags)
+fn expect_plain_sums(errors: [F64], lags: [Lag], run_size: Int = 1 << 20) {
+  found = sums(stretch_with(errors, run_size), lags)
   expect found.size == lags.size
   for i, lag in lags {
-    plain = plain_sum(errors, lag)
-    expect found[i].samples == plain.samples
-    expect (found[i].squares - plain.squares).abs() <= 1e-12 * plain.squares
+    expected = plain.sum(errors, lag)
+    expect found[i].samples == expected.samples
+    expect (found[i].squares - expected.squares).abs() <= 1e-12 * expected.squares
   }
 }
 
@@ -30,12 +40,12 @@ fn random_errors(size: Size, seed: Int, missed: F64) -> List<F64> {
 }
 
 test "a small case, worked by hand" {
-  expect sums([0.0, 1.0, 0.0, 3.0, 0.0], [1, 2, 3])
+  expect sums(stretch_with([0.0, 1.0, 0.0, 3.0, 0.0]), [1, 2, 3])
     == [Sum { squares: 56.0, samples: 3 }, Sum { squares: 0.0, samples: 1 }, Sum {}]
 }
 
 test "a missed tick drops only the differences that need it" {
-  expect sums([0.0, F64.nan(), 2.0, 3.0, 7.0], [1, 2])
+  expect sums(stretch_with([0.0, F64.nan(), 2.0, 3.0, 7.0]), [1, 2])
     == [Sum { squares: 9.0, samples: 1 }, Sum { squares: 9.0, samples: 1 }]
 }
 
@@ -46,10 +56,15 @@ test "the vector sums agree with a running sum" (size: u8, seed: Int, lags: List
 }
 
 test "they agree however many ticks are left over after the last vector" {
-  expect_plain_sums(random_errors(each(0..4 * lanes), 1, 0.1), [1, 2, 3])
+  expect_plain_sums(random_errors(each(0..130), 1, 0.1), [1, 2, 3])
 }
 
 test "they agree at the edges of blocks" {
   errors = random_errors(2 * block_size + each(0..4), 2, 0.01)
   expect_plain_sums(errors, [1, block_size / 2, block_size / 2 + 1, block_size])
+}
+
+test "they agree across runs, and the missed ticks between them" (run_size: u8, seed: Int) {
+  errors = random_errors(1200, seed, each(0.0, 0.1, 0.9))
+  expect_plain_sums(errors, [1, 2, 33, 100, 555], each(Int(run_size) + 1, 700))
 }

@@ -1,5 +1,6 @@
 import ./allan
 import ./differences { Lag }
+import ./logs
 import ./tick_log { Log, Piece }
 import ./timing { Timing }
 
@@ -7,7 +8,7 @@ const perfect = Clock { ticks: 3000, jitter: 0s, gain: 0.0, drift: 0.0 }
 
 fn log_of(clock: Clock) -> Log {
   var log = Log.new()
-  for index in 0..clock.piece_count() { log.add(Piece.parse(clock.piece(index))) }
+  for index in 0..clock.piece_count() { log.add(Piece.parse(clock.piece(index)).section()) }
   log
 }
 
@@ -65,12 +66,12 @@ test "drift alone gives the change in rate over the interval, over sqrt(2)" {
 
 test "every tick is in one piece" {
   ticks = each(1, piece_ticks, piece_ticks + 1)
-  expect log_of(Clock { ..perfect, ticks }).ticks.size == ticks
+  expect logs.ticks(log_of(Clock { ..perfect, ticks })).size == ticks
 }
 
 test "missing ticks leaves the others as they were" {
-  all = Set.of(log_of(Clock { ticks: 3000 }).ticks)
-  kept = log_of(Clock { ticks: 3000, miss: 0.1 }).ticks
+  all = Set.of(logs.ticks(log_of(Clock { ticks: 3000 })))
+  kept = logs.ticks(log_of(Clock { ticks: 3000, miss: 0.1 }))
   expect 2600 < kept.size < 2800
   expect kept.all(tick => all.has(tick))
 }

@@ -1,14 +1,21 @@
 // Logs for other modules' tests.
 import ./tick_log { Log, Piece }
 
-// The ticks are in nanoseconds.
-pub fn of(ticks: [Int]) -> Log {
-  var text = ""
-  for tick in ticks {
-    text.add("{tick / 1_000_000_000}.{(tick % 1_000_000_000).zero_pad(9)}\n")
+// The ticks are in nanoseconds. They're read in pieces of so many.
+pub fn of(ticks: [Int], piece_size: Int = 1 << 20) -> Log {
+  var log = Log.new()
+  for piece in ticks.chunks(piece_size) {
+    var text = ""
+    for tick in piece {
+      text.add("{tick / 1_000_000_000}.{(tick % 1_000_000_000).zero_pad(9)}\n")
+    }
+
+    log.add(Piece.parse(text).section())
   }
 
-  var log = Log.new()
-  log.add(Piece.parse(text))
   log
+}
+
+pub fn ticks(log: Log) -> List<Int> {
+  log.runs.flat_map(run => run.slots.ticks().map(tick => Int(tick)))
 }

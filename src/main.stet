@@ -42,8 +42,8 @@ fn read_log(path: Path?) -> Log {
     Input.next_piece,
     :in_order,
     Log.new(),
-    text => Piece.parse(text),
-    (edit log, take piece) => log.add(piece),
+    text => Piece.parse(text).section(),
+    (edit log, take section) => log.add(section),
   )
 
   log
@@ -67,7 +67,7 @@ fn run_report(path: Path?, options: ReportOptions) -> u8 {
   }
 
   timing = Timing.of(log, options.max_missed) catch e { return complain(1, explain(e)) }
-  io.write_stdout(report.text(log, timing)) catch e { return lost_output(e) }
+  io.write_stdout(report.text(timing)) catch e { return lost_output(e) }
   0
 }
 

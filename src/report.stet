@@ -5,17 +5,16 @@ import ./allan { Figure }
 import ./chart { Scale }
 import ./differences { Lag }
 import ./intervals
-import ./tick_log { Log }
 import ./times
 import ./timing { Timing }
 
-pub fn text(log: Log, timing: Timing) -> Text {
+pub fn text(timing: Timing) -> Text {
   lags = intervals.lags(timing.beat)
   figures = allan.figures(timing, lags)
 
   // The intervals after the last figure share one line, instead of each having an empty row.
   shown = if figures.find_last_where(figure => figure is not none) is some(i) { i + 1 } else { 0 }
-  var out = summary(log, timing)
+  var out = summary(timing)
   if shown > 0 {
     out.add("\n{table_of(timing, lags[..shown], figures[..shown])}")
   }
@@ -27,10 +26,9 @@ pub fn text(log: Log, timing: Timing) -> Text {
   out
 }
 
-fn summary(log: Log, timing: Timing) -> Text {
-  span = intervals.label(F64(log.ticks[log.ticks.size - 1] - log.ticks[0]))
-  var out =
-    "{log.ticks.size.with_noun("tick")} over {span}, one every {times.text(timing.beat)} s.\n"
+fn summary(timing: Timing) -> Text {
+  span = intervals.label(F64(timing.span))
+  var out = "{timing.ticks.with_noun("tick")} over {span}, one every {times.text(timing.beat)} s.\n"
   if timing.missed > 0 {
     out.add("Skipped {timing.missed.with_noun("missed tick")}.\n")
   }
@@ -40,7 +38,7 @@ fn summary(log: Log, timing: Timing) -> Text {
     out.add("Lost count of the ticks at {breaks}, which no sample crosses.\n")
   }
 
-  if log.is_cut_short {
+  if timing.is_cut_short {
     out.add("Left out the last line, which has no line ending.\n")
   }
 

@@ -1,9 +1,11 @@
 // Reads a log, which has one tick's time on each line. Blank lines and # comments are skipped.
 //
-// The log arrives in pieces of whole lines. Each can be parsed by itself, on any core, and they're
-// then added to a Log in order.
+// The log arrives in pieces of whole lines. Each can be parsed and put in runs by itself, on any
+// core, and they're then added to a Log in order.
 import masks
+import ./beat
 import ./layout { Layout }
+import ./run { Run }
 import ./times { Nanos }
 
 pub table Problem | message: Str {
@@ -98,24 +100,49 @@ simd fn count_rises(ticks: [Nanos]) -> Size {
   at
 }
 
+// A piece whose ticks have been put in runs.
+pub type Section {
+  runs: List<Run>,
+  lines: Int,
+  first_tick_line: Int,
+  problem: Problem?,
+  is_cut_short: Bool,
+}
+
+pub fn Piece.section(self) -> Section {
+  Section {
+    runs: run.split(@ticks, beat.guess(@ticks)),
+    lines: @lines,
+    first_tick_line: @first_tick_line,
+    problem: @problem,
+    is_cut_short: @is_cut_short,
+  }
+}
+
 pub type Log {
-  pub readonly ticks: List<Nanos> = [],
+  pub readonly runs: List<Run> = [],
   pub readonly is_cut_short: Bool = false,  // A last line with no ending was left out.
   lines: Int = 0,
 }
-  claim is_rising(@ticks)
+  tested claim is_rising(run.all_ticks(@runs))
 
 pub fn Log.new() -> Log { Log {} }
 
-pub fn Log.add(edit self, piece: Piece) {
-  claim if succeeds { piece.problem is none and @ticks == old @ticks + piece.ticks }
-
-  if @ticks.last() is some(last) and piece.ticks.first() is some(first) and first <= last {
-    fail BadLine { number: @lines + piece.first_tick_line, problem: :not_later }
+pub fn Log.add(edit self, take section: Section) {
+  claim if succeeds {
+    (old section).problem is none and @runs == old @runs + (old section).runs
   }
 
-  @lines += piece.lines
-  if piece.problem is some(problem) { fail BadLine { number: @lines, problem } }
-  @ticks.extend(piece.ticks)
-  @is_cut_short = piece.is_cut_short
+  if @runs.last() is some(before)
+      and section.runs.first() is some(after)
+      and after.first <= before.last {
+    fail BadLine { number: @lines + section.first_tick_line, problem: :not_later }
+  }
+
+  @lines += section.lines
+  if section.problem is some(problem) { fail BadLine { number: @lines, problem } }
+  if section.is_cut_short { @is_cut_short = true }
+  @runs.append(take section.runs)
 }
+
+pub fn Log.into_runs(take self) -> List<Run> { take @runs }

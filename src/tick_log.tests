@@ -1,20 +1,21 @@
 import random
+import ./logs
 
 fn read(pieces: [Str]) -> Log {
   var log = Log.new()
-  for piece in pieces { log.add(Piece.parse(piece)) }
+  for piece in pieces { log.add(Piece.parse(piece).section()) }
   log
 }
 
 test "comments, blank lines, spaces and CR LF are allowed" {
   log = read(["# hall clock\n\n1\r\n  2.5 \n# wound\n3\n"])
-  expect log.ticks == [1_000_000_000, 2_500_000_000, 3_000_000_000]
+  expect logs.ticks(log) == [1_000_000_000, 2_500_000_000, 3_000_000_000]
   expect not log.is_cut_short
 }
 
 test "a last line with no ending is left out" {
   log = read(["1.25\n2.25\n3.2"])
-  expect log.ticks == [1_250_000_000, 2_250_000_000]
+  expect logs.ticks(log) == [1_250_000_000, 2_250_000_000]
   expect log.is_cut_short
   expect not read(["1\n# the end"]).is_cut_short
 }
@@ -29,7 +30,7 @@ type Line = later | same | blank | comment | junk
 
 test "a log reads the same wherever it's cut into pieces" (lines: List<(Line, Bool)>) {
   var pieces: List<Text> = [], piece = "", seconds = 0
-  var ticks = List<Nanos>(), first_bad: BadLine? = none
+  var ticks = List<Int>(), first_bad: BadLine? = none
   for i, (line, ends_piece) in lines {
     if line is :later { seconds += 1 }
     match line {
@@ -59,7 +60,7 @@ test "a log reads the same wherever it's cut into pieces" (lines: List<(Line, Bo
   }
 
   expect first_bad is none
-  expect log.ticks == ticks
+  expect logs.ticks(log) == ticks
 }
 
 // Reads one line at a time.

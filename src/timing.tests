@@ -1,7 +1,26 @@
+import random
 import ./logs
+import ./plain
+
+// How late each tick is against an even beat from the stretch's first, with NaN for a missed tick.
+fn Stretch.errors(self, usual: Beat) -> List<F64> {
+  var errors = List.filled(@size, F64.nan())
+  for i, part in @runs {
+    var number = @starts[i]
+    for tick in part.slots.ticks() {
+      while not part.slots.is_filled(number - @starts[i]) { number += 1 }
+      errors[number] = F64(tick - @runs[0].first - number * usual)
+      number += 1
+    }
+  }
+
+  errors
+}
+
+fn Timing.errors(self) -> Text { "{@stretches.map(stretch => stretch.errors(@beat))}" }
 
 fn errors_of(ticks: [Int], max_missed: MaxMissed = 2) -> Text {
-  "{Timing.of(logs.of(ticks), max_missed).stretches}"
+  Timing.of(logs.of(ticks), max_missed).errors()
 }
 
 test "an error is how late a tick is" {
@@ -28,4 +47,40 @@ test "a stray tick is refused" {
 
 test "a log needs three ticks" {
   expect errors_of([0, 100][..each(0..3)]) fails :too_few_ticks
+}
+
+// The gaps are near the edges of what's counted, and the rate may change partway, so that a piece's
+// guess at the beat can count them differently from the whole log's beat.
+fn awkward_ticks(edit rng: random.Rng, count: Int) -> List<Int> {
+  var usual = rng.choice([3, 40, 1000, 1_000_000_000]) else 1
+  off = usual * (rng.choice([0, 1, 12, 21, 26]) else 0) / 100
+  odd_share = rng.choice([0.0, 0.01, 0.3]) else 0.0
+  var ticks: List<Int> = [rng.below(1 << 60)]
+  for i in 1..count {
+    if rng.below(count) == 0 { usual += usual * rng.between(0, 30) / 100 }
+    beats = if rng.chance(odd_share) { rng.choice([2, 2, 3, 4, 32, 33, 50]) else 1 } else { 1 }
+    ticks.push(ticks[i - 1] + beats * usual + rng.between(-off, off))
+  }
+
+  ticks
+}
+
+test "the timing is the plain one, wherever the log is cut into pieces" (seed: Int, size: u8) {
+  var rng = random.new(seed)
+  ticks = awkward_ticks(edit rng, each(Int(size) + 3, 1100))
+  max_missed = each(0, 2, 1000)
+  log = logs.of(ticks, rng.between(1, ticks.size))
+  expected = "{plain.errors(ticks, max_missed)}" catch problem {
+    found = Timing.of(log, max_missed) catch e {
+      expect e == problem
+      return
+    }
+
+    panic("{found.ticks} ticks were accepted, though one is stray")
+  }
+
+  timing = Timing.of(log, max_missed)
+  expect timing.beat == plain.find_beat(ticks) and timing.errors() == expected
+  expect timing.ticks == ticks.size and timing.missed == expected.count("NaN")
+  expect timing.span == ticks[ticks.size - 1] - ticks[0]
 }

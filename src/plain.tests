@@ -1,0 +1,58 @@
+// The plain way to work out a log's timing and its sums, one tick at a time, for other modules'
+// tests to compare with.
+import random
+import ./beat { MaxMissed }
+import ./squares { Sum }
+import ./timing { Unusable }
+
+pub fn find_beat(ticks: [Int]) -> Int {
+  gaps = List.filled_by(ticks.size - 1, i => ticks[i + 1] - ticks[i])
+  var rng = random.new(0)
+  sample = if gaps.size <= 1001 {
+    gaps
+  } else {
+    List.filled_by(1001, _ => gaps[rng.below(gaps.size)])
+  }
+
+  median = sample.sorted()[(sample.size - 1) / 2]
+  usual = gaps.filter(gap => (gap - median).abs() < median.ceil_div(2))
+  usual.sum().mul_div(1, usual.size, :half_even) else panic("the median is one of the gaps")
+}
+
+// Returns each stretch's timing errors, with NaN for a missed tick.
+pub fn errors(ticks: [Int], max_missed: MaxMissed) -> List<List<F64>> {
+  usual = find_beat(ticks)
+  var stretches = List<List<F64>>(), stretch: List<F64> = [0.0], error = 0
+  for i in 1..ticks.size {
+    gap = ticks[i] - ticks[i - 1]
+    match beat.measure(gap, usual, max_missed) {
+      :counted(beats, late_by) => {
+        stretch.grow_by(beats - 1, F64.nan())
+        error += late_by
+      }
+      :uncountable => {
+        stretches.push(replace(edit stretch, []))
+        error = 0
+      }
+      :too_short => fail Unusable.stray_tick(ticks[i], gap, usual)
+    }
+
+    stretch.push(F64(error))
+  }
+
+  stretches.push(stretch)
+  stretches
+}
+
+// The textbook's running sum, one difference at a time.
+pub fn sum(late_by: [F64], lag: Int) -> Sum {
+  var squares = 0.0, samples = 0
+  for i in 0..late_by.size - 2 * lag {
+    difference = late_by[i + 2 * lag] - 2.0 * late_by[i + lag] + late_by[i]
+    if difference.is_nan() { continue }
+    squares += difference * difference
+    samples += 1
+  }
+
+  Sum { squares, samples }
+}
