@@ -9,9 +9,10 @@ import io
 import streams
 import system
 import ./beat { MaxMissed }
+import ./input
 import ./invent
 import ./report
-import ./tick_log { BadLine, Log, Piece }
+import ./tick_log { BadLine }
 import ./times
 import ./timing { Timing, Unusable }
 
@@ -27,28 +28,6 @@ data ReportOptions {
 Command is cli.Cli
 ReportOptions is cli.Cli { max_missed as "--max-missed N" }
 
-const piece_bytes = 1 << 20
-
-type Input { file: io.Reader, lines: streams.LineReader }
-
-fn Input.next_piece(edit self) -> List<u8>? {
-  if @lines.next(() => @file.next()) { @lines.take_line_with_ending() } else { none }
-}
-
-fn read_log(path: Path?) -> Log {
-  lines = streams.LineReader.new_batching(system.no_limit, piece_bytes)
-  (log, _) = cores.fold_stream(
-    Input { file: io.reader_or_stdin(path), lines },
-    Input.next_piece,
-    :in_order,
-    Log.new(),
-    text => Piece.parse(text).section(),
-    (edit log, take section) => log.add(section),
-  )
-
-  log
-}
-
 fn explain(problem: Unusable) -> Text {
   match problem {
     :too_few_ticks => "a log needs at least three ticks, each on a line with an ending"
@@ -58,7 +37,7 @@ fn explain(problem: Unusable) -> Text {
 }
 
 fn run_report(path: Path?, options: ReportOptions) -> u8 {
-  log = read_log(path) catch e {
+  log = input.read_log(path) catch e {
     return match e {
       BadLine(line) => complain(1, "line {line.number}: {line.problem.message}")
       streams.LineTooLong(line) => complain(1, "line {line.number} is too long")

@@ -29,21 +29,34 @@ pub type Piece {
 }
   tested claim is_rising(@ticks)
 
+pub fn Piece.with_room(tick_count: Size) -> Piece {
+  var piece = Piece {}
+  piece.ticks.reserve(tick_count)
+  piece
+}
+
 pub fn Piece.parse(text: [u8]) -> Piece {
-  var piece = Piece {}, at: Size = 0
-  while at < text.size and piece.problem is none {
+  var piece = Piece {}
+  piece.add_text(text)
+  piece
+}
+
+pub fn Piece.has_problem(self) -> Bool { @problem is not none }
+
+// Only the end of the log can leave a line unfinished.
+pub fn Piece.add_text(edit self, text: [u8]) {
+  var at: Size = 0
+  while at < text.size and not @has_problem() {
     length = text[at..].find('\n') else {
       // A logger may be partway through this line, and half of a time still looks like a time.
-      piece.is_cut_short = not is_skipped(text[at..].trim())
+      @is_cut_short = not is_skipped(text[at..].trim())
       break
     }
 
     line = text[at..at + length + 1]
     at += line.size
-    if piece.add_line(line.trim()) is some(time) { at += piece.add_similar(line, time, text[at..]) }
+    if @add_line(line.trim()) is some(time) { at += @add_similar(line, time, text[at..]) }
   }
-
-  piece
 }
 
 fn is_skipped(line: [u8]) -> Bool { line.is_empty() or line[0] == '#' }

@@ -25,10 +25,17 @@ expect_text out 1.414e-03
 expect_exit 2 "$PROGRAM" report missing
 expect_text err 'no such file or folder'
 
-# The log is read in pieces of a megabyte, and a line's number counts those before its own.
+# The log is read in pieces, and a line's number counts those before its own.
 seq 1 500000 | sed '400000s/$/x/' > damaged.log
 expect_exit 1 "$PROGRAM" report damaged.log
 expect_text err 'line 400000:'
+
+# A large file is read by all cores at once, and a pipe is read in order.
+"$PROGRAM" invent --ticks 300000 --miss 0.01 > large.log
+"$PROGRAM" report large.log > expected
+"$PROGRAM" report < large.log | cmp - expected
+cat large.log | "$PROGRAM" report | cmp - expected
+cat large.log | "$PROGRAM" report /dev/stdin | cmp - expected
 
 if [ -e /dev/full ]; then
   expect_exit 3 sh -c '"$PROGRAM" invent > /dev/full'

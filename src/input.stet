@@ -1,0 +1,99 @@
+// Reads a log on all cores. Each core reads its own parts of a large file, and anything else is
+// read in order and handed out.
+import cores
+import io
+import streams
+import system
+import ./tick_log { Log, Piece, Section }
+
+// Each piece of this many bytes becomes one run of ticks, unless it has a long gap.
+const piece_bytes = 1 << 19
+
+// A piece is read a little at a time, so that its text is parsed while it's in the cache.
+const read_bytes = 1 << 17
+
+// Reads standard input if there's no path.
+pub fn read_log(path: Path?) -> Log {
+  file = if path is some(named) {
+    io.open(named)
+  } else {
+    io.open_stdin() else return read_stream(io.stdin())
+  }
+
+  stat = file.stat()
+  if stat.kind is :file and stat.size > piece_bytes {
+    read_file(file, stat.size, piece_bytes, read_bytes)
+  } else {
+    read_stream(file.into_reader())
+  }
+}
+
+// Reads only `size` bytes, in case a logger is still adding to the file.
+fn read_file(file: io.File, size: Size, piece_size: Size, read_size: Size) -> Log {
+  starts = List.filled_by(size.ceil_div(piece_size), i => i * piece_size)
+  cores.fold(
+    starts,
+    :in_order,
+    Log.new(),
+    start => read_piece(file, size, start, min(start + piece_size, size), read_size),
+    (edit log, take section) => log.add(section),
+  )
+}
+
+// Reads the lines that begin from `start` up to `end`, though the last may run on past that.
+fn read_piece(file: io.File, size: Size, start: Size, end: Size, read_size: Size) -> Section {
+  var piece = Piece.with_room((end - start) / 16)
+  var buffer = List.filled(read_size + spare_bytes, u8(0))
+
+  // The byte before the start tells whether a line begins there.
+  var at: Size = max(start - 1, 0), is_at_line = start == 0
+  while at < end and not piece.has_problem() {
+    edit text = buffer.first_items(size - at)
+    if file.read_at(at, edit text) < text.size { fail file.error(:busy) }
+
+    skipped = if is_at_line { 0 } else { text.find_or_end('\n') + 1 }
+    if skipped > text.size {
+      at += text.size
+      continue
+    }
+
+    is_at_line = true
+    at += skipped
+    lines = whole_lines(text[skipped..], end - at, is_last: at - skipped + text.size == size)
+    piece.add_text(lines)
+    at += lines.size
+    if lines.is_empty() and skipped == 0 { buffer.grow_by(buffer.size, 0) }
+  }
+
+  piece.section()
+}
+
+// A read has room for this much more than its share, which usually finishes the piece's last line.
+const spare_bytes = 256
+
+// Returns the text's whole lines that begin in its first `limit` bytes. The last line of a file is
+// whole even if it has no ending.
+fn whole_lines(text: [u8], limit: Int, is_last: Bool) -> [u8] {
+  if limit <= 0 { return [] }
+  if limit <= text.size and text[limit - 1..].find('\n') is some(i) { return text[..limit + i] }
+  if is_last { text } else { text[..(text.find_last('\n') else -1) + 1] }
+}
+
+type Stream { file: io.Reader, lines: streams.LineReader }
+
+fn Stream.next_piece(edit self) -> List<u8>? {
+  if @lines.next(() => @file.next()) { @lines.take_line_with_ending() } else { none }
+}
+
+fn read_stream(take file: io.Reader) -> Log {
+  (log, _) = cores.fold_stream(
+    Stream { file, lines: streams.LineReader.new_batching(system.no_limit, piece_bytes) },
+    Stream.next_piece,
+    :in_order,
+    Log.new(),
+    text => Piece.parse(text).section(),
+    (edit log, take section) => log.add(section),
+  )
+
+  log
+}
