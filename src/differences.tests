@@ -14,7 +14,8 @@ fn stretch_with(errors: [F64], run_size: Int = 1 << 20) -> Stretch {
       if errors[i].to_int() is some(error) { ticks.push((i + 1) * usual + error) }
     }
 
-    for part in take run.split(ticks, usual) {
+    zeros = if ticks.all(tick => tick % 1000 == 0) { 3 } else { 0 }
+    for part in take run.split(ticks, zeros, usual) {
       last = stretch.runs.last()?.last else part.first - usual
       stretch.add((part.first - last - usual / 2) / usual, part)
     }
@@ -67,4 +68,28 @@ test "they agree at the edges of blocks" {
 test "they agree across runs, and the missed ticks between them" (run_size: u8, seed: Int) {
   errors = random_errors(1200, seed, each(0.0, 0.1, 0.9))
   expect_plain_sums(errors, [1, 2, 33, 100, 555], each(Int(run_size) + 1, 700))
+}
+
+// A clock with jitter and drift, whose log is rounded to the unit. Any of its runs may be packed in
+// two bytes, in three, or not at all.
+test "they agree however the times are packed" (seed: Int) {
+  var rng = random.new(seed)
+  unit = each(1, 1000)
+  jitter = Int(1) << rng.below(26)
+  drift = rng.below(1 << rng.below(8)) - 4
+  wander = rng.below(1 << rng.below(24))
+  errors = List.filled_by(2000, i => {
+    error = drift * i * i + wander * (i % 1000 - 500).abs() / 50 + rng.below(jitter)
+    if rng.chance(0.02) { F64.nan() } else { F64(error / unit * unit) }
+  })
+
+  expect_plain_sums(errors, [1, 2, 65, 333, 800], rng.choice([64, 250, 500, 2000]) else 1)
+}
+
+test "they agree when every difference is as large as packing allows" {
+  (size, swing) = each((9000, 12_000), (9000, 2044), (9000, 2043), (300, 8188))
+  step = each(128, 1000, 128_000)
+  errors = List.filled_by(size + 1, i => F64(i % 2 * (swing * step - Int(step == 128))))
+  expect stretch_with(errors).runs[0].slots.times is :packed(_)
+  expect_plain_sums(errors, [1, 2])
 }

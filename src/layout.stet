@@ -2,7 +2,7 @@
 // before them. Nearly every line of a real log is: it differs only in its last few digits.
 import arrays
 import masks
-import ./times { Nanos }
+import ./times { Nanos, Zeros }
 
 // A line's size, with its ending.
 type Width = Int where 2 <= it <= 64
@@ -29,8 +29,8 @@ pub type Layout {
   weights_of_fours: [i16; 32],
   weight_of_eight: u32,
 
-  pub readonly unit: u32,  // the nanoseconds that the last digit stands for
-  base: Nanos,             // the time if all of the window's digits were zero
+  pub readonly zeros: Zeros,  // the places that aren't written
+  base: Nanos,                // the time if all of the window's digits were zero
 } where 0 <= window_start <= width
 
 // Takes a line that holds `time`, with its ending. Returns none if the line is too long, or its
@@ -60,7 +60,7 @@ pub fn Layout.of(line: [u8], time: Nanos) -> Layout? {
 
   pairs = joined<8>(radix)
   fours = joined<4>(pairs)
-  unit = u32(Int(10).pow(times.max_places - places))
+  zeros = times.max_places - places
   var digit_bits = [u8(0); 64]
   for i in 0..64 {
     digit_bits[i] = if radix[i % window] == 10 { 15 } else { 0 }
@@ -76,8 +76,8 @@ pub fn Layout.of(line: [u8], time: Nanos) -> Layout? {
     weights_of_pairs: arrays.map(weights<32>(pairs), weight => i16(weight)),
     weights_of_fours: arrays.map(weights<32>(fours), weight => i16(weight)),
     weight_of_eight: u32(fours[2] * fours[3]),
-    unit,
-    base: time - free_digits * unit,
+    zeros,
+    base: time - free_digits * times.unit(zeros),
   }
 }
 
@@ -132,7 +132,7 @@ inline fn Layout.count_fitting(self, text: [u8]) -> Size {
 
 // Sets `out` to the times of lines that fit.
 inline fn Layout.convert(self, text: [u8], edit out: [u64]) {
-  (width, base, unit, weight_of_eight) = (@width, @base, @unit, @weight_of_eight)
+  (width, base, unit, weight_of_eight) = (@width, @base, times.unit(@zeros), @weight_of_eight)
   digit_bits = @digit_bits
   of_ones = @weights_of_ones
   of_pairs = @weights_of_pairs

@@ -4,7 +4,8 @@
 import masks
 import ./beat { Beat, MaxMissed }
 import ./slots { Slots, Span }
-import ./times { Nanos }
+import ./tick_log
+import ./times { Nanos, Zeros }
 
 // A longer gap ends the run, so that a few ticks can't take much memory.
 const max_empty_slots = 31
@@ -36,13 +37,21 @@ fn regular_slack(beat: Beat) -> Nanos { beat / 5 }
 
 pub spec fn all_ticks(runs: [Run]) -> List<Nanos> { runs.flat_map(run => run.slots.ticks()) }
 
-// Divides rising ticks into runs. A gap that can't be counted is left between two of them.
-pub fn split(ticks: [Nanos], beat: Beat, max_missed: MaxMissed = max_empty_slots) -> List<Run> {
-  tested claim all_ticks(result) == ticks
+// Divides rising ticks, which all end in so many zeros, into runs. A gap that can't be counted is
+// left between two of them.
+pub fn split(
+  ticks: [Nanos],
+  zeros: Zeros,
+  beat: Beat,
+  max_missed: MaxMissed = max_empty_slots,
+) -> List<Run> {
+  tested claim if tick_log.is_rising(ticks) and ticks.all(tick => tick % times.unit(zeros) == 0) {
+    all_ticks(result) == ticks
+  }
 
   var runs = List<Run>(), rest = ticks
   while not rest.is_empty() {
-    run = first_run(rest, beat, min(max_missed, max_empty_slots))
+    run = first_run(rest, zeros, beat, min(max_missed, max_empty_slots))
     rest = rest[run.tick_count..]
     runs.push(run)
   }
@@ -50,7 +59,7 @@ pub fn split(ticks: [Nanos], beat: Beat, max_missed: MaxMissed = max_empty_slots
   runs
 }
 
-fn first_run(ticks: [Nanos], usual: Beat, max_missed: MaxMissed) -> Run {
+fn first_run(ticks: [Nanos], zeros: Zeros, usual: Beat, max_missed: MaxMissed) -> Run {
   require not ticks.is_empty()
 
   var gaps = Gaps { beat: usual }, spans = List<Span>()
@@ -74,7 +83,13 @@ fn first_run(ticks: [Nanos], usual: Beat, max_missed: MaxMissed) -> Run {
   spans.push(Span { slot, ticks: ticks[start..end] })
   gaps.singles = end - spans.size
   gaps.singles_total = spans.sum(span => span.ticks[span.ticks.size - 1] - span.ticks[0])
-  Run { first: ticks[0], last: ticks[end - 1], tick_count: end, gaps, slots: Slots.of(spans) }
+  Run {
+    first: ticks[0],
+    last: ticks[end - 1],
+    tick_count: end,
+    gaps,
+    slots: Slots.of(spans, zeros),
+  }
 }
 
 // Returns how many gaps in a row are regular.

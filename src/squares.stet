@@ -1,7 +1,9 @@
 // Squares second differences and adds them up, with vector instructions. A bit for each difference
 // says whether all three of its ticks are there, and the others count as zero.
+import hint
+import ./packed
+import ./packed_squares { Part }
 import ./slots { Slots }
-import ./times { Nanos }
 
 // The sum of some squared second differences, in square nanoseconds, and how many there were.
 pub data Sum { squares: F64 = 0.0, samples: Int = 0 }
@@ -18,22 +20,72 @@ pub fn Place.slots_left(self) -> Int { @slots.size - @slot }
 fn Place.plus(self, count: Size) -> Place { Place { slots: @slots, slot: @slot + count } }
 
 // The differences are taken this many at a time, at most.
-const max_batch = 8192
+const max_batch = packed_squares.max_count
 
 // Sums `count` differences, whose ticks begin at these places.
 pub fn sum(early: Place, middle: Place, late: Place, count: Size) -> Sum {
-  var total = Sum {}, known = [u32(0); max_batch / 32]
-  for at in 0..count by max_batch {
+  var total = Sum {}, known = [u32(0); max_batch / 32], at: Size = 0
+  while at < count {
     (a, b, c) = (early.plus(at), middle.plus(at), late.plus(at))
     size = min(count - at, max_batch)
-    total.samples += find_known(a, b, c, size, edit known)
-    total.squares += sum_times(a.times(size), b.times(size), c.times(size), known)
+    samples = find_known(a, b, c, size, edit known)
+    total.add(Sum { squares: sum_batch(a, b, c, size, known, samples), samples })
+    at += size
   }
 
   total
 }
 
-fn Place.times(self, count: Size) -> [Nanos] { @slots.times[@slot..@slot + count] }
+fn sum_batch(
+  early: Place,
+  middle: Place,
+  late: Place,
+  count: Size,
+  known: [u32],
+  samples: Int,
+) -> F64 {
+  if early.part() is some(a)
+      and middle.part() is some(b)
+      and late.part() is some(c)
+      and packed_squares.sum(a, b, c, count, known, samples) is some(squares) {
+    return squares
+  }
+
+  if early.whole(count) is some(a)
+      and middle.whole(count) is some(b)
+      and late.whole(count) is some(c) {
+    return sum_times(a, b, c, known)
+  }
+
+  if count <= max_copied { return sum_copies(early, middle, late, count, known) }
+
+  // Fewer differences vary less, so it may yet be possible to sum them as they're packed.
+  half = (count / 2).round_up(packed.row_size)
+  first_samples = known[..half / 32].sum(bits => bits.count_ones())
+  (a, b, c) = (early.plus(half), middle.plus(half), late.plus(half))
+  sum_batch(early, middle, late, half, known, first_samples)
+    + sum_batch(a, b, c, count - half, known[half / 32..], samples - first_samples)
+}
+
+fn Place.part(self) -> Part? {
+  if @slots.times is :packed(times) { Part { times, slot: @slot } } else { none }
+}
+
+fn Place.whole(self, count: Size) -> [Int]? {
+  if @slots.times is :whole(times) { times[@slot..@slot + count] } else { none }
+}
+
+const max_copied = 512
+
+// This is the slowest way, but it works however the times are kept.
+fn sum_copies(early: Place, middle: Place, late: Place, count: Size, known: [u32]) -> F64 {
+  hint.no_inline()  // The other ways needn't make room on the stack.
+  var a = [0; max_copied], b = [0; max_copied], c = [0; max_copied]
+  early.slots.copy_times(early.slot, edit a[..count])
+  middle.slots.copy_times(middle.slot, edit b[..count])
+  late.slots.copy_times(late.slot, edit c[..count])
+  sum_times(a[..count], b[..count], c[..count], known)
+}
 
 // Sets the bit of each difference whose ticks are all there, and returns how many of those there
 // are. The bits from `count` to the next multiple of 512 are cleared.
@@ -84,7 +136,7 @@ inline fn bits_from(words: [u32], i: Size, slot: Int) -> u32 {
   words[i] >> shift | (words[i + 1] <<% 1) <<% (31 - shift)
 }
 
-simd fn sum_times(early: [Nanos], middle: [Nanos], late: [Nanos], known: [u32]) -> F64 {
+simd fn sum_times(early: [Int], middle: [Int], late: [Int], known: [u32]) -> F64 {
   require middle.size == early.size, late.size == early.size, early.size <= 32 * known.size
 
   var squares = [0.0; 32]
@@ -112,6 +164,6 @@ simd fn sum_times(early: [Nanos], middle: [Nanos], late: [Nanos], known: [u32]) 
 }
 
 // Three times in order can't make this wrap. An empty slot's can, but the result isn't used.
-inline fn second_difference(early: Nanos, middle: Nanos, late: Nanos) -> Int {
-  (late - middle) -% (middle - early)
+inline fn second_difference(early: Int, middle: Int, late: Int) -> Int {
+  (late -% middle) -% (middle -% early)
 }

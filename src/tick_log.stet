@@ -6,7 +6,7 @@ import masks
 import ./beat
 import ./layout { Layout }
 import ./run { Run }
-import ./times { Nanos }
+import ./times { Nanos, Zeros }
 
 pub table Problem | message: Str {
   not_a_time      | "expected a time in seconds, such as 12.345, from 0 to 9000000000"
@@ -22,7 +22,8 @@ pub spec fn is_rising(ticks: [Nanos]) -> Bool {
 // A problem is kept here instead of failing, since a piece doesn't know its lines' numbers.
 pub type Piece {
   ticks: List<Nanos> = [],
-  lines: Int = 0,  // If there's a problem, the last of these has it.
+  zeros: Zeros = times.max_places,  // Every tick ends in at least so many.
+  lines: Int = 0,                   // If there's a problem, the last of these has it.
   first_tick_line: Int = 0,
   problem: Problem? = none,
   is_cut_short: Bool = false,
@@ -79,6 +80,7 @@ fn Piece.add_line(edit self, line: [u8]) -> Nanos? {
     else => {}
   }
 
+  while @zeros > 0 and time % times.unit(@zeros) != 0 { @zeros -= 1 }
   @ticks.push(time)
   time
 }
@@ -96,6 +98,7 @@ fn Piece.add_similar(edit self, line: [u8], time: Nanos, text: [u8]) -> Size {
   _ = similar.read(text, edit @ticks)
   added = count_rises(@ticks[known - 1..])
   @ticks.truncate(known + added)
+  @zeros = min(@zeros, similar.zeros)
   @lines += added
   added * line.size
 }
@@ -124,7 +127,7 @@ pub type Section {
 
 pub fn Piece.section(self) -> Section {
   Section {
-    runs: run.split(@ticks, beat.guess(@ticks)),
+    runs: run.split(@ticks, @zeros, beat.guess(@ticks)),
     lines: @lines,
     first_tick_line: @first_tick_line,
     problem: @problem,

@@ -78,6 +78,15 @@ fn plain_parse(text: [u8]) -> Piece {
   piece
 }
 
+// The vector code goes by the places that are written, so it may know of fewer zeros, but never
+// more.
+fn expect_plain_parse(text: [u8]) {
+  found = Piece.parse(text)
+  plain = plain_parse(text)
+  expect Piece { ..found, zeros: plain.zeros } == plain
+  expect found.ticks.all(tick => tick % times.unit(found.zeros) == 0)
+}
+
 // Lines that are mostly alike, with so many places. They pass a round number of seconds.
 fn even_lines(edit rng: random.Rng, count: Int) -> List<u8> {
   places = rng.below(12)
@@ -99,15 +108,15 @@ fn even_lines(edit rng: random.Rng, count: Int) -> List<u8> {
 test "lines that are read together give what they would singly" (seed: Int, count: u8) {
   var rng = random.new(seed)
   var text = even_lines(edit rng, each(Int(count) + 1, 1200))
-  expect Piece.parse(text) == plain_parse(text)
+  expect_plain_parse(text)
 
   text[rng.below(text.size)] = rng.choice("/09:. #\n\u{b0}".bytes) else 0
-  expect Piece.parse(text) == plain_parse(text)
+  expect_plain_parse(text)
 }
 
 test "damage is found in every byte of a run of lines" {
   var text = List<u8>()
   for i in 0..24 { text.extend("{1_799_193_600 + i}.{123_456 + 7 * i}\n") }
   text[each(0..24 * 18)] = each('/', '0', '9', ':', '\n')
-  expect Piece.parse(text) == plain_parse(text)
+  expect_plain_parse(text)
 }

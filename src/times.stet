@@ -14,6 +14,14 @@ pub type Nanos = Int where 0 <= it <= max_seconds * second
 
 pub const max_places = 9
 
+// How many of a time's nine places are zeros at the end.
+pub type Zeros = Int where 0 <= it <= max_places
+
+const units: List<u32> = List.filled_by(max_places + 1, zeros => u32(Int(10).pow(zeros)))
+
+// The nanoseconds that the last of the other places stands for.
+pub fn unit(zeros: Zeros) -> u32 { units[zeros] }
+
 // Returns none unless the text is digits, or digits on both sides of a point, and is in range.
 // A longer fraction than nine places is rounded to the nearest nanosecond.
 pub fn parse(text: [u8]) -> Nanos? {

@@ -52,7 +52,7 @@ fn recount(take runs: List<Run>, usual: Beat, max_missed: MaxMissed) -> List<Run
   for each in take runs { groups.push([each]) }
   groups.parallel_each((_, edit group) => {
     if not group[0].holds_for(usual, max_missed) {
-      group = run.split(group[0].slots.ticks(), usual, max_missed)
+      group = run.split(group[0].slots.ticks(), group[0].slots.zeros, usual, max_missed)
     }
   })
 
