@@ -9,23 +9,65 @@ pub type Lag = Int where 1 <= it <= 1 << 56
 
 type Count = Size where it >= 1
 
-// Every lag is summed over one block of middle ticks before the next block begins, so the short
-// lags find all of their ticks in the cache. Blocks are added up in order, which keeps the rounding
-// the same on any number of cores.
-const block_size = 8192
-
 // Returns a Sum for each lag, over every second difference whose three ticks are in the stretch.
 pub fn sums(stretch: Stretch, lags: [Lag]) -> List<Sum> {
-  blocks = parallel.filled_by(stretch.size.ceil_div(block_size), block => {
-    lags.map(lag => sum_between(stretch, block * block_size, (block + 1) * block_size, lag))
+  sums_by_period(stretch, lags, period_of(lags.filter(lag => 2 * lag < stretch.size)))
+}
+
+// Every short lag is summed over one block of middle ticks before the next block begins, so that it
+// finds its ticks in the cache.
+const block_size = 16_384
+
+// A long lag's ticks are too far apart for that. But the long lags are round numbers of days, say,
+// so they're summed over the same hours of each day in turn, which only needs those hours' ticks.
+// Such a part of every period is a column.
+const columns = 16
+
+// The period changes only the order of the work. Its parts are added up in a fixed order, which
+// keeps the rounding the same on any number of cores.
+fn sums_by_period(stretch: Stretch, lags: [Lag], period: Lag) -> List<Sum> {
+  column_count = if 2 * period < stretch.size { columns } else { 0 }
+  parts = parallel.filled_by(column_count + stretch.size.ceil_div(block_size), i => {
+    if i < column_count { return sum_column(stretch, lags, period, i) }
+    start = (i - column_count) * block_size
+    lags.map(lag => {
+      if lag < period { sum_between(stretch, start, start + block_size, lag) } else { Sum {} }
+    })
   })
 
   var totals = List.filled(lags.size, Sum {})
-  for block in blocks {
-    for i, sum in block { totals[i].add(sum) }
+  for part in parts {
+    for i, sum in part { totals[i].add(sum) }
   }
 
   totals
+}
+
+fn sum_column(stretch: Stretch, lags: [Lag], period: Lag, column: Int) -> List<Sum> {
+  (left, right) = (period * column / columns, period * (column + 1) / columns)
+  var totals = List.filled(lags.size, Sum {})
+  for start in 0..stretch.size by period {
+    for i, lag in lags {
+      if lag >= period {
+        totals[i].add(sum_between(stretch, start + left, start + right, lag))
+      }
+    }
+  }
+
+  totals
+}
+
+const min_period = 1 << 16
+
+// Returns the shortest long lag that all longer ones are nearly multiples of.
+fn period_of(lags: [Lag]) -> Lag {
+  long = lags.filter(lag => lag >= min_period)
+  long.filter(period => long.all(lag => lag < period or is_near_multiple(lag, period))).min()
+    else min_period
+}
+
+fn is_near_multiple(lag: Lag, period: Lag) -> Bool {
+  min(lag % period, period - lag % period) <= period / 128
 }
 
 // Sums the differences whose middle beat is from `start` up to `end`.

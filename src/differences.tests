@@ -1,4 +1,5 @@
 import random
+import ./intervals
 import ./plain
 import ./run
 import ./times { Nanos }
@@ -92,4 +93,19 @@ test "they agree when every difference is as large as packing allows" {
   errors = List.filled_by(size + 1, i => F64(i % 2 * (swing * step - Int(step == 128))))
   expect stretch_with(errors).runs[0].slots.times is :packed(_)
   expect_plain_sums(errors, [1, 2])
+}
+
+test "the period doesn't change the sums" (period: u8, seed: Int) {
+  errors = random_errors(700, seed, 0.05)
+  lags: List<Lag> = [300, 1, 7, 40, 128, 255]
+  for i, found in sums_by_period(stretch_with(errors, 90), lags, Int(period) + 1) {
+    expected = plain.sum(errors, lags[i])
+    expect found.samples == expected.samples
+    expect (found.squares - expected.squares).abs() <= 1e-12 * expected.squares
+  }
+}
+
+test "the period is a day, even if a shorter interval is long too" {
+  expect period_of(intervals.lags(999_992_874)) == 86_400
+  expect period_of(intervals.lags(500_000_000)) == 172_800
 }
