@@ -12,6 +12,9 @@ const piece_bytes = 1 << 19
 // A piece is read a little at a time, so that its text is parsed while it's in the cache.
 const read_bytes = 1 << 17
 
+// The ticks of a smaller file wouldn't fill a huge page on each core.
+const min_bytes_for_huge_pages = 64 << 20
+
 // Reads standard input if there's no path.
 pub fn read_log(path: Path?) -> Log {
   file = if path is some(named) {
@@ -22,29 +25,66 @@ pub fn read_log(path: Path?) -> Log {
 
   stat = file.stat()
   if stat.kind is :file and stat.size > piece_bytes {
-    read_file(file, stat.size, piece_bytes, read_bytes)
+    if stat.size >= min_bytes_for_huge_pages { cores.use_huge_pages() }
+    read_file(file, stat.size, piece_bytes, read_bytes, cores.count())
   } else {
     read_stream(file.into_reader())
   }
 }
 
+// Hands out the pieces of a file, and collects what's read of them.
+type Pieces { count: Size, sections: List<Section?> = [] }
+
+// Returns the number of a piece to read.
+fn Pieces.next(edit self) -> Size? {
+  if @sections.size >= @count { return none }
+  @sections.push(none)
+  @sections.size - 1
+}
+
+fn Pieces.finish(edit self, number: Size, take section: Section) {
+  if section.has_problem() { @count = min(@count, number) }  // Nothing after it matters.
+  @sections[number] = section
+}
+
+fn Pieces.take_all(edit self) -> List<Section?> { @sections.take() }
+
+locked port Work = Pieces { next, finish, take_all }
+
 // Reads only `size` bytes, in case a logger is still adding to the file.
-fn read_file(file: io.File, size: Size, piece_size: Size, read_size: Size) -> Log {
-  starts = List.filled_by(size.ceil_div(piece_size), i => i * piece_size)
-  cores.fold(
-    starts,
-    :in_order,
-    Log.new(),
-    start => read_piece(file, size, start, min(start + piece_size, size), read_size),
-    (edit log, take section) => log.add(section),
-  )
+fn read_file(file: io.File, size: Size, piece_size: Size, read_size: Size, readers: Int) -> Log {
+  count = size.ceil_div(piece_size)
+  with Work = Pieces { count } {
+    // Each core uses the same room for all of its pieces, so that stays in its cache.
+    cores.each(min(readers, min(count, 256)), _ => {
+      var piece = Piece.with_room(piece_size / 16)
+      var buffer = List.filled(read_size + spare_bytes, u8(0))
+      while Work.next() is some(number) {
+        start = number * piece_size
+        read_piece(file, size, start, min(start + piece_size, size), edit buffer, edit piece)
+        Work.finish(number, piece.section())
+        piece.clear()
+      }
+    })
+
+    var log = Log.new()
+    for section in take Work.take_all() {
+      log.add(section else panic("every piece that was begun was finished"))
+    }
+
+    log
+  }
 }
 
 // Reads the lines that begin from `start` up to `end`, though the last may run on past that.
-fn read_piece(file: io.File, size: Size, start: Size, end: Size, read_size: Size) -> Section {
-  var piece = Piece.with_room((end - start) / 16)
-  var buffer = List.filled(read_size + spare_bytes, u8(0))
-
+fn read_piece(
+  file: io.File,
+  size: Size,
+  start: Size,
+  end: Size,
+  edit buffer: List<u8>,
+  edit piece: Piece,
+) {
   // The byte before the start tells whether a line begins there.
   var at: Size = max(start - 1, 0), is_at_line = start == 0
   while at < end and not piece.has_problem() {
@@ -64,8 +104,6 @@ fn read_piece(file: io.File, size: Size, start: Size, end: Size, read_size: Size
     at += lines.size
     if lines.is_empty() and skipped == 0 { buffer.grow_by(buffer.size, 0) }
   }
-
-  piece.section()
 }
 
 // A read has room for this much more than its share, which usually finishes the piece's last line.

@@ -38,23 +38,36 @@ test "a file reads the same in pieces as whole" (seed: Int, lines: u8, piece_siz
   })
 
   size = each(Int(piece_size) + 7, 2000)
-  expect outcome(() => read_file(io.open("log"), text.size, size, 1)) == whole
+  expect outcome(() => read_file(io.open("log"), text.size, size, 1, 3)) == whole
+}
+
+test "cores that take turns in any order read the same log" {
+  (text, expected) = each(
+    ("1\n2\n3\n4\n5\n6\n", "{List.filled_by(6, i => (i + 1) * 1_000_000_000)} false"),
+    ("1\n2\n2\n4\nx\n6\n", "{BadLine { number: 3, problem: :not_later }}"),
+  )
+
+  Fs.files["log"] = copy text.bytes
+  file = io.open("log")
+  simulate(only: [], () => {
+    expect outcome(() => read_file(file, text.size, 2, 1, 3)) == expected
+  })
 }
 
 test "a piece may begin at any byte of a line" {
   text = "1\n2.5\n\n4\n5"
   Fs.files["log"] = copy text.bytes
-  log = read_file(io.open("log"), text.size, each(1..12), 1)
+  log = read_file(io.open("log"), text.size, each(1..12), 1, 1)
   expect logs.ticks(log) == [1_000_000_000, 2_500_000_000, 4_000_000_000] and log.is_cut_short
 }
 
 test "what's added to a file after it's opened is left out" {
   Fs.files["log"] = copy "1\n2\n34\n".bytes
-  log = read_file(io.open("log"), 5, 2, 1)
+  log = read_file(io.open("log"), 5, 2, 1, 2)
   expect logs.ticks(log) == [1_000_000_000, 2_000_000_000] and log.is_cut_short
 }
 
 test "a file that has become shorter isn't read" {
   Fs.files["log"] = copy "1\n2\n3\n".bytes
-  expect read_file(io.open("log"), 8, 4, 1) fails io.Error { reason: :busy, .. }
+  expect read_file(io.open("log"), 8, 4, 1, 2) fails io.Error { reason: :busy, .. }
 }

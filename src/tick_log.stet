@@ -42,6 +42,12 @@ pub fn Piece.parse(text: [u8]) -> Piece {
   piece
 }
 
+// Empties the piece, but keeps its room.
+pub fn Piece.clear(edit self) {
+  @ticks.clear()
+  self = Piece { ticks: @ticks.take() }
+}
+
 pub fn Piece.has_problem(self) -> Bool { @problem is not none }
 
 // Only the end of the log can leave a line unfinished.
@@ -124,6 +130,8 @@ pub type Section {
   problem: Problem?,
   is_cut_short: Bool,
 }
+
+pub fn Section.has_problem(self) -> Bool { @problem is not none }
 
 pub fn Piece.section(self) -> Section {
   Section {
