@@ -96,18 +96,18 @@ inline fn weights<n>(radix: [Int]) -> [Int; n] {
 // So few lines are still in the nearest cache when they're gone over a second time.
 const pass_size = 512
 
-// Adds the times of lines at the start of the text, and returns how many there were. It may stop a
-// few lines before the first that doesn't fit.
+// Adds the times of lines at the start of the text, as long as each is later than the last tick,
+// and returns how many there were. It may stop a few lines before the first that doesn't fit.
 pub simd fn Layout.read(self, text: [u8], edit ticks: List<Nanos>) -> Size {
-  var lines: Size = 0, found = [u64(0); pass_size]
+  require not ticks.is_empty()
+
+  var lines: Size = 0
   loop {
     rest = text[lines * @width..]
-    fitting = @count_fitting(rest.first_items(pass_size * @width + 2 * 64 + window))
-    count = min(fitting / group_size * group_size, pass_size)
-    if count == 0 { return lines }
-    @convert(rest, edit found[..count])
-    for time in found[..count] { ticks.push(Int(time)) }
-    lines += count
+    groups = @count_fitting(rest.first_items(pass_size * @width + 64 + window)) / group_size
+    added = @convert(rest, groups, edit ticks)
+    lines += added * group_size
+    if groups == 0 or added < groups { return lines }
   }
 }
 
@@ -130,24 +130,25 @@ inline fn Layout.count_fitting(self, text: [u8]) -> Size {
   lines
 }
 
-// Sets `out` to the times of lines that fit.
-inline fn Layout.convert(self, text: [u8], edit out: [u64]) {
+// Adds the times of so many groups of lines that fit, and returns how many of the groups rose.
+inline fn Layout.convert(self, text: [u8], groups: Size, edit ticks: List<Nanos>) -> Size {
   (width, base, unit, weight_of_eight) = (@width, @base, times.unit(@zeros), @weight_of_eight)
   digit_bits = @digit_bits
   of_ones = @weights_of_ones
   of_pairs = @weights_of_pairs
   of_fours = @weights_of_fours
-  var rest = text[@window_start..]
-  for number in 0..out.size / group_size {
+  start = ticks.size
+  var rest = text[@window_start..], before = [u64(ticks[start - 1]); 8]
+  ticks.grow_by(groups * group_size, 0)
+  edit out = ticks[start..]
+  for number in 0..groups {
     group = rest[..(group_size - 1) * width + window]
-
-    // Even lines go in one half and odd lines in the other, so one instruction interleaves them.
     var halves = [[i32(0); 16]; 2]
     for half in 0..2 {
       var ones = [u8(0); 64], pairs = [i16(0); 32]
       for line in 0..4 {
         for k in 0..window {
-          ones[window * line + k] = group[(2 * line + half) * width + k]
+          ones[window * line + k] = group[(4 * half + line) * width + k]
         }
       }
 
@@ -162,17 +163,34 @@ inline fn Layout.convert(self, text: [u8], edit out: [u64]) {
     }
 
     var fours = [i16(0); 32], eights = [u32(0); 16]
-    for k in 0..32 { fours[k] = to_i16(halves[k / 4 % 2][k / 8 * 4 + k % 4]) }
+    for k in 0..32 { fours[k] = to_i16(halves[k / 16][k % 16]) }
     for k in 0..16 { eights[k] = u32.wrap(weighted(fours, of_fours, k)) }
 
     // A line that fits has the first one's billions of seconds, so its time can't wrap.
+    var row = [u64(0); 8]
     for k in 0..8 {
       digits = u64(eights[2 * k]) * u64(weight_of_eight) + u64(eights[2 * k + 1])
-      out[group_size * number + k] = u64(base) +% digits *% u64(unit)
+      row[k] = u64(base) +% digits *% u64(unit)
     }
 
+    var faults: u8 = 0
+    for k in 0..8 {
+      is_in_range = row[k] <= times.max_seconds * times.second
+      previous = if k == 0 { before[7] } else { row[k - 1] }
+      faults |= if is_in_range & (row[k] > previous) { 0 } else { u8(1) << k }
+      out[group_size * number + k] = if is_in_range { Int(row[k]) } else { 0 }
+    }
+
+    if faults != 0 {
+      ticks.truncate(start + group_size * number)
+      return number
+    }
+
+    before = row
     rest = rest[group_size * width..]
   }
+
+  groups
 }
 
 // The vector instructions saturate, though no sum of four digits comes near that.

@@ -2,7 +2,6 @@
 //
 // The log arrives in pieces of whole lines. Each can be parsed and put in runs by itself, on any
 // core, and they're then added to a Log in order.
-import masks
 import ./beat
 import ./layout { Layout }
 import ./run { Run }
@@ -100,26 +99,10 @@ fn Piece.add_similar(edit self, line: [u8], time: Nanos, text: [u8]) -> Size {
   }
 
   similar = Layout.of(line, time) else return 0
-  known = @ticks.size
-  _ = similar.read(text, edit @ticks)
-  added = count_rises(@ticks[known - 1..])
-  @ticks.truncate(known + added)
+  added = similar.read(text, edit @ticks)
   @zeros = min(@zeros, similar.zeros)
   @lines += added
   added * line.size
-}
-
-// Returns how many ticks in a row, after the first, are later than the one before.
-simd fn count_rises(ticks: [Nanos]) -> Size {
-  var at: Size = 0
-  while at + 17 <= ticks.size {
-    row = ticks[at..at + 17]
-    if masks.bitmask_x16(k => row[k + 1] <= row[k]) != 0 { break }
-    at += 16
-  }
-
-  while at + 1 < ticks.size and ticks[at] < ticks[at + 1] { at += 1 }
-  at
 }
 
 // A piece whose ticks have been put in runs.
