@@ -22,11 +22,7 @@ pub fn figures(timing: Timing, lags: [Lag]) -> List<Figure?> {
     }
   }
 
-  var totals = List.filled(lags.size, Sum {})
-  for stretch in timing.stretches {
-    for i, sum in differences.sums(stretch, lags) { totals[i].add(sum) }
-  }
-
+  totals = differences.sums(timing, lags)
   List.filled_by(lags.size, i => figure_for(timing, lags[i], totals[i]))
 }
 

@@ -2,16 +2,38 @@
 // difference, so those of the errors are those of the tick times themselves.
 import parallel
 import ./squares { Place, Sum }
-import ./timing { Stretch }
+import ./timing { Stretch, Timing }
 
 // An averaging interval, in ticks.
 pub type Lag = Int where 1 <= it <= 1 << 56
 
 type Count = Size where it >= 1
 
-// Returns a Sum for each lag, over every second difference whose three ticks are in the stretch.
-pub fn sums(stretch: Stretch, lags: [Lag]) -> List<Sum> {
-  sums_by_period(stretch, lags, period_of(lags.filter(lag => 2 * lag < stretch.size)))
+// Returns a Sum for each lag, over every second difference whose three ticks are in one stretch.
+pub fn sums(timing: Timing, lags: [Lag]) -> List<Sum> {
+  parallel.fold(
+    timing.stretches.size,
+    min(timing.stretches.size, 64),
+    List.filled(lags.size, Sum {}),
+    (edit totals, i) => add_stretch(edit totals, timing.stretch(timing.stretches[i]), lags),
+    (edit totals, take part) => add_all(edit totals, part),
+  )
+}
+
+fn add_all(edit totals: [Sum], more: [Sum]) {
+  for i, sum in more { totals[i].add(sum) }
+}
+
+fn add_stretch(edit totals: [Sum], stretch: Stretch, lags: [Lag]) {
+  if stretch.size > block_size {
+    period = period_of(lags.filter(lag => 2 * lag < stretch.size))
+    add_all(edit totals, sums_by_period(stretch, lags, period))
+    return
+  }
+
+  for i, lag in lags {
+    if 2 * lag < stretch.size { totals[i].add(sum_between(stretch, 0, stretch.size, lag)) }
+  }
 }
 
 // Every short lag is summed over one block of middle ticks before the next block begins, so that it
@@ -36,10 +58,7 @@ fn sums_by_period(stretch: Stretch, lags: [Lag], period: Lag) -> List<Sum> {
   })
 
   var totals = List.filled(lags.size, Sum {})
-  for part in parts {
-    for i, sum in part { totals[i].add(sum) }
-  }
-
+  for part in parts { add_all(edit totals, part) }
   totals
 }
 

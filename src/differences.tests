@@ -3,12 +3,13 @@ import ./intervals
 import ./plain
 import ./run
 import ./times { Nanos }
+import ./timing { Extent }
 
 const usual = 10_000_000_000
 
-// A stretch with these timing errors, in runs of at most so many beats. NaN is a missed tick.
-fn stretch_with(errors: [F64], run_size: Int = 1 << 20) -> Stretch {
-  var stretch = Stretch {}
+// One stretch with these timing errors, in runs of at most so many beats. NaN is a missed tick.
+fn timing_with(errors: [F64], run_size: Int = 1 << 20) -> Timing {
+  var runs = List<run.Run>()
   for start in 0..errors.size by run_size {
     var ticks = List<Nanos>()
     for i in start..min(start + run_size, errors.size) {
@@ -16,17 +17,17 @@ fn stretch_with(errors: [F64], run_size: Int = 1 << 20) -> Stretch {
     }
 
     zeros = if ticks.all(tick => tick % 1000 == 0) { 3 } else { 0 }
-    for part in take run.split(ticks, zeros, usual) {
-      last = stretch.runs.last()?.last else part.first - usual
-      stretch.add((part.first - last - usual / 2) / usual, part)
-    }
+    runs.append(run.split(ticks, zeros, usual))
   }
 
-  stretch
+  starts: List<Size> = runs.map(part => (part.first - runs[0].first + usual / 2) / usual)
+  size = (starts.last() else 0) + (runs.last()?.size() else 0)
+  stretches: List<Extent> = [Extent { first_run: 0, run_count: runs.size, size }]
+  Timing { beat: usual, runs, starts, stretches, ticks: 0, missed: 0, span: 0, is_cut_short: false }
 }
 
 fn expect_plain_sums(errors: [F64], lags: [Lag], run_size: Int = 1 << 20) {
-  found = sums(stretch_with(errors, run_size), lags)
+  found = sums(timing_with(errors, run_size), lags)
   expect found.size == lags.size
   for i, lag in lags {
     expected = plain.sum(errors, lag)
@@ -42,12 +43,12 @@ fn random_errors(size: Size, seed: Int, missed: F64) -> List<F64> {
 }
 
 test "a small case, worked by hand" {
-  expect sums(stretch_with([0.0, 1.0, 0.0, 3.0, 0.0]), [1, 2, 3])
+  expect sums(timing_with([0.0, 1.0, 0.0, 3.0, 0.0]), [1, 2, 3])
     == [Sum { squares: 56.0, samples: 3 }, Sum { squares: 0.0, samples: 1 }, Sum {}]
 }
 
 test "a missed tick drops only the differences that need it" {
-  expect sums(stretch_with([0.0, F64.nan(), 2.0, 3.0, 7.0]), [1, 2])
+  expect sums(timing_with([0.0, F64.nan(), 2.0, 3.0, 7.0]), [1, 2])
     == [Sum { squares: 9.0, samples: 1 }, Sum { squares: 9.0, samples: 1 }]
 }
 
@@ -91,14 +92,15 @@ test "they agree when every difference is as large as packing allows" {
   (size, swing) = each((9000, 12_000), (9000, 2044), (9000, 2043), (300, 8188))
   step = each(128, 1000, 128_000)
   errors = List.filled_by(size + 1, i => F64(i % 2 * (swing * step - Int(step == 128))))
-  expect stretch_with(errors).runs[0].slots.times is :packed(_)
+  expect timing_with(errors).runs[0].slots.times is :packed(_)
   expect_plain_sums(errors, [1, 2])
 }
 
 test "the period doesn't change the sums" (period: u8, seed: Int) {
   errors = random_errors(700, seed, 0.05)
   lags: List<Lag> = [300, 1, 7, 40, 128, 255]
-  for i, found in sums_by_period(stretch_with(errors, 90), lags, Int(period) + 1) {
+  timing = timing_with(errors, 90)
+  for i, found in sums_by_period(timing.stretch(timing.stretches[0]), lags, Int(period) + 1) {
     expected = plain.sum(errors, lags[i])
     expect found.samples == expected.samples
     expect (found.squares - expected.squares).abs() <= 1e-12 * expected.squares

@@ -15,8 +15,8 @@ pub type Slots {
   pub readonly times: Times,
 }
 
-// An empty slot's time means nothing.
-pub type Times = packed(Packed) | whole(List<Int>)
+// An empty slot's time means nothing. The Box keeps a log of many short runs smaller.
+pub type Times = packed(Box<Packed>) | whole(List<Int>)
 
 // The spans are in order, and the first begins at slot 0.
 pub fn Slots.of(spans: [Span], zeros: Zeros) -> Slots {
@@ -28,7 +28,7 @@ pub fn Slots.of(spans: [Span], zeros: Zeros) -> Slots {
   }
 
   if Packed.of(spans, size, zeros) is some(small) {
-    return Slots { size, zeros, filled, times: :packed(small) }
+    return Slots { size, zeros, filled, times: :packed(Box.of(small)) }
   }
 
   var whole = List<Int>()

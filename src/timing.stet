@@ -4,26 +4,30 @@ import ./run { Run }
 import ./tick_log { Log }
 import ./times { Nanos }
 
-// So many beats in a row that were all counted. Those between two runs were missed.
+// So many beats in a row that were all counted. Those between two of its runs were missed.
 pub data Stretch {
-  runs: List<Run> = [],
-  starts: List<Size> = [],  // the number of each run's first beat
-  size: Size = 0,
+  runs: [Run],
+  starts: [Size],  // the number of each run's first beat
+  size: Size,
 }
 
-pub fn Stretch.add(edit self, missed: Size, take next: Run) {
-  @starts.push(@size + missed)
-  @size += missed + next.size()
-  @runs.push(next)
-}
+// A Stretch, by where its runs are among the log's.
+pub data Extent { first_run: Size, run_count: Size, size: Size }
 
 pub data Timing {
   beat: Beat,
-  stretches: List<Stretch>,  // Nothing is known of one's timing against another's.
+  runs: List<Run>,
+  starts: List<Size>,
+  stretches: List<Extent>,  // Nothing is known of one's timing against another's.
   ticks: Size,
   missed: Size,
   span: Nanos,  // from the first tick to the last
   is_cut_short: Bool,
+}
+
+pub fn Timing.stretch(self, extent: Extent) -> Stretch {
+  (first, end) = (extent.first_run, extent.first_run + extent.run_count)
+  Stretch { runs: @runs[first..end], starts: @starts[first..end], size: extent.size }
 }
 
 pub type Unusable = too_few_ticks | stray_tick(at: Nanos, gap: Int, beat: Beat)
@@ -33,15 +37,16 @@ const min_ticks = 3
 
 pub fn Timing.of(take log: Log, max_missed: MaxMissed) -> Timing {
   is_cut_short = log.is_cut_short
-  runs = log.into_runs()
+  var runs = log.into_runs()
   ticks = runs.sum(each => each.tick_count)
   if ticks < min_ticks { fail Unusable.too_few_ticks }
 
   span = runs[runs.size - 1].last - runs[0].first
   usual = beat.find(runs)
-  stretches = join(recount(runs, usual, max_missed), usual, max_missed)
+  runs = recount(runs, usual, max_missed)
+  (starts, stretches) = join(runs, usual, max_missed)
   missed = stretches.sum(stretch => stretch.size) - ticks
-  Timing { beat: usual, stretches, ticks, missed, span, is_cut_short }
+  Timing { beat: usual, runs, starts, stretches, ticks, missed, span, is_cut_short }
 }
 
 // Returns runs of the same ticks, whose gaps all have the counts that this beat gives them.
@@ -56,26 +61,33 @@ fn recount(take runs: List<Run>, usual: Beat, max_missed: MaxMissed) -> List<Run
     }
   })
 
+  all.reserve_exact(groups.sum(group => group.size))
   for group in take groups { all.append(group) }
   all
 }
 
-fn join(take runs: List<Run>, usual: Beat, max_missed: MaxMissed) -> List<Stretch> {
-  var stretches = List<Stretch>(), stretch = Stretch {}
-  for next in take runs {
-    var missed = 0
-    if stretch.runs.last()?.last is some(last) {
-      gap = next.first - last
+// Returns where each run starts in its stretch, and the stretches.
+fn join(runs: [Run], usual: Beat, max_missed: MaxMissed) -> (List<Size>, List<Extent>) {
+  var starts = List<Size>(), stretches = List<Extent>()
+  var stretch = Extent { first_run: 0, run_count: 0, size: 0 }
+  for i, next in runs {
+    if i > 0 {
+      gap = next.first - runs[i - 1].last
       match beat.measure(gap, usual, max_missed) {
-        :counted(beats, _) => missed = beats - 1
-        :uncountable => stretches.push(replace(edit stretch, Stretch {}))
+        :counted(beats, _) => stretch.size += beats - 1
+        :uncountable => {
+          stretches.push(stretch)
+          stretch = Extent { first_run: i, run_count: 0, size: 0 }
+        }
         :too_short => fail Unusable.stray_tick(next.first, gap, usual)
       }
     }
 
-    stretch.add(missed, next)
+    starts.push(stretch.size)
+    stretch.size += next.size()
+    stretch.run_count += 1
   }
 
   stretches.push(stretch)
-  stretches
+  (starts, stretches)
 }

@@ -17,7 +17,7 @@ fn Stretch.errors(self, usual: Beat) -> List<F64> {
   errors
 }
 
-fn Timing.errors(self) -> Text { "{@stretches.map(stretch => stretch.errors(@beat))}" }
+fn Timing.errors(self) -> Text { "{@stretches.map(extent => @stretch(extent).errors(@beat))}" }
 
 fn errors_of(ticks: [Int], max_missed: MaxMissed = 2) -> Text {
   Timing.of(logs.of(ticks), max_missed).errors()
