@@ -137,10 +137,7 @@ inline fn Layout.convert(self, text: [u8], groups: Size, edit ticks: List<Nanos>
   of_ones = @weights_of_ones
   of_pairs = @weights_of_pairs
   of_fours = @weights_of_fours
-  start = ticks.size
-  var rest = text[@window_start..], before = [u64(ticks[start - 1]); 8]
-  ticks.grow_by(groups * group_size, 0)
-  edit out = ticks[start..]
+  var rest = text[@window_start..], before = [u64(ticks[ticks.size - 1]); 8]
   for number in 0..groups {
     group = rest[..(group_size - 1) * width + window]
     var halves = [[i32(0); 16]; 2]
@@ -173,19 +170,16 @@ inline fn Layout.convert(self, text: [u8], groups: Size, edit ticks: List<Nanos>
       row[k] = u64(base) +% digits *% u64(unit)
     }
 
-    var faults: u8 = 0
+    var faults: u8 = 0, found: [Nanos; 8] = [0; 8]
     for k in 0..8 {
       is_in_range = row[k] <= times.max_seconds * times.second
       previous = if k == 0 { before[7] } else { row[k - 1] }
       faults |= if is_in_range & (row[k] > previous) { 0 } else { u8(1) << k }
-      out[group_size * number + k] = if is_in_range { Int(row[k]) } else { 0 }
+      found[k] = if is_in_range { Int(row[k]) } else { 0 }
     }
 
-    if faults != 0 {
-      ticks.truncate(start + group_size * number)
-      return number
-    }
-
+    if faults != 0 { return number }
+    ticks.extend(found)
     before = row
     rest = rest[group_size * width..]
   }
