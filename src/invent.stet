@@ -1,6 +1,5 @@
 // Invents the log of a clock that has jitter, a steady gain and a slow drift.
 import cli
-import hint
 import random
 import ./times { Nanos }
 
@@ -91,11 +90,16 @@ pub fn Clock.piece(self, index: Int) -> List<u8> {
   out
 }
 
-// Draws each tick's jitter, in standard deviations, and whether it's logged.
-fn draw(take rng: random.Rng, miss: F64, edit noise: [F64], edit is_logged: [Bool]) -> random.Rng {
+// Draws each tick's jitter, in standard deviations, and whether it's logged. A simd function isn't
+// inlined, which leaves this loop enough registers for the generator.
+simd fn draw(
+  take rng: random.Rng,
+  miss: F64,
+  edit noise: [F64],
+  edit is_logged: [Bool],
+) -> random.Rng {
   require is_logged.size == noise.size
 
-  hint.no_inline()  // By itself, this loop keeps the generator in registers.
   for i in 0..noise.size {
     noise[i] = rng.normal()
     is_logged[i] = rng.float() >= miss

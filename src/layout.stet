@@ -1,6 +1,5 @@
 // Reads many lines at once, with vector instructions, as long as they're laid out like the line
 // before them. Nearly every line of a real log is: it differs only in its last few digits.
-import arrays
 import masks
 import ./times { Nanos, Zeros }
 
@@ -61,20 +60,23 @@ pub fn Layout.of(line: [u8], time: Nanos) -> Layout? {
   pairs = joined<8>(radix)
   fours = joined<4>(pairs)
   zeros = times.max_places - places
-  var digit_bits = [u8(0); 64]
+
+  // A vector holds four windows.
+  var digit_bits = [u8(0); 64], weights_of_ones = [i8(1); 64]
   for i in 0..64 {
     digit_bits[i] = if radix[i % window] == 10 { 15 } else { 0 }
   }
 
+  for i in 0..64 by 2 { weights_of_ones[i] = i8(radix[(i + 1) % window]) }
   Layout {
     width,
     lowest,
     spread,
     window_start,
     digit_bits,
-    weights_of_ones: arrays.map(weights<64>(radix), weight => i8(weight)),
-    weights_of_pairs: arrays.map(weights<32>(pairs), weight => i16(weight)),
-    weights_of_fours: arrays.map(weights<32>(fours), weight => i16(weight)),
+    weights_of_ones,
+    weights_of_pairs: weights(pairs),
+    weights_of_fours: weights(fours),
     weight_of_eight: u32(fours[2] * fours[3]),
     zeros,
     base: time - free_digits * times.unit(zeros),
@@ -87,9 +89,9 @@ inline fn joined<n>(radix: [Int]) -> [Int; n] {
   products
 }
 
-inline fn weights<n>(radix: [Int]) -> [Int; n] {
-  var row = [1; n]
-  for i in 0..n / 2 { row[2 * i] = radix[(2 * i + 1) % radix.size] }
+inline fn weights(radix: [Int]) -> [i16; 32] {
+  var row = [i16(1); 32]
+  for i in 0..32 by 2 { row[i] = i16(radix[(i + 1) % radix.size]) }
   row
 }
 

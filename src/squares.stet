@@ -1,6 +1,5 @@
 // Squares second differences and adds them up, with vector instructions. A bit for each difference
 // says whether all three of its ticks are there, and the others count as zero.
-import hint
 import ./packed
 import ./packed_squares { Part }
 import ./slots { Slots }
@@ -79,7 +78,6 @@ const max_copied = 512
 
 // This is the slowest way, but it works however the times are kept.
 fn sum_copies(early: Place, middle: Place, late: Place, count: Size, known: [u32]) -> F64 {
-  hint.no_inline()  // The other ways needn't make room on the stack.
   var a = [0; max_copied], b = [0; max_copied], c = [0; max_copied]
   early.slots.copy_times(early.slot, edit a[..count])
   middle.slots.copy_times(middle.slot, edit b[..count])
