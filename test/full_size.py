@@ -16,6 +16,10 @@ def report_on(*options):
     with open("ticks.log", "wb") as log:
         subprocess.run([PROGRAM, "invent", "--ticks", str(TICKS), *options], stdout=log, check=True)
 
+    return report()
+
+
+def report():
     text = subprocess.check_output([PROGRAM, "report", "ticks.log"], encoding="utf-8")
     _, table, footer = text.split("\n\n")
     assert footer == "The log has too few ticks for intervals of 6 weeks or more.\n", footer
@@ -53,9 +57,27 @@ def check_running_sum(rows, lags):
         assert f"{rows[lag][1]:.3e}" == f"{expected:.3e}", (lag, rows[lag], expected)
 
 
+def check_microseconds(rows):
+    """Rewrites ticks.log in Unix time to the microsecond, which is packed in another way."""
+    os.rename("ticks.log", "nanoseconds.log")
+    with open("nanoseconds.log", "rb") as source, open("ticks.log", "wb") as log:
+        for line in source:
+            seconds, fraction = line.split(b".")
+            log.write(b"%d.%s\n" % (int(seconds) + 1_799_193_600, fraction[:6]))
+
+    # Rounding adds a jitter of 0.3 us, which changes no figure by more than its last digit.
+    for lag, (samples, deviation) in report().items():
+        assert samples == rows[lag][0], (lag, samples, rows[lag])
+        assert abs(deviation / rows[lag][1] - 1) < 0.001, (lag, deviation, rows[lag])
+
+
 rows = report_on("--jitter", "50us", "--gain=-0.005", "--drift", "0.0001", "--miss", "0.01")
 check_theory(rows, jitter=50e-6, drift=0.0001)
 check_running_sum(rows, [1, DAY, max(rows)])
+check_microseconds(rows)
+
+# This clock is too rough for its times to be packed.
+check_theory(report_on("--jitter", "5ms", "--drift", "0", "--miss", "0.01"), jitter=5e-3, drift=0)
 
 # A second difference of rounded times is off by 2 ns at most.
 for lag, (_, deviation) in report_on("--jitter", "0s", "--gain", "7", "--drift", "0").items():
