@@ -18,6 +18,14 @@ pub spec fn is_rising(ticks: [Nanos]) -> Bool {
   every i in 1..ticks.size { ticks[i - 1] < ticks[i] }
 }
 
+// The runs' ticks rise, and each run's ends are what it says they are.
+spec fn are_rising(runs: [Run]) -> Bool {
+  is_rising(run.all_ticks(runs))
+    and runs.all(
+      part => part.slots.ticks().first() == part.first and part.slots.ticks().last() == part.last
+    )
+}
+
 // A problem is kept here instead of failing, since a piece doesn't know its lines' numbers.
 pub type Piece {
   ticks: List<Nanos> = [],
@@ -27,7 +35,7 @@ pub type Piece {
   problem: Problem? = none,
   is_cut_short: Bool = false,
 }
-  tested claim is_rising(@ticks)
+  tested claim is_rising(@ticks) and @ticks.all(tick => tick % times.unit(@zeros) == 0)
 
 pub fn Piece.with_room(tick_count: Size) -> Piece {
   var piece = Piece {}
@@ -113,6 +121,7 @@ pub type Section {
   problem: Problem?,
   is_cut_short: Bool,
 }
+  tested claim are_rising(@runs)
 
 pub fn Section.has_problem(self) -> Bool { @problem is not none }
 
@@ -131,7 +140,7 @@ pub type Log {
   pub readonly is_cut_short: Bool = false,  // A last line with no ending was left out.
   lines: Int = 0,
 }
-  tested claim is_rising(run.all_ticks(@runs))
+  tested claim are_rising(@runs)
 
 pub fn Log.new() -> Log { Log {} }
 
