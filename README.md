@@ -29,7 +29,11 @@ The deviation is how much the clock's rate typically changes from one interval t
 fraction and in seconds a day. A shorter bar is steadier. Jitter averages away, so it makes the bars
 shrink down the page, and drift makes them grow again. This clock is at its best over four hours.
 
-Ten million ticks take about 0.2 s and 170 MB on four cores, most of it to read the file.
+On four cores with AVX-512, a report on ten million ticks takes about 45 ms and 43 MB, or 36 ms and
+32 MB if they're logged to the microsecond. Inventing them takes about 75 ms and 10 MB.
+`slow/load.py` times those. It's quickest for a file whose lines all have the same number of places,
+and whose ticks keep within a millisecond or so of an even beat for hours at a time. Other logs take
+80 to 240 ms and up to 100 MB. Each stop takes about 400 bytes more.
 
 ## The log
 Each line has one tick's time in seconds, such as `12.345` or `1799193600.123456789`, from any
@@ -61,17 +65,21 @@ each time to a nanosecond shows, as less than 1e-09 at one second.
 ## What's proved
 - An interval that's too long, as above, gets no figure. Splitting the log at its stops, counting
   the samples, giving every other interval a figure and printing the rows are only tested.
-- The times in an accepted log always rise. Reading a time from its text is only tested.
-- Given the beat, a gap is counted as so many beats exactly when it's within a quarter of a beat of
-  that many and misses no more ticks than allowed, and its timing error is exact. Finding the beat
-  is only tested.
+- Given the beat, the rule for a gap counts it as so many beats exactly when it's within a quarter
+  of a beat of that many and misses no more ticks than allowed. Most gaps are counted by quicker
+  code, against a guess at the beat. That it agrees with the rule is only tested, as is finding the
+  beat.
 
 ## What's only tested
 - The vector sums agree with a plain running sum to one part in 10^12, on generated logs with missed
-  ticks. The figures also match NIST's published test case, and on ten million ticks, both theory
-  and a sum in exact integers.
+  ticks, however their times are packed. The figures also match NIST's published test case, and on
+  ten million ticks, both theory and a sum in exact integers.
+- The times in an accepted log always rise, and packing them loses nothing.
+- Reading many lines at once, or a file on several cores, gives what reading line by line does.
 - A constant gain shows zero, or only the rounding of the log's times.
 - A damaged log is refused at the right line.
 - An invented log has the jitter and drift that were asked for.
 
-Overflows and indexes that aren't proved safe are checked as the program runs.
+Overflows and indexes that aren't proved safe are checked as the program runs, except in the vector
+loops that read, pack and sum the times. Their arithmetic wraps, and comments there say why the
+answers are still exact.
