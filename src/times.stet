@@ -2,6 +2,8 @@
 //
 // Times are whole nanoseconds. A float that held a Unix time would be off by up to 119 ns, which
 // would show up as jitter.
+part proofs/times
+
 import decimal
 
 pub const second = 1_000_000_000
@@ -22,9 +24,30 @@ const units: List<u32> = List.filled_by(max_places + 1, zeros => u32(Int(10).pow
 // The nanoseconds that the last of the other places stands for.
 pub fn unit(zeros: Zeros) -> u32 { units[zeros] }
 
-// Returns none unless the text is digits, or digits on both sides of a point, and is in range.
-// A longer fraction than nine places is rounded to the nearest nanosecond.
+pub spec fn is_digits(text: [u8]) -> Bool {
+  text.size > 0 and every byte in text { '0' <= byte <= '9' }
+}
+
+// The nanoseconds that are nearest to a decimal fraction of a second. A half is rounded up.
+pub spec fn nearest_nanos(digits: [u8]) -> Int {
+  scale = Int(10).power(digits.size)
+  (2 * value_of_digits(digits, 10) * second + scale) / (2 * scale)
+}
+
+// A time is written as digits, or digits on both sides of a point, and has to be in range.
+pub spec fn spelled(text: [u8]) -> Nanos? {
+  opaque
+
+  (whole, fraction) = text.cut('.')
+  digits = fraction else ['0']
+  if not (is_digits(whole) and is_digits(digits)) { return none }
+  time = value_of_digits(whole, 10) * second + nearest_nanos(digits)
+  if 0 <= time <= max_seconds * second { time } else { none }
+}
+
 pub fn parse(text: [u8]) -> Nanos? {
+  claim result == spelled(text)
+
   (whole, fraction) = text.cut('.')
   seconds = try whole.parse_digits_max(10, max_seconds)
   nanos = if fraction is some(digits) { try parse_fraction(digits) } else { 0 }
@@ -32,6 +55,10 @@ pub fn parse(text: [u8]) -> Nanos? {
 }
 
 fn parse_fraction(digits: [u8]) -> Int? {
+  claim (result is not none) == is_digits(digits)
+  claim if result is some(nanos) { nanos == nearest_nanos(digits) and nanos >= 0 }
+
+  proof if is_digits(digits) { rounding_needs_one_digit(digits) }
   kept = digits.first_items(max_places)
   extra = digits[kept.size..]
   if not extra.all(byte => byte.is_digit()) { return none }
