@@ -4,7 +4,6 @@
 import masks
 import ./beat { Beat, MaxMissed }
 import ./slots { Slots, Span }
-import ./tick_log
 import ./times { Nanos, Zeros }
 
 // A longer gap ends the run, so that a few ticks can't take much memory.
@@ -45,7 +44,7 @@ pub fn split(
   beat: Beat,
   max_missed: MaxMissed = max_empty_slots,
 ) -> List<Run> {
-  tested claim if tick_log.is_rising(ticks) and ticks.all(tick => tick % times.unit(zeros) == 0) {
+  tested claim if times.is_rising(ticks) and ticks.all(tick => tick % times.unit(zeros) == 0) {
     all_ticks(result) == ticks
   }
 

@@ -5,7 +5,7 @@
 import ./beat
 import ./layout { Layout }
 import ./run { Run }
-import ./times { Nanos, Zeros }
+import ./times { Nanos, Zeros, is_rising }
 
 pub table Problem | message: Str {
   not_a_time      | "expected a time in seconds, such as 12.345, from 0 to 9000000000"
@@ -13,10 +13,6 @@ pub table Problem | message: Str {
 }
 
 pub data BadLine { number: Int, problem: Problem }
-
-pub spec fn is_rising(ticks: [Nanos]) -> Bool {
-  every i in 1..ticks.size { ticks[i - 1] < ticks[i] }
-}
 
 // The runs' ticks rise, and each run's ends are what it says they are.
 spec fn are_rising(runs: [Run]) -> Bool {
@@ -77,6 +73,8 @@ fn is_skipped(line: [u8]) -> Bool { line.is_empty() or line[0] == '#' }
 
 // Returns the line's time, if that was added.
 fn Piece.add_line(edit self, line: [u8]) -> Nanos? {
+  claim if result is some(time) { times.spelled(line) == time }
+
   @lines += 1
   if is_skipped(line) { return none }
   time = times.parse(line) else {
@@ -101,6 +99,8 @@ fn Piece.add_line(edit self, line: [u8]) -> Nanos? {
 // Adds lines from the start of the text that look like the one just added, and returns their size
 // in bytes. It leaves any line that has a problem.
 fn Piece.add_similar(edit self, line: [u8], time: Nanos, text: [u8]) -> Size {
+  proved require layout.is_line(line) and times.spelled(line.trim()) == time
+
   // Making a Layout takes as long as reading several lines, so first see if it's likely to pay.
   for count in 1..=2 * layout.group_size {
     if text.get(count * line.size - 1) != '\n' { return 0 }

@@ -22,7 +22,21 @@ pub type Zeros = Int where 0 <= it <= max_places
 const units: List<u32> = List.filled_by(max_places + 1, zeros => u32(Int(10).pow(zeros)))
 
 // The nanoseconds that the last of the other places stands for.
-pub fn unit(zeros: Zeros) -> u32 { units[zeros] }
+pub fn unit(zeros: Zeros) -> u32 {
+  claim result == Int(10).power(zeros) and 1 <= result <= second
+
+  units[zeros]
+}
+
+pub spec fn ends_in_zeros(time: Int, zeros: Zeros) -> Bool {
+  opaque
+
+  time % Int(10).power(zeros) == 0
+}
+
+pub spec fn is_rising(ticks: [Nanos]) -> Bool {
+  every i in 1..ticks.size { ticks[i - 1] < ticks[i] }
+}
 
 pub spec fn is_digits(text: [u8]) -> Bool {
   text.size > 0 and every byte in text { '0' <= byte <= '9' }
