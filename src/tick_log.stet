@@ -2,6 +2,8 @@
 //
 // The log arrives in pieces of whole lines. Each can be parsed and put in runs by itself, on any
 // core, and they're then added to a Log in order.
+part proofs/tick_log
+
 import ./beat
 import ./layout { Layout }
 import ./run { Run }
@@ -22,6 +24,40 @@ spec fn are_rising(runs: [Run]) -> Bool {
     )
 }
 
+// What's known of a text so far, when it's read in the plain way, one line at a time.
+pub spec data Reading {
+  ticks: List<Nanos> = [],
+  lines: Int = 0,
+  first_tick_line: Int = 0,
+  problem: Problem? = none,
+  is_cut_short: Bool = false,
+}
+
+spec fn is_blank_or_comment(line: [u8]) -> Bool { line.trim().first() is none | some('#') }
+
+spec fn Reading.after_line(self, line: [u8]) -> Reading {
+  opaque
+
+  next = Reading { ..self, lines: @lines + 1 }
+  if is_blank_or_comment(line) { return next }
+  time = times.spelled(line.trim()) else return Reading { ..next, problem: :not_a_time }
+  last = @ticks.last() else return Reading { ..next, ticks: [time], first_tick_line: next.lines }
+  if time > last {
+    Reading { ..next, ticks: @ticks + [time] }
+  } else {
+    Reading { ..next, problem: :not_later }
+  }
+}
+
+// Reading stops at the first problem.
+pub spec fn Reading.after(self, text: [u8]) -> Reading {
+  decreases text.size
+
+  if text.is_empty() or @problem is not none { return self }
+  end = text.find('\n') else return Reading { ..self, is_cut_short: not is_blank_or_comment(text) }
+  @after_line(text[..end + 1]).after(text[end + 1..])
+}
+
 // A problem is kept here instead of failing, since a piece doesn't know its lines' numbers.
 pub type Piece {
   ticks: List<Nanos> = [],
@@ -31,15 +67,29 @@ pub type Piece {
   problem: Problem? = none,
   is_cut_short: Bool = false,
 }
-  tested claim is_rising(@ticks) and @ticks.all(tick => tick % times.unit(@zeros) == 0)
+  claim is_rising(@ticks) and times.all_end_in_zeros(@ticks, @zeros)
+
+pub spec fn Piece.reading(self) -> Reading {
+  Reading {
+    ticks: @ticks,
+    lines: @lines,
+    first_tick_line: @first_tick_line,
+    problem: @problem,
+    is_cut_short: @is_cut_short,
+  }
+}
 
 pub fn Piece.with_room(tick_count: Size) -> Piece {
+  claim result.reading() == Reading {}
+
   var piece = Piece {}
   piece.ticks.reserve(tick_count)
   piece
 }
 
 pub fn Piece.parse(text: [u8]) -> Piece {
+  claim result.reading() == Reading {}.after(text)
+
   var piece = Piece {}
   piece.add_text(text)
   piece
@@ -47,6 +97,8 @@ pub fn Piece.parse(text: [u8]) -> Piece {
 
 // Empties the piece, but keeps its room.
 pub fn Piece.clear(edit self) {
+  claim @reading() == Reading {}
+
   @ticks.clear()
   self = Piece { ticks: @ticks.take() }
 }
@@ -55,8 +107,12 @@ pub fn Piece.has_problem(self) -> Bool { @problem is not none }
 
 // Only the end of the log can leave a line unfinished.
 pub fn Piece.add_text(edit self, text: [u8]) {
+  claim @reading() == (old self).reading().after(text)
+
   var at: Size = 0
   while at < text.size and not @has_problem() {
+    invariant at <= text.size and @reading().after(text[at..]) == (old self).reading().after(text)
+
     length = text[at..].find('\n') else {
       // A logger may be partway through this line, and half of a time still looks like a time.
       @is_cut_short = not is_skipped(text[at..].trim())
@@ -64,8 +120,10 @@ pub fn Piece.add_text(edit self, text: [u8]) {
     }
 
     line = text[at..at + length + 1]
+    prove text[at..][..length + 1] == line and text[at..][length + 1..] == text[at + line.size..]
+    prove @reading().after(text[at..]) == @reading().after_line(line).after(text[at + line.size..])
     at += line.size
-    if @add_line(line.trim()) is some(time) { at += @add_similar(line, time, text[at..]) }
+    if @add_line(line) is some(time) { at += @add_similar(line, time, text[at..]) }
   }
 }
 
@@ -73,11 +131,15 @@ fn is_skipped(line: [u8]) -> Bool { line.is_empty() or line[0] == '#' }
 
 // Returns the line's time, if that was added.
 fn Piece.add_line(edit self, line: [u8]) -> Nanos? {
-  claim if result is some(time) { times.spelled(line) == time }
+  claim @reading() == (old self).reading().after_line(line)
+  claim if result is some(time) {
+    times.spelled(line.trim()) == time and @ticks.size > 0 and @problem == old @problem
+  }
 
   @lines += 1
-  if is_skipped(line) { return none }
-  time = times.parse(line) else {
+  text = line.trim()
+  if is_skipped(text) { return none }
+  time = times.parse(text) else {
     @problem = :not_a_time
     return none
   }
@@ -91,7 +153,14 @@ fn Piece.add_line(edit self, line: [u8]) -> Nanos? {
     else => {}
   }
 
-  while @zeros > 0 and time % times.unit(@zeros) != 0 { @zeros -= 1 }
+  while @zeros > 0 and time % times.unit(@zeros) != 0 {
+    invariant @zeros <= old @zeros
+
+    @zeros -= 1
+  }
+
+  proof times.fewer_zeros(@ticks, old @zeros, @zeros)
+  prove times.ends_in_zeros(time, @zeros)
   @ticks.push(time)
   time
 }
@@ -100,6 +169,8 @@ fn Piece.add_line(edit self, line: [u8]) -> Nanos? {
 // in bytes. It leaves any line that has a problem.
 fn Piece.add_similar(edit self, line: [u8], time: Nanos, text: [u8]) -> Size {
   proved require layout.is_line(line) and times.spelled(line.trim()) == time
+  proved require @problem is none and @ticks.size > 0
+  claim result <= text.size and @reading().after(text[result..]) == (old self).reading().after(text)
 
   // Making a Layout takes as long as reading several lines, so first see if it's likely to pay.
   for count in 1..=2 * layout.group_size {
@@ -108,6 +179,11 @@ fn Piece.add_similar(edit self, line: [u8], time: Nanos, text: [u8]) -> Size {
 
   similar = Layout.of(line, time) else return 0
   added = similar.read(text, edit @ticks)
+  proof {
+    reads_like_lines((old self).reading(), similar, text, @ticks, added)
+    still_rising(similar, text, added, old @ticks, @ticks, @zeros)
+  }
+
   @zeros = min(@zeros, similar.zeros)
   @lines += added
   added * line.size

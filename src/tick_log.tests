@@ -69,7 +69,7 @@ fn plain_parse(text: [u8]) -> Piece {
   for line in text.split_inclusive('\n') {
     if piece.problem is not none { break }
     if line.ends_with("\n") {
-      _ = piece.add_line(line.trim())
+      _ = piece.add_line(line)
     } else {
       piece.is_cut_short = not is_skipped(line.trim())
     }

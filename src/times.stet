@@ -38,6 +38,10 @@ pub spec fn is_rising(ticks: [Nanos]) -> Bool {
   every i in 1..ticks.size { ticks[i - 1] < ticks[i] }
 }
 
+pub spec fn all_end_in_zeros(ticks: [Nanos], zeros: Zeros) -> Bool {
+  every tick in ticks { ends_in_zeros(tick, zeros) }
+}
+
 pub spec fn is_digits(text: [u8]) -> Bool {
   text.size > 0 and every byte in text { '0' <= byte <= '9' }
 }

@@ -70,3 +70,15 @@ proof fn rounds_by_digit(kept: Int, digit: Int, rest: Int, scale: Int) {
 
   cases digit
 }
+
+pub proof fn fewer_zeros(ticks: [Nanos], zeros: Zeros, fewer: Zeros) {
+  require fewer <= zeros, all_end_in_zeros(ticks, zeros)
+  claim all_end_in_zeros(ticks, fewer)
+
+  (unit, rest) = (Int(10).power(fewer), Int(10).power(zeros - fewer))
+  power_of_sum(10, fewer, zeros - fewer)
+  prove every tick in ticks { ends_in_zeros(tick, fewer) } by {
+    unfold ends_in_zeros(tick, zeros)
+    division_is_unique(tick, unit, tick / Int(10).power(zeros) * rest, 0)
+  }
+}

@@ -1,0 +1,84 @@
+part of tick_log
+
+proof fn reads_tick_line(reading: Reading, text: [u8], width: Int, time: Nanos) {
+  require 0 <= width <= text.size, layout.holds(text[..width], time)
+  require reading.problem is none, reading.ticks.last() is some(last) and last < time
+  claim reading.after(text)
+    == Reading { ..reading, ticks: reading.ticks + [time], lines: reading.lines + 1 }.after(
+      text[width..]
+    )
+
+  line = text[..width]
+  unfold layout.holds(line, time)
+  prove line[width - 1] == '\n'
+  prove text.find('\n') == width - 1
+  prove not is_blank_or_comment(line) by { unfold times.spelled(line.trim()) }
+  unfold reading.after_line(line)
+}
+
+proof fn reads_like_lines(
+  reading: Reading,
+  similar: Layout,
+  text: [u8],
+  ticks: [Nanos],
+  count: Int,
+) {
+  require reading.problem is none, similar.adds(text, count, reading.ticks, ticks)
+  decreases count
+  claim 0 <= count * similar.width <= text.size
+  claim reading.after(text) == Reading { ..reading, ticks, lines: reading.lines + count }.after(
+    text[count * similar.width..]
+  )
+
+  if count > 0 {
+    (width, before, time) = (similar.width, ticks[..ticks.size - 1], ticks[ticks.size - 1])
+    reads_like_lines(reading, similar, text, before, count - 1)
+    line = layout.line_at(text, width, count - 1)
+    rest = text[(count - 1) * width..]
+    prove layout.holds(line, time)
+    prove line.size > 0 by { unfold layout.holds(line, time) }
+    prove width <= rest.size and line == rest[..width] by {
+      unfold layout.line_at(text, width, count - 1)
+    }
+
+    reads_tick_line(
+      Reading { ..reading, ticks: before, lines: reading.lines + count - 1 },
+      rest,
+      width,
+      time,
+    )
+    prove before + [time] == ticks and rest[width..] == text[count * width..]
+  }
+}
+
+proof fn still_rising(
+  similar: Layout,
+  text: [u8],
+  count: Int,
+  before: [Nanos],
+  ticks: [Nanos],
+  zeros: Zeros,
+) {
+  require similar.adds(text, count, before, ticks),
+    is_rising(before),
+    times.all_end_in_zeros(before, zeros)
+  claim is_rising(ticks) and times.all_end_in_zeros(ticks, min(zeros, similar.zeros))
+
+  times.fewer_zeros(before, zeros, min(zeros, similar.zeros))
+  times.fewer_zeros(ticks[before.size..], similar.zeros, min(zeros, similar.zeros))
+  prove ticks == before + ticks[before.size..]
+}
+
+// A text that's cut after any of its lines reads the same in two parts as whole.
+pub proof fn reads_in_parts(reading: Reading, first: [u8], second: [u8]) {
+  require first.last() is none | some('\n')
+  decreases first.size
+  claim reading.after(first).after(second) == reading.after(first + second)
+
+  if reading.problem is none and first.find('\n') is some(end) {
+    prove (first + second).find('\n') == end
+    prove (first + second)[..end + 1] == first[..end + 1]
+    prove (first + second)[end + 1..] == first[end + 1..] + second
+    reads_in_parts(reading.after_line(first[..end + 1]), first[end + 1..], second)
+  }
+}
