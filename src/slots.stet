@@ -1,9 +1,56 @@
 // Holds a tick's time for each of a row of beats, apart from those whose ticks were missed.
+part proofs/slots
+
 import ./packed { Packed }
 import ./times { Nanos, Zeros }
 
 // Ticks with none missed among them, and the slot of the first.
 pub data Span { slot: Size, ticks: [Nanos] }
+
+pub spec fn Span.end(self) -> Int { @slot + @ticks.size }
+
+// The first begins at slot 0, and none is empty.
+pub spec fn are_in_order(spans: [Span]) -> Bool {
+  every i, span in spans {
+    span.ticks.size > 0 and if i == 0 { span.slot == 0 } else { spans[i - 1].end() <= span.slot }
+  }
+}
+
+// For claims, a row of beats has each one's tick, or none if that was missed.
+pub spec fn missed(count: Int) -> List<Nanos?> {
+  claim result.size == max(count, 0) and every beat in result { beat is none }
+
+  if count <= 0 { [] } else { missed(count - 1) + [none] }
+}
+
+pub spec fn heard(ticks: [Nanos]) -> List<Nanos?> {
+  claim result.size == ticks.size and every i, tick in ticks { result[i] == tick }
+
+  ticks.map(tick => some(tick))
+}
+
+pub spec fn row_of(spans: [Span]) -> List<Nanos?> {
+  claim if are_in_order(spans) {
+    result.size == if spans.last() is some(last) { last.end() } else { 0 }
+  }
+
+  last = spans.last() else return []
+  before = row_of(spans[..spans.size - 1])
+  before + missed(last.slot - before.size) + heard(last.ticks)
+}
+
+// These are the times of the row's ticks from a slot on, with anything at all for a missed one.
+pub spec fn has_times(found: [Int], row: [Nanos?], slot: Int) -> Bool {
+  every i, time in found {
+    if 0 <= slot + i < row.size and row[slot + i] is some(tick) { time == tick }
+  }
+}
+
+pub spec fn can_keep(spans: [Span], zeros: Zeros) -> Bool {
+  spans.size > 0
+    and are_in_order(spans)
+    and every span in spans { times.all_end_in_zeros(span.ticks, zeros) }
+}
 
 // Vector code may read this many words past the last slot's.
 const spare_words = 17
@@ -18,8 +65,9 @@ pub type Slots {
 // An empty slot's time means nothing. The Box keeps a log of many short runs smaller.
 pub type Times = packed(Box<Packed>) | whole(List<Int>)
 
-// The spans are in order, and the first begins at slot 0.
 pub fn Slots.of(spans: [Span], zeros: Zeros) -> Slots {
+  proved require can_keep(spans, zeros)
+
   last = spans[spans.size - 1]
   size = last.slot + last.ticks.size
   var filled = List.filled(size / 32 + spare_words, u32(0))
