@@ -1,6 +1,7 @@
 // Holds a tick's time for each of a row of beats, apart from those whose ticks were missed.
 part proofs/slots
 
+import ./bits
 import ./packed { Packed }
 import ./times { Nanos, Zeros }
 
@@ -52,6 +53,14 @@ pub spec fn can_keep(spans: [Span], zeros: Zeros) -> Bool {
     and every span in spans { times.all_end_in_zeros(span.ticks, zeros) }
 }
 
+pub spec fn ticks_in(row: [Nanos?]) -> List<Nanos> {
+  claim result.size <= row.size
+
+  last = row.last() else return []
+  before = ticks_in(row[..row.size - 1])
+  if last is some(tick) { before + [tick] } else { before }
+}
+
 // Vector code may read this many words past the last slot's.
 const spare_words = 17
 
@@ -60,6 +69,19 @@ pub type Slots {
   pub readonly zeros: Zeros,       // Every tick ends in at least so many.
   pub readonly filled: List<u32>,  // a bit for each slot, which is set if it has a tick
   pub readonly times: Times,
+
+  // What those stand for.
+  pub readonly row: ProofOnly<List<Nanos?>>,
+}
+  claim @size == @row.size and bits_match(@filled, @row)
+  claim times.all_end_in_zeros(ticks_in(@row), @zeros)
+  claim match @times {
+    :packed(small) => small.row == @row
+    :whole(all) => all.size == @size and has_times(all, @row, 0)
+  }
+
+pub spec fn bits_match(words: [u32], row: [Nanos?]) -> Bool {
+  every slot, beat in row { bits.has(words, slot) == (beat is not none) }
 }
 
 // An empty slot's time means nothing. The Box keeps a log of many short runs smaller.
@@ -67,38 +89,64 @@ pub type Times = packed(Box<Packed>) | whole(List<Int>)
 
 pub fn Slots.of(spans: [Span], zeros: Zeros) -> Slots {
   proved require can_keep(spans, zeros)
+  claim result.row == row_of(spans)
 
   last = spans[spans.size - 1]
   size = last.slot + last.ticks.size
+  row: ProofOnly<List<Nanos?>> = proof_only(row_of(spans))
+  proof row_keeps_zeros(spans, zeros)
+  prove spans[..spans.size] == spans
+
   var filled = List.filled(size / 32 + spare_words, u32(0))
-  for span in spans {
-    set_bits(edit filled, span.slot, span.slot + span.ticks.size)
+  prove bits.are_clear_from(filled, 0) by { bits.zeros_are_clear(filled) }
+  for i, span in spans {
+    invariant bits_match(filled, row_of(spans[..i]))
+    invariant bits.are_clear_from(filled, row_of(spans[..i]).size)
+
+    proof next_span(spans, i)
+    bits.set_range(edit filled, span.slot, span.slot + span.ticks.size)
   }
 
   if Packed.of(spans, size, zeros) is some(small) {
-    return Slots { size, zeros, filled, times: :packed(Box.of(small)) }
+    return Slots { size, zeros, filled, times: :packed(Box.of(small)), row }
   }
+
+  Slots { size, zeros, filled, times: :whole(whole_times(spans, size)), row }
+}
+
+fn whole_times(spans: [Span], size: Size) -> List<Int> {
+  proved require are_in_order(spans)
+  claim result.size == row_of(spans).size and has_times(result, row_of(spans), 0)
 
   var whole = List<Int>()
   whole.reserve_exact(size)
-  for span in spans {
+  for i, span in spans {
+    invariant whole.size == row_of(spans[..i]).size and has_times(whole, row_of(spans[..i]), 0)
+
+    proof next_span(spans, i)
     whole.grow_to(span.slot, 0)
-    for tick in span.ticks { whole.push(tick) }
+    for k, tick in span.ticks {
+      invariant whole.size == span.slot + k and has_times(whole, row_of(spans[..i + 1]), 0)
+
+      whole.push(tick)
+    }
   }
 
-  Slots { size, zeros, filled, times: :whole(whole) }
+  prove spans[..spans.size] == spans
+  whole
 }
 
-// No bit after `start` is set yet.
-fn set_bits(edit words: [u32], start: Size, end: Size) {
-  words[start / 32] |= u32.max_value() <<% (start % 32)
-  words[start / 32 + 1..end / 32 + 1].fill(u32.max_value())
-  words[end / 32] &= ~(u32.max_value() <<% (end % 32))
-}
+pub fn Slots.is_filled(self, slot: Size) -> Bool {
+  claim if slot < @size { result == (@row[slot] is not none) }
 
-pub fn Slots.is_filled(self, slot: Size) -> Bool { @filled[slot / 32] >> (slot % 32) & 1 != 0 }
+  prove bits.has(@filled, slot)
+    == (@filled.get(slot / 32) is some(word) and word >> (slot % 32) & 1 != 0)
+  @filled[slot / 32] >> (slot % 32) & 1 != 0
+}
 
 pub fn Slots.copy_times(self, slot: Size, edit out: [Int]) {
+  claim has_times(out, @row, slot)
+
   match @times {
     :whole(all) => out.copy_from(all[slot..slot + out.size])
     :packed(small) => small.unpack(slot, edit out)
@@ -106,31 +154,38 @@ pub fn Slots.copy_times(self, slot: Size, edit out: [Int]) {
 }
 
 pub fn Slots.ticks(self) -> List<Nanos> {
+  claim result == ticks_in(@row)
+
   var ticks = List<Nanos>()
   ticks.reserve_exact(@size)
-  var room = [0; 256]
-  for start in 0..@size by room.size {
+  var room = [0; 256], start: Size = 0
+  while start < @size {
+    invariant start <= @size and ticks == ticks_in(@row[..start])
+
     edit part = room.first_items(@size - start)
     @copy_times(start, edit part)
     for i, time in part {
+      invariant ticks == ticks_in(@row[..start + i])
+
+      proof next_tick(@row, start + i)
       if @is_filled(start + i) { ticks.push(time) }
     }
+
+    start += part.size
   }
 
+  prove @row[..start] == @row
   ticks
 }
 
 // Returns the time of the tick that has so many before it.
 pub fn Slots.tick(self, number: Size) -> Nanos {
-  var word: Size = 0, left = number
-  while @filled[word].count_ones() <= left {
-    left -= @filled[word].count_ones()
-    word += 1
-  }
+  proved require number < ticks_in(@row).size
+  claim result == ticks_in(@row)[number]
 
-  var bits = @filled[word]
-  for _ in 0..left { bits &= bits - 1 }
+  slot = bits.find(@filled, number)
+  proof tick_by_number(@filled, @row, slot, number)
   var found = [0]
-  @copy_times(32 * word + bits.trailing_zeros(), edit found)
+  @copy_times(slot, edit found)
   found[0]
 }

@@ -34,3 +34,84 @@ pub proof fn next_span(spans: [Span], i: Int) {
   ends_rise(spans, i, spans.size - 1)
   prove spans[..i + 1][..i] == spans[..i]
 }
+
+pub proof fn ticks_join(first: [Nanos?], second: [Nanos?]) {
+  decreases second.size
+  claim ticks_in(first + second) == ticks_in(first) + ticks_in(second)
+
+  if second.size > 0 {
+    ticks_join(first, second[..second.size - 1])
+    prove (first + second)[..first.size + second.size - 1] == first + second[..second.size - 1]
+  }
+}
+
+pub proof fn none_is_made_up(count: Int) {
+  decreases count
+  claim ticks_in(missed(count)).is_empty()
+
+  if count > 0 {
+    none_is_made_up(count - 1)
+    ticks_join(missed(count - 1), [none])
+  }
+}
+
+proof fn all_are_heard(ticks: [Nanos]) {
+  decreases ticks.size
+  claim ticks_in(heard(ticks)) == ticks
+
+  if ticks.size > 0 {
+    all_are_heard(ticks[..ticks.size - 1])
+    prove heard(ticks)[..ticks.size - 1] == heard(ticks[..ticks.size - 1])
+  }
+}
+
+proof fn row_keeps_zeros(spans: [Span], zeros: Zeros) {
+  require every span in spans { times.all_end_in_zeros(span.ticks, zeros) }
+  decreases spans.size
+  claim times.all_end_in_zeros(ticks_in(row_of(spans)), zeros)
+
+  if spans.last() is some(last) {
+    before = row_of(spans[..spans.size - 1])
+    row_keeps_zeros(spans[..spans.size - 1], zeros)
+    ticks_join(before, missed(last.slot - before.size))
+    ticks_join(before + missed(last.slot - before.size), heard(last.ticks))
+    none_is_made_up(last.slot - before.size)
+    all_are_heard(last.ticks)
+  }
+}
+
+proof fn next_tick(row: [Nanos?], slot: Int) {
+  require 0 <= slot < row.size
+  claim ticks_in(row[..slot + 1])
+    == ticks_in(row[..slot]) + if row[slot] is some(tick) { [tick] } else { [] }
+
+  prove row[..slot + 1][..slot] == row[..slot]
+}
+
+proof fn bits_count_ticks(words: [u32], row: [Nanos?], end: Int) {
+  require bits_match(words, row), 0 <= end <= row.size
+  decreases end
+  claim bits.count(words, end) == ticks_in(row[..end]).size
+
+  if end > 0 {
+    bits_count_ticks(words, row, end - 1)
+    next_tick(row, end - 1)
+  }
+}
+
+proof fn tick_by_number(words: [u32], row: [Nanos?], slot: Int, number: Int) {
+  require bits_match(words, row), number < ticks_in(row).size
+  require slot >= 0, bits.has(words, slot), bits.count(words, slot) == number
+  claim slot < row.size and row[slot] == ticks_in(row)[number]
+
+  bits_count_ticks(words, row, row.size)
+  prove row[..row.size] == row
+  if slot >= row.size {
+    bits.count_grows(words, row.size, slot)
+  } else {
+    bits_count_ticks(words, row, slot)
+    next_tick(row, slot)
+    ticks_join(row[..slot + 1], row[slot + 1..])
+    prove row[..slot + 1] + row[slot + 1..] == row
+  }
+}
