@@ -1,4 +1,6 @@
 // Finds a clock's beat, which is the time from one tick to the next, and counts the beats in a gap.
+part proofs/beat
+
 import parallel
 import random
 import ./run { Run }
@@ -99,8 +101,21 @@ pub type Gap =
   | uncountable                        // The clock or the logger stopped.
   | too_short                          // One of the two ticks can't be real.
 
-spec fn is_near(gap: Int, beats: Int, beat: Int) -> Bool {
+pub spec fn is_near(gap: Int, beats: Int, beat: Int) -> Bool {
   -beat <= 4 * (gap - beats * beat) <= beat
+}
+
+pub spec fn nearest_beats(gap: Int, beat: Beat) -> Int {
+  opaque
+
+  (2 * gap + beat) / (2 * beat)
+}
+
+pub spec fn is_counted(gap: Int, beat: Beat, max_missed: Int) -> Bool {
+  opaque
+
+  beats = nearest_beats(gap, beat)
+  1 <= beats <= max_missed + 1 and is_near(gap, beats, beat)
 }
 
 // A gap is counted if it's within a quarter of a beat of a whole number of them.
@@ -112,6 +127,9 @@ pub fn measure(gap: Nanos, beat: Beat, max_missed: MaxMissed) -> Gap {
       and every beats in 1..=max_missed + 1 { not is_near(gap, beats, beat) }
     :too_short => 4 * gap < 3 * beat
   }
+
+  claim (result is :counted(_, _)) == is_counted(gap, beat, max_missed)
+  claim if result is :counted(beats, _) { beats == nearest_beats(gap, beat) }
 
   slack = beat / 4
   if gap - beat < -slack { return :too_short }

@@ -1,10 +1,12 @@
 // A run is some ticks in a row, each in the slot of its own beat, with an empty slot for a missed
 // tick. The clock's beat isn't known until the whole log has been read, so each piece of the log
 // counts its beats by a guess, and `holds_for` later tells whether that made any difference.
+part proofs/run
+
 import masks
-import ./beat { Beat, MaxMissed }
+import ./beat { Beat, MaxMissed, is_counted, is_near, nearest_beats }
 import ./slots { Slots, Span }
-import ./times { Nanos, Zeros }
+import ./times { Nanos, Zeros, gaps_in, is_rising }
 
 // A longer gap ends the run, so that a few ticks can't take much memory.
 const max_empty_slots = 31
@@ -15,6 +17,29 @@ pub type Run {
   pub readonly tick_count: Size where it >= 1,
   pub readonly gaps: Gaps,
   pub readonly slots: Slots,
+}
+  claim @tick_count == @ticks().size and is_rising(@ticks())
+  claim @ticks().first() == @first and @ticks().last() == @last
+  claim @slots.row == placed(@ticks(), @gaps.beat) and @gaps.describe(gaps_in(@ticks()))
+
+pub spec fn Run.ticks(self) -> List<Nanos> { slots.ticks_in(@slots.row) }
+
+// Puts each tick the nearest whole number of beats after the one before it.
+pub spec fn placed(ticks: [Nanos], usual: Beat) -> List<Nanos?> {
+  decreases ticks.size
+
+  last = ticks.last() else return []
+  before = ticks[..ticks.size - 1]
+  previous = before.last() else return [last]
+  placed(before, usual) + slots.missed(nearest_beats(last - previous, usual) - 1) + [last]
+}
+
+// The rule for a gap counts each one in the run, and gives it the slots that it has.
+pub spec fn Run.is_counted_by(self, usual: Beat, max_missed: Int) -> Bool {
+  opaque
+
+  @slots.row == placed(@ticks(), usual)
+    and every gap in gaps_in(@ticks()) { is_counted(gap, usual, max_missed) }
 }
 
 // What's known of the gaps in a run, without going over them again.
@@ -30,11 +55,33 @@ pub data Gaps {
   max_off: Nanos = 0,
 }
 
+pub spec fn Gaps.describe(self, gaps: [Int]) -> Bool {
+  singles = singles_in(gaps, @beat)
+  @singles == singles.size
+    and @singles_total == singles.sum()
+    and @max_beats >= 1
+    and every gap in gaps { is_bounded(gap, @beat, @max_beats, @max_off) }
+}
+
+pub spec fn singles_in(gaps: [Int], usual: Beat) -> List<Int> {
+  gaps.filter(gap => nearest_beats(gap, usual) == 1)
+}
+
+pub spec fn is_bounded(gap: Int, usual: Beat, max_beats: Int, max_off: Int) -> Bool {
+  beats = nearest_beats(gap, usual)
+  off = (gap - beats * usual).abs()
+  1 <= beats <= max_beats
+    and is_near(gap, beats, usual)
+    and (off <= max_off or is_regular(gap, usual))
+}
+
+pub spec fn is_regular(gap: Int, usual: Beat) -> Bool { (gap - usual).abs() <= usual / 5 }
+
 // A gap is regular if it's this close to one beat. That's less than `beat.measure` allows, so it
 // would still be one beat if the guess were a little off.
 fn regular_slack(beat: Beat) -> Nanos { beat / 5 }
 
-pub spec fn all_ticks(runs: [Run]) -> List<Nanos> { runs.flat_map(run => run.slots.ticks()) }
+pub spec fn all_ticks(runs: [Run]) -> List<Nanos> { runs.flat_map(run => run.ticks()) }
 
 // Divides rising ticks, which all end in so many zeros, into runs. A gap that can't be counted is
 // left between two of them.
@@ -44,13 +91,18 @@ pub fn split(
   beat: Beat,
   max_missed: MaxMissed = max_empty_slots,
 ) -> List<Run> {
-  tested claim if times.is_rising(ticks) and ticks.all(tick => tick % times.unit(zeros) == 0) {
-    all_ticks(result) == ticks
-  }
+  proved require is_rising(ticks) and times.all_end_in_zeros(ticks, zeros)
+  claim all_ticks(result) == ticks
+  claim every run in result { run.is_counted_by(beat, max_missed) }
 
   var runs = List<Run>(), rest = ticks
   while not rest.is_empty() {
+    invariant all_ticks(runs) + rest == ticks
+    invariant is_rising(rest) and times.all_end_in_zeros(rest, zeros)
+    invariant every run in runs { run.is_counted_by(beat, max_missed) }
+
     run = first_run(rest, zeros, beat, min(max_missed, max_empty_slots))
+    proof counted_by_own_beat(run, max_missed)
     rest = rest[run.tick_count..]
     runs.push(run)
   }
@@ -60,28 +112,64 @@ pub fn split(
 
 fn first_run(ticks: [Nanos], zeros: Zeros, usual: Beat, max_missed: MaxMissed) -> Run {
   require not ticks.is_empty()
+  proved require is_rising(ticks) and times.all_end_in_zeros(ticks, zeros)
+  claim result.tick_count <= ticks.size and result.ticks() == ticks[..result.tick_count]
+  claim result.gaps.beat == usual and result.gaps.max_beats <= max_missed + 1
 
   var gaps = Gaps { beat: usual }, spans = List<Span>()
   var start: Size = 0, slot: Size = 0, end: Size = 1
+  proof first_tick(ticks, usual)
   while end < ticks.size {
-    end += count_regular(ticks[end - 1..], usual)
+    invariant start < end <= ticks.size
+      and gaps.beat == usual
+      and 1 <= gaps.max_beats <= max_missed + 1
+    invariant are_spans_of(ticks[..end], usual, spans, slot, start)
+    invariant are_bounded(ticks, end, usual, gaps.max_beats, gaps.max_off)
+    invariant every span in spans { times.all_end_in_zeros(span.ticks, zeros) }
+
+    regular = count_regular(ticks[end - 1..], usual)
+    proof regular_gaps(
+      ticks,
+      usual,
+      spans,
+      slot,
+      start,
+      end,
+      end + regular,
+      gaps.max_beats,
+      gaps.max_off,
+    )
+    end += regular
     if end == ticks.size { break }
     gap = ticks[end] - ticks[end - 1]
     :counted(beats, late_by) = beat.measure(gap, usual, max_missed) else break
+    proof bounds_grow(ticks, end, usual, gaps.max_beats, gaps.max_off, beats, late_by)
     gaps.max_beats = max(gaps.max_beats, beats)
     gaps.max_off = max(gaps.max_off, late_by.abs())
     if beats > 1 {
-      spans.push(Span { slot, ticks: ticks[start..end] })
+      span = Span { slot, ticks: ticks[start..end] }
+      proof long_gap(ticks, usual, spans, span, start, end)
+      spans.push(span)
       slot += end - start + beats - 1
       start = end
+    } else {
+      proof single_gap(ticks, usual, spans, slot, start, end)
     }
 
     end += 1
   }
 
-  spans.push(Span { slot, ticks: ticks[start..end] })
+  span = Span { slot, ticks: ticks[start..end] }
+  proof last_span(ticks, usual, spans, span, start, end)
+  spans.push(span)
   gaps.singles = end - spans.size
-  gaps.singles_total = spans.sum(span => span.ticks[span.ticks.size - 1] - span.ticks[0])
+  gaps.singles_total = spans.sum(each => each.ticks[each.ticks.size - 1] - each.ticks[0])
+  proof placing_keeps_ticks(ticks[..end], usual)
+  prove gaps.singles_total == spans.sum(each => length_of(each.ticks))
+  prove gaps.describe(gaps_in(ticks[..end])) by {
+    unfold are_bounded(ticks, end, usual, gaps.max_beats, gaps.max_off)
+  }
+
   Run {
     first: ticks[0],
     last: ticks[end - 1],
@@ -93,27 +181,46 @@ fn first_run(ticks: [Nanos], zeros: Zeros, usual: Beat, max_missed: MaxMissed) -
 
 // Returns how many gaps in a row are regular.
 simd fn count_regular(ticks: [Nanos], beat: Beat) -> Size {
+  proved require is_rising(ticks)
+  claim result < max(ticks.size, 1)
+  claim every i in 0..result { is_regular(ticks[i + 1] - ticks[i], beat) }
+
   slack = regular_slack(beat)
   var at: Size = 0
   while at + 17 <= ticks.size {
+    invariant at < max(ticks.size, 1)
+      and every i in 0..at { is_regular(ticks[i + 1] - ticks[i], beat) }
+
     row = ticks[at..at + 17]
     irregular = masks.bitmask_x16(k => not is_within(row[k + 1] - row[k], beat, slack))
+    prove every k in 0..irregular.trailing_zeros() { is_regular(row[k + 1] - row[k], beat) }
     if irregular != 0 { return at + irregular.trailing_zeros() }
     at += 16
   }
 
-  while at + 1 < ticks.size and is_within(ticks[at + 1] - ticks[at], beat, slack) { at += 1 }
+  while at + 1 < ticks.size and is_within(ticks[at + 1] - ticks[at], beat, slack) {
+    invariant at < max(ticks.size, 1)
+      and every i in 0..at { is_regular(ticks[i + 1] - ticks[i], beat) }
+
+    at += 1
+  }
+
   at
 }
 
 // A gap that's too short wraps around, so one comparison tests both ends.
 inline fn is_within(gap: Int, beat: Beat, slack: Nanos) -> Bool {
+  claim if gap >= 0 and slack <= beat / 5 { result == ((gap - beat).abs() <= slack) }
+
   u64.wrap(gap) -% u64(beat - slack) <= 2 * u64(slack)
 }
 
-// Returns true only if each gap in the run has as many beats by this beat as it was given.
+// It may return false of a run that does hold, which is then counted again for nothing.
 pub fn Run.holds_for(self, beat: Beat, max_missed: MaxMissed) -> Bool {
+  claim if result { @is_counted_by(beat, max_missed) }
+
   error = (beat - @gaps.beat).abs()
+  proof counted_by_close_beat(self, beat, max_missed)
   @gaps.max_beats <= max_missed + 1
     and error <= beat / 4 - regular_slack(@gaps.beat)
     and i128(error) * @gaps.max_beats <= beat / 4 - @gaps.max_off

@@ -38,6 +38,13 @@ pub spec fn is_rising(ticks: [Nanos]) -> Bool {
   every i in 1..ticks.size { ticks[i - 1] < ticks[i] }
 }
 
+pub spec fn gaps_in(ticks: [Nanos]) -> List<Int> {
+  claim result.size == max(ticks.size - 1, 0)
+  claim every i, gap in result { gap == ticks[i + 1] - ticks[i] }
+
+  range_list(1, ticks.size).map(i => ticks[i] - ticks[i - 1])
+}
+
 pub spec fn all_end_in_zeros(ticks: [Nanos], zeros: Zeros) -> Bool {
   every tick in ticks { ends_in_zeros(tick, zeros) }
 }

@@ -65,6 +65,14 @@ proof fn all_are_heard(ticks: [Nanos]) {
   }
 }
 
+pub proof fn span_is_added(spans: [Span], span: Span) {
+  require are_in_order(spans), span.ticks.size > 0
+  require if spans.is_empty() { span.slot == 0 } else { row_of(spans).size <= span.slot }
+  claim are_in_order(spans + [span]) and row_of(spans + [span]) == with_span(row_of(spans), span)
+
+  prove (spans + [span])[..spans.size] == spans
+}
+
 proof fn row_keeps_zeros(spans: [Span], zeros: Zeros) {
   require every span in spans { times.all_end_in_zeros(span.ticks, zeros) }
   decreases spans.size

@@ -82,3 +82,8 @@ pub proof fn fewer_zeros(ticks: [Nanos], zeros: Zeros, fewer: Zeros) {
     division_is_unique(tick, unit, tick / Int(10).power(zeros) * rest, 0)
   }
 }
+
+pub proof fn next_gap(ticks: [Nanos], end: Int) {
+  require 1 <= end < ticks.size
+  claim gaps_in(ticks[..end + 1]) == gaps_in(ticks[..end]) + [ticks[end] - ticks[end - 1]]
+}

@@ -1,0 +1,10 @@
+part of beat
+
+pub proof fn near_is_nearest(gap: Int, beats: Int, beat: Beat) {
+  require beats >= 1, is_near(gap, beats, beat)
+
+  about is_near(gap, beats, beat)
+  claim nearest_beats(gap, beat) == beats and gap > 0
+
+  division_is_unique(2 * gap + beat, 2 * beat, beats, 2 * (gap - beats * beat) + beat)
+}

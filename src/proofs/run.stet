@@ -1,0 +1,213 @@
+part of run
+
+// Placing ticks neither loses one nor makes one up.
+pub proof fn placing_keeps_ticks(ticks: [Nanos], usual: Beat) {
+  decreases ticks.size
+  claim slots.ticks_in(placed(ticks, usual)) == ticks
+
+  if ticks.size > 1 {
+    (before, last) = (ticks[..ticks.size - 1], ticks[ticks.size - 1])
+    count = nearest_beats(last - ticks[ticks.size - 2], usual) - 1
+    placing_keeps_ticks(before, usual)
+    slots.none_is_made_up(count)
+    slots.ticks_join(placed(before, usual), slots.missed(count))
+    slots.ticks_join(placed(before, usual) + slots.missed(count), [last])
+  }
+}
+
+pub proof fn place_next(ticks: [Nanos], usual: Beat, end: Int) {
+  require 1 <= end < ticks.size
+  claim placed(ticks[..end + 1], usual)
+    == placed(ticks[..end], usual)
+      + slots.missed(nearest_beats(ticks[end] - ticks[end - 1], usual) - 1)
+      + [ticks[end]]
+
+  prove ticks[..end + 1][..end] == ticks[..end]
+}
+
+spec fn length_of(ticks: [Nanos]) -> Int { (ticks.last() else 0) - (ticks.first() else 0) }
+
+// The ticks before `start` are in these spans, and the rest are in one more that begins at `slot`.
+spec fn are_spans_of(ticks: [Nanos], usual: Beat, spans: [Span], slot: Int, start: Int) -> Bool {
+  opaque
+
+  row = slots.row_of(spans)
+  singles = singles_in(gaps_in(ticks), usual)
+  0 <= start < ticks.size
+    and slots.are_in_order(spans)
+    and (if spans.is_empty() { slot == 0 } else { row.size <= slot })
+    and placed(ticks, usual) == row + slots.missed(slot - row.size) + slots.heard(ticks[start..])
+    and singles.size == ticks.size - spans.size - 1
+    and singles.sum() == spans.sum(span => length_of(span.ticks)) + length_of(ticks[start..])
+}
+
+spec fn are_bounded(ticks: [Nanos], end: Int, usual: Beat, max_beats: Int, max_off: Int) -> Bool {
+  opaque
+
+  end <= ticks.size and every i in 1..end {
+    is_bounded(ticks[i] - ticks[i - 1], usual, max_beats, max_off)
+  }
+}
+
+proof fn first_tick(ticks: [Nanos], usual: Beat) {
+  require ticks.size > 0
+  claim are_spans_of(ticks[..1], usual, [], 0, 0) and are_bounded(ticks, 1, usual, 1, 0)
+
+  unfold are_spans_of(ticks[..1], usual, [], 0, 0)
+  prove gaps_in(ticks[..1]).is_empty()
+}
+
+proof fn single_gap(ticks: [Nanos], usual: Beat, spans: [Span], slot: Int, start: Int, end: Int) {
+  require 1 <= end < ticks.size, are_spans_of(ticks[..end], usual, spans, slot, start)
+  require nearest_beats(ticks[end] - ticks[end - 1], usual) == 1
+  claim are_spans_of(ticks[..end + 1], usual, spans, slot, start)
+
+  unfold are_spans_of(ticks[..end], usual, spans, slot, start)
+  unfold are_spans_of(ticks[..end + 1], usual, spans, slot, start)
+  place_next(ticks, usual, end)
+  times.next_gap(ticks, end)
+  prove singles_in(gaps_in(ticks[..end + 1]), usual)
+    == singles_in(gaps_in(ticks[..end]), usual) + [ticks[end] - ticks[end - 1]]
+  prove slots.heard(ticks[..end + 1][start..]) == slots.heard(ticks[..end][start..]) + [ticks[end]]
+}
+
+proof fn last_span(ticks: [Nanos], usual: Beat, spans: [Span], span: Span, start: Int, end: Int) {
+  require 0 <= start < end <= ticks.size, span.ticks == ticks[start..end]
+  require are_spans_of(ticks[..end], usual, spans, span.slot, start)
+
+  spec singles = singles_in(gaps_in(ticks[..end]), usual)
+  claim slots.are_in_order(spans + [span])
+    and slots.row_of(spans + [span]) == placed(ticks[..end], usual)
+  claim singles.size == end - spans.size - 1
+  claim singles.sum() == (spans + [span]).sum(each => length_of(each.ticks))
+
+  unfold are_spans_of(ticks[..end], usual, spans, span.slot, start)
+  prove ticks[..end][start..] == span.ticks
+  slots.span_is_added(spans, span)
+  unfold slots.with_span(slots.row_of(spans), span)
+}
+
+proof fn long_gap(ticks: [Nanos], usual: Beat, spans: [Span], span: Span, start: Int, end: Int) {
+  require 0 <= start < end < ticks.size, span.ticks == ticks[start..end]
+  require are_spans_of(ticks[..end], usual, spans, span.slot, start)
+
+  spec beats = nearest_beats(ticks[end] - ticks[end - 1], usual)
+
+  require beats > 1
+
+  claim are_spans_of(ticks[..end + 1], usual, spans + [span], span.end() + beats - 1, end)
+
+  last_span(ticks, usual, spans, span, start, end)
+  unfold are_spans_of(ticks[..end + 1], usual, spans + [span], span.end() + beats - 1, end)
+  place_next(ticks, usual, end)
+  times.next_gap(ticks, end)
+  prove singles_in(gaps_in(ticks[..end + 1]), usual) == singles_in(gaps_in(ticks[..end]), usual)
+  prove slots.heard(ticks[..end + 1][end..]) == [ticks[end]]
+}
+
+proof fn regular_gaps(
+  ticks: [Nanos],
+  usual: Beat,
+  spans: [Span],
+  slot: Int,
+  start: Int,
+  from: Int,
+  to: Int,
+  max_beats: Int,
+  max_off: Int,
+) {
+  require 1 <= from <= to <= ticks.size, max_beats >= 1
+  require are_spans_of(ticks[..from], usual, spans, slot, start),
+    are_bounded(ticks, from, usual, max_beats, max_off)
+  require every i in from..to { is_regular(ticks[i] - ticks[i - 1], usual) }
+  decreases to
+  claim are_spans_of(ticks[..to], usual, spans, slot, start)
+    and are_bounded(ticks, to, usual, max_beats, max_off)
+
+  if from < to {
+    regular_gaps(ticks, usual, spans, slot, start, from, to - 1, max_beats, max_off)
+    beat.near_is_nearest(ticks[to - 1] - ticks[to - 2], 1, usual)
+    single_gap(ticks, usual, spans, slot, start, to - 1)
+    unfold are_bounded(ticks, to - 1, usual, max_beats, max_off)
+    unfold are_bounded(ticks, to, usual, max_beats, max_off)
+  }
+}
+
+proof fn bounds_grow(
+  ticks: [Nanos],
+  end: Int,
+  usual: Beat,
+  max_beats: Int,
+  max_off: Int,
+  beats: Int,
+  late_by: Int,
+) {
+  require 1 <= end < ticks.size, are_bounded(ticks, end, usual, max_beats, max_off)
+
+  spec gap = ticks[end] - ticks[end - 1]
+
+  require beats >= 1, is_near(gap, beats, usual), gap == beats * usual + late_by
+
+  claim are_bounded(ticks, end + 1, usual, max(max_beats, beats), max(max_off, late_by.abs()))
+
+  beat.near_is_nearest(gap, beats, usual)
+  unfold are_bounded(ticks, end, usual, max_beats, max_off)
+  unfold are_bounded(ticks, end + 1, usual, max(max_beats, beats), max(max_off, late_by.abs()))
+}
+
+proof fn counted_by_own_beat(run: Run, max_missed: Int) {
+  require run.gaps.max_beats <= max_missed + 1
+  claim run.is_counted_by(run.gaps.beat, max_missed)
+
+  unfold run.is_counted_by(run.gaps.beat, max_missed)
+  prove every gap in gaps_in(run.ticks()) { is_counted(gap, run.gaps.beat, max_missed) } by {
+    unfold is_counted(gap, run.gaps.beat, max_missed)
+  }
+}
+
+proof fn same_places(ticks: [Nanos], a: Beat, b: Beat) {
+  require every i in 1..ticks.size {
+    nearest_beats(ticks[i] - ticks[i - 1], a) == nearest_beats(ticks[i] - ticks[i - 1], b)
+  }
+
+  decreases ticks.size
+  claim placed(ticks, a) == placed(ticks, b)
+
+  if ticks.size > 1 { same_places(ticks[..ticks.size - 1], a, b) }
+}
+
+spec fn Gaps.allow(self, usual: Beat, max_missed: Int) -> Bool {
+  error = (usual - @beat).abs()
+  @max_beats <= max_missed + 1
+    and error <= usual / 4 - @beat / 5
+    and error * @max_beats <= usual / 4 - @max_off
+}
+
+proof fn gap_keeps_count(gaps: Gaps, gap: Int, usual: Beat, max_missed: Int) {
+  require gaps.allow(usual, max_missed), is_bounded(gap, gaps.beat, gaps.max_beats, gaps.max_off)
+  claim nearest_beats(gap, usual) == nearest_beats(gap, gaps.beat)
+    and is_counted(gap, usual, max_missed)
+
+  beats = nearest_beats(gap, gaps.beat)
+  if is_regular(gap, gaps.beat) { beat.near_is_nearest(gap, 1, gaps.beat) }
+  mul_monotonic(beats, gaps.max_beats, (usual - gaps.beat).abs())
+  beat.near_is_nearest(gap, beats, usual)
+}
+
+proof fn counted_by_close_beat(run: Run, usual: Beat, max_missed: Int) {
+  claim if run.gaps.allow(usual, max_missed) { run.is_counted_by(usual, max_missed) }
+
+  if run.gaps.allow(usual, max_missed) {
+    gaps = gaps_in(run.ticks())
+    prove every gap in gaps {
+      nearest_beats(gap, usual) == nearest_beats(gap, run.gaps.beat)
+        and is_counted(gap, usual, max_missed)
+    } by {
+      gap_keeps_count(run.gaps, gap, usual, max_missed)
+    }
+
+    prove every i in 1..run.ticks().size { gaps[i - 1] == run.ticks()[i] - run.ticks()[i - 1] }
+    same_places(run.ticks(), usual, run.gaps.beat)
+    unfold run.is_counted_by(usual, max_missed)
+  }
+}
