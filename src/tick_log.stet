@@ -16,14 +16,6 @@ pub table Problem | message: Str {
 
 pub data BadLine { number: Int, problem: Problem }
 
-// The runs' ticks rise, and each run's ends are what it says they are.
-spec fn are_rising(runs: [Run]) -> Bool {
-  is_rising(run.all_ticks(runs))
-    and runs.all(
-      part => part.slots.ticks().first() == part.first and part.slots.ticks().last() == part.last
-    )
-}
-
 // What's known of a text so far, when it's read in the plain way, one line at a time.
 pub spec data Reading {
   ticks: List<Nanos> = [],
@@ -56,6 +48,39 @@ pub spec fn Reading.after(self, text: [u8]) -> Reading {
   if text.is_empty() or @problem is not none { return self }
   end = text.find('\n') else return Reading { ..self, is_cut_short: not is_blank_or_comment(text) }
   @after_line(text[..end + 1]).after(text[end + 1..])
+}
+
+// Goes on with a piece that was read by itself.
+pub spec fn Reading.then(self, piece: Reading) -> Reading {
+  if @ticks.last() is some(last) and piece.ticks.first() is some(first) and first <= last {
+    return Reading { ..self, lines: @lines + piece.first_tick_line, problem: :not_later }
+  }
+
+  has_first_tick = @ticks.is_empty() and not piece.ticks.is_empty()
+  Reading {
+    ticks: @ticks + piece.ticks,
+    lines: @lines + piece.lines,
+    first_tick_line: if has_first_tick { @lines + piece.first_tick_line } else { @first_tick_line },
+    problem: piece.problem,
+    is_cut_short: @is_cut_short or piece.is_cut_short,
+  }
+}
+
+// A log that's cut into pieces after any of its lines has the same ticks as if it were read whole,
+// or the same problem at the same line.
+pub proof fn pieces_read_as_whole(first: [u8], second: [u8]) {
+  require first.last() is none | some('\n')
+
+  spec before = Reading {}.after(first)
+  claim Reading {}.after(first + second)
+    == if before.problem is none { before.then(Reading {}.after(second)) } else { before }
+
+  reads_in_parts(Reading {}, first, second)
+  whole_lines_are_not_cut(Reading {}, first)
+  if before.problem is none {
+    piece_goes_on(before, Reading {}, second)
+    prove before.then(Reading {}) == before
+  }
 }
 
 // A problem is kept here instead of failing, since a piece doesn't know its lines' numbers.
@@ -197,11 +222,23 @@ pub type Section {
   problem: Problem?,
   is_cut_short: Bool,
 }
-  tested claim are_rising(@runs)
+  claim is_rising(run.all_ticks(@runs))
+
+pub spec fn Section.reading(self) -> Reading {
+  Reading {
+    ticks: run.all_ticks(@runs),
+    lines: @lines,
+    first_tick_line: @first_tick_line,
+    problem: @problem,
+    is_cut_short: @is_cut_short,
+  }
+}
 
 pub fn Section.has_problem(self) -> Bool { @problem is not none }
 
 pub fn Piece.section(self) -> Section {
+  claim result.reading() == @reading()
+
   Section {
     runs: run.split(@ticks, @zeros, beat.guess(@ticks)),
     lines: @lines,
@@ -216,13 +253,36 @@ pub type Log {
   pub readonly is_cut_short: Bool = false,  // A last line with no ending was left out.
   lines: Int = 0,
 }
-  tested claim are_rising(@runs)
+  // The times in an accepted log always rise.
+  claim is_rising(run.all_ticks(@runs))
 
-pub fn Log.new() -> Log { Log {} }
+pub spec fn Log.ticks(self) -> List<Nanos> { run.all_ticks(@runs) }
+
+pub spec fn Log.reading(self) -> Reading {
+  Reading { ticks: @ticks(), lines: @lines, is_cut_short: @is_cut_short }
+}
+
+pub fn Log.new() -> Log {
+  claim result.reading() == Reading {}
+
+  Log {}
+}
 
 pub fn Log.add(edit self, take section: Section) {
+  spec whole = (old self).reading().then((old section).reading())
+
+  // Every tick that was read is kept, and a damaged log is refused at the line with the damage.
   claim if succeeds {
-    (old section).problem is none and @runs == old @runs + (old section).runs
+    whole.problem is none and @reading() == Reading { ..whole, first_tick_line: 0 }
+  }
+
+  claim if fails BadLine(bad) { whole.problem == bad.problem and whole.lines == bad.number }
+  claim if succeeds { @runs == old @runs + (old section).runs }
+
+  proof {
+    run.ends_of_runs(@runs)
+    run.ends_of_runs(section.runs)
+    run.runs_join(@runs, section.runs)
   }
 
   if @runs.last() is some(before)

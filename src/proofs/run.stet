@@ -211,3 +211,27 @@ proof fn counted_by_close_beat(run: Run, usual: Beat, max_missed: Int) {
     unfold run.is_counted_by(usual, max_missed)
   }
 }
+
+pub proof fn runs_join(first: [Run], second: [Run]) {
+  claim all_ticks(first + second) == all_ticks(first) + all_ticks(second)
+}
+
+pub proof fn next_run(runs: [Run], i: Int) {
+  require 0 <= i < runs.size
+  claim all_ticks(runs[..i + 1]) == all_ticks(runs[..i]) + runs[i].ticks()
+  claim all_ticks(runs) == all_ticks(runs[..i + 1]) + all_ticks(runs[i + 1..])
+
+  runs_join(runs[..i], [runs[i]])
+  runs_join(runs[..i + 1], runs[i + 1..])
+  prove runs[..i] + [runs[i]] == runs[..i + 1] and runs[..i + 1] + runs[i + 1..] == runs
+}
+
+pub proof fn ends_of_runs(runs: [Run]) {
+  claim all_ticks(runs).first() == runs.first()?.first
+    and all_ticks(runs).last() == runs.last()?.last
+
+  if runs.size > 0 {
+    next_run(runs, 0)
+    next_run(runs, runs.size - 1)
+  }
+}

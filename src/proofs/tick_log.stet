@@ -70,7 +70,7 @@ proof fn still_rising(
 }
 
 // A text that's cut after any of its lines reads the same in two parts as whole.
-pub proof fn reads_in_parts(reading: Reading, first: [u8], second: [u8]) {
+proof fn reads_in_parts(reading: Reading, first: [u8], second: [u8]) {
   require first.last() is none | some('\n')
   decreases first.size
   claim reading.after(first).after(second) == reading.after(first + second)
@@ -80,5 +80,52 @@ pub proof fn reads_in_parts(reading: Reading, first: [u8], second: [u8]) {
     prove (first + second)[..end + 1] == first[..end + 1]
     prove (first + second)[end + 1..] == first[end + 1..] + second
     reads_in_parts(reading.after_line(first[..end + 1]), first[end + 1..], second)
+  }
+}
+
+proof fn first_tick_stays(reading: Reading, text: [u8]) {
+  require not reading.ticks.is_empty()
+  decreases text.size
+  claim reading.after(text).ticks.first() == reading.ticks.first()
+  claim reading.after(text).first_tick_line == reading.first_tick_line
+
+  if reading.problem is none and text.find('\n') is some(end) {
+    unfold reading.after_line(text[..end + 1])
+    first_tick_stays(reading.after_line(text[..end + 1]), text[end + 1..])
+  }
+}
+
+proof fn line_goes_on(before: Reading, piece: Reading, line: [u8]) {
+  require before.then(piece).problem is none, not piece.is_cut_short
+  claim before.then(piece).after_line(line) == before.then(piece.after_line(line))
+  claim piece.after_line(line).is_cut_short == piece.is_cut_short
+
+  unfold piece.after_line(line)
+  unfold before.then(piece).after_line(line)
+}
+
+proof fn piece_goes_on(before: Reading, piece: Reading, text: [u8]) {
+  require before.problem is none, not before.is_cut_short, not piece.is_cut_short
+  decreases text.size
+  claim before.then(piece).after(text) == before.then(piece.after(text))
+
+  if piece.problem is none {
+    if before.then(piece).problem is not none {
+      first_tick_stays(piece, text)
+    } else if text.find('\n') is some(end) {
+      line_goes_on(before, piece, text[..end + 1])
+      piece_goes_on(before, piece.after_line(text[..end + 1]), text[end + 1..])
+    }
+  }
+}
+
+proof fn whole_lines_are_not_cut(reading: Reading, text: [u8]) {
+  require text.last() is none | some('\n')
+  decreases text.size
+  claim reading.after(text).is_cut_short == reading.is_cut_short
+
+  if reading.problem is none and text.find('\n') is some(end) {
+    unfold reading.after_line(text[..end + 1])
+    whole_lines_are_not_cut(reading.after_line(text[..end + 1]), text[end + 1..])
   }
 }
