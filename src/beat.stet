@@ -4,7 +4,7 @@ part proofs/beat
 import parallel
 import random
 import ./run { Run }
-import ./times { Nanos }
+import ./times { Nanos, gaps_in, is_rising }
 
 pub type Beat = Nanos where it >= 1
 
@@ -12,21 +12,62 @@ pub type Beat = Nanos where it >= 1
 // part in a million in the beat would be enough to miscount them.
 pub type MaxMissed = Int where 0 <= it <= 1_000_000
 
+spec fn is_usual(gap: Int, typical: Int) -> Bool { 2 * (gap - typical).abs() < typical }
+
+spec fn usual_gaps(gaps: [Int], typical: Int) -> List<Int> {
+  gaps.filter(gap => is_usual(gap, typical))
+}
+
+// The median of a long log's gaps is taken from a sample, so all that's sure is that it's a gap.
+spec fn is_typical(gaps: [Int], typical: Int) -> Bool {
+  gaps.has(typical) and (gaps.size > sample_size or is_median(gaps, typical))
+}
+
+// Of two in the middle, it's the shorter.
+spec fn is_median(gaps: [Int], median: Int) -> Bool {
+  gaps.count(gap => gap < median) <= (gaps.size - 1) / 2 < gaps.count(gap => gap <= median)
+}
+
+spec fn is_mean(beat: Int, gaps: [Int]) -> Bool {
+  gaps.size > 0 and 2 * (beat * gaps.size - gaps.sum()).abs() <= gaps.size
+}
+
+pub spec fn is_beat_of(gaps: [Int], beat: Beat) -> Bool {
+  any typical in gaps {
+    is_typical(gaps, typical) and is_mean(beat, usual_gaps(gaps, typical))
+  }
+}
+
 // Returns the mean of the gaps that have no missed tick in them. The median tells which those are,
 // but wouldn't do by itself: a clock that's out of beat has a long gap and a short one by turns.
-// The runs are a log's, and have at least two ticks in all.
 pub fn find(runs: [Run]) -> Beat {
+  spec gaps = gaps_in(run.all_ticks(runs))
+  proved require is_rising(run.all_ticks(runs)) and gaps.size > 0
+  claim is_beat_of(gaps, result)
+
   var usual = Usual { typical: median_gap(runs) }
-  for i, run in runs {
-    if i > 0 { usual.add_gap(run.first - runs[i - 1].last) }
-    if usual.are_the_singles(run.gaps.beat) {
-      usual.total += run.gaps.singles_total
-      usual.count += run.gaps.singles
+  spec typical = usual.typical
+  for i, next in runs {
+    invariant usual.typical == typical and usual.adds_up(gaps_in(run.all_ticks(runs[..i])))
+
+    proof gaps_of_next_run(runs, i)
+    spec before = gaps_in(run.all_ticks(runs[..i])) + gap_before(runs, i)
+    if i > 0 { usual.add_gap(next.first - runs[i - 1].last) }
+    prove usual.adds_up(before) by {
+      usual_gaps_join(gaps_in(run.all_ticks(runs[..i])), gap_before(runs, i), typical)
+    }
+
+    proof usual_gaps_join(before, gaps_in(next.ticks()), typical)
+    if usual.are_the_singles(next.gaps.beat) {
+      proof singles_are_usual(next, typical)
+      usual.total += next.gaps.singles_total
+      usual.count += next.gaps.singles
     } else {
-      usual.add_gaps(run.slots.ticks())
+      usual.add_gaps(next.slots.ticks())
     }
   }
 
+  prove runs[..runs.size] == runs
   usual.mean()
 }
 
@@ -44,7 +85,15 @@ pub fn guess(ticks: [Nanos]) -> Beat {
 // Adds up the gaps that are within half of a typical one.
 type Usual { typical: Int, total: Int = 0, count: Int = 0 }
 
-fn Usual.has(self, gap: Int) -> Bool { (gap - @typical).abs() < @typical.ceil_div(2) }
+spec fn Usual.adds_up(self, gaps: [Int]) -> Bool {
+  @count == usual_gaps(gaps, @typical).size and @total == usual_gaps(gaps, @typical).sum()
+}
+
+fn Usual.has(self, gap: Int) -> Bool {
+  claim result == is_usual(gap, @typical)
+
+  (gap - @typical).abs() < @typical.ceil_div(2)
+}
 
 fn Usual.add_gap(edit self, gap: Int) {
   if @has(gap) {
@@ -54,11 +103,31 @@ fn Usual.add_gap(edit self, gap: Int) {
 }
 
 fn Usual.add_gaps(edit self, ticks: [Nanos]) {
-  for i in 1..ticks.size { @add_gap(ticks[i] - ticks[i - 1]) }
+  spec added = usual_gaps(gaps_in(ticks), old @typical)
+  claim @typical == old @typical
+    and @count == old @count + added.size
+    and @total == old @total + added.sum()
+
+  for i in 1..ticks.size {
+    spec done = usual_gaps(gaps_in(ticks)[..i - 1], old @typical)
+
+    invariant @typical == old @typical
+      and @count == old @count + done.size
+      and @total == old @total + done.sum()
+
+    @add_gap(ticks[i] - ticks[i - 1])
+  }
 }
 
-// Returns true only if every gap of one such beat is usual, and none of two or more beats is.
+// Every gap of one such beat is usual, and none of two or more beats is.
+spec fn only_singles_are_usual(beat: Beat, typical: Int) -> Bool {
+  (every gap in beat - beat / 4..=beat + beat / 4 { is_usual(gap, typical) })
+    and every gap in 2 * beat - beat / 4..2 * typical { not is_usual(gap, typical) }
+}
+
 fn Usual.are_the_singles(self, beat: Beat) -> Bool {
+  claim if result { only_singles_are_usual(beat, @typical) }
+
   longer_by = beat - @typical
   reach = @typical.ceil_div(2)
   longer_by.abs() < reach - beat / 4 and longer_by >= reach - (beat - beat / 4)
@@ -72,9 +141,20 @@ const sample_size = 1001
 
 // A long log is sampled. Even steps could fall in time with a sensor that misses every nth tick.
 fn median_gap(runs: [Run]) -> Int {
-  var ends = List<Size>()
-  for run in runs { ends.push((ends.last() else 0) + run.tick_count) }
+  spec all = gaps_in(run.all_ticks(runs))
+  proved require all.size > 0
+  claim is_typical(all, result)
 
+  var ends = List<Size>()
+  for i, next in runs {
+    invariant are_ends(runs[..i], ends)
+
+    proof next_end(runs, i, ends)
+    ends.push((ends.last() else 0) + next.tick_count)
+  }
+
+  prove runs[..runs.size] == runs
+  proof run.ends_of_runs(runs)
   gap_count = ends[ends.size - 1] - 1
   var rng = random.new(0)
   var gaps = if gap_count <= sample_size {
@@ -84,13 +164,27 @@ fn median_gap(runs: [Run]) -> Int {
     parallel.map(sample, at => gap_after(runs, ends, at))
   }
 
+  prove gap_count == all.size and (gap_count > sample_size or gaps == all)
+  prove every gap in gaps { all.has(gap) }
   gaps.sort()
+  proof if gap_count <= sample_size { middle_is_median(all, gaps) }
   gaps[(gaps.size - 1) / 2]
 }
 
-// `ends` has the number of ticks up to the end of each run.
+// Each is the number of ticks up to the end of a run.
+spec fn are_ends(runs: [Run], ends: [Size]) -> Bool {
+  ends.size == runs.size and every i, end in ends { end == run.all_ticks(runs[..i + 1]).size }
+}
+
 fn gap_after(runs: [Run], ends: [Size], tick: Size) -> Int {
+  proved require are_ends(runs, ends) and tick + 1 < run.all_ticks(runs).size
+  claim result == gaps_in(run.all_ticks(runs))[tick]
+
   i = ends.partition_point(end => end <= tick)
+  prove runs[..runs.size] == runs
+  proof run.ends_of_runs(runs)
+  proof run.next_run(runs, i)
+  proof run.ends_of_runs(runs[i + 1..])
   if tick + 1 == ends[i] { return runs[i + 1].first - runs[i].last }
   number = tick - (ends[i] - runs[i].tick_count)
   runs[i].slots.tick(number + 1) - runs[i].slots.tick(number)

@@ -8,3 +8,63 @@ pub proof fn near_is_nearest(gap: Int, beats: Int, beat: Beat) {
 
   division_is_unique(2 * gap + beat, 2 * beat, beats, 2 * (gap - beats * beat) + beat)
 }
+
+spec fn gap_before(runs: [Run], i: Int) -> List<Int> {
+  if 0 < i < runs.size { [runs[i].first - runs[i - 1].last] } else { [] }
+}
+
+proof fn gaps_of_next_run(runs: [Run], i: Int) {
+  require 0 <= i < runs.size
+  claim gaps_in(run.all_ticks(runs[..i + 1]))
+    == gaps_in(run.all_ticks(runs[..i])) + gap_before(runs, i) + gaps_in(runs[i].ticks())
+
+  run.next_run(runs, i)
+  run.ends_of_runs(runs[..i])
+  if i > 0 { times.gaps_join(run.all_ticks(runs[..i]), runs[i].ticks()) }
+}
+
+proof fn usual_gaps_join(first: [Int], second: [Int], typical: Int) {
+  claim usual_gaps(first + second, typical)
+    == usual_gaps(first, typical) + usual_gaps(second, typical)
+}
+
+proof fn singles_are_usual(part: Run, typical: Int) {
+  require only_singles_are_usual(part.gaps.beat, typical)
+
+  spec gaps = gaps_in(part.ticks())
+  claim usual_gaps(gaps, typical) == run.singles_in(gaps, part.gaps.beat)
+
+  prove every gap in gaps {
+    is_usual(gap, typical) == (nearest_beats(gap, part.gaps.beat) == 1)
+  } by {
+    beats = nearest_beats(gap, part.gaps.beat)
+    if beats > 1 { mul_monotonic(2, beats, part.gaps.beat) }
+  }
+}
+
+proof fn next_end(runs: [Run], i: Int, ends: [Size]) {
+  require 0 <= i < runs.size, are_ends(runs[..i], ends)
+  claim (ends.last() else 0) + runs[i].tick_count == run.all_ticks(runs[..i + 1]).size
+  claim every k in 0..i + 1 { runs[..i + 1][..k + 1] == runs[..k + 1] }
+  claim every k in 0..i { ends[k] == run.all_ticks(runs[..k + 1]).size }
+
+  run.next_run(runs, i)
+  prove every k in 0..i { runs[..i][..k + 1] == runs[..k + 1] }
+}
+
+proof fn middle_is_median(gaps: [Int], sorted: [Int]) {
+  require sorted.size > 0, is_permutation(gaps, sorted)
+  require every j in 0..sorted.size {
+    every i in 0..j { sorted[i] <= sorted[j] }
+  }
+
+  spec middle = (sorted.size - 1) / 2
+  claim is_median(gaps, sorted[middle])
+
+  median = sorted[middle]
+  prove sorted[middle..].count(gap => gap < median) == 0
+  prove sorted[..middle + 1].count(gap => gap <= median) == middle + 1
+  count_join(sorted[..middle], sorted[middle..], gap => gap < median)
+  count_join(sorted[..middle + 1], sorted[middle + 1..], gap => gap <= median)
+  prove is_median(sorted, median)
+}

@@ -87,3 +87,8 @@ pub proof fn next_gap(ticks: [Nanos], end: Int) {
   require 1 <= end < ticks.size
   claim gaps_in(ticks[..end + 1]) == gaps_in(ticks[..end]) + [ticks[end] - ticks[end - 1]]
 }
+
+pub proof fn gaps_join(early: [Nanos], late: [Nanos]) {
+  require early.size > 0, late.size > 0
+  claim gaps_in(early + late) == gaps_in(early) + [late[0] - early[early.size - 1]] + gaps_in(late)
+}
