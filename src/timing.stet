@@ -1,8 +1,52 @@
 // Gives each tick of a log the number of its beat, and splits the log where the count is lost.
-import ./beat { Beat, MaxMissed }
-import ./run { Run }
+part proofs/timing
+
+import ./beat { Beat, MaxMissed, is_counted, nearest_beats }
+import ./run { Run, all_ticks }
+import ./slots
 import ./tick_log { Log }
-import ./times { Nanos }
+import ./times { Nanos, gaps_in }
+
+// The plain way to divide a log, which gives each stretch's row of beats. A tick goes on the last
+// row if the gap before it can be counted, and otherwise begins a new one.
+pub spec fn plain_rows(ticks: [Nanos], usual: Beat, max_missed: Int) -> List<List<Nanos?>> {
+  decreases ticks.size
+  claim result.is_empty() == ticks.is_empty()
+
+  last = ticks.last() else return []
+  before = ticks[..ticks.size - 1]
+  previous = before.last() else return [[last]]
+  after_gap(plain_rows(before, usual, max_missed), last - previous, usual, max_missed, [last])
+}
+
+pub spec fn after_gap(
+  rows: [List<Nanos?>],
+  gap: Int,
+  usual: Beat,
+  max_missed: Int,
+  more: [Nanos?],
+) -> List<List<Nanos?>> {
+  opaque
+
+  claim not result.is_empty()
+
+  if rows.last() is some(row) and is_counted(gap, usual, max_missed) {
+    rows[..rows.size - 1] + [row + slots.missed(nearest_beats(gap, usual) - 1) + more]
+  } else {
+    rows + [more]
+  }
+}
+
+// No tick comes less than three quarters of a beat after the one before it.
+pub spec fn has_no_stray(ticks: [Nanos], usual: Beat) -> Bool {
+  every i in 1..ticks.size { 4 * (ticks[i] - ticks[i - 1]) >= 3 * usual }
+}
+
+pub spec fn is_first_stray(ticks: [Nanos], usual: Beat, at: Nanos, gap: Int) -> Bool {
+  4 * gap < 3 * usual and any i in 1..ticks.size {
+    ticks[i] == at and ticks[i] - ticks[i - 1] == gap and has_no_stray(ticks[..i], usual)
+  }
+}
 
 // So many beats in a row that were all counted. Those between two of its runs were missed.
 pub data Stretch {
@@ -11,8 +55,46 @@ pub data Stretch {
   size: Size,
 }
 
+pub spec fn row_of(runs: [Run], starts: [Size]) -> List<Nanos?> {
+  decreases runs.size
+
+  last = runs.last() else return []
+  start = starts.last() else return []
+  before = row_of(runs[..runs.size - 1], starts[..starts.size - 1])
+  before + slots.missed(start - before.size) + last.slots.row
+}
+
+pub spec fn are_in_order(runs: [Run], starts: [Size]) -> Bool {
+  runs.size == starts.size and every i, start in starts {
+    if i == 0 { start == 0 } else { starts[i - 1] + runs[i - 1].slots.size <= start }
+  }
+}
+
+pub spec fn Stretch.has_row(self, row: [Nanos?]) -> Bool {
+  are_in_order(@runs, @starts) and row == row_of(@runs, @starts) and @size == row.size
+}
+
 // A Stretch, by where its runs are among the log's.
 pub data Extent { first_run: Size, run_count: Size, size: Size }
+
+pub spec fn Extent.has_row(self, runs: [Run], starts: [Size], row: [Nanos?]) -> Bool {
+  opaque
+
+  end = @first_run + @run_count
+  end <= min(runs.size, starts.size)
+    and are_in_order(runs[@first_run..end], starts[@first_run..end])
+    and row == row_of(runs[@first_run..end], starts[@first_run..end])
+    and @size == row.size
+}
+
+pub spec fn have_rows(
+  extents: [Extent],
+  runs: [Run],
+  starts: [Size],
+  rows: [List<Nanos?>],
+) -> Bool {
+  extents.size == rows.size and every i, extent in extents { extent.has_row(runs, starts, rows[i]) }
+}
 
 pub data Timing {
   beat: Beat,
@@ -25,6 +107,23 @@ pub data Timing {
   is_cut_short: Bool,
 }
 
+// Each stretch's row of beats, as its runs have it.
+pub spec fn Timing.rows(self) -> List<List<Nanos?>> {
+  opaque
+
+  claim result.size == @stretches.size
+
+  @stretches.map(extent => extent.row(@runs, @starts))
+}
+
+pub spec fn Extent.row(self, runs: [Run], starts: [Size]) -> List<Nanos?> {
+  end = @first_run + @run_count
+  if end > min(runs.size, starts.size) { return [] }
+  row_of(runs[@first_run..end], starts[@first_run..end])
+}
+
+pub spec fn Timing.is_valid(self) -> Bool { have_rows(@stretches, @runs, @starts, @rows()) }
+
 pub fn Timing.stretch(self, extent: Extent) -> Stretch {
   (first, end) = (extent.first_run, extent.first_run + extent.run_count)
   Stretch { runs: @runs[first..end], starts: @starts[first..end], size: extent.size }
@@ -36,9 +135,35 @@ pub type Unusable = too_few_ticks | stray_tick(at: Nanos, gap: Int, beat: Beat)
 const min_ticks = 3
 
 pub fn Timing.of(take log: Log, max_missed: MaxMissed) -> Timing {
+  spec logged = (old log).ticks()
+
+  // Each tick has the place that the plain way gives it, by the log's beat.
+  claim if succeeds {
+    beat.is_beat_of(gaps_in(logged), result.beat)
+      and result.is_valid()
+      and result.rows() == plain_rows(logged, result.beat, max_missed)
+  }
+
+  // A log is refused just if it has fewer than three ticks, or a stray one.
+  claim if succeeds { logged.size >= 3 and has_no_stray(logged, result.beat) }
+  claim if fails :too_few_ticks { logged.size < 3 }
+  claim if fails :stray_tick(at, gap, usual) {
+    beat.is_beat_of(gaps_in(logged), usual) and is_first_stray(logged, usual, at, gap)
+  }
+
+  // The summary is right.
+  claim if succeeds {
+    result.ticks == logged.size
+      and result.ticks + result.missed == result.rows().sum(row => row.size)
+      and result.span == (logged.last() else 0) - (logged.first() else 0)
+      and result.is_cut_short == (old log).is_cut_short
+  }
+
   is_cut_short = log.is_cut_short
   var runs = log.into_runs()
   ticks = runs.sum(each => each.tick_count)
+  proof counts_add_up(runs)
+  proof run.ends_of_runs(runs)
   if ticks < min_ticks { fail Unusable.too_few_ticks }
 
   span = runs[runs.size - 1].last - runs[0].first
@@ -46,31 +171,84 @@ pub fn Timing.of(take log: Log, max_missed: MaxMissed) -> Timing {
   runs = recount(runs, usual, max_missed)
   (starts, stretches) = join(runs, usual, max_missed)
   missed = stretches.sum(stretch => stretch.size) - ticks
-  Timing { beat: usual, runs, starts, stretches, ticks, missed, span, is_cut_short }
+  timing = Timing { beat: usual, runs, starts, stretches, ticks, missed, span, is_cut_short }
+  proof rows_are_known(timing, plain_rows(logged, usual, max_missed))
+  timing
+}
+
+spec fn are_counted(runs: [Run], usual: Beat, max_missed: Int) -> Bool {
+  every each in runs { each.is_counted_by(usual, max_missed) }
 }
 
 // Returns runs of the same ticks, whose gaps all have the counts that this beat gives them.
 fn recount(take runs: List<Run>, usual: Beat, max_missed: MaxMissed) -> List<Run> {
+  spec given = old runs
+  claim all_ticks(result) == all_ticks(given) and are_counted(result, usual, max_missed)
+
   if runs.all(each => each.holds_for(usual, max_missed)) { return runs }
 
   var groups = List<List<Run>>(), all = List<Run>()
-  for each in take runs { groups.push([each]) }
-  groups.parallel_each((_, edit group) => {
+  for i, each in take runs {
+    invariant groups.size == i and every k in 0..i { identical(groups[k], [given[k]]) }
+
+    groups.push([each])
+  }
+
+  groups.parallel_each((i, edit group) => {
+    invariant every k in 0..i { is_recount(groups[k], given[k], usual, max_missed) }
+    invariant every k in i..groups.size { identical(groups[k], [given[k]]) }
+
     if not group[0].holds_for(usual, max_missed) {
       group = run.split(group[0].slots.ticks(), group[0].slots.zeros, usual, max_missed)
     }
   })
 
   all.reserve_exact(groups.sum(group => group.size))
-  for group in take groups { all.append(group) }
+  for i, group in take groups {
+    invariant all_ticks(all) == all_ticks(given[..i]) and are_counted(all, usual, max_missed)
+
+    proof run.next_run(given, i)
+    proof run.runs_join(all, group)
+    all.append(group)
+  }
+
+  prove given[..given.size] == given
   all
 }
 
 // Returns where each run starts in its stretch, and the stretches.
 fn join(runs: [Run], usual: Beat, max_missed: MaxMissed) -> (List<Size>, List<Extent>) {
+  proved require runs.size > 0 and are_counted(runs, usual, max_missed)
+  spec ticks = all_ticks(runs)
+  claim if succeeds {
+    have_rows(result.1, runs, result.0, plain_rows(ticks, usual, max_missed))
+  }
+
+  claim if succeeds { has_no_stray(ticks, usual) }
+  claim never fails :too_few_ticks
+  claim if fails :stray_tick(at, gap, named) {
+    named == usual and is_first_stray(ticks, usual, at, gap)
+  }
+
   var starts = List<Size>(), stretches = List<Extent>()
   var stretch = Extent { first_run: 0, run_count: 0, size: 0 }
   for i, next in runs {
+    invariant starts.size == i and stretch.first_run + stretch.run_count == i
+    invariant has_no_stray(all_ticks(runs[..i]), usual)
+    invariant if i == 0 {
+      stretches.is_empty() and stretch.size == 0
+    } else {
+      stretch.run_count > 0
+        and have_rows(
+          stretches + [stretch],
+          runs,
+          starts,
+          plain_rows(all_ticks(runs[..i]), usual, max_missed),
+        )
+    }
+
+    spec (done, open) = (stretches, stretch)
+    proof strays_of_next_run(runs, i, usual, max_missed)
     if i > 0 {
       gap = next.first - runs[i - 1].last
       match beat.measure(gap, usual, max_missed) {
@@ -83,11 +261,35 @@ fn join(runs: [Run], usual: Beat, max_missed: MaxMissed) -> (List<Size>, List<Ex
       }
     }
 
+    spec (earlier, start) = (starts, stretch.size)
     starts.push(stretch.size)
     stretch.size += next.size()
     stretch.run_count += 1
+    proof rows_of_next_run(runs, i, usual, max_missed)
+    proof if i == 0 {
+      begins_stretch(runs, earlier, [], [], stretch)
+    } else if is_counted(next.first - runs[i - 1].last, usual, max_missed) {
+      continues_stretch(
+        runs,
+        earlier,
+        done,
+        plain_rows(all_ticks(runs[..i]), usual, max_missed),
+        open,
+        start,
+        stretch,
+      )
+    } else {
+      begins_stretch(
+        runs,
+        earlier,
+        done + [open],
+        plain_rows(all_ticks(runs[..i]), usual, max_missed),
+        stretch,
+      )
+    }
   }
 
+  prove runs[..runs.size] == runs
   stretches.push(stretch)
   (starts, stretches)
 }

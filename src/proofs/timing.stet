@@ -1,0 +1,203 @@
+part of timing
+
+proof fn counts_add_up(runs: [Run]) {
+  decreases runs.size
+  claim runs.sum(each => each.tick_count) == all_ticks(runs).size
+
+  if runs.size > 0 {
+    counts_add_up(runs[..runs.size - 1])
+    run.next_run(runs, runs.size - 1)
+  }
+}
+
+spec fn is_recount(group: [Run], given: Run, usual: Beat, max_missed: Int) -> Bool {
+  all_ticks(group) == given.ticks() and are_counted(group, usual, max_missed)
+}
+
+proof fn rows_are_known(timing: Timing, rows: [List<Nanos?>]) {
+  require have_rows(timing.stretches, timing.runs, timing.starts, rows)
+  claim timing.rows() == rows
+    and timing.stretches.sum(extent => extent.size) == rows.sum(row => row.size)
+
+  unfold timing.rows()
+  prove every i, extent in timing.stretches {
+    extent.row(timing.runs, timing.starts) == rows[i] and extent.size == rows[i].size
+  } by {
+    unfold extent.has_row(timing.runs, timing.starts, rows[i])
+  }
+}
+
+proof fn strays_of_next_run(runs: [Run], i: Int, usual: Beat, max_missed: Int) {
+  require 0 <= i < runs.size,
+    runs[i].is_counted_by(usual, max_missed),
+    has_no_stray(all_ticks(runs[..i]), usual)
+  claim if i > 0 and 4 * (runs[i].first - runs[i - 1].last) < 3 * usual {
+    is_first_stray(all_ticks(runs), usual, runs[i].first, runs[i].first - runs[i - 1].last)
+  } else {
+    has_no_stray(all_ticks(runs[..i + 1]), usual)
+  }
+
+  (before, ticks, all) = (all_ticks(runs[..i]), runs[i].ticks(), all_ticks(runs))
+  run.next_run(runs, i)
+  run.ends_of_runs(runs[..i])
+  unfold runs[i].is_counted_by(usual, max_missed)
+  prove every k in 1..ticks.size { 4 * (ticks[k] - ticks[k - 1]) >= 3 * usual } by {
+    counted_is_not_short(gaps_in(ticks)[k - 1], usual, max_missed)
+  }
+
+  if i > 0 {
+    prove all[..before.size] == before
+    prove all[before.size] == runs[i].first and all[before.size - 1] == runs[i - 1].last
+  }
+}
+
+proof fn counted_is_not_short(gap: Int, usual: Beat, max_missed: Int) {
+  require is_counted(gap, usual, max_missed)
+  claim 4 * gap >= 3 * usual
+
+  unfold is_counted(gap, usual, max_missed)
+  mul_monotonic(1, nearest_beats(gap, usual), usual)
+}
+
+// Ticks whose gaps are all counted stay together, on the row that the first of them goes on.
+proof fn counted_ticks_stay_together(
+  before: [Nanos],
+  ticks: [Nanos],
+  usual: Beat,
+  max_missed: Int,
+) {
+  require ticks.size > 0,
+    every i in 1..ticks.size { is_counted(ticks[i] - ticks[i - 1], usual, max_missed) }
+  decreases ticks.size
+
+  spec rows = plain_rows(before, usual, max_missed)
+  spec gap = ticks[0] - (before.last() else 0)
+  claim plain_rows(before + ticks, usual, max_missed)
+    == after_gap(rows, gap, usual, max_missed, run.placed(ticks, usual))
+
+  (most, last) = (ticks[..ticks.size - 1], ticks[ticks.size - 1])
+  prove (before + ticks)[..before.size + most.size] == before + most
+  unfold after_gap(rows, gap, usual, max_missed, run.placed(ticks, usual))
+  if most.is_empty() {
+    prove run.placed(ticks, usual) == [last] and before + most == before
+  } else {
+    counted_ticks_stay_together(before, most, usual, max_missed)
+    unfold after_gap(rows, gap, usual, max_missed, run.placed(most, usual))
+    unfold after_gap(
+      plain_rows(before + most, usual, max_missed),
+      last - most[most.size - 1],
+      usual,
+      max_missed,
+      [last],
+    )
+  }
+}
+
+proof fn rows_of_next_run(runs: [Run], i: Int, usual: Beat, max_missed: Int) {
+  require 0 <= i < runs.size, runs[i].is_counted_by(usual, max_missed)
+
+  spec rows = plain_rows(all_ticks(runs[..i]), usual, max_missed)
+  spec next = plain_rows(all_ticks(runs[..i + 1]), usual, max_missed)
+  claim if i > 0 and is_counted(runs[i].first - runs[i - 1].last, usual, max_missed) {
+    rows.size > 0
+      and next
+        == rows[..rows.size - 1] + [
+          rows[rows.size - 1]
+            + slots.missed(nearest_beats(runs[i].first - runs[i - 1].last, usual) - 1)
+            + runs[i].slots.row,
+        ]
+  } else {
+    next == rows + [runs[i].slots.row]
+  }
+
+  (before, ticks) = (all_ticks(runs[..i]), runs[i].ticks())
+  run.next_run(runs, i)
+  run.ends_of_runs(runs[..i])
+  unfold runs[i].is_counted_by(usual, max_missed)
+  prove every k in 1..ticks.size { gaps_in(ticks)[k - 1] == ticks[k] - ticks[k - 1] }
+  counted_ticks_stay_together(before, ticks, usual, max_missed)
+  unfold after_gap(rows, ticks[0] - (before.last() else 0), usual, max_missed, runs[i].slots.row)
+}
+
+proof fn more_starts(
+  runs: [Run],
+  starts: [Size],
+  start: Size,
+  extents: [Extent],
+  rows: [List<Nanos?>],
+) {
+  require have_rows(extents, runs, starts, rows)
+  claim have_rows(extents, runs, starts + [start], rows)
+
+  prove every i, extent in extents { extent.has_row(runs, starts + [start], rows[i]) } by {
+    unfold extent.has_row(runs, starts, rows[i])
+    unfold extent.has_row(runs, starts + [start], rows[i])
+    end = extent.first_run + extent.run_count
+    prove (starts + [start])[extent.first_run..end] == starts[extent.first_run..end]
+  }
+}
+
+proof fn begins_stretch(
+  runs: [Run],
+  starts: [Size],
+  done: [Extent],
+  rows: [List<Nanos?>],
+  next: Extent,
+) {
+  require starts.size < runs.size, have_rows(done, runs, starts, rows)
+
+  spec added = runs[starts.size].slots
+
+  require next.first_run == starts.size, next.run_count == 1, next.size == added.size
+
+  claim have_rows(done + [next], runs, starts + [0], rows + [added.row])
+
+  more_starts(runs, starts, 0, done, rows)
+  prove (starts + [0])[starts.size..starts.size + 1] == [0]
+  prove row_of(runs[starts.size..starts.size + 1], [0]) == added.row
+  unfold next.has_row(runs, starts + [0], added.row)
+}
+
+pub proof fn size_of_row(runs: [Run], starts: [Size]) {
+  require are_in_order(runs, starts)
+  decreases runs.size
+  claim row_of(runs, starts).size
+    == if runs.is_empty() { 0 } else { starts[runs.size - 1] + runs[runs.size - 1].slots.size }
+
+  if runs.size > 0 { size_of_row(runs[..runs.size - 1], starts[..runs.size - 1]) }
+}
+
+proof fn continues_stretch(
+  runs: [Run],
+  starts: [Size],
+  done: [Extent],
+  rows: [List<Nanos?>],
+  open: Extent,
+  start: Size,
+  next: Extent,
+) {
+  require starts.size < runs.size, have_rows(done + [open], runs, starts, rows)
+  require open.first_run + open.run_count == starts.size, open.run_count > 0, start >= open.size
+
+  spec added = runs[starts.size].slots
+
+  require next.first_run == open.first_run,
+    next.run_count == open.run_count + 1,
+    next.size == start + added.size
+
+  spec row = rows[done.size] + slots.missed(start - open.size) + added.row
+  claim have_rows(done + [next], runs, starts + [start], rows[..done.size] + [row])
+
+  (first, end) = (open.first_run, starts.size)
+  prove every i, extent in done { (done + [open])[i] == extent }
+  more_starts(runs, starts, start, done, rows[..done.size])
+  prove open.has_row(runs, starts, rows[done.size]) by { prove (done + [open])[done.size] == open }
+  unfold open.has_row(runs, starts, rows[done.size])
+  size_of_row(runs[first..end], starts[first..end])
+  longer = (starts + [start])[first..end + 1]
+  prove longer[..end - first] == starts[first..end]
+    and runs[first..end + 1][..end - first] == runs[first..end]
+  prove are_in_order(runs[first..end + 1], longer)
+  prove row_of(runs[first..end + 1], longer) == row
+  unfold next.has_row(runs, starts + [start], row)
+}
