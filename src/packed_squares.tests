@@ -7,10 +7,10 @@ fn packed_clock(start: Int, beat: Int, zeros: times.Zeros) -> Packed {
   Packed.of([Span { slot: 0, ticks }], ticks.size, zeros) else panic("they weren't packed")
 }
 
-fn sum_of(early: Packed, middle: Packed, late: Packed) -> F64? {
+fn sum_of(early: Packed, middle: Packed, late: Packed) -> i128? {
   (a, b, c) =
     (Part { times: early, slot: 0 }, Part { times: middle, slot: 1 }, Part { times: late, slot: 0 })
-  sum(a, b, c, 100, [u32.max_value(), 0, 0, 0b1001], 34)
+  (try sum(a, b, c, 100, [u32.max_value(), 0, 0, 0b1001], 34)) * middle.format.unit().pow(2)
 }
 
 const second = 1_000_000_000
@@ -21,9 +21,8 @@ test "small and large differences are both summed as they're packed" {
   early = packed_clock(0, second, zeros_at_end)
   middle = packed_clock(999 * second, second, zeros_at_end)
   late = packed_clock(2000 * second + offset, second, zeros_at_end)
-  expected = 17.0 * (F64(offset + 80_000).powi(2) + F64(offset - 80_000).powi(2))
-  found = sum_of(early, middle, late) else panic("they weren't summed")
-  expect (found - expected).abs() <= 1e-15 * expected
+  (more, less) = (i128(offset + 80_000), i128(offset - 80_000))
+  expect sum_of(early, middle, late) == 17 * (more * more + less * less)
 }
 
 test "times that are packed differently, or whose rates are far apart, are left to other code" {

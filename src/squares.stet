@@ -47,7 +47,8 @@ fn sum_batch(
       and middle.part() is some(b)
       and late.part() is some(c)
       and packed_squares.sum(a, b, c, count, known, samples) is some(squares) {
-    return squares
+    unit = b.times.format.unit()
+    return F64(squares) * F64(unit * unit)
   }
 
   if early.whole(count) is some(a)

@@ -201,3 +201,19 @@ proof fn unpacks_23_bits(format: Format, tick: Nanos, high: i16, low: u8, guess:
   prove bits == 128 * high + low / 2
   prove guess +% off_by == tick / format.unit()
 }
+
+pub proof fn bits_of_tick(packed: Packed, slot: Int, tick: Nanos) {
+  require packed.row.get(slot) == some(some(tick))
+
+  spec units = tick / packed.format.unit()
+  claim tick == units * packed.format.unit() and 0 <= units <= tick
+  claim if packed.format.has_low {
+    packed.high.get(slot) == i16.wrap(units / 128)
+      and (packed.low.get(slot) else 0) == 2 * (units % 128)
+  } else {
+    packed.high.get(slot) == i16.wrap(units)
+  }
+
+  unfold packed.format.keeps(tick, packed.high[slot], packed.low.get(slot) else 0)
+  unfold times.ends_in_zeros(tick, packed.format.zeros)
+}

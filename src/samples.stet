@@ -1,0 +1,50 @@
+// What the sums are claimed to be: a plain running sum, in exact integers. None of this is
+// compiled.
+part proofs/samples
+
+import ./bits
+import ./times { Nanos }
+
+// A sample needs all three of its ticks.
+pub spec fn second_difference(early: Nanos?, middle: Nanos?, late: Nanos?) -> Int? {
+  if early is some(a) and middle is some(b) and late is some(c) { c - 2 * b + a } else { none }
+}
+
+// The samples of three rows of beats that are laid side by side.
+pub spec fn across(early: [Nanos?], middle: [Nanos?], late: [Nanos?]) -> List<Int?> {
+  opaque
+
+  claim result.size == min(early.size, min(middle.size, late.size))
+  claim every i, sample in result { sample == second_difference(early[i], middle[i], late[i]) }
+
+  size = min(early.size, min(middle.size, late.size))
+  range_list(0, size).map(i => second_difference(early[i], middle[i], late[i]))
+}
+
+// So many of a row's beats, from a slot on.
+pub spec fn part_of(row: [Nanos?], slot: Int, count: Int) -> List<Nanos?> {
+  if 0 <= slot <= slot + count <= row.size { row[slot..slot + count] } else { [] }
+}
+
+pub spec data Tally { squares: Int = 0, samples: Int = 0 }
+
+pub spec fn Tally.plus(self, other: Tally) -> Tally {
+  Tally { squares: @squares + other.squares, samples: @samples + other.samples }
+}
+
+// Adds up the samples before `end`.
+pub spec fn tally(samples: [Int?], end: Int) -> Tally {
+  decreases end
+  claim result.squares >= 0 and result.samples >= 0
+
+  if end <= 0 { return Tally {} }
+  before = tally(samples, end - 1)
+  some(some(sample)) = samples.get(end - 1) else return before
+  before.plus(Tally { squares: sample * sample, samples: 1 })
+}
+
+// A bit is set for each sample, and for nothing else before `end`.
+pub spec fn are_marked(samples: [Int?], known: [u32], end: Int) -> Bool {
+  samples.size <= end <= 32 * known.size
+    and every i in 0..end { bits.has(known, i) == (samples.get(i) is some(some(_))) }
+}
