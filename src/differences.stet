@@ -14,7 +14,7 @@ pub fn sums(timing: Timing, lags: [Lag]) -> List<Sum> {
   parallel.fold(
     timing.stretches.size,
     min(timing.stretches.size, 64),
-    List.filled(lags.size, Sum {}),
+    List.filled(lags.size, Sum.empty()),
     (edit totals, i) => add_stretch(edit totals, timing.stretch(timing.stretches[i]), lags),
     (edit totals, take part) => add_all(edit totals, part),
   )
@@ -53,18 +53,18 @@ fn sums_by_period(stretch: Stretch, lags: [Lag], period: Lag) -> List<Sum> {
     if i < column_count { return sum_column(stretch, lags, period, i) }
     start = (i - column_count) * block_size
     lags.map(lag => {
-      if lag < period { sum_between(stretch, start, start + block_size, lag) } else { Sum {} }
+      if lag < period { sum_between(stretch, start, start + block_size, lag) } else { Sum.empty() }
     })
   })
 
-  var totals = List.filled(lags.size, Sum {})
+  var totals = List.filled(lags.size, Sum.empty())
   for part in parts { add_all(edit totals, part) }
   totals
 }
 
 fn sum_column(stretch: Stretch, lags: [Lag], period: Lag, column: Int) -> List<Sum> {
   (left, right) = (period * column / columns, period * (column + 1) / columns)
-  var totals = List.filled(lags.size, Sum {})
+  var totals = List.filled(lags.size, Sum.empty())
   for start in 0..stretch.size by period {
     for i, lag in lags {
       if lag >= period {
@@ -91,7 +91,7 @@ fn is_near_multiple(lag: Lag, period: Lag) -> Bool {
 
 // Sums the differences whose middle beat is from `start` up to `end`.
 fn sum_between(stretch: Stretch, start: Size, end: Size, lag: Lag) -> Sum {
-  var total = Sum {}, at: Size = max(start, lag)
+  var total = Sum.empty(), at: Size = max(start, lag)
   stop = min(end, stretch.size - lag)
   while at < stop {
     early = place_of(stretch, at - lag)

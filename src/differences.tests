@@ -42,14 +42,17 @@ fn random_errors(size: Size, seed: Int, missed: F64) -> List<F64> {
   List.filled_by(size, _ => if rng.chance(missed) { F64.nan() } else { F64(rng.below(1 << 30)) })
 }
 
+fn squares_and_samples(errors: [F64], lags: [Lag]) -> List<(F64, Int)> {
+  sums(timing_with(errors), lags).map(sum => (sum.squares, sum.samples))
+}
+
 test "a small case, worked by hand" {
-  expect sums(timing_with([0.0, 1.0, 0.0, 3.0, 0.0]), [1, 2, 3])
-    == [Sum { squares: 56.0, samples: 3 }, Sum { squares: 0.0, samples: 1 }, Sum {}]
+  expect squares_and_samples([0.0, 1.0, 0.0, 3.0, 0.0], [1, 2, 3])
+    == [(56.0, 3), (0.0, 1), (0.0, 0)]
 }
 
 test "a missed tick drops only the differences that need it" {
-  expect sums(timing_with([0.0, F64.nan(), 2.0, 3.0, 7.0]), [1, 2])
-    == [Sum { squares: 9.0, samples: 1 }, Sum { squares: 9.0, samples: 1 }]
+  expect squares_and_samples([0.0, F64.nan(), 2.0, 3.0, 7.0], [1, 2]) == [(9.0, 1), (9.0, 1)]
 }
 
 test "the vector sums agree with a running sum" (size: u8, seed: Int, lags: List<Lag>) {

@@ -2,7 +2,6 @@
 // tests to compare with.
 import random
 import ./beat { MaxMissed }
-import ./squares { Sum }
 import ./timing { Unusable }
 
 pub fn find_beat(ticks: [Int]) -> Int {
@@ -43,6 +42,8 @@ pub fn errors(ticks: [Int], max_missed: MaxMissed) -> List<List<F64>> {
   stretches.push(stretch)
   stretches
 }
+
+pub data Sum { squares: F64, samples: Int }
 
 // The textbook's running sum, one difference at a time.
 pub fn sum(late_by: [F64], lag: Int) -> Sum {

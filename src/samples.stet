@@ -21,6 +21,12 @@ pub spec fn across(early: [Nanos?], middle: [Nanos?], late: [Nanos?]) -> List<In
   range_list(0, size).map(i => second_difference(early[i], middle[i], late[i]))
 }
 
+pub spec fn fit_ints(samples: [Int?]) -> Bool {
+  every sample in samples {
+    if sample is some(difference) { difference.abs() <= times.max_seconds * times.second }
+  }
+}
+
 // So many of a row's beats, from a slot on.
 pub spec fn part_of(row: [Nanos?], slot: Int, count: Int) -> List<Nanos?> {
   if 0 <= slot <= slot + count <= row.size { row[slot..slot + count] } else { [] }

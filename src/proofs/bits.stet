@@ -76,3 +76,22 @@ pub proof fn count_grows(words: [u32], early: Int, late: Int) {
 
   if early < late { count_grows(words, early, late - 1) }
 }
+
+pub proof fn count_of_words(words: [u32], end: Int) {
+  require 0 <= end <= words.size
+  decreases end
+  claim count(words, 32 * end) == words[..end].sum(word => word.count_ones())
+
+  if end > 0 {
+    count_of_words(words, end - 1)
+    count_of_word(words, end - 1, 32)
+  }
+}
+
+pub proof fn bit_of_rest(words: [u32], skipped: Int, at: Int) {
+  require 0 <= skipped <= words.size, at >= 0
+  claim has(words[skipped..], at) == has(words, 32 * skipped + at)
+
+  unfold has(words[skipped..], at)
+  unfold has(words, 32 * skipped + at)
+}

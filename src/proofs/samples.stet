@@ -16,3 +16,11 @@ pub proof fn none_between(samples: [Int?], start: Int, end: Int) {
 
   if start < end { none_between(samples, start, end - 1) }
 }
+
+pub proof fn tally_of_part(all: [Int?], part: [Int?], start: Int, count: Int) {
+  require start >= 0, count >= 0, every i in 0..count { part.get(i) == all.get(start + i) }
+  decreases count
+  claim tally(all, start + count) == tally(all, start).plus(tally(part, count))
+
+  if count > 0 { tally_of_part(all, part, start, count - 1) }
+}
