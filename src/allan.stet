@@ -12,6 +12,7 @@ const min_intervals = 3
 
 // Returns a figure for each lag, or none where the log doesn't support one.
 pub fn figures(timing: Timing, lags: [Lag]) -> List<Figure?> {
+  proved require timing.is_valid()
   claim result.size == lags.size
 
   // An interval has no figure unless the log ran for three of them without a stop, and it has as

@@ -49,6 +49,27 @@ pub spec fn tally(samples: [Int?], end: Int) -> Tally {
   before.plus(Tally { squares: sample * sample, samples: 1 })
 }
 
+// The sample around each beat of a row, for an interval of so many ticks.
+pub spec fn at_lag(row: [Nanos?], lag: Int) -> List<Int?> {
+  opaque
+
+  claim result.size == row.size
+  claim every i, sample in result {
+    sample == second_difference(row.get(i - lag) else none, row[i], row.get(i + lag) else none)
+  }
+
+  range_list(0, row.size)
+    .map(i => second_difference(row.get(i - lag) else none, row[i], row.get(i + lag) else none))
+}
+
+// Pools every sample in each of the rows. None has ticks from two of them.
+pub spec fn plain_sum(rows: [List<Nanos?>], lag: Int) -> Tally {
+  claim result.squares >= 0 and result.samples >= 0
+
+  last = rows.last() else return Tally {}
+  plain_sum(rows[..rows.size - 1], lag).plus(tally(at_lag(last, lag), last.size))
+}
+
 // A bit is set for each sample, and for nothing else before `end`.
 pub spec fn are_marked(samples: [Int?], known: [u32], end: Int) -> Bool {
   samples.size <= end <= 32 * known.size

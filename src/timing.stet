@@ -37,6 +37,30 @@ pub spec fn after_gap(
   }
 }
 
+// No tick is lost, repeated or made up.
+pub proof fn rows_have_the_ticks(ticks: [Nanos], usual: Beat, max_missed: Int) {
+  decreases ticks.size
+  claim ticks_in_all(plain_rows(ticks, usual, max_missed)) == ticks
+
+  if ticks.size == 1 {
+    row_is_added([], [ticks[0]])
+  } else if ticks.size > 1 {
+    before = ticks[..ticks.size - 1]
+    rows_have_the_ticks(before, usual, max_missed)
+    tick_is_added(
+      plain_rows(before, usual, max_missed),
+      ticks[ticks.size - 1],
+      ticks[ticks.size - 2],
+      usual,
+      max_missed,
+    )
+  }
+}
+
+pub spec fn ticks_in_all(rows: [List<Nanos?>]) -> List<Nanos> {
+  rows.flat_map(row => slots.ticks_in(row))
+}
+
 // No tick comes less than three quarters of a beat after the one before it.
 pub spec fn has_no_stray(ticks: [Nanos], usual: Beat) -> Bool {
   every i in 1..ticks.size { 4 * (ticks[i] - ticks[i - 1]) >= 3 * usual }
@@ -70,8 +94,10 @@ pub spec fn are_in_order(runs: [Run], starts: [Size]) -> Bool {
   }
 }
 
-pub spec fn Stretch.has_row(self, row: [Nanos?]) -> Bool {
-  are_in_order(@runs, @starts) and row == row_of(@runs, @starts) and @size == row.size
+pub spec fn Stretch.row(self) -> List<Nanos?> { row_of(@runs, @starts) }
+
+pub spec fn Stretch.is_valid(self) -> Bool {
+  are_in_order(@runs, @starts) and @size == @row().size and times.is_rising(slots.ticks_in(@row()))
 }
 
 // A Stretch, by where its runs are among the log's.
@@ -122,9 +148,19 @@ pub spec fn Extent.row(self, runs: [Run], starts: [Size]) -> List<Nanos?> {
   row_of(runs[@first_run..end], starts[@first_run..end])
 }
 
-pub spec fn Timing.is_valid(self) -> Bool { have_rows(@stretches, @runs, @starts, @rows()) }
+pub spec fn Timing.is_valid(self) -> Bool {
+  have_rows(@stretches, @runs, @starts, @rows())
+    and every row in @rows() { times.is_rising(slots.ticks_in(row)) }
+}
 
 pub fn Timing.stretch(self, extent: Extent) -> Stretch {
+  claim result.row() == extent.row(@runs, @starts) and result.size == extent.size
+  claim every row in @rows() {
+    if @is_valid() and extent.has_row(@runs, @starts, row) {
+      result.is_valid() and result.row() == row
+    }
+  }
+
   (first, end) = (extent.first_run, extent.first_run + extent.run_count)
   Stretch { runs: @runs[first..end], starts: @starts[first..end], size: extent.size }
 }
@@ -172,7 +208,11 @@ pub fn Timing.of(take log: Log, max_missed: MaxMissed) -> Timing {
   (starts, stretches) = join(runs, usual, max_missed)
   missed = stretches.sum(stretch => stretch.size) - ticks
   timing = Timing { beat: usual, runs, starts, stretches, ticks, missed, span, is_cut_short }
-  proof rows_are_known(timing, plain_rows(logged, usual, max_missed))
+  proof {
+    rows_are_known(timing, plain_rows(logged, usual, max_missed))
+    rows_rise(logged, usual, max_missed)
+  }
+
   timing
 }
 

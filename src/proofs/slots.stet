@@ -123,3 +123,26 @@ proof fn tick_by_number(words: [u32], row: [Nanos?], slot: Int, number: Int) {
     prove row[..slot + 1] + row[slot + 1..] == row
   }
 }
+
+pub proof fn row_rises(row: [Nanos?], early: Int, late: Int) {
+  require times.is_rising(ticks_in(row)), 0 <= early < late < row.size
+  claim if row[early] is some(a) and row[late] is some(b) { a < b }
+
+  if row[early] is some(a) and row[late] is some(b) {
+    tick_in_row(row, early)
+    tick_in_row(row, late)
+    next_tick(row, early)
+    ticks_join(row[..early + 1], row[early + 1..late])
+    prove row[..early + 1] + row[early + 1..late] == row[..late]
+    times.later_is_greater(ticks_in(row), ticks_in(row[..early]).size, ticks_in(row[..late]).size)
+  }
+}
+
+proof fn tick_in_row(row: [Nanos?], slot: Int) {
+  require 0 <= slot < row.size
+  claim if row[slot] is some(tick) { ticks_in(row).get(ticks_in(row[..slot]).size) == tick }
+
+  next_tick(row, slot)
+  ticks_join(row[..slot + 1], row[slot + 1..])
+  prove row[..slot + 1] + row[slot + 1..] == row
+}

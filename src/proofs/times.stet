@@ -92,3 +92,11 @@ pub proof fn gaps_join(early: [Nanos], late: [Nanos]) {
   require early.size > 0, late.size > 0
   claim gaps_in(early + late) == gaps_in(early) + [late[0] - early[early.size - 1]] + gaps_in(late)
 }
+
+pub proof fn later_is_greater(ticks: [Nanos], early: Int, late: Int) {
+  require is_rising(ticks), 0 <= early < late < ticks.size
+  decreases late
+  claim ticks[early] < ticks[late]
+
+  if early < late - 1 { later_is_greater(ticks, early, late - 1) }
+}

@@ -201,3 +201,71 @@ proof fn continues_stretch(
   prove row_of(runs[first..end + 1], longer) == row
   unfold next.has_row(runs, starts + [start], row)
 }
+
+proof fn row_is_added(rows: [List<Nanos?>], row: [Nanos?]) {
+  claim ticks_in_all(rows + [row]) == ticks_in_all(rows) + slots.ticks_in(row)
+}
+
+proof fn tick_is_added(
+  rows: [List<Nanos?>],
+  tick: Nanos,
+  previous: Nanos,
+  usual: Beat,
+  max_missed: Int,
+) {
+  claim ticks_in_all(after_gap(rows, tick - previous, usual, max_missed, [tick]))
+    == ticks_in_all(rows) + [tick]
+
+  unfold after_gap(rows, tick - previous, usual, max_missed, [tick])
+  prove slots.ticks_in([tick]) == [tick]
+  row_is_added(rows, [tick])
+  if rows.last() is some(row) {
+    (most, missed) = (rows[..rows.size - 1], nearest_beats(tick - previous, usual) - 1)
+    slots.none_is_made_up(missed)
+    slots.ticks_join(row, slots.missed(missed))
+    slots.ticks_join(row + slots.missed(missed), [tick])
+    row_is_added(most, row)
+    row_is_added(most, row + slots.missed(missed) + [tick])
+    prove most + [row] == rows
+  }
+}
+
+proof fn each_row_rises(rows: [List<Nanos?>]) {
+  require times.is_rising(ticks_in_all(rows))
+  decreases rows.size
+  claim every row in rows { times.is_rising(slots.ticks_in(row)) }
+
+  if rows.last() is some(last) {
+    most = rows[..rows.size - 1]
+    row_is_added(most, last)
+    prove most + [last] == rows
+    prove ticks_in_all(most) == ticks_in_all(rows)[..ticks_in_all(most).size]
+    prove slots.ticks_in(last) == ticks_in_all(rows)[ticks_in_all(most).size..]
+    each_row_rises(most)
+  }
+}
+
+proof fn rows_rise(ticks: [Nanos], usual: Beat, max_missed: Int) {
+  require times.is_rising(ticks)
+  claim every row in plain_rows(ticks, usual, max_missed) { times.is_rising(slots.ticks_in(row)) }
+
+  rows_have_the_ticks(ticks, usual, max_missed)
+  each_row_rises(plain_rows(ticks, usual, max_missed))
+}
+
+// A run's beats are in the stretch's row from its start on, and those just before it were missed.
+pub proof fn run_in_row(runs: [Run], starts: [Size], i: Int) {
+  require are_in_order(runs, starts), 0 <= i < runs.size
+  decreases runs.size
+
+  spec (row, start) = (row_of(runs, starts), starts[i])
+  spec previous_end = if i == 0 { 0 } else { starts[i - 1] + runs[i - 1].slots.size }
+  claim start + runs[i].slots.size <= row.size
+    and row[start..start + runs[i].slots.size] == runs[i].slots.row
+  claim every slot in previous_end..start { row[slot] is none }
+
+  size_of_row(runs[..runs.size - 1], starts[..runs.size - 1])
+  if i < runs.size - 1 {
+    run_in_row(runs[..runs.size - 1], starts[..runs.size - 1], i)
+  }
+}

@@ -1,0 +1,240 @@
+// Why the parts that the work is divided into take each sample just once.
+part of differences
+
+// The samples whose middle beat is before `end`.
+spec fn tally_before(row: [Nanos?], lag: Int, end: Int) -> Tally {
+  samples.tally(samples.at_lag(row, lag), end)
+}
+
+spec fn whole_tally(row: [Nanos?], lag: Int) -> Tally { tally_before(row, lag, row.size) }
+
+spec fn are_sums_between(
+  totals: [Sum],
+  rows: [List<Nanos?>],
+  start: Int,
+  end: Int,
+  lags: [Lag],
+) -> Bool {
+  0 <= start <= end <= rows.size and totals.size == lags.size and every i, lag in lags {
+    plain_sum(rows[..start], lag).plus(totals[i].exact) == plain_sum(rows[..end], lag)
+  }
+}
+
+proof fn long_lag_has_no_samples(row: [Nanos?], lag: Int) {
+  claim if 2 * lag >= row.size { whole_tally(row, lag) == Tally {} }
+
+  if 2 * lag >= row.size { samples.none_between(samples.at_lag(row, lag), 0, row.size) }
+}
+
+spec fn is_place_of(place: Place, row: [Nanos?], beat: Int) -> Bool {
+  start = beat - place.slot
+  0 <= start
+    and start + place.slots.size <= row.size
+    and place.slot < place.slots.size
+    and row[start..start + place.slots.size] == place.slots.row
+    and every slot in beat..start { row.get(slot) == some(none) }
+}
+
+proof fn missed_ticks_give_no_samples(
+  row: [Nanos?],
+  lag: Int,
+  early: Place,
+  middle: Place,
+  late: Place,
+  at: Int,
+  end: Int,
+) {
+  require is_place_of(early, row, at - lag),
+    is_place_of(middle, row, at),
+    is_place_of(late, row, at + lag)
+  require at <= end <= at - min(early.slot, min(middle.slot, late.slot))
+  claim tally_before(row, lag, end) == tally_before(row, lag, at)
+
+  samples.none_between(samples.at_lag(row, lag), at, end)
+}
+
+proof fn beats_of_place(place: Place, row: [Nanos?], beat: Int, count: Int) {
+  require is_place_of(place, row, beat), 0 <= place.slot, 0 < count <= place.slots.size - place.slot
+  claim beat + count <= row.size
+    and samples.part_of(place.slots.row, place.slot, count) == row[beat..beat + count]
+}
+
+proof fn places_give_samples(
+  row: [Nanos?],
+  lag: Lag,
+  early: Place,
+  middle: Place,
+  late: Place,
+  at: Int,
+  count: Int,
+) {
+  require times.is_rising(slots.ticks_in(row))
+  require is_place_of(early, row, at - lag),
+    is_place_of(middle, row, at),
+    is_place_of(late, row, at + lag)
+  require min(early.slot, min(middle.slot, late.slot)) >= 0, count > 0
+  require count <= early.slots.size - early.slot,
+    count <= middle.slots.size - middle.slot,
+    count <= late.slots.size - late.slot
+
+  spec part = squares.samples_at(early, middle, late, count)
+  claim squares.can_sum(early, middle, late, count)
+  claim tally_before(row, lag, at + count)
+    == tally_before(row, lag, at).plus(samples.tally(part, count))
+
+  beats_of_place(early, row, at - lag, count)
+  beats_of_place(middle, row, at, count)
+  beats_of_place(late, row, at + lag, count)
+  prove part.size == count
+  prove every i, sample in part {
+    sample == samples.second_difference(row[at + i - lag], row[at + i], row[at + i + lag])
+  }
+
+  prove every i, sample in part {
+    if sample is some(difference) { difference.abs() <= times.max_seconds * times.second }
+  } by {
+    slots.row_rises(row, at + i - lag, at + i)
+    slots.row_rises(row, at + i, at + i + lag)
+  }
+
+  samples.tally_of_part(samples.at_lag(row, lag), part, at, count)
+}
+
+// Adds up what's before the same point in each of so many periods. A column is the difference
+// between this at its two edges, so all but the outer edges cancel.
+spec fn at_each_period(row: [Nanos?], lag: Int, period: Int, offset: Int, count: Int) -> Tally {
+  decreases count
+
+  if count <= 0 { return Tally {} }
+  at_each_period(row, lag, period, offset, count - 1)
+    .plus(tally_before(row, lag, (count - 1) * period + offset))
+}
+
+spec fn at_edge(row: [Nanos?], lag: Int, period: Int, column: Int, count: Int) -> Tally {
+  at_each_period(row, lag, period, period * column / columns, count)
+}
+
+spec fn is_column_sum(
+  sum: Tally,
+  row: [Nanos?],
+  lag: Int,
+  period: Int,
+  column: Int,
+  count: Int,
+) -> Bool {
+  opaque
+
+  claim if count == 0 and sum == Tally {} { result }
+
+  if lag < period { return sum == Tally {} }
+  at_edge(row, lag, period, column, count).plus(sum) == at_edge(row, lag, period, column + 1, count)
+}
+
+spec fn are_column_sums(
+  totals: [Sum],
+  row: [Nanos?],
+  lags: [Lag],
+  period: Int,
+  column: Int,
+  count: Int,
+) -> Bool {
+  totals.size == lags.size and every i, total in totals {
+    is_column_sum(total.exact, row, lags[i], period, column, count)
+  }
+}
+
+proof fn column_goes_on(
+  before: Tally,
+  after: Tally,
+  row: [Nanos?],
+  lag: Int,
+  period: Int,
+  column: Int,
+  count: Int,
+) {
+  require count >= 0, is_column_sum(before, row, lag, period, column, count)
+
+  spec left = tally_before(row, lag, count * period + period * column / columns)
+  spec right = tally_before(row, lag, count * period + period * (column + 1) / columns)
+
+  require if lag < period { after == before } else { left.plus(after) == right.plus(before) }
+
+  claim is_column_sum(after, row, lag, period, column, count + 1)
+
+  unfold is_column_sum(before, row, lag, period, column, count)
+  unfold is_column_sum(after, row, lag, period, column, count + 1)
+}
+
+spec fn are_block_sums(totals: [Sum], row: [Nanos?], lags: [Lag], period: Int, block: Int) -> Bool {
+  totals.size == lags.size and every i, lag in lags {
+    if lag < period {
+      tally_before(row, lag, block * block_size).plus(totals[i].exact)
+        == tally_before(row, lag, (block + 1) * block_size)
+    } else {
+      totals[i].exact == Tally {}
+    }
+  }
+}
+
+// This grows by each part's sum for the lag.
+spec fn progress(row: [Nanos?], lag: Int, period: Lag, column_count: Int, parts: Int) -> Tally {
+  opaque
+
+  if lag < period {
+    tally_before(row, lag, max(parts - column_count, 0) * block_size)
+  } else {
+    at_edge(row, lag, period, min(parts, column_count), row.size.ceil_div(period))
+  }
+}
+
+proof fn part_makes_progress(
+  part: [Sum],
+  row: [Nanos?],
+  lags: [Lag],
+  period: Lag,
+  column_count: Int,
+  number: Int,
+) {
+  require if number < column_count {
+    are_column_sums(part, row, lags, period, number, row.size.ceil_div(period))
+  } else {
+    are_block_sums(part, row, lags, period, number - column_count)
+  }
+
+  claim every i, lag in lags {
+    progress(row, lag, period, column_count, number).plus(part[i].exact)
+      == progress(row, lag, period, column_count, number + 1)
+  } by {
+    unfold progress(row, lag, period, column_count, number)
+    unfold progress(row, lag, period, column_count, number + 1)
+    unfold is_column_sum(part[i].exact, row, lag, period, number, row.size.ceil_div(period))
+  }
+}
+
+proof fn periods_join(row: [Nanos?], lag: Int, period: Int, count: Int) {
+  require count >= 0
+  decreases count
+  claim at_each_period(row, lag, period, 0, count).plus(tally_before(row, lag, count * period))
+    == at_each_period(row, lag, period, period, count)
+
+  if count > 0 { periods_join(row, lag, period, count - 1) }
+}
+
+proof fn parts_cover_row(row: [Nanos?], lag: Int, period: Lag, column_count: Int) {
+  require column_count == if 2 * period < row.size { columns } else { 0 }
+
+  spec parts = column_count + row.size.ceil_div(block_size)
+  claim progress(row, lag, period, column_count, 0).plus(whole_tally(row, lag))
+    == progress(row, lag, period, column_count, parts)
+
+  unfold progress(row, lag, period, column_count, 0)
+  unfold progress(row, lag, period, column_count, parts)
+  samples.none_between(
+    samples.at_lag(row, lag),
+    row.size,
+    row.size.ceil_div(block_size) * block_size,
+  )
+  samples.none_between(samples.at_lag(row, lag), row.size, row.size.ceil_div(period) * period)
+  periods_join(row, lag, period, row.size.ceil_div(period))
+  long_lag_has_no_samples(row, lag)
+}
