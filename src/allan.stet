@@ -1,29 +1,41 @@
 // The overlapping Allan deviation. For timing errors x and an interval of m ticks, which lasts tau:
 //
 //     deviation = sqrt(mean((x[i + 2m] - 2 x[i + m] + x[i])^2) / 2) / tau
+part proofs/allan
+
+import ./beat { Beat, MaxMissed }
 import ./differences { Lag }
+import ./samples { plain_sum }
+import ./slots
 import ./squares { Sum }
-import ./timing { Timing }
+import ./tick_log { Log }
+import ./times { Nanos, gaps_in }
+import ./timing { Timing, plain_rows }
 
 pub data Figure { deviation: F64, samples: Int }
 
 // Two intervals' worth of ticks would give a number, but from a single sample.
 const min_intervals = 3
 
+// The log ran for three such intervals without a stop, and gives as many samples as one has ticks.
+spec fn supports(rows: [List<Nanos?>], lag: Lag) -> Bool {
+  plain_sum(rows, lag).samples >= lag and any row in rows { row.size >= 3 * lag }
+}
+
 // Returns a figure for each lag, or none where the log doesn't support one.
 pub fn figures(timing: Timing, lags: [Lag]) -> List<Figure?> {
   proved require timing.is_valid()
   claim result.size == lags.size
-
-  // An interval has no figure unless the log ran for three of them without a stop, and it has as
-  // many samples as ticks.
+  claim every i, lag in lags { (result[i] is not none) == supports(timing.rows(), lag) }
   claim every i, lag in lags {
     if result[i] is some(figure) {
-      figure.samples >= lag and any stretch in timing.stretches { stretch.size >= 3 * lag }
+      plain = plain_sum(timing.rows(), lag)
+      figure.samples == plain.samples and (plain.squares != 0 or figure.deviation == 0.0)
     }
   }
 
   totals = differences.sums(timing, lags)
+  proof sizes_of_rows(timing)
   List.filled_by(lags.size, i => figure_for(timing, lags[i], totals[i]))
 }
 
@@ -33,4 +45,82 @@ fn figure_for(timing: Timing, lag: Lag, sum: Sum) -> Figure? {
   interval = F64(lag) * F64(timing.beat)
   deviation = (sum.squares / (2.0 * F64(sum.samples))).sqrt() / interval
   Figure { deviation, samples: sum.samples }
+}
+
+// The rest are about the harms that a clockmaker would see, and go by the log's own times.
+
+// However its ticks were counted, a log gets no figure for an interval that it doesn't last twice
+// over, less a beat. Nor does a figure have more samples than the log has ticks.
+pub proof fn short_log_gets_no_figure(log: Log, max_missed: MaxMissed, lags: [Lag]) {
+  spec ticks = log.ticks()
+  claim if Timing.of(log, max_missed) returns timing {
+    every i, found in figures(timing, lags) {
+      if found is some(figure) {
+        (2 * lags[i] - 1) * timing.beat < (ticks.last() else 0) - (ticks.first() else 0)
+          and figure.samples <= ticks.size
+      }
+    }
+  }
+
+  if Timing.of(log, max_missed) returns timing {
+    prove every lag in lags {
+      if supports(timing.rows(), lag) {
+        (2 * lag - 1) * timing.beat < (ticks.last() else 0) - (ticks.first() else 0)
+          and plain_sum(timing.rows(), lag).samples <= ticks.size
+      }
+    } by {
+      supported_lag_fits(ticks, timing.beat, max_missed, lag)
+    }
+  }
+}
+
+// A clock that keeps its beat to the nanosecond shows exactly zero, whenever its log starts,
+// whichever ticks were missed, and however it was restarted after a stop.
+pub proof fn steady_clock_shows_zero(log: Log, max_missed: MaxMissed, lags: [Lag]) {
+  claim if Timing.of(log, max_missed) returns timing
+      and keeps_beat(log.ticks(), timing.beat, max_missed) {
+    every found in figures(timing, lags) {
+      if found is some(figure) { figure.deviation == 0.0 }
+    }
+  }
+
+  if Timing.of(log, max_missed) returns timing
+      and keeps_beat(log.ticks(), timing.beat, max_missed) {
+    rows_are_even(log.ticks(), timing.beat, max_missed)
+    prove every lag in lags { plain_sum(timing.rows(), lag).squares == 0 } by {
+      even_rows_sum_to_zero(timing.rows(), timing.beat, lag)
+    }
+  }
+}
+
+pub spec fn keeps_beat(ticks: [Nanos], usual: Beat, max_missed: Int) -> Bool {
+  every i in 1..ticks.size {
+    gap = ticks[i] - ticks[i - 1]
+    gap % usual == 0 or not beat.is_counted(gap, usual, max_missed)
+  }
+}
+
+// If it missed none, then its log is accepted, and that's the beat that's found.
+pub proof fn steady_beat_is_found(log: Log, max_missed: MaxMissed, usual: Beat) {
+  require log.ticks().size >= 3, every gap in gaps_in(log.ticks()) { gap == usual }
+  claim if Timing.of(log, max_missed) returns timing { timing.beat == usual }
+  claim if Timing.of(log, max_missed) fails _ { false }
+
+  prove every found: Beat {
+    if beat.is_beat_of(gaps_in(log.ticks()), found) { found == usual }
+  } by {
+    beat.even_gaps_are_the_beat(gaps_in(log.ticks()), usual, found)
+  }
+
+  prove every i in 1..log.ticks().size {
+    gaps_in(log.ticks())[i - 1] == log.ticks()[i] - log.ticks()[i - 1]
+  }
+
+  if Timing.of(log, max_missed) fails problem {
+    prove problem is not :too_few_ticks
+    if problem is :stray_tick(at, gap, found) {
+      prove beat.is_beat_of(gaps_in(log.ticks()), found)
+        and timing.is_first_stray(log.ticks(), found, at, gap)
+    }
+  }
 }

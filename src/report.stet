@@ -9,6 +9,8 @@ import ./times
 import ./timing { Timing }
 
 pub fn text(timing: Timing) -> Text {
+  proved require timing.is_valid()
+
   lags = intervals.lags(timing.beat)
   figures = allan.figures(timing, lags)
 

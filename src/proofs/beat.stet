@@ -68,3 +68,15 @@ proof fn middle_is_median(gaps: [Int], sorted: [Int]) {
   count_join(sorted[..middle + 1], sorted[middle + 1..], gap => gap <= median)
   prove is_median(sorted, median)
 }
+
+pub proof fn even_gaps_are_the_beat(gaps: [Int], usual: Beat, found: Beat) {
+  require is_beat_of(gaps, found), every gap in gaps { gap == usual }
+  claim found == usual
+
+  prove is_mean(found, usual_gaps(gaps, usual))
+
+  kept = usual_gaps(gaps, usual)
+  prove kept.sum() == usual * kept.size
+  if found < usual { mul_monotonic(found + 1, usual, kept.size) }
+  if found > usual { mul_monotonic(usual + 1, found, kept.size) }
+}

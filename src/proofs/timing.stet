@@ -202,7 +202,7 @@ proof fn continues_stretch(
   unfold next.has_row(runs, starts + [start], row)
 }
 
-proof fn row_is_added(rows: [List<Nanos?>], row: [Nanos?]) {
+pub proof fn row_is_added(rows: [List<Nanos?>], row: [Nanos?]) {
   claim ticks_in_all(rows + [row]) == ticks_in_all(rows) + slots.ticks_in(row)
 }
 
