@@ -1,10 +1,12 @@
 // Reads a log on all cores. Each core reads its own parts of a large file, and anything else is
 // read in order and handed out.
+part proofs/input
+
 import cores
 import io
 import streams
 import system
-import ./tick_log { Log, Piece, Section }
+import ./tick_log { Log, Piece, Reading, Section }
 
 // Each piece of this many bytes becomes one run of ticks, unless it has a long gap.
 const piece_bytes = 1 << 19
@@ -76,6 +78,21 @@ fn read_file(file: io.File, size: Size, piece_size: Size, read_size: Size, reade
   }
 }
 
+// Where the first line begins that doesn't begin before `at`, or else the end of the log.
+spec fn line_start(log: [u8], at: Int) -> Int {
+  decreases log.size - at
+  claim min(max(at, 0), log.size) <= result <= log.size
+  claim result == 0 or result == log.size or log[result - 1] == '\n'
+
+  if at <= 0 { return 0 }
+  if at >= log.size { return log.size }
+  if log[at - 1] == '\n' { at } else { line_start(log, at + 1) }
+}
+
+spec fn lines_between(log: [u8], start: Int, end: Int) -> [u8] {
+  log[line_start(log, start)..max(line_start(log, start), line_start(log, end))]
+}
+
 // Reads the lines that begin from `start` up to `end`, though the last may run on past that.
 fn read_piece(
   file: io.File,
@@ -85,14 +102,41 @@ fn read_piece(
   edit buffer: List<u8>,
   edit piece: Piece,
 ) {
+  require start < end <= size
+  claim never uses files except [files.read]
+
+  // Each piece begins where the last one ended, so no line is lost or read twice.
+  claim every contents: List<u8> {
+    if succeeds and size <= contents.size and io.holds(file.name, contents) {
+      piece.reading() == (old piece).reading().after(lines_between(contents[..size], start, end))
+    }
+  }
+
+  spec first = piece.reading()
+
   // The byte before the start tells whether a line begins there.
   var at: Size = max(start - 1, 0), is_at_line = start == 0
   while at < end and not piece.has_problem() {
+    invariant every contents: List<u8> {
+      if size <= contents.size and io.holds(file.name, contents) {
+        has_read(contents[..size], start, end, first, piece.reading(), at, is_at_line)
+      }
+    }
+
+    spec (from, was_at_line, before) = (at, is_at_line, piece.reading())
     edit text = buffer.first_items(size - at)
     if file.read_at(at, edit text) < text.size { fail file.error(:busy) }
 
     skipped = if is_at_line { 0 } else { text.find_or_end('\n') + 1 }
     if skipped > text.size {
+      prove every contents: List<u8> {
+        if size <= contents.size and io.holds(file.name, contents) {
+          has_read(contents[..size], start, end, first, before, at + text.size, false)
+        }
+      } by {
+        skips_text(contents[..size], start, end, first, before, at, text)
+      }
+
       at += text.size
       continue
     }
@@ -102,7 +146,34 @@ fn read_piece(
     lines = whole_lines(text[skipped..], end - at, is_last: at - skipped + text.size == size)
     piece.add_text(lines)
     at += lines.size
+    prove every contents: List<u8> {
+      if size <= contents.size and io.holds(file.name, contents) {
+        has_read(contents[..size], start, end, first, piece.reading(), at, true)
+      }
+    } by {
+      reads_lines(
+        contents[..size],
+        start,
+        end,
+        first,
+        before,
+        from,
+        was_at_line,
+        text,
+        skipped,
+        lines,
+      )
+    }
+
     if lines.is_empty() and skipped == 0 { buffer.grow_by(buffer.size, 0) }
+  }
+
+  prove every contents: List<u8> {
+    if size <= contents.size and io.holds(file.name, contents) {
+      piece.reading() == first.after(lines_between(contents[..size], start, end))
+    }
+  } by {
+    piece_is_read(contents[..size], start, end, first, piece.reading(), at, is_at_line)
   }
 }
 
@@ -112,6 +183,8 @@ const spare_bytes = 256
 // Returns the text's whole lines that begin in its first `limit` bytes. The last line of a file is
 // whole even if it has no ending.
 fn whole_lines(text: [u8], limit: Int, is_last: Bool) -> [u8] {
+  claim are_whole_lines(result, text, limit, is_last)
+
   if limit <= 0 { return [] }
   if limit <= text.size and text[limit - 1..].find('\n') is some(i) { return text[..limit + i] }
   if is_last { text } else { text[..(text.find_last('\n') else -1) + 1] }

@@ -70,7 +70,7 @@ proof fn still_rising(
 }
 
 // A text that's cut after any of its lines reads the same in two parts as whole.
-proof fn reads_in_parts(reading: Reading, first: [u8], second: [u8]) {
+pub proof fn reads_in_parts(reading: Reading, first: [u8], second: [u8]) {
   require first.last() is none | some('\n')
   decreases first.size
   claim reading.after(first).after(second) == reading.after(first + second)
