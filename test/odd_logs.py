@@ -1,0 +1,156 @@
+#!/usr/bin/env python3
+# Runs the built program, $PROGRAM, on logs of many odd kinds, and checks each whole report against
+# one that's worked out here from README.md and NOTES.md, in exact numbers. This covers what the
+# proofs leave out: the rounding, the printing, the order of a file's pieces, and any panic.
+#
+# To try more logs than the usual 250, give their number.
+import math
+import os
+import random
+import re
+import subprocess
+import sys
+from fractions import Fraction
+
+PROGRAM = os.environ["PROGRAM"]
+SECOND = 10**9
+LATEST = 9_000_000_000 * SECOND
+ROUND_SECONDS = [
+    unit * count
+    for unit, counts in [
+        (1, [1, 2, 4, 6, 10, 14, 20, 30]),
+        (60, [1, 2, 3, 5, 10, 15, 20, 30]),
+        (3600, [1, 2, 3, 4, 6, 8, 12, 18]),
+        (86_400, [1, 2, 3, 5]),
+        (604_800, [1, 2, 3, 4, 5, 6, 8, 13, 26, 52]),
+    ]
+    for count in counts
+]
+
+
+def odd_ticks(rng, count, unit):
+    """Returns times that are all multiples of the unit. Most gaps are one beat."""
+    beat = max(rng.choice([SECOND, SECOND, 750_000_000, 2 * SECOND, 10**6, 10**14]), 20 * unit)
+    beat = min(beat + rng.randrange(beat // 1000), LATEST // (100 * count))
+    jitter = rng.choice([0, 1, beat >> rng.randrange(6, 24)])
+    out_of_beat = rng.choice([0, 0, beat // 100])
+    drift = rng.choice([0, beat >> rng.randrange(6, 30)])
+    miss, stop = rng.choice([0, 0.001, 0.1]), rng.choice([0, 0, 2 / count, 0.05])
+
+    ticks, due, number = [], beat, 0
+    for i in range(count):
+        error = rng.randint(0, jitter) + number % 2 * out_of_beat + drift * i * i // count
+        ticks.append((due + error) // unit * unit)
+        beats = rng.choice([2, 2, 3, 32, 33, 70]) if rng.random() < miss else 1
+        due += beats * beat + (3 * beat // 2 if rng.random() < stop else 0)
+        number += beats
+
+    room = LATEST - ticks[-1]
+    start = rng.choice([-ticks[0], 0, room, min(1_799_193_600 * SECOND, room)])
+    return [start + tick for tick in ticks]
+
+
+def write_log(rng, ticks, places):
+    ending = rng.choice(["\n", "\n", "\r\n"])
+    is_trimmed = rng.random() < 0.2
+    with open("odd.log", "w", newline="") as log:
+        for tick in ticks:
+            fraction = f"{tick % SECOND:09}"[:places]
+            fraction = fraction.rstrip("0") if is_trimmed else fraction
+            log.write(f"{tick // SECOND}{'.' * bool(fraction)}{fraction}{ending}")
+            if rng.random() < 0.001:
+                log.write(f"# wound{ending}")
+
+
+def plain_stretches(ticks, max_missed):
+    """Returns the beat, and each stretch as {the number of a beat: its tick}."""
+    gaps = [late - early for early, late in zip(ticks, ticks[1:])]
+    median = sorted(gaps)[(len(gaps) - 1) // 2]
+    usual = [gap for gap in gaps if 2 * abs(gap - median) < median]
+    beat = round(Fraction(sum(usual), len(usual)))
+
+    stretches, number = [{0: ticks[0]}], 0
+    for gap, tick in zip(gaps, ticks[1:]):
+        beats = (gap + beat // 2) // beat
+        if 4 * abs(gap - beats * beat) <= beat and beats <= max_missed + 1:
+            number += beats
+        else:
+            stretches.append({})
+            number = 0
+
+        stretches[-1][number] = tick
+
+    return beat, stretches
+
+
+def plain_figure(stretches, beat, lag):
+    """Returns the samples and the deviation, or None if the interval is too long."""
+    if all(max(ticks) + 1 < 3 * lag for ticks in stretches):
+        return None
+
+    squares = [
+        (ticks[n + 2 * lag] - 2 * ticks[n + lag] + ticks[n]) ** 2
+        for ticks in stretches
+        for n in ticks
+        if n + lag in ticks and n + 2 * lag in ticks
+    ]
+    if len(squares) < lag:
+        return None
+
+    return len(squares), math.sqrt(sum(squares) / len(squares) / 2) / (lag * beat)
+
+
+def nearest_lag(seconds, beat):
+    ticks = Fraction(seconds * SECOND, beat)
+    return 1 if ticks <= 1.5 else 2 * math.floor(ticks / 2 + Fraction(1, 2))
+
+
+def number_in(text, pattern):
+    found = re.search(pattern, text)
+    return Fraction(found[1].replace(",", "")) if found else 0
+
+
+def check_report(text, ticks, max_missed):
+    beat, stretches = plain_stretches(ticks, max_missed)
+    assert number_in(text, r"^([\d,]+) ticks") == len(ticks)
+    assert number_in(text, r"one every ([\d.]+) s") * SECOND == beat
+    assert number_in(text, r"Skipped ([\d,]+)") == sum(max(s) + 1 - len(s) for s in stretches)
+    assert number_in(text, r"at ([\d,]+) gap") == len(stretches) - 1
+
+    lags = sorted({nearest_lag(seconds, beat) for seconds in ROUND_SECONDS})
+    figures = [plain_figure(stretches, beat, lag) for lag in lags]
+    while figures and figures[-1] is None:
+        figures.pop()
+
+    rows = [line.replace(",", "").split() for line in re.findall(r"(?m)^ *\d.*  .*", text)]
+    assert [int(row[2]) for row in rows] == lags[: len(figures)]
+    assert ("too few ticks for intervals" in text) == (len(figures) < len(lags))
+    for row, figure in zip(rows, figures):
+        if figure is None:
+            assert row[3:] == ["too", "few", "-", "-"], row
+            continue
+
+        # The sums may differ in their last bits, and so fall on either side of a rounding.
+        samples, deviation = figure
+        edges = [deviation * (1 - 1e-12), deviation * (1 + 1e-12)]
+        assert int(row[3]) == samples, (row, figure)
+        assert row[4] in [f"{edge:.3e}" for edge in edges], (row, figure)
+        assert row[5] in [f"{edge * 86_400:.6f}" for edge in edges], (row, figure)
+
+
+for seed in range(int(sys.argv[1]) if sys.argv[1:] else 250):
+    rng = random.Random(seed)
+    places = rng.choice([9, 9, 9, 6, 6, 3, 0, rng.randrange(10)])
+    count = 70_000 if seed % 25 == 0 else rng.randrange(30, 1 << rng.randrange(6, 14))
+    ticks = odd_ticks(rng, count, unit=10 ** (9 - places))
+    write_log(rng, ticks, places)
+
+    max_missed = rng.choice([0, 2, 31, 32, 1000, 1000])
+    command = [PROGRAM, "report", "odd.log", "--max-missed", str(max_missed)]
+    text = ""
+    try:
+        text = subprocess.check_output(command, encoding="utf-8")
+        check_report(text, ticks, max_missed)
+    except (AssertionError, subprocess.CalledProcessError):
+        print(f"The log of seed {seed} got this report:\n{text}")
+        raise
