@@ -1,6 +1,11 @@
 # Notes
 
 ## Open questions about the spec
+- **Should a long gap be counted by the clock's rate at the time?** Today rule 4 can break. Every
+  gap is counted by the whole log's mean beat. If the rate is then 65 seconds a day or more from
+  that mean, 1,000 missed ticks can be counted as one too many or too few, and the longer intervals
+  look worse. A lower `--max-missed` avoids it: 100 is safe up to 640 seconds a day. We could lower
+  the default, or go by the ticks around the gap, but either would take more gaps for stops.
 - **When is an interval too long for the log?** The formula can give a number from two intervals'
   worth of ticks, but it then rests on a single sample. We ask for as many samples as the interval
   has ticks, which in a log with no gaps means three intervals' worth.

@@ -49,6 +49,33 @@ test "a stop doesn't lengthen a log" {
   expect figures_of(ticks, [3, 4, 500]) == [Figure { deviation: 0.0, samples: 10 }, none, none]
 }
 
+// A clock whose rate drifts evenly, and is so many seconds a day from its mean at the end. Near the
+// end, its sensor misses 999 ticks in a row.
+fn drifting_timing(seconds_a_day: Int, max_missed: MaxMissed) -> Timing {
+  drift = seconds_a_day * second / 86_400 / 6000
+  kept = List.filled_by(6000, i => i).filter(i => not 4900 <= i < 5899)
+  Timing.of(logs.of(kept.map(i => i * second + drift * i * i)), max_missed)
+}
+
+// Even drift gives every sample the same size, so leaving some out changes no figure.
+fn expect_only_drift(found: Timing, seconds_a_day: Int) {
+  drift = seconds_a_day * second / 86_400 / 6000
+  expected = F64(2).sqrt() * F64(drift * 1200) / F64(found.beat)
+  figure = figures(found, [1200])[0] else panic("there's no figure")
+  expect (figure.deviation - expected).abs() <= 1e-12 * expected
+}
+
+test "a long row of missed ticks doesn't make a drifting clock look worse" {
+  seconds_a_day = each(0, 1, 20, 40, 60)
+  expect_only_drift(drifting_timing(seconds_a_day, 1000), seconds_a_day)
+}
+
+// NOTES.md has this as an open question. If it's mended, the first expect can go.
+test "a clock that drifts further needs a lower limit on missed ticks" {
+  expect drifting_timing(100, 1000).missed == 1000
+  expect_only_drift(drifting_timing(100, 500), 100)
+}
+
 // A tick that's known by its number, and by how many times the logger had stopped before it.
 data Tick { stops: Int, number: Int, time: Int }
 

@@ -212,6 +212,18 @@ pub spec fn is_counted(gap: Int, beat: Beat, max_missed: Int) -> Bool {
   1 <= beats <= max_missed + 1 and is_near(gap, beats, beat)
 }
 
+// A gap that really had so many beats gets that count or none, unless it's three quarters of a beat
+// or more from that many of the log's. A long one can be, if the rate has wandered far (NOTES.md).
+pub proof fn gap_is_not_miscounted(gap: Nanos, beat: Beat, max_missed: MaxMissed, real_beats: Int) {
+  require 4 * (gap - real_beats * beat).abs() < 3 * beat
+  claim if measure(gap, beat, max_missed) is :counted(beats, _) { beats == real_beats }
+
+  if measure(gap, beat, max_missed) is :counted(beats, _) {
+    if beats < real_beats { mul_monotonic(beats + 1, real_beats, beat) }
+    if beats > real_beats { mul_monotonic(real_beats + 1, beats, beat) }
+  }
+}
+
 // A gap is counted if it's within a quarter of a beat of a whole number of them.
 pub fn measure(gap: Nanos, beat: Beat, max_missed: MaxMissed) -> Gap {
   claim match result {
