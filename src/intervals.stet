@@ -29,6 +29,12 @@ pub fn lags(beat: Beat) -> List<Lag> {
 // Past one tick, a lag is even. Few clocks are perfectly in beat, and an odd lag compares ticks
 // with tocks, so a few milliseconds between them would hide a day's real wander.
 fn nearest_lag(interval: times.Nanos, beat: Beat) -> Lag {
+  claim if 2 * interval <= 3 * beat {
+    result == 1
+  } else {
+    result % 2 == 0 and (result * beat - interval).abs() <= beat
+  }
+
   if interval - beat <= beat / 2 { 1 } else { (interval / beat + 1) / 2 * 2 }
 }
 

@@ -37,6 +37,10 @@ fn explain(problem: Unusable) -> Text {
 }
 
 fn run_report(path: Path?, options: ReportOptions) -> u8 {
+  // A damaged log never gets a report, and the exit code is 0 only if one was written.
+  claim before io.write_stdout(_) { input.read_log returned _ and Timing.of returned _ }
+  claim if result == 0 { io.write_stdout returned _ }
+
   log = input.read_log(path) catch e {
     return match e {
       BadLine(line) => complain(1, "line {line.number}: {line.problem.message}")

@@ -29,6 +29,8 @@ expect_text err 'no such file or folder'
 seq 1 500000 | sed '400000s/$/x/' > damaged.log
 expect_exit 1 "$PROGRAM" report damaged.log
 expect_text err 'line 400000:'
+expect_exit 1 sh -c 'cat damaged.log | "$PROGRAM" report'
+expect_text err 'line 400000:'
 
 # A large file is read by all cores at once, and a pipe is read in order.
 "$PROGRAM" invent --ticks 300000 --miss 0.01 > large.log
