@@ -111,16 +111,4 @@ pub proof fn steady_beat_is_found(log: Log, max_missed: MaxMissed, usual: Beat) 
   } by {
     beat.even_gaps_are_the_beat(gaps_in(log.ticks()), usual, found)
   }
-
-  prove every i in 1..log.ticks().size {
-    gaps_in(log.ticks())[i - 1] == log.ticks()[i] - log.ticks()[i - 1]
-  }
-
-  if Timing.of(log, max_missed) fails problem {
-    prove problem is not :too_few_ticks
-    if problem is :stray_tick(at, gap, found) {
-      prove beat.is_beat_of(gaps_in(log.ticks()), found)
-        and timing.is_first_stray(log.ticks(), found, at, gap)
-    }
-  }
 }

@@ -67,7 +67,6 @@ pub fn find(runs: [Run]) -> Beat {
     }
   }
 
-  prove runs[..runs.size] == runs
   usual.mean()
 }
 
@@ -181,10 +180,8 @@ fn gap_after(runs: [Run], ends: [Size], tick: Size) -> Int {
   claim result == gaps_in(run.all_ticks(runs))[tick]
 
   i = ends.partition_point(end => end <= tick)
-  prove runs[..runs.size] == runs
   proof run.ends_of_runs(runs)
   proof run.next_run(runs, i)
-  proof run.ends_of_runs(runs[i + 1..])
   if tick + 1 == ends[i] { return runs[i + 1].first - runs[i].last }
   number = tick - (ends[i] - runs[i].tick_count)
   runs[i].slots.tick(number + 1) - runs[i].slots.tick(number)
@@ -217,11 +214,6 @@ pub spec fn is_counted(gap: Int, beat: Beat, max_missed: Int) -> Bool {
 pub proof fn gap_is_not_miscounted(gap: Nanos, beat: Beat, max_missed: MaxMissed, real_beats: Int) {
   require 4 * (gap - real_beats * beat).abs() < 3 * beat
   claim if measure(gap, beat, max_missed) is :counted(beats, _) { beats == real_beats }
-
-  if measure(gap, beat, max_missed) is :counted(beats, _) {
-    if beats < real_beats { mul_monotonic(beats + 1, real_beats, beat) }
-    if beats > real_beats { mul_monotonic(real_beats + 1, beats, beat) }
-  }
 }
 
 // A gap is counted if it's within a quarter of a beat of a whole number of them.

@@ -33,15 +33,7 @@ pub fn set_range(edit words: [u32], start: Size, end: Size) {
     has(words, at) == if at < start { has(old words, at) } else { at < end }
   } by {
     unfold has(words, at)
-    unfold has(old words, at)
-    masked_bit((old words)[at / 32], start % 32, end % 32, at % 32)
     masked_bit(u32.max_value(), start % 32, end % 32, at % 32)
-    masked_bit(
-      (old words)[at / 32] | u32.max_value() <<% (start % 32),
-      start % 32,
-      end % 32,
-      at % 32,
-    )
   }
 }
 

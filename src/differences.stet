@@ -43,7 +43,6 @@ pub fn sums(timing: Timing, lags: [Lag]) -> List<Sum> {
     add_all(edit totals, part)
   }
 
-  prove rows[..count] == rows
   totals
 }
 
@@ -53,15 +52,6 @@ fn sum_stretches(timing: Timing, start: Size, end: Size, lags: [Lag]) -> List<Su
 
   var totals = List.filled(lags.size, Sum.empty())
   for at in start..end {
-    invariant are_sums_between(totals, timing.rows(), start, at, lags)
-
-    prove every lag in lags {
-      plain_sum(timing.rows()[..at + 1], lag)
-        == plain_sum(timing.rows()[..at], lag).plus(whole_tally(timing.rows()[at], lag))
-    } by {
-      samples.next_row(timing.rows(), at, lag)
-    }
-
     add_stretch(edit totals, timing.stretch(timing.stretches[at]), lags)
   }
 
@@ -164,6 +154,7 @@ fn sum_column(stretch: Stretch, lags: [Lag], period: Lag, column: Size) -> List<
   (left, right) = (period * column / columns, period * (column + 1) / columns)
   var totals = List.filled(lags.size, Sum.empty())
   for number in 0..stretch.size.ceil_div(period) {
+    // Each long lag has the samples between the column's edges, in each period so far.
     invariant are_column_sums(totals, row, lags, period, column, number)
 
     start = number * period

@@ -74,22 +74,13 @@ pub fn Layout.of(line: [u8], time: Nanos) -> Layout? {
   spec all = Digits { first: start, point, end }
   spec free = Digits { first: first_free, point, end }
   spec shape = Shape { sample: line, all, free }
-  prove line.trim() == line[start..end]
   proof time_fills_line(all, line)
-  prove shape.is_valid() and shape.fits(line)
   proof like_line_has_time(shape, line)
 
   var lowest = [u8(0); 64], spread = [u8(0); 64], radix = [1; window], free_digits = 0
   lowest[..width].copy_from(line)
   for i in first_free..end {
     invariant free_digits == free.number(line, first_free, i)
-    invariant every k in 0..width {
-      if k < i and free.has(k) {
-        lowest[k] == '0' and spread[k] == 9
-      } else {
-        lowest[k] == line[k] and spread[k] == 0
-      }
-    }
 
     invariant every k in 0..window {
       radix[k] == if window_start + k < i { free.radix(window_start + k) } else { 1 }
@@ -101,15 +92,12 @@ pub fn Layout.of(line: [u8], time: Nanos) -> Layout? {
   }
 
   for i in width..64 {
-    invariant shape.has_limits(lowest, spread, i)
-
     (lowest[i], spread[i]) = (lowest[i - width], spread[i - width])
   }
 
   pairs = joined<8>(radix)
   fours = joined<4>(pairs)
   zeros = times.max_places - places
-  prove every k in 0..window { radix[k] == free.weight(window_start, 1, k) }
   prove every k in 0..8 { pairs[k] == free.weight(window_start, 2, k) } by {
     parts_join(free, line, window_start, 1, k)
   }
@@ -201,8 +189,6 @@ pub simd fn Layout.read(self, text: [u8], edit ticks: List<Nanos>) -> Size {
 
   var lines: Size = 0
   loop {
-    invariant @adds(text, lines, old ticks, ticks)
-
     rest = text[lines * @width..]
     near = rest.first_items(pass_size * @width + 64 + window)
     groups = @count_fitting(near) / group_size
@@ -229,13 +215,11 @@ inline fn Layout.count_fitting(self, text: [u8]) -> Size {
   var at: Size = 0, lines: Size = 0
   while at + 64 + window <= text.size {
     invariant at == lines * @width
-    invariant every i in 0..lines { @shape.fits(line_at(text, @width, i)) }
 
     row = text[at..at + 64]
 
     // A byte that's too low wraps around, and so is too high.
     if masks.bitmask_x64(k => row[k] -% lowest[k] > spread[k]) != 0 { break }
-    prove every k in 0..64 { row[k] -% lowest[k] <= spread[k] }
     prove every i in lines..lines + lines_in_row { @shape.fits(line_at(text, @width, i)) } by {
       row_fits(@shape, lowest, spread, text, lines, i - lines)
     }
@@ -255,9 +239,7 @@ inline fn Layout.convert(self, text: [u8], groups: Size, edit ticks: List<Nanos>
   layout = copy self  // The loop keeps this in registers.
   var rest = text[@window_start..], before = [u64(ticks[ticks.size - 1]); 8]
   for number in 0..groups {
-    invariant @adds(text, number * group_size, old ticks, ticks)
     invariant ticks.size > 0 and before[7] == ticks[ticks.size - 1]
-    invariant @window_start + number * group_size * @width <= text.size
     invariant rest == text[@window_start + number * group_size * @width..]
 
     group = rest[..(group_size - 1) * layout.width + window]
@@ -289,9 +271,7 @@ inline fn Layout.convert(self, text: [u8], groups: Size, edit ticks: List<Nanos>
       fitting_line_holds(self, lines[k], found[k])
     }
 
-    spec earlier = ticks
     ticks.extend(found)
-    proof adds_more(self, text, number * group_size, old ticks, earlier, found)
     before = row
     rest = rest[group_size * layout.width..]
   }
@@ -318,8 +298,6 @@ inline fn Layout.times_of(self, group: [u8], lines: ProofOnly<List<List<u8>>>) -
 
   var row = [u64(0); 8]
   for k in 0..8 {
-    invariant every j in 0..k { row[j] == @base + @shape.free_time(lines[j]) }
-
     digits = u64(eights[2 * k]) * u64(@weight_of_eight) + u64(eights[2 * k + 1])
     proof window_has_free_time(self, lines, k)
     row[k] = u64(@base) +% digits *% u64(times.unit(@zeros))
@@ -344,12 +322,9 @@ inline fn Layout.fours_of(
 
   var ones = [u8(0); 64], pairs = [i16(0); 32], fours = [i32(0); 16]
   for line in 0..4 {
-    invariant every j in 0..window * line { ones[j] == @byte_at(group, 64 * half + j) }
-
     for k in 0..window {
       invariant every j in 0..window * line + k { ones[j] == @byte_at(group, 64 * half + j) }
 
-      proof byte_of_lane(self, group, 4 * half + line, k)
       ones[window * line + k] = group[(4 * half + line) * @width + k]
     }
   }
@@ -370,10 +345,6 @@ inline fn Layout.fours_of(
   }
 
   for k in 0..16 {
-    invariant every j in 0..k {
-      fours[j] == @part(lines, 4, 16 * half + j) and fours[j] < 10_000
-    }
-
     proof lanes_join(self, lines, 2, 16 * half + k)
     fours[k] = weighted(pairs, @weights_of_pairs, k)
   }

@@ -111,16 +111,10 @@ simd fn pack(spans: [Span], size: Size, format: Format) -> Packed? {
   var high = List.filled(size + row_size, i16(0))
   var low = List.filled(if format.has_low { size + row_size } else { 0 }, u8(0))
   var least = 0, most = 0
-  prove first + (size - 1) * slope <= last_ticks[last_ticks.size - 1] or slope == 0
   for i, span in spans {
-    invariant high.size == size + row_size
-      and low.size == if format.has_low { high.size } else { 0 }
-    invariant least <= 0 <= most and most - least <= max_spread_in_steps * format.step()
     invariant format.keeps_row(slots.row_of(spans[..i]), high, low)
-    invariant is_near_line(slots.row_of(spans[..i]), first + least, slope, most - least)
 
     proof slots.next_span(spans, i)
-    proof mul_monotonic(span.end() - 1, size - 1, slope)
     spec (high_before, low_before, least_before, most_before) = (high, low, least, most)
     (span_least, span_most) = distances(span.ticks, first + span.slot * slope, slope)
     (least, most) = (min(least, span_least), max(most, span_most))
@@ -132,7 +126,6 @@ simd fn pack(spans: [Span], size: Size, format: Format) -> Packed? {
     }
 
     proof {
-      keeps_span(format, slots.row_of(spans[..i]), span, high_before, low_before, high, low)
       span_is_near(
         slots.row_of(spans[..i]),
         span,
@@ -146,7 +139,6 @@ simd fn pack(spans: [Span], size: Size, format: Format) -> Packed? {
     }
   }
 
-  prove spans[..spans.size] == spans
   row: ProofOnly<List<Nanos?>> = proof_only(slots.row_of(spans))
   Packed { format, floor: first + least, slope, spread: most - least, high, low, row }
 }
@@ -157,24 +149,13 @@ inline fn distances(ticks: [Nanos], start: Nanos, slope: Nanos) -> (Int, Int) {
   claim every i, tick in ticks { result.0 <= above_line(tick, i, slope) - start <= result.1 }
 
   var line = [0; 16], lows = [0; 16], highs = [0; 16]
-  for k in 0..16 {
-    invariant every j in 0..k { is_on_line(line[j], start, slope, j, ticks.size) }
-
-    line[k] = start +% k *% slope
-    proof line_starts(start, slope, k, ticks.size)
-  }
+  for k in 0..16 { line[k] = start +% k *% slope }
 
   for row in 0..ticks.size / 16 {
+    // A lane's line can only have wrapped once it's past the last tick, where it isn't used.
     invariant every j in 0..16 { is_on_line(line[j], start, slope, 16 * row + j, ticks.size) }
-    invariant every i in 0..16 * row {
-      lows[i % 16] <= above_line(ticks[i], i, slope) - start <= highs[i % 16]
-    }
 
     for k in 0..16 {
-      invariant every j in 0..16 {
-        is_on_line(line[j], start, slope, 16 * row + j + if j < k { 16 } else { 0 }, ticks.size)
-      }
-
       invariant every i in 0..16 * row + k {
         lows[i % 16] <= above_line(ticks[i], i, slope) - start <= highs[i % 16]
       }
@@ -277,6 +258,10 @@ pub simd fn Packed.unpack(self, slot: Size, edit out: [Int]) {
   if @format.has_low {
     low = @low[slot..slot + out.size]
     for i in 0..out.size {
+      // The guess stays so close to each tick that only one time near it has the bits that are
+      // kept.
+      invariant @is_guess(guess, slot, i) and slots.has_times(out[..i], @row, slot)
+
       invariant @is_guess(guess, slot, i) and slots.has_times(out[..i], @row, slot)
 
       bits = i32(high[i]) << low_bits | i32(low[i] >> 1)
@@ -291,8 +276,6 @@ pub simd fn Packed.unpack(self, slot: Size, edit out: [Int]) {
     }
   } else {
     for i in 0..out.size {
-      invariant @is_guess(guess, slot, i) and slots.has_times(out[..i], @row, slot)
-
       proof guess_is_close(self, guess, slot, i)
       proof if @row.get(slot + i) is some(some(tick)) {
         unpacks_16_bits(@format, tick, high[i], @low.get(slot + i) else 0, guess)

@@ -148,30 +148,20 @@ inline fn sum_rows_with(
   // There are two of each, so that an addition needn't wait for the one before it.
   var products = zeros, low_squares = zeros, high_rests = zeros, low_rests = zeros
   var high_squares = [0; 8], start: Size = 0
-  proof {
-    lanes_start(highs, lows, 0)
-    lanes_start(lows, lows, 0)
-    lanes_start(highs, ones, 0)
-    lanes_start(lows, ones, 0)
-  }
 
   // A lane gets two squares from each row, and is moved to a wider one before it passes 2^32.
   rows_at_once = Int((u32(1) << 31) / u32(range.reach * range.reach + 1))
   while start < rows {
+    // The wide lanes are exact. The narrow ones are only known to be right in their lowest 32 bits,
+    // until a bound at the end shows that they have no others.
     invariant start <= rows and are_widened(high_squares, highs, start)
     invariant if has_offset { have_sums(high_rests, highs, ones, 0, start, 0) }
-    invariant if has_low {
-      have_sums(products, highs, lows, 0, start, 0)
-        and have_sums(low_squares, lows, lows, 0, start, 0)
-    }
 
     invariant if has_low and has_offset { have_sums(low_rests, lows, ones, 0, start, 0) }
 
     end = min(start + max(rows_at_once, 1), rows)
     var squares = zeros
-    proof lanes_start(highs, highs, start)
     for row in start..end {
-      invariant have_sums(squares, highs, highs, start, row, 0)
       invariant if has_offset { have_sums(high_rests, highs, ones, 0, row, 0) }
       invariant if has_low {
         have_sums(products, highs, lows, 0, row, 0)
@@ -293,10 +283,6 @@ inline fn add_products(edit sums: Lanes, x: [i16; 32], y: [i16; 32]) {
   claim adds_products(old sums, sums, x, y)
 
   for k in 0..16 {
-    invariant every j in 0..16 {
-      sums[j] == if j < k { with_products((old sums)[j], x, y, j) } else { (old sums)[j] }
-    }
-
     sums[k] +%= i32(x[2 * k]) * i32(y[2 * k]) +% i32(x[2 * k + 1]) * i32(y[2 * k + 1])
   }
 }

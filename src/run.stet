@@ -98,8 +98,6 @@ pub fn split(
   var runs = List<Run>(), rest = ticks
   while not rest.is_empty() {
     invariant all_ticks(runs) + rest == ticks
-    invariant is_rising(rest) and times.all_end_in_zeros(rest, zeros)
-    invariant every run in runs { run.is_counted_by(beat, max_missed) }
 
     run = first_run(rest, zeros, beat, min(max_missed, max_empty_slots))
     proof counted_by_own_beat(run, max_missed)
@@ -188,22 +186,13 @@ simd fn count_regular(ticks: [Nanos], beat: Beat) -> Size {
   slack = regular_slack(beat)
   var at: Size = 0
   while at + 17 <= ticks.size {
-    invariant at < max(ticks.size, 1)
-      and every i in 0..at { is_regular(ticks[i + 1] - ticks[i], beat) }
-
     row = ticks[at..at + 17]
     irregular = masks.bitmask_x16(k => not is_within(row[k + 1] - row[k], beat, slack))
-    prove every k in 0..irregular.trailing_zeros() { is_regular(row[k + 1] - row[k], beat) }
     if irregular != 0 { return at + irregular.trailing_zeros() }
     at += 16
   }
 
-  while at + 1 < ticks.size and is_within(ticks[at + 1] - ticks[at], beat, slack) {
-    invariant at < max(ticks.size, 1)
-      and every i in 0..at { is_regular(ticks[i + 1] - ticks[i], beat) }
-
-    at += 1
-  }
+  while at + 1 < ticks.size and is_within(ticks[at + 1] - ticks[at], beat, slack) { at += 1 }
 
   at
 }

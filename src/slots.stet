@@ -95,15 +95,12 @@ pub fn Slots.of(spans: [Span], zeros: Zeros) -> Slots {
   size = last.slot + last.ticks.size
   row: ProofOnly<List<Nanos?>> = proof_only(row_of(spans))
   proof row_keeps_zeros(spans, zeros)
-  prove spans[..spans.size] == spans
 
   var filled = List.filled(size / 32 + spare_words, u32(0))
-  prove bits.are_clear_from(filled, 0) by { bits.zeros_are_clear(filled) }
   for i, span in spans {
     invariant bits_match(filled, row_of(spans[..i]))
     invariant bits.are_clear_from(filled, row_of(spans[..i]).size)
 
-    proof next_span(spans, i)
     bits.set_range(edit filled, span.slot, span.slot + span.ticks.size)
   }
 
@@ -123,7 +120,6 @@ fn whole_times(spans: [Span], size: Size) -> List<Int> {
   for i, span in spans {
     invariant whole.size == row_of(spans[..i]).size and has_times(whole, row_of(spans[..i]), 0)
 
-    proof next_span(spans, i)
     whole.grow_to(span.slot, 0)
     for k, tick in span.ticks {
       invariant whole.size == span.slot + k and has_times(whole, row_of(spans[..i + 1]), 0)
@@ -132,15 +128,12 @@ fn whole_times(spans: [Span], size: Size) -> List<Int> {
     }
   }
 
-  prove spans[..spans.size] == spans
   whole
 }
 
 pub fn Slots.is_filled(self, slot: Size) -> Bool {
   claim if slot < @size { result == (@row[slot] is not none) }
 
-  prove bits.has(@filled, slot)
-    == (@filled.get(slot / 32) is some(word) and word >> (slot % 32) & 1 != 0)
   @filled[slot / 32] >> (slot % 32) & 1 != 0
 }
 
@@ -160,21 +153,17 @@ pub fn Slots.ticks(self) -> List<Nanos> {
   ticks.reserve_exact(@size)
   var room = [0; 256], start: Size = 0
   while start < @size {
-    invariant start <= @size and ticks == ticks_in(@row[..start])
-
     edit part = room.first_items(@size - start)
     @copy_times(start, edit part)
     for i, time in part {
       invariant ticks == ticks_in(@row[..start + i])
 
-      proof next_tick(@row, start + i)
       if @is_filled(start + i) { ticks.push(time) }
     }
 
     start += part.size
   }
 
-  prove @row[..start] == @row
   ticks
 }
 

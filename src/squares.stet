@@ -64,8 +64,6 @@ pub fn sum(early: Place, middle: Place, late: Place, count: Size) -> Sum {
 
   var total = Sum {}, known = [u32(0); max_batch / 32], at: Size = 0
   while at < count {
-    invariant at <= count and total.exact == tally(wanted, at)
-
     (a, b, c) = (early.plus(at), middle.plus(at), late.plus(at))
     size = min(count - at, max_batch)
     proof part_of_samples(early, middle, late, count, a, b, c, at, size)
@@ -96,7 +94,6 @@ fn sum_batch(
       and late.part() is some(c)
       and packed_squares.sum(a, b, c, count, known, known_count) is some(squares) {
     unit = b.times.format.unit()
-    prove if tally(wanted, count).squares == 0 { squares == 0 }
     return Sum {
       squares: F64(squares) * F64(unit * unit),
       samples: known_count,
@@ -107,7 +104,6 @@ fn sum_batch(
   if early.whole(count) is some(a)
       and middle.whole(count) is some(b)
       and late.whole(count) is some(c) {
-    proof times_give_samples(early, middle, late, a, b, c)
     return sum_times(a, b, c, known, known_count, proof_only(wanted))
   }
 
@@ -158,7 +154,6 @@ fn sum_copies(
   early.slots.copy_times(early.slot, edit a[..count])
   middle.slots.copy_times(middle.slot, edit b[..count])
   late.slots.copy_times(late.slot, edit c[..count])
-  proof times_give_samples(early, middle, late, a[..count], b[..count], c[..count])
   sum_times(a[..count], b[..count], c[..count], known, known_count, proof_only(wanted))
 }
 
@@ -194,15 +189,12 @@ simd fn find_known(
     }
   }
 
-  spec unmasked = known
   if count % 512 != 0 {
     keep_first_bits(edit known[16 * (rows - 1)..][..16], i32(count % 512))
   }
 
   prove every j in 0..16 * rows {
     marks_all_three(known[j], early, middle, late, j, count - 32 * j)
-  } by {
-    last_bits_are_cleared(unmasked[j], known[j], early, middle, late, j, count - 32 * j)
   }
 
   proof {
@@ -219,10 +211,6 @@ inline fn keep_first_bits(edit words: [u32], count: i32) {
   claim every k in 0..16 { words[k] == (old words)[k] & first_bits(count - 32 * k) }
 
   for k in 0..16 {
-    invariant every j in 0..16 {
-      words[j] == if j < k { (old words)[j] & first_bits(count - 32 * j) } else { (old words)[j] }
-    }
-
     wanted = count - 32 * i32(k)
     words[k] &= if wanted <= 0 { 0 } else { u32.max_value() >> (32 - wanted.clamp(1, 32)) }
   }
@@ -234,7 +222,6 @@ inline fn count_rows(known: [u32; max_batch / 32], rows: Size) -> Int {
   claim result == bits.count(known, 512 * rows)
 
   var counts = [u32(0); 16], total: u32 = 0
-  proof lanes_are_zero(counts, 16)
   for row in 0..rows {
     invariant sum_before(counts, 16) == bits.count(known, 512 * row)
 
@@ -243,7 +230,6 @@ inline fn count_rows(known: [u32; max_batch / 32], rows: Size) -> Int {
 
       spec before = counts
       proof bits.count_of_word(known, 16 * row + k, 32)
-      proof lane_is_within_sum(counts, k, 16)
       counts[k] +%= u32(known[16 * row + k].count_ones())
       proof lane_changes_sum(before, counts, k, 16)
     }
@@ -252,7 +238,6 @@ inline fn count_rows(known: [u32; max_batch / 32], rows: Size) -> Int {
   for k in 0..16 {
     invariant total == sum_before(counts, k)
 
-    proof lane_is_within_sum(counts, k, 16)
     total +%= counts[k]
   }
 
@@ -265,7 +250,6 @@ inline fn bits_from(words: [u32], i: Size, slot: Int) -> u32 {
   claim if slot >= 0 { are_bits_from(result, words, 32 * i + slot % 32) }
 
   shift = slot & 31
-  proof shifts_join(words, i, shift)
   words[i] >> shift | (words[i + 1] <<% 1) <<% (31 - shift)
 }
 
@@ -308,15 +292,12 @@ simd fn sum_times(
 
   var total = 0.0
   for k in 0..8 {
-    invariant if exact == 0 { total == 0.0 }
-
     total += (squares[k] + squares[k + 8]) + (squares[k + 16] + squares[k + 24])
   }
 
   for i in early.size / 32 * 32..early.size {
     invariant exact == tally(wanted, i).squares and (exact != 0 or total == 0.0)
 
-    proof next_square(early, middle, late, wanted, known, i)
     if known[i / 32] >> (i % 32) & 1 != 0 {
       difference = second_difference(early[i], middle[i], late[i])
       total += F64(difference) * F64(difference)

@@ -77,10 +77,7 @@ pub proof fn pieces_read_as_whole(first: [u8], second: [u8]) {
 
   reads_in_parts(Reading {}, first, second)
   whole_lines_are_not_cut(Reading {}, first)
-  if before.problem is none {
-    piece_goes_on(before, Reading {}, second)
-    prove before.then(Reading {}) == before
-  }
+  if before.problem is none { piece_goes_on(before, Reading {}, second) }
 }
 
 // A problem is kept here instead of failing, since a piece doesn't know its lines' numbers.
@@ -145,8 +142,6 @@ pub fn Piece.add_text(edit self, text: [u8]) {
     }
 
     line = text[at..at + length + 1]
-    prove text[at..][..length + 1] == line and text[at..][length + 1..] == text[at + line.size..]
-    prove @reading().after(text[at..]) == @reading().after_line(line).after(text[at + line.size..])
     at += line.size
     if @add_line(line) is some(time) { at += @add_similar(line, time, text[at..]) }
   }
@@ -184,8 +179,6 @@ fn Piece.add_line(edit self, line: [u8]) -> Nanos? {
     @zeros -= 1
   }
 
-  proof times.fewer_zeros(@ticks, old @zeros, @zeros)
-  prove times.ends_in_zeros(time, @zeros)
   @ticks.push(time)
   time
 }
@@ -279,11 +272,7 @@ pub fn Log.add(edit self, take section: Section) {
   claim if fails BadLine(bad) { whole.problem == bad.problem and whole.lines == bad.number }
   claim if succeeds { @runs == old @runs + (old section).runs }
 
-  proof {
-    run.ends_of_runs(@runs)
-    run.ends_of_runs(section.runs)
-    run.runs_join(@runs, section.runs)
-  }
+  proof { run.ends_of_runs(section.runs) }
 
   if @runs.last() is some(before)
       and section.runs.first() is some(after)

@@ -42,9 +42,7 @@ pub proof fn rows_have_the_ticks(ticks: [Nanos], usual: Beat, max_missed: Int) {
   decreases ticks.size
   claim ticks_in_all(plain_rows(ticks, usual, max_missed)) == ticks
 
-  if ticks.size == 1 {
-    row_is_added([], [ticks[0]])
-  } else if ticks.size > 1 {
+  if ticks.size == 1 {} else if ticks.size > 1 {
     before = ticks[..ticks.size - 1]
     rows_have_the_ticks(before, usual, max_missed)
     tick_is_added(
@@ -306,9 +304,7 @@ fn join(runs: [Run], usual: Beat, max_missed: MaxMissed) -> (List<Size>, List<Ex
     stretch.size += next.size()
     stretch.run_count += 1
     proof rows_of_next_run(runs, i, usual, max_missed)
-    proof if i == 0 {
-      begins_stretch(runs, earlier, [], [], stretch)
-    } else if is_counted(next.first - runs[i - 1].last, usual, max_missed) {
+    proof if i == 0 {} else if is_counted(next.first - runs[i - 1].last, usual, max_missed) {
       continues_stretch(
         runs,
         earlier,
@@ -329,7 +325,6 @@ fn join(runs: [Run], usual: Beat, max_missed: MaxMissed) -> (List<Size>, List<Ex
     }
   }
 
-  prove runs[..runs.size] == runs
   stretches.push(stretch)
   (starts, stretches)
 }

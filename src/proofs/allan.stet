@@ -2,9 +2,7 @@ part of allan
 
 proof fn sizes_of_rows(counted: Timing) {
   require counted.is_valid()
-  claim every i, extent in counted.stretches { extent.size == counted.rows()[i].size } by {
-    unfold extent.has_row(counted.runs, counted.starts, counted.rows()[i])
-  }
+  claim every i, extent in counted.stretches { extent.size == counted.rows()[i].size }
 }
 
 // Each counted beat takes at least three quarters of one.
@@ -18,14 +16,7 @@ proof fn rows_fit_log(ticks: [Nanos], usual: Beat, max_missed: Int) {
 
   if ticks.size > 1 {
     (before, last) = (ticks[..ticks.size - 1], ticks[ticks.size - 1])
-    gap = last - ticks[ticks.size - 2]
     rows_fit_log(before, usual, max_missed)
-    unfold timing.after_gap(plain_rows(before, usual, max_missed), gap, usual, max_missed, [last])
-    if beat.is_counted(gap, usual, max_missed) {
-      unfold beat.is_counted(gap, usual, max_missed)
-      mul_monotonic(1, beat.nearest_beats(gap, usual), usual)
-      prove 3 * beat.nearest_beats(gap, usual) * usual <= 4 * gap
-    }
   }
 }
 
@@ -34,10 +25,7 @@ proof fn samples_need_ticks(row: [Nanos?], lag: Int, end: Int) {
   decreases end
   claim samples.tally(samples.at_lag(row, lag), end).samples <= slots.ticks_in(row[..end]).size
 
-  if end > 0 {
-    samples_need_ticks(row, lag, end - 1)
-    prove row[..end][..end - 1] == row[..end - 1]
-  }
+  if end > 0 { samples_need_ticks(row, lag, end - 1) }
 }
 
 proof fn all_samples_need_ticks(rows: [List<Nanos?>], lag: Int) {
@@ -47,8 +35,6 @@ proof fn all_samples_need_ticks(rows: [List<Nanos?>], lag: Int) {
   if rows.last() is some(last) {
     all_samples_need_ticks(rows[..rows.size - 1], lag)
     samples_need_ticks(last, lag, last.size)
-    timing.row_is_added(rows[..rows.size - 1], last)
-    prove rows[..rows.size - 1] + [last] == rows and last[..last.size] == last
   }
 }
 
@@ -63,10 +49,6 @@ proof fn supported_lag_fits(ticks: [Nanos], usual: Beat, max_missed: Int, lag: L
   rows_fit_log(ticks, usual, max_missed)
   all_samples_need_ticks(rows, lag)
   timing.rows_have_the_ticks(ticks, usual, max_missed)
-  if rows.first_where(row => row.size >= 3 * lag) is some(long) {
-    mul_monotonic(3 * lag - 1, long.size - 1, usual)
-    mul_monotonic(1, lag, usual)
-  }
 }
 
 // Each of the row's ticks is a whole number of beats before its last one, as its slot says.
@@ -78,17 +60,6 @@ spec fn is_even(row: [Nanos?], usual: Beat) -> Bool {
   }
 }
 
-proof fn row_stays_even(row: [Nanos?], usual: Beat, previous: Nanos, tick: Nanos, beats: Int) {
-  require is_even(row, usual),
-    row.last() == some(some(previous)),
-    beats >= 1,
-    tick - previous == beats * usual
-  claim is_even(row + slots.missed(beats - 1) + [tick], usual)
-
-  unfold is_even(row, usual)
-  unfold is_even(row + slots.missed(beats - 1) + [tick], usual)
-}
-
 proof fn rows_are_even(ticks: [Nanos], usual: Beat, max_missed: Int) {
   require keeps_beat(ticks, usual, max_missed)
   decreases ticks.size
@@ -98,18 +69,11 @@ proof fn rows_are_even(ticks: [Nanos], usual: Beat, max_missed: Int) {
   claim if ticks.last() is some(last) { rows[rows.size - 1].last() == some(some(last)) }
 
   if ticks.last() is some(last) {
-    prove is_even([last], usual) by { unfold is_even([last], usual) }
     before = ticks[..ticks.size - 1]
     if before.last() is some(previous) {
       (gap, earlier) = (last - previous, plain_rows(before, usual, max_missed))
       rows_are_even(before, usual, max_missed)
-      unfold timing.after_gap(earlier, gap, usual, max_missed, [last])
-      if beat.is_counted(gap, usual, max_missed) {
-        unfold beat.is_counted(gap, usual, max_missed)
-        prove gap > 0 and gap == gap / usual * usual
-        beat.near_is_nearest(gap, gap / usual, usual)
-        row_stays_even(earlier[earlier.size - 1], usual, previous, last, gap / usual)
-      }
+      if beat.is_counted(gap, usual, max_missed) { beat.near_is_nearest(gap, gap / usual, usual) }
     }
   }
 }
@@ -119,11 +83,7 @@ proof fn even_row_sums_to_zero(row: [Nanos?], usual: Beat, lag: Int, end: Int) {
   decreases end
   claim samples.tally(samples.at_lag(row, lag), end).squares == 0
 
-  if end > 0 {
-    even_row_sums_to_zero(row, usual, lag, end - 1)
-    unfold is_even(row, usual)
-    prove samples.at_lag(row, lag)[end - 1] is none | some(0)
-  }
+  if end > 0 { even_row_sums_to_zero(row, usual, lag, end - 1) }
 }
 
 proof fn even_rows_sum_to_zero(rows: [List<Nanos?>], usual: Beat, lag: Int) {

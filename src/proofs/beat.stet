@@ -5,8 +5,6 @@ pub proof fn near_is_nearest(gap: Int, beats: Int, beat: Beat) {
 
   about is_near(gap, beats, beat)
   claim nearest_beats(gap, beat) == beats and gap > 0
-
-  division_is_unique(2 * gap + beat, 2 * beat, beats, 2 * (gap - beats * beat) + beat)
 }
 
 spec fn gap_before(runs: [Run], i: Int) -> List<Int> {
@@ -18,7 +16,6 @@ proof fn gaps_of_next_run(runs: [Run], i: Int) {
   claim gaps_in(run.all_ticks(runs[..i + 1]))
     == gaps_in(run.all_ticks(runs[..i])) + gap_before(runs, i) + gaps_in(runs[i].ticks())
 
-  run.next_run(runs, i)
   run.ends_of_runs(runs[..i])
   if i > 0 { times.gaps_join(run.all_ticks(runs[..i]), runs[i].ticks()) }
 }
@@ -36,9 +33,6 @@ proof fn singles_are_usual(part: Run, typical: Int) {
 
   prove every gap in gaps {
     is_usual(gap, typical) == (nearest_beats(gap, part.gaps.beat) == 1)
-  } by {
-    beats = nearest_beats(gap, part.gaps.beat)
-    if beats > 1 { mul_monotonic(2, beats, part.gaps.beat) }
   }
 }
 
@@ -47,9 +41,6 @@ proof fn next_end(runs: [Run], i: Int, ends: [Size]) {
   claim (ends.last() else 0) + runs[i].tick_count == run.all_ticks(runs[..i + 1]).size
   claim every k in 0..i + 1 { runs[..i + 1][..k + 1] == runs[..k + 1] }
   claim every k in 0..i { ends[k] == run.all_ticks(runs[..k + 1]).size }
-
-  run.next_run(runs, i)
-  prove every k in 0..i { runs[..i][..k + 1] == runs[..k + 1] }
 }
 
 proof fn middle_is_median(gaps: [Int], sorted: [Int]) {
@@ -64,19 +55,12 @@ proof fn middle_is_median(gaps: [Int], sorted: [Int]) {
   median = sorted[middle]
   prove sorted[middle..].count(gap => gap < median) == 0
   prove sorted[..middle + 1].count(gap => gap <= median) == middle + 1
-  count_join(sorted[..middle], sorted[middle..], gap => gap < median)
-  count_join(sorted[..middle + 1], sorted[middle + 1..], gap => gap <= median)
-  prove is_median(sorted, median)
 }
 
 pub proof fn even_gaps_are_the_beat(gaps: [Int], usual: Beat, found: Beat) {
   require is_beat_of(gaps, found), every gap in gaps { gap == usual }
   claim found == usual
 
-  prove is_mean(found, usual_gaps(gaps, usual))
-
   kept = usual_gaps(gaps, usual)
   prove kept.sum() == usual * kept.size
-  if found < usual { mul_monotonic(found + 1, usual, kept.size) }
-  if found > usual { mul_monotonic(usual + 1, found, kept.size) }
 }

@@ -1,10 +1,5 @@
 part of bits
 
-pub proof fn zeros_are_clear(words: [u32]) {
-  require every word in words { word == 0 }
-  claim are_clear_from(words, 0)
-}
-
 proof fn masked_bit(word: u32, start: Int, end: Int, k: Int) {
   require 0 <= start < 32, 0 <= end < 32, 0 <= k < 32
   claim has_bit32(u32.max_value(), k)
@@ -33,7 +28,6 @@ pub proof fn count_of_word(words: [u32], at: Int, size: Int) {
   if size > 0 {
     count_of_word(words, at, size - 1)
     one_more_bit(words[at], size - 1)
-    unfold has(words, 32 * at + size - 1)
   }
 }
 
@@ -47,10 +41,7 @@ proof fn clears_lowest(rest: u32, word: u32, cleared: Int) {
   require is_without_lowest(rest, word, cleared), cleared < word.count_ones()
   claim rest > 0 and is_without_lowest(rest & u32(rest - 1), word, cleared + 1)
 
-  prove rest > 0
-
   (k, next) = (rest.trailing_zeros(), rest & u32(rest - 1))
-  prove k < 32 and has_bit32(word, k)
   prove lowest_bits(word, next.trailing_zeros()) == lowest_bits(word, k + 1) by bits
   prove next | lowest_bits(word, k + 1) == word by bits
   one_more_bit(word, k)
@@ -66,15 +57,6 @@ proof fn lowest_is_found(words: [u32], at: Int, rest: u32, cleared: Int) {
   k = rest.trailing_zeros()
   prove k < 32 and has_bit32(words[at], k)
   count_of_word(words, at, k)
-  unfold has(words, 32 * at + k)
-}
-
-pub proof fn count_grows(words: [u32], early: Int, late: Int) {
-  require early <= late
-  decreases late - early
-  claim count(words, early) <= count(words, late)
-
-  if early < late { count_grows(words, early, late - 1) }
 }
 
 pub proof fn count_of_words(words: [u32], end: Int) {
@@ -86,12 +68,4 @@ pub proof fn count_of_words(words: [u32], end: Int) {
     count_of_words(words, end - 1)
     count_of_word(words, end - 1, 32)
   }
-}
-
-pub proof fn bit_of_rest(words: [u32], skipped: Int, at: Int) {
-  require 0 <= skipped <= words.size, at >= 0
-  claim has(words[skipped..], at) == has(words, 32 * skipped + at)
-
-  unfold has(words[skipped..], at)
-  unfold has(words, 32 * skipped + at)
 }

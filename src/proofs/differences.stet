@@ -49,8 +49,6 @@ proof fn missed_ticks_give_no_samples(
     is_place_of(late, row, at + lag)
   require at <= end <= at - min(early.slot, min(middle.slot, late.slot))
   claim tally_before(row, lag, end) == tally_before(row, lag, at)
-
-  samples.none_between(samples.at_lag(row, lag), at, end)
 }
 
 proof fn beats_of_place(place: Place, row: [Nanos?], beat: Int, count: Int) {
@@ -83,18 +81,11 @@ proof fn places_give_samples(
     == tally_before(row, lag, at).plus(samples.tally(part, count))
 
   beats_of_place(early, row, at - lag, count)
-  beats_of_place(middle, row, at, count)
-  beats_of_place(late, row, at + lag, count)
-  prove part.size == count
-  prove every i, sample in part {
-    sample == samples.second_difference(row[at + i - lag], row[at + i], row[at + i + lag])
-  }
 
   prove every i, sample in part {
     if sample is some(difference) { difference.abs() <= times.max_seconds * times.second }
   } by {
     slots.row_rises(row, at + i - lag, at + i)
-    slots.row_rises(row, at + i, at + i + lag)
   }
 
   samples.tally_of_part(samples.at_lag(row, lag), part, at, count)
@@ -160,9 +151,6 @@ proof fn column_goes_on(
   require if lag < period { after == before } else { left.plus(after) == right.plus(before) }
 
   claim is_column_sum(after, row, lag, period, column, count + 1)
-
-  unfold is_column_sum(before, row, lag, period, column, count)
-  unfold is_column_sum(after, row, lag, period, column, count + 1)
 }
 
 spec fn are_block_sums(totals: [Sum], row: [Nanos?], lags: [Lag], period: Int, block: Int) -> Bool {
@@ -204,10 +192,6 @@ proof fn part_makes_progress(
   claim every i, lag in lags {
     progress(row, lag, period, column_count, number).plus(part[i].exact)
       == progress(row, lag, period, column_count, number + 1)
-  } by {
-    unfold progress(row, lag, period, column_count, number)
-    unfold progress(row, lag, period, column_count, number + 1)
-    unfold is_column_sum(part[i].exact, row, lag, period, number, row.size.ceil_div(period))
   }
 }
 
@@ -227,8 +211,6 @@ proof fn parts_cover_row(row: [Nanos?], lag: Int, period: Lag, column_count: Int
   claim progress(row, lag, period, column_count, 0).plus(whole_tally(row, lag))
     == progress(row, lag, period, column_count, parts)
 
-  unfold progress(row, lag, period, column_count, 0)
-  unfold progress(row, lag, period, column_count, parts)
   samples.none_between(
     samples.at_lag(row, lag),
     row.size,

@@ -28,14 +28,6 @@ spec fn has_read(
     and now == first.after(log[from..at])
 }
 
-proof fn no_line_begins(log: [u8], from: Int, to: Int) {
-  require 1 <= from <= to, every i in from - 1..min(to - 1, log.size) { log[i] != '\n' }
-  decreases to - from
-  claim line_start(log, from) == line_start(log, to)
-
-  if from < to { no_line_begins(log, from + 1, to) }
-}
-
 proof fn line_starts_in_order(log: [u8], from: Int, to: Int) {
   require from <= to
   decreases to - from
@@ -57,10 +49,6 @@ proof fn skips_text(
   require has_read(log, start, end, first, now, at, false), not text.has('\n')
   require 0 <= at, at + text.size <= log.size, text == log[at..at + text.size]
   claim has_read(log, start, end, first, now, at + text.size, false)
-
-  prove every i in at..at + text.size { log[i] == text[i - at] }
-
-  no_line_begins(log, at + 1, at + text.size + 1)
 }
 
 proof fn reads_lines(
@@ -82,21 +70,8 @@ proof fn reads_lines(
   claim has_read(log, start, end, first, now.after(lines), at + skipped + lines.size, true)
 
   (from, middle, to) = (line_start(log, start), at + skipped, at + skipped + lines.size)
-  line_starts_in_order(log, start, end)
-  prove every i in at..at + text.size { log[i] == text[i - at] }
-  if not is_at_line {
-    no_line_begins(log, at + 1, middle)
-    prove from == middle
-  }
 
-  prove has_read(log, start, end, first, now, middle, true)
-  prove lines == log[middle..to]
-  prove every i in middle..to { log[i] == lines[i - middle] }
-  if lines.size > 0 {
-    if to > end { no_line_begins(log, end, to) }
-    tick_log.reads_in_parts(first, log[from..middle], lines)
-    prove log[from..middle] + lines == log[from..to]
-  }
+  if lines.size > 0 { tick_log.reads_in_parts(first, log[from..middle], lines) }
 }
 
 proof fn piece_is_read(
@@ -116,9 +91,6 @@ proof fn piece_is_read(
   line_starts_in_order(log, start, end)
   if is_at_line {
     if at >= end { line_starts_in_order(log, end, at) }
-    if at < to {
-      tick_log.reads_in_parts(first, log[from..at], log[at..to])
-      prove log[from..at] + log[at..to] == log[from..to]
-    }
+    if at < to { tick_log.reads_in_parts(first, log[from..at], log[at..to]) }
   }
 }

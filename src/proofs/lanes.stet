@@ -31,31 +31,16 @@ spec fn Layout.part(self, lines: [List<u8>], size: Int, lane: Int) -> Int {
   @shape.free.part(lines.get(lane / lanes) else [], @window_start, size, lane % lanes)
 }
 
-proof fn byte_of_lane(layout: Layout, group: [u8], line: Int, k: Int) {
-  require 0 <= line, 0 <= k < window
-  claim layout.byte_at(group, window * line + k) == (group.get(line * layout.width + k) else 0)
-
-  index_splits(line, k, window)
-}
-
 proof fn masked_byte_is_digit(layout: Layout, group: [u8], lines: [List<u8>], lane: Int) {
   require lines.size == group_size, 0 <= lane < group_size * window
   require layout.has_window(group, lane / window, lines[lane / window])
   claim layout.byte_at(group, lane) & layout.digit_bits[lane % 64] == layout.part(lines, 1, lane)
 
-  unfold layout.has_window(group, lane / window, lines[lane / window])
-  unfold layout.byte_at(group, lane)
   unfold layout.part(lines, 1, lane)
-  prove lane % 64 % window == lane % window
   place = layout.window_start + lane % window
   byte = layout.byte_at(group, lane)
-  prove layout.part(lines, 1, lane) == layout.shape.free.digit(lines[lane / window], place)
   if layout.shape.free.has(place) {
     prove lines[lane / window].get(place) == byte and byte.is_digit()
-    prove layout.digit_bits[lane % 64] == 15
-    prove byte & 15 == byte - '0'
-  } else {
-    prove layout.digit_bits[lane % 64] == 0
   }
 }
 
@@ -79,19 +64,11 @@ proof fn lanes_join(layout: Layout, lines: [List<u8>], size: Int, lane: Int) {
   (free, start, lanes) = (layout.shape.free, layout.window_start, window / (2 * size))
   k = lane % lanes
   prove 2 * lane / (window / size) == lane / lanes
-      and (2 * lane + 1) / (window / size) == lane / lanes by {
-    cases size
-  }
+    and (2 * lane + 1) / (window / size) == lane / lanes
 
-  prove 2 * lane % (window / size) == 2 * k and (2 * lane + 1) % (window / size) == 2 * k + 1 by {
-    cases size
-  }
+  prove 2 * lane % (window / size) == 2 * k and (2 * lane + 1) % (window / size) == 2 * k + 1
 
-  unfold layout.part(lines, 2 * size, lane)
-  unfold layout.part(lines, size, 2 * lane)
-  unfold layout.part(lines, size, 2 * lane + 1)
   parts_join(free, lines.get(lane / lanes) else [], start, size, k)
-  unfold free.weight(start, 2 * size, k)
   scale_is_bounded(free, start + 2 * size * k, start + 2 * size * k + 2 * size)
 }
 
@@ -111,7 +88,6 @@ proof fn window_has_free_time(layout: Layout, lines: [List<u8>], k: Int) {
   numbers_join(free, line, free.first, free.end, start + window)
   no_digits(free, line, start, free.first)
   no_digits(free, line, free.end, start + window)
-  prove digits == free.number(line, free.first, free.end)
   free_time_is_bounded(layout.shape, line)
 }
 
@@ -124,10 +100,6 @@ proof fn window_of_line(layout: Layout, text: [u8], group: [u8], first: Int, k: 
   require 0 <= at, at + group.size <= text.size, group == text[at..at + group.size]
 
   claim layout.has_window(group, k, line)
-
-  unfold line_at(text, layout.width, first + k)
-  unfold layout.has_window(group, k, line)
-  cases k
 }
 
 proof fn fitting_line_holds(layout: Layout, line: [u8], time: Nanos) {
@@ -137,10 +109,6 @@ proof fn fitting_line_holds(layout: Layout, line: [u8], time: Nanos) {
   shape = layout.shape
   like_line_has_time(shape, line)
   prove is_line(line)
-  units = shape.all.number(shape.sample, shape.all.first, shape.free.first) * shape.all.scale(
-    shape.free.first, shape.all.end,
-  ) + shape.free.number(line, shape.free.first, shape.free.end)
-  division_is_unique(time, shape.all.unit(), units, 0)
 }
 
 proof fn limits_repeat(shape: Shape, lowest: [u8; 64], spread: [u8; 64], line: Int, i: Int) {
@@ -174,9 +142,7 @@ proof fn row_fits(
 
   claim shape.fits(line_at(text, width, first + line))
 
-  prove 0 <= line * width and line * width + width <= 64
   at = first * width + line * width
-  prove line_at(text, width, first + line) == text[at..at + width]
   prove every i in 0..width { text[at + i] -% lowest[i] <= spread[i] } by {
     limits_repeat(shape, lowest, spread, line, i)
   }
@@ -185,31 +151,6 @@ proof fn row_fits(
 proof fn line_of_prefix(text: [u8], prefix: [u8], width: Int, number: Int) {
   require prefix.is_prefix_of(text), line_at(prefix, width, number).size > 0
   claim line_at(text, width, number) == line_at(prefix, width, number)
-}
-
-pub proof fn line_of_rest(text: [u8], width: Int, skipped: Int, number: Int) {
-  require width >= 0, number >= 0, 0 <= skipped * width <= text.size
-  claim line_at(text[skipped * width..], width, number) == line_at(text, width, skipped + number)
-
-  mul_nonnegative(number, width)
-}
-
-proof fn adds_more(
-  layout: Layout,
-  text: [u8],
-  count: Int,
-  first: [Nanos],
-  ticks: [Nanos],
-  more: [Nanos],
-) {
-  require layout.adds(text, count, first, ticks), ticks.size > 0
-  require every k, tick in more {
-    holds(line_at(text, layout.width, count + k), tick)
-      and times.ends_in_zeros(tick, layout.zeros)
-      and tick > if k == 0 { ticks[ticks.size - 1] } else { more[k - 1] }
-  }
-
-  claim layout.adds(text, count + more.size, first, ticks + more)
 }
 
 proof fn adds_join(
@@ -224,8 +165,4 @@ proof fn adds_join(
   require 0 <= count * layout.width <= text.size
   require layout.adds(text, count, a, b), layout.adds(text[count * layout.width..], more, b, c)
   claim layout.adds(text, count + more, a, c)
-
-  prove every i in b.size..c.size { holds(line_at(text, layout.width, i - a.size), c[i]) } by {
-    line_of_rest(text, layout.width, count, i - b.size)
-  }
 }

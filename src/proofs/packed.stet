@@ -7,16 +7,6 @@ spec fn is_on_line(value: Int, start: Int, slope: Int, slot: Int, count: Int) ->
   slot >= count or value == start + slot * slope
 }
 
-proof fn line_starts(start: Nanos, slope: Nanos, slot: Size, count: Size) {
-  require start + (count - 1) * slope <= times.max_seconds * times.second
-  claim is_on_line(start +% slot *% slope, start, slope, slot, count)
-
-  if slot < count {
-    mul_monotonic(slot, count - 1, slope)
-    mul_nonnegative(slot, slope)
-  }
-}
-
 proof fn line_goes_on(
   value: Int,
   tick: Nanos,
@@ -29,10 +19,6 @@ proof fn line_goes_on(
   require slot < count, is_on_line(value, start, slope, slot, count)
   claim tick -% value == above_line(tick, slot, slope) - start
   claim is_on_line(value +% 16 *% slope, start, slope, slot + 16, count)
-
-  mul_monotonic(slot, count - 1, slope)
-  mul_nonnegative(slot, slope)
-  if slot + 16 < count { mul_monotonic(slot + 16, count - 1, slope) }
 }
 
 proof fn inverse_divides(time: Nanos, zeros: Zeros) {
@@ -40,14 +26,10 @@ proof fn inverse_divides(time: Nanos, zeros: Zeros) {
   claim ((u32.wrap(time) >> zeros) *% inverses_of_fives[zeros]) % (1 << 23)
     == time / times.unit(zeros) % (1 << 23)
 
-  unfold times.ends_in_zeros(time, zeros)
   units = time / times.unit(zeros)
   (twos, fives, inverse) = (Int(2).power(zeros), Int(5).power(zeros), inverses_of_fives[zeros])
   power_of_product(2, 5, zeros)
-  prove time == units * fives * twos
   shifted = u32.wrap(time) >> zeros
-  prove shifted % (1 << 23) == units * fives % (1 << 23) by { cases zeros }
-  prove fives * inverse % (1 << 23) == 1 by { cases zeros }
   inverse_cancels(shifted, units, fives, inverse)
 }
 
@@ -55,43 +37,11 @@ proof fn inverse_cancels(product: Int, n: Int, factor: Int, inverse: Int) {
   require product >= 0, n >= 0, factor >= 0, inverse >= 0
   require product % (1 << 23) == n * factor % (1 << 23), factor * inverse % (1 << 23) == 1
   claim product * inverse % (1 << 23) == n % (1 << 23)
-
-  m = 1 << 23
-  (p, q) = (product / m - n * factor / m, factor * inverse / m)
-  multiply_both_sides(product, n * factor + p * m, inverse)
-  multiply_both_sides(factor * inverse, q * m + 1, n)
-  division_is_unique(product * inverse, m, p * inverse + q * n + n / m, n % m)
 }
 
 proof fn splits_23_bits(format: Format, tick: Nanos, units: u32) {
   require format.has_low, units % (1 << 23) == tick / format.unit() % (1 << 23)
   claim format.keeps(tick, i16.wrap(units >> low_bits), u8.wrap(units) <<% 1)
-
-  unfold format.keeps(tick, i16.wrap(units >> low_bits), u8.wrap(units) <<% 1)
-}
-
-proof fn keeps_span(
-  format: Format,
-  row: [Nanos?],
-  span: Span,
-  high_before: [i16],
-  low_before: [u8],
-  high: [i16],
-  low: [u8],
-) {
-  require row.size <= span.slot,
-    span.end() <= high.size,
-    times.all_end_in_zeros(span.ticks, format.zeros)
-  require format.keeps_row(row, high_before, low_before)
-  require every i in 0..row.size {
-    high[i] == high_before[i] and low.get(i) == low_before.get(i)
-  }
-
-  require every i, tick in span.ticks {
-    format.keeps(tick, high[span.slot + i], low.get(span.slot + i) else 0)
-  }
-
-  claim format.keeps_row(slots.with_span(row, span), high, low)
 }
 
 proof fn span_is_near(
@@ -111,13 +61,6 @@ proof fn span_is_near(
   }
 
   claim is_near_line(slots.with_span(row, span), first + least, slope, most - least)
-
-  prove every slot in span.slot..span.end() {
-    least <= above_line(span.ticks[slot - span.slot], slot, slope) - first <= most
-  } by {
-    unfold above_line(span.ticks[slot - span.slot], slot - span.slot, slope)
-    unfold above_line(span.ticks[slot - span.slot], slot, slope)
-  }
 }
 
 // The line in units, so many slots after another, when its slope is rounded to a unit too.
@@ -136,19 +79,8 @@ proof fn guess_is_close(packed: Packed, guess: Int, slot: Size, later: Size) {
   }
 
   line = packed.floor + slot * packed.slope
-  slope = packed.slope / unit
-  unfold is_on_line(guess, line / unit, slope, later, packed.row.size - slot)
-  mul_nonnegative(slot, packed.slope)
-  mul_nonnegative(later, slope)
-  prove 0 <= slope <= packed.slope and -packed.spread <= line / unit <= max(line, 0)
-  if slot + later + 1 < packed.row.size {
-    mul_monotonic(slot + later + 1, packed.row.size - 1, packed.slope)
-    mul_monotonic(slope, packed.slope, later + 1)
-    prove guess +% slope == guess + slope
-  }
 
   if packed.row.get(slot + later) is some(some(tick)) {
-    unfold above_line(tick, slot + later, packed.slope)
     rounding_adds_up(
       tick,
       line,
@@ -167,25 +99,12 @@ proof fn rounding_adds_up(tick: Int, line: Int, slope: Int, unit: Int, later: In
     later >= 0,
     0 <= tick - line - later * slope <= spread * unit
   claim -2 <= tick / unit - (line / unit + later * (slope / unit)) <= spread + later + 1
-
-  off = tick / unit - (line / unit + later * (slope / unit))
-  multiply_both_sides(slope, slope / unit * unit + slope % unit, later)
-  mul_monotonic(slope % unit, unit, later)
-  mul_nonnegative(slope % unit, later)
-  prove off * unit
-    == tick - line - later * slope - tick % unit + line % unit + later * (slope % unit)
-  if off < -2 { mul_monotonic(off, -3, unit) }
-  if off > spread + later + 1 { mul_monotonic(spread + later + 2, off, unit) }
 }
 
 proof fn unpacks_16_bits(format: Format, tick: Nanos, high: i16, low: u8, guess: Int) {
   require not format.has_low, format.keeps(tick, high, low), times.ends_in_zeros(tick, format.zeros)
   require (tick / format.unit() - guess).abs() < 1 << 15
   claim (guess +% Int(high -% i16.wrap(guess))) *% format.unit() == tick
-
-  unfold format.keeps(tick, high, low)
-  unfold times.ends_in_zeros(tick, format.zeros)
-  prove guess +% Int(high -% i16.wrap(guess)) == tick / format.unit()
 }
 
 proof fn unpacks_23_bits(format: Format, tick: Nanos, high: i16, low: u8, guess: Int) {
@@ -196,8 +115,6 @@ proof fn unpacks_23_bits(format: Format, tick: Nanos, high: i16, low: u8, guess:
   spec off_by = ((i32(bits) -% i32.wrap(guess)) <<% (16 - low_bits)) >> (16 - low_bits)
   claim (guess +% off_by) *% format.unit() == tick
 
-  unfold format.keeps(tick, high, low)
-  unfold times.ends_in_zeros(tick, format.zeros)
   prove bits == 128 * high + low / 2
   prove guess +% off_by == tick / format.unit()
 }
@@ -213,7 +130,4 @@ pub proof fn bits_of_tick(packed: Packed, slot: Int, tick: Nanos) {
   } else {
     packed.high.get(slot) == i16.wrap(units)
   }
-
-  unfold packed.format.keeps(tick, packed.high[slot], packed.low.get(slot) else 0)
-  unfold times.ends_in_zeros(tick, packed.format.zeros)
 }

@@ -79,23 +79,6 @@ spec fn adds_products(before: Lanes, after: Lanes, x: [i16; 32], y: [i16; 32]) -
   every k in 0..16 { after[k] == with_products(before[k], x, y, k) }
 }
 
-proof fn lanes_start(xs: [Int], ys: [Int], start: Int) {
-  claim have_sums(zeros, xs, ys, start, start, 0)
-
-  prove is_wrapped(0, 0)
-
-  unfold has_sums(zeros[0], xs, ys, 0, start, start)
-  unfold has_sums(zeros[1], xs, ys, 1, start, start)
-}
-
-proof fn wrapping_adds(sum: i32, exact: Int, a: i32, b: i32) {
-  require is_wrapped(sum, exact)
-  claim is_wrapped(sum +% (a +% b), exact + a + b)
-
-  unfold is_wrapped(sum, exact)
-  unfold is_wrapped(sum +% (a +% b), exact + a + b)
-}
-
 proof fn row_is_added(
   before: Lanes,
   after: Lanes,
@@ -112,36 +95,11 @@ proof fn row_is_added(
 
   about has_sums(before, xs, ys, half, start, row), adds_products(before, after, x, y)
   claim has_sums(after, xs, ys, half, start, row + 1)
-
-  unfold has_sums(before, xs, ys, half, start, row)
-  unfold has_sums(after, xs, ys, half, start, row + 1)
-  unfold adds_products(before, after, x, y)
-  prove every k in 0..16 {
-    is_wrapped(
-      after[k],
-      lane_sum(xs, ys, 16 * half + k, row + 1) - lane_sum(xs, ys, 16 * half + k, start),
-    )
-  } by {
-    at = 32 * (2 * row + half) + 2 * k
-    (a, b) = (i32(i32(x[2 * k]) * i32(y[2 * k])), i32(i32(x[2 * k + 1]) * i32(y[2 * k + 1])))
-    prove product_at(xs, ys, at) == a by { unfold product_at(xs, ys, at) }
-    prove product_at(xs, ys, at + 1) == b by { unfold product_at(xs, ys, at + 1) }
-    wrapping_adds(
-      before[k],
-      lane_sum(xs, ys, 16 * half + k, row) - lane_sum(xs, ys, 16 * half + k, start),
-      a,
-      b,
-    )
-  }
 }
 
 proof fn product_is_bounded(xs: [Int], ys: [Int], x_limit: Int, y_limit: Int, i: Int) {
   require x_limit >= 0, y_limit >= 0, are_within(xs, x_limit), are_within(ys, y_limit)
   claim product_at(xs, ys, i).abs() <= x_limit * y_limit and product_at(xs, xs, i) >= 0
-
-  unfold product_at(xs, ys, i)
-  unfold product_at(xs, xs, i)
-  product_grows((xs.get(i) else 0).abs(), (ys.get(i) else 0).abs(), x_limit, y_limit)
 }
 
 proof fn lane_is_bounded(
@@ -188,10 +146,7 @@ proof fn lanes_take_row(xs: [Int], ys: [Int], lanes: Int, row: Int) {
   claim lanes_total(xs, ys, lanes, row + 1) - lanes_total(xs, ys, lanes, row)
     == dot(xs, ys, row_size * row + 2 * lanes) - dot(xs, ys, row_size * row)
 
-  if lanes > 0 {
-    lanes_take_row(xs, ys, lanes - 1, row)
-    unfold dot(xs, ys, row_size * row + 2 * lanes) 2
-  }
+  if lanes > 0 { lanes_take_row(xs, ys, lanes - 1, row) }
 }
 
 // Each product goes to just one lane.
@@ -228,15 +183,9 @@ proof fn lanes_are_exact(
   claim sum_of_lanes(lanes)
     == lanes_total(xs, ys, 16 * half + 16, rows) - lanes_total(xs, ys, 16 * half, rows)
 
-  unfold has_sums(lanes, xs, ys, half, 0, rows)
-  mul_nonnegative(x_limit, y_limit)
-  mul_monotonic(rows, max_count / row_size, x_limit * y_limit)
   prove every k in 0..16 { lanes[k] == lane_sum(xs, ys, 16 * half + k, rows) } by {
     lane_is_bounded(xs, ys, x_limit, y_limit, 16 * half + k, 0, rows)
-    unfold is_wrapped(lanes[k], lane_sum(xs, ys, 16 * half + k, rows))
   }
-
-  unfold lanes_total(xs, ys, 16 * half + 16, rows) 16
 }
 
 proof fn halves_add_up(
@@ -294,9 +243,7 @@ proof fn square_is_exact(
   spec exact = lane_sum(xs, xs, 16 * half + k, end) - lane_sum(xs, xs, 16 * half + k, start)
   claim u32.wrap(lanes[k]) == exact
 
-  unfold has_sums(lanes, xs, xs, half, start, end)
   lane_is_bounded(xs, xs, reach, reach, 16 * half + k, start, end)
-  unfold is_wrapped(lanes[k], exact)
 }
 
 proof fn squares_are_widened(
@@ -317,8 +264,6 @@ proof fn squares_are_widened(
 
   claim are_widened(after, xs, end)
 
-  mul_monotonic(end - start, max((1 << 31) / (reach * reach + 1), 1), reach * reach + 1)
-  prove (end - start) * (reach * reach) < 1 << 31
   prove every k in 0..8 {
     after[k] == before[k] + unsigned_pair(halves[0], k) + unsigned_pair(halves[1], k)
       and after[k]
@@ -339,5 +284,4 @@ proof fn widened_add_up(wide: [Int; 8], xs: [Int], rows: Int) {
   claim sum_of_eight(wide) == dot(xs, xs, row_size * rows)
 
   lanes_take_all(xs, xs, rows)
-  unfold lanes_total(xs, xs, 32, rows) 33
 }

@@ -16,8 +16,6 @@ proof fn tick_is_near_center(part: Part, i: Int, half: Int, tick: Nanos) {
   require i >= 0, part.times.row.get(part.slot + i) == some(some(tick))
   claim 2 * (tick - center_of(part, half) - (i - half) * part.times.slope).abs()
     <= part.times.spread + 1
-
-  unfold packed.above_line(tick, part.slot + i, part.times.slope)
 }
 
 proof fn sample_is_near_center(early: Part, middle: Part, late: Part, count: Int, i: Int) {
@@ -40,9 +38,7 @@ proof fn sample_is_near_center(early: Part, middle: Part, late: Part, count: Int
     tick_is_near_center(middle, i, half, y)
     tick_is_near_center(late, i, half, z)
     tilt = c.slope - 2 * b.slope + a.slope
-    product_grows((i - half).abs(), tilt.abs(), half, tilt.abs())
     prove ((i - half) * tilt).abs() <= tilt.abs() * half
-    prove (z - 2 * y + x - center).abs() <= width + 3
   }
 }
 
@@ -155,7 +151,6 @@ proof fn rest_gives_sample(
   if rest.abs() > (reach - 2) * scale { mul_monotonic((reach - 2) * scale + 1, rest.abs(), unit) }
   prove rest.abs() <= (reach - 2) * scale
   if format.has_low {
-    prove low == a % 128 - 2 * (b % 128) + c % 128
     wrapping_is_exact(a / 128, b / 128, c / 128, offset)
   } else {
     wrapping_is_exact(a, b, c, offset)
@@ -230,11 +225,6 @@ proof fn highs_are_rests(
   }
 
   claim is_row_of(high, Rests.of(early, middle, late, offset, known).high, word)
-
-  unfold Rests.of(early, middle, late, offset, known)
-  prove every k in 0..32 { bits.has(known, 32 * word + k) == has_bit32(known[word], k) } by {
-    unfold bits.has(known, 32 * word + k)
-  }
 }
 
 proof fn lows_are_rests(
@@ -253,11 +243,6 @@ proof fn lows_are_rests(
   }
 
   claim is_row_of(low, Rests.of(early, middle, late, offset, known).low, word)
-
-  unfold Rests.of(early, middle, late, offset, known)
-  prove every k in 0..32 { bits.has(known, 32 * word + k) == has_bit32(known[word], k) } by {
-    unfold bits.has(known, 32 * word + k)
-  }
 }
 
 // The sum of the rests' squares, as far as `end`.
@@ -298,11 +283,6 @@ proof fn squares_expand(
     squares_expand(wanted, rests, has_low, offset, unit, end - 1)
     (high, low, ones) = (rests.high[end - 1], rests.low[end - 1], ones_for(rests.high.size))
     rest = high * scale_of(has_low) + low
-    unfold product_at(rests.high, rests.high, end - 1)
-    unfold product_at(rests.high, rests.low, end - 1)
-    unfold product_at(rests.low, rests.low, end - 1)
-    unfold product_at(rests.high, ones, end - 1)
-    unfold product_at(rests.low, ones, end - 1)
     prove rests.squares(has_low, end) == rests.squares(has_low, end - 1) + rest * rest
     prove rests.total(has_low, end) == rests.total(has_low, end - 1) + rest
     if wanted.get(end - 1) is some(some(difference)) {

@@ -1,7 +1,7 @@
 part of run
 
 // Placing ticks neither loses one nor makes one up.
-pub proof fn placing_keeps_ticks(ticks: [Nanos], usual: Beat) {
+proof fn placing_keeps_ticks(ticks: [Nanos], usual: Beat) {
   decreases ticks.size
   claim slots.ticks_in(placed(ticks, usual)) == ticks
 
@@ -11,18 +11,7 @@ pub proof fn placing_keeps_ticks(ticks: [Nanos], usual: Beat) {
     placing_keeps_ticks(before, usual)
     slots.none_is_made_up(count)
     slots.ticks_join(placed(before, usual), slots.missed(count))
-    slots.ticks_join(placed(before, usual) + slots.missed(count), [last])
   }
-}
-
-pub proof fn place_next(ticks: [Nanos], usual: Beat, end: Int) {
-  require 1 <= end < ticks.size
-  claim placed(ticks[..end + 1], usual)
-    == placed(ticks[..end], usual)
-      + slots.missed(nearest_beats(ticks[end] - ticks[end - 1], usual) - 1)
-      + [ticks[end]]
-
-  prove ticks[..end + 1][..end] == ticks[..end]
 }
 
 spec fn length_of(ticks: [Nanos]) -> Int { (ticks.last() else 0) - (ticks.first() else 0) }
@@ -52,9 +41,6 @@ spec fn are_bounded(ticks: [Nanos], end: Int, usual: Beat, max_beats: Int, max_o
 proof fn first_tick(ticks: [Nanos], usual: Beat) {
   require ticks.size > 0
   claim are_spans_of(ticks[..1], usual, [], 0, 0) and are_bounded(ticks, 1, usual, 1, 0)
-
-  unfold are_spans_of(ticks[..1], usual, [], 0, 0)
-  prove gaps_in(ticks[..1]).is_empty()
 }
 
 proof fn single_gap(ticks: [Nanos], usual: Beat, spans: [Span], slot: Int, start: Int, end: Int) {
@@ -63,12 +49,7 @@ proof fn single_gap(ticks: [Nanos], usual: Beat, spans: [Span], slot: Int, start
   claim are_spans_of(ticks[..end + 1], usual, spans, slot, start)
 
   unfold are_spans_of(ticks[..end], usual, spans, slot, start)
-  unfold are_spans_of(ticks[..end + 1], usual, spans, slot, start)
-  place_next(ticks, usual, end)
   times.next_gap(ticks, end)
-  prove singles_in(gaps_in(ticks[..end + 1]), usual)
-    == singles_in(gaps_in(ticks[..end]), usual) + [ticks[end] - ticks[end - 1]]
-  prove slots.heard(ticks[..end + 1][start..]) == slots.heard(ticks[..end][start..]) + [ticks[end]]
 }
 
 proof fn last_span(ticks: [Nanos], usual: Beat, spans: [Span], span: Span, start: Int, end: Int) {
@@ -80,11 +61,6 @@ proof fn last_span(ticks: [Nanos], usual: Beat, spans: [Span], span: Span, start
     and slots.row_of(spans + [span]) == placed(ticks[..end], usual)
   claim singles.size == end - spans.size - 1
   claim singles.sum() == (spans + [span]).sum(each => length_of(each.ticks))
-
-  unfold are_spans_of(ticks[..end], usual, spans, span.slot, start)
-  prove ticks[..end][start..] == span.ticks
-  slots.span_is_added(spans, span)
-  unfold slots.with_span(slots.row_of(spans), span)
 }
 
 proof fn long_gap(ticks: [Nanos], usual: Beat, spans: [Span], span: Span, start: Int, end: Int) {
@@ -98,11 +74,7 @@ proof fn long_gap(ticks: [Nanos], usual: Beat, spans: [Span], span: Span, start:
   claim are_spans_of(ticks[..end + 1], usual, spans + [span], span.end() + beats - 1, end)
 
   last_span(ticks, usual, spans, span, start, end)
-  unfold are_spans_of(ticks[..end + 1], usual, spans + [span], span.end() + beats - 1, end)
-  place_next(ticks, usual, end)
   times.next_gap(ticks, end)
-  prove singles_in(gaps_in(ticks[..end + 1]), usual) == singles_in(gaps_in(ticks[..end]), usual)
-  prove slots.heard(ticks[..end + 1][end..]) == [ticks[end]]
 }
 
 proof fn regular_gaps(
@@ -126,10 +98,7 @@ proof fn regular_gaps(
 
   if from < to {
     regular_gaps(ticks, usual, spans, slot, start, from, to - 1, max_beats, max_off)
-    beat.near_is_nearest(ticks[to - 1] - ticks[to - 2], 1, usual)
     single_gap(ticks, usual, spans, slot, start, to - 1)
-    unfold are_bounded(ticks, to - 1, usual, max_beats, max_off)
-    unfold are_bounded(ticks, to, usual, max_beats, max_off)
   }
 }
 
@@ -149,20 +118,11 @@ proof fn bounds_grow(
   require beats >= 1, is_near(gap, beats, usual), gap == beats * usual + late_by
 
   claim are_bounded(ticks, end + 1, usual, max(max_beats, beats), max(max_off, late_by.abs()))
-
-  beat.near_is_nearest(gap, beats, usual)
-  unfold are_bounded(ticks, end, usual, max_beats, max_off)
-  unfold are_bounded(ticks, end + 1, usual, max(max_beats, beats), max(max_off, late_by.abs()))
 }
 
 proof fn counted_by_own_beat(run: Run, max_missed: Int) {
   require run.gaps.max_beats <= max_missed + 1
   claim run.is_counted_by(run.gaps.beat, max_missed)
-
-  unfold run.is_counted_by(run.gaps.beat, max_missed)
-  prove every gap in gaps_in(run.ticks()) { is_counted(gap, run.gaps.beat, max_missed) } by {
-    unfold is_counted(gap, run.gaps.beat, max_missed)
-  }
 }
 
 proof fn same_places(ticks: [Nanos], a: Beat, b: Beat) {
@@ -189,9 +149,7 @@ proof fn gap_keeps_count(gaps: Gaps, gap: Int, usual: Beat, max_missed: Int) {
     and is_counted(gap, usual, max_missed)
 
   beats = nearest_beats(gap, gaps.beat)
-  if is_regular(gap, gaps.beat) { beat.near_is_nearest(gap, 1, gaps.beat) }
   mul_monotonic(beats, gaps.max_beats, (usual - gaps.beat).abs())
-  beat.near_is_nearest(gap, beats, usual)
 }
 
 proof fn counted_by_close_beat(run: Run, usual: Beat, max_missed: Int) {
@@ -206,9 +164,7 @@ proof fn counted_by_close_beat(run: Run, usual: Beat, max_missed: Int) {
       gap_keeps_count(run.gaps, gap, usual, max_missed)
     }
 
-    prove every i in 1..run.ticks().size { gaps[i - 1] == run.ticks()[i] - run.ticks()[i - 1] }
     same_places(run.ticks(), usual, run.gaps.beat)
-    unfold run.is_counted_by(usual, max_missed)
   }
 }
 
@@ -221,9 +177,7 @@ pub proof fn next_run(runs: [Run], i: Int) {
   claim all_ticks(runs[..i + 1]) == all_ticks(runs[..i]) + runs[i].ticks()
   claim all_ticks(runs) == all_ticks(runs[..i + 1]) + all_ticks(runs[i + 1..])
 
-  runs_join(runs[..i], [runs[i]])
   runs_join(runs[..i + 1], runs[i + 1..])
-  prove runs[..i] + [runs[i]] == runs[..i + 1] and runs[..i + 1] + runs[i + 1..] == runs
 }
 
 pub proof fn ends_of_runs(runs: [Run]) {

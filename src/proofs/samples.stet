@@ -24,11 +24,3 @@ pub proof fn tally_of_part(all: [Int?], part: [Int?], start: Int, count: Int) {
 
   if count > 0 { tally_of_part(all, part, start, count - 1) }
 }
-
-pub proof fn next_row(rows: [List<Nanos?>], i: Int, lag: Int) {
-  require 0 <= i < rows.size
-  claim plain_sum(rows[..i + 1], lag)
-    == plain_sum(rows[..i], lag).plus(tally(at_lag(rows[i], lag), rows[i].size))
-
-  prove rows[..i + 1][..i] == rows[..i]
-}

@@ -63,10 +63,7 @@ proof fn only_digits(digits: Digits, line: [u8], from: Int, to: Int) {
   claim digits.scale(from, to) == Int(10).power(to - from)
   claim digits.number(line, from, to) == value_of_digits(line[from..to], 10)
 
-  if from < to {
-    only_digits(digits, line, from, to - 1)
-    prove line[from..to][..to - from - 1] == line[from..to - 1]
-  }
+  if from < to { only_digits(digits, line, from, to - 1) }
 }
 
 // The digits of a time that's written to so many places.
@@ -86,9 +83,6 @@ proof fn trims_to(line: [u8], first: Int, end: Int) {
   require 0 <= first < end <= line.size, not line[first].is_space(), not line[end - 1].is_space()
   require every i in 0..line.size { first <= i < end or line[i].is_space() }
   claim line.trim() == line[first..end]
-
-  prove spaces_from(line, 0) == first
-  prove spaces_back(line, first, line.size) == end
 }
 
 // The digits on the two sides of a point make one number, which counts units of the last place.
@@ -110,12 +104,6 @@ proof fn number_in_units(digits: Digits, line: [u8]) {
     numbers_join(digits, line, first, point, end)
     times.short_fraction_is_exact(line[point + 1..end])
     power_of_sum(10, digits.places(), times.max_places - digits.places())
-    prove digits.scale(point, end) * digits.unit() == times.second
-    multiply_both_sides(
-      digits.scale(point, end) * digits.unit(),
-      times.second,
-      digits.number(line, first, point),
-    )
   }
 }
 
@@ -133,15 +121,7 @@ proof fn digits_give_time(digits: Digits, line: [u8]) {
   prove time >= 0
   prove times.is_digits(line[first..point])
   unfold times.spelled(text)
-  if point < end {
-    prove text[point - first] == '.'
-    prove text.find('.') == point - first
-    prove text.cut('.').0 == line[first..point] and text.cut('.').1 == line[point + 1..end]
-    prove times.is_digits(line[point + 1..end])
-  } else {
-    prove text.find('.') is none
-    prove times.nearest_nanos(['0']) == 0
-  }
+  if point < end {} else { prove times.nearest_nanos(['0']) == 0 }
 }
 
 // A line that holds a time has its digits where Layout.of looks for them.
@@ -152,21 +132,6 @@ proof fn time_fills_line(digits: Digits, line: [u8]) {
   require every i in 0..line.size { digits.first <= i < digits.end or line[i].is_space() }
   require digits.point == (line.find('.') else digits.end)
   claim digits.fill(line)
-
-  (first, point, end) = (digits.first, digits.point, digits.end)
-  text = line[first..end]
-  unfold times.spelled(text)
-  if line.find('.') is not none {
-    prove first <= point < end
-    prove text[point - first] == '.'
-    prove text.find('.') == point - first
-    prove times.is_digits(line[first..point]) and times.is_digits(line[point + 1..end])
-    prove every i in first..point { line[i] == line[first..point][i - first] }
-    prove every i in point + 1..end { line[i] == line[point + 1..end][i - point - 1] }
-  } else {
-    prove text.find('.') is none
-    prove every i in first..end { line[i] == text[i - first] }
-  }
 }
 
 // A line that holds a time, and which of its digits may differ in the lines that are like it.
@@ -215,12 +180,10 @@ proof fn like_line_has_time(shape: Shape, line: [u8]) {
   claim if times.spelled(line.trim()) is some(found) { found == time }
 
   (all, free) = (shape.all, shape.free)
-  prove all.fill(line)
   digits_give_time(all, line)
   numbers_join(all, line, all.first, free.first, all.end)
   same_digits(all, all, line, shape.sample, all.first, free.first)
   same_digits(all, free, line, line, free.first, all.end)
-  prove all.number(line, all.first, all.end) * all.unit() == time
 }
 
 // The billions of seconds aren't free.
@@ -234,16 +197,10 @@ proof fn free_time_is_bounded(shape: Shape, line: [u8]) {
   only_digits(free, shape.sample, free.first, free.point)
   numbers_join(free, line, free.first, free.point, free.end)
   power_grows_with_exponent(10, free.point - free.first, 9)
-  prove free.scale(free.first, free.point) <= times.second
   multiply_both_sides(
     free.scale(free.point, free.end) * all.unit(),
     times.second,
     free.scale(free.first, free.point),
-  )
-  mul_monotonic(
-    free.number(line, free.first, free.end),
-    free.scale(free.first, free.end),
-    all.unit(),
   )
 }
 

@@ -22,7 +22,6 @@ proof fn part_of_samples(
   claim part == all[at..at + size] and can_sum(a, b, c, size)
   claim tally(all, at + size) == tally(all, at).plus(tally(part, size))
 
-  prove part == all[at..at + size]
   samples.tally_of_part(all, part, at, size)
 }
 
@@ -36,11 +35,6 @@ proof fn marks_split(wanted: [Int?], known: [u32], half: Int) {
 
   bits.count_of_words(known, half / 32)
   samples.marks_count_samples(wanted, known, wanted.size.round_up(64), half)
-  prove every i in 0..(wanted.size - half).round_up(64) {
-    bits.has(known[half / 32..], i) == bits.has(known, half + i)
-  } by {
-    bits.bit_of_rest(known, half / 32, i)
-  }
 }
 
 spec fn give_samples(early: [Int], middle: [Int], late: [Int], wanted: [Int?]) -> Bool {
@@ -51,21 +45,6 @@ spec fn give_samples(early: [Int], middle: [Int], late: [Int], wanted: [Int?]) -
     and every i, sample in wanted {
       if sample is some(difference) { difference == late[i] - 2 * middle[i] + early[i] }
     }
-}
-
-proof fn times_give_samples(
-  early: Place,
-  middle: Place,
-  late: Place,
-  a: [Int],
-  b: [Int],
-  c: [Int],
-) {
-  require can_sum(early, middle, late, a.size), b.size == a.size, c.size == a.size
-  require slots.has_times(a, early.slots.row, early.slot)
-  require slots.has_times(b, middle.slots.row, middle.slot)
-  require slots.has_times(c, late.slots.row, late.slot)
-  claim give_samples(a, b, c, samples_at(early, middle, late, a.size))
 }
 
 proof fn next_square(
@@ -85,35 +64,12 @@ proof fn next_square(
     == tally(wanted, i).squares
       + if has_bit32(known[i / 32], i % 32) { difference * difference } else { 0 }
   claim difference * difference >= difference.abs()
-
-  unfold bits.has(known, i)
-  if wanted[i] is some(sample) { prove difference == sample }
 }
 
 spec fn are_bits_from(word: u32, words: [u32], start: Int) -> Bool {
   opaque
 
   every k in 0..32 { has_bit32(word, k) == bits.has(words, start + k) }
-}
-
-proof fn bit_of_pair(low: u32, high: u32, shift: Int, k: Int) {
-  require 0 <= shift < 32, 0 <= k < 32
-  claim has_bit32(low >> shift | (high <<% 1) <<% (31 - shift), k)
-    == if shift + k < 32 { has_bit32(low, shift + k) } else { has_bit32(high, shift + k - 32) }
-}
-
-proof fn shifts_join(words: [u32], i: Int, shift: Int) {
-  require 0 <= i, i + 1 < words.size, 0 <= shift < 32
-
-  spec word = words[i] >> shift | (words[i + 1] <<% 1) <<% (31 - shift)
-  claim are_bits_from(word, words, 32 * i + shift)
-
-  prove every k in 0..32 { has_bit32(word, k) == bits.has(words, 32 * i + shift + k) } by {
-    bit_of_pair(words[i], words[i + 1], shift, k)
-    unfold bits.has(words, 32 * i + shift + k)
-  }
-
-  unfold are_bits_from(word, words, 32 * i + shift)
 }
 
 spec fn Place.has_tick(self, later: Int) -> Bool { bits.has(@slots.filled, @slot + later) }
@@ -142,20 +98,6 @@ spec fn Place.has_words(self, words: [u32]) -> Bool {
   @slot >= 0 and every i, word in words { @slots.filled.get(@slot / 32 + i) == word }
 }
 
-proof fn bit_of_place(place: Place, words: [u32], i: Int, word: u32, k: Int) {
-  require place.has_words(words), 0 <= i, i + 1 < words.size, 0 <= k < 32
-  require are_bits_from(word, words, 32 * i + place.slot % 32)
-  claim has_bit32(word, k) == place.has_tick(32 * i + k)
-
-  at = 32 * i + place.slot % 32 + k
-  unfold are_bits_from(word, words, 32 * i + place.slot % 32)
-  prove has_bit32(word, k) == bits.has(words, at)
-  prove (place.slot + 32 * i + k) / 32 == place.slot / 32 + at / 32
-    and (place.slot + 32 * i + k) % 32 == at % 32
-  unfold bits.has(words, at)
-  unfold bits.has(place.slots.filled, place.slot + 32 * i + k)
-}
-
 proof fn three_words_meet(
   early: Place,
   middle: Place,
@@ -174,47 +116,10 @@ proof fn three_words_meet(
     are_bits_from(y, b, 32 * i + middle.slot % 32),
     are_bits_from(z, c, 32 * i + late.slot % 32)
   claim marks_all_three(x & y & z, early, middle, late, i, 32)
-
-  prove every k in 0..32 {
-    has_bit32(x & y & z, k)
-      == (early.has_tick(32 * i + k) and middle.has_tick(32 * i + k) and late.has_tick(32 * i + k))
-  } by {
-    bit_of_place(early, a, i, x, k)
-    bit_of_place(middle, b, i, y, k)
-    bit_of_place(late, c, i, z, k)
-  }
-
-  unfold marks_all_three(x & y & z, early, middle, late, i, 32)
 }
 
 spec fn first_bits(count: Int) -> u32 {
   if count <= 0 { 0 } else { u32.max_value() >> (32 - min(count, 32)) }
-}
-
-proof fn bit_is_kept(word: u32, count: Int, k: Int) {
-  require 0 <= k < 32
-  claim has_bit32(word & first_bits(count), k) == (k < count and has_bit32(word, k))
-}
-
-proof fn last_bits_are_cleared(
-  word: u32,
-  kept: u32,
-  early: Place,
-  middle: Place,
-  late: Place,
-  i: Int,
-  count: Int,
-) {
-  require marks_all_three(word, early, middle, late, i, 32)
-  require kept == word & first_bits(count) or (count >= 32 and kept == word)
-  claim marks_all_three(kept, early, middle, late, i, count)
-
-  prove every k in 0..32 { has_bit32(kept, k) == (k < count and has_bit32(word, k)) } by {
-    bit_is_kept(word, count, k)
-  }
-
-  unfold marks_all_three(word, early, middle, late, i, 32)
-  unfold marks_all_three(kept, early, middle, late, i, count)
 }
 
 proof fn words_mark_samples(
@@ -232,32 +137,12 @@ proof fn words_mark_samples(
 
   spec wanted = samples_at(early, middle, late, count)
   claim are_marked(wanted, known, 32 * size)
-
-  prove every at in 0..32 * size { bits.has(known, at) == (wanted.get(at) is some(some(_))) } by {
-    unfold bits.has(known, at)
-    unfold marks_all_three(known[at / 32], early, middle, late, at / 32, count - 32 * (at / 32))
-    prove has_bit32(known[at / 32], at % 32)
-      == (at < count and early.has_tick(at) and middle.has_tick(at) and late.has_tick(at))
-  }
 }
 
 spec fn sum_before(lanes: [u32], end: Int) -> Int {
   claim result >= 0
 
   if end <= 0 { 0 } else { sum_before(lanes, end - 1) + (lanes.get(end - 1) else 0) }
-}
-
-proof fn lanes_are_zero(lanes: [u32], end: Int) {
-  require every lane in lanes { lane == 0 }
-  claim sum_before(lanes, end) == 0
-}
-
-proof fn lane_is_within_sum(lanes: [u32], k: Int, end: Int) {
-  require 0 <= k < end <= lanes.size
-  decreases end
-  claim sum_before(lanes, k) + lanes[k] <= sum_before(lanes, end)
-
-  if k < end - 1 { lane_is_within_sum(lanes, k, end - 1) }
 }
 
 proof fn lane_changes_sum(before: [u32], after: [u32], k: Int, end: Int) {

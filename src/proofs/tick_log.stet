@@ -7,13 +7,6 @@ proof fn reads_tick_line(reading: Reading, text: [u8], width: Int, time: Nanos) 
     == Reading { ..reading, ticks: reading.ticks + [time], lines: reading.lines + 1 }.after(
       text[width..]
     )
-
-  line = text[..width]
-  unfold layout.holds(line, time)
-  prove line[width - 1] == '\n'
-  prove text.find('\n') == width - 1
-  prove not is_blank_or_comment(line) by { unfold times.spelled(line.trim()) }
-  unfold reading.after_line(line)
 }
 
 proof fn reads_like_lines(
@@ -36,10 +29,6 @@ proof fn reads_like_lines(
     line = layout.line_at(text, width, count - 1)
     rest = text[(count - 1) * width..]
     prove layout.holds(line, time)
-    prove line.size > 0 by { unfold layout.holds(line, time) }
-    prove width <= rest.size and line == rest[..width] by {
-      unfold layout.line_at(text, width, count - 1)
-    }
 
     reads_tick_line(
       Reading { ..reading, ticks: before, lines: reading.lines + count - 1 },
@@ -47,7 +36,6 @@ proof fn reads_like_lines(
       width,
       time,
     )
-    prove before + [time] == ticks and rest[width..] == text[count * width..]
   }
 }
 
@@ -66,7 +54,6 @@ proof fn still_rising(
 
   times.fewer_zeros(before, zeros, min(zeros, similar.zeros))
   times.fewer_zeros(ticks[before.size..], similar.zeros, min(zeros, similar.zeros))
-  prove ticks == before + ticks[before.size..]
 }
 
 // A text that's cut after any of its lines reads the same in two parts as whole.
@@ -76,22 +63,7 @@ pub proof fn reads_in_parts(reading: Reading, first: [u8], second: [u8]) {
   claim reading.after(first).after(second) == reading.after(first + second)
 
   if reading.problem is none and first.find('\n') is some(end) {
-    prove (first + second).find('\n') == end
-    prove (first + second)[..end + 1] == first[..end + 1]
-    prove (first + second)[end + 1..] == first[end + 1..] + second
     reads_in_parts(reading.after_line(first[..end + 1]), first[end + 1..], second)
-  }
-}
-
-proof fn first_tick_stays(reading: Reading, text: [u8]) {
-  require not reading.ticks.is_empty()
-  decreases text.size
-  claim reading.after(text).ticks.first() == reading.ticks.first()
-  claim reading.after(text).first_tick_line == reading.first_tick_line
-
-  if reading.problem is none and text.find('\n') is some(end) {
-    unfold reading.after_line(text[..end + 1])
-    first_tick_stays(reading.after_line(text[..end + 1]), text[end + 1..])
   }
 }
 
@@ -99,9 +71,6 @@ proof fn line_goes_on(before: Reading, piece: Reading, line: [u8]) {
   require before.then(piece).problem is none, not piece.is_cut_short
   claim before.then(piece).after_line(line) == before.then(piece.after_line(line))
   claim piece.after_line(line).is_cut_short == piece.is_cut_short
-
-  unfold piece.after_line(line)
-  unfold before.then(piece).after_line(line)
 }
 
 proof fn piece_goes_on(before: Reading, piece: Reading, text: [u8]) {
@@ -110,9 +79,7 @@ proof fn piece_goes_on(before: Reading, piece: Reading, text: [u8]) {
   claim before.then(piece).after(text) == before.then(piece.after(text))
 
   if piece.problem is none {
-    if before.then(piece).problem is not none {
-      first_tick_stays(piece, text)
-    } else if text.find('\n') is some(end) {
+    if before.then(piece).problem is not none {} else if text.find('\n') is some(end) {
       line_goes_on(before, piece, text[..end + 1])
       piece_goes_on(before, piece.after_line(text[..end + 1]), text[end + 1..])
     }
@@ -125,7 +92,6 @@ proof fn whole_lines_are_not_cut(reading: Reading, text: [u8]) {
   claim reading.after(text).is_cut_short == reading.is_cut_short
 
   if reading.problem is none and text.find('\n') is some(end) {
-    unfold reading.after_line(text[..end + 1])
     whole_lines_are_not_cut(reading.after_line(text[..end + 1]), text[end + 1..])
   }
 }

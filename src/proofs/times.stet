@@ -1,19 +1,16 @@
 part of times
 
-pub proof fn digits_are_bounded(digits: [u8]) {
+proof fn digits_are_bounded(digits: [u8]) {
   require every byte in digits { '0' <= byte <= '9' }
   claim value_of_digits(digits, 10) < Int(10).power(digits.size)
 }
 
-pub proof fn digits_join(left: [u8], right: [u8]) {
+proof fn digits_join(left: [u8], right: [u8]) {
   decreases right.size
   claim value_of_digits(left + right, 10)
     == value_of_digits(left, 10) * Int(10).power(right.size) + value_of_digits(right, 10)
 
-  if right.size > 0 {
-    digits_join(left, right[..right.size - 1])
-    prove (left + right)[..left.size + right.size - 1] == left + right[..right.size - 1]
-  }
+  if right.size > 0 { digits_join(left, right[..right.size - 1]) }
 }
 
 // With nine places or fewer, nothing is rounded.
@@ -25,7 +22,6 @@ pub proof fn short_fraction_is_exact(digits: [u8]) {
   scale = Int(10).power(digits.size)
   nanos = value_of_digits(digits, 10) * Int(10).power(max_places - digits.size)
   power_of_sum(10, digits.size, max_places - digits.size)
-  prove Int(10).power(max_places) == second
   division_is_unique(2 * value_of_digits(digits, 10) * second + scale, 2 * scale, nanos, scale)
 }
 
@@ -40,18 +36,12 @@ proof fn rounding_needs_one_digit(digits: [u8]) {
 
   digits_are_bounded(kept)
   power_grows_with_exponent(10, kept.size, max_places)
-  prove Int(10).power(max_places) == second
-  if digits.size <= max_places {
-    short_fraction_is_exact(digits)
-  } else {
+  if digits.size <= max_places {} else {
     extra = digits[max_places..]
     rest = extra[1..]
     digits_join(kept, extra)
     digits_join(extra[..1], rest)
-    digits_are_bounded(rest)
-    prove kept + extra == digits and extra[..1] + rest == extra
     power_of_sum(10, max_places, extra.size)
-    prove value_of_digits(extra[..1], 10) == extra[0] - '0'
     rounds_by_digit(
       value_of_digits(kept, 10),
       extra[0] - '0',
@@ -67,20 +57,13 @@ proof fn rounds_by_digit(kept: Int, digit: Int, rest: Int, scale: Int) {
   spec whole = 10 * second * scale
   spec value = 10 * kept * scale + digit * scale + rest
   claim (2 * value * second + whole) / (2 * whole) == kept + Int(digit >= 5)
-
-  cases digit
 }
 
 pub proof fn fewer_zeros(ticks: [Nanos], zeros: Zeros, fewer: Zeros) {
   require fewer <= zeros, all_end_in_zeros(ticks, zeros)
   claim all_end_in_zeros(ticks, fewer)
 
-  (unit, rest) = (Int(10).power(fewer), Int(10).power(zeros - fewer))
   power_of_sum(10, fewer, zeros - fewer)
-  prove every tick in ticks { ends_in_zeros(tick, fewer) } by {
-    unfold ends_in_zeros(tick, zeros)
-    division_is_unique(tick, unit, tick / Int(10).power(zeros) * rest, 0)
-  }
 }
 
 pub proof fn next_gap(ticks: [Nanos], end: Int) {
@@ -91,12 +74,4 @@ pub proof fn next_gap(ticks: [Nanos], end: Int) {
 pub proof fn gaps_join(early: [Nanos], late: [Nanos]) {
   require early.size > 0, late.size > 0
   claim gaps_in(early + late) == gaps_in(early) + [late[0] - early[early.size - 1]] + gaps_in(late)
-}
-
-pub proof fn later_is_greater(ticks: [Nanos], early: Int, late: Int) {
-  require is_rising(ticks), 0 <= early < late < ticks.size
-  decreases late
-  claim ticks[early] < ticks[late]
-
-  if early < late - 1 { later_is_greater(ticks, early, late - 1) }
 }

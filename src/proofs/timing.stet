@@ -4,10 +4,7 @@ proof fn counts_add_up(runs: [Run]) {
   decreases runs.size
   claim runs.sum(each => each.tick_count) == all_ticks(runs).size
 
-  if runs.size > 0 {
-    counts_add_up(runs[..runs.size - 1])
-    run.next_run(runs, runs.size - 1)
-  }
+  if runs.size > 0 { counts_add_up(runs[..runs.size - 1]) }
 }
 
 spec fn is_recount(group: [Run], given: Run, usual: Beat, max_missed: Int) -> Bool {
@@ -18,13 +15,6 @@ proof fn rows_are_known(timing: Timing, rows: [List<Nanos?>]) {
   require have_rows(timing.stretches, timing.runs, timing.starts, rows)
   claim timing.rows() == rows
     and timing.stretches.sum(extent => extent.size) == rows.sum(row => row.size)
-
-  unfold timing.rows()
-  prove every i, extent in timing.stretches {
-    extent.row(timing.runs, timing.starts) == rows[i] and extent.size == rows[i].size
-  } by {
-    unfold extent.has_row(timing.runs, timing.starts, rows[i])
-  }
 }
 
 proof fn strays_of_next_run(runs: [Run], i: Int, usual: Beat, max_missed: Int) {
@@ -44,19 +34,11 @@ proof fn strays_of_next_run(runs: [Run], i: Int, usual: Beat, max_missed: Int) {
   prove every k in 1..ticks.size { 4 * (ticks[k] - ticks[k - 1]) >= 3 * usual } by {
     counted_is_not_short(gaps_in(ticks)[k - 1], usual, max_missed)
   }
-
-  if i > 0 {
-    prove all[..before.size] == before
-    prove all[before.size] == runs[i].first and all[before.size - 1] == runs[i - 1].last
-  }
 }
 
 proof fn counted_is_not_short(gap: Int, usual: Beat, max_missed: Int) {
   require is_counted(gap, usual, max_missed)
   claim 4 * gap >= 3 * usual
-
-  unfold is_counted(gap, usual, max_missed)
-  mul_monotonic(1, nearest_beats(gap, usual), usual)
 }
 
 // Ticks whose gaps are all counted stay together, on the row that the first of them goes on.
@@ -76,11 +58,7 @@ proof fn counted_ticks_stay_together(
     == after_gap(rows, gap, usual, max_missed, run.placed(ticks, usual))
 
   (most, last) = (ticks[..ticks.size - 1], ticks[ticks.size - 1])
-  prove (before + ticks)[..before.size + most.size] == before + most
-  unfold after_gap(rows, gap, usual, max_missed, run.placed(ticks, usual))
-  if most.is_empty() {
-    prove run.placed(ticks, usual) == [last] and before + most == before
-  } else {
+  if most.is_empty() {} else {
     counted_ticks_stay_together(before, most, usual, max_missed)
     unfold after_gap(rows, gap, usual, max_missed, run.placed(most, usual))
     unfold after_gap(
@@ -113,10 +91,7 @@ proof fn rows_of_next_run(runs: [Run], i: Int, usual: Beat, max_missed: Int) {
   (before, ticks) = (all_ticks(runs[..i]), runs[i].ticks())
   run.next_run(runs, i)
   run.ends_of_runs(runs[..i])
-  unfold runs[i].is_counted_by(usual, max_missed)
-  prove every k in 1..ticks.size { gaps_in(ticks)[k - 1] == ticks[k] - ticks[k - 1] }
   counted_ticks_stay_together(before, ticks, usual, max_missed)
-  unfold after_gap(rows, ticks[0] - (before.last() else 0), usual, max_missed, runs[i].slots.row)
 }
 
 proof fn more_starts(
@@ -128,13 +103,6 @@ proof fn more_starts(
 ) {
   require have_rows(extents, runs, starts, rows)
   claim have_rows(extents, runs, starts + [start], rows)
-
-  prove every i, extent in extents { extent.has_row(runs, starts + [start], rows[i]) } by {
-    unfold extent.has_row(runs, starts, rows[i])
-    unfold extent.has_row(runs, starts + [start], rows[i])
-    end = extent.first_run + extent.run_count
-    prove (starts + [start])[extent.first_run..end] == starts[extent.first_run..end]
-  }
 }
 
 proof fn begins_stretch(
@@ -152,10 +120,7 @@ proof fn begins_stretch(
 
   claim have_rows(done + [next], runs, starts + [0], rows + [added.row])
 
-  more_starts(runs, starts, 0, done, rows)
-  prove (starts + [0])[starts.size..starts.size + 1] == [0]
   prove row_of(runs[starts.size..starts.size + 1], [0]) == added.row
-  unfold next.has_row(runs, starts + [0], added.row)
 }
 
 pub proof fn size_of_row(runs: [Run], starts: [Size]) {
@@ -189,20 +154,14 @@ proof fn continues_stretch(
   claim have_rows(done + [next], runs, starts + [start], rows[..done.size] + [row])
 
   (first, end) = (open.first_run, starts.size)
-  prove every i, extent in done { (done + [open])[i] == extent }
   more_starts(runs, starts, start, done, rows[..done.size])
   prove open.has_row(runs, starts, rows[done.size]) by { prove (done + [open])[done.size] == open }
-  unfold open.has_row(runs, starts, rows[done.size])
   size_of_row(runs[first..end], starts[first..end])
   longer = (starts + [start])[first..end + 1]
-  prove longer[..end - first] == starts[first..end]
-    and runs[first..end + 1][..end - first] == runs[first..end]
-  prove are_in_order(runs[first..end + 1], longer)
   prove row_of(runs[first..end + 1], longer) == row
-  unfold next.has_row(runs, starts + [start], row)
 }
 
-pub proof fn row_is_added(rows: [List<Nanos?>], row: [Nanos?]) {
+proof fn row_is_added(rows: [List<Nanos?>], row: [Nanos?]) {
   claim ticks_in_all(rows + [row]) == ticks_in_all(rows) + slots.ticks_in(row)
 }
 
@@ -216,32 +175,11 @@ proof fn tick_is_added(
   claim ticks_in_all(after_gap(rows, tick - previous, usual, max_missed, [tick]))
     == ticks_in_all(rows) + [tick]
 
-  unfold after_gap(rows, tick - previous, usual, max_missed, [tick])
-  prove slots.ticks_in([tick]) == [tick]
-  row_is_added(rows, [tick])
   if rows.last() is some(row) {
     (most, missed) = (rows[..rows.size - 1], nearest_beats(tick - previous, usual) - 1)
     slots.none_is_made_up(missed)
     slots.ticks_join(row, slots.missed(missed))
-    slots.ticks_join(row + slots.missed(missed), [tick])
     row_is_added(most, row)
-    row_is_added(most, row + slots.missed(missed) + [tick])
-    prove most + [row] == rows
-  }
-}
-
-proof fn each_row_rises(rows: [List<Nanos?>]) {
-  require times.is_rising(ticks_in_all(rows))
-  decreases rows.size
-  claim every row in rows { times.is_rising(slots.ticks_in(row)) }
-
-  if rows.last() is some(last) {
-    most = rows[..rows.size - 1]
-    row_is_added(most, last)
-    prove most + [last] == rows
-    prove ticks_in_all(most) == ticks_in_all(rows)[..ticks_in_all(most).size]
-    prove slots.ticks_in(last) == ticks_in_all(rows)[ticks_in_all(most).size..]
-    each_row_rises(most)
   }
 }
 
@@ -250,7 +188,6 @@ proof fn rows_rise(ticks: [Nanos], usual: Beat, max_missed: Int) {
   claim every row in plain_rows(ticks, usual, max_missed) { times.is_rising(slots.ticks_in(row)) }
 
   rows_have_the_ticks(ticks, usual, max_missed)
-  each_row_rises(plain_rows(ticks, usual, max_missed))
 }
 
 // A run's beats are in the stretch's row from its start on, and those just before it were missed.
