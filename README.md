@@ -44,6 +44,8 @@ skipped. With no file, `report` reads standard input. The beat is found from the
 - **A stop** is a gap of more than 1,000 missed ticks (`--max-missed N`), or one that ends more than
   a quarter of a beat off the beat. No sample crosses it. A shorter stop that happens to end on the
   beat looks like missed ticks, so if you stopped the clock, set `--max-missed` below that gap.
+  Lower it too if the rate is ever a minute a day from its mean, since a long gap can then be
+  miscounted (see NOTES.md).
 - **Damage** is a line that isn't a time, a time that isn't later than the last, or a tick less than
   three quarters of a beat after the last. The log is refused, and the message says where.
 - **An interval is too long** unless the log runs for three of them without a stop, and gives it as
@@ -63,23 +65,60 @@ each time to a nanosecond shows, as less than 1e-09 at one second.
     tmp/pendulum invent --gain 8.64 --jitter 0s --drift 0 | tmp/pendulum report
 
 ## What's proved
-- An interval that's too long, as above, gets no figure. Splitting the log at its stops, counting
-  the samples, giving every other interval a figure and printing the rows are only tested.
-- Given the beat, the rule for a gap counts it as so many beats exactly when it's within a quarter
-  of a beat of that many and misses no more ticks than allowed. Most gaps are counted by quicker
-  code, against a guess at the beat. That it agrees with the rule is only tested, as is finding the
-  beat.
+These hold for every log, on any run that ends without a panic. `stet prove --list-claims` prints
+the claims themselves, and their lemmas are in src/proofs/.
+
+**Reading**
+- A time is accepted just if it's written as above and is in range, and is read to the nearest
+  nanosecond.
+- Reading many lines at once gives the ticks, or the damage and its line, that reading them one by
+  one does. So does cutting the log into pieces of whole lines and adding those in order.
+- Each piece of a large file has just the lines that begin in it, if nobody changes them meanwhile.
+- The times in an accepted log always rise. Every tick that was read is kept, and packing and
+  unpacking lose nothing.
+- A log that's refused gets no report.
+
+That all the pieces are added, in order, is only tested. So is cutting up a pipe or a small file.
+
+**Counting the beats**
+- The beat is the mean of the gaps that are within half of the median. If there are more than 1,001
+  gaps, the median is taken from a sample, and all that's proved is that it's one of them.
+- By that beat, each gap is counted or taken for a stop by the rule above, however the log was cut
+  into pieces. No tick is lost, repeated or made up.
+- A log whose lines are sound is refused just if it has fewer than three ticks or a stray one, and
+  the first stray one is named.
+- A gap is never given the wrong number of beats, unless the clock gained or lost three quarters of
+  a beat in it against the log's beat. Past that it can be.
+
+**The figures**
+- For each interval, every sample whose three ticks are there is taken once, none crosses a stop,
+  and the count of them is right.
+- Each second difference is exact, and so is the sum of each batch of packed ones, though the vector
+  arithmetic wraps.
+- An interval gets a figure just if it isn't too long, as above. Whatever was missed, a log that has
+  a figure lasts more than twice the interval, less a beat.
+- If every gap but the stops is an exact number of the log's beats, every figure is exactly zero,
+  whenever the log starts. If all of three or more ticks are the same time apart, the log is
+  accepted and that's its beat. Finding the true beat when ticks are missed is only tested.
+- Each round time becomes the nearest even number of ticks, or a single tick.
+
+These proofs stop where the squares become floats. Unless the figure is zero, adding those up and
+working out the deviation are only tested. So is all of the printing.
 
 ## What's only tested
-- The vector sums agree with a plain running sum to one part in 10^12, on generated logs with missed
-  ticks, however their times are packed. The figures also match NIST's published test case, and on
-  ten million ticks, both theory and a sum in exact integers.
-- The times in an accepted log always rise, and packing them loses nothing.
-- Reading many lines at once, or a file on several cores, gives what reading line by line does.
-- A constant gain shows zero, or only the rounding of the log's times.
-- A damaged log is refused at the right line.
-- An invented log has the jitter and drift that were asked for.
+- The sums agree with a plain running sum to one part in 10^12, on generated logs with missed ticks,
+  however their times are packed. The figures also match NIST's published test case, and on ten
+  million ticks, both theory and a sum in exact integers.
+- On 250 odd logs, the built program prints the counts, the beat, the intervals and the figures that
+  a separate program works out in exact numbers (test/odd_logs.py).
+- A file that's read on several cores, or through a pipe, gives what reading it whole does, and a
+  damaged one is refused at the right line.
+- A constant gain whose times have to be rounded shows only that rounding.
+- Missing 999 ticks in a row doesn't make a clock look worse, if its rate drifts up to 60 seconds a
+  day from its mean.
+- An invented log has the jitter and drift that were asked for. Nothing is proved of `invent`.
+- Ordinary logs are read and summed by the quick code. The proofs would let it leave them all to the
+  slow code.
 
-Overflows and indexes that aren't proved safe are checked as the program runs, except in the vector
-loops that read, pack and sum the times. Their arithmetic wraps, and comments there say why the
-answers are still exact.
+It isn't proved that the program ends, or that it never panics. Overflows and indexes that aren't
+proved safe are checked as it runs.
