@@ -45,6 +45,12 @@ test "a stray tick is refused" {
   expect errors_of([0, 100, 200, 300, 302, 402]) fails :stray_tick(302, 2, 100)
 }
 
+// The median gap is two beats, and the single ones are just over half of it.
+test "a log with too few single beats is refused, and isn't given a beat between one and two" {
+  ticks = [0, 1001, 2002, 3003, 4004, 6004, 11_004, 16_004, 21_004, 26_004]
+  expect errors_of(ticks, 1000) fails :stray_tick(1001, 1001, _)
+}
+
 test "a log needs three ticks" {
   expect errors_of([0, 100][..each(0..3)]) fails :too_few_ticks
 }
