@@ -38,6 +38,18 @@ pub spec fn is_beat_of(gaps: [Int], beat: Beat) -> Bool {
   }
 }
 
+// Claims about harm go by the beat that the clock really has.
+pub spec fn is_single(gap: Int, real: Beat) -> Bool { 8 * (gap - real).abs() <= real }
+
+// Each gap is one beat, or at least two, give or take an eighth of a beat.
+pub spec fn are_gaps_of(gaps: [Int], real: Beat) -> Bool {
+  every gap in gaps { is_single(gap, real) or 8 * gap >= 15 * real }
+}
+
+pub spec fn is_mean_of_singles(beat: Int, gaps: [Int], real: Beat) -> Bool {
+  is_mean(beat, gaps.filter(gap => is_single(gap, real)))
+}
+
 // Returns the mean of the gaps that have no missed tick in them. The median tells which those are,
 // but wouldn't do by itself: a clock that's out of beat has a long gap and a short one by turns.
 pub fn find(runs: [Run]) -> Beat {

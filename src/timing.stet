@@ -214,6 +214,23 @@ pub fn Timing.of(take log: Log, max_missed: MaxMissed) -> Timing {
   timing
 }
 
+// However many ticks were missed, a log that's accepted has the mean of its single beats as its
+// own.
+pub proof fn accepted_beat_is_real(log: Log, max_missed: MaxMissed, real: Beat) {
+  spec gaps = gaps_in(log.ticks())
+
+  require beat.are_gaps_of(gaps, real), any gap in gaps { beat.is_single(gap, real) }
+
+  claim if Timing.of(log, max_missed) returns timing {
+    beat.is_mean_of_singles(timing.beat, gaps, real)
+  }
+
+  if Timing.of(log, max_missed) returns timing {
+    prove every gap in gaps { 4 * gap >= 3 * timing.beat }
+    beat.no_stray_means_real(gaps, timing.beat, real)
+  }
+}
+
 spec fn are_counted(runs: [Run], usual: Beat, max_missed: Int) -> Bool {
   every each in runs { each.is_counted_by(usual, max_missed) }
 }

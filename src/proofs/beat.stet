@@ -64,3 +64,38 @@ pub proof fn even_gaps_are_the_beat(gaps: [Int], usual: Beat, found: Beat) {
   kept = usual_gaps(gaps, usual)
   prove kept.sum() == usual * kept.size
 }
+
+proof fn single_is_real(gaps: [Int], typical: Int, real: Beat) {
+  require are_gaps_of(gaps, real), is_single(typical, real)
+  claim usual_gaps(gaps, typical) == gaps.filter(gap => is_single(gap, real))
+
+  prove every gap in gaps { is_usual(gap, typical) == is_single(gap, real) }
+}
+
+// If the typical gap isn't a single beat, then nor is any usual one, so the single ones are strays.
+proof fn longer_makes_strays(gaps: [Int], typical: Int, found: Beat, real: Beat) {
+  require are_gaps_of(gaps, real), 8 * typical >= 15 * real
+  require is_mean(found, usual_gaps(gaps, typical))
+  claim 8 * found >= 15 * real
+
+  kept = usual_gaps(gaps, typical)
+  least = (15 * real + 7) / 8
+  prove every gap in kept { gap >= least }
+  prove kept.sum() >= least * kept.size
+}
+
+pub proof fn no_stray_means_real(gaps: [Int], found: Beat, real: Beat) {
+  require are_gaps_of(gaps, real), any gap in gaps { is_single(gap, real) }
+  require is_beat_of(gaps, found), every gap in gaps { 4 * gap >= 3 * found }
+  claim is_mean_of_singles(found, gaps, real)
+
+  prove every typical in gaps {
+    if is_mean(found, usual_gaps(gaps, typical)) { is_mean_of_singles(found, gaps, real) }
+  } by {
+    if is_single(typical, real) {
+      single_is_real(gaps, typical, real)
+    } else if is_mean(found, usual_gaps(gaps, typical)) {
+      longer_makes_strays(gaps, typical, found, real)
+    }
+  }
+}
