@@ -81,8 +81,11 @@ the claims themselves, and their lemmas are in src/proofs/.
 That all the pieces are added, in order, is only tested. So is cutting up a pipe or a small file.
 
 **Counting the beats**
-- The beat is the mean of the gaps that are within half of the median. If there are more than 1,001
-  gaps, the median is taken from a sample, and all that's proved is that it's one of them.
+- The beat is the mean of the gaps that are near the median. If there are more than 1,001 gaps, the
+  median is taken from a sample, and all that's proved is that it's one of them.
+- However many ticks were missed, an accepted log's beat is the mean of its single beats. That takes
+  a log with at least one of those, where every gap is one beat or at least two, give or take an
+  eighth of a beat.
 - By that beat, each gap is counted or taken for a stop by the rule above, however the log was cut
   into pieces. No tick is lost, repeated or made up.
 - A log whose lines are sound is refused just if it has fewer than three ticks or a stray one, and

@@ -12,7 +12,8 @@ pub type Beat = Nanos where it >= 1
 // part in a million in the beat would be enough to miscount them.
 pub type MaxMissed = Int where 0 <= it <= 1_000_000
 
-spec fn is_usual(gap: Int, typical: Int) -> Bool { 2 * (gap - typical).abs() < typical }
+// The lower limit is well above a half, so that single beats are never mixed with double ones.
+spec fn is_usual(gap: Int, typical: Int) -> Bool { 5 * gap > 3 * typical and 2 * gap < 3 * typical }
 
 spec fn usual_gaps(gaps: [Int], typical: Int) -> List<Int> {
   gaps.filter(gap => is_usual(gap, typical))
@@ -93,7 +94,7 @@ pub fn guess(ticks: [Nanos]) -> Beat {
   usual.mean()
 }
 
-// Adds up the gaps that are within half of a typical one.
+// Adds up the gaps that are about as long as a typical one.
 type Usual { typical: Int, total: Int = 0, count: Int = 0 }
 
 spec fn Usual.adds_up(self, gaps: [Int]) -> Bool {
@@ -103,7 +104,7 @@ spec fn Usual.adds_up(self, gaps: [Int]) -> Bool {
 fn Usual.has(self, gap: Int) -> Bool {
   claim result == is_usual(gap, @typical)
 
-  (gap - @typical).abs() < @typical.ceil_div(2)
+  5 * i128(gap) > 3 * i128(@typical) and 2 * i128(gap) < 3 * i128(@typical)
 }
 
 fn Usual.add_gap(edit self, gap: Int) {
@@ -139,9 +140,9 @@ spec fn only_singles_are_usual(beat: Beat, typical: Int) -> Bool {
 fn Usual.are_the_singles(self, beat: Beat) -> Bool {
   claim if result { only_singles_are_usual(beat, @typical) }
 
-  longer_by = beat - @typical
-  reach = @typical.ceil_div(2)
-  longer_by.abs() < reach - beat / 4 and longer_by >= reach - (beat - beat / 4)
+  slack = i128(beat / 4)
+  5 * (beat - slack) > 3 * i128(@typical)
+    and 2 * (beat + slack) < 3 * i128(@typical) <= 2 * (2 * i128(beat) - slack)
 }
 
 fn Usual.mean(self) -> Beat {

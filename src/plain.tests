@@ -14,7 +14,7 @@ pub fn find_beat(ticks: [Int]) -> Int {
   }
 
   median = sample.sorted()[(sample.size - 1) / 2]
-  usual = gaps.filter(gap => (gap - median).abs() < median.ceil_div(2))
+  usual = gaps.filter(gap => 5 * i128(gap) > 3 * i128(median) and 2 * i128(gap) < 3 * i128(median))
   usual.sum().mul_div(1, usual.size, :half_even) else panic("the median is one of the gaps")
 }
 
