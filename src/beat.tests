@@ -22,6 +22,11 @@ test "a sensor that misses ticks in a pattern doesn't fool the sample" {
   expect beat_of(ticks_with([2000, 1000, 1000, 1000], 4 * sample_size)) == 1000
 }
 
+test "a long log's beat is found if just over half of its gaps are single beats" {
+  pattern = List.filled(51, 1000) + List.filled(49, 2000)
+  expect beat_of(ticks_with(pattern, 100 * each(20..40))) == 1000
+}
+
 test "a clock that's out of beat gets the mean of its tick and its tock" {
   expect beat_of(ticks_with([850, 1150], each(2, 5000))) == 1000
 }
