@@ -47,6 +47,10 @@ pub spec fn are_gaps_of(gaps: [Int], real: Beat) -> Bool {
   every gap in gaps { is_single(gap, real) or 8 * gap >= 15 * real }
 }
 
+pub spec fn are_mostly_single(gaps: [Int], real: Beat) -> Bool {
+  2 * gaps.count(gap => is_single(gap, real)) > gaps.size
+}
+
 pub spec fn is_mean_of_singles(beat: Int, gaps: [Int], real: Beat) -> Bool {
   is_mean(beat, gaps.filter(gap => is_single(gap, real)))
 }

@@ -231,6 +231,21 @@ pub proof fn accepted_beat_is_real(log: Log, max_missed: MaxMissed, real: Beat) 
   }
 }
 
+// If most of its gaps are single beats, then it is accepted, however long it is.
+pub proof fn sound_log_is_accepted(log: Log, max_missed: MaxMissed, real: Beat) {
+  spec gaps = gaps_in(log.ticks())
+
+  require log.ticks().size >= 3, beat.are_gaps_of(gaps, real), beat.are_mostly_single(gaps, real)
+
+  claim if Timing.of(log, max_missed) fails _ { false }
+
+  prove every found: Beat {
+    if beat.is_beat_of(gaps, found) { has_no_stray(log.ticks(), found) }
+  } by {
+    beat.mostly_single_means_no_stray(gaps, found, real)
+  }
+}
+
 spec fn are_counted(runs: [Run], usual: Beat, max_missed: Int) -> Bool {
   every each in runs { each.is_counted_by(usual, max_missed) }
 }

@@ -99,3 +99,38 @@ pub proof fn no_stray_means_real(gaps: [Int], found: Beat, real: Beat) {
     }
   }
 }
+
+// Two majorities have a gap in common.
+proof fn typical_is_single(gaps: [Int], typical: Int, real: Beat) {
+  require are_gaps_of(gaps, real), are_mostly_single(gaps, real), is_typical(gaps, typical)
+  claim is_single(typical, real)
+
+  counts_overlap(gaps, gap => is_single(gap, real), gap => is_usual(gap, typical))
+  counts_overlap(gaps, gap => is_single(gap, real), gap => not gap < typical)
+}
+
+proof fn mean_of_singles_is_single(gaps: [Int], found: Beat, real: Beat) {
+  require is_mean_of_singles(found, gaps, real)
+  claim 8 * found <= 9 * real
+
+  kept = gaps.filter(gap => is_single(gap, real))
+  most = 9 * real / 8
+  prove every gap in kept { gap <= most }
+  prove kept.sum() <= most * kept.size
+}
+
+pub proof fn mostly_single_means_no_stray(gaps: [Int], found: Beat, real: Beat) {
+  require are_gaps_of(gaps, real), are_mostly_single(gaps, real), is_beat_of(gaps, found)
+  claim every gap in gaps { 4 * gap >= 3 * found }
+
+  prove every typical in gaps {
+    if is_typical(gaps, typical) and is_mean(found, usual_gaps(gaps, typical)) {
+      is_mean_of_singles(found, gaps, real)
+    }
+  } by {
+    typical_is_single(gaps, typical, real)
+    single_is_real(gaps, typical, real)
+  }
+
+  mean_of_singles_is_single(gaps, found, real)
+}
