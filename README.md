@@ -81,11 +81,11 @@ the claims themselves, and their lemmas are in src/proofs/.
 That all the pieces are added, in order, is only tested. So is cutting up a pipe or a small file.
 
 **Counting the beats**
-- The beat is the mean of the gaps that are near the median. If there are more than 1,001 gaps, the
-  median is taken from a sample, and all that's proved is that it's one of them.
+- The beat is the mean of the gaps that are near the median. In a long log, a gap from a sample may
+  stand in for the median, but only if most of the gaps are near it.
 - However many ticks were missed, an accepted log's beat is the mean of its single beats. That takes
   a log with at least one of those, where every gap is one beat or at least two, give or take an
-  eighth of a beat.
+  eighth of a beat. If more than half of such a log's gaps are single beats, it is accepted.
 - By that beat, each gap is counted or taken for a stop by the rule above, however the log was cut
   into pieces. No tick is lost, repeated or made up.
 - A log whose lines are sound is refused just if it has fewer than three ticks or a stray one, and
@@ -102,7 +102,7 @@ That all the pieces are added, in order, is only tested. So is cutting up a pipe
   a figure lasts more than twice the interval, less a beat.
 - If every gap but the stops is an exact number of the log's beats, every figure is exactly zero,
   whenever the log starts. If all of three or more ticks are the same time apart, the log is
-  accepted and that's its beat. Finding the true beat when ticks are missed is only tested.
+  accepted and that's its beat.
 - Each round time becomes the nearest even number of ticks, or a single tick.
 
 These proofs stop where the squares become floats. Unless the figure is zero, adding those up and

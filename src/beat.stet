@@ -19,9 +19,10 @@ spec fn usual_gaps(gaps: [Int], typical: Int) -> List<Int> {
   gaps.filter(gap => is_usual(gap, typical))
 }
 
-// The median of a long log's gaps is taken from a sample, so all that's sure is that it's a gap.
+// It's the median, or in a long log, it may be any gap that most of the gaps are near.
 spec fn is_typical(gaps: [Int], typical: Int) -> Bool {
-  gaps.has(typical) and (gaps.size > sample_size or is_median(gaps, typical))
+  is_near_most = 2 * usual_gaps(gaps, typical).size > gaps.size
+  gaps.has(typical) and (is_median(gaps, typical) or (gaps.size > sample_size and is_near_most))
 }
 
 // Of two in the middle, it's the shorter.
@@ -62,8 +63,36 @@ pub fn find(runs: [Run]) -> Beat {
   proved require is_rising(run.all_ticks(runs)) and gaps.size > 0
   claim is_beat_of(gaps, result)
 
-  var usual = Usual { typical: median_gap(runs) }
-  spec typical = usual.typical
+  // A sample nearly always tells which gaps are usual, and is much quicker than sorting them all.
+  gap_count = runs.sum(each => each.tick_count) - 1
+  proof run.counts_add_up(runs)
+  if gap_count > sample_size {
+    sampled = Usual.of(runs, sampled_gap(runs))
+    if 2 * sampled.count > gap_count { return sampled.mean() }
+  }
+
+  Usual.of(runs, median_gap(runs)).mean()
+}
+
+// Guesses the beat from the first few of some rising ticks. So few gaps might have missed ticks in
+// half of them, so it goes by a shorter one than the median.
+pub fn guess(ticks: [Nanos]) -> Beat {
+  few = ticks.first_items(65)
+  if few.size < 2 { return times.second }
+  gaps = List.filled_by(few.size - 1, i => few[i + 1] - few[i]).sorted()
+  var usual = Usual { typical: gaps[gaps.size / 4] }
+  usual.add_gaps(few)
+  usual.mean()
+}
+
+// Adds up the gaps that are about as long as a typical one.
+type Usual { typical: Int, total: Int = 0, count: Int = 0 }
+
+fn Usual.of(runs: [Run], typical: Int) -> Usual {
+  proved require is_rising(run.all_ticks(runs))
+  claim result.typical == typical and result.adds_up(gaps_in(run.all_ticks(runs)))
+
+  var usual = Usual { typical }
   for i, next in runs {
     invariant usual.typical == typical and usual.adds_up(gaps_in(run.all_ticks(runs[..i])))
 
@@ -84,22 +113,8 @@ pub fn find(runs: [Run]) -> Beat {
     }
   }
 
-  usual.mean()
+  usual
 }
-
-// Guesses the beat from the first few of some rising ticks. So few gaps might have missed ticks in
-// half of them, so it goes by a shorter one than the median.
-pub fn guess(ticks: [Nanos]) -> Beat {
-  few = ticks.first_items(65)
-  if few.size < 2 { return times.second }
-  gaps = List.filled_by(few.size - 1, i => few[i + 1] - few[i]).sorted()
-  var usual = Usual { typical: gaps[gaps.size / 4] }
-  usual.add_gaps(few)
-  usual.mean()
-}
-
-// Adds up the gaps that are about as long as a typical one.
-type Usual { typical: Int, total: Int = 0, count: Int = 0 }
 
 spec fn Usual.adds_up(self, gaps: [Int]) -> Bool {
   @count == usual_gaps(gaps, @typical).size and @total == usual_gaps(gaps, @typical).sum()
@@ -155,11 +170,25 @@ fn Usual.mean(self) -> Beat {
 
 const sample_size = 1001
 
-// A long log is sampled. Even steps could fall in time with a sensor that misses every nth tick.
 fn median_gap(runs: [Run]) -> Int {
   spec all = gaps_in(run.all_ticks(runs))
   proved require all.size > 0
-  claim is_typical(all, result)
+  claim all.has(result) and is_median(all, result)
+
+  ticks = runs.flat_map(each => each.slots.ticks())
+  var gaps = List.filled_by(ticks.size - 1, i => ticks[i + 1] - ticks[i])
+  prove gaps == all
+  gaps.sort()
+  proof middle_is_median(all, gaps)
+  gaps[(gaps.size - 1) / 2]
+}
+
+// The sample is random, since even steps could fall in time with a sensor that misses every nth
+// tick.
+fn sampled_gap(runs: [Run]) -> Int {
+  spec all = gaps_in(run.all_ticks(runs))
+  proved require all.size > 0
+  claim all.has(result)
 
   var ends = List<Size>()
   for i, next in runs {
@@ -173,18 +202,11 @@ fn median_gap(runs: [Run]) -> Int {
   proof run.ends_of_runs(runs)
   gap_count = ends[ends.size - 1] - 1
   var rng = random.new(0)
-  var gaps = if gap_count <= sample_size {
-    List.filled_by(gap_count, at => gap_after(runs, ends, at))
-  } else {
-    sample = List.filled_by(sample_size, _ => rng.below(gap_count))
-    parallel.map(sample, at => gap_after(runs, ends, at))
-  }
-
-  prove gap_count == all.size and (gap_count > sample_size or gaps == all)
+  sample = List.filled_by(sample_size, _ => rng.below(gap_count))
+  var gaps = parallel.map(sample, at => gap_after(runs, ends, at))
   prove every gap in gaps { all.has(gap) }
   gaps.sort()
-  proof if gap_count <= sample_size { middle_is_median(all, gaps) }
-  gaps[(gaps.size - 1) / 2]
+  gaps[sample_size / 2]
 }
 
 // Each is the number of ticks up to the end of a run.

@@ -6,16 +6,18 @@ import ./timing { Unusable }
 
 pub fn find_beat(ticks: [Int]) -> Int {
   gaps = List.filled_by(ticks.size - 1, i => ticks[i + 1] - ticks[i])
-  var rng = random.new(0)
-  sample = if gaps.size <= 1001 {
-    gaps
-  } else {
-    List.filled_by(1001, _ => gaps[rng.below(gaps.size)])
+  var usual = near(gaps, gaps.sorted()[(gaps.size - 1) / 2])
+  if gaps.size > 1001 {
+    var rng = random.new(0)
+    sampled = near(gaps, List.filled_by(1001, _ => gaps[rng.below(gaps.size)]).sorted()[500])
+    if 2 * sampled.size > gaps.size { usual = sampled }
   }
 
-  median = sample.sorted()[(sample.size - 1) / 2]
-  usual = gaps.filter(gap => 5 * i128(gap) > 3 * i128(median) and 2 * i128(gap) < 3 * i128(median))
   usual.sum().mul_div(1, usual.size, :half_even) else panic("the median is one of the gaps")
+}
+
+fn near(gaps: [Int], typical: Int) -> List<Int> {
+  gaps.filter(gap => 5 * i128(gap) > 3 * i128(typical) and 2 * i128(gap) < 3 * i128(typical))
 }
 
 // Returns each stretch's timing errors, with NaN for a missed tick.

@@ -196,7 +196,7 @@ pub fn Timing.of(take log: Log, max_missed: MaxMissed) -> Timing {
   is_cut_short = log.is_cut_short
   var runs = log.into_runs()
   ticks = runs.sum(each => each.tick_count)
-  proof counts_add_up(runs)
+  proof run.counts_add_up(runs)
   proof run.ends_of_runs(runs)
   if ticks < min_ticks { fail Unusable.too_few_ticks }
 

@@ -189,3 +189,10 @@ pub proof fn ends_of_runs(runs: [Run]) {
     next_run(runs, runs.size - 1)
   }
 }
+
+pub proof fn counts_add_up(runs: [Run]) {
+  decreases runs.size
+  claim runs.sum(each => each.tick_count) == all_ticks(runs).size
+
+  if runs.size > 0 { counts_add_up(runs[..runs.size - 1]) }
+}

@@ -1,12 +1,5 @@
 part of timing
 
-proof fn counts_add_up(runs: [Run]) {
-  decreases runs.size
-  claim runs.sum(each => each.tick_count) == all_ticks(runs).size
-
-  if runs.size > 0 { counts_add_up(runs[..runs.size - 1]) }
-}
-
 spec fn is_recount(group: [Run], given: Run, usual: Beat, max_missed: Int) -> Bool {
   all_ticks(group) == given.ticks() and are_counted(group, usual, max_missed)
 }
