@@ -31,6 +31,10 @@ test "a clock that's out of beat gets the mean of its tick and its tock" {
   expect beat_of(ticks_with([850, 1150], each(2, 5000))) == 1000
 }
 
+test "so does one that's more than a fifth of a beat out" {
+  expect beat_of(ticks_with([790, 1210], each(2, 1000, 5000))) == 1000
+}
+
 test "the longest possible gap is a beat" {
   expect beat_of([0, 9_000_000_000_000_000_000]) == 9_000_000_000_000_000_000
 }

@@ -51,6 +51,11 @@ test "a log with too few single beats is refused, and isn't given a beat between
   expect errors_of(ticks, 1000) fails :stray_tick(1001, 1001, _)
 }
 
+test "a log that has every tick twice is refused" {
+  ticks = List.filled_by(100, i => i / 2 * 1000 + i % 2 * 20)
+  expect errors_of(ticks, 1000) fails :stray_tick(20, 20, _)
+}
+
 test "a log needs three ticks" {
   expect errors_of([0, 100][..each(0..3)]) fails :too_few_ticks
 }
