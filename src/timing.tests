@@ -60,6 +60,28 @@ test "a log needs three ticks" {
   expect errors_of([0, 100][..each(0..3)]) fails :too_few_ticks
 }
 
+// At just three quarters of a beat, jitter would decide whether a tick is stray, so the tick's
+// share is never within half a percent of that.
+test "however a tick and a tock share two beats, the beat is real or the log is refused" (
+  seed: Int,
+) {
+  var rng = random.new(seed)
+  real = 1_000_000
+  short = rng.below(100) * 10_000 + 5000
+  first = each(0, 1)
+  count = each(rng.between(600, 1000), rng.between(1003, 3000))
+  ticks = List
+    .filled_by(count, i => (first + i) / 2 * 2 * real + (first + i) % 2 * short)
+    .map(tick => tick + rng.below(100))
+  found = Timing.of(logs.of(ticks), 1000) catch e {
+    expect e is :stray_tick(_, _, _) and 4 * short <= 3 * real
+    return
+  }
+
+  expect 4 * short >= 3 * real and (found.beat - real).abs() < real / 1000
+  expect found.missed == 0 and found.stretches.size == 1
+}
+
 // The gaps are near the edges of what's counted, and the rate may change partway, so that a piece's
 // guess at the beat can count them differently from the whole log's beat.
 fn awkward_ticks(edit rng: random.Rng, count: Int) -> List<Int> {
