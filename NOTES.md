@@ -27,8 +27,9 @@
   written only part of it.
 - A time is from 0 to 9,000,000,000 seconds, with no sign or exponent. Places past the ninth are
   rounded. A log needs three ticks.
-- The beat is the mean of the gaps that are between 0.6 and 1.5 times the median gap, so more than
-  half of the gaps have to be single beats. Otherwise the single ones are taken for damage.
+- The beat is the mean of the gaps that are between 0.6 and 1.5 times the median gap. If short and
+  long gaps take turns, a long one stands for the median. So more than half of the gaps have to be
+  single beats, with two of them in a row. Otherwise the single ones are taken for damage.
 - Each interval is the nearest even number of ticks to a round time, or a single tick, so a clock
   that's out of beat shows it only in the one-tick row. The longest is 52 weeks.
 - A figure pools the samples from both sides of each stop.

@@ -85,7 +85,8 @@ That all the pieces are added, in order, is only tested. So is cutting up a pipe
   stand in for the median, but only if most of the gaps are near it.
 - However many ticks were missed, an accepted log's beat is the mean of its single beats. That takes
   a log with at least one of those, where every gap is one beat or at least two, give or take an
-  eighth of a beat. If more than half of such a log's gaps are single beats, it is accepted.
+  eighth of a beat. If more than half of such a log's gaps are single beats, with two in a row, it
+  is accepted.
 - By that beat, each gap is counted or taken for a stop by the rule above, however the log was cut
   into pieces. No tick is lost, repeated or made up.
 - A log whose lines are sound is refused just if it has fewer than three ticks or a stray one, and
@@ -116,6 +117,8 @@ working out the deviation are only tested. So is all of the printing.
   a separate program works out in exact numbers (test/odd_logs.py).
 - A file that's read on several cores, or through a pipe, gives what reading it whole does, and a
   damaged one is refused at the right line.
+- A clock that's out of beat gets its real beat, or is refused if it's out by more than a quarter.
+  So is a log that has every tick twice.
 - A constant gain whose times have to be rounded shows only that rounding.
 - Missing 999 ticks in a row doesn't make a clock look worse, if its rate drifts up to 60 seconds a
   day from its mean.

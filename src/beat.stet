@@ -19,15 +19,24 @@ spec fn usual_gaps(gaps: [Int], typical: Int) -> List<Int> {
   gaps.filter(gap => is_usual(gap, typical))
 }
 
-// It's the median, or in a long log, it may be any gap that most of the gaps are near.
+// It's the middle gap, or in a long log, it may be any gap that most of the gaps are near.
 spec fn is_typical(gaps: [Int], typical: Int) -> Bool {
   is_near_most = 2 * usual_gaps(gaps, typical).size > gaps.size
-  gaps.has(typical) and (is_median(gaps, typical) or (gaps.size > sample_size and is_near_most))
+  gaps.has(typical) and (is_middle(gaps, typical) or (gaps.size > sample_size and is_near_most))
 }
 
-// Of two in the middle, it's the shorter.
-spec fn is_median(gaps: [Int], median: Int) -> Bool {
-  gaps.count(gap => gap < median) <= (gaps.size - 1) / 2 < gaps.count(gap => gap <= median)
+// The middle gap is the median, unless gaps that short never come twice in a row. Then they're a
+// tick without its tock, or a sensor's echo, and it's the shortest length that does.
+spec fn is_middle(gaps: [Int], middle: Int) -> Bool {
+  is_long_enough(gaps, middle) and not is_long_enough(gaps, middle - 1)
+}
+
+spec fn is_long_enough(gaps: [Int], limit: Int) -> Bool {
+  2 * gaps.count(gap => gap <= limit) >= gaps.size and (gaps.size < 2 or has_pair(gaps, limit))
+}
+
+spec fn has_pair(gaps: [Int], limit: Int) -> Bool {
+  any i in 1..gaps.size { gaps[i - 1] <= limit and gaps[i] <= limit }
 }
 
 spec fn is_mean(beat: Int, gaps: [Int]) -> Bool {
@@ -48,16 +57,19 @@ pub spec fn are_gaps_of(gaps: [Int], real: Beat) -> Bool {
   every gap in gaps { is_single(gap, real) or 8 * gap >= 15 * real }
 }
 
+// Two of them are in a row, so they can't be the shorter half of a longer beat.
 pub spec fn are_mostly_single(gaps: [Int], real: Beat) -> Bool {
   2 * gaps.count(gap => is_single(gap, real)) > gaps.size
+    and any i in 1..gaps.size { is_single(gaps[i - 1], real) and is_single(gaps[i], real) }
 }
 
 pub spec fn is_mean_of_singles(beat: Int, gaps: [Int], real: Beat) -> Bool {
   is_mean(beat, gaps.filter(gap => is_single(gap, real)))
 }
 
-// Returns the mean of the gaps that have no missed tick in them. The median tells which those are,
-// but wouldn't do by itself: a clock that's out of beat has a long gap and a short one by turns.
+// Returns the mean of the gaps that have no missed tick in them. A typical one tells which those
+// are, but wouldn't do by itself: a clock that's out of beat has a long gap and a short one by
+// turns.
 pub fn find(runs: [Run]) -> Beat {
   spec gaps = gaps_in(run.all_ticks(runs))
   proved require is_rising(run.all_ticks(runs)) and gaps.size > 0
@@ -71,7 +83,7 @@ pub fn find(runs: [Run]) -> Beat {
     if 2 * sampled.count > gap_count { return sampled.mean() }
   }
 
-  Usual.of(runs, median_gap(runs)).mean()
+  Usual.of(runs, middle_gap(runs)).mean()
 }
 
 // Guesses the beat from the first few of some rising ticks. So few gaps might have missed ticks in
@@ -79,8 +91,13 @@ pub fn find(runs: [Run]) -> Beat {
 pub fn guess(ticks: [Nanos]) -> Beat {
   few = ticks.first_items(65)
   if few.size < 2 { return times.second }
-  gaps = List.filled_by(few.size - 1, i => few[i + 1] - few[i]).sorted()
-  var usual = Usual { typical: gaps[gaps.size / 4] }
+  gaps = List.filled_by(few.size - 1, i => few[i + 1] - few[i])
+  short = gaps.sorted()[gaps.size / 4]
+
+  // If the clock is out of beat, go by its longer gap, which is still well short of a missed
+  // tick's.
+  pair = shortest_pair(gaps)
+  var usual = Usual { typical: if 0 < pair - short < short - short / 4 { pair } else { short } }
   usual.add_gaps(few)
   usual.mean()
 }
@@ -170,19 +187,37 @@ fn Usual.mean(self) -> Beat {
 
 const sample_size = 1001
 
-fn median_gap(runs: [Run]) -> Int {
+fn middle_gap(runs: [Run]) -> Int {
   spec all = gaps_in(run.all_ticks(runs))
   proved require all.size > 0
-  claim all.has(result) and is_median(all, result)
+  claim all.has(result) and is_middle(all, result)
 
   ticks = runs.flat_map(each => each.slots.ticks())
   var gaps = List.filled_by(ticks.size - 1, i => ticks[i + 1] - ticks[i])
   prove gaps == all
+  pair = shortest_pair(gaps)
   gaps.sort()
-  proof middle_is_median(all, gaps)
-  gaps[(gaps.size - 1) / 2]
+  proof larger_is_middle(all, gaps, pair)
+  max(gaps[(gaps.size - 1) / 2], pair)
 }
 
+// Returns the shortest length that two gaps in a row keep within, or the only gap.
+fn shortest_pair(gaps: [Int]) -> Int {
+  require gaps.size > 0
+  claim is_shortest_pair(gaps, result)
+
+  var shortest = max(gaps[0], gaps[min(1, gaps.size - 1)])
+  for i in 1..gaps.size {
+    invariant gaps.has(shortest) and (gaps.size < 2 or has_pair(gaps, shortest))
+    invariant every j in 1..i { shortest <= max(gaps[j - 1], gaps[j]) }
+
+    shortest = min(shortest, max(gaps[i - 1], gaps[i]))
+  }
+
+  shortest
+}
+
+// Returns a gap that's a little above the median, so that it's the longer one if two take turns.
 // The sample is random, since even steps could fall in time with a sensor that misses every nth
 // tick.
 fn sampled_gap(runs: [Run]) -> Int {
@@ -206,7 +241,7 @@ fn sampled_gap(runs: [Run]) -> Int {
   var gaps = parallel.map(sample, at => gap_after(runs, ends, at))
   prove every gap in gaps { all.has(gap) }
   gaps.sort()
-  gaps[sample_size / 2]
+  gaps[sample_size * 3 / 5]
 }
 
 // Each is the number of ticks up to the end of a run.

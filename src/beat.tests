@@ -14,8 +14,13 @@ test "a steady clock's beat is found exactly" (beat: u32, gap_count: u8) {
 }
 
 test "missed ticks and stops don't change the beat" {
-  expect beat_of(ticks_with([1000, 2000], 2)) == 1000
+  expect beat_of(ticks_with([1000, 1000, 2000], 3)) == 1000
   expect beat_of(ticks_with([1000, 2000, 1000, 1000, 77_777], each(5, 5000))) == 1000
+}
+
+// They could as well be the ticks of a clock that's a third of a beat out.
+test "short gaps that never come twice in a row aren't the beat" {
+  expect beat_of(ticks_with([1000, 2000], each(2, 3, 5001))) == 2000
 }
 
 test "a sensor that misses ticks in a pattern doesn't fool the sample" {
@@ -42,6 +47,8 @@ test "the longest possible gap is a beat" {
 test "a guess isn't thrown by missed ticks in most of its gaps" {
   expect guess(ticks_with([2000, 1010, 3000, 990, 2000], 60)) == 1000
 }
+
+test "nor by a clock that's far out of beat" { expect guess(ticks_with([760, 1240], 64)) == 1000 }
 
 test "gaps at the edges of each kind" {
   expect measure(749, 1000, 2) == :too_short

@@ -6,14 +6,15 @@ import ./timing { Unusable }
 
 pub fn find_beat(ticks: [Int]) -> Int {
   gaps = List.filled_by(ticks.size - 1, i => ticks[i + 1] - ticks[i])
-  var usual = near(gaps, gaps.sorted()[(gaps.size - 1) / 2])
+  pair = List.filled_by(gaps.size - 1, i => max(gaps[i], gaps[i + 1])).min() else 0
+  var usual = near(gaps, max(gaps.sorted()[(gaps.size - 1) / 2], pair))
   if gaps.size > 1001 {
     var rng = random.new(0)
-    sampled = near(gaps, List.filled_by(1001, _ => gaps[rng.below(gaps.size)]).sorted()[500])
+    sampled = near(gaps, List.filled_by(1001, _ => gaps[rng.below(gaps.size)]).sorted()[600])
     if 2 * sampled.size > gaps.size { usual = sampled }
   }
 
-  usual.sum().mul_div(1, usual.size, :half_even) else panic("the median is one of the gaps")
+  usual.sum().mul_div(1, usual.size, :half_even) else panic("the typical gap is one of the gaps")
 }
 
 fn near(gaps: [Int], typical: Int) -> List<Int> {

@@ -65,8 +65,8 @@ def write_log(rng, ticks, places):
 def plain_stretches(ticks, max_missed):
     """Returns the beat, and each stretch as {the number of a beat: its tick}."""
     gaps = [late - early for early, late in zip(ticks, ticks[1:])]
-    median = sorted(gaps)[(len(gaps) - 1) // 2]
-    usual = [gap for gap in gaps if Fraction(3, 5) * median < gap < Fraction(3, 2) * median]
+    middle = max(sorted(gaps)[(len(gaps) - 1) // 2], min(map(max, gaps, gaps[1:])))
+    usual = [gap for gap in gaps if Fraction(3, 5) * middle < gap < Fraction(3, 2) * middle]
     beat = round(Fraction(sum(usual), len(usual)))
 
     stretches, number = [{0: ticks[0]}], 0

@@ -43,18 +43,24 @@ proof fn next_end(runs: [Run], i: Int, ends: [Size]) {
   claim every k in 0..i { ends[k] == run.all_ticks(runs[..k + 1]).size }
 }
 
-proof fn middle_is_median(gaps: [Int], sorted: [Int]) {
-  require sorted.size > 0, is_permutation(gaps, sorted)
+spec fn is_shortest_pair(gaps: [Int], pair: Int) -> Bool {
+  gaps.has(pair) and (gaps.size < 2 or has_pair(gaps, pair)) and not has_pair(gaps, pair - 1)
+}
+
+proof fn larger_is_middle(gaps: [Int], sorted: [Int], pair: Int) {
+  require sorted.size > 0, is_permutation(gaps, sorted), is_shortest_pair(gaps, pair)
   require every j in 0..sorted.size {
     every i in 0..j { sorted[i] <= sorted[j] }
   }
 
   spec middle = (sorted.size - 1) / 2
-  claim is_median(gaps, sorted[middle])
+  claim is_middle(gaps, max(sorted[middle], pair))
 
-  median = sorted[middle]
-  prove sorted[middle..].count(gap => gap < median) == 0
-  prove sorted[..middle + 1].count(gap => gap <= median) == middle + 1
+  (median, larger) = (sorted[middle], max(sorted[middle], pair))
+  prove sorted[middle..].count(gap => gap <= median - 1) == 0
+  prove sorted[..middle + 1].count(gap => gap <= larger) == middle + 1
+  prove 2 * gaps.count(gap => gap <= median - 1) < gaps.size
+  prove 2 * gaps.count(gap => gap <= larger) >= gaps.size
 }
 
 pub proof fn even_gaps_are_the_beat(gaps: [Int], usual: Beat, found: Beat) {
@@ -106,7 +112,7 @@ proof fn typical_is_single(gaps: [Int], typical: Int, real: Beat) {
   claim is_single(typical, real)
 
   counts_overlap(gaps, gap => is_single(gap, real), gap => is_usual(gap, typical))
-  counts_overlap(gaps, gap => is_single(gap, real), gap => not gap < typical)
+  counts_overlap(gaps, gap => is_single(gap, real), gap => not gap <= typical - 1)
 }
 
 proof fn mean_of_singles_is_single(gaps: [Int], found: Beat, real: Beat) {
