@@ -66,15 +66,11 @@ fn expect_only_drift(found: Timing, seconds_a_day: Int) {
 }
 
 test "a long row of missed ticks doesn't make a drifting clock look worse" {
-  seconds_a_day = each(0, 1, 20, 40, 60)
+  seconds_a_day = each(0, 1, 20, 40, 60, 70, 100, 200)
   expect_only_drift(drifting_timing(seconds_a_day, 1000), seconds_a_day)
 }
 
-// NOTES.md has this as an open question. If it's mended, the first expect can go.
-test "a clock that drifts further needs a lower limit on missed ticks" {
-  expect drifting_timing(100, 1000).missed == 1000
-  expect_only_drift(drifting_timing(100, 500), 100)
-}
+test "nor does one that's taken for a stop" { expect_only_drift(drifting_timing(100, 500), 100) }
 
 // A tick that's known by its number, and by how many times the logger had stopped before it.
 data Tick { stops: Int, number: Int, time: Int }
