@@ -112,3 +112,26 @@ pub proof fn steady_beat_is_found(log: Log, max_missed: MaxMissed, usual: Beat) 
     beat.even_gaps_are_the_beat(gaps_in(log.ticks()), usual, found)
   }
 }
+
+// If a clock has kept a beat of its own since its last stop, then a long gap at that beat gets its
+// real count or none, however far that beat is from the log's.
+pub proof fn long_gap_is_not_miscounted(
+  ticks: [Nanos],
+  next: Nanos,
+  usual: Beat,
+  max_missed: MaxMissed,
+  own: Beat,
+  real_beats: Int,
+) {
+  require ticks.size > 0
+
+  spec gap = next - ticks[ticks.size - 1]
+  spec before = plain_rows(ticks, usual, max_missed)
+  spec after = plain_rows(ticks + [next], usual, max_missed)
+
+  require is_even(before[before.size - 1], own), 2 * (gap - real_beats * own).abs() <= own
+  require beat.nearest_beats(gap, usual) > 32
+
+  claim after.size > before.size
+    or after[after.size - 1].size == before[before.size - 1].size + real_beats
+}

@@ -82,6 +82,42 @@ test "however a tick and a tock share two beats, the beat is real or the log is 
   expect found.missed == 0 and found.stretches.size == 1
 }
 
+// A jittery clock whose rate swings slowly by so many seconds a day, and whose sensor has spells of
+// up to 1,000 missed ticks. Returns each logged tick's time, with the number of its beat.
+fn swinging_ticks(edit rng: random.Rng, seconds_a_day: Int) -> Map<Int, Int> {
+  var numbers = Map<Int, Int>(), due = 0.0, heard_from = 0, heard_until = 100
+  phase = 6.3 * rng.float()
+  for number in 0..12_000 {
+    due += 1e9 * (1.0 + F64(seconds_a_day) / 86_400.0 * (phase + F64(number) / 6000.0).sin())
+    if number == heard_until {
+      heard_from = number + rng.between(1, 1000)
+      heard_until = heard_from + rng.between(1, 1500)
+    }
+
+    if number >= heard_from {
+      numbers[(due.to_int() else panic("it's in range")) + rng.below(100_000)] = number
+    }
+  }
+
+  numbers
+}
+
+test "no tick gets the wrong beat, however far the rate has wandered" (seed: Int) {
+  var rng = random.new(seed)
+  seconds_a_day = each(5, 100, 250)
+  numbers = swinging_ticks(edit rng, seconds_a_day)
+  found = Timing.of(logs.of(numbers.keys(), rng.between(100, 5000)), 1000)
+  for extent in found.stretches {
+    stretch = found.stretch(extent)
+    for i, part in stretch.runs {
+      expect stretch.starts[i] == numbers[part.first] - numbers[stretch.runs[0].first]
+    }
+  }
+
+  // Nor is a steady clock's log cut up.
+  if seconds_a_day == 5 { expect found.stretches.size == 1 }
+}
+
 // The gaps are near the edges of what's counted, and the rate may change partway, so that a piece's
 // guess at the beat can count them differently from the whole log's beat.
 fn awkward_ticks(edit rng: random.Rng, count: Int) -> List<Int> {
