@@ -1,11 +1,6 @@
 # Notes
 
 ## Open questions about the spec
-- **Should a long gap be counted by the clock's rate at the time?** Today rule 4 can break. Every
-  gap is counted by the whole log's mean beat. If the rate is then 65 seconds a day or more from
-  that mean, 1,000 missed ticks can be counted as one too many or too few, and the longer intervals
-  look worse. A lower `--max-missed` avoids it: 100 is safe up to 640 seconds a day. We could lower
-  the default, or go by the ticks around the gap, but either would take more gaps for stops.
 - **When is an interval too long for the log?** The formula can give a number from two intervals'
   worth of ticks, but it then rests on a single sample. We ask for as many samples as the interval
   has ticks, which in a log with no gaps means three intervals' worth.
@@ -30,6 +25,8 @@
 - The beat is the mean of the gaps that are between 0.6 and 1.5 times the median gap. If short and
   long gaps take turns, a long one stands for the median. So more than half of the gaps have to be
   single beats, with two of them in a row. Otherwise the single ones are taken for damage.
+- A gap of more than 31 missed ticks is checked against the rate over about as many beats before it,
+  or since the last stop if that's fewer. If only one tick has come since then, the gap is a stop.
 - Each interval is the nearest even number of ticks to a round time, or a single tick, so a clock
   that's out of beat shows it only in the one-tick row. The longest is 52 weeks.
 - A figure pools the samples from both sides of each stop.

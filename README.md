@@ -42,10 +42,10 @@ skipped. With no file, `report` reads standard input. The beat is found from the
 
 - **Missed ticks** are counted and never filled in. The samples that need one are left out.
 - **A stop** is a gap of more than 1,000 missed ticks (`--max-missed N`), or one that ends more than
-  a quarter of a beat off the beat. No sample crosses it. A shorter stop that happens to end on the
-  beat looks like missed ticks, so if you stopped the clock, set `--max-missed` below that gap.
-  Lower it too if the rate is ever a minute a day from its mean, since a long gap can then be
-  miscounted (see NOTES.md).
+  a quarter of a beat off the beat. So is a gap of more than 31, unless the clock's rate just before
+  it gives the same count as the log's beat does. No sample crosses a stop. About half of all shorter
+  stops happen to end near the beat, and look like missed ticks, which spoils the figures. So if you
+  stopped the clock, set `--max-missed` below that gap.
 - **Damage** is a line that isn't a time, a time that isn't later than the last, or a tick less than
   three quarters of a beat after the last. The log is refused, and the message says where.
 - **An interval is too long** unless the log runs for three of them without a stop, and gives it as
@@ -92,7 +92,9 @@ That all the pieces are added, in order, is only tested. So is cutting up a pipe
 - A log whose lines are sound is refused just if it has fewer than three ticks or a stray one, and
   the first stray one is named.
 - A gap is never given the wrong number of beats, unless the clock gained or lost three quarters of
-  a beat in it against the log's beat. Past that it can be.
+  a beat in it against the log's beat. Even then, more than 31 missed ticks aren't miscounted if the
+  clock kept one steady rate from its last stop to the end of the gap. That's only tested for a rate
+  that changes slowly, and a sudden change within the gap can still be miscounted.
 
 **The figures**
 - For each interval, every sample whose three ticks are there is taken once, none crosses a stop,
@@ -120,8 +122,8 @@ working out the deviation are only tested. So is all of the printing.
 - A clock that's out of beat gets its real beat, or is refused if it's out by more than a quarter.
   So is a log that has every tick twice.
 - A constant gain whose times have to be rounded shows only that rounding.
-- Missing 999 ticks in a row doesn't make a clock look worse, if its rate drifts up to 60 seconds a
-  day from its mean.
+- Missing up to 1,000 ticks in a row doesn't make a clock look worse, though its rate drifts 200
+  seconds a day from its mean.
 - An invented log has the jitter and drift that were asked for. Nothing is proved of `invent`.
 - Ordinary logs are read and summed by the quick code. The proofs would let it leave them all to the
   slow code.

@@ -130,8 +130,16 @@ pub proof fn long_gap_is_not_miscounted(
   spec after = plain_rows(ticks + [next], usual, max_missed)
 
   require is_even(before[before.size - 1], own), 2 * (gap - real_beats * own).abs() <= own
-  require beat.nearest_beats(gap, usual) > 32
+  require beat.nearest_beats(gap, usual) - 1 > beat.max_briefly_missed
 
   claim after.size > before.size
     or after[after.size - 1].size == before[before.size - 1].size + real_beats
+
+  (row, beats) = (before[before.size - 1], beat.nearest_beats(gap, usual))
+  prove (ticks + [next])[..ticks.size] == ticks
+  prove after == timing.after_gap(before, gap, usual, max_missed, [next])
+  unfold timing.after_gap(before, gap, usual, max_missed, [next])
+  if timing.fits_rate(row, gap, beats) {
+    even_row_gives_real_count(row, own, gap, beats, real_beats)
+  }
 }

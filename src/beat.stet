@@ -12,6 +12,10 @@ pub type Beat = Nanos where it >= 1
 // part in a million in the beat would be enough to miscount them.
 pub type MaxMissed = Int where 0 <= it <= 1_000_000
 
+// So few missed ticks in a row can be counted by the log's beat alone, since the rate would have to
+// be over 2% from its mean to miscount them.
+pub const max_briefly_missed = 31
+
 // The lower limit is well above a half, so that single beats are never mixed with double ones.
 spec fn is_usual(gap: Int, typical: Int) -> Bool { 5 * gap > 3 * typical and 2 * gap < 3 * typical }
 
@@ -284,7 +288,7 @@ pub spec fn is_counted(gap: Int, beat: Beat, max_missed: Int) -> Bool {
 }
 
 // A gap that really had so many beats gets that count or none, unless it's three quarters of a beat
-// or more from that many of the log's. A long one can be, if the rate has wandered far (NOTES.md).
+// or more from that many of the log's. A long one can be, so Timing checks those again.
 pub proof fn gap_is_not_miscounted(gap: Nanos, beat: Beat, max_missed: MaxMissed, real_beats: Int) {
   require 4 * (gap - real_beats * beat).abs() < 3 * beat
   claim if measure(gap, beat, max_missed) is :counted(beats, _) { beats == real_beats }

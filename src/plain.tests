@@ -28,11 +28,11 @@ pub fn errors(ticks: [Int], max_missed: MaxMissed) -> List<List<F64>> {
   for i in 1..ticks.size {
     gap = ticks[i] - ticks[i - 1]
     match beat.measure(gap, usual, max_missed) {
-      :counted(beats, late_by) => {
+      :counted(beats, late_by) if beats <= 32 or fits_rate(stretch, usual, gap, beats) => {
         stretch.grow_by(beats - 1, F64.nan())
         error += late_by
       }
-      :uncountable => {
+      :counted(_, _) | :uncountable => {
         stretches.push(replace(edit stretch, []))
         error = 0
       }
@@ -44,6 +44,16 @@ pub fn errors(ticks: [Int], max_missed: MaxMissed) -> List<List<F64>> {
 
   stretches.push(stretch)
   stretches
+}
+
+// Goes back as many beats as the gap has, or to the tick before that, to find the clock's rate.
+fn fits_rate(late_by: [F64], usual: Int, gap: Int, beats: Int) -> Bool {
+  last = late_by.size - 1
+  from = late_by[..max(last - beats, 0) + 1].find_last_where(error => not error.is_nan())
+    else panic("a stretch begins with a tick")
+  lost = (late_by[last] - late_by[from]).to_int() else panic("a stretch ends with a tick")
+  elapsed = i128(usual) * (last - from) + lost
+  2 * (i128(gap) * (last - from) - beats * elapsed).abs() < elapsed
 }
 
 pub data Sum { squares: F64, samples: Int }

@@ -8,8 +8,9 @@ import ./beat { Beat, MaxMissed, is_counted, is_near, nearest_beats }
 import ./slots { Slots, Span }
 import ./times { Nanos, Zeros, gaps_in, is_rising }
 
-// A longer gap ends the run, so that a few ticks can't take much memory.
-const max_empty_slots = 31
+// A longer gap ends the run, so that Timing gets to check it, and a few ticks can't take much
+// memory.
+const max_empty_slots = beat.max_briefly_missed
 
 pub type Run {
   pub readonly first: Nanos,
@@ -34,12 +35,13 @@ pub spec fn placed(ticks: [Nanos], usual: Beat) -> List<Nanos?> {
   placed(before, usual) + slots.missed(nearest_beats(last - previous, usual) - 1) + [last]
 }
 
-// The rule for a gap counts each one in the run, and gives it the slots that it has.
+// Each gap in the run is brief, and the rule for a gap counts it and gives it the slots that it
+// has.
 pub spec fn Run.is_counted_by(self, usual: Beat, max_missed: Int) -> Bool {
   opaque
 
   @slots.row == placed(@ticks(), usual)
-    and every gap in gaps_in(@ticks()) { is_counted(gap, usual, max_missed) }
+    and every gap in gaps_in(@ticks()) { is_counted(gap, usual, min(max_missed, max_empty_slots)) }
 }
 
 // What's known of the gaps in a run, without going over them again.
@@ -210,7 +212,7 @@ pub fn Run.holds_for(self, beat: Beat, max_missed: MaxMissed) -> Bool {
 
   error = (beat - @gaps.beat).abs()
   proof counted_by_close_beat(self, beat, max_missed)
-  @gaps.max_beats <= max_missed + 1
+  @gaps.max_beats <= min(max_missed, max_empty_slots) + 1
     and error <= beat / 4 - regular_slack(@gaps.beat)
     and i128(error) * @gaps.max_beats <= beat / 4 - @gaps.max_off
 }

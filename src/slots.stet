@@ -174,6 +174,13 @@ pub fn Slots.tick(self, number: Size) -> Nanos {
 
   slot = bits.find(@filled, number)
   proof tick_by_number(@filled, @row, slot, number)
+  @time(slot)
+}
+
+// An empty slot's time means nothing.
+pub fn Slots.time(self, slot: Size) -> Int {
+  claim if @row.get(slot) is some(some(tick)) { result == tick }
+
   var found = [0]
   @copy_times(slot, edit found)
   found[0]

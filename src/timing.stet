@@ -1,7 +1,7 @@
 // Gives each tick of a log the number of its beat, and splits the log where the count is lost.
 part proofs/timing
 
-import ./beat { Beat, MaxMissed, is_counted, nearest_beats }
+import ./beat { Beat, MaxMissed, is_counted, max_briefly_missed, nearest_beats }
 import ./run { Run, all_ticks }
 import ./slots
 import ./tick_log { Log }
@@ -30,11 +30,39 @@ pub spec fn after_gap(
 
   claim not result.is_empty()
 
-  if rows.last() is some(row) and is_counted(gap, usual, max_missed) {
+  if rows.last() is some(row) and goes_on(row, gap, usual, max_missed) {
     rows[..rows.size - 1] + [row + slots.missed(nearest_beats(gap, usual) - 1) + more]
   } else {
     rows + [more]
   }
+}
+
+// The rate may have wandered far from the log's mean, so a long gap is only counted if the row
+// before it gives the same count.
+pub spec fn goes_on(row: [Nanos?], gap: Int, usual: Beat, max_missed: Int) -> Bool {
+  beats = nearest_beats(gap, usual)
+  is_counted(gap, usual, max_missed)
+    and (beats - 1 <= max_briefly_missed or fits_rate(row, gap, beats))
+}
+
+// The gap is within half a beat of so many, at the row's rate over about as many beats before it. A
+// row of one tick has no rate.
+pub spec fn fits_rate(row: [Nanos?], gap: Int, beats: Int) -> Bool {
+  opaque
+
+  (from, to) = (last_heard(row, row.size - 1 - beats), last_heard(row, row.size - 1))
+  row.get(from) is some(some(early))
+    and row.get(to) is some(some(late))
+    and 2 * (gap * (to - from) - beats * (late - early)).abs() < late - early
+}
+
+// The last slot up to this one that has a tick, or else the first.
+pub spec fn last_heard(row: [Nanos?], slot: Int) -> Int {
+  decreases slot
+  claim 0 <= result <= max(slot, 0)
+
+  if slot <= 0 { return 0 }
+  if row.get(slot) is some(some(_)) { slot } else { last_heard(row, slot - 1) }
 }
 
 // No tick is lost, repeated or made up.
@@ -96,6 +124,42 @@ pub spec fn Stretch.row(self) -> List<Nanos?> { row_of(@runs, @starts) }
 
 pub spec fn Stretch.is_valid(self) -> Bool {
   are_in_order(@runs, @starts) and @size == @row().size and times.is_rising(slots.ticks_in(@row()))
+}
+
+fn Stretch.fits_rate(self, gap: Int, beats: Int) -> Bool {
+  proved require are_in_order(@runs, @starts) and @size == @row().size and @size > 0 and beats > 0
+  claim result == fits_rate(@row(), gap, beats)
+
+  (from, early) = @last_tick(max(@size - 1 - beats, 0))
+  (to, late) = @last_tick(@size - 1)
+  elapsed = i128(late - early)
+  2 * (i128(gap) * (to - from) - beats * elapsed).abs() < elapsed
+}
+
+// Returns the last beat up to this one that has a tick, and that tick's time.
+fn Stretch.last_tick(self, beat: Size) -> (Size, Int) {
+  proved require are_in_order(@runs, @starts) and beat < @row().size
+  claim result.0 == last_heard(@row(), beat)
+  claim @row().get(result.0) is some(some(tick)) and result.1 == tick
+
+  i = @starts.partition_point(start => start <= beat) - 1
+  (start, held) = (@starts[i], @runs[i].slots)
+  proof {
+    size_of_row(@runs, @starts)
+    run_in_row(@runs, @starts, i)
+    if i + 1 < @runs.size { run_in_row(@runs, @starts, i + 1) }
+  }
+
+  var slot: Size = min(beat - start, held.size - 1)
+  while not held.is_filled(slot) {
+    invariant slot < held.size and start + slot <= beat
+    invariant every later in start + slot + 1..=beat { @row()[later] is none }
+
+    slot -= 1
+  }
+
+  proof none_heard_since(@row(), start + slot, beat)
+  (start + slot, held.time(slot))
 }
 
 // A Stretch, by where its runs are among the log's.
@@ -318,12 +382,17 @@ fn join(runs: [Run], usual: Beat, max_missed: MaxMissed) -> (List<Size>, List<Ex
     }
 
     spec (done, open) = (stretches, stretch)
+    spec rows = plain_rows(all_ticks(runs[..i]), usual, max_missed)
     proof strays_of_next_run(runs, i, usual, max_missed)
     if i > 0 {
       gap = next.first - runs[i - 1].last
+      first = stretch.first_run
+      so_far = Stretch { runs: runs[first..i], starts: starts[first..i], size: stretch.size }
+      proof open_stretch_has_row(runs, starts, done, open, rows)
       match beat.measure(gap, usual, max_missed) {
-        :counted(beats, _) => stretch.size += beats - 1
-        :uncountable => {
+        :counted(beats, _) if beats - 1 <= max_briefly_missed or so_far.fits_rate(gap, beats) =>
+          stretch.size += beats - 1
+        :counted(_, _) | :uncountable => {
           stretches.push(stretch)
           stretch = Extent { first_run: i, run_count: 0, size: 0 }
         }
@@ -336,24 +405,15 @@ fn join(runs: [Run], usual: Beat, max_missed: MaxMissed) -> (List<Size>, List<Ex
     stretch.size += next.size()
     stretch.run_count += 1
     proof rows_of_next_run(runs, i, usual, max_missed)
-    proof if i == 0 {} else if is_counted(next.first - runs[i - 1].last, usual, max_missed) {
-      continues_stretch(
-        runs,
-        earlier,
-        done,
-        plain_rows(all_ticks(runs[..i]), usual, max_missed),
-        open,
-        start,
-        stretch,
-      )
+    proof if i == 0 {} else if goes_on(
+      rows[done.size],
+      next.first - runs[i - 1].last,
+      usual,
+      max_missed,
+    ) {
+      continues_stretch(runs, earlier, done, rows, open, start, stretch)
     } else {
-      begins_stretch(
-        runs,
-        earlier,
-        done + [open],
-        plain_rows(all_ticks(runs[..i]), usual, max_missed),
-        stretch,
-      )
+      begins_stretch(runs, earlier, done + [open], rows, stretch)
     }
   }
 

@@ -41,6 +41,16 @@ test "so does a clock that's restarted off the beat" {
   expect errors_of([0, 100, 200, 450, 550]) == "[[0, 0, 0], [0, 0]]"
 }
 
+test "so does a long gap that the ticks before it would count differently" {
+  expect Timing.of(logs.of([0, 1012, 41_012, 42_000, 43_000]), 1000).missed == 39
+  expect errors_of([0, 1013, 41_013, 42_000, 43_000], 1000) == "[[0, 13], [0, -13, -13]]"
+}
+
+test "or that has just one tick before it, unless it's brief" {
+  expect Timing.of(logs.of([0, 3200, 3300, 3400]), 1000).missed == 31
+  expect errors_of([0, 3300, 3400, 3500], 1000) == "[[0], [0, 0, 0]]"
+}
+
 test "a stray tick is refused" {
   expect errors_of([0, 100, 200, 300, 302, 402]) fails :stray_tick(302, 2, 100)
 }

@@ -62,6 +62,15 @@ def write_log(rng, ticks, places):
                 log.write(f"# wound{ending}")
 
 
+def fits_rate(stretch, last, gap, beats):
+    """Tells whether the rate just before a long gap gives it so many beats too."""
+    first = next(n for n in range(max(last - beats, 0), -1, -1) if n in stretch)
+    if first == last:
+        return False
+
+    return abs(gap / Fraction(stretch[last] - stretch[first], last - first) - beats) < 0.5
+
+
 def plain_stretches(ticks, max_missed):
     """Returns the beat, and each stretch as {the number of a beat: its tick}."""
     gaps = [late - early for early, late in zip(ticks, ticks[1:])]
@@ -72,7 +81,8 @@ def plain_stretches(ticks, max_missed):
     stretches, number = [{0: ticks[0]}], 0
     for gap, tick in zip(gaps, ticks[1:]):
         beats = (gap + beat // 2) // beat
-        if 4 * abs(gap - beats * beat) <= beat and beats <= max_missed + 1:
+        is_counted = 4 * abs(gap - beats * beat) <= beat and beats <= max_missed + 1
+        if is_counted and (beats <= 32 or fits_rate(stretches[-1], number, gap, beats)):
             number += beats
         else:
             stretches.append({})

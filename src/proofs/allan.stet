@@ -96,3 +96,31 @@ proof fn even_rows_sum_to_zero(rows: [List<Nanos?>], usual: Beat, lag: Int) {
     even_row_sums_to_zero(last, usual, lag, last.size)
   }
 }
+
+proof fn even_row_gives_real_count(
+  row: [Nanos?],
+  own: Beat,
+  gap: Int,
+  beats: Int,
+  real_beats: Int,
+) {
+  require is_even(row, own), beats > 0, timing.fits_rate(row, gap, beats)
+  require 2 * (gap - real_beats * own).abs() <= own
+  claim beats == real_beats
+
+  unfold is_even(row, own)
+  unfold timing.fits_rate(row, gap, beats)
+  count = row.size - 1 - timing.last_heard(row, row.size - 1 - beats)
+  prove timing.last_heard(row, row.size - 1) == row.size - 1
+  prove 2 * (gap * count - beats * (count * own)).abs() < count * own
+  nearest_at_rate(gap, count, own, beats, real_beats)
+}
+
+proof fn nearest_at_rate(gap: Int, count: Int, own: Beat, beats: Int, real_beats: Int) {
+  require 2 * (gap * count - beats * (count * own)).abs() < count * own
+  require 2 * (gap - real_beats * own).abs() <= own
+  claim beats == real_beats
+
+  prove count > 0
+  prove 2 * (gap - beats * own).abs() < own
+}

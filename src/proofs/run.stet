@@ -121,7 +121,7 @@ proof fn bounds_grow(
 }
 
 proof fn counted_by_own_beat(run: Run, max_missed: Int) {
-  require run.gaps.max_beats <= max_missed + 1
+  require run.gaps.max_beats <= min(max_missed, max_empty_slots) + 1
   claim run.is_counted_by(run.gaps.beat, max_missed)
 }
 
@@ -138,7 +138,7 @@ proof fn same_places(ticks: [Nanos], a: Beat, b: Beat) {
 
 spec fn Gaps.allow(self, usual: Beat, max_missed: Int) -> Bool {
   error = (usual - @beat).abs()
-  @max_beats <= max_missed + 1
+  @max_beats <= min(max_missed, max_empty_slots) + 1
     and error <= usual / 4 - @beat / 5
     and error * @max_beats <= usual / 4 - @max_off
 }
@@ -146,7 +146,7 @@ spec fn Gaps.allow(self, usual: Beat, max_missed: Int) -> Bool {
 proof fn gap_keeps_count(gaps: Gaps, gap: Int, usual: Beat, max_missed: Int) {
   require gaps.allow(usual, max_missed), is_bounded(gap, gaps.beat, gaps.max_beats, gaps.max_off)
   claim nearest_beats(gap, usual) == nearest_beats(gap, gaps.beat)
-    and is_counted(gap, usual, max_missed)
+    and is_counted(gap, usual, min(max_missed, max_empty_slots))
 
   beats = nearest_beats(gap, gaps.beat)
   mul_monotonic(beats, gaps.max_beats, (usual - gaps.beat).abs())
@@ -159,7 +159,7 @@ proof fn counted_by_close_beat(run: Run, usual: Beat, max_missed: Int) {
     gaps = gaps_in(run.ticks())
     prove every gap in gaps {
       nearest_beats(gap, usual) == nearest_beats(gap, run.gaps.beat)
-        and is_counted(gap, usual, max_missed)
+        and is_counted(gap, usual, min(max_missed, max_empty_slots))
     } by {
       gap_keeps_count(run.gaps, gap, usual, max_missed)
     }

@@ -25,7 +25,7 @@ proof fn strays_of_next_run(runs: [Run], i: Int, usual: Beat, max_missed: Int) {
   run.ends_of_runs(runs[..i])
   unfold runs[i].is_counted_by(usual, max_missed)
   prove every k in 1..ticks.size { 4 * (ticks[k] - ticks[k - 1]) >= 3 * usual } by {
-    counted_is_not_short(gaps_in(ticks)[k - 1], usual, max_missed)
+    counted_is_not_short(gaps_in(ticks)[k - 1], usual, min(max_missed, max_briefly_missed))
   }
 }
 
@@ -34,7 +34,13 @@ proof fn counted_is_not_short(gap: Int, usual: Beat, max_missed: Int) {
   claim 4 * gap >= 3 * usual
 }
 
-// Ticks whose gaps are all counted stay together, on the row that the first of them goes on.
+proof fn brief_gap_is_counted(gap: Int, usual: Beat, max_missed: Int) {
+  require is_counted(gap, usual, min(max_missed, max_briefly_missed))
+  claim is_counted(gap, usual, max_missed) and nearest_beats(gap, usual) - 1 <= max_briefly_missed
+}
+
+// Ticks whose gaps are all brief and counted stay together, on the row that the first of them goes
+// on.
 proof fn counted_ticks_stay_together(
   before: [Nanos],
   ticks: [Nanos],
@@ -42,7 +48,10 @@ proof fn counted_ticks_stay_together(
   max_missed: Int,
 ) {
   require ticks.size > 0,
-    every i in 1..ticks.size { is_counted(ticks[i] - ticks[i - 1], usual, max_missed) }
+    every i in 1..ticks.size {
+      is_counted(ticks[i] - ticks[i - 1], usual, min(max_missed, max_briefly_missed))
+    }
+
   decreases ticks.size
 
   spec rows = plain_rows(before, usual, max_missed)
@@ -53,6 +62,7 @@ proof fn counted_ticks_stay_together(
   (most, last) = (ticks[..ticks.size - 1], ticks[ticks.size - 1])
   if most.is_empty() {} else {
     counted_ticks_stay_together(before, most, usual, max_missed)
+    brief_gap_is_counted(last - most[most.size - 1], usual, max_missed)
     unfold after_gap(rows, gap, usual, max_missed, run.placed(most, usual))
     unfold after_gap(
       plain_rows(before + most, usual, max_missed),
@@ -69,14 +79,15 @@ proof fn rows_of_next_run(runs: [Run], i: Int, usual: Beat, max_missed: Int) {
 
   spec rows = plain_rows(all_ticks(runs[..i]), usual, max_missed)
   spec next = plain_rows(all_ticks(runs[..i + 1]), usual, max_missed)
-  claim if i > 0 and is_counted(runs[i].first - runs[i - 1].last, usual, max_missed) {
-    rows.size > 0
-      and next
-        == rows[..rows.size - 1] + [
-          rows[rows.size - 1]
-            + slots.missed(nearest_beats(runs[i].first - runs[i - 1].last, usual) - 1)
-            + runs[i].slots.row,
-        ]
+  claim (i > 0) == (rows.size > 0)
+  claim if i > 0
+      and goes_on(rows[rows.size - 1], runs[i].first - runs[i - 1].last, usual, max_missed) {
+    next
+      == rows[..rows.size - 1] + [
+        rows[rows.size - 1]
+          + slots.missed(nearest_beats(runs[i].first - runs[i - 1].last, usual) - 1)
+          + runs[i].slots.row,
+      ]
   } else {
     next == rows + [runs[i].slots.row]
   }
@@ -85,6 +96,33 @@ proof fn rows_of_next_run(runs: [Run], i: Int, usual: Beat, max_missed: Int) {
   run.next_run(runs, i)
   run.ends_of_runs(runs[..i])
   counted_ticks_stay_together(before, ticks, usual, max_missed)
+}
+
+proof fn open_stretch_has_row(
+  runs: [Run],
+  starts: [Size],
+  done: [Extent],
+  open: Extent,
+  rows: [List<Nanos?>],
+) {
+  require have_rows(done + [open], runs, starts, rows), open.run_count > 0
+
+  spec (first, end) = (open.first_run, open.first_run + open.run_count)
+  claim end <= min(runs.size, starts.size) and are_in_order(runs[first..end], starts[first..end])
+  claim row_of(runs[first..end], starts[first..end]) == rows[done.size]
+  claim open.size == rows[done.size].size and open.size > 0
+
+  prove open.has_row(runs, starts, rows[done.size]) by { prove (done + [open])[done.size] == open }
+  size_of_row(runs[first..end], starts[first..end])
+}
+
+proof fn none_heard_since(row: [Nanos?], heard: Int, slot: Int) {
+  require 0 <= heard <= slot < row.size, row[heard] is not none
+  require every later in heard + 1..=slot { row[later] is none }
+  decreases slot
+  claim last_heard(row, slot) == heard
+
+  if heard < slot { none_heard_since(row, heard, slot - 1) }
 }
 
 proof fn more_starts(
