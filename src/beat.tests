@@ -40,6 +40,12 @@ test "so does one that's more than a fifth of a beat out" {
   expect beat_of(ticks_with([790, 1210], each(2, 1000, 5000))) == 1000
 }
 
+// Its tocks and its double gaps are within reach of each other, and together they're a majority.
+test "so does one that misses many ticks as well" {
+  pattern = [780, 1220, 2000, 780, 1220, 2000, 2000]
+  expect beat_of(ticks_with(pattern, 700 * each(1..10))) == 1000
+}
+
 test "the longest possible gap is a beat" {
   expect beat_of([0, 9_000_000_000_000_000_000]) == 9_000_000_000_000_000_000
 }
