@@ -46,6 +46,16 @@ test "so does one that misses many ticks as well" {
   expect beat_of(ticks_with(pattern, 700 * each(1..10))) == 1000
 }
 
+test "the beat is the mean of the single beats, whatever their mix" (seed: Int) {
+  var rng = random.new(seed)
+  out_of_beat = each(rng.below(240), 240)
+  miss = each(0.42 * rng.float(), 0.42)
+  numbers = List.filled_by(5000, i => i).filter(_ => not rng.chance(miss))
+  ticks: List<Nanos> = numbers.map(number => 1000 * number + number % 2 * out_of_beat)
+  singles = List.filled_by(ticks.size - 1, i => ticks[i + 1] - ticks[i]).filter(gap => gap < 1500)
+  expect (beat_of(ticks) - singles.sum() / singles.size).abs() <= 1
+}
+
 test "the longest possible gap is a beat" {
   expect beat_of([0, 9_000_000_000_000_000_000]) == 9_000_000_000_000_000_000
 }
