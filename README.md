@@ -33,7 +33,8 @@ On four cores with AVX-512, a report on ten million ticks takes about 45 ms and 
 32 MB if they're logged to the microsecond. Inventing them takes about 75 ms and 10 MB.
 `slow/load.py` times those. It's quickest for a file whose lines all have the same number of places,
 and whose ticks keep within a millisecond or so of an even beat for hours at a time. Other logs take
-80 to 240 ms and up to 100 MB. Each stop takes about 400 bytes more.
+80 to 240 ms and up to 100 MB, or half a second and 160 MB if over a quarter of the ticks were
+missed. Each stop takes about 400 bytes more.
 
 ## The log
 Each line has one tick's time in seconds, such as `12.345` or `1799193600.123456789`, from any
@@ -82,7 +83,7 @@ That all the pieces are added, in order, is only tested. So is cutting up a pipe
 
 **Counting the beats**
 - The beat is the mean of the gaps that are near the median. In a long log, a gap from a sample may
-  stand in for the median, but only if most of the gaps are near it.
+  stand in for the median, but only if over three quarters of the gaps are near it.
 - However many ticks were missed, an accepted log's beat is the mean of its single beats. That takes
   a log with at least one of those, where every gap is one beat or at least two, give or take an
   eighth of a beat. If more than half of such a log's gaps are single beats, with two in a row, it

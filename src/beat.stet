@@ -23,9 +23,9 @@ spec fn usual_gaps(gaps: [Int], typical: Int) -> List<Int> {
   gaps.filter(gap => is_usual(gap, typical))
 }
 
-// It's the middle gap, or in a long log, it may be any gap that most of the gaps are near.
+// It's the middle gap, or in a long log, it may be any gap that over three quarters are near.
 spec fn is_typical(gaps: [Int], typical: Int) -> Bool {
-  is_near_most = 2 * usual_gaps(gaps, typical).size > gaps.size
+  is_near_most = 4 * usual_gaps(gaps, typical).size > 3 * gaps.size
   gaps.has(typical) and (is_middle(gaps, typical) or (gaps.size > sample_size and is_near_most))
 }
 
@@ -80,11 +80,12 @@ pub fn find(runs: [Run]) -> Beat {
   claim is_beat_of(gaps, result)
 
   // A sample nearly always tells which gaps are usual, and is much quicker than sorting them all.
+  // A bare majority wouldn't confirm it, since long tocks and double gaps can make one together.
   gap_count = runs.sum(each => each.tick_count) - 1
   proof run.counts_add_up(runs)
   if gap_count > sample_size {
     sampled = Usual.of(runs, sampled_gap(runs))
-    if 2 * sampled.count > gap_count { return sampled.mean() }
+    if 4 * sampled.count > 3 * gap_count { return sampled.mean() }
   }
 
   Usual.of(runs, middle_gap(runs)).mean()

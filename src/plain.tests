@@ -11,7 +11,7 @@ pub fn find_beat(ticks: [Int]) -> Int {
   if gaps.size > 1001 {
     var rng = random.new(0)
     sampled = near(gaps, List.filled_by(1001, _ => gaps[rng.below(gaps.size)]).sorted()[600])
-    if 2 * sampled.size > gaps.size { usual = sampled }
+    if 4 * sampled.size > 3 * gaps.size { usual = sampled }
   }
 
   usual.sum().mul_div(1, usual.size, :half_even) else panic("the typical gap is one of the gaps")
