@@ -1,6 +1,20 @@
 # Notes
 
 ## Open questions about the spec
+- **Should a short stop be told from missed ticks more strictly?** A clock that's stopped for under
+  1,000 beats restarts within a quarter of a beat about half of the time, and then the jump is taken
+  for its own error. One stop of 30.1 s in a week made a good clock's one-day figure 1,300 times
+  worse, and the report only said "Skipped 30 missed ticks". `--max-missed` avoids it. We could take
+  a gap for a stop when it's far more off the beat than the log's jitter explains, but that would
+  also hide a real disturbance.
+- **Should a gap be checked against the rate after it too?** Rule 4 can still break in two ways: if
+  the rate jumps by 65 seconds a day or more during 1,000 missed ticks, or if it's over 2% from its
+  mean during a gap of 31 or fewer. Such a change shows in the figures anyway. Checking both sides
+  would take more gaps for stops.
+- **Should a log with half of its ticks missed get a report?** Today it's refused for a stray tick,
+  though `invent --miss 0.6` will make one. An option that gives the beat would let it be read.
+- **May a log begin with a byte-order mark?** Some Windows programs write one. Today line 1 is then
+  refused as not being a time, though it looks like one.
 - **When is an interval too long for the log?** The formula can give a number from two intervals'
   worth of ticks, but it then rests on a single sample. We ask for as many samples as the interval
   has ticks, which in a log with no gaps means three intervals' worth.

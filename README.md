@@ -44,9 +44,9 @@ skipped. With no file, `report` reads standard input. The beat is found from the
 - **Missed ticks** are counted and never filled in. The samples that need one are left out.
 - **A stop** is a gap of more than 1,000 missed ticks (`--max-missed N`), or one that ends more than
   a quarter of a beat off the beat. So is a gap of more than 31, unless the clock's rate just before
-  it gives the same count as the log's beat does. No sample crosses a stop. About half of all shorter
-  stops happen to end near the beat, and look like missed ticks, which spoils the figures. So if you
-  stopped the clock, set `--max-missed` below that gap.
+  it gives the same count as the log's beat does. No sample crosses a stop. About half of all
+  shorter stops happen to end near the beat, and look like missed ticks, which spoils the figures.
+  So if you stopped the clock, set `--max-missed` below that gap.
 - **Damage** is a line that isn't a time, a time that isn't later than the last, or a tick less than
   three quarters of a beat after the last. The log is refused, and the message says where.
 - **An interval is too long** unless the log runs for three of them without a stop, and gives it as
@@ -84,18 +84,17 @@ That all the pieces are added, in order, is only tested. So is cutting up a pipe
 **Counting the beats**
 - The beat is the mean of the gaps that are near the median. In a long log, a gap from a sample may
   stand in for the median, but only if over three quarters of the gaps are near it.
-- However many ticks were missed, an accepted log's beat is the mean of its single beats. That takes
-  a log with at least one of those, where every gap is one beat or at least two, give or take an
-  eighth of a beat. If more than half of such a log's gaps are single beats, with two in a row, it
-  is accepted.
-- By that beat, each gap is counted or taken for a stop by the rule above, however the log was cut
-  into pieces. No tick is lost, repeated or made up.
+- Suppose that a log has some single beats, and its other gaps are two beats or more, all give or
+  take an eighth. If it's accepted, its beat is the mean of its single beats, however many ticks
+  were missed. And it is accepted if those are more than half of its gaps, with two in a row.
+- By the log's beat, each gap is counted or taken for a stop by the rule above, however the log was
+  cut into pieces. No tick is lost, repeated or made up.
 - A log whose lines are sound is refused just if it has fewer than three ticks or a stray one, and
   the first stray one is named.
 - A gap is never given the wrong number of beats, unless the clock gained or lost three quarters of
-  a beat in it against the log's beat. Even then, more than 31 missed ticks aren't miscounted if the
-  clock kept one steady rate from its last stop to the end of the gap. That's only tested for a rate
-  that changes slowly, and a sudden change within the gap can still be miscounted.
+  a beat in it against the log's beat. Even then, a count of more than 31 missed ticks is right if
+  the clock kept one exact rate from its last stop to the end of the gap. With jitter or a rate that
+  changes slowly, that's only tested. A sudden change of rate within a gap can still be miscounted.
 
 **The figures**
 - For each interval, every sample whose three ticks are there is taken once, none crosses a stop,
@@ -120,10 +119,10 @@ working out the deviation are only tested. So is all of the printing.
   a separate program works out in exact numbers (test/odd_logs.py).
 - A file that's read on several cores, or through a pipe, gives what reading it whole does, and a
   damaged one is refused at the right line.
-- A clock that's out of beat gets its real beat, or is refused if it's out by more than a quarter.
-  So is a log that has every tick twice.
+- A clock that's out of beat by less than a quarter gets its real beat. One that's further out is
+  refused, and so is a log that has every tick twice.
 - A constant gain whose times have to be rounded shows only that rounding.
-- Missing up to 1,000 ticks in a row doesn't make a clock look worse, though its rate drifts 200
+- Missing 999 ticks in a row doesn't make a clock look worse, though its rate drifts up to 200
   seconds a day from its mean.
 - An invented log has the jitter and drift that were asked for. Nothing is proved of `invent`.
 - Ordinary logs are read and summed by the quick code. The proofs would let it leave them all to the
