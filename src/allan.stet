@@ -136,9 +136,6 @@ pub proof fn long_gap_is_not_miscounted(
     or after[after.size - 1].size == before[before.size - 1].size + real_beats
 
   (row, beats) = (before[before.size - 1], beat.nearest_beats(gap, usual))
-  prove (ticks + [next])[..ticks.size] == ticks
-  prove after == timing.after_gap(before, gap, usual, max_missed, [next])
-  unfold timing.after_gap(before, gap, usual, max_missed, [next])
   if timing.fits_rate(row, gap, beats) {
     even_row_gives_real_count(row, own, gap, beats, real_beats)
   }

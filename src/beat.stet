@@ -121,9 +121,7 @@ fn Usual.of(runs: [Run], typical: Int) -> Usual {
     proof gaps_of_next_run(runs, i)
     spec before = gaps_in(run.all_ticks(runs[..i])) + gap_before(runs, i)
     if i > 0 { usual.add_gap(next.first - runs[i - 1].last) }
-    prove usual.adds_up(before) by {
-      usual_gaps_join(gaps_in(run.all_ticks(runs[..i])), gap_before(runs, i), typical)
-    }
+    prove usual.adds_up(before)
 
     proof usual_gaps_join(before, gaps_in(next.ticks()), typical)
     if usual.are_the_singles(next.gaps.beat) {
@@ -212,12 +210,7 @@ fn shortest_pair(gaps: [Int]) -> Int {
   claim is_shortest_pair(gaps, result)
 
   var shortest = max(gaps[0], gaps[min(1, gaps.size - 1)])
-  for i in 1..gaps.size {
-    invariant gaps.has(shortest) and (gaps.size < 2 or has_pair(gaps, shortest))
-    invariant every j in 1..i { shortest <= max(gaps[j - 1], gaps[j]) }
-
-    shortest = min(shortest, max(gaps[i - 1], gaps[i]))
-  }
+  for i in 1..gaps.size { shortest = min(shortest, max(gaps[i - 1], gaps[i])) }
 
   shortest
 }

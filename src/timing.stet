@@ -151,12 +151,7 @@ fn Stretch.last_tick(self, beat: Size) -> (Size, Int) {
   }
 
   var slot: Size = min(beat - start, held.size - 1)
-  while not held.is_filled(slot) {
-    invariant slot < held.size and start + slot <= beat
-    invariant every later in start + slot + 1..=beat { @row()[later] is none }
-
-    slot -= 1
-  }
+  while not held.is_filled(slot) { slot -= 1 }
 
   proof none_heard_since(@row(), start + slot, beat)
   (start + slot, held.time(slot))
@@ -289,10 +284,7 @@ pub proof fn accepted_beat_is_real(log: Log, max_missed: MaxMissed, real: Beat) 
     beat.is_mean_of_singles(timing.beat, gaps, real)
   }
 
-  if Timing.of(log, max_missed) returns timing {
-    prove every gap in gaps { 4 * gap >= 3 * timing.beat }
-    beat.no_stray_means_real(gaps, timing.beat, real)
-  }
+  if Timing.of(log, max_missed) returns timing { beat.no_stray_means_real(gaps, timing.beat, real) }
 }
 
 // If most of its gaps are single beats, then it is accepted, however long it is.

@@ -108,11 +108,7 @@ proof fn even_row_gives_real_count(
   require 2 * (gap - real_beats * own).abs() <= own
   claim beats == real_beats
 
-  unfold is_even(row, own)
-  unfold timing.fits_rate(row, gap, beats)
   count = row.size - 1 - timing.last_heard(row, row.size - 1 - beats)
-  prove timing.last_heard(row, row.size - 1) == row.size - 1
-  prove 2 * (gap * count - beats * (count * own)).abs() < count * own
   nearest_at_rate(gap, count, own, beats, real_beats)
 }
 
@@ -120,7 +116,4 @@ proof fn nearest_at_rate(gap: Int, count: Int, own: Beat, beats: Int, real_beats
   require 2 * (gap * count - beats * (count * own)).abs() < count * own
   require 2 * (gap - real_beats * own).abs() <= own
   claim beats == real_beats
-
-  prove count > 0
-  prove 2 * (gap - beats * own).abs() < own
 }

@@ -16,6 +16,7 @@ proof fn gaps_of_next_run(runs: [Run], i: Int) {
   claim gaps_in(run.all_ticks(runs[..i + 1]))
     == gaps_in(run.all_ticks(runs[..i])) + gap_before(runs, i) + gaps_in(runs[i].ticks())
 
+  // Joining two lists of ticks adds one gap, between them.
   run.ends_of_runs(runs[..i])
   if i > 0 { times.gaps_join(run.all_ticks(runs[..i]), runs[i].ticks()) }
 }
@@ -60,7 +61,6 @@ proof fn larger_is_middle(gaps: [Int], sorted: [Int], pair: Int) {
   prove sorted[middle..].count(gap => gap <= median - 1) == 0
   prove sorted[..middle + 1].count(gap => gap <= larger) == middle + 1
   prove 2 * gaps.count(gap => gap <= median - 1) < gaps.size
-  prove 2 * gaps.count(gap => gap <= larger) >= gaps.size
 }
 
 pub proof fn even_gaps_are_the_beat(gaps: [Int], usual: Beat, found: Beat) {
@@ -74,8 +74,6 @@ pub proof fn even_gaps_are_the_beat(gaps: [Int], usual: Beat, found: Beat) {
 proof fn single_is_real(gaps: [Int], typical: Int, real: Beat) {
   require are_gaps_of(gaps, real), is_single(typical, real)
   claim usual_gaps(gaps, typical) == gaps.filter(gap => is_single(gap, real))
-
-  prove every gap in gaps { is_usual(gap, typical) == is_single(gap, real) }
 }
 
 // If the typical gap isn't a single beat, then nor is any usual one, so the single ones are strays.
@@ -111,6 +109,7 @@ proof fn typical_is_single(gaps: [Int], typical: Int, real: Beat) {
   require are_gaps_of(gaps, real), are_mostly_single(gaps, real), is_typical(gaps, typical)
   claim is_single(typical, real)
 
+  // The first is for a gap from the sample, and the second for the middle gap.
   counts_overlap(gaps, gap => is_single(gap, real), gap => is_usual(gap, typical))
   counts_overlap(gaps, gap => is_single(gap, real), gap => not gap <= typical - 1)
 }
@@ -121,7 +120,6 @@ proof fn mean_of_singles_is_single(gaps: [Int], found: Beat, real: Beat) {
 
   kept = gaps.filter(gap => is_single(gap, real))
   most = 9 * real / 8
-  prove every gap in kept { gap <= most }
   prove kept.sum() <= most * kept.size
 }
 

@@ -23,7 +23,6 @@ proof fn strays_of_next_run(runs: [Run], i: Int, usual: Beat, max_missed: Int) {
   (before, ticks, all) = (all_ticks(runs[..i]), runs[i].ticks(), all_ticks(runs))
   run.next_run(runs, i)
   run.ends_of_runs(runs[..i])
-  unfold runs[i].is_counted_by(usual, max_missed)
   prove every k in 1..ticks.size { 4 * (ticks[k] - ticks[k - 1]) >= 3 * usual } by {
     counted_is_not_short(gaps_in(ticks)[k - 1], usual, min(max_missed, max_briefly_missed))
   }
@@ -63,7 +62,6 @@ proof fn counted_ticks_stay_together(
   if most.is_empty() {} else {
     counted_ticks_stay_together(before, most, usual, max_missed)
     brief_gap_is_counted(last - most[most.size - 1], usual, max_missed)
-    unfold after_gap(rows, gap, usual, max_missed, run.placed(most, usual))
     unfold after_gap(
       plain_rows(before + most, usual, max_missed),
       last - most[most.size - 1],
@@ -93,7 +91,6 @@ proof fn rows_of_next_run(runs: [Run], i: Int, usual: Beat, max_missed: Int) {
   }
 
   (before, ticks) = (all_ticks(runs[..i]), runs[i].ticks())
-  run.next_run(runs, i)
   run.ends_of_runs(runs[..i])
   counted_ticks_stay_together(before, ticks, usual, max_missed)
 }
@@ -111,9 +108,6 @@ proof fn open_stretch_has_row(
   claim end <= min(runs.size, starts.size) and are_in_order(runs[first..end], starts[first..end])
   claim row_of(runs[first..end], starts[first..end]) == rows[done.size]
   claim open.size == rows[done.size].size and open.size > 0
-
-  prove open.has_row(runs, starts, rows[done.size]) by { prove (done + [open])[done.size] == open }
-  size_of_row(runs[first..end], starts[first..end])
 }
 
 proof fn none_heard_since(row: [Nanos?], heard: Int, slot: Int) {
