@@ -112,9 +112,8 @@ fn swinging_ticks(edit rng: random.Rng, seconds_a_day: Int) -> Map<Int, Int> {
   numbers
 }
 
-test "no tick gets the wrong beat, however far the rate has wandered" (seed: Int) {
+fn expect_real_counts(seed: Int, seconds_a_day: Int) {
   var rng = random.new(seed)
-  seconds_a_day = each(5, 100, 250)
   numbers = swinging_ticks(edit rng, seconds_a_day)
   found = Timing.of(logs.of(numbers.keys(), rng.between(100, 5000)), 1000)
   for extent in found.stretches {
@@ -126,6 +125,14 @@ test "no tick gets the wrong beat, however far the rate has wandered" (seed: Int
 
   // Nor is a steady clock's log cut up.
   if seconds_a_day == 5 { expect found.stretches.size == 1 }
+}
+
+test "no tick gets the wrong beat, however far the rate has wandered" (seed: Int) {
+  expect_real_counts(seed, each(5, 100, 250))
+}
+
+test "nor when the rate is half a beat further off in a gap than it was before it" {
+  expect_real_counts(15_038_756_291_235, 250)
 }
 
 // The gaps are near the edges of what's counted, and the rate may change partway, so that a piece's
