@@ -113,8 +113,9 @@ pub proof fn steady_beat_is_found(log: Log, max_missed: MaxMissed, usual: Beat) 
   }
 }
 
-// If a clock has kept a beat of its own since its last stop, then a long gap at that beat gets its
-// real count or none, however far that beat is from the log's.
+// If a clock has kept a beat of its own since its last stop, then a long gap gets its real count
+// or none, however far that beat is from the log's. It may even gain or lose three quarters of a
+// beat in the gap.
 pub proof fn long_gap_is_not_miscounted(
   ticks: [Nanos],
   next: Nanos,
@@ -129,7 +130,7 @@ pub proof fn long_gap_is_not_miscounted(
   spec before = plain_rows(ticks, usual, max_missed)
   spec after = plain_rows(ticks + [next], usual, max_missed)
 
-  require is_even(before[before.size - 1], own), 2 * (gap - real_beats * own).abs() <= own
+  require is_even(before[before.size - 1], own), 4 * (gap - real_beats * own).abs() <= 3 * own
   require beat.nearest_beats(gap, usual) - 1 > beat.max_briefly_missed
 
   claim after.size > before.size

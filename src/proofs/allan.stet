@@ -105,7 +105,7 @@ proof fn even_row_gives_real_count(
   real_beats: Int,
 ) {
   require is_even(row, own), beats > 0, timing.fits_rate(row, gap, beats)
-  require 2 * (gap - real_beats * own).abs() <= own
+  require 4 * (gap - real_beats * own).abs() <= 3 * own
   claim beats == real_beats
 
   count = row.size - 1 - timing.last_heard(row, row.size - 1 - beats)
@@ -114,6 +114,6 @@ proof fn even_row_gives_real_count(
 
 proof fn nearest_at_rate(gap: Int, count: Int, own: Beat, beats: Int, real_beats: Int) {
   require 2 * (gap * count - beats * (count * own)).abs() < count * own
-  require 2 * (gap - real_beats * own).abs() <= own
+  require 4 * (gap - real_beats * own).abs() <= 3 * own
   claim beats == real_beats
 }
