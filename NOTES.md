@@ -8,9 +8,9 @@
   a gap for a stop when it's far more off the beat than the log's jitter explains, but that would
   also hide a real disturbance.
 - **Should a gap be checked against the rate after it too?** Rule 4 can still break in two ways: if
-  the rate jumps by 65 seconds a day or more during 1,000 missed ticks, or if it's over 2% from its
-  mean during a gap of 31 or fewer. Such a change shows in the figures anyway. Checking both sides
-  would take more gaps for stops.
+  the rate in a gap of 1,000 ticks is 65 seconds a day from both its mean and its value just before,
+  or if it's over 2% from its mean during a gap of 31 or fewer. Such a change shows in the figures
+  anyway. Checking both sides would take more gaps for stops.
 - **Should a log with half of its ticks missed get a report?** Today it's refused for a stray tick,
   though `invent --miss 0.6` will make one. An option that gives the beat would let it be read.
 - **May a log begin with a byte-order mark?** Some Windows programs write one. Today line 1 is then

@@ -43,10 +43,10 @@ skipped. With no file, `report` reads standard input. The beat is found from the
 
 - **Missed ticks** are counted and never filled in. The samples that need one are left out.
 - **A stop** is a gap of more than 1,000 missed ticks (`--max-missed N`), or one that ends more than
-  a quarter of a beat off the beat. So is a gap of more than 31, unless the clock's rate just before
-  it gives the same count as the log's beat does. No sample crosses a stop. About half of all
-  shorter stops happen to end near the beat, and look like missed ticks, which spoils the figures.
-  So if you stopped the clock, set `--max-missed` below that gap.
+  a quarter of a beat off the beat. A gap of more than 31 has to end on the beat by the clock's rate
+  just before it, too. No sample crosses a stop. About half of all shorter stops happen to end near
+  the beat, and look like missed ticks, which spoils the figures. So if you stopped the clock, set
+  `--max-missed` below that gap.
 - **Damage** is a line that isn't a time, a time that isn't later than the last, or a tick less than
   three quarters of a beat after the last. The log is refused, and the message says where.
 - **An interval is too long** unless the log runs for three of them without a stop, and gives it as

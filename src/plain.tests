@@ -46,14 +46,15 @@ pub fn errors(ticks: [Int], max_missed: MaxMissed) -> List<List<F64>> {
   stretches
 }
 
-// Goes back as many beats as the gap has, or to the tick before that, to find the clock's rate.
+// Goes back as many beats as the gap has, or a few more, to find the clock's rate.
 fn fits_rate(late_by: [F64], usual: Int, gap: Int, beats: Int) -> Bool {
   last = late_by.size - 1
-  from = late_by[..max(last - beats, 0) + 1].find_last_where(error => not error.is_nan())
-    else panic("a stretch begins with a tick")
+  from = late_by[..max(last - beats - beats % 2, 0) + 1].find_last_where(
+    error => not error.is_nan()
+  ) else panic("a stretch begins with a tick")
   lost = (late_by[last] - late_by[from]).to_int() else panic("a stretch ends with a tick")
   elapsed = i128(usual) * (last - from) + lost
-  2 * (i128(gap) * (last - from) - beats * elapsed).abs() < elapsed
+  4 * (i128(gap) * (last - from) - beats * elapsed).abs() < elapsed
 }
 
 pub data Sum { squares: F64, samples: Int }

@@ -45,15 +45,16 @@ pub spec fn goes_on(row: [Nanos?], gap: Int, usual: Beat, max_missed: Int) -> Bo
     and (beats - 1 <= max_briefly_missed or fits_rate(row, gap, beats))
 }
 
-// The gap is within half a beat of so many, at the row's rate over about as many beats before it. A
-// row of one tick has no rate.
+// The gap is within a quarter of a beat of so many, at the row's rate over about as many beats
+// before it. An even number of those cancels any difference of tick and tock. A row of one tick has
+// no rate.
 pub spec fn fits_rate(row: [Nanos?], gap: Int, beats: Int) -> Bool {
   opaque
 
-  (from, to) = (last_heard(row, row.size - 1 - beats), last_heard(row, row.size - 1))
+  (from, to) = (last_heard(row, row.size - 1 - (beats + beats % 2)), last_heard(row, row.size - 1))
   row.get(from) is some(some(early))
     and row.get(to) is some(some(late))
-    and 2 * (gap * (to - from) - beats * (late - early)).abs() < late - early
+    and 4 * (gap * (to - from) - beats * (late - early)).abs() < late - early
 }
 
 // The last slot up to this one that has a tick, or else the first.
@@ -130,10 +131,10 @@ fn Stretch.fits_rate(self, gap: Int, beats: Int) -> Bool {
   proved require are_in_order(@runs, @starts) and @size == @row().size and @size > 0 and beats > 0
   claim result == fits_rate(@row(), gap, beats)
 
-  (from, early) = @last_tick(max(@size - 1 - beats, 0))
+  (from, early) = @last_tick(max(@size - 1 - (beats + beats % 2), 0))
   (to, late) = @last_tick(@size - 1)
   elapsed = i128(late - early)
-  2 * (i128(gap) * (to - from) - beats * elapsed).abs() < elapsed
+  4 * (i128(gap) * (to - from) - beats * elapsed).abs() < elapsed
 }
 
 // Returns the last beat up to this one that has a tick, and that tick's time.

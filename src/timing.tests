@@ -42,13 +42,19 @@ test "so does a clock that's restarted off the beat" {
 }
 
 test "so does a long gap that the ticks before it would count differently" {
-  expect Timing.of(logs.of([0, 1012, 41_012, 42_000, 43_000]), 1000).missed == 39
-  expect errors_of([0, 1013, 41_013, 42_000, 43_000], 1000) == "[[0, 13], [0, -13, -13]]"
+  expect Timing.of(logs.of([0, 1006, 41_006, 42_000, 43_000]), 1000).missed == 39
+  expect errors_of([0, 1007, 41_007, 42_000, 43_000], 1000) == "[[0, 7], [0, -7, -7]]"
 }
 
 test "or that has just one tick before it, unless it's brief" {
   expect Timing.of(logs.of([0, 3200, 3300, 3400]), 1000).missed == 31
   expect errors_of([0, 3300, 3400, 3500], 1000) == "[[0], [0, 0, 0]]"
+}
+
+test "being out of beat doesn't turn a long gap into a stop" {
+  (start, missed) = (each(100, 101), each(40, 41))
+  kept = List.filled_by(201, i => i).filter(i => not start <= i < start + missed)
+  expect Timing.of(logs.of(kept.map(i => 1000 * i + i % 2 * 150)), 1000).missed == missed
 }
 
 test "a stray tick is refused" {

@@ -64,11 +64,11 @@ def write_log(rng, ticks, places):
 
 def fits_rate(stretch, last, gap, beats):
     """Tells whether the rate just before a long gap gives it so many beats too."""
-    first = next(n for n in range(max(last - beats, 0), -1, -1) if n in stretch)
+    first = next(n for n in range(max(last - beats - beats % 2, 0), -1, -1) if n in stretch)
     if first == last:
         return False
 
-    return abs(gap / Fraction(stretch[last] - stretch[first], last - first) - beats) < 0.5
+    return abs(gap / Fraction(stretch[last] - stretch[first], last - first) - beats) < 0.25
 
 
 def plain_stretches(ticks, max_missed):

@@ -108,12 +108,12 @@ proof fn even_row_gives_real_count(
   require 4 * (gap - real_beats * own).abs() <= 3 * own
   claim beats == real_beats
 
-  count = row.size - 1 - timing.last_heard(row, row.size - 1 - beats)
+  count = row.size - 1 - timing.last_heard(row, row.size - 1 - (beats + beats % 2))
   nearest_at_rate(gap, count, own, beats, real_beats)
 }
 
 proof fn nearest_at_rate(gap: Int, count: Int, own: Beat, beats: Int, real_beats: Int) {
-  require 2 * (gap * count - beats * (count * own)).abs() < count * own
+  require 4 * (gap * count - beats * (count * own)).abs() < count * own
   require 4 * (gap - real_beats * own).abs() <= 3 * own
   claim beats == real_beats
 }
