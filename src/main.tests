@@ -50,6 +50,30 @@ test "the report says what it left out" with scenarios {
   })
 }
 
+// So many ticks a second apart, which all have the same fraction.
+fn ticks_from(first: Int, count: Size, fraction: Str = "") -> Text {
+  List.filled_by(count, i => "{first + i}{fraction}\n").join("")
+}
+
+test "a short stop that ends near the beat isn't taken for missed ticks" with scenarios {
+  stdout = """
+    24 ticks over 53.1 s, one every 1 s.
+    Lost count of the ticks at 1 gap, which no sample crosses.
+
+    interval  ticks  samples  deviation     s/day
+         1 s      1       20  0.000e+00  0.000000
+         2 s      2       16  0.000e+00  0.000000
+         4 s      4        8  0.000e+00  0.000000
+
+    The log has too few ticks for intervals of 6 s or more.
+
+    """
+  input = ticks_from(0, 12) + ticks_from(42, 12, ".1")
+  with_tool(() => {
+    expect run_command("report", input: input) == CommandResult { stdout }
+  })
+}
+
 test "a log that can't be used gets no report" with scenarios {
   with_tool(() => {
     expect run_command("report", input: "1\n2\ntick\n4\n")
