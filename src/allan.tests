@@ -72,6 +72,35 @@ test "a long row of missed ticks doesn't make a drifting clock look worse" {
 
 test "nor does one that's taken for a stop" { expect_only_drift(drifting_timing(100, 500), 100) }
 
+// The clock may be out of beat, which doesn't show at an even number of ticks. Its sensor misses
+// ticks singly and in long rows, and in some of those the clock is stopped and slips.
+test "stopping a perfect clock never makes it look worse, and only its stops lose count" (
+  seed: Int,
+) {
+  var rng = random.new(seed), ticks = List<Int>(), number = 0, slipped = 0, stops = 0
+  (own, out_of_beat) = (second + rng.below(1_000_000), rng.below(second / 10))
+  for spell in 0..10 {
+    if spell > 0 { number += 11 + rng.below(1 << rng.below(10)) }
+    if spell > 0 and rng.chance(0.5) {
+      slip = second / 100 + 1 + rng.below(1 << rng.below(30))
+      slipped += if rng.chance(0.5) { slip } else { -slip }
+      stops += 1
+    }
+
+    for i in 0..rng.between(200, 400) {
+      if i < 4 or not rng.chance(0.01) {
+        ticks.push(number * own + number % 2 * out_of_beat + slipped)
+      }
+
+      number += 1
+    }
+  }
+
+  found = Timing.of(logs.of(ticks, rng.between(1, ticks.size)), 1000)
+  expect figures(found, [2, 14, 40]).all(figure => figure?.deviation == 0.0)
+  expect found.stretches.size == stops + 1
+}
+
 // A tick that's known by its number, and by how many times the logger had stopped before it.
 data Tick { stops: Int, number: Int, time: Int }
 
