@@ -43,14 +43,21 @@ skipped. With no file, `report` reads standard input. The beat is found from the
 
 - **Missed ticks** are counted and never filled in. The samples that need one are left out.
 - **A stop** is a gap of more than 1,000 missed ticks (`--max-missed N`), or one that ends more than
-  a quarter of a beat off the beat. A gap of more than 31 has to end on the beat by the clock's rate
-  just before it, too. No sample crosses a stop. About half of all shorter stops happen to end near
-  the beat, and look like missed ticks, which spoils the figures. So if you stopped the clock, set
-  `--max-missed` below that gap.
+  a quarter of a beat off the beat, or one of more than 10 that slips. No sample crosses a stop.
+- **A gap's slip** is how far the tick that ends it is, early or late, from where the rate from B to
+  A puts it. Of the ticks since the last stop that are an even number of beats before that tick, A
+  is the latest. B is the latest that's at least as far again before A, or else the earliest. The
+  gap is a stop if there aren't two such ticks, or if its slip is more than 10 ms
+  (`--max-slip TIME`), or at least a quarter of a beat at that rate.
 - **Damage** is a line that isn't a time, a time that isn't later than the last, or a tick less than
   three quarters of a beat after the last. The log is refused, and the message says where.
 - **An interval is too long** unless the log runs for three of them without a stop, and gives it as
   many samples as it has ticks.
+
+A log can't always tell a stop from missed ticks. A stop of 10 missed ticks or fewer that ends near
+the beat, or a longer one that happens to end within the allowed slip, still passes for missed
+ticks, and its jump spoils the figures. If you know of one, set `--max-missed` below that gap. And
+jitter or rounding can look like a slip, so a noisy or coarse log may need a larger `--max-slip`.
 
 The exit code is 1 for a log that can't be used, 2 for a wrong option or a file that can't be read,
 and 3 if output was lost.
@@ -91,8 +98,10 @@ That all the pieces are added, in order, is only tested. So is cutting up a pipe
   cut into pieces. No tick is lost, repeated or made up.
 - A log whose lines are sound is refused just if it has fewer than three ticks or a stray one, and
   the first stray one is named.
+- If a clock has kept one exact rate since its last stop, in beat or not, a gap's slip is just what
+  the clock was set forward or back by in it. So if it was left alone, there's none.
 - A gap is never given the wrong number of beats, unless the clock gained or lost three quarters of
-  a beat in it against the log's beat. Even then, a count of more than 31 missed ticks is right if
+  a beat in it against the log's beat. Even then, a count of more than 10 missed ticks is right if
   the clock kept one exact rate from its last stop to the end of the gap. With jitter or a rate that
   changes slowly, that's only tested. A sudden change of rate within a gap can still be miscounted.
 

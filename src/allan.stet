@@ -3,14 +3,15 @@
 //     deviation = sqrt(mean((x[i + 2m] - 2 x[i + m] + x[i])^2) / 2) / tau
 part proofs/allan
 
-import ./beat { Beat, MaxMissed }
+import ./beat { Beat }
 import ./differences { Lag }
 import ./samples { plain_sum }
+import ./slip
 import ./slots
 import ./squares { Sum }
 import ./tick_log { Log }
 import ./times { Nanos, gaps_in }
-import ./timing { Timing, plain_rows }
+import ./timing { Limits, Timing, plain_rows }
 
 pub data Figure { deviation: F64, samples: Int }
 
@@ -51,9 +52,9 @@ fn figure_for(timing: Timing, lag: Lag, sum: Sum) -> Figure? {
 
 // However its ticks were counted, a log gets no figure for an interval that it doesn't last twice
 // over, less a beat. Nor does a figure have more samples than the log has ticks.
-pub proof fn short_log_gets_no_figure(log: Log, max_missed: MaxMissed, lags: [Lag]) {
+pub proof fn short_log_gets_no_figure(log: Log, limits: Limits, lags: [Lag]) {
   spec ticks = log.ticks()
-  claim if Timing.of(log, max_missed) returns timing {
+  claim if Timing.of(log, limits) returns timing {
     every i, found in figures(timing, lags) {
       if found is some(figure) {
         (2 * lags[i] - 1) * timing.beat < (ticks.last() else 0) - (ticks.first() else 0)
@@ -62,31 +63,31 @@ pub proof fn short_log_gets_no_figure(log: Log, max_missed: MaxMissed, lags: [La
     }
   }
 
-  if Timing.of(log, max_missed) returns timing {
+  if Timing.of(log, limits) returns timing {
     prove every lag in lags {
       if supports(timing.rows(), lag) {
         (2 * lag - 1) * timing.beat < (ticks.last() else 0) - (ticks.first() else 0)
           and plain_sum(timing.rows(), lag).samples <= ticks.size
       }
     } by {
-      supported_lag_fits(ticks, timing.beat, max_missed, lag)
+      supported_lag_fits(ticks, timing.beat, limits, lag)
     }
   }
 }
 
 // A clock that keeps its beat to the nanosecond shows exactly zero, whenever its log starts,
 // whichever ticks were missed, and however it was restarted after a stop.
-pub proof fn steady_clock_shows_zero(log: Log, max_missed: MaxMissed, lags: [Lag]) {
-  claim if Timing.of(log, max_missed) returns timing
-      and keeps_beat(log.ticks(), timing.beat, max_missed) {
+pub proof fn steady_clock_shows_zero(log: Log, limits: Limits, lags: [Lag]) {
+  claim if Timing.of(log, limits) returns timing
+      and keeps_beat(log.ticks(), timing.beat, limits.max_missed) {
     every found in figures(timing, lags) {
       if found is some(figure) { figure.deviation == 0.0 }
     }
   }
 
-  if Timing.of(log, max_missed) returns timing
-      and keeps_beat(log.ticks(), timing.beat, max_missed) {
-    rows_are_even(log.ticks(), timing.beat, max_missed)
+  if Timing.of(log, limits) returns timing
+      and keeps_beat(log.ticks(), timing.beat, limits.max_missed) {
+    rows_are_even(log.ticks(), timing.beat, limits)
     prove every lag in lags { plain_sum(timing.rows(), lag).squares == 0 } by {
       even_rows_sum_to_zero(timing.rows(), timing.beat, lag)
     }
@@ -101,10 +102,10 @@ pub spec fn keeps_beat(ticks: [Nanos], usual: Beat, max_missed: Int) -> Bool {
 }
 
 // If it missed none, then its log is accepted, and that's the beat that's found.
-pub proof fn steady_beat_is_found(log: Log, max_missed: MaxMissed, usual: Beat) {
+pub proof fn steady_beat_is_found(log: Log, limits: Limits, usual: Beat) {
   require log.ticks().size >= 3, every gap in gaps_in(log.ticks()) { gap == usual }
-  claim if Timing.of(log, max_missed) returns timing { timing.beat == usual }
-  claim if Timing.of(log, max_missed) fails _ { false }
+  claim if Timing.of(log, limits) returns timing { timing.beat == usual }
+  claim if Timing.of(log, limits) fails _ { false }
 
   prove every found: Beat {
     if beat.is_beat_of(gaps_in(log.ticks()), found) { found == usual }
@@ -120,24 +121,32 @@ pub proof fn long_gap_is_not_miscounted(
   ticks: [Nanos],
   next: Nanos,
   usual: Beat,
-  max_missed: MaxMissed,
+  limits: Limits,
   own: Beat,
   real_beats: Int,
 ) {
   require ticks.size > 0
 
   spec gap = next - ticks[ticks.size - 1]
-  spec before = plain_rows(ticks, usual, max_missed)
-  spec after = plain_rows(ticks + [next], usual, max_missed)
+  spec before = plain_rows(ticks, usual, limits)
+  spec after = plain_rows(ticks + [next], usual, limits)
 
   require is_even(before[before.size - 1], own), 4 * (gap - real_beats * own).abs() <= 3 * own
-  require beat.nearest_beats(gap, usual) - 1 > beat.max_briefly_missed
+  require beat.nearest_beats(gap, usual) - 1 > slip.max_briefly_missed
 
   claim after.size > before.size
     or after[after.size - 1].size == before[before.size - 1].size + real_beats
 
   (row, beats) = (before[before.size - 1], beat.nearest_beats(gap, usual))
-  if timing.fits_rate(row, gap, beats) {
-    even_row_gives_real_count(row, own, gap, beats, real_beats)
+  if slip.is_on_time(row, row.size + beats - 1, next, limits.max_slip) {
+    even_row_gives_real_count(
+      row,
+      own,
+      ticks[ticks.size - 1],
+      next,
+      limits.max_slip,
+      beats,
+      real_beats,
+    )
   }
 }

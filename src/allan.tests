@@ -4,7 +4,7 @@ import ./logs
 const second = 1_000_000_000
 
 fn figures_of(ticks: [Int], lags: [Lag]) -> List<Figure?> {
-  figures(Timing.of(logs.of(ticks), 3), lags)
+  figures(Timing.of(logs.of(ticks), Limits { max_missed: 3 }), lags)
 }
 
 fn deviation_of(ticks: [Int], lag: Lag) -> F64 {
@@ -51,10 +51,10 @@ test "a stop doesn't lengthen a log" {
 
 // A clock whose rate drifts evenly, and is so many seconds a day from its mean at the end. Near the
 // end, its sensor misses 999 ticks in a row.
-fn drifting_timing(seconds_a_day: Int, max_missed: MaxMissed) -> Timing {
+fn drifting_timing(seconds_a_day: Int, max_missed: beat.MaxMissed) -> Timing {
   drift = seconds_a_day * second / 86_400 / 6000
   kept = List.filled_by(6000, i => i).filter(i => not 4900 <= i < 5899)
-  Timing.of(logs.of(kept.map(i => i * second + drift * i * i)), max_missed)
+  Timing.of(logs.of(kept.map(i => i * second + drift * i * i)), Limits { max_missed })
 }
 
 // Even drift gives every sample the same size, so leaving some out changes no figure.
@@ -96,7 +96,7 @@ test "stopping a perfect clock never makes it look worse, and only its stops los
     }
   }
 
-  found = Timing.of(logs.of(ticks, rng.between(1, ticks.size)), 1000)
+  found = Timing.of(logs.of(ticks, rng.between(1, ticks.size)), Limits {})
   expect figures(found, [2, 14, 40]).all(figure => figure?.deviation == 0.0)
   expect found.stretches.size == stops + 1
 }

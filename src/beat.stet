@@ -12,10 +12,6 @@ pub type Beat = Nanos where it >= 1
 // part in a million in the beat would be enough to miscount them.
 pub type MaxMissed = Int where 0 <= it <= 1_000_000
 
-// So few missed ticks in a row can be counted by the log's beat alone, since the rate would have to
-// be over 2% from its mean to miscount them.
-pub const max_briefly_missed = 31
-
 // The lower limit is well above a half, so that single beats are never mixed with double ones.
 spec fn is_usual(gap: Int, typical: Int) -> Bool { 5 * gap > 3 * typical and 2 * gap < 3 * typical }
 

@@ -2,7 +2,7 @@ import ./allan
 import ./differences { Lag }
 import ./logs
 import ./tick_log { Log, Piece }
-import ./timing { Timing }
+import ./timing { Limits, Timing }
 
 const perfect = Clock { ticks: 3000, jitter: 0s, gain: 0.0, drift: 0.0 }
 
@@ -13,7 +13,8 @@ fn log_of(clock: Clock) -> Log {
 }
 
 fn deviation_of(clock: Clock, lag: Lag) -> F64 {
-  figure = allan.figures(Timing.of(log_of(clock), 1000), [lag])[0] else panic("there's no figure")
+  figure =
+    allan.figures(Timing.of(log_of(clock), Limits {}), [lag])[0] else panic("there's no figure")
   figure.deviation
 }
 
@@ -85,7 +86,7 @@ test "the wildest clocks that are allowed can still be read" (seed: Int) {
   gain = each(-4320.0, 4320.0)
   days = 1000.0 * beat.float_seconds() / 86_400.0
   clock = Clock { ticks: 1000, beat, jitter: beat / 100, gain, drift: -1.99 * gain / days, seed }
-  timing = Timing.of(log_of(clock), 0)
+  timing = Timing.of(log_of(clock), Limits { max_missed: 0 })
   expect timing.stretches.map(stretch => stretch.size) == [1000]
 }
 

@@ -8,25 +8,19 @@ import cores
 import io
 import streams
 import system
-import ./beat { MaxMissed }
 import ./input
 import ./invent
 import ./report
 import ./tick_log { BadLine }
 import ./times
-import ./timing { Timing, Unusable }
+import ./timing { Limits, Timing, Unusable }
 
 // Shows how steady a pendulum is, over intervals from seconds to weeks.
 type Command =
-  | report(log: cli.FileOrDash?, ReportOptions)  // show the Allan deviation of a log of tick times
-  | invent(invent.Clock)                         // print the log of an imaginary clock
-
-data ReportOptions {
-  max_missed: MaxMissed = 1000,  // take more than N missed ticks in a row as a stop
-}
+  | report(log: cli.FileOrDash?, Limits)  // show the Allan deviation of a log of tick times
+  | invent(invent.Clock)                  // print the log of an imaginary clock
 
 Command is cli.Cli
-ReportOptions is cli.Cli { max_missed as "--max-missed N" }
 
 fn explain(problem: Unusable) -> Text {
   match problem {
@@ -36,7 +30,7 @@ fn explain(problem: Unusable) -> Text {
   }
 }
 
-fn run_report(path: Path?, options: ReportOptions) -> u8 {
+fn run_report(path: Path?, limits: Limits) -> u8 {
   // A damaged log never gets a report, and the exit code is 0 only if one was written.
   claim before io.write_stdout(_) { input.read_log returned _ and Timing.of returned _ }
   claim if result == 0 { io.write_stdout returned _ }
@@ -49,7 +43,7 @@ fn run_report(path: Path?, options: ReportOptions) -> u8 {
     }
   }
 
-  timing = Timing.of(log, options.max_missed) catch e { return complain(1, explain(e)) }
+  timing = Timing.of(log, limits) catch e { return complain(1, explain(e)) }
   io.write_stdout(report.text(timing)) catch e { return lost_output(e) }
   0
 }
@@ -87,7 +81,7 @@ fn complain(exit_code: u8, message: Str) -> u8 {
 fn main() -> u8 {
   command = cli.read<Command>("pendulum") catch e { return cli.report(e) }
   match command {
-    :report(log, options) => run_report(log?.path(), options)
+    :report(log, limits) => run_report(log?.path(), limits)
     :invent(clock) => run_invent(clock)
   }
 }

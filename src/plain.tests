@@ -1,8 +1,8 @@
 // The plain way to work out a log's timing and its sums, one tick at a time, for other modules'
 // tests to compare with.
 import random
-import ./beat { MaxMissed }
-import ./timing { Unusable }
+import ./beat
+import ./timing { Limits, Unusable }
 
 pub fn find_beat(ticks: [Int]) -> Int {
   gaps = List.filled_by(ticks.size - 1, i => ticks[i + 1] - ticks[i])
@@ -22,13 +22,14 @@ fn near(gaps: [Int], typical: Int) -> List<Int> {
 }
 
 // Returns each stretch's timing errors, with NaN for a missed tick.
-pub fn errors(ticks: [Int], max_missed: MaxMissed) -> List<List<F64>> {
+pub fn errors(ticks: [Int], limits: Limits) -> List<List<F64>> {
   usual = find_beat(ticks)
   var stretches = List<List<F64>>(), stretch: List<F64> = [0.0], error = 0
   for i in 1..ticks.size {
     gap = ticks[i] - ticks[i - 1]
-    match beat.measure(gap, usual, max_missed) {
-      :counted(beats, late_by) if beats <= 32 or fits_rate(stretch, usual, gap, beats) => {
+    match beat.measure(gap, usual, limits.max_missed) {
+      :counted(beats, late_by)
+          if beats <= 11 or is_on_time(stretch, usual, beats, error + late_by, limits.max_slip) => {
         stretch.grow_by(beats - 1, F64.nan())
         error += late_by
       }
@@ -46,15 +47,18 @@ pub fn errors(ticks: [Int], max_missed: MaxMissed) -> List<List<F64>> {
   stretches
 }
 
-// Goes back as many beats as the gap has, or a few more, to find the clock's rate.
-fn fits_rate(late_by: [F64], usual: Int, gap: Int, beats: Int) -> Bool {
-  last = late_by.size - 1
-  from = late_by[..max(last - beats - beats % 2, 0) + 1].find_last_where(
-    error => not error.is_nan()
-  ) else panic("a stretch begins with a tick")
-  lost = (late_by[last] - late_by[from]).to_int() else panic("a stretch ends with a tick")
-  elapsed = i128(usual) * (last - from) + lost
-  4 * (i128(gap) * (last - from) - beats * elapsed).abs() < elapsed
+// Judges a tick with this error, which comes so many beats after the stretch's last.
+fn is_on_time(late_by: [F64], usual: Int, beats: Int, error: Int, max_slip: Duration) -> Bool {
+  end = late_by.size - 1 + beats
+  in_step =
+    List.filled_by(late_by.size, i => i).filter(i => (end - i) % 2 == 0 and not late_by[i].is_nan())
+  if in_step.size < 2 { return false }
+  a = in_step[in_step.size - 1]
+  b = in_step.last_where(i => a - i >= end - a) else in_step[0]
+  (some(at_a), some(at_b)) = (late_by[a].to_int(), late_by[b].to_int()) else panic("both are ticks")
+  slip = (i128(error - at_a) * (a - b) - i128(at_a - at_b) * (end - a)).abs()
+  slip <= i128(max_slip.micros()) * 1000 * (a - b)
+    and 4 * slip < i128(usual) * (a - b) + at_a - at_b
 }
 
 pub data Sum { squares: F64, samples: Int }

@@ -1,85 +1,85 @@
 // Gives each tick of a log the number of its beat, and splits the log where the count is lost.
 part proofs/timing
 
-import ./beat { Beat, MaxMissed, is_counted, max_briefly_missed, nearest_beats }
+import cli
+import ./beat { Beat, MaxMissed, is_counted, nearest_beats }
 import ./run { Run, all_ticks }
+import ./slip { Tick, max_briefly_missed }
 import ./slots
 import ./tick_log { Log }
 import ./times { Nanos, gaps_in }
 
+// What's taken for a stop. The comments are the command's help.
+pub data Limits {
+  max_missed: MaxMissed = 1000,  // take more than N missed ticks in a row as a stop
+  max_slip: Duration = 10ms,     // or more than 10, if the next is early or late by more than TIME
+}
+
+pub Limits is cli.Cli {
+  max_missed as "--max-missed N", max_slip as "--max-slip TIME"
+}
+
 // The plain way to divide a log, which gives each stretch's row of beats. A tick goes on the last
 // row if the gap before it can be counted, and otherwise begins a new one.
-pub spec fn plain_rows(ticks: [Nanos], usual: Beat, max_missed: Int) -> List<List<Nanos?>> {
+pub spec fn plain_rows(ticks: [Nanos], usual: Beat, limits: Limits) -> List<List<Nanos?>> {
   decreases ticks.size
   claim result.is_empty() == ticks.is_empty()
 
   last = ticks.last() else return []
   before = ticks[..ticks.size - 1]
   previous = before.last() else return [[last]]
-  after_gap(plain_rows(before, usual, max_missed), last - previous, usual, max_missed, [last])
+  after_gap(plain_rows(before, usual, limits), previous, last, usual, limits, [last])
 }
 
+// Adds `more`, which begins with the tick `next`.
 pub spec fn after_gap(
   rows: [List<Nanos?>],
-  gap: Int,
+  previous: Nanos,
+  next: Nanos,
   usual: Beat,
-  max_missed: Int,
+  limits: Limits,
   more: [Nanos?],
 ) -> List<List<Nanos?>> {
   opaque
 
   claim not result.is_empty()
 
-  if rows.last() is some(row) and goes_on(row, gap, usual, max_missed) {
-    rows[..rows.size - 1] + [row + slots.missed(nearest_beats(gap, usual) - 1) + more]
+  if rows.last() is some(row) and goes_on(row, previous, next, usual, limits) {
+    rows[..rows.size - 1] + [row + slots.missed(nearest_beats(next - previous, usual) - 1) + more]
   } else {
     rows + [more]
   }
 }
 
-// The rate may have wandered far from the log's mean, so a long gap is only counted if the row
-// before it gives the same count.
-pub spec fn goes_on(row: [Nanos?], gap: Int, usual: Beat, max_missed: Int) -> Bool {
-  beats = nearest_beats(gap, usual)
-  is_counted(gap, usual, max_missed)
-    and (beats - 1 <= max_briefly_missed or fits_rate(row, gap, beats))
-}
-
-// The gap is within a quarter of a beat of so many, at the row's rate over about as many beats
-// before it. An even number of those cancels any difference of tick and tock. A row of one tick has
-// no rate.
-pub spec fn fits_rate(row: [Nanos?], gap: Int, beats: Int) -> Bool {
-  opaque
-
-  (from, to) = (last_heard(row, row.size - 1 - (beats + beats % 2)), last_heard(row, row.size - 1))
-  row.get(from) is some(some(early))
-    and row.get(to) is some(some(late))
-    and 4 * (gap * (to - from) - beats * (late - early)).abs() < late - early
-}
-
-// The last slot up to this one that has a tick, or else the first.
-pub spec fn last_heard(row: [Nanos?], slot: Int) -> Int {
-  decreases slot
-  claim 0 <= result <= max(slot, 0)
-
-  if slot <= 0 { return 0 }
-  if row.get(slot) is some(some(_)) { slot } else { last_heard(row, slot - 1) }
+// A stop may happen to end near the log's beat, and the rate may have wandered far from that. So a
+// long gap is only counted if it also ends on time by the row before it.
+pub spec fn goes_on(
+  row: [Nanos?],
+  previous: Nanos,
+  next: Nanos,
+  usual: Beat,
+  limits: Limits,
+) -> Bool {
+  missed = nearest_beats(next - previous, usual) - 1
+  is_counted(next - previous, usual, limits.max_missed)
+    and (missed <= max_briefly_missed
+      or slip.is_on_time(row, row.size + missed, next, limits.max_slip))
 }
 
 // No tick is lost, repeated or made up.
-pub proof fn rows_have_the_ticks(ticks: [Nanos], usual: Beat, max_missed: Int) {
+pub proof fn rows_have_the_ticks(ticks: [Nanos], usual: Beat, limits: Limits) {
   decreases ticks.size
-  claim ticks_in_all(plain_rows(ticks, usual, max_missed)) == ticks
+  claim ticks_in_all(plain_rows(ticks, usual, limits)) == ticks
 
   if ticks.size == 1 {} else if ticks.size > 1 {
     before = ticks[..ticks.size - 1]
-    rows_have_the_ticks(before, usual, max_missed)
+    rows_have_the_ticks(before, usual, limits)
     tick_is_added(
-      plain_rows(before, usual, max_missed),
+      plain_rows(before, usual, limits),
       ticks[ticks.size - 1],
       ticks[ticks.size - 2],
       usual,
-      max_missed,
+      limits,
     )
   }
 }
@@ -125,37 +125,6 @@ pub spec fn Stretch.row(self) -> List<Nanos?> { row_of(@runs, @starts) }
 
 pub spec fn Stretch.is_valid(self) -> Bool {
   are_in_order(@runs, @starts) and @size == @row().size and times.is_rising(slots.ticks_in(@row()))
-}
-
-fn Stretch.fits_rate(self, gap: Int, beats: Int) -> Bool {
-  proved require are_in_order(@runs, @starts) and @size == @row().size and @size > 0 and beats > 0
-  claim result == fits_rate(@row(), gap, beats)
-
-  (from, early) = @last_tick(max(@size - 1 - (beats + beats % 2), 0))
-  (to, late) = @last_tick(@size - 1)
-  elapsed = i128(late - early)
-  4 * (i128(gap) * (to - from) - beats * elapsed).abs() < elapsed
-}
-
-// Returns the last beat up to this one that has a tick, and that tick's time.
-fn Stretch.last_tick(self, beat: Size) -> (Size, Int) {
-  proved require are_in_order(@runs, @starts) and beat < @row().size
-  claim result.0 == last_heard(@row(), beat)
-  claim @row().get(result.0) is some(some(tick)) and result.1 == tick
-
-  i = @starts.partition_point(start => start <= beat) - 1
-  (start, held) = (@starts[i], @runs[i].slots)
-  proof {
-    size_of_row(@runs, @starts)
-    run_in_row(@runs, @starts, i)
-    if i + 1 < @runs.size { run_in_row(@runs, @starts, i + 1) }
-  }
-
-  var slot: Size = min(beat - start, held.size - 1)
-  while not held.is_filled(slot) { slot -= 1 }
-
-  proof none_heard_since(@row(), start + slot, beat)
-  (start + slot, held.time(slot))
 }
 
 // A Stretch, by where its runs are among the log's.
@@ -228,14 +197,14 @@ pub type Unusable = too_few_ticks | stray_tick(at: Nanos, gap: Int, beat: Beat)
 // It takes three ticks to make one second difference.
 const min_ticks = 3
 
-pub fn Timing.of(take log: Log, max_missed: MaxMissed) -> Timing {
+pub fn Timing.of(take log: Log, limits: Limits) -> Timing {
   spec logged = (old log).ticks()
 
   // Each tick has the place that the plain way gives it, by the log's beat.
   claim if succeeds {
     beat.is_beat_of(gaps_in(logged), result.beat)
       and result.is_valid()
-      and result.rows() == plain_rows(logged, result.beat, max_missed)
+      and result.rows() == plain_rows(logged, result.beat, limits)
   }
 
   // A log is refused just if it has fewer than three ticks, or a stray one.
@@ -262,13 +231,13 @@ pub fn Timing.of(take log: Log, max_missed: MaxMissed) -> Timing {
 
   span = runs[runs.size - 1].last - runs[0].first
   usual = beat.find(runs)
-  runs = recount(runs, usual, max_missed)
-  (starts, stretches) = join(runs, usual, max_missed)
+  runs = recount(runs, usual, limits.max_missed)
+  (starts, stretches) = join(runs, usual, limits)
   missed = stretches.sum(stretch => stretch.size) - ticks
   timing = Timing { beat: usual, runs, starts, stretches, ticks, missed, span, is_cut_short }
   proof {
-    rows_are_known(timing, plain_rows(logged, usual, max_missed))
-    rows_rise(logged, usual, max_missed)
+    rows_are_known(timing, plain_rows(logged, usual, limits))
+    rows_rise(logged, usual, limits)
   }
 
   timing
@@ -276,25 +245,25 @@ pub fn Timing.of(take log: Log, max_missed: MaxMissed) -> Timing {
 
 // However many ticks were missed, a log that's accepted has the mean of its single beats as its
 // own.
-pub proof fn accepted_beat_is_real(log: Log, max_missed: MaxMissed, real: Beat) {
+pub proof fn accepted_beat_is_real(log: Log, limits: Limits, real: Beat) {
   spec gaps = gaps_in(log.ticks())
 
   require beat.are_gaps_of(gaps, real), any gap in gaps { beat.is_single(gap, real) }
 
-  claim if Timing.of(log, max_missed) returns timing {
+  claim if Timing.of(log, limits) returns timing {
     beat.is_mean_of_singles(timing.beat, gaps, real)
   }
 
-  if Timing.of(log, max_missed) returns timing { beat.no_stray_means_real(gaps, timing.beat, real) }
+  if Timing.of(log, limits) returns timing { beat.no_stray_means_real(gaps, timing.beat, real) }
 }
 
 // If most of its gaps are single beats, then it is accepted, however long it is.
-pub proof fn sound_log_is_accepted(log: Log, max_missed: MaxMissed, real: Beat) {
+pub proof fn sound_log_is_accepted(log: Log, limits: Limits, real: Beat) {
   spec gaps = gaps_in(log.ticks())
 
   require log.ticks().size >= 3, beat.are_gaps_of(gaps, real), beat.are_mostly_single(gaps, real)
 
-  claim if Timing.of(log, max_missed) fails _ { false }
+  claim if Timing.of(log, limits) fails _ { false }
 
   prove every found: Beat {
     if beat.is_beat_of(gaps, found) { has_no_stray(log.ticks(), found) }
@@ -344,11 +313,11 @@ fn recount(take runs: List<Run>, usual: Beat, max_missed: MaxMissed) -> List<Run
 }
 
 // Returns where each run starts in its stretch, and the stretches.
-fn join(runs: [Run], usual: Beat, max_missed: MaxMissed) -> (List<Size>, List<Extent>) {
-  proved require runs.size > 0 and are_counted(runs, usual, max_missed)
+fn join(runs: [Run], usual: Beat, limits: Limits) -> (List<Size>, List<Extent>) {
+  proved require runs.size > 0 and are_counted(runs, usual, limits.max_missed)
   spec ticks = all_ticks(runs)
   claim if succeeds {
-    have_rows(result.1, runs, result.0, plain_rows(ticks, usual, max_missed))
+    have_rows(result.1, runs, result.0, plain_rows(ticks, usual, limits))
   }
 
   claim if succeeds { has_no_stray(ticks, usual) }
@@ -370,21 +339,26 @@ fn join(runs: [Run], usual: Beat, max_missed: MaxMissed) -> (List<Size>, List<Ex
           stretches + [stretch],
           runs,
           starts,
-          plain_rows(all_ticks(runs[..i]), usual, max_missed),
+          plain_rows(all_ticks(runs[..i]), usual, limits),
         )
     }
 
     spec (done, open) = (stretches, stretch)
-    spec rows = plain_rows(all_ticks(runs[..i]), usual, max_missed)
-    proof strays_of_next_run(runs, i, usual, max_missed)
+    spec rows = plain_rows(all_ticks(runs[..i]), usual, limits)
+    proof strays_of_next_run(runs, i, usual, limits.max_missed)
     if i > 0 {
       gap = next.first - runs[i - 1].last
       first = stretch.first_run
       so_far = Stretch { runs: runs[first..i], starts: starts[first..i], size: stretch.size }
       proof open_stretch_has_row(runs, starts, done, open, rows)
-      match beat.measure(gap, usual, max_missed) {
-        :counted(beats, _) if beats - 1 <= max_briefly_missed or so_far.fits_rate(gap, beats) =>
-          stretch.size += beats - 1
+      match beat.measure(gap, usual, limits.max_missed) {
+        :counted(beats, _)
+          if beats - 1 <= max_briefly_missed
+            or slip.is_allowed(
+              so_far,
+              Tick { beat: stretch.size + beats - 1, time: next.first },
+              limits.max_slip,
+            ) => stretch.size += beats - 1
         :counted(_, _) | :uncountable => {
           stretches.push(stretch)
           stretch = Extent { first_run: i, run_count: 0, size: 0 }
@@ -397,12 +371,13 @@ fn join(runs: [Run], usual: Beat, max_missed: MaxMissed) -> (List<Size>, List<Ex
     starts.push(stretch.size)
     stretch.size += next.size()
     stretch.run_count += 1
-    proof rows_of_next_run(runs, i, usual, max_missed)
+    proof rows_of_next_run(runs, i, usual, limits)
     proof if i == 0 {} else if goes_on(
       rows[done.size],
-      next.first - runs[i - 1].last,
+      runs[i - 1].last,
+      next.first,
       usual,
-      max_missed,
+      limits,
     ) {
       continues_stretch(runs, earlier, done, rows, open, start, stretch)
     } else {

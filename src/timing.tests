@@ -20,7 +20,7 @@ fn Stretch.errors(self, usual: Beat) -> List<F64> {
 fn Timing.errors(self) -> Text { "{@stretches.map(extent => @stretch(extent).errors(@beat))}" }
 
 fn errors_of(ticks: [Int], max_missed: MaxMissed = 2) -> Text {
-  Timing.of(logs.of(ticks), max_missed).errors()
+  Timing.of(logs.of(ticks), Limits { max_missed }).errors()
 }
 
 test "an error is how late a tick is" {
@@ -30,7 +30,7 @@ test "an error is how late a tick is" {
 test "a missed tick keeps its place, and isn't made up" {
   ticks = [0, 100, 200, 505, 605]
   expect errors_of(ticks) == "[[0, 0, 0, NaN, NaN, 5, 5]]"
-  expect Timing.of(logs.of(ticks), 2).missed == 2
+  expect Timing.of(logs.of(ticks), Limits { max_missed: 2 }).missed == 2
 }
 
 test "a gap that's too long to count starts a new stretch" {
@@ -41,20 +41,37 @@ test "so does a clock that's restarted off the beat" {
   expect errors_of([0, 100, 200, 450, 550]) == "[[0, 0, 0], [0, 0]]"
 }
 
-test "so does a long gap that the ticks before it would count differently" {
-  expect Timing.of(logs.of([0, 1006, 41_006, 42_000, 43_000]), 1000).missed == 39
-  expect errors_of([0, 1007, 41_007, 42_000, 43_000], 1000) == "[[0, 7], [0, -7, -7]]"
+test "so does a long gap that slips a quarter of a beat, however much is allowed" {
+  expect errors_of([0, 1008, 2016, 34_021, 35_013, 36_005], 1000).count("NaN") == 31
+  expect errors_of([0, 1008, 2016, 34_020, 35_012, 36_004], 1000) == "[[0, 8, 16], [0, -8, -16]]"
 }
 
-test "or that has just one tick before it, unless it's brief" {
-  expect Timing.of(logs.of([0, 3200, 3300, 3400]), 1000).missed == 31
-  expect errors_of([0, 3300, 3400, 3500], 1000) == "[[0], [0, 0, 0]]"
+test "or that lacks two ticks an even number of beats before its end, unless it's brief" {
+  expect errors_of([0, 1100, 1200, 1300], 1000).count("NaN") == 10
+  expect errors_of([0, 1200, 1300, 1400], 1000) == "[[0], [0, 0, 0]]"
+  expect errors_of([0, 100, 200, 1400, 1500], 1000).count("NaN") == 11
+  expect errors_of([0, 100, 200, 1500, 1600], 1000) == "[[0, 0, 0], [0, 0]]"
+}
+
+test "the ticks before a stop give no rate to a gap after it" {
+  expect errors_of([0, 100, 200, 300, 450, 550, 1750, 1850], 1000)
+    == "[[0, 0, 0, 0], [0, 0], [0, 0]]"
+}
+
+// The gap ends at beat 42, so A is 28, and B would be 14.
+test "only the ticks A and B set the rate" {
+  (first, missed, b) = each((0, 1, 14), (0, 14, 12), (17, 19, 18), (17, 18, 20))
+  late = each(0..30)
+  numbers = List.filled_by(46, i => i).filter(i => i >= first and i != missed and not 30 <= i < 42)
+  found = Timing.of(logs.of(numbers.map(i => 1000 * i + Int(i == late))), Limits { max_slip: 0s })
+  expect found.stretches.size == 1 + Int(late == 28 or late == b)
 }
 
 test "being out of beat doesn't turn a long gap into a stop" {
-  (start, missed) = (each(100, 101), each(40, 41))
+  (start, missed) = (each(100, 101), each(11, 12, 40, 41))
   kept = List.filled_by(201, i => i).filter(i => not start <= i < start + missed)
-  expect Timing.of(logs.of(kept.map(i => 1000 * i + i % 2 * 150)), 1000).missed == missed
+  expect Timing.of(logs.of(kept.map(i => 1000 * i + i % 2 * 150)), Limits { max_slip: 0s }).missed
+    == missed
 }
 
 test "a stray tick is refused" {
@@ -89,7 +106,7 @@ test "however a tick and a tock share two beats, the beat is real or the log is 
   ticks = List
     .filled_by(count, i => (first + i) / 2 * 2 * real + (first + i) % 2 * short)
     .map(tick => tick + rng.below(100))
-  found = Timing.of(logs.of(ticks), 1000) catch e {
+  found = Timing.of(logs.of(ticks), Limits {}) catch e {
     expect e is :stray_tick(_, _, _) and 4 * short <= 3 * real
     return
   }
@@ -121,7 +138,7 @@ fn swinging_ticks(edit rng: random.Rng, seconds_a_day: Int) -> Map<Int, Int> {
 fn expect_real_counts(seed: Int, seconds_a_day: Int) {
   var rng = random.new(seed)
   numbers = swinging_ticks(edit rng, seconds_a_day)
-  found = Timing.of(logs.of(numbers.keys(), rng.between(100, 5000)), 1000)
+  found = Timing.of(logs.of(numbers.keys(), rng.between(100, 5000)), Limits {})
   for extent in found.stretches {
     stretch = found.stretch(extent)
     for i, part in stretch.runs {
@@ -150,7 +167,12 @@ fn awkward_ticks(edit rng: random.Rng, count: Int) -> List<Int> {
   var ticks: List<Int> = [rng.below(1 << 60)]
   for i in 1..count {
     if rng.below(count) == 0 { usual += usual * rng.between(0, 30) / 100 }
-    beats = if rng.chance(odd_share) { rng.choice([2, 2, 3, 4, 32, 33, 50]) else 1 } else { 1 }
+    beats = if rng.chance(odd_share) {
+      rng.choice([2, 2, 3, 4, 11, 12, 13, 32, 33, 50]) else 1
+    } else {
+      1
+    }
+
     ticks.push(ticks[i - 1] + beats * usual + rng.between(-off, off))
   }
 
@@ -160,10 +182,11 @@ fn awkward_ticks(edit rng: random.Rng, count: Int) -> List<Int> {
 test "the timing is the plain one, wherever the log is cut into pieces" (seed: Int, size: u8) {
   var rng = random.new(seed)
   ticks = awkward_ticks(edit rng, each(Int(size) + 3, 1100))
-  max_missed = each(0, 2, 1000)
+  max_slip = rng.choice([0s, 10ms, 1h]) else 0s
+  limits = Limits { max_missed: each(0, 2, 20, 1000), max_slip }
   log = logs.of(ticks, rng.between(1, ticks.size))
-  expected = "{plain.errors(ticks, max_missed)}" catch problem {
-    found = Timing.of(log, max_missed) catch e {
+  expected = "{plain.errors(ticks, limits)}" catch problem {
+    found = Timing.of(log, limits) catch e {
       expect e == problem
       return
     }
@@ -171,7 +194,7 @@ test "the timing is the plain one, wherever the log is cut into pieces" (seed: I
     panic("{found.ticks} ticks were accepted, though one is stray")
   }
 
-  timing = Timing.of(log, max_missed)
+  timing = Timing.of(log, limits)
   expect timing.beat == plain.find_beat(ticks) and timing.errors() == expected
   expect timing.ticks == ticks.size and timing.missed == expected.count("NaN")
   expect timing.span == ticks[ticks.size - 1] - ticks[0]

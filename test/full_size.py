@@ -71,6 +71,19 @@ def check_microseconds(rows):
         assert abs(deviation / rows[lag][1] - 1) < 0.001, (lag, deviation, rows[lag])
 
 
+def check_short_stop():
+    """Stops a clock for 30.1 s in the middle of a week."""
+    lines = subprocess.check_output([PROGRAM, "invent", "--ticks", "604800"]).splitlines(True)
+    for i in range(300_000, len(lines)):
+        lines[i] = b"%d.%09d\n" % divmod(int(lines[i].replace(b".", b"")) + 30_100_000_000, 10**9)
+
+    text = subprocess.check_output([PROGRAM, "report"], input=b"".join(lines)).decode()
+    assert "Lost count of the ticks at 1 gap" in text and "Skipped" not in text, text
+    assert any(" 4 h " in row and "3.640e-09" in row for row in text.splitlines()), text
+
+
+check_short_stop()
+
 rows = report_on("--jitter", "50us", "--gain=-0.005", "--drift", "0.0001", "--miss", "0.01")
 check_theory(rows, jitter=50e-6, drift=0.0001)
 check_running_sum(rows, [1, DAY, max(rows)])

@@ -41,7 +41,7 @@ def odd_ticks(rng, count, unit):
     for i in range(count):
         error = rng.randint(0, jitter) + number % 2 * out_of_beat + drift * i * i // count
         ticks.append((due + error) // unit * unit)
-        beats = rng.choice([2, 2, 3, 32, 33, 70]) if rng.random() < miss else 1
+        beats = rng.choice([2, 2, 3, 11, 12, 13, 32, 33, 70]) if rng.random() < miss else 1
         due += beats * beat + (3 * beat // 2 if rng.random() < stop else 0)
         number += beats
 
@@ -62,16 +62,23 @@ def write_log(rng, ticks, places):
                 log.write(f"# wound{ending}")
 
 
-def fits_rate(stretch, last, gap, beats):
-    """Tells whether the rate just before a long gap gives it so many beats too."""
-    first = next(n for n in range(max(last - beats - beats % 2, 0), -1, -1) if n in stretch)
-    if first == last:
+def is_on_time(stretch, end, tick, max_slip):
+    """Tells whether a long gap may be counted, if this tick ends it at the beat `end`."""
+    in_step = (n for n in reversed(stretch) if (end - n) % 2 == 0)
+    a, b = next(in_step, None), None
+    for b in in_step:
+        if a - b >= end - a:
+            break
+
+    if b is None:
         return False
 
-    return abs(gap / Fraction(stretch[last] - stretch[first], last - first) - beats) < 0.25
+    beat = Fraction(stretch[a] - stretch[b], a - b)
+    slip = abs(tick - stretch[a] - (end - a) * beat)
+    return slip <= max_slip and slip < beat / 4
 
 
-def plain_stretches(ticks, max_missed):
+def plain_stretches(ticks, max_missed, max_slip):
     """Returns the beat, and each stretch as {the number of a beat: its tick}."""
     gaps = [late - early for early, late in zip(ticks, ticks[1:])]
     middle = max(sorted(gaps)[(len(gaps) - 1) // 2], min(map(max, gaps, gaps[1:])))
@@ -82,7 +89,7 @@ def plain_stretches(ticks, max_missed):
     for gap, tick in zip(gaps, ticks[1:]):
         beats = (gap + beat // 2) // beat
         is_counted = 4 * abs(gap - beats * beat) <= beat and beats <= max_missed + 1
-        if is_counted and (beats <= 32 or fits_rate(stretches[-1], number, gap, beats)):
+        if is_counted and (beats <= 11 or is_on_time(stretches[-1], number + beats, tick, max_slip)):
             number += beats
         else:
             stretches.append({})
@@ -120,8 +127,8 @@ def number_in(text, pattern):
     return Fraction(found[1].replace(",", "")) if found else 0
 
 
-def check_report(text, ticks, max_missed):
-    beat, stretches = plain_stretches(ticks, max_missed)
+def check_report(text, ticks, max_missed, max_slip):
+    beat, stretches = plain_stretches(ticks, max_missed, max_slip)
     assert number_in(text, r"^([\d,]+) ticks") == len(ticks)
     assert number_in(text, r"one every ([\d.]+) s") * SECOND == beat
     assert number_in(text, r"Skipped ([\d,]+)") == sum(max(s) + 1 - len(s) for s in stretches)
@@ -156,11 +163,13 @@ for seed in range(int(sys.argv[1]) if sys.argv[1:] else 250):
     write_log(rng, ticks, places)
 
     max_missed = rng.choice([0, 2, 31, 32, 1000, 1000])
+    max_slip = rng.choice([0, 1000, SECOND // 100, SECOND // 100, 86_400 * SECOND])
     command = [PROGRAM, "report", "odd.log", "--max-missed", str(max_missed)]
+    command += ["--max-slip", f"{max_slip // 1000}us"]
     text = ""
     try:
         text = subprocess.check_output(command, encoding="utf-8")
-        check_report(text, ticks, max_missed)
+        check_report(text, ticks, max_missed, max_slip)
     except (AssertionError, subprocess.CalledProcessError):
         print(f"The log of seed {seed} got this report:\n{text}")
         raise

@@ -6,17 +6,17 @@ proof fn sizes_of_rows(counted: Timing) {
 }
 
 // Each counted beat takes at least three quarters of one.
-proof fn rows_fit_log(ticks: [Nanos], usual: Beat, max_missed: Int) {
+proof fn rows_fit_log(ticks: [Nanos], usual: Beat, limits: Limits) {
   require times.is_rising(ticks), ticks.size > 0
   decreases ticks.size
   claim ticks[0] <= ticks[ticks.size - 1]
-  claim every row in plain_rows(ticks, usual, max_missed) {
+  claim every row in plain_rows(ticks, usual, limits) {
     3 * (row.size - 1) * usual <= 4 * (ticks[ticks.size - 1] - ticks[0])
   }
 
   if ticks.size > 1 {
     (before, last) = (ticks[..ticks.size - 1], ticks[ticks.size - 1])
-    rows_fit_log(before, usual, max_missed)
+    rows_fit_log(before, usual, limits)
   }
 }
 
@@ -38,17 +38,17 @@ proof fn all_samples_need_ticks(rows: [List<Nanos?>], lag: Int) {
   }
 }
 
-proof fn supported_lag_fits(ticks: [Nanos], usual: Beat, max_missed: Int, lag: Lag) {
-  spec rows = plain_rows(ticks, usual, max_missed)
+proof fn supported_lag_fits(ticks: [Nanos], usual: Beat, limits: Limits, lag: Lag) {
+  spec rows = plain_rows(ticks, usual, limits)
 
   require times.is_rising(ticks), supports(rows, lag)
 
   claim (2 * lag - 1) * usual < (ticks.last() else 0) - (ticks.first() else 0)
   claim plain_sum(rows, lag).samples <= ticks.size
 
-  rows_fit_log(ticks, usual, max_missed)
+  rows_fit_log(ticks, usual, limits)
   all_samples_need_ticks(rows, lag)
-  timing.rows_have_the_ticks(ticks, usual, max_missed)
+  timing.rows_have_the_ticks(ticks, usual, limits)
 }
 
 // Each of the row's ticks is a whole number of beats before its last one, as its slot says.
@@ -60,20 +60,22 @@ spec fn is_even(row: [Nanos?], usual: Beat) -> Bool {
   }
 }
 
-proof fn rows_are_even(ticks: [Nanos], usual: Beat, max_missed: Int) {
-  require keeps_beat(ticks, usual, max_missed)
+proof fn rows_are_even(ticks: [Nanos], usual: Beat, limits: Limits) {
+  require keeps_beat(ticks, usual, limits.max_missed)
   decreases ticks.size
 
-  spec rows = plain_rows(ticks, usual, max_missed)
+  spec rows = plain_rows(ticks, usual, limits)
   claim every row in rows { is_even(row, usual) }
   claim if ticks.last() is some(last) { rows[rows.size - 1].last() == some(some(last)) }
 
   if ticks.last() is some(last) {
     before = ticks[..ticks.size - 1]
     if before.last() is some(previous) {
-      (gap, earlier) = (last - previous, plain_rows(before, usual, max_missed))
-      rows_are_even(before, usual, max_missed)
-      if beat.is_counted(gap, usual, max_missed) { beat.near_is_nearest(gap, gap / usual, usual) }
+      (gap, earlier) = (last - previous, plain_rows(before, usual, limits))
+      rows_are_even(before, usual, limits)
+      if beat.is_counted(gap, usual, limits.max_missed) {
+        beat.near_is_nearest(gap, gap / usual, usual)
+      }
     }
   }
 }
@@ -100,20 +102,18 @@ proof fn even_rows_sum_to_zero(rows: [List<Nanos?>], usual: Beat, lag: Int) {
 proof fn even_row_gives_real_count(
   row: [Nanos?],
   own: Beat,
-  gap: Int,
+  last: Nanos,
+  next: Nanos,
+  max_slip: Duration,
   beats: Int,
   real_beats: Int,
 ) {
-  require is_even(row, own), beats > 0, timing.fits_rate(row, gap, beats)
-  require 4 * (gap - real_beats * own).abs() <= 3 * own
+  require is_even(row, own), row.last() == some(some(last))
+  require slip.is_on_time(row, row.size + beats - 1, next, max_slip), beats > 0
+  require 4 * (next - last - real_beats * own).abs() <= 3 * own
   claim beats == real_beats
 
-  count = row.size - 1 - timing.last_heard(row, row.size - 1 - (beats + beats % 2))
-  nearest_at_rate(gap, count, own, beats, real_beats)
-}
-
-proof fn nearest_at_rate(gap: Int, count: Int, own: Beat, beats: Int, real_beats: Int) {
-  require 4 * (gap * count - beats * (count * own)).abs() < count * own
-  require 4 * (gap - real_beats * own).abs() <= 3 * own
-  claim beats == real_beats
+  clock = slip.ExactClock { start: last - (row.size - 1) * own, tick: own, tock: own }
+  slip.exact_clock_has_real_slip(clock, row, row.size + beats - 1, next, max_slip)
+  prove clock.due(row.size + beats - 1) == last + beats * own
 }

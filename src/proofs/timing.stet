@@ -40,46 +40,40 @@ proof fn brief_gap_is_counted(gap: Int, usual: Beat, max_missed: Int) {
 
 // Ticks whose gaps are all brief and counted stay together, on the row that the first of them goes
 // on.
-proof fn counted_ticks_stay_together(
-  before: [Nanos],
-  ticks: [Nanos],
-  usual: Beat,
-  max_missed: Int,
-) {
+proof fn counted_ticks_stay_together(before: [Nanos], ticks: [Nanos], usual: Beat, limits: Limits) {
   require ticks.size > 0,
     every i in 1..ticks.size {
-      is_counted(ticks[i] - ticks[i - 1], usual, min(max_missed, max_briefly_missed))
+      is_counted(ticks[i] - ticks[i - 1], usual, min(limits.max_missed, max_briefly_missed))
     }
 
   decreases ticks.size
 
-  spec rows = plain_rows(before, usual, max_missed)
-  spec gap = ticks[0] - (before.last() else 0)
-  claim plain_rows(before + ticks, usual, max_missed)
-    == after_gap(rows, gap, usual, max_missed, run.placed(ticks, usual))
+  spec rows = plain_rows(before, usual, limits)
+  claim plain_rows(before + ticks, usual, limits)
+    == after_gap(rows, before.last() else 0, ticks[0], usual, limits, run.placed(ticks, usual))
 
   (most, last) = (ticks[..ticks.size - 1], ticks[ticks.size - 1])
   if most.is_empty() {} else {
-    counted_ticks_stay_together(before, most, usual, max_missed)
-    brief_gap_is_counted(last - most[most.size - 1], usual, max_missed)
+    counted_ticks_stay_together(before, most, usual, limits)
+    brief_gap_is_counted(last - most[most.size - 1], usual, limits.max_missed)
     unfold after_gap(
-      plain_rows(before + most, usual, max_missed),
-      last - most[most.size - 1],
+      plain_rows(before + most, usual, limits),
+      most[most.size - 1],
+      last,
       usual,
-      max_missed,
+      limits,
       [last],
     )
   }
 }
 
-proof fn rows_of_next_run(runs: [Run], i: Int, usual: Beat, max_missed: Int) {
-  require 0 <= i < runs.size, runs[i].is_counted_by(usual, max_missed)
+proof fn rows_of_next_run(runs: [Run], i: Int, usual: Beat, limits: Limits) {
+  require 0 <= i < runs.size, runs[i].is_counted_by(usual, limits.max_missed)
 
-  spec rows = plain_rows(all_ticks(runs[..i]), usual, max_missed)
-  spec next = plain_rows(all_ticks(runs[..i + 1]), usual, max_missed)
+  spec rows = plain_rows(all_ticks(runs[..i]), usual, limits)
+  spec next = plain_rows(all_ticks(runs[..i + 1]), usual, limits)
   claim (i > 0) == (rows.size > 0)
-  claim if i > 0
-      and goes_on(rows[rows.size - 1], runs[i].first - runs[i - 1].last, usual, max_missed) {
+  claim if i > 0 and goes_on(rows[rows.size - 1], runs[i - 1].last, runs[i].first, usual, limits) {
     next
       == rows[..rows.size - 1] + [
         rows[rows.size - 1]
@@ -92,7 +86,7 @@ proof fn rows_of_next_run(runs: [Run], i: Int, usual: Beat, max_missed: Int) {
 
   (before, ticks) = (all_ticks(runs[..i]), runs[i].ticks())
   run.ends_of_runs(runs[..i])
-  counted_ticks_stay_together(before, ticks, usual, max_missed)
+  counted_ticks_stay_together(before, ticks, usual, limits)
 }
 
 proof fn open_stretch_has_row(
@@ -108,15 +102,6 @@ proof fn open_stretch_has_row(
   claim end <= min(runs.size, starts.size) and are_in_order(runs[first..end], starts[first..end])
   claim row_of(runs[first..end], starts[first..end]) == rows[done.size]
   claim open.size == rows[done.size].size and open.size > 0
-}
-
-proof fn none_heard_since(row: [Nanos?], heard: Int, slot: Int) {
-  require 0 <= heard <= slot < row.size, row[heard] is not none
-  require every later in heard + 1..=slot { row[later] is none }
-  decreases slot
-  claim last_heard(row, slot) == heard
-
-  if heard < slot { none_heard_since(row, heard, slot - 1) }
 }
 
 proof fn more_starts(
@@ -195,9 +180,9 @@ proof fn tick_is_added(
   tick: Nanos,
   previous: Nanos,
   usual: Beat,
-  max_missed: Int,
+  limits: Limits,
 ) {
-  claim ticks_in_all(after_gap(rows, tick - previous, usual, max_missed, [tick]))
+  claim ticks_in_all(after_gap(rows, previous, tick, usual, limits, [tick]))
     == ticks_in_all(rows) + [tick]
 
   if rows.last() is some(row) {
@@ -208,11 +193,11 @@ proof fn tick_is_added(
   }
 }
 
-proof fn rows_rise(ticks: [Nanos], usual: Beat, max_missed: Int) {
+proof fn rows_rise(ticks: [Nanos], usual: Beat, limits: Limits) {
   require times.is_rising(ticks)
-  claim every row in plain_rows(ticks, usual, max_missed) { times.is_rising(slots.ticks_in(row)) }
+  claim every row in plain_rows(ticks, usual, limits) { times.is_rising(slots.ticks_in(row)) }
 
-  rows_have_the_ticks(ticks, usual, max_missed)
+  rows_have_the_ticks(ticks, usual, limits)
 }
 
 // A run's beats are in the stretch's row from its start on, and those just before it were missed.

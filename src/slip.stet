@@ -1,0 +1,160 @@
+// Tells a short stop from missed ticks. A gap's slip is how far the tick that ends it is from where
+// the clock's rate before the gap puts it. That rate is taken from ticks that are an even number of
+// beats earlier, so it doesn't matter if the clock is out of beat.
+part proofs/slip
+
+import ./times { Nanos }
+import ./timing { Stretch }
+
+// A gap of more missed ticks than this is long, and is a stop if it slips.
+pub const max_briefly_missed = 10
+
+// The rule, for a tick that would go in slot `end` of the row since the last stop.
+pub spec fn is_on_time(row: [Nanos?], end: Int, tick: Nanos, max_slip: Duration) -> Bool {
+  opaque
+
+  a = latest(row, end - 2) else return false
+  b = (latest(row, a - (end - a)) else earliest(row, a - 2)) else return false
+  elapsed = time_at(row, a) - time_at(row, b)
+
+  // It's multiplied by a - b, so that nothing is rounded.
+  slip = ((tick - time_at(row, a)) * (a - b) - (end - a) * elapsed).abs()
+  slip <= 1000 * max_slip.micros() * (a - b) and 4 * slip < elapsed
+}
+
+spec fn time_at(row: [Nanos?], slot: Int) -> Int {
+  if row.get(slot) is some(some(tick)) { tick } else { 0 }
+}
+
+// The slot has a tick, and is `last` or an even number of beats before it.
+spec fn is_in_step(row: [Nanos?], slot: Int, last: Int) -> Bool {
+  row.get(slot) is some(some(_)) and slot <= last and (last - slot) % 2 == 0
+}
+
+spec fn latest(row: [Nanos?], last: Int) -> Int? {
+  decreases last + 2
+  claim if result is some(slot) { is_in_step(row, slot, last) }
+  claim every slot in (result else -1) + 1..row.size { not is_in_step(row, slot, last) }
+
+  if last < 0 { return none }
+  if is_in_step(row, last, last) { last } else { latest(row, last - 2) }
+}
+
+spec fn earliest(row: [Nanos?], last: Int) -> Int? {
+  decreases last + 2
+  claim if result is some(slot) { is_in_step(row, slot, last) }
+  claim every slot in 0..(result else row.size) { not is_in_step(row, slot, last) }
+
+  if last < 0 { return none }
+  if earliest(row, last - 2) is some(slot) { return slot }
+  if is_in_step(row, last, last) { last } else { none }
+}
+
+// At least two ticks are an even number of beats before this slot.
+spec fn has_rate(row: [Nanos?], end: Int) -> Bool {
+  any a in 0..end {
+    is_in_step(row, a, end) and any b in 0..a { is_in_step(row, b, end) }
+  }
+}
+
+// A clock that keeps one exact rate. It's out of beat if its tick and its tock differ.
+pub spec data ExactClock { start: Int, tick: Int, tock: Int }
+
+pub spec fn ExactClock.due(self, slot: Int) -> Int {
+  @start + slot / 2 * (@tick + @tock) + (if slot % 2 == 0 { 0 } else { @tick })
+}
+
+pub spec fn ExactClock.made(self, row: [Nanos?]) -> Bool {
+  every slot, found in row {
+    if found is some(tick) { tick == @due(slot) }
+  }
+}
+
+// Such a clock's slip is just what it was set forward or back by, whichever of its ticks were
+// missed. So if it was left alone, it has none.
+pub proof fn exact_clock_has_real_slip(
+  clock: ExactClock,
+  row: [Nanos?],
+  end: Int,
+  tick: Nanos,
+  max_slip: Duration,
+) {
+  require clock.made(row)
+
+  spec slip = (tick - clock.due(end)).abs()
+  claim is_on_time(row, end, tick, max_slip)
+    == (has_rate(row, end)
+      and slip <= 1000 * max_slip.micros()
+      and 8 * slip < clock.tick + clock.tock)
+
+  if latest(row, end - 2) is some(a)
+      and (latest(row, a - (end - a)) else earliest(row, a - 2)) is some(b) {
+    slip_between(clock, b, a, end, tick, 1000 * max_slip.micros())
+  }
+}
+
+// A tick's time, and the number of its beat in a stretch.
+pub data Tick { beat: Size, time: Nanos }
+
+pub fn is_allowed(stretch: Stretch, end: Tick, max_slip: Duration) -> Bool {
+  proved require timing.are_in_order(stretch.runs, stretch.starts)
+  claim result == is_on_time(stretch.row(), end.beat, end.time, max_slip)
+
+  a = latest_tick(stretch, end.beat - 2) else return false
+  ahead = end.beat - a.beat
+  b = (latest_tick(stretch, a.beat - ahead) else earliest_tick(stretch, a.beat - 2))
+    else return false
+  (beats, elapsed) = (i128(a.beat - b.beat), i128(a.time - b.time))
+  slip = ((end.time - a.time) * beats - ahead * elapsed).abs()
+  slip <= 1000 * i128(max_slip.micros()) * beats and 4 * slip < elapsed
+}
+
+// These two look only at `last`, and at every other beat before it.
+fn latest_tick(stretch: Stretch, last: Int) -> Tick? {
+  spec row = stretch.row()
+  proved require timing.are_in_order(stretch.runs, stretch.starts)
+  claim is_tick_at(result, row, latest(row, last))
+
+  proof timing.size_of_row(stretch.runs, stretch.starts)
+  for i, start in reverse stretch.starts {
+    invariant none_in_step(row, end_of_runs(stretch, i), row.size, last)
+
+    proof run_has_ticks(stretch, i)
+    held = stretch.runs[i].slots
+    var slot = min(last - start, held.size - 1)
+    slot -= (last - start - slot) % 2
+    while slot >= 0 {
+      invariant slot < held.size and start + slot <= last and (last - (start + slot)) % 2 == 0
+      invariant none_in_step(row, start + slot + 1, row.size, last)
+
+      if held.is_filled(slot) { return Tick { beat: start + slot, time: held.time(slot) } }
+      slot -= 2
+    }
+  }
+
+  none
+}
+
+fn earliest_tick(stretch: Stretch, last: Int) -> Tick? {
+  spec row = stretch.row()
+  proved require timing.are_in_order(stretch.runs, stretch.starts)
+  claim is_tick_at(result, row, earliest(row, last))
+
+  proof timing.size_of_row(stretch.runs, stretch.starts)
+  for i, start in stretch.starts {
+    invariant none_in_step(row, 0, end_of_runs(stretch, i), last)
+
+    proof run_has_ticks(stretch, i)
+    held = stretch.runs[i].slots
+    var slot = (last - start).floor_mod(2)
+    while slot < held.size and start + slot <= last {
+      invariant slot >= 0 and (last - (start + slot)) % 2 == 0
+      invariant none_in_step(row, 0, start + slot, last)
+
+      if held.is_filled(slot) { return Tick { beat: start + slot, time: held.time(slot) } }
+      slot += 2
+    }
+  }
+
+  none
+}
