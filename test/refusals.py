@@ -1,8 +1,13 @@
 #!/usr/bin/env python3
 # Checks that the built program, $PROGRAM, refuses damaged logs of ten million lines with the right
 # message and in under 300 MB, from a file and from a pipe.
+#
+# To draw more logs than the usual 8, give their number.
 import os
+import random
 import subprocess
+import sys
+from decimal import Decimal
 
 PROGRAM = os.environ["PROGRAM"]
 LINES = 10_000_000
@@ -43,6 +48,28 @@ def expect_refusal(expected):
     assert message == expected, message
 
 
+def seconds(nanos):
+    return f"{Decimal(nanos) / SECOND:f}"
+
+
+def stray_ticks(rng, kind):
+    """Returns 1,000 seconds of ticks, with stray ones among them whatever the beat is taken for."""
+    short = SECOND // rng.randrange(3, 1 << rng.randrange(2, 7))
+    jitter = rng.choice([1, 50_000, short // 8])
+    gap_after = {
+        "two edges": lambda i: [short, SECOND - short][i % 2],
+        "bounces": lambda i: [short // 2, short // 2, SECOND - short, SECOND, SECOND][i % 5],
+        "mostly missed": lambda i: rng.randint(1, SECOND // short + 2) * short,
+        "no beat": lambda i: rng.randrange(1, SECOND),
+    }[kind]
+
+    ticks = [0]
+    while ticks[-1] < 1000 * SECOND:
+        ticks.append(ticks[-1] + gap_after(len(ticks)) + rng.randrange(jitter))
+
+    return ticks[:-1]
+
+
 write_log([i // 2 * SECOND + i % 2 * 20_000_000 for i in range(2000)], places=2)
 expect_refusal(STRAY.format("0.02", "0.02", "0.98"))
 
@@ -53,3 +80,25 @@ with open("ticks.log", "wb") as log:
     subprocess.run([PROGRAM, "invent", "--miss", "0.6"], stdout=log, check=True)
 
 expect_refusal(STRAY.format("6.99997017", "0.999988246", "2.183704785"))
+
+for seed in range(int(sys.argv[1]) if sys.argv[1:] else 8):
+    kind = ["two edges", "bounces", "mostly missed", "no beat"][seed % 4]
+    ticks = stray_ticks(random.Random(seed), kind)
+    write_log(ticks, places=9)
+    message = refusal()
+    beat = int(Decimal(message.split()[-2]) * SECOND)
+    early, late = next((a, b) for a, b in zip(ticks, ticks[1:]) if 4 * (b - a) < 3 * beat)
+    assert message == STRAY.format(seconds(late), seconds(late - early), seconds(beat)), seed
+
+# These stop again and again, which is costly but sound. Only the last line is damaged.
+for spell in [4, 50]:
+    ticks = [(2 * i + i // spell) * SECOND // 8 for i in range(3200)]
+    write_log(ticks, places=3)
+    with open("ticks.log", "a") as log:
+        log.write("9999999\n9999999.1\n")
+
+    expect_refusal(STRAY.format("9999999.1", "0.1", "0.25"))
+    with open("ticks.log", "a") as log:
+        log.write("1\n")
+
+    expect_refusal(f"line {LINES + 3}: this tick isn't later than the one before it")
