@@ -11,7 +11,7 @@ import ./times { Nanos, Zeros, gaps_in, is_rising }
 
 // A longer gap ends the run, so that Timing gets to check it, and a few ticks can't take much
 // memory.
-const max_empty_slots = slip.max_briefly_missed
+pub const max_empty_slots = slip.max_briefly_missed
 
 pub type Run {
   pub readonly first: Nanos,
@@ -208,7 +208,7 @@ inline fn is_within(gap: Int, beat: Beat, slack: Nanos) -> Bool {
 }
 
 // It may return false of a run that does hold, which is then counted again for nothing.
-pub fn Run.holds_for(self, beat: Beat, max_missed: MaxMissed) -> Bool {
+pub fn Run.holds_for(self, beat: Beat, max_missed: MaxMissed = max_empty_slots) -> Bool {
   claim if result { @is_counted_by(beat, max_missed) }
 
   error = (beat - @gaps.beat).abs()

@@ -231,6 +231,7 @@ pub fn Timing.of(take log: Log, limits: Limits) -> Timing {
 
   span = runs[runs.size - 1].last - runs[0].first
   usual = beat.find(runs)
+  refuse_strays(runs, usual)
   runs = recount(runs, usual, limits.max_missed)
   (starts, stretches) = join(runs, usual, limits)
   missed = stretches.sum(stretch => stretch.size) - ticks
@@ -270,6 +271,40 @@ pub proof fn sound_log_is_accepted(log: Log, limits: Limits, real: Beat) {
   } by {
     beat.mostly_single_means_no_stray(gaps, found, real)
   }
+}
+
+// This comes before any counting, since a damaged log's beat may cut it into a run for each tick.
+fn refuse_strays(runs: [Run], usual: Beat) {
+  spec ticks = all_ticks(runs)
+  claim if succeeds { has_no_stray(ticks, usual) }
+  claim never fails :too_few_ticks
+  claim if fails :stray_tick(at, gap, named) {
+    named == usual and is_first_stray(ticks, usual, at, gap)
+  }
+
+  for i, next in runs {
+    invariant has_no_stray(all_ticks(runs[..i]), usual)
+
+    proof run.next_run(runs, i)
+    proof run.ends_of_runs(runs[..i])
+    if i > 0 { refuse_if_stray(runs[i - 1].last, next.first, usual) }
+    if next.holds_for(usual) {
+      proof counted_has_no_stray(next, usual, run.max_empty_slots)
+      continue
+    }
+
+    held = next.slots.ticks()
+    for k in 1..held.size {
+      invariant has_no_stray(ticks[..all_ticks(runs[..i]).size + k], usual)
+
+      refuse_if_stray(held[k - 1], held[k], usual)
+    }
+  }
+}
+
+inline fn refuse_if_stray(previous: Nanos, tick: Nanos, usual: Beat) {
+  gap = tick - previous
+  if gap < usual - usual / 4 { fail Unusable.stray_tick(tick, gap, usual) }
 }
 
 spec fn are_counted(runs: [Run], usual: Beat, max_missed: Int) -> Bool {
@@ -315,22 +350,12 @@ fn recount(take runs: List<Run>, usual: Beat, max_missed: MaxMissed) -> List<Run
 // Returns where each run starts in its stretch, and the stretches.
 fn join(runs: [Run], usual: Beat, limits: Limits) -> (List<Size>, List<Extent>) {
   proved require runs.size > 0 and are_counted(runs, usual, limits.max_missed)
-  spec ticks = all_ticks(runs)
-  claim if succeeds {
-    have_rows(result.1, runs, result.0, plain_rows(ticks, usual, limits))
-  }
-
-  claim if succeeds { has_no_stray(ticks, usual) }
-  claim never fails :too_few_ticks
-  claim if fails :stray_tick(at, gap, named) {
-    named == usual and is_first_stray(ticks, usual, at, gap)
-  }
+  claim have_rows(result.1, runs, result.0, plain_rows(all_ticks(runs), usual, limits))
 
   var starts = List<Size>(), stretches = List<Extent>()
   var stretch = Extent { first_run: 0, run_count: 0, size: 0 }
   for i, next in runs {
     invariant starts.size == i and stretch.first_run + stretch.run_count == i
-    invariant has_no_stray(all_ticks(runs[..i]), usual)
     invariant if i == 0 {
       stretches.is_empty() and stretch.size == 0
     } else {
@@ -345,7 +370,6 @@ fn join(runs: [Run], usual: Beat, limits: Limits) -> (List<Size>, List<Extent>) 
 
     spec (done, open) = (stretches, stretch)
     spec rows = plain_rows(all_ticks(runs[..i]), usual, limits)
-    proof strays_of_next_run(runs, i, usual, limits.max_missed)
     if i > 0 {
       gap = next.first - runs[i - 1].last
       first = stretch.first_run
@@ -363,7 +387,7 @@ fn join(runs: [Run], usual: Beat, limits: Limits) -> (List<Size>, List<Extent>) 
           stretches.push(stretch)
           stretch = Extent { first_run: i, run_count: 0, size: 0 }
         }
-        :too_short => fail Unusable.stray_tick(next.first, gap, usual)
+        :too_short => panic("a log with a stray tick was refused")
       }
     }
 

@@ -10,19 +10,12 @@ proof fn rows_are_known(timing: Timing, rows: [List<Nanos?>]) {
     and timing.stretches.sum(extent => extent.size) == rows.sum(row => row.size)
 }
 
-proof fn strays_of_next_run(runs: [Run], i: Int, usual: Beat, max_missed: Int) {
-  require 0 <= i < runs.size,
-    runs[i].is_counted_by(usual, max_missed),
-    has_no_stray(all_ticks(runs[..i]), usual)
-  claim if i > 0 and 4 * (runs[i].first - runs[i - 1].last) < 3 * usual {
-    is_first_stray(all_ticks(runs), usual, runs[i].first, runs[i].first - runs[i - 1].last)
-  } else {
-    has_no_stray(all_ticks(runs[..i + 1]), usual)
-  }
+proof fn counted_has_no_stray(part: Run, usual: Beat, max_missed: Int) {
+  require part.is_counted_by(usual, max_missed)
 
-  (before, ticks, all) = (all_ticks(runs[..i]), runs[i].ticks(), all_ticks(runs))
-  run.next_run(runs, i)
-  run.ends_of_runs(runs[..i])
+  spec ticks = part.ticks()
+  claim has_no_stray(ticks, usual)
+
   prove every k in 1..ticks.size { 4 * (ticks[k] - ticks[k - 1]) >= 3 * usual } by {
     counted_is_not_short(gaps_in(ticks)[k - 1], usual, min(max_missed, max_briefly_missed))
   }
