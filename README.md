@@ -130,6 +130,8 @@ working out the deviation are only tested. So is all of the printing.
   damaged one is refused at the right line.
 - A clock that's out of beat by less than a quarter gets its real beat. One that's further out is
   refused, and so is a log that has every tick twice.
+- Damaged logs of ten million lines, of several kinds, are refused in under 300 MB, from a file or a
+  pipe (test/refusals.py).
 - A constant gain whose times have to be rounded shows only that rounding.
 - Missing 999 ticks in a row doesn't make a clock look worse, though its rate drifts up to 200
   seconds a day from its mean.

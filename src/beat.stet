@@ -75,7 +75,7 @@ pub fn find(runs: [Run]) -> Beat {
   proved require is_rising(run.all_ticks(runs)) and gaps.size > 0
   claim is_beat_of(gaps, result)
 
-  // A sample nearly always tells which gaps are usual, and is much quicker than sorting them all.
+  // A sample nearly always tells which gaps are usual, and is much quicker than the median.
   // A bare majority wouldn't confirm it, since long tocks and double gaps can make one together.
   gap_count = runs.sum(each => each.tick_count) - 1
   proof run.counts_add_up(runs)
@@ -84,7 +84,7 @@ pub fn find(runs: [Run]) -> Beat {
     if 4 * sampled.count > 3 * gap_count { return sampled.mean() }
   }
 
-  Usual.of(runs, middle_gap(runs)).mean()
+  Usual.of(runs, middle_gap(all_gaps(runs))).mean()
 }
 
 // Guesses the beat from the first few of some rising ticks. So few gaps might have missed ticks in
@@ -110,6 +110,7 @@ fn Usual.of(runs: [Run], typical: Int) -> Usual {
   proved require is_rising(run.all_ticks(runs))
   claim result.typical == typical and result.adds_up(gaps_in(run.all_ticks(runs)))
 
+  parts = parallel.map(runs, each => Usual.within(each, typical))
   var usual = Usual { typical }
   for i, next in runs {
     invariant usual.typical == typical and usual.adds_up(gaps_in(run.all_ticks(runs[..i])))
@@ -120,15 +121,23 @@ fn Usual.of(runs: [Run], typical: Int) -> Usual {
     prove usual.adds_up(before)
 
     proof usual_gaps_join(before, gaps_in(next.ticks()), typical)
-    if usual.are_the_singles(next.gaps.beat) {
-      proof singles_are_usual(next, typical)
-      usual.total += next.gaps.singles_total
-      usual.count += next.gaps.singles
-    } else {
-      usual.add_gaps(next.slots.ticks())
-    }
+    usual.total += parts[i].total
+    usual.count += parts[i].count
   }
 
+  usual
+}
+
+fn Usual.within(part: Run, typical: Int) -> Usual {
+  claim result.typical == typical and result.adds_up(gaps_in(part.ticks()))
+
+  var usual = Usual { typical }
+  if part.gaps is some(known) and usual.are_the_singles(known.beat) {
+    proof singles_are_usual(part, known, typical)
+    return Usual { typical, total: known.singles_total, count: known.singles }
+  }
+
+  usual.add_gaps(part.slots.ticks())
   usual
 }
 
@@ -186,18 +195,50 @@ fn Usual.mean(self) -> Beat {
 
 const sample_size = 1001
 
-fn middle_gap(runs: [Run]) -> Int {
-  spec all = gaps_in(run.all_ticks(runs))
-  proved require all.size > 0
-  claim all.has(result) and is_middle(all, result)
+// Halves the range that it's in, since sorting the gaps would take room for them all again.
+fn middle_gap(gaps: [Int]) -> Int {
+  require gaps.size > 0
+  claim gaps.has(result) and is_middle(gaps, result)
 
-  ticks = runs.flat_map(each => each.slots.ticks())
-  var gaps = List.filled_by(ticks.size - 1, i => ticks[i + 1] - ticks[i])
-  prove gaps == all
   pair = shortest_pair(gaps)
-  gaps.sort()
-  proof larger_is_middle(all, gaps, pair)
-  max(gaps[(gaps.size - 1) / 2], pair)
+  var low = pair, high = gaps.max() else pair
+  prove gaps.count(gap => gap <= high) == gaps.size
+  while low < high {
+    invariant pair <= low <= high
+    invariant is_long_enough(gaps, high) and not is_long_enough(gaps, low - 1)
+
+    limit = low + (high - low) / 2
+    if 2 * count_within(gaps, limit) >= gaps.size { high = limit } else { low = limit + 1 }
+  }
+
+  proof middle_is_a_gap(gaps, low)
+  low
+}
+
+simd fn count_within(gaps: [Int], limit: Int) -> Int {
+  claim result == gaps.count(gap => gap <= limit)
+
+  gaps.count(gap => gap <= limit)
+}
+
+// Unpacks one run at a time, so that there's never a list of all the ticks as well.
+fn all_gaps(runs: [Run]) -> List<Int> {
+  claim result == gaps_in(run.all_ticks(runs))
+
+  var gaps = List<Int>()
+  gaps.reserve_exact(runs.sum(each => each.tick_count))
+  for i, next in runs {
+    invariant gaps == gaps_in(run.all_ticks(runs[..i]))
+
+    proof gaps_of_next_run(runs, i)
+    if i > 0 { gaps.push(next.first - runs[i - 1].last) }
+    ticks = next.slots.ticks()
+    inner = List.filled_by(ticks.size - 1, k => ticks[k + 1] - ticks[k])
+    prove inner == gaps_in(ticks)
+    gaps.extend(inner)
+  }
+
+  gaps
 }
 
 // Returns the shortest length that two gaps in a row keep within, or the only gap.

@@ -1,6 +1,7 @@
 // A run is some ticks in a row, each in the slot of its own beat, with an empty slot for a missed
 // tick. The clock's beat isn't known until the whole log has been read, so each piece of the log
 // counts its beats by a guess, and `holds_for` later tells whether that made any difference.
+// If the guess fits so badly that the runs take too much memory, the ticks are left uncounted.
 part proofs/run
 
 import masks
@@ -17,12 +18,14 @@ pub type Run {
   pub readonly first: Nanos,
   pub readonly last: Nanos,
   pub readonly tick_count: Size where it >= 1,
-  pub readonly gaps: Gaps,
+  pub readonly gaps: Gaps?,  // An uncounted run has none, and its slots say nothing of beats.
   pub readonly slots: Slots,
 }
   claim @tick_count == @ticks().size and is_rising(@ticks())
   claim @ticks().first() == @first and @ticks().last() == @last
-  claim @slots.row == placed(@ticks(), @gaps.beat) and @gaps.describe(gaps_in(@ticks()))
+  claim if @gaps is some(known) {
+    @slots.row == placed(@ticks(), known.beat) and known.describe(gaps_in(@ticks()))
+  }
 
 pub spec fn Run.ticks(self) -> List<Nanos> { slots.ticks_in(@slots.row) }
 
@@ -103,7 +106,7 @@ pub fn split(
     invariant all_ticks(runs) + rest == ticks
 
     run = first_run(rest, zeros, beat, min(max_missed, max_empty_slots))
-    proof counted_by_own_beat(run, max_missed)
+    proof counted_by_own_beat(run, beat, max_missed)
     rest = rest[run.tick_count..]
     runs.push(run)
   }
@@ -111,11 +114,54 @@ pub fn split(
   runs
 }
 
+// A log that may yet be refused gets twice the memory that a plain list of its times would take,
+// and each piece gets enough for a few dozen short runs besides.
+const max_bytes_per_tick = 16
+const spare_bytes = 1 << 14
+
+// Splits a piece's ticks by a guess at the beat, for as long as that takes little memory. The rest
+// go in one uncounted run.
+pub fn split_by_guess(ticks: [Nanos], zeros: Zeros) -> List<Run> {
+  proved require is_rising(ticks) and times.all_end_in_zeros(ticks, zeros)
+  claim all_ticks(result) == ticks
+
+  guess = beat.guess(ticks)
+  var runs = List<Run>(), rest = ticks, room = spare_bytes
+  while not rest.is_empty() {
+    invariant all_ticks(runs) + rest == ticks
+
+    var run = first_run(rest, zeros, guess, max_empty_slots)
+    room += max_bytes_per_tick * run.tick_count - run.bytes()
+    if room < 0 { run = uncounted(rest, zeros) }
+    rest = rest[run.tick_count..]
+    runs.push(run)
+  }
+
+  runs
+}
+
+fn uncounted(ticks: [Nanos], zeros: Zeros) -> Run {
+  require not ticks.is_empty()
+  proved require is_rising(ticks) and times.all_end_in_zeros(ticks, zeros)
+  claim result.ticks() == ticks
+
+  spans = [Span { slot: 0, ticks }]
+  prove slots.row_of(spans) == slots.heard(ticks)
+  proof slots.all_are_heard(ticks)
+  Run {
+    first: ticks[0],
+    last: ticks[ticks.size - 1],
+    tick_count: ticks.size,
+    gaps: none,
+    slots: Slots.of(spans, zeros),
+  }
+}
+
 fn first_run(ticks: [Nanos], zeros: Zeros, usual: Beat, max_missed: MaxMissed) -> Run {
   require not ticks.is_empty()
   proved require is_rising(ticks) and times.all_end_in_zeros(ticks, zeros)
   claim result.tick_count <= ticks.size and result.ticks() == ticks[..result.tick_count]
-  claim result.gaps.beat == usual and result.gaps.max_beats <= max_missed + 1
+  claim result.gaps is some(known) and known.beat == usual and known.max_beats <= max_missed + 1
 
   var gaps = Gaps { beat: usual }, spans = List<Span>()
   var start: Size = 0, slot: Size = 0, end: Size = 1
@@ -211,11 +257,17 @@ inline fn is_within(gap: Int, beat: Beat, slack: Nanos) -> Bool {
 pub fn Run.holds_for(self, beat: Beat, max_missed: MaxMissed = max_empty_slots) -> Bool {
   claim if result { @is_counted_by(beat, max_missed) }
 
-  error = (beat - @gaps.beat).abs()
-  proof counted_by_close_beat(self, beat, max_missed)
-  @gaps.max_beats <= min(max_missed, max_empty_slots) + 1
-    and error <= beat / 4 - regular_slack(@gaps.beat)
-    and i128(error) * @gaps.max_beats <= beat / 4 - @gaps.max_off
+  gaps = @gaps else return false
+  error = (beat - gaps.beat).abs()
+  proof counted_by_close_beat(self, gaps, beat, max_missed)
+  gaps.max_beats <= min(max_missed, max_empty_slots) + 1
+    and error <= beat / 4 - regular_slack(gaps.beat)
+    and i128(error) * gaps.max_beats <= beat / 4 - gaps.max_off
 }
 
 pub fn Run.size(self) -> Size { @slots.size }
+
+// About how much memory it takes.
+fn Run.bytes(self) -> Int {
+  if @slots.times is :packed(_) { 800 + 3 * @size() } else { 400 + 8 * @size() }
+}

@@ -4,7 +4,6 @@
 // core, and they're then added to a Log in order.
 part proofs/tick_log
 
-import ./beat
 import ./layout { Layout }
 import ./run { Run }
 import ./times { Nanos, Zeros, is_rising }
@@ -233,7 +232,7 @@ pub fn Piece.section(self) -> Section {
   claim result.reading() == @reading()
 
   Section {
-    runs: run.split(@ticks, @zeros, beat.guess(@ticks)),
+    runs: run.split_by_guess(@ticks, @zeros),
     lines: @lines,
     first_tick_line: @first_tick_line,
     problem: @problem,

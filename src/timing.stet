@@ -2,6 +2,7 @@
 part proofs/timing
 
 import cli
+import parallel
 import ./beat { Beat, MaxMissed, is_counted, nearest_beats }
 import ./run { Run, all_ticks }
 import ./slip { Tick, max_briefly_missed }
@@ -282,30 +283,46 @@ fn refuse_strays(runs: [Run], usual: Beat) {
     named == usual and is_first_stray(ticks, usual, at, gap)
   }
 
+  strays = parallel.map(runs, each => first_stray(each, usual))
   for i, next in runs {
     invariant has_no_stray(all_ticks(runs[..i]), usual)
 
     proof run.next_run(runs, i)
     proof run.ends_of_runs(runs[..i])
-    if i > 0 { refuse_if_stray(runs[i - 1].last, next.first, usual) }
-    if next.holds_for(usual) {
-      proof counted_has_no_stray(next, usual, run.max_empty_slots)
-      continue
+    if i > 0 and is_too_short(next.first - runs[i - 1].last, usual) {
+      fail Unusable.stray_tick(next.first, next.first - runs[i - 1].last, usual)
     }
 
-    held = next.slots.ticks()
-    for k in 1..held.size {
-      invariant has_no_stray(ticks[..all_ticks(runs[..i]).size + k], usual)
-
-      refuse_if_stray(held[k - 1], held[k], usual)
+    if strays[i] is some((at, gap)) {
+      proof stray_is_first(runs, i, usual, at, gap)
+      fail Unusable.stray_tick(at, gap, usual)
     }
   }
 }
 
-inline fn refuse_if_stray(previous: Nanos, tick: Nanos, usual: Beat) {
-  gap = tick - previous
-  if gap < usual - usual / 4 { fail Unusable.stray_tick(tick, gap, usual) }
+// Returns its time, and the gap before it.
+fn first_stray(part: Run, usual: Beat) -> (Nanos, Int)? {
+  claim if result is some((at, gap)) {
+    is_first_stray(part.ticks(), usual, at, gap)
+  } else {
+    has_no_stray(part.ticks(), usual)
+  }
+
+  if part.holds_for(usual) {
+    proof counted_has_no_stray(part, usual, run.max_empty_slots)
+    return none
+  }
+
+  ticks = part.slots.ticks()
+  for i in 1..ticks.size {
+    gap = ticks[i] - ticks[i - 1]
+    if is_too_short(gap, usual) { return (ticks[i], gap) }
+  }
+
+  none
 }
+
+fn is_too_short(gap: Int, usual: Beat) -> Bool { gap < usual - usual / 4 }
 
 spec fn are_counted(runs: [Run], usual: Beat, max_missed: Int) -> Bool {
   every each in runs { each.is_counted_by(usual, max_missed) }

@@ -89,6 +89,18 @@ test "a log that has every tick twice is refused" {
   expect errors_of(ticks, 1000) fails :stray_tick(20, 20, _)
 }
 
+// The clock stops after every fifth of its first 1,000 ticks, which is too often for a piece's
+// runs.
+test "ticks that were left uncounted are counted later, or refused" {
+  var ticks = List.filled_by(3000, i => 1000 * (i + i / 97 * 2) + min(i, 1000) / 5 * 500)
+  expect logs.of(ticks).runs.any(part => part.gaps is none)
+  expect errors_of(ticks) == "{plain.errors(ticks, Limits { max_missed: 2 })}"
+
+  stray = ticks[2500] + 20
+  ticks.insert(2501, stray)
+  expect errors_of(ticks) fails :stray_tick(2_650_020, 20, 1000)
+}
+
 test "a log needs three ticks" {
   expect errors_of([0, 100][..each(0..3)]) fails :too_few_ticks
 }

@@ -26,14 +26,14 @@ proof fn usual_gaps_join(first: [Int], second: [Int], typical: Int) {
     == usual_gaps(first, typical) + usual_gaps(second, typical)
 }
 
-proof fn singles_are_usual(part: Run, typical: Int) {
-  require only_singles_are_usual(part.gaps.beat, typical)
+proof fn singles_are_usual(part: Run, known: run.Gaps, typical: Int) {
+  require part.gaps == known, only_singles_are_usual(known.beat, typical)
 
   spec gaps = gaps_in(part.ticks())
-  claim usual_gaps(gaps, typical) == run.singles_in(gaps, part.gaps.beat)
+  claim usual_gaps(gaps, typical) == run.singles_in(gaps, known.beat)
 
   prove every gap in gaps {
-    is_usual(gap, typical) == (nearest_beats(gap, part.gaps.beat) == 1)
+    is_usual(gap, typical) == (nearest_beats(gap, known.beat) == 1)
   }
 }
 
@@ -48,19 +48,13 @@ spec fn is_shortest_pair(gaps: [Int], pair: Int) -> Bool {
   gaps.has(pair) and (gaps.size < 2 or has_pair(gaps, pair)) and not has_pair(gaps, pair - 1)
 }
 
-proof fn larger_is_middle(gaps: [Int], sorted: [Int], pair: Int) {
-  require sorted.size > 0, is_permutation(gaps, sorted), is_shortest_pair(gaps, pair)
-  require every j in 0..sorted.size {
-    every i in 0..j { sorted[i] <= sorted[j] }
+proof fn middle_is_a_gap(gaps: [Int], middle: Int) {
+  require is_middle(gaps, middle)
+  claim gaps.has(middle)
+
+  if not gaps.has(middle) {
+    prove gaps.count(gap => gap <= middle) == gaps.count(gap => gap <= middle - 1)
   }
-
-  spec middle = (sorted.size - 1) / 2
-  claim is_middle(gaps, max(sorted[middle], pair))
-
-  (median, larger) = (sorted[middle], max(sorted[middle], pair))
-  prove sorted[middle..].count(gap => gap <= median - 1) == 0
-  prove sorted[..middle + 1].count(gap => gap <= larger) == middle + 1
-  prove 2 * gaps.count(gap => gap <= median - 1) < gaps.size
 }
 
 pub proof fn even_gaps_are_the_beat(gaps: [Int], usual: Beat, found: Beat) {

@@ -120,9 +120,11 @@ proof fn bounds_grow(
   claim are_bounded(ticks, end + 1, usual, max(max_beats, beats), max(max_off, late_by.abs()))
 }
 
-proof fn counted_by_own_beat(run: Run, max_missed: Int) {
-  require run.gaps.max_beats <= min(max_missed, max_empty_slots) + 1
-  claim run.is_counted_by(run.gaps.beat, max_missed)
+proof fn counted_by_own_beat(run: Run, usual: Beat, max_missed: Int) {
+  require run.gaps is some(gaps)
+    and gaps.beat == usual
+    and gaps.max_beats <= min(max_missed, max_empty_slots) + 1
+  claim run.is_counted_by(usual, max_missed)
 }
 
 proof fn same_places(ticks: [Nanos], a: Beat, b: Beat) {
@@ -152,19 +154,20 @@ proof fn gap_keeps_count(gaps: Gaps, gap: Int, usual: Beat, max_missed: Int) {
   mul_monotonic(beats, gaps.max_beats, (usual - gaps.beat).abs())
 }
 
-proof fn counted_by_close_beat(run: Run, usual: Beat, max_missed: Int) {
-  claim if run.gaps.allow(usual, max_missed) { run.is_counted_by(usual, max_missed) }
+proof fn counted_by_close_beat(run: Run, known: Gaps, usual: Beat, max_missed: Int) {
+  require run.gaps == known
+  claim if known.allow(usual, max_missed) { run.is_counted_by(usual, max_missed) }
 
-  if run.gaps.allow(usual, max_missed) {
+  if known.allow(usual, max_missed) {
     gaps = gaps_in(run.ticks())
     prove every gap in gaps {
-      nearest_beats(gap, usual) == nearest_beats(gap, run.gaps.beat)
+      nearest_beats(gap, usual) == nearest_beats(gap, known.beat)
         and is_counted(gap, usual, min(max_missed, max_empty_slots))
     } by {
-      gap_keeps_count(run.gaps, gap, usual, max_missed)
+      gap_keeps_count(known, gap, usual, max_missed)
     }
 
-    same_places(run.ticks(), usual, run.gaps.beat)
+    same_places(run.ticks(), usual, known.beat)
   }
 }
 

@@ -38,7 +38,7 @@ pub proof fn none_is_made_up(count: Int) {
   if count > 0 { none_is_made_up(count - 1) }
 }
 
-proof fn all_are_heard(ticks: [Nanos]) {
+pub proof fn all_are_heard(ticks: [Nanos]) {
   decreases ticks.size
   claim ticks_in(heard(ticks)) == ticks
 

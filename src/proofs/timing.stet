@@ -10,6 +10,24 @@ proof fn rows_are_known(timing: Timing, rows: [List<Nanos?>]) {
     and timing.stretches.sum(extent => extent.size) == rows.sum(row => row.size)
 }
 
+proof fn stray_is_first(runs: [Run], i: Int, usual: Beat, at: Nanos, gap: Int) {
+  require 0 <= i < runs.size, has_no_stray(all_ticks(runs[..i]), usual)
+  require i == 0 or 4 * (runs[i].first - runs[i - 1].last) >= 3 * usual
+  require is_first_stray(runs[i].ticks(), usual, at, gap)
+  claim is_first_stray(all_ticks(runs), usual, at, gap)
+
+  (before, ticks, all) = (all_ticks(runs[..i]), runs[i].ticks(), all_ticks(runs))
+  run.next_run(runs, i)
+  run.ends_of_runs(runs[..i])
+  prove every k in 1..ticks.size {
+    if has_no_stray(ticks[..k], usual) {
+      has_no_stray(all[..before.size + k], usual)
+        and all[before.size + k] == ticks[k]
+        and all[before.size + k - 1] == ticks[k - 1]
+    }
+  }
+}
+
 proof fn counted_has_no_stray(part: Run, usual: Beat, max_missed: Int) {
   require part.is_counted_by(usual, max_missed)
 
