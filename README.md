@@ -98,6 +98,7 @@ That all the pieces are added, in order, is only tested. So is cutting up a pipe
   cut into pieces. No tick is lost, repeated or made up.
 - A log whose lines are sound is refused just if it has fewer than three ticks or a stray one, and
   the first stray one is named.
+- Every gap of more than 10 missed ticks that slips by more than `--max-slip` is a stop.
 - If a clock has kept one exact rate since its last stop, in beat or not, a gap's slip is just what
   the clock was set forward or back by in it. So if it was left alone, there's none.
 - A gap is never given the wrong number of beats, unless the clock gained or lost three quarters of

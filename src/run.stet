@@ -6,13 +6,11 @@ part proofs/run
 
 import masks
 import ./beat { Beat, MaxMissed, is_counted, is_near, nearest_beats }
-import ./slip
 import ./slots { Slots, Span }
 import ./times { Nanos, Zeros, gaps_in, is_rising }
 
-// A longer gap ends the run, so that Timing gets to check it, and a few ticks can't take much
-// memory.
-pub const max_empty_slots = slip.max_briefly_missed
+// A longer gap ends the run, so that a few ticks can't take much memory.
+pub const max_empty_slots = 31
 
 pub type Run {
   pub readonly first: Nanos,

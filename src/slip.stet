@@ -3,6 +3,8 @@
 // beats earlier, so it doesn't matter if the clock is out of beat.
 part proofs/slip
 
+import parallel
+import ./slots { Slots }
 import ./times { Nanos }
 import ./timing { Stretch }
 
@@ -20,6 +22,21 @@ pub spec fn is_on_time(row: [Nanos?], end: Int, tick: Nanos, max_slip: Duration)
   // It's multiplied by a - b, so that nothing is rounded.
   slip = ((tick - time_at(row, a)) * (a - b) - (end - a) * elapsed).abs()
   slip <= 1000 * max_slip.micros() * (a - b) and 4 * slip < elapsed
+}
+
+// Each long gap in the row that ends at this slot or later is on time.
+pub spec fn has_no_slip(row: [Nanos?], from: Int, max_slip: Duration) -> Bool {
+  every end, found in row {
+    if end >= from and found is some(tick) and ends_long_gap(row, end) {
+      is_on_time(row, end, tick, max_slip)
+    }
+  }
+}
+
+pub spec fn ends_long_gap(row: [Nanos?], end: Int) -> Bool {
+  opaque
+
+  10 < end < row.size and row[end] is not none and every slot in end - 11..end { row[slot] is none }
 }
 
 spec fn time_at(row: [Nanos?], slot: Int) -> Int {
@@ -107,6 +124,68 @@ pub fn is_allowed(stretch: Stretch, end: Tick, max_slip: Duration) -> Bool {
   (beats, elapsed) = (i128(a.beat - b.beat), i128(a.time - b.time))
   slip = ((end.time - a.time) * beats - ahead * elapsed).abs()
   slip <= 1000 * i128(max_slip.micros()) * beats and 4 * slip < elapsed
+}
+
+// Tells whether every long gap within the stretch's last run is allowed.
+pub fn allows_last_run(stretch: Stretch, max_slip: Duration) -> Bool {
+  proved require timing.are_in_order(stretch.runs, stretch.starts) and stretch.runs.size > 0
+  claim if result {
+    has_no_slip(stretch.row(), stretch.starts[stretch.runs.size - 1] + shortest_long_gap, max_slip)
+  }
+
+  last = stretch.runs.size - 1
+  (start, held) = (stretch.starts[last], stretch.runs[last].slots)
+  ends = ends_of_long_gaps(held)
+  allowed = parallel.map(ends, end => {
+    is_allowed(stretch, Tick { beat: start + end, time: held.time(end) }, max_slip)
+  })
+
+  proof timing.size_of_row(stretch.runs, stretch.starts)
+  proof timing.run_in_row(stretch.runs, stretch.starts, last)
+  proof if not allowed.has(false) {
+    run_has_no_slip(stretch.row(), start, held.row, ends, max_slip)
+  }
+
+  not allowed.has(false)
+}
+
+const shortest_long_gap = max_briefly_missed + 1
+
+// Looks back from the first slot where one could end, so most slots are never looked at.
+fn ends_of_long_gaps(held: Slots) -> List<Size> {
+  claim every slot in 0..held.size {
+    if ends_long_gap(held.row, slot) { result.has(slot) }
+  }
+
+  var ends = List<Size>(), end: Size = shortest_long_gap
+  while end < held.size {
+    invariant end >= shortest_long_gap
+    invariant every slot in 0..end {
+      if ends_long_gap(held.row, slot) { ends.has(slot) }
+    }
+
+    var start = end
+    while end - start < shortest_long_gap and not held.is_filled(start - 1) { start -= 1 }
+
+    if end - start < shortest_long_gap {
+      end = start + shortest_long_gap
+      continue
+    }
+
+    while not held.is_filled(end) {
+      invariant end >= shortest_long_gap
+      invariant every slot in 0..end {
+        if ends_long_gap(held.row, slot) { ends.has(slot) }
+      }
+
+      end += 1
+    }
+
+    ends.push(end)
+    end += 1
+  }
+
+  ends
 }
 
 // These two look only at `last`, and at every other beat before it.

@@ -224,7 +224,7 @@ pub fn Timing.of(take log: Log, limits: Limits) -> Timing {
   }
 
   is_cut_short = log.is_cut_short
-  var runs = log.into_runs()
+  runs = log.into_runs()
   ticks = runs.sum(each => each.tick_count)
   proof run.counts_add_up(runs)
   proof run.ends_of_runs(runs)
@@ -233,10 +233,19 @@ pub fn Timing.of(take log: Log, limits: Limits) -> Timing {
   span = runs[runs.size - 1].last - runs[0].first
   usual = beat.find(runs)
   refuse_strays(runs, usual)
-  runs = recount(runs, usual, limits.max_missed)
-  (starts, stretches) = join(runs, usual, limits)
-  missed = stretches.sum(stretch => stretch.size) - ticks
-  timing = Timing { beat: usual, runs, starts, stretches, ticks, missed, span, is_cut_short }
+  joined = join(recount(runs, usual, limits.max_missed), usual, limits)
+  missed = joined.stretches.sum(stretch => stretch.size) - ticks
+  timing = Timing {
+    beat: usual,
+    runs: take joined.runs,
+    starts: take joined.starts,
+    stretches: take joined.stretches,
+    ticks,
+    missed,
+    span,
+    is_cut_short,
+  }
+
   proof {
     rows_are_known(timing, plain_rows(logged, usual, limits))
     rows_rise(logged, usual, limits)
@@ -272,6 +281,15 @@ pub proof fn sound_log_is_accepted(log: Log, limits: Limits, real: Beat) {
   } by {
     beat.mostly_single_means_no_stray(gaps, found, real)
   }
+}
+
+// Samples are only taken within a row, so none crosses a long gap that slipped too far.
+pub proof fn no_row_has_a_slip(log: Log, limits: Limits) {
+  claim if Timing.of(log, limits) returns timing {
+    every row in timing.rows() { slip.has_no_slip(row, 0, limits.max_slip) }
+  }
+
+  if Timing.of(log, limits) returns timing { rows_have_no_slip(log.ticks(), timing.beat, limits) }
 }
 
 // This comes before any counting, since a damaged log's beat may cut it into a run for each tick.
@@ -328,14 +346,20 @@ spec fn are_counted(runs: [Run], usual: Beat, max_missed: Int) -> Bool {
   every each in runs { each.is_counted_by(usual, max_missed) }
 }
 
-// Returns runs of the same ticks, whose gaps all have the counts that this beat gives them.
-fn recount(take runs: List<Run>, usual: Beat, max_missed: MaxMissed) -> List<Run> {
+spec fn ticks_of_groups(groups: [List<Run>]) -> List<Nanos> {
+  groups.flat_map(group => all_ticks(group))
+}
+
+// Returns runs of the same ticks, in groups, whose gaps all have the counts that this beat gives
+// them.
+fn recount(take runs: List<Run>, usual: Beat, max_missed: MaxMissed) -> List<List<Run>> {
   spec given = old runs
-  claim all_ticks(result) == all_ticks(given) and are_counted(result, usual, max_missed)
+  claim ticks_of_groups(result) == all_ticks(given)
+  claim every group in result { are_counted(group, usual, max_missed) }
 
-  if runs.all(each => each.holds_for(usual, max_missed)) { return runs }
+  if runs.all(each => each.holds_for(usual, max_missed)) { return [runs] }
 
-  var groups = List<List<Run>>(), all = List<Run>()
+  var groups = List<List<Run>>()
   for i, each in take runs {
     invariant groups.size == i and every k in 0..i { identical(groups[k], [given[k]]) }
 
@@ -351,81 +375,153 @@ fn recount(take runs: List<Run>, usual: Beat, max_missed: MaxMissed) -> List<Run
     }
   })
 
-  all.reserve_exact(groups.sum(group => group.size))
-  for i, group in take groups {
-    invariant all_ticks(all) == all_ticks(given[..i]) and are_counted(all, usual, max_missed)
+  proof groups_keep_ticks(groups, given)
+  groups
+}
 
-    proof run.next_run(given, i)
-    proof run.runs_join(all, group)
-    all.append(group)
+fn join(take groups: List<List<Run>>, usual: Beat, limits: Limits) -> Joined {
+  spec given = old groups
+  proved require every group in groups { are_counted(group, usual, limits.max_missed) }
+  claim result.holds(ticks_of_groups(given), usual, limits)
+
+  var joined = Joined {}
+  joined.runs.reserve_exact(groups.sum(group => group.size))
+  for i, group in take groups {
+    invariant joined.holds(ticks_of_groups(given[..i]), usual, limits)
+
+    joined.add_all(group, usual, limits)
   }
 
   prove given[..given.size] == given
-  all
+  joined
 }
 
-// Returns where each run starts in its stretch, and the stretches.
-fn join(runs: [Run], usual: Beat, limits: Limits) -> (List<Size>, List<Extent>) {
-  proved require runs.size > 0 and are_counted(runs, usual, limits.max_missed)
-  claim have_rows(result.1, runs, result.0, plain_rows(all_ticks(runs), usual, limits))
+// Runs that have been put in stretches, and where each starts in its own.
+type Joined { runs: List<Run> = [], starts: List<Size> = [], stretches: List<Extent> = [] }
 
-  var starts = List<Size>(), stretches = List<Extent>()
-  var stretch = Extent { first_run: 0, run_count: 0, size: 0 }
-  for i, next in runs {
-    invariant starts.size == i and stretch.first_run + stretch.run_count == i
-    invariant if i == 0 {
-      stretches.is_empty() and stretch.size == 0
-    } else {
-      stretch.run_count > 0
-        and have_rows(
-          stretches + [stretch],
-          runs,
-          starts,
-          plain_rows(all_ticks(runs[..i]), usual, limits),
-        )
+spec fn Joined.holds(self, ticks: [Nanos], usual: Beat, limits: Limits) -> Bool {
+  all_ticks(@runs) == ticks and @has_rows(plain_rows(ticks, usual, limits))
+}
+
+spec fn Joined.has_rows(self, rows: [List<Nanos?>]) -> Bool {
+  @starts.size == @runs.size
+    and have_rows(@stretches, @runs, @starts, rows)
+    and if @stretches.last() is some(open) {
+      open.run_count > 0 and open.first_run + open.run_count == @runs.size
     }
+}
 
-    spec (done, open) = (stretches, stretch)
-    spec rows = plain_rows(all_ticks(runs[..i]), usual, limits)
-    if i > 0 {
-      gap = next.first - runs[i - 1].last
-      first = stretch.first_run
-      so_far = Stretch { runs: runs[first..i], starts: starts[first..i], size: stretch.size }
-      proof open_stretch_has_row(runs, starts, done, open, rows)
-      match beat.measure(gap, usual, limits.max_missed) {
-        :counted(beats, _)
-          if beats - 1 <= max_briefly_missed
-            or slip.is_allowed(
-              so_far,
-              Tick { beat: stretch.size + beats - 1, time: next.first },
-              limits.max_slip,
-            ) => stretch.size += beats - 1
-        :counted(_, _) | :uncountable => {
-          stretches.push(stretch)
-          stretch = Extent { first_run: i, run_count: 0, size: 0 }
-        }
-        :too_short => panic("a log with a stray tick was refused")
+fn Joined.add_all(edit self, take more: List<Run>, usual: Beat, limits: Limits) {
+  spec before = all_ticks(old @runs)
+  spec given = old more
+  proved require @holds(all_ticks(@runs), usual, limits)
+    and are_counted(more, usual, limits.max_missed)
+  claim @holds(before + all_ticks(given), usual, limits)
+
+  for i, next in take more {
+    invariant @holds(before + all_ticks(given[..i]), usual, limits)
+
+    proof run.next_run(given, i)
+    if @try_add(next, usual, limits) is some(slipped) {
+      // A stop has to be between two runs.
+      brief: MaxMissed = min(limits.max_missed, max_briefly_missed)
+      parts = run.split(slipped.slots.ticks(), slipped.slots.zeros, usual, brief)
+      prove every part in parts { part.is_counted_by(usual, limits.max_missed) } by {
+        counted_by_more(part, usual, brief, limits.max_missed)
       }
-    }
 
-    spec (earlier, start) = (starts, stretch.size)
-    starts.push(stretch.size)
-    stretch.size += next.size()
-    stretch.run_count += 1
-    proof rows_of_next_run(runs, i, usual, limits)
-    proof if i == 0 {} else if goes_on(
-      rows[done.size],
-      runs[i - 1].last,
-      next.first,
-      usual,
-      limits,
-    ) {
-      continues_stretch(runs, earlier, done, rows, open, start, stretch)
-    } else {
-      begins_stretch(runs, earlier, done + [open], rows, stretch)
+      @add_all(parts, usual, limits)
     }
   }
 
-  stretches.push(stretch)
-  (starts, stretches)
+  prove given[..given.size] == given
+}
+
+// Gives the run back if a gap within it slips. Runs aren't cut at every long gap beforehand, since
+// short ones are many times slower to sum.
+fn Joined.try_add(edit self, take next: Run, usual: Beat, limits: Limits) -> Run? {
+  spec was = old self
+  spec given = old next
+  proved require @holds(all_ticks(@runs), usual, limits)
+    and next.is_counted_by(usual, limits.max_missed)
+  claim if result is some(slipped) {
+    identical(slipped, given) and identical(self, was)
+  } else {
+    @holds(all_ticks(was.runs) + given.ticks(), usual, limits)
+  }
+
+  is_brief = next.holds_for(usual, max_briefly_missed)
+  (count, open) = (@stretches.size, @stretches.last())
+  @push(next, usual, limits)
+  spec rows = rows_with_run(was.runs, given, usual, limits)
+  proof last_run_ends_row(self, rows)
+  if is_brief or slip.allows_last_run(@last_stretch(), limits.max_slip) {
+    proof rows_of_next_run(was.runs, given, usual, limits)
+    return none
+  }
+
+  @stretches.truncate(count)
+  if open is some(extent) { @stretches[count - 1] = extent }
+  _ = @starts.pop()
+  @runs.pop()
+}
+
+// Goes only by the gap before the run.
+fn Joined.push(edit self, take next: Run, usual: Beat, limits: Limits) {
+  spec was = old self
+  spec given = old next
+  proved require @holds(all_ticks(@runs), usual, limits)
+  claim identical(@runs, was.runs + [given])
+    and @has_rows(rows_with_run(was.runs, given, usual, limits))
+
+  spec rows = plain_rows(all_ticks(@runs), usual, limits)
+  proof more_runs(@runs, next, @starts, @stretches, rows)
+  if @beat_of(next.first, usual, limits) is some(start) {
+    edit open = @stretches[@stretches.size - 1]
+    open.run_count += 1
+    open.size = start + next.size()
+    spec (done, before) =
+      (was.stretches[..was.stretches.size - 1], was.stretches[was.stretches.size - 1])
+    prove done + [before] == was.stretches
+    proof continues_stretch(was.runs + [given], was.starts, done, rows, before, start, open)
+    prove @stretches == done + [@stretches[done.size]]
+    @starts.push(start)
+  } else {
+    extent = Extent { first_run: @runs.size, run_count: 1, size: next.size() }
+    proof begins_stretch(was.runs + [given], was.starts, was.stretches, rows, extent)
+    @stretches.push(extent)
+    @starts.push(0)
+  }
+
+  @runs.push(next)
+}
+
+// Returns the next tick's beat in the last stretch, or none if it begins a new one.
+fn Joined.beat_of(self, time: Nanos, usual: Beat, limits: Limits) -> Size? {
+  spec rows = plain_rows(all_ticks(@runs), usual, limits)
+  spec previous = all_ticks(@runs).last() else 0
+  proved require @holds(all_ticks(@runs), usual, limits)
+  claim (result is not none)
+    == (rows.last() is some(row) and goes_on(row, previous, time, usual, limits))
+  claim if result is some(start) {
+    start == rows[rows.size - 1].size + nearest_beats(time - previous, usual) - 1
+      and start >= rows[rows.size - 1].size == @stretches[rows.size - 1].size
+  }
+
+  proof run.ends_of_runs(@runs)
+  before = try @runs.last()
+  proof last_run_ends_row(self, rows)
+  :counted(beats, _) = beat.measure(time - before.last, usual, limits.max_missed) else return none
+  so_far = @last_stretch()
+  end = Tick { beat: so_far.size + beats - 1, time }
+  if beats - 1 <= max_briefly_missed or slip.is_allowed(so_far, end, limits.max_slip) {
+    end.beat
+  } else {
+    none
+  }
+}
+
+fn Joined.last_stretch(self) -> Stretch {
+  open = @stretches[@stretches.size - 1]
+  Stretch { runs: @runs[open.first_run..], starts: @starts[open.first_run..], size: open.size }
 }

@@ -74,6 +74,13 @@ test "being out of beat doesn't turn a long gap into a stop" {
     == missed
 }
 
+// Cutting at each of them would give the same answer, over ten times as slowly.
+test "long gaps that are on time don't cut a run up" {
+  ticks = List.filled_by(2000, i => i).filter(i => i % 100 < 80).map(i => 1000 * i)
+  found = Timing.of(logs.of(ticks), Limits {})
+  expect found.runs.size == 1 and found.missed == 380
+}
+
 test "a stray tick is refused" {
   expect errors_of([0, 100, 200, 300, 302, 402]) fails :stray_tick(302, 2, 100)
 }

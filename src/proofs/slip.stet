@@ -41,3 +41,95 @@ proof fn slip_between(clock: ExactClock, b: Int, a: Int, end: Int, tick: Int, li
   prove 2 * (clock.due(end) - clock.due(a)) == (end - a) * period
   prove scaled == slip * (a - b)
 }
+
+proof fn run_has_no_slip(
+  row: [Nanos?],
+  start: Int,
+  held: [Nanos?],
+  ends: [Size],
+  max_slip: Duration,
+) {
+  require 0 <= start <= row.size, row[start..] == held
+  require every slot in 0..held.size {
+    if ends_long_gap(held, slot) {
+      any end in ends { end == slot }
+    }
+  }
+
+  require every end in ends {
+    if held.get(end) is some(some(tick)) { is_on_time(row, start + end, tick, max_slip) }
+  }
+
+  claim has_no_slip(row, start + shortest_long_gap, max_slip)
+
+  prove every end in start + shortest_long_gap..row.size {
+    if ends_long_gap(row, end) { ends_long_gap(held, end - start) }
+  } by {
+    unfold ends_long_gap(row, end)
+    unfold ends_long_gap(held, end - start)
+  }
+}
+
+// What comes after a gap has no part in judging it.
+pub proof fn only_earlier_ticks_matter(
+  row: [Nanos?],
+  size: Int,
+  end: Int,
+  tick: Nanos,
+  max_slip: Duration,
+) {
+  require 0 <= size <= row.size, end <= row.size, every slot in size..end { row[slot] is none }
+  claim is_on_time(row[..size], end, tick, max_slip) == is_on_time(row, end, tick, max_slip)
+
+  same_ticks_are_found(row, size, end - 2)
+  if latest(row, end - 2) is some(a) {
+    same_ticks_are_found(row, size, a - (end - a))
+    same_ticks_are_found(row, size, a - 2)
+  }
+
+  unfold is_on_time(row, end, tick, max_slip)
+  unfold is_on_time(row[..size], end, tick, max_slip)
+}
+
+proof fn same_ticks_are_found(row: [Nanos?], size: Int, last: Int) {
+  require 0 <= size <= row.size, last < row.size, every slot in size..=last { row[slot] is none }
+  decreases last + 2
+  claim latest(row[..size], last) == latest(row, last)
+  claim earliest(row[..size], last) == earliest(row, last)
+
+  if last >= 0 { same_ticks_are_found(row, size, last - 2) }
+}
+
+pub proof fn next_gap(row: [Nanos?], missed: Int, tick: Nanos, from: Int, max_slip: Duration) {
+  require missed >= 0, row.last() is some(some(_))
+
+  spec (longer, end) = (row + slots.missed(missed) + [some(tick)], row.size + missed)
+  claim has_no_slip(longer, from, max_slip)
+    == (has_no_slip(row, from, max_slip)
+      and (end < from or missed <= max_briefly_missed or is_on_time(row, end, tick, max_slip)))
+
+  prove longer[..row.size] == row
+  prove longer[end] == tick
+  only_earlier_ticks_matter(longer, row.size, end, tick, max_slip)
+  prove ends_long_gap(longer, end) == (missed > max_briefly_missed) by {
+    prove longer[row.size - 1] is not none
+    unfold ends_long_gap(longer, end)
+  }
+
+  prove every slot in 0..row.size {
+    longer[slot] == row[slot] and ends_long_gap(longer, slot) == ends_long_gap(row, slot)
+  } by {
+    unfold ends_long_gap(longer, slot)
+    unfold ends_long_gap(row, slot)
+  }
+
+  prove every slot in 0..row.size {
+    if row[slot] is some(time) {
+      is_on_time(longer, slot, time, max_slip) == is_on_time(row, slot, time, max_slip)
+    }
+  } by {
+    if row[slot] is some(time) {
+      only_earlier_ticks_matter(longer, row.size, slot, time, max_slip)
+    }
+  }
+}

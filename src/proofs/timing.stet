@@ -35,7 +35,7 @@ proof fn counted_has_no_stray(part: Run, usual: Beat, max_missed: Int) {
   claim has_no_stray(ticks, usual)
 
   prove every k in 1..ticks.size { 4 * (ticks[k] - ticks[k - 1]) >= 3 * usual } by {
-    counted_is_not_short(gaps_in(ticks)[k - 1], usual, min(max_missed, max_briefly_missed))
+    counted_is_not_short(gaps_in(ticks)[k - 1], usual, min(max_missed, run.max_empty_slots))
   }
 }
 
@@ -44,75 +44,188 @@ proof fn counted_is_not_short(gap: Int, usual: Beat, max_missed: Int) {
   claim 4 * gap >= 3 * usual
 }
 
-proof fn brief_gap_is_counted(gap: Int, usual: Beat, max_missed: Int) {
-  require is_counted(gap, usual, min(max_missed, max_briefly_missed))
-  claim is_counted(gap, usual, max_missed) and nearest_beats(gap, usual) - 1 <= max_briefly_missed
+proof fn gap_is_counted_by_more(gap: Int, usual: Beat, fewer: Int, more: Int) {
+  require is_counted(gap, usual, fewer), fewer <= more
+  claim is_counted(gap, usual, more) and 0 <= nearest_beats(gap, usual) - 1 <= fewer
 }
 
-// Ticks whose gaps are all brief and counted stay together, on the row that the first of them goes
-// on.
-proof fn counted_ticks_stay_together(before: [Nanos], ticks: [Nanos], usual: Beat, limits: Limits) {
-  require ticks.size > 0,
-    every i in 1..ticks.size {
-      is_counted(ticks[i] - ticks[i - 1], usual, min(limits.max_missed, max_briefly_missed))
-    }
+proof fn counted_by_more(part: Run, usual: Beat, fewer: Int, more: Int) {
+  require part.is_counted_by(usual, fewer), fewer <= more
+  claim part.is_counted_by(usual, more) and part.slots.row == run.placed(part.ticks(), usual)
+  claim are_within(part.ticks(), usual, fewer)
 
+  (gaps, most) = (gaps_in(part.ticks()), run.max_empty_slots)
+  unfold part.is_counted_by(usual, fewer)
+  prove every gap in gaps { is_counted(gap, usual, min(more, most)) } by {
+    gap_is_counted_by_more(gap, usual, min(fewer, most), min(more, most))
+  }
+
+  prove every i in 1..part.ticks().size {
+    is_counted(part.ticks()[i] - part.ticks()[i - 1], usual, fewer)
+  } by {
+    gap_is_counted_by_more(gaps[i - 1], usual, min(fewer, most), fewer)
+  }
+}
+
+spec fn are_within(ticks: [Nanos], usual: Beat, max_missed: Int) -> Bool {
+  every i in 1..ticks.size { is_counted(ticks[i] - ticks[i - 1], usual, max_missed) }
+}
+
+// No long gap slips within the last so many slots of the last row.
+spec fn ends_without_slip(rows: [List<Nanos?>], count: Int, limits: Limits) -> Bool {
+  rows.last() is some(row)
+    and slip.has_no_slip(row, row.size - count + max_briefly_missed + 1, limits.max_slip)
+}
+
+// Ticks whose gaps are all counted, and don't slip, stay together on the row that the first of them
+// goes on.
+proof fn counted_ticks_stay_together(before: [Nanos], ticks: [Nanos], usual: Beat, limits: Limits) {
+  require ticks.size > 0, are_within(ticks, usual, limits.max_missed)
+
+  spec placed = run.placed(ticks, usual)
+  spec rows = plain_rows(before, usual, limits)
+  spec joined = after_gap(rows, before.last() else 0, ticks[0], usual, limits, placed)
+
+  require are_within(ticks, usual, max_briefly_missed)
+    or ends_without_slip(joined, placed.size, limits)
   decreases ticks.size
 
-  spec rows = plain_rows(before, usual, limits)
-  claim plain_rows(before + ticks, usual, limits)
-    == after_gap(rows, before.last() else 0, ticks[0], usual, limits, run.placed(ticks, usual))
+  claim plain_rows(before + ticks, usual, limits) == joined
 
   (most, last) = (ticks[..ticks.size - 1], ticks[ticks.size - 1])
-  if most.is_empty() {} else {
+  prove (before + ticks)[..before.size + most.size] == before + most
+  if most.last() is some(previous) {
+    (fewer, missed) = (run.placed(most, usual), nearest_beats(last - previous, usual) - 1)
+    shorter = after_gap(rows, before.last() else 0, ticks[0], usual, limits, fewer)
+    row = shorter[shorter.size - 1]
+    gap_is_counted_by_more(last - previous, usual, limits.max_missed, limits.max_missed)
+    prove placed == fewer + slots.missed(missed) + [some(last)]
+    prove fewer.last() is some(some(_))
+    last_row_grows(rows, before.last() else 0, ticks[0], usual, limits, fewer, missed, last)
+    if are_within(ticks, usual, max_briefly_missed) {
+      gap_is_counted_by_more(last - previous, usual, max_briefly_missed, max_briefly_missed)
+    } else {
+      slip.next_gap(
+        row,
+        missed,
+        last,
+        row.size - fewer.size + max_briefly_missed + 1,
+        limits.max_slip,
+      )
+    }
+
+    prove goes_on(row, previous, last, usual, limits)
     counted_ticks_stay_together(before, most, usual, limits)
-    brief_gap_is_counted(last - most[most.size - 1], usual, limits.max_missed)
-    unfold after_gap(
-      plain_rows(before + most, usual, limits),
-      most[most.size - 1],
-      last,
-      usual,
-      limits,
-      [last],
-    )
+    unfold after_gap(shorter, previous, last, usual, limits, [last])
   }
 }
 
-proof fn rows_of_next_run(runs: [Run], i: Int, usual: Beat, limits: Limits) {
-  require 0 <= i < runs.size, runs[i].is_counted_by(usual, limits.max_missed)
+proof fn last_row_grows(
+  rows: [List<Nanos?>],
+  previous: Nanos,
+  next: Nanos,
+  usual: Beat,
+  limits: Limits,
+  more: [Nanos?],
+  missed: Int,
+  last: Nanos,
+) {
+  require more.last() is some(some(_))
 
-  spec rows = plain_rows(all_ticks(runs[..i]), usual, limits)
-  spec next = plain_rows(all_ticks(runs[..i + 1]), usual, limits)
-  claim (i > 0) == (rows.size > 0)
-  claim if i > 0 and goes_on(rows[rows.size - 1], runs[i - 1].last, runs[i].first, usual, limits) {
-    next
-      == rows[..rows.size - 1] + [
-        rows[rows.size - 1]
-          + slots.missed(nearest_beats(runs[i].first - runs[i - 1].last, usual) - 1)
-          + runs[i].slots.row,
-      ]
-  } else {
-    next == rows + [runs[i].slots.row]
-  }
-
-  (before, ticks) = (all_ticks(runs[..i]), runs[i].ticks())
-  run.ends_of_runs(runs[..i])
-  counted_ticks_stay_together(before, ticks, usual, limits)
+  spec shorter = after_gap(rows, previous, next, usual, limits, more)
+  spec row = shorter[shorter.size - 1]
+  claim row.last() is some(some(_))
+  claim after_gap(rows, previous, next, usual, limits, more + slots.missed(missed) + [some(last)])
+    == shorter[..shorter.size - 1] + [row + slots.missed(missed) + [some(last)]]
 }
 
-proof fn open_stretch_has_row(
+spec fn rows_with_run(runs: [Run], next: Run, usual: Beat, limits: Limits) -> List<List<Nanos?>> {
+  before = all_ticks(runs)
+  after_gap(
+    plain_rows(before, usual, limits),
+    before.last() else 0,
+    next.first,
+    usual,
+    limits,
+    next.slots.row,
+  )
+}
+
+proof fn rows_of_next_run(runs: [Run], next: Run, usual: Beat, limits: Limits) {
+  spec rows = rows_with_run(runs, next, usual, limits)
+
+  require next.is_counted_by(usual, limits.max_missed)
+  require next.is_counted_by(usual, max_briefly_missed)
+    or ends_without_slip(rows, next.slots.size, limits)
+
+  claim all_ticks(runs + [next]) == all_ticks(runs) + next.ticks()
+  claim plain_rows(all_ticks(runs) + next.ticks(), usual, limits) == rows
+
+  counted_by_more(next, usual, limits.max_missed, limits.max_missed)
+  if next.is_counted_by(usual, max_briefly_missed) {
+    counted_by_more(next, usual, max_briefly_missed, max_briefly_missed)
+  }
+
+  counted_ticks_stay_together(all_ticks(runs), next.ticks(), usual, limits)
+}
+
+proof fn rows_have_no_slip(ticks: [Nanos], usual: Beat, limits: Limits) {
+  decreases ticks.size
+  claim every row in plain_rows(ticks, usual, limits) {
+    row.last() is some(some(_)) and slip.has_no_slip(row, 0, limits.max_slip)
+  }
+
+  if ticks.size > 1 {
+    (before, previous, last) =
+      (ticks[..ticks.size - 1], ticks[ticks.size - 2], ticks[ticks.size - 1])
+    rows = plain_rows(before, usual, limits)
+    rows_have_no_slip(before, usual, limits)
+    prove slip.has_no_slip([last], 0, limits.max_slip)
+    if goes_on(rows[rows.size - 1], previous, last, usual, limits) {
+      slip.next_gap(
+        rows[rows.size - 1],
+        nearest_beats(last - previous, usual) - 1,
+        last,
+        0,
+        limits.max_slip,
+      )
+    }
+
+    unfold after_gap(rows, previous, last, usual, limits, [last])
+  }
+}
+
+proof fn groups_keep_ticks(groups: [List<Run>], runs: [Run]) {
+  require groups.size == runs.size, every i, group in groups { all_ticks(group) == runs[i].ticks() }
+  decreases runs.size
+  claim ticks_of_groups(groups) == all_ticks(runs)
+
+  if runs.size > 0 {
+    groups_keep_ticks(groups[..runs.size - 1], runs[..runs.size - 1])
+  }
+}
+
+proof fn last_run_ends_row(joined: Joined, rows: [List<Nanos?>]) {
+  require joined.has_rows(rows), rows.size > 0
+
+  spec (open, row) = (joined.stretches[rows.size - 1], rows[rows.size - 1])
+  spec (runs, starts) = (joined.runs[open.first_run..], joined.starts[open.first_run..])
+  claim are_in_order(runs, starts) and row_of(runs, starts) == row
+  claim open.size == row.size == starts[runs.size - 1] + runs[runs.size - 1].slots.size
+
+  unfold open.has_row(joined.runs, joined.starts, row)
+  size_of_row(runs, starts)
+}
+
+proof fn more_runs(
   runs: [Run],
+  next: Run,
   starts: [Size],
-  done: [Extent],
-  open: Extent,
+  extents: [Extent],
   rows: [List<Nanos?>],
 ) {
-  require have_rows(done + [open], runs, starts, rows), open.run_count > 0
-
-  spec (first, end) = (open.first_run, open.first_run + open.run_count)
-  claim end <= min(runs.size, starts.size) and are_in_order(runs[first..end], starts[first..end])
-  claim row_of(runs[first..end], starts[first..end]) == rows[done.size]
-  claim open.size == rows[done.size].size and open.size > 0
+  require have_rows(extents, runs, starts, rows)
+  claim have_rows(extents, runs + [next], starts, rows)
 }
 
 proof fn more_starts(
