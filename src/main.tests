@@ -157,6 +157,25 @@ test "a log that can't be used gets no report" with scenarios {
   })
 }
 
+test "a log may begin with a byte-order mark" with scenarios {
+  stdout = """
+    6 ticks over 5 s, one every 1 s.
+
+    interval  ticks  samples  deviation     s/day
+         1 s      1        4  0.000e+00  0.000000
+         2 s      2        2  0.000e+00  0.000000
+
+    The log has too few ticks for intervals of 4 s or more.
+
+    """
+  with_tool(() => {
+    scenarios.write_file("ticks.log", "\u{feff}# hall clock\r\n0\r\n1\r\n2\r\n3\r\n4\r\n5\r\n")
+    expect run_command("report ticks.log") == CommandResult { stdout }
+    expect run_command("report", input: "\u{feff}0\n1\n\u{feff}2\n3\n")
+      == refusal(1, "line 3: expected a time in seconds, such as 12.345, from 0 to 9000000000")
+  })
+}
+
 test "an invented log can be reported on" with scenarios {
   with_tool(() => {
     log = run_command("invent --ticks 100 --beat 750ms --jitter 0s --gain 0 --drift 0").stdout
