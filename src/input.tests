@@ -22,23 +22,50 @@ fn any_log(edit rng: random.Rng, lines: Int) -> Text {
   text + (rng.choice(["", "999", "# the end"]) else "")
 }
 
-fn outcome(read: fn() -> Log fails BadLine | io.Error) -> Text {
+fn outcome(read: fn() -> Log fails BadLine | io.Error | streams.LineTooLong) -> Text {
   log = read() catch BadLine(line) { return "{line}" }
   "{logs.ticks(log)} {log.is_cut_short}"
+}
+
+fn whole_outcome(text: [u8]) -> Text {
+  outcome(() => {
+    var log = Log.new()
+    log.add(Piece.parse(text).section())
+    log
+  })
 }
 
 test "a file reads the same in pieces as whole" (seed: Int, lines: u8, piece_size: u8) {
   var rng = random.new(seed)
   text = any_log(edit rng, lines)
   Fs.files["log"] = copy text.bytes
-  whole = outcome(() => {
-    var log = Log.new()
-    log.add(Piece.parse(text).section())
-    log
-  })
-
   size = each(Int(piece_size) + 7, 2000)
-  expect outcome(() => read_file(io.open("log"), text.size, size, 1, 3)) == whole
+  expect outcome(() => read_file(io.open("log"), text.size, size, 1, 3)) == whole_outcome(text)
+}
+
+fn expect_both_ways(contents: [u8], piece_size: Size, expected: Str) {
+  Fs.files["log"] = copy contents
+  expect outcome(() => read_file(io.open("log"), contents.size, piece_size, 1, 3)) == expected
+  expect outcome(() => read_log("log")) == expected
+}
+
+const mark = "\u{feff}"
+
+test "a byte-order mark at the start changes nothing" (seed: Int, lines: u8, piece_size: u8) {
+  var rng = random.new(seed)
+  text = each("", "\n", "# hall clock\r\n", "x\n") + any_log(edit rng, lines % 40)
+  expect_both_ways(mark + text, Int(piece_size) + 1, whole_outcome(text))
+}
+
+test "a byte-order mark anywhere else is damage, even at the start of a piece" {
+  (before, number) = each(("{mark}", 1), (" ", 1), ("\n", 2), ("{mark}1\n#{mark}\n", 3))
+  bad = BadLine { number, problem: :not_a_time }
+  expect_both_ways("{before}{mark}2\n", each(1..14), "{bad}")
+}
+
+test "so is part of a byte-order mark" {
+  bad = BadLine { number: 1, problem: :not_a_time }
+  expect_both_ways(concat([mark.bytes[..each(1, 2)], "100\n"]), each(1..5), "{bad}")
 }
 
 test "cores that take turns in any order read the same log" {

@@ -39,6 +39,17 @@ expect_text err 'line 400000:'
 cat large.log | "$PROGRAM" report | cmp - expected
 cat large.log | "$PROGRAM" report /dev/stdin | cmp - expected
 
+# A byte-order mark is skipped in a large file too, and if a pipe brings it in parts.
+{ printf '\357\273\277'; cat large.log; } > marked.log
+"$PROGRAM" report marked.log | cmp - expected
+"$PROGRAM" report < marked.log | cmp - expected
+{ printf '\357'; sleep 1; printf '\273\277'; cat large.log; } | "$PROGRAM" report | cmp - expected
+
+# It's damage at the start of a later piece, which comes after 65,536 lines of eight bytes.
+{ seq 1000001 1065536; printf '\357\273\277'; seq 1065537 1070000; } > damaged.log
+expect_exit 1 sh -c 'cat damaged.log | "$PROGRAM" report'
+expect_text err 'line 65537:'
+
 if [ -e /dev/full ]; then
   expect_exit 3 sh -c '"$PROGRAM" invent > /dev/full'
   expect_text err 'the output is incomplete'
