@@ -1,8 +1,7 @@
 # Notes
 
 ## Open questions about the spec
-- **May a log begin with a byte-order mark?** Some Windows programs write one. Today line 1 is then
-  refused as not being a time, though it looks like one.
+None.
 
 ## Rules that must always hold
 1. Each figure is the one that a plain running sum gives, apart from rounding.

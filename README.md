@@ -39,7 +39,8 @@ missed. Each stop takes about 400 bytes more.
 ## The log
 Each line has one tick's time in seconds, such as `12.345` or `1799193600.123456789`, from any
 starting point. Times are kept to the nanosecond. Blank lines and lines that start with `#` are
-skipped. With no file, `report` reads standard input. The beat is found from the log.
+skipped. So is one UTF-8 byte-order mark at the very start, though anywhere else outside a comment
+it's damage. With no file, `report` reads standard input. The beat is found from the log.
 
 - **Missed ticks** are counted and never filled in. The samples that need one are left out.
 - **A stop** is a gap of more than 1,000 missed ticks (`--max-missed N`), or one that ends more than
@@ -86,7 +87,8 @@ the claims themselves, and their lemmas are in src/proofs/.
   unpacking lose nothing.
 - A log that's refused gets no report.
 
-That all the pieces are added, in order, is only tested. So is cutting up a pipe or a small file.
+That all the pieces are added, in order, is only tested. So are cutting up a pipe or a small file,
+and skipping a byte-order mark.
 
 **Counting the beats**
 - The beat is the mean of the gaps that are near the median. In a long log, a gap from a sample may

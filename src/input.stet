@@ -17,6 +17,9 @@ const read_bytes = 1 << 17
 // The ticks of a smaller file wouldn't fill a huge page on each core.
 const min_bytes_for_huge_pages = 64 << 20
 
+// Some programs write this at the start of a file. The log begins after it.
+const byte_order_mark = "\u{feff}"
+
 // Reads standard input if there's no path.
 pub fn read_log(path: Path?) -> Log {
   file = if path is some(named) {
@@ -55,7 +58,11 @@ locked port Work = Pieces { next, finish, take_all }
 
 // Reads only `size` bytes, in case a logger is still adding to the file.
 fn read_file(file: io.File, size: Size, piece_size: Size, read_size: Size, readers: Int) -> Log {
-  count = size.ceil_div(piece_size)
+  has_mark = file.read_exact(0, min(byte_order_mark.size, size)) is some(first)
+    and first.starts_with(byte_order_mark)
+  origin = if has_mark { byte_order_mark.size } else { 0 }
+  length = size - origin
+  count = length.ceil_div(piece_size)
   with Work = Pieces { count } {
     // Each core uses the same room for all of its pieces, so that stays in its cache.
     cores.each(min(readers, min(count, 256)), _ => {
@@ -63,7 +70,8 @@ fn read_file(file: io.File, size: Size, piece_size: Size, read_size: Size, reade
       var buffer = List.filled(read_size + spare_bytes, u8(0))
       while Work.next() is some(number) {
         start = number * piece_size
-        read_piece(file, size, start, min(start + piece_size, size), edit buffer, edit piece)
+        end = min(start + piece_size, length)
+        read_piece(file, origin, length, start, end, edit buffer, edit piece)
         Work.finish(number, piece.section())
         piece.clear()
       }
@@ -93,9 +101,11 @@ spec fn lines_between(log: [u8], start: Int, end: Int) -> [u8] {
   log[line_start(log, start)..max(line_start(log, start), line_start(log, end))]
 }
 
-// Reads the lines that begin from `start` up to `end`, though the last may run on past that.
+// Reads the lines that begin from `start` up to `end`, though the last may run on past that. The
+// log is `size` bytes of the file from `origin` on, and its places are counted from there.
 fn read_piece(
   file: io.File,
+  origin: Size,
   size: Size,
   start: Size,
   end: Size,
@@ -107,8 +117,9 @@ fn read_piece(
 
   // Each piece begins where the last one ended, so no line is lost or read twice.
   claim every contents: List<u8> {
-    if succeeds and size <= contents.size and io.holds(file.name, contents) {
-      piece.reading() == (old piece).reading().after(lines_between(contents[..size], start, end))
+    if succeeds and origin + size <= contents.size and io.holds(file.name, contents) {
+      piece.reading()
+        == (old piece).reading().after(lines_between(contents[origin..][..size], start, end))
     }
   }
 
@@ -118,23 +129,23 @@ fn read_piece(
   var at: Size = max(start - 1, 0), is_at_line = start == 0
   while at < end and not piece.has_problem() {
     invariant every contents: List<u8> {
-      if size <= contents.size and io.holds(file.name, contents) {
-        has_read(contents[..size], start, end, first, piece.reading(), at, is_at_line)
+      if origin + size <= contents.size and io.holds(file.name, contents) {
+        has_read(contents[origin..][..size], start, end, first, piece.reading(), at, is_at_line)
       }
     }
 
     spec (from, was_at_line, before) = (at, is_at_line, piece.reading())
     edit text = buffer.first_items(size - at)
-    if file.read_at(at, edit text) < text.size { fail file.error(:busy) }
+    if file.read_at(origin + at, edit text) < text.size { fail file.error(:busy) }
 
     skipped = if is_at_line { 0 } else { text.find_or_end('\n') + 1 }
     if skipped > text.size {
       prove every contents: List<u8> {
-        if size <= contents.size and io.holds(file.name, contents) {
-          has_read(contents[..size], start, end, first, before, at + text.size, false)
+        if origin + size <= contents.size and io.holds(file.name, contents) {
+          has_read(contents[origin..][..size], start, end, first, before, at + text.size, false)
         }
       } by {
-        skips_text(contents[..size], start, end, first, before, at, text)
+        skips_text(contents[origin..][..size], start, end, first, before, at, text)
       }
 
       at += text.size
@@ -147,12 +158,12 @@ fn read_piece(
     piece.add_text(lines)
     at += lines.size
     prove every contents: List<u8> {
-      if size <= contents.size and io.holds(file.name, contents) {
-        has_read(contents[..size], start, end, first, piece.reading(), at, true)
+      if origin + size <= contents.size and io.holds(file.name, contents) {
+        has_read(contents[origin..][..size], start, end, first, piece.reading(), at, true)
       }
     } by {
       reads_lines(
-        contents[..size],
+        contents[origin..][..size],
         start,
         end,
         first,
@@ -169,11 +180,11 @@ fn read_piece(
   }
 
   prove every contents: List<u8> {
-    if size <= contents.size and io.holds(file.name, contents) {
-      piece.reading() == first.after(lines_between(contents[..size], start, end))
+    if origin + size <= contents.size and io.holds(file.name, contents) {
+      piece.reading() == first.after(lines_between(contents[origin..][..size], start, end))
     }
   } by {
-    piece_is_read(contents[..size], start, end, first, piece.reading(), at, is_at_line)
+    piece_is_read(contents[origin..][..size], start, end, first, piece.reading(), at, is_at_line)
   }
 }
 
@@ -197,6 +208,9 @@ fn Stream.next_piece(edit self) -> List<u8>? {
 }
 
 fn read_stream(take file: io.Reader) -> Log {
+  _ = file.fill(byte_order_mark.size)
+  if file.buffered().starts_with(byte_order_mark) { file.skip(byte_order_mark.size) }
+
   (log, _) = cores.fold_stream(
     Stream { file, lines: streams.LineReader.new_batching(system.no_limit, piece_bytes) },
     Stream.next_piece,
