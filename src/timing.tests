@@ -157,7 +157,8 @@ fn swinging_ticks(edit rng: random.Rng, seconds_a_day: Int) -> Map<Int, Int> {
 fn expect_real_counts(seed: Int, seconds_a_day: Int) {
   var rng = random.new(seed)
   numbers = swinging_ticks(edit rng, seconds_a_day)
-  found = Timing.of(logs.of(numbers.keys(), rng.between(100, 5000)), Limits {})
+  limits = Limits { max_slip: each(10ms, 250ms) }
+  found = Timing.of(logs.of(numbers.keys(), rng.between(100, 5000)), limits)
   for extent in found.stretches {
     stretch = found.stretch(extent)
     for i, part in stretch.runs {
@@ -165,8 +166,11 @@ fn expect_real_counts(seed: Int, seconds_a_day: Int) {
     }
   }
 
-  // Nor is a steady clock's log cut up.
-  if seconds_a_day == 5 { expect found.stretches.size == 1 }
+  // Nor is a steady clock's log cut up, but for a gap that slips more than is allowed.
+  if seconds_a_day == 5 {
+    expected = if limits.max_slip == 10ms { plain.errors(numbers.keys(), limits).size } else { 1 }
+    expect found.stretches.size == expected
+  }
 }
 
 test "no tick gets the wrong beat, however far the rate has wandered" (seed: Int) {
@@ -175,6 +179,10 @@ test "no tick gets the wrong beat, however far the rate has wandered" (seed: Int
 
 test "nor when the rate is half a beat further off in a gap than it was before it" {
   expect_real_counts(15_038_756_291_235, 250)
+}
+
+test "nor when a slow swing makes a gap slip just over 10 ms" {
+  expect_real_counts(-9_223_371_761_975_820_289, 5)
 }
 
 // The gaps are near the edges of what's counted, and the rate may change partway, so that a piece's
