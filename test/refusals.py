@@ -63,8 +63,9 @@ def stray_ticks(rng, kind):
         "no beat": lambda i: rng.randrange(1, SECOND),
     }[kind]
 
+    # They end early, since two short gaps in a row where they repeat could make those the beat.
     ticks = [0]
-    while ticks[-1] < 1000 * SECOND:
+    while ticks[-1] < 998 * SECOND:
         ticks.append(ticks[-1] + gap_after(len(ticks)) + rng.randrange(jitter))
 
     return ticks[:-1]
