@@ -202,7 +202,6 @@ fn middle_gap(gaps: [Int]) -> Int {
 
   pair = shortest_pair(gaps)
   var low = pair, high = gaps.max() else pair
-  prove gaps.count(gap => gap <= high) == gaps.size
   while low < high {
     invariant pair <= low <= high
     invariant is_long_enough(gaps, high) and not is_long_enough(gaps, low - 1)
@@ -211,7 +210,6 @@ fn middle_gap(gaps: [Int]) -> Int {
     if 2 * count_within(gaps, limit) >= gaps.size { high = limit } else { low = limit + 1 }
   }
 
-  proof middle_is_a_gap(gaps, low)
   low
 }
 
@@ -234,7 +232,6 @@ fn all_gaps(runs: [Run]) -> List<Int> {
     if i > 0 { gaps.push(next.first - runs[i - 1].last) }
     ticks = next.slots.ticks()
     inner = List.filled_by(ticks.size - 1, k => ticks[k + 1] - ticks[k])
-    prove inner == gaps_in(ticks)
     gaps.extend(inner)
   }
 

@@ -144,7 +144,6 @@ fn uncounted(ticks: [Nanos], zeros: Zeros) -> Run {
   claim result.ticks() == ticks
 
   spans = [Span { slot: 0, ticks }]
-  prove slots.row_of(spans) == slots.heard(ticks)
   proof slots.all_are_heard(ticks)
   Run {
     first: ticks[0],

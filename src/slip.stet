@@ -141,7 +141,6 @@ pub fn allows_last_run(stretch: Stretch, max_slip: Duration) -> Bool {
   })
 
   proof timing.size_of_row(stretch.runs, stretch.starts)
-  proof timing.run_in_row(stretch.runs, stretch.starts, last)
   proof if not allowed.has(false) {
     run_has_no_slip(stretch.row(), start, held.row, ends, max_slip)
   }
@@ -159,7 +158,6 @@ fn ends_of_long_gaps(held: Slots) -> List<Size> {
 
   var ends = List<Size>(), end: Size = shortest_long_gap
   while end < held.size {
-    invariant end >= shortest_long_gap
     invariant every slot in 0..end {
       if ends_long_gap(held.row, slot) { ends.has(slot) }
     }
@@ -172,14 +170,7 @@ fn ends_of_long_gaps(held: Slots) -> List<Size> {
       continue
     }
 
-    while not held.is_filled(end) {
-      invariant end >= shortest_long_gap
-      invariant every slot in 0..end {
-        if ends_long_gap(held.row, slot) { ends.has(slot) }
-      }
-
-      end += 1
-    }
+    while not held.is_filled(end) { end += 1 }
 
     ends.push(end)
     end += 1

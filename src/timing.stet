@@ -367,9 +367,6 @@ fn recount(take runs: List<Run>, usual: Beat, max_missed: MaxMissed) -> List<Lis
   }
 
   groups.parallel_each((i, edit group) => {
-    invariant every k in 0..i { is_recount(groups[k], given[k], usual, max_missed) }
-    invariant every k in i..groups.size { identical(groups[k], [given[k]]) }
-
     if not group[0].holds_for(usual, max_missed) {
       group = run.split(group[0].slots.ticks(), group[0].slots.zeros, usual, max_missed)
     }
@@ -386,13 +383,8 @@ fn join(take groups: List<List<Run>>, usual: Beat, limits: Limits) -> Joined {
 
   var joined = Joined {}
   joined.runs.reserve_exact(groups.sum(group => group.size))
-  for i, group in take groups {
-    invariant joined.holds(ticks_of_groups(given[..i]), usual, limits)
+  for group in take groups { joined.add_all(group, usual, limits) }
 
-    joined.add_all(group, usual, limits)
-  }
-
-  prove given[..given.size] == given
   joined
 }
 
@@ -421,9 +413,8 @@ fn Joined.add_all(edit self, take more: List<Run>, usual: Beat, limits: Limits) 
   for i, next in take more {
     invariant @holds(before + all_ticks(given[..i]), usual, limits)
 
-    proof run.next_run(given, i)
     if @try_add(next, usual, limits) is some(slipped) {
-      // A stop has to be between two runs.
+      // A stop has to be between two runs. These have no long gaps, so none is given back.
       brief: MaxMissed = min(limits.max_missed, max_briefly_missed)
       parts = run.split(slipped.slots.ticks(), slipped.slots.zeros, usual, brief)
       prove every part in parts { part.is_counted_by(usual, limits.max_missed) } by {
@@ -433,8 +424,6 @@ fn Joined.add_all(edit self, take more: List<Run>, usual: Beat, limits: Limits) 
       @add_all(parts, usual, limits)
     }
   }
-
-  prove given[..given.size] == given
 }
 
 // Gives the run back if a gap within it slips. Runs aren't cut at every long gap beforehand, since
@@ -482,9 +471,7 @@ fn Joined.push(edit self, take next: Run, usual: Beat, limits: Limits) {
     open.size = start + next.size()
     spec (done, before) =
       (was.stretches[..was.stretches.size - 1], was.stretches[was.stretches.size - 1])
-    prove done + [before] == was.stretches
     proof continues_stretch(was.runs + [given], was.starts, done, rows, before, start, open)
-    prove @stretches == done + [@stretches[done.size]]
     @starts.push(start)
   } else {
     extent = Extent { first_run: @runs.size, run_count: 1, size: next.size() }

@@ -115,5 +115,4 @@ proof fn even_row_gives_real_count(
 
   clock = slip.ExactClock { start: last - (row.size - 1) * own, tick: own, tock: own }
   slip.exact_clock_has_real_slip(clock, row, row.size + beats - 1, next, max_slip)
-  prove clock.due(row.size + beats - 1) == last + beats * own
 }

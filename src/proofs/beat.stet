@@ -48,15 +48,6 @@ spec fn is_shortest_pair(gaps: [Int], pair: Int) -> Bool {
   gaps.has(pair) and (gaps.size < 2 or has_pair(gaps, pair)) and not has_pair(gaps, pair - 1)
 }
 
-proof fn middle_is_a_gap(gaps: [Int], middle: Int) {
-  require is_middle(gaps, middle)
-  claim gaps.has(middle)
-
-  if not gaps.has(middle) {
-    prove gaps.count(gap => gap <= middle) == gaps.count(gap => gap <= middle - 1)
-  }
-}
-
 pub proof fn even_gaps_are_the_beat(gaps: [Int], usual: Beat, found: Beat) {
   require is_beat_of(gaps, found), every gap in gaps { gap == usual }
   claim found == usual

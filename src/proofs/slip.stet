@@ -38,7 +38,6 @@ proof fn slip_between(clock: ExactClock, b: Int, a: Int, end: Int, tick: Int, li
 
   period = clock.tick + clock.tock
   prove 2 * elapsed == (a - b) * period
-  prove 2 * (clock.due(end) - clock.due(a)) == (end - a) * period
   prove scaled == slip * (a - b)
 }
 
@@ -61,13 +60,6 @@ proof fn run_has_no_slip(
   }
 
   claim has_no_slip(row, start + shortest_long_gap, max_slip)
-
-  prove every end in start + shortest_long_gap..row.size {
-    if ends_long_gap(row, end) { ends_long_gap(held, end - start) }
-  } by {
-    unfold ends_long_gap(row, end)
-    unfold ends_long_gap(held, end - start)
-  }
 }
 
 // What comes after a gap has no part in judging it.
@@ -81,14 +73,10 @@ pub proof fn only_earlier_ticks_matter(
   require 0 <= size <= row.size, end <= row.size, every slot in size..end { row[slot] is none }
   claim is_on_time(row[..size], end, tick, max_slip) == is_on_time(row, end, tick, max_slip)
 
-  same_ticks_are_found(row, size, end - 2)
   if latest(row, end - 2) is some(a) {
     same_ticks_are_found(row, size, a - (end - a))
     same_ticks_are_found(row, size, a - 2)
   }
-
-  unfold is_on_time(row, end, tick, max_slip)
-  unfold is_on_time(row[..size], end, tick, max_slip)
 }
 
 proof fn same_ticks_are_found(row: [Nanos?], size: Int, last: Int) {
@@ -109,27 +97,11 @@ pub proof fn next_gap(row: [Nanos?], missed: Int, tick: Nanos, from: Int, max_sl
       and (end < from or missed <= max_briefly_missed or is_on_time(row, end, tick, max_slip)))
 
   prove longer[..row.size] == row
-  prove longer[end] == tick
   only_earlier_ticks_matter(longer, row.size, end, tick, max_slip)
-  prove ends_long_gap(longer, end) == (missed > max_briefly_missed) by {
-    prove longer[row.size - 1] is not none
-    unfold ends_long_gap(longer, end)
-  }
-
-  prove every slot in 0..row.size {
-    longer[slot] == row[slot] and ends_long_gap(longer, slot) == ends_long_gap(row, slot)
-  } by {
-    unfold ends_long_gap(longer, slot)
-    unfold ends_long_gap(row, slot)
-  }
 
   prove every slot in 0..row.size {
     if row[slot] is some(time) {
       is_on_time(longer, slot, time, max_slip) == is_on_time(row, slot, time, max_slip)
-    }
-  } by {
-    if row[slot] is some(time) {
-      only_earlier_ticks_matter(longer, row.size, slot, time, max_slip)
     }
   }
 }

@@ -1,9 +1,5 @@
 part of timing
 
-spec fn is_recount(group: [Run], given: Run, usual: Beat, max_missed: Int) -> Bool {
-  all_ticks(group) == given.ticks() and are_counted(group, usual, max_missed)
-}
-
 proof fn rows_are_known(timing: Timing, rows: [List<Nanos?>]) {
   require have_rows(timing.stretches, timing.runs, timing.starts, rows)
   claim timing.rows() == rows
@@ -18,7 +14,6 @@ proof fn stray_is_first(runs: [Run], i: Int, usual: Beat, at: Nanos, gap: Int) {
 
   (before, ticks, all) = (all_ticks(runs[..i]), runs[i].ticks(), all_ticks(runs))
   run.next_run(runs, i)
-  run.ends_of_runs(runs[..i])
   prove every k in 1..ticks.size {
     if has_no_stray(ticks[..k], usual) {
       has_no_stray(all[..before.size + k], usual)
@@ -44,26 +39,13 @@ proof fn counted_is_not_short(gap: Int, usual: Beat, max_missed: Int) {
   claim 4 * gap >= 3 * usual
 }
 
-proof fn gap_is_counted_by_more(gap: Int, usual: Beat, fewer: Int, more: Int) {
-  require is_counted(gap, usual, fewer), fewer <= more
-  claim is_counted(gap, usual, more) and 0 <= nearest_beats(gap, usual) - 1 <= fewer
-}
-
 proof fn counted_by_more(part: Run, usual: Beat, fewer: Int, more: Int) {
   require part.is_counted_by(usual, fewer), fewer <= more
   claim part.is_counted_by(usual, more) and part.slots.row == run.placed(part.ticks(), usual)
   claim are_within(part.ticks(), usual, fewer)
 
-  (gaps, most) = (gaps_in(part.ticks()), run.max_empty_slots)
-  unfold part.is_counted_by(usual, fewer)
-  prove every gap in gaps { is_counted(gap, usual, min(more, most)) } by {
-    gap_is_counted_by_more(gap, usual, min(fewer, most), min(more, most))
-  }
-
   prove every i in 1..part.ticks().size {
     is_counted(part.ticks()[i] - part.ticks()[i - 1], usual, fewer)
-  } by {
-    gap_is_counted_by_more(gaps[i - 1], usual, min(fewer, most), fewer)
   }
 }
 
@@ -93,18 +75,12 @@ proof fn counted_ticks_stay_together(before: [Nanos], ticks: [Nanos], usual: Bea
   claim plain_rows(before + ticks, usual, limits) == joined
 
   (most, last) = (ticks[..ticks.size - 1], ticks[ticks.size - 1])
-  prove (before + ticks)[..before.size + most.size] == before + most
   if most.last() is some(previous) {
     (fewer, missed) = (run.placed(most, usual), nearest_beats(last - previous, usual) - 1)
     shorter = after_gap(rows, before.last() else 0, ticks[0], usual, limits, fewer)
     row = shorter[shorter.size - 1]
-    gap_is_counted_by_more(last - previous, usual, limits.max_missed, limits.max_missed)
-    prove placed == fewer + slots.missed(missed) + [some(last)]
-    prove fewer.last() is some(some(_))
     last_row_grows(rows, before.last() else 0, ticks[0], usual, limits, fewer, missed, last)
-    if are_within(ticks, usual, max_briefly_missed) {
-      gap_is_counted_by_more(last - previous, usual, max_briefly_missed, max_briefly_missed)
-    } else {
+    if not are_within(ticks, usual, max_briefly_missed) {
       slip.next_gap(
         row,
         missed,
@@ -114,7 +90,6 @@ proof fn counted_ticks_stay_together(before: [Nanos], ticks: [Nanos], usual: Bea
       )
     }
 
-    prove goes_on(row, previous, last, usual, limits)
     counted_ticks_stay_together(before, most, usual, limits)
     unfold after_gap(shorter, previous, last, usual, limits, [last])
   }
@@ -162,9 +137,6 @@ proof fn rows_of_next_run(runs: [Run], next: Run, usual: Beat, limits: Limits) {
   claim plain_rows(all_ticks(runs) + next.ticks(), usual, limits) == rows
 
   counted_by_more(next, usual, limits.max_missed, limits.max_missed)
-  if next.is_counted_by(usual, max_briefly_missed) {
-    counted_by_more(next, usual, max_briefly_missed, max_briefly_missed)
-  }
 
   counted_ticks_stay_together(all_ticks(runs), next.ticks(), usual, limits)
 }
@@ -180,7 +152,6 @@ proof fn rows_have_no_slip(ticks: [Nanos], usual: Beat, limits: Limits) {
       (ticks[..ticks.size - 1], ticks[ticks.size - 2], ticks[ticks.size - 1])
     rows = plain_rows(before, usual, limits)
     rows_have_no_slip(before, usual, limits)
-    prove slip.has_no_slip([last], 0, limits.max_slip)
     if goes_on(rows[rows.size - 1], previous, last, usual, limits) {
       slip.next_gap(
         rows[rows.size - 1],
@@ -190,8 +161,6 @@ proof fn rows_have_no_slip(ticks: [Nanos], usual: Beat, limits: Limits) {
         limits.max_slip,
       )
     }
-
-    unfold after_gap(rows, previous, last, usual, limits, [last])
   }
 }
 
@@ -213,7 +182,6 @@ proof fn last_run_ends_row(joined: Joined, rows: [List<Nanos?>]) {
   claim are_in_order(runs, starts) and row_of(runs, starts) == row
   claim open.size == row.size == starts[runs.size - 1] + runs[runs.size - 1].slots.size
 
-  unfold open.has_row(joined.runs, joined.starts, row)
   size_of_row(runs, starts)
 }
 
@@ -226,17 +194,6 @@ proof fn more_runs(
 ) {
   require have_rows(extents, runs, starts, rows)
   claim have_rows(extents, runs + [next], starts, rows)
-}
-
-proof fn more_starts(
-  runs: [Run],
-  starts: [Size],
-  start: Size,
-  extents: [Extent],
-  rows: [List<Nanos?>],
-) {
-  require have_rows(extents, runs, starts, rows)
-  claim have_rows(extents, runs, starts + [start], rows)
 }
 
 proof fn begins_stretch(
@@ -253,8 +210,6 @@ proof fn begins_stretch(
   require next.first_run == starts.size, next.run_count == 1, next.size == added.size
 
   claim have_rows(done + [next], runs, starts + [0], rows + [added.row])
-
-  prove row_of(runs[starts.size..starts.size + 1], [0]) == added.row
 }
 
 pub proof fn size_of_row(runs: [Run], starts: [Size]) {
@@ -286,13 +241,6 @@ proof fn continues_stretch(
 
   spec row = rows[done.size] + slots.missed(start - open.size) + added.row
   claim have_rows(done + [next], runs, starts + [start], rows[..done.size] + [row])
-
-  (first, end) = (open.first_run, starts.size)
-  more_starts(runs, starts, start, done, rows[..done.size])
-  prove open.has_row(runs, starts, rows[done.size]) by { prove (done + [open])[done.size] == open }
-  size_of_row(runs[first..end], starts[first..end])
-  longer = (starts + [start])[first..end + 1]
-  prove row_of(runs[first..end + 1], longer) == row
 }
 
 proof fn row_is_added(rows: [List<Nanos?>], row: [Nanos?]) {
