@@ -22,10 +22,11 @@ None.
 - The beat is the mean of the gaps that are between 0.6 and 1.5 times the median gap. If short and
   long gaps take turns, a long one stands for the median. So more than half of the gaps have to be
   single beats, with two of them in a row. Otherwise the single ones are taken for damage.
-- So a log with half of its ticks missed is refused, though `invent --miss 0.6` will make one.
+- A log with over half of its ticks missed at random is refused, though `invent --miss 0.6` will make one.
 - A gap isn't checked against the rate after it. That limits rule 4: a gap can be miscounted if the
   rate changes sharply within it, or is over 6% from its mean in one of 10 missed ticks or fewer.
-- A gap's beats are counted by the log's beat before its slip is measured.
+- A gap's beats are counted by the log's beat before its slip is measured. That's a mean, so in a
+  short log of a clock that's far out of beat, a long gap may be wrongly taken for a stop.
 - Like `--jitter`, `--max-slip` is a whole number of microseconds.
 - An interval needs three intervals' worth of log, though the formula could give a number from two.
 - A constant gain is so many seconds a day, every day. A rate that itself changes is drift, which is

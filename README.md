@@ -33,8 +33,8 @@ On four cores with AVX-512, a report on ten million ticks takes about 45 ms and 
 32 MB if they're logged to the microsecond. Inventing them takes about 75 ms and 10 MB.
 `slow/load.py` times those. It's quickest for a file whose lines all have the same number of places,
 and whose ticks keep within a millisecond or so of an even beat for hours at a time. Other logs take
-80 to 240 ms and up to 100 MB, or half a second and 160 MB if over a quarter of the ticks were
-missed. Each stop takes about 400 bytes more.
+80 to 240 ms and up to 100 MB, or up to a second and 280 MB if over a quarter of the ticks were
+missed. Each stop takes about 400 bytes more. A damaged log of that size is refused in under 300 MB.
 
 ## The log
 Each line has one tick's time in seconds, such as `12.345` or `1799193600.123456789`, from any
@@ -101,8 +101,9 @@ and skipping a byte-order mark.
 - A log whose lines are sound is refused just if it has fewer than three ticks or a stray one, and
   the first stray one is named.
 - Every gap of more than 10 missed ticks that slips by more than `--max-slip` is a stop.
-- If a clock has kept one exact rate since its last stop, in beat or not, a gap's slip is just what
-  the clock was set forward or back by in it. So if it was left alone, there's none.
+- Suppose that a clock has kept one exact rate since its last stop, in beat or not. Then a gap's slip
+  is just how far the next tick is from when that clock was due, at the beat that it's counted as.
+  So if the clock was left alone, and the count is right, there's none.
 - A gap is never given the wrong number of beats, unless the clock gained or lost three quarters of
   a beat in it against the log's beat. Even then, a count of more than 10 missed ticks is right if
   the clock kept one exact rate from its last stop to the end of the gap. With jitter or a rate that
