@@ -9,14 +9,19 @@ None.
    runs and whenever its log starts.
 3. An interval that's too long for my log is never given a figure.
 4. A tick that my sensor missed is never made up, and never makes my clock look worse.
-5. A damaged log is refused, with the place of the damage. It never gets a report.
+5. A damaged log is refused, with the place of the damage. It never gets a report or a list of
+   upsets. A stray tick in a span that I leave out isn't damage, but a bad line there still is.
 6. An invented log has the jitter and drift that I asked for.
 7. No sample crosses a gap of more than 10 missed ticks that slipped by more than I allow.
 8. A clock that keeps one exact rate has no slip, even if it's out of beat.
+9. Whatever ticks my log has in a span that I leave out, the figures are the same.
+10. No sample crosses a span over which the clock slipped by more than I allow.
+11. The list of upsets has exactly the stops that the report counts, and every jolted tick lies in a
+    listed jolt.
 
 ## Other rules
 - A last line with no line ending is left out, and the report says so, since a logger may have
-  written only part of it.
+  written only part of it. `upsets` leaves it out too, and says nothing.
 - A time is from 0 to 9,000,000,000 seconds, with no sign or exponent. Places past the ninth are
   rounded. A log needs three ticks.
 - The beat is the mean of the gaps that are between 0.6 and 1.5 times the median gap. If short and
@@ -35,5 +40,10 @@ None.
   that's out of beat shows it only in the one-tick row. The longest is 52 weeks.
 - A figure pools the samples from both sides of each stop.
 - An interval with no figure has a row of dashes if a longer one has a figure, and otherwise no row.
+- Jolts are listed in the order of their jolted ticks. One may begin before the one above it ends.
+- Only `--max-slip` makes a tick jolted. The limit of a quarter of a beat is for stops alone.
+- A span's times are rounded to the nanosecond before they're compared. Its note may be any bytes.
+- A gap with a span in it is a stop if it has no A and B, as just after a log's start or a stop.
+  If it's under three quarters of a beat, it still refuses the log.
 - `invent` refuses jitter of more than a hundredth of the beat, a rate that's ever off by more than
   4,320 seconds a day, and a log of more than 250 years. The same options give the same log.
