@@ -17,8 +17,8 @@ const read_bytes = 1 << 17
 // The ticks of a smaller file wouldn't fill a huge page on each core.
 const min_bytes_for_huge_pages = 64 << 20
 
-// Some programs write this at the start of a file. The log begins after it.
-const byte_order_mark = "\u{feff}"
+// Some programs write this at the start of a file. The text begins after it.
+pub const byte_order_mark = "\u{feff}"
 
 // Reads standard input if there's no path.
 pub fn read_log(path: Path?) -> Log {

@@ -146,7 +146,7 @@ pub fn Piece.add_text(edit self, text: [u8]) {
   }
 }
 
-fn is_skipped(line: [u8]) -> Bool { line.is_empty() or line[0] == '#' }
+pub fn is_skipped(line: [u8]) -> Bool { line.is_empty() or line[0] == '#' }
 
 // Returns the line's time, if that was added.
 fn Piece.add_line(edit self, line: [u8]) -> Nanos? {
