@@ -6,6 +6,7 @@ part proofs/tick_log
 
 import ./layout { Layout }
 import ./run { Run }
+import ./spans { Spans }
 import ./times { Nanos, Zeros, is_rising }
 
 pub table Problem | message: Str {
@@ -172,6 +173,11 @@ fn Piece.add_line(edit self, line: [u8]) -> Nanos? {
     else => {}
   }
 
+  @push(time)
+  time
+}
+
+inline fn Piece.push(edit self, time: Nanos) {
   while @zeros > 0 and time % times.unit(@zeros) != 0 {
     invariant @zeros <= old @zeros
 
@@ -179,7 +185,6 @@ fn Piece.add_line(edit self, line: [u8]) -> Nanos? {
   }
 
   @ticks.push(time)
-  time
 }
 
 // Adds lines from the start of the text that look like the one just added, and returns their size
@@ -283,6 +288,35 @@ pub fn Log.add(edit self, take section: Section) {
   if section.problem is some(problem) { fail BadLine { number: @lines, problem } }
   if section.is_cut_short { @is_cut_short = true }
   @runs.append(take section.runs)
+}
+
+// About as many as a piece of a file has.
+const ticks_per_piece = 1 << 15
+
+// Removes the ticks that are in a span, and returns how many there were. The rest are all cut into
+// new pieces, since otherwise the removed ones would still decide how the sums are rounded.
+pub fn Log.leave_out(edit self, left_out: Spans, piece_size: Size = ticks_per_piece) -> Size {
+  var runs = List<Run>(), piece = Piece {}, removed: Size = 0
+  for next in take @runs.take() {
+    for tick in next.slots.ticks() {
+      if left_out.touch(tick, tick) {
+        removed += 1
+        continue
+      }
+
+      piece.push(tick)
+      if piece.ticks.size == piece_size { piece.move_into(edit runs) }
+    }
+  }
+
+  piece.move_into(edit runs)
+  @runs = runs
+  removed
+}
+
+fn Piece.move_into(edit self, edit runs: List<Run>) {
+  runs.append(run.split_by_guess(@ticks, @zeros))
+  @clear()
 }
 
 pub fn Log.into_runs(take self) -> List<Run> { take @runs }

@@ -120,3 +120,24 @@ test "damage is found in every byte of a run of lines" {
   text[each(0..24 * 18)] = each('/', '0', '9', ':', '\n')
   expect_plain_parse(text)
 }
+
+test "just the ticks in a span are left out, its ends included" (pairs: List<(u8, u8)>) {
+  given = pairs.map(((start, size)) => spans.Span { from: start, to: Int(start) + size % 16 })
+  ticks = List.filled_by(80, i => 3 * i + 9)
+  kept = ticks.filter(tick => not given.any(span => span.from <= tick <= span.to))
+  var log = logs.of(ticks, 30)
+  expect log.leave_out(Spans.of(given), each(1, 7, 100)) == ticks.size - kept.size
+  expect logs.ticks(log) == kept
+}
+
+// How the runs are cut and packed decides how the sums are rounded.
+test "the ticks that were left out leave no trace in the runs" {
+  (before, after) = (List.filled_by(150, i => 1000 * i), List.filled_by(150, i => 1000 * (i + 160)))
+  shapes = [0, 1, 70].map(count => {
+    var log = logs.of(before + List.filled_by(count, i => 150_001 + 7 * i) + after, 90)
+    _ = log.leave_out(Spans.of([spans.Span { from: 150_000, to: 159_000 }]), 100)
+    log.runs.map(part => (part.first, part.last, part.slots.zeros))
+  })
+
+  expect shapes[0].size == 3 and shapes[1] == shapes[0] and shapes[2] == shapes[0]
+}
