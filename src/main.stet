@@ -8,6 +8,7 @@ import cores
 import io
 import streams
 import system
+import ./beat { MaxMissed }
 import ./input
 import ./invent
 import ./report
@@ -17,10 +18,23 @@ import ./timing { Limits, Timing, Unusable }
 
 // Shows how steady a pendulum is, over intervals from seconds to weeks.
 type Command =
-  | report(log: cli.FileOrDash?, Limits)  // show the Allan deviation of a log of tick times
-  | invent(invent.Clock)                  // print the log of an imaginary clock
+  | report(log: cli.FileOrDash?, Options)  // show the Allan deviation of a log of tick times
+  | invent(invent.Clock)                   // print the log of an imaginary clock
 
 Command is cli.Cli
+
+// The comments are the command's help.
+data Options {
+  // take more than N missed ticks in a row as a stop
+  max_missed: MaxMissed = timing.default_max_missed,
+
+  // or more than 10, if the next is early or late by more than TIME
+  max_slip: Duration = timing.default_max_slip,
+}
+
+Options is cli.Cli {
+  max_missed as "--max-missed N", max_slip as "--max-slip TIME"
+}
 
 fn explain(problem: Unusable) -> Text {
   match problem {
@@ -30,7 +44,7 @@ fn explain(problem: Unusable) -> Text {
   }
 }
 
-fn run_report(path: Path?, limits: Limits) -> u8 {
+fn run_report(path: Path?, options: Options) -> u8 {
   // A damaged log never gets a report, and the exit code is 0 only if one was written.
   claim before io.write_stdout(_) { input.read_log returned _ and Timing.of returned _ }
   claim if result == 0 { io.write_stdout returned _ }
@@ -43,6 +57,7 @@ fn run_report(path: Path?, limits: Limits) -> u8 {
     }
   }
 
+  limits = Limits { max_missed: options.max_missed, max_slip: options.max_slip }
   timing = Timing.of(log, limits) catch e { return complain(1, explain(e)) }
   io.write_stdout(report.text(timing)) catch e { return lost_output(e) }
   0
@@ -81,7 +96,7 @@ fn complain(exit_code: u8, message: Str) -> u8 {
 fn main() -> u8 {
   command = cli.read<Command>("pendulum") catch e { return cli.report(e) }
   match command {
-    :report(log, limits) => run_report(log?.path(), limits)
+    :report(log, options) => run_report(log?.path(), options)
     :invent(clock) => run_invent(clock)
   }
 }

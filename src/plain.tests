@@ -2,6 +2,7 @@
 // tests to compare with.
 import random
 import ./beat
+import ./spans { Span }
 import ./timing { Limits, Unusable }
 
 pub fn find_beat(ticks: [Int]) -> Int {
@@ -22,14 +23,16 @@ fn near(gaps: [Int], typical: Int) -> List<Int> {
 }
 
 // Returns each stretch's timing errors, with NaN for a missed tick.
-pub fn errors(ticks: [Int], limits: Limits) -> List<List<F64>> {
+pub fn errors(ticks: [Int], limits: Limits, left_out: [Span] = []) -> List<List<F64>> {
   usual = find_beat(ticks)
   var stretches = List<List<F64>>(), stretch: List<F64> = [0.0], error = 0
   for i in 1..ticks.size {
     gap = ticks[i] - ticks[i - 1]
+    has_span = left_out.any(span => ticks[i - 1] < span.from and span.to < ticks[i])
     match beat.measure(gap, usual, limits.max_missed) {
       :counted(beats, late_by)
-          if beats <= 11 or is_on_time(stretch, usual, beats, error + late_by, limits.max_slip) => {
+          if (beats <= 11 and not has_span)
+            or is_on_time(stretch, usual, beats, error + late_by, limits.max_slip) => {
         stretch.grow_by(beats - 1, F64.nan())
         error += late_by
       }

@@ -7,6 +7,7 @@ part proofs/run
 import masks
 import ./beat { Beat, MaxMissed, is_counted, is_near, nearest_beats }
 import ./slots { Slots, Span }
+import ./spans { Spans }
 import ./times { Nanos, Zeros, gaps_in, is_rising }
 
 // A longer gap ends the run, so that a few ticks can't take much memory.
@@ -87,13 +88,14 @@ fn regular_slack(beat: Beat) -> Nanos { beat / 5 }
 
 pub spec fn all_ticks(runs: [Run]) -> List<Nanos> { runs.flat_map(run => run.ticks()) }
 
-// Divides rising ticks, which all end in so many zeros, into runs. A gap that can't be counted is
-// left between two of them.
+// Divides rising ticks, which all end in so many zeros, into runs. A gap that can't be counted, or
+// that a left-out span touches, is left between two of them.
 pub fn split(
   ticks: [Nanos],
   zeros: Zeros,
   beat: Beat,
   max_missed: MaxMissed = max_empty_slots,
+  left_out: Spans = Spans.empty(),
 ) -> List<Run> {
   proved require is_rising(ticks) and times.all_end_in_zeros(ticks, zeros)
   claim all_ticks(result) == ticks
@@ -103,7 +105,8 @@ pub fn split(
   while not rest.is_empty() {
     invariant all_ticks(runs) + rest == ticks
 
-    run = first_run(rest, zeros, beat, min(max_missed, max_empty_slots))
+    untouched = rest[..left_out.count_untouched(rest)]
+    run = first_run(untouched, zeros, beat, min(max_missed, max_empty_slots))
     proof counted_by_own_beat(run, beat, max_missed)
     rest = rest[run.tick_count..]
     runs.push(run)

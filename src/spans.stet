@@ -29,6 +29,14 @@ pub fn Spans.touch(self, from: Nanos, to: Nanos) -> Bool {
   @next_start(from) is some(start) and start <= to
 }
 
+// Returns how many of some rising ticks come before the first gap that a span touches.
+pub fn Spans.count_untouched(self, ticks: [Nanos]) -> Size {
+  require not ticks.is_empty()
+
+  start = @next_start(ticks[0]) else return ticks.size
+  1 + ticks[1..].partition_point(tick => tick < start)
+}
+
 // Returns where the first span begins that isn't over before this time.
 fn Spans.next_start(self, time: Nanos) -> Nanos? {
   @merged.get(@merged.partition_point(span => span.to < time))?.from

@@ -1,23 +1,23 @@
 // Gives each tick of a log the number of its beat, and splits the log where the count is lost.
 part proofs/timing
 
-import cli
 import parallel
 import ./beat { Beat, MaxMissed, is_counted, nearest_beats }
 import ./run { Run, all_ticks }
 import ./slip { Tick, max_briefly_missed }
 import ./slots
+import ./spans { Spans }
 import ./tick_log { Log }
 import ./times { Nanos, gaps_in }
 
-// What's taken for a stop. The comments are the command's help.
-pub data Limits {
-  max_missed: MaxMissed = 1000,  // take more than N missed ticks in a row as a stop
-  max_slip: Duration = 10ms,     // or more than 10, if the next is early or late by more than TIME
-}
+pub const default_max_missed = 1000
+pub const default_max_slip = 10ms
 
-pub Limits is cli.Cli {
-  max_missed as "--max-missed N", max_slip as "--max-slip TIME"
+// What's taken for a stop.
+pub data Limits {
+  max_missed: MaxMissed = default_max_missed,
+  max_slip: Duration = default_max_slip,
+  left_out: Spans = Spans.empty(),  // A gap that these touch is checked for slip, however short.
 }
 
 // The plain way to divide a log, which gives each stretch's row of beats. A tick goes on the last
@@ -53,7 +53,8 @@ pub spec fn after_gap(
 }
 
 // A stop may happen to end near the log's beat, and the rate may have wandered far from that. So a
-// long gap is only counted if it also ends on time by the row before it.
+// long gap is only counted if it also ends on time by the row before it. The same goes for a gap
+// with a span in it, where the clock may have been knocked.
 pub spec fn goes_on(
   row: [Nanos?],
   previous: Nanos,
@@ -63,7 +64,7 @@ pub spec fn goes_on(
 ) -> Bool {
   missed = nearest_beats(next - previous, usual) - 1
   is_counted(next - previous, usual, limits.max_missed)
-    and (missed <= max_briefly_missed
+    and ((missed <= max_briefly_missed and not limits.left_out.touch(previous, next))
       or slip.is_on_time(row, row.size + missed, next, limits.max_slip))
 }
 
@@ -233,7 +234,7 @@ pub fn Timing.of(take log: Log, limits: Limits) -> Timing {
   span = runs[runs.size - 1].last - runs[0].first
   usual = beat.find(runs)
   refuse_strays(runs, usual)
-  joined = join(recount(runs, usual, limits.max_missed), usual, limits)
+  joined = join(recount(runs, usual, limits), usual, limits)
   missed = joined.stretches.sum(stretch => stretch.size) - ticks
   timing = Timing {
     beat: usual,
@@ -351,13 +352,13 @@ spec fn ticks_of_groups(groups: [List<Run>]) -> List<Nanos> {
 }
 
 // Returns runs of the same ticks, in groups, whose gaps all have the counts that this beat gives
-// them.
-fn recount(take runs: List<Run>, usual: Beat, max_missed: MaxMissed) -> List<List<Run>> {
+// them. A gap with a span in it is left between two runs.
+fn recount(take runs: List<Run>, usual: Beat, limits: Limits) -> List<List<Run>> {
   spec given = old runs
   claim ticks_of_groups(result) == all_ticks(given)
-  claim every group in result { are_counted(group, usual, max_missed) }
+  claim every group in result { are_counted(group, usual, limits.max_missed) }
 
-  if runs.all(each => each.holds_for(usual, max_missed)) { return [runs] }
+  if runs.all(each => can_keep(each, usual, limits)) { return [runs] }
 
   var groups = List<List<Run>>()
   for i, each in take runs {
@@ -367,13 +368,18 @@ fn recount(take runs: List<Run>, usual: Beat, max_missed: MaxMissed) -> List<Lis
   }
 
   groups.parallel_each((i, edit group) => {
-    if not group[0].holds_for(usual, max_missed) {
-      group = run.split(group[0].slots.ticks(), group[0].slots.zeros, usual, max_missed)
+    if not can_keep(group[0], usual, limits) {
+      held = group[0].slots
+      group = run.split(held.ticks(), held.zeros, usual, limits.max_missed, limits.left_out)
     }
   })
 
   proof groups_keep_ticks(groups, given)
   groups
+}
+
+fn can_keep(part: Run, usual: Beat, limits: Limits) -> Bool {
+  part.holds_for(usual, limits.max_missed) and not limits.left_out.touch(part.first, part.last)
 }
 
 fn join(take groups: List<List<Run>>, usual: Beat, limits: Limits) -> Joined {
@@ -416,7 +422,7 @@ fn Joined.add_all(edit self, take more: List<Run>, usual: Beat, limits: Limits) 
     if @try_add(next, usual, limits) is some(slipped) {
       // A stop has to be between two runs. These have no long gaps, so none is given back.
       brief: MaxMissed = min(limits.max_missed, max_briefly_missed)
-      parts = run.split(slipped.slots.ticks(), slipped.slots.zeros, usual, brief)
+      parts = run.split(slipped.slots.ticks(), slipped.slots.zeros, usual, brief, limits.left_out)
       prove every part in parts { part.is_counted_by(usual, limits.max_missed) } by {
         counted_by_more(part, usual, brief, limits.max_missed)
       }
@@ -501,11 +507,8 @@ fn Joined.beat_of(self, time: Nanos, usual: Beat, limits: Limits) -> Size? {
   :counted(beats, _) = beat.measure(time - before.last, usual, limits.max_missed) else return none
   so_far = @last_stretch()
   end = Tick { beat: so_far.size + beats - 1, time }
-  if beats - 1 <= max_briefly_missed or slip.is_allowed(so_far, end, limits.max_slip) {
-    end.beat
-  } else {
-    none
-  }
+  is_checked = beats - 1 > max_briefly_missed or limits.left_out.touch(before.last, time)
+  if not is_checked or slip.is_allowed(so_far, end, limits.max_slip) { end.beat } else { none }
 }
 
 fn Joined.last_stretch(self) -> Stretch {

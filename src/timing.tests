@@ -1,6 +1,7 @@
 import random
 import ./logs
 import ./plain
+import ./spans { Span }
 
 // How late each tick is against an even beat from the stretch's first, with NaN for a missed tick.
 fn Stretch.errors(self, usual: Beat) -> List<F64> {
@@ -225,4 +226,33 @@ test "the timing is the plain one, wherever the log is cut into pieces" (seed: I
   expect timing.beat == plain.find_beat(ticks) and timing.errors() == expected
   expect timing.ticks == ticks.size and timing.missed == expected.count("NaN")
   expect timing.span == ticks[ticks.size - 1] - ticks[0]
+}
+
+fn timing_without(given: [Span], take log: Log, max_slip: Duration) -> Timing {
+  left_out = Spans.of(given)
+  _ = log.leave_out(left_out, 200)
+  Timing.of(log, Limits { max_slip, left_out })
+}
+
+test "a gap with a span in it is checked for slip, even if the span held no tick" {
+  late = each(1000, 1001)
+  log = logs.of(List.filled_by(10, i => 100_000 * i + (if i > 5 { late } else { 0 })))
+  (before, within) = (Span { from: 450_000, to: 450_000 }, Span { from: 550_000, to: 550_000 })
+  expect timing_without([before], log, 1us).stretches.size == 1
+  expect timing_without([within], log, 1us).stretches.size == 1 + Int(late > 1000)
+}
+
+test "with spans left out, the timing is still the plain one" (seed: Int, span_count: u8) {
+  var rng = random.new(seed)
+  ticks = awkward_ticks(edit rng, 600)
+  given = List.filled_by(span_count % 32, _ => {
+    at = rng.below(ticks.size - 15)
+    from = ticks[at] + rng.below(2)
+    Span { from, to: max(from, ticks[at + (rng.choice([0, 0, 1, 15]) else 0)]) }
+  })
+
+  kept = ticks.filter(tick => not given.any(span => span.from <= tick <= span.to))
+  max_slip = rng.choice([0s, 10ms, 1h]) else 0s
+  expected = "{plain.errors(kept, Limits { max_slip }, given)}" catch e { "{e}" }
+  expect (timing_without(given, logs.of(ticks), max_slip).errors() catch e { "{e}" }) == expected
 }
