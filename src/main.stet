@@ -1,8 +1,8 @@
 // pendulum report [LOG]
 // pendulum invent
 //
-// Exits with 1 for a log that can't be used, with 2 for a wrong option or a file that can't be
-// read, and with 3 if output was lost.
+// Exits with 1 for a log that can't be used, with 2 for a wrong option, a bad span or a file that
+// can't be read, and with 3 if output was lost.
 import cli
 import cores
 import io
@@ -12,6 +12,7 @@ import ./beat { MaxMissed }
 import ./input
 import ./invent
 import ./report
+import ./spans { BadSpan, Spans }
 import ./tick_log { BadLine }
 import ./times
 import ./timing { Limits, Timing, Unusable }
@@ -30,10 +31,13 @@ data Options {
 
   // or more than 10, if the next is early or late by more than TIME
   max_slip: Duration = timing.default_max_slip,
+
+  // treat the ticks in FILE's spans of time as never logged
+  leave_out: cli.File?,
 }
 
 Options is cli.Cli {
-  max_missed as "--max-missed N", max_slip as "--max-slip TIME"
+  max_missed as "--max-missed N", max_slip as "--max-slip TIME", leave_out as "--leave-out FILE"
 }
 
 fn explain(problem: Unusable) -> Text {
@@ -44,12 +48,26 @@ fn explain(problem: Unusable) -> Text {
   }
 }
 
+// A Reader can read a pipe too.
+fn read_spans(path: Path) -> Spans { Spans.of(spans.parse(io.reader(path).read_all())) }
+
 fn run_report(path: Path?, options: Options) -> u8 {
   // A damaged log never gets a report, and the exit code is 0 only if one was written.
   claim before io.write_stdout(_) { input.read_log returned _ and Timing.of returned _ }
   claim if result == 0 { io.write_stdout returned _ }
 
-  log = input.read_log(path) catch e {
+  var limits = Limits { max_missed: options.max_missed, max_slip: options.max_slip }
+  if options.leave_out is some(file) {
+    limits.left_out = read_spans(file.path()) catch e {
+      return match e {
+        BadSpan(bad) =>
+          complain(2, "\"{file.text()}\": line {bad.line_number}: {bad.problem.message}")
+        io.Error(error) => complain(2, "{error}")
+      }
+    }
+  }
+
+  var log = input.read_log(path) catch e {
     return match e {
       BadLine(line) => complain(1, "line {line.number}: {line.problem.message}")
       streams.LineTooLong(line) => complain(1, "line {line.number} is too long")
@@ -57,9 +75,9 @@ fn run_report(path: Path?, options: Options) -> u8 {
     }
   }
 
-  limits = Limits { max_missed: options.max_missed, max_slip: options.max_slip }
+  removed: Size? = if options.leave_out is none { none } else { log.leave_out(limits.left_out) }
   timing = Timing.of(log, limits) catch e { return complain(1, explain(e)) }
-  io.write_stdout(report.text(timing)) catch e { return lost_output(e) }
+  io.write_stdout(report.text(timing, removed)) catch e { return lost_output(e) }
   0
 }
 

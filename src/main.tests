@@ -227,3 +227,86 @@ test "a reader that goes away ends the tool with 141" with scenarios {
     expect process.wait_for_exit(1m) == 141
   })
 }
+
+// One tick is misread, and later the clock is knocked forward.
+fn upset_log() -> Text {
+  ticks_from(0, 10) + "10.2\n" + ticks_from(11, 19) + ticks_from(29, 16, ".9")
+}
+
+test "a bad reading that's left out costs a few samples, and a knock is a stop" with scenarios {
+  stdout = """
+    37 ticks over 44.9 s, one every 1 s.
+    Left out 9 ticks on request, as if missed.
+    Skipped 1 missed tick.
+    Lost count of the ticks at 1 gap, which no sample crosses.
+
+    interval  ticks  samples  deviation     s/day
+         1 s      1       31  0.000e+00  0.000000
+         2 s      2       27  0.000e+00  0.000000
+         4 s      4       19  0.000e+00  0.000000
+         6 s      6       12  0.000e+00  0.000000
+
+    The log has too few ticks for intervals of 10 s or more.
+
+    """
+  file = "# my notes\n26 32.9 jolt, 0.1 s early\n\n10.2\t10.2 a moth\n27 28\n900 901"
+  with_tool(() => {
+    scenarios.write_file("ticks.log", upset_log())
+    scenarios.write_file("spans.txt", file)
+    expect run_command("report --leave-out spans.txt ticks.log") == CommandResult { stdout }
+  })
+}
+
+test "a bounce can be left out, and a span with no tick can be a stop" with scenarios {
+  stdout = """
+    20 ticks over 19.05 s, one every 1.002631579 s.
+    Left out 1 tick on request, as if missed.
+    Lost count of the ticks at 1 gap, which no sample crosses.
+
+    interval  ticks  samples  deviation     s/day
+         1 s      1       16  0.000e+00  0.000000
+      2.01 s      2       12  0.000e+00  0.000000
+      4.01 s      4        4  0.000e+00  0.000000
+
+    The log has too few ticks for intervals of 6.02 s or more.
+
+    """
+  input = ticks_from(0, 7) + "6.02\n" + ticks_from(7, 5) + ticks_from(12, 8, ".05")
+  with_tool(() => {
+    scenarios.write_file("diary.txt", "11.5 11.5 wound it\n6.01 6.03 bounce\n")
+    expect run_command("report --leave-out diary.txt", input: input) == CommandResult { stdout }
+  })
+}
+
+test "the report counts the ticks that were left out, even if there are none" with scenarios {
+  (file, count) = each(("", "0 ticks"), ("5000 6000", "0 ticks"), ("0 1199", "1,200 ticks"))
+  with_tool(() => {
+    scenarios.write_file("spans.txt", file)
+    result = run_command("report --leave-out spans.txt", input: ticks_from(0, 1203))
+    expect result.stdout.lines()[1] == "Left out {count} on request, as if missed."
+  })
+}
+
+test "a bad or missing file of spans outranks a damaged log" with scenarios {
+  command = "report --leave-out spans.txt"
+  with_tool(() => {
+    expect run_command(command, input: "oops\n0\n1\n2\n")
+      == refusal(2, "\"spans.txt\": no such file or folder")
+    scenarios.write_file("spans.txt", "# my notes\n1 2\n9 8 backwards\n")
+    expect run_command(command, input: "oops\n0\n1\n2\n")
+      == refusal(2, "\"spans.txt\": line 3: the first time is later than the second")
+  })
+}
+
+test "a span excuses no bad line, and three ticks have to be left" with scenarios {
+  command = "report --leave-out spans.txt"
+  with_tool(() => {
+    scenarios.write_file("spans.txt", "2.5 4.5\n")
+    expect run_command(command, input: "0\n1\n2\n3\n3\n4\n5\n6\n7\n")
+      == refusal(1, "line 5: this tick isn't later than the one before it")
+    expect run_command(command, input: "0\n1\n2\n3\nmoth\n4\n5\n")
+      == refusal(1, "line 5: expected a time in seconds, such as 12.345, from 0 to 9000000000")
+    expect run_command(command, input: each("2\n3\n4\n5\n", "3\n3.5\n4\n"))
+      == refusal(1, "a log needs at least three ticks, each on a line with an ending")
+  })
+}

@@ -8,7 +8,8 @@ import ./intervals
 import ./times
 import ./timing { Timing }
 
-pub fn text(timing: Timing) -> Text {
+// `left_out` is a count of ticks, if the user asked to leave any out.
+pub fn text(timing: Timing, left_out: Size?) -> Text {
   proved require timing.is_valid()
 
   lags = intervals.lags(timing.beat)
@@ -16,7 +17,7 @@ pub fn text(timing: Timing) -> Text {
 
   // The intervals after the last figure share one line, instead of each having an empty row.
   shown = if figures.find_last_where(figure => figure is not none) is some(i) { i + 1 } else { 0 }
-  var out = summary(timing)
+  var out = summary(timing, left_out)
   if shown > 0 {
     out.add("\n{table_of(timing, lags[..shown], figures[..shown])}")
   }
@@ -28,9 +29,13 @@ pub fn text(timing: Timing) -> Text {
   out
 }
 
-fn summary(timing: Timing) -> Text {
+fn summary(timing: Timing, left_out: Size?) -> Text {
   span = intervals.label(F64(timing.span))
   var out = "{timing.ticks.with_noun("tick")} over {span}, one every {times.text(timing.beat)} s.\n"
+  if left_out is some(count) {
+    out.add("Left out {count.with_noun("tick")} on request, as if missed.\n")
+  }
+
   if timing.missed > 0 {
     out.add("Skipped {timing.missed.with_noun("missed tick")}.\n")
   }
