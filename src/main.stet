@@ -1,4 +1,5 @@
 // pendulum report [LOG]
+// pendulum upsets [LOG]
 // pendulum invent
 //
 // Exits with 1 for a log that can't be used, with 2 for a wrong option, a bad span or a file that
@@ -16,10 +17,12 @@ import ./spans { BadSpan, Spans }
 import ./tick_log { BadLine }
 import ./times
 import ./timing { Limits, Timing, Unusable }
+import ./upsets { Upset }
 
 // Shows how steady a pendulum is, over intervals from seconds to weeks.
 type Command =
   | report(log: cli.FileOrDash?, Options)  // show the Allan deviation of a log of tick times
+  | upsets(log: cli.FileOrDash?, Options)  // list a log's stops and jolts, for --leave-out
   | invent(invent.Clock)                   // print the log of an imaginary clock
 
 Command is cli.Cli
@@ -51,8 +54,10 @@ fn explain(problem: Unusable) -> Text {
 // A Reader can read a pipe too.
 fn read_spans(path: Path) -> Spans { Spans.of(spans.parse(io.reader(path).read_all())) }
 
-fn run_report(path: Path?, options: Options) -> u8 {
-  // A damaged log never gets a report, and the exit code is 0 only if one was written.
+type Output = report | upsets
+
+fn run_on_log(path: Path?, options: Options, output: Output) -> u8 {
+  // A damaged log never gets a report or a list, and the exit code is 0 only if one was written.
   claim before io.write_stdout(_) { input.read_log returned _ and Timing.of returned _ }
   claim if result == 0 { io.write_stdout returned _ }
 
@@ -77,8 +82,25 @@ fn run_report(path: Path?, options: Options) -> u8 {
 
   removed: Size? = if options.leave_out is none { none } else { log.leave_out(limits.left_out) }
   timing = Timing.of(log, limits) catch e { return complain(1, explain(e)) }
-  io.write_stdout(report.text(timing, removed)) catch e { return lost_output(e) }
+  match output {
+    :report => io.write_stdout(report.text(timing, removed)) catch e { return lost_output(e) }
+    :upsets => print_upsets(upsets.find(timing, limits)) catch e { return lost_output(e) }
+  }
+
   0
+}
+
+// A noisy log's whole list could take more memory than its ticks do.
+const upsets_per_write = 1000
+
+fn print_upsets(found: [Upset]) {
+  var rest = found
+  loop {
+    batch = rest.first_items(upsets_per_write)
+    io.write_stdout(upsets.text(batch))
+    rest = rest[batch.size..]
+    if rest.is_empty() { return }
+  }
 }
 
 // Makes a few pieces at a time, so that a log of any length takes little memory.
@@ -114,7 +136,8 @@ fn complain(exit_code: u8, message: Str) -> u8 {
 fn main() -> u8 {
   command = cli.read<Command>("pendulum") catch e { return cli.report(e) }
   match command {
-    :report(log, options) => run_report(log?.path(), options)
+    :report(log, options) => run_on_log(log?.path(), options, :report)
+    :upsets(log, options) => run_on_log(log?.path(), options, :upsets)
     :invent(clock) => run_invent(clock)
   }
 }

@@ -222,7 +222,7 @@ test "a damaged log gets a report or a reason, and never both" (position: u8, by
 
 test "a reader that goes away ends the tool with 141" with scenarios {
   with_tool(() => {
-    process = start_command(each("report small.log", "invent --ticks 100"))
+    process = start_command(each("report small.log", "upsets small.log", "invent --ticks 100"))
     process.close_output()
     expect process.wait_for_exit(1m) == 141
   })
@@ -288,7 +288,7 @@ test "the report counts the ticks that were left out, even if there are none" wi
 }
 
 test "a bad or missing file of spans outranks a damaged log" with scenarios {
-  command = "report --leave-out spans.txt"
+  command = "{each("report", "upsets")} --leave-out spans.txt"
   with_tool(() => {
     expect run_command(command, input: "oops\n0\n1\n2\n")
       == refusal(2, "\"spans.txt\": no such file or folder")
@@ -299,7 +299,7 @@ test "a bad or missing file of spans outranks a damaged log" with scenarios {
 }
 
 test "a span excuses no bad line, and three ticks have to be left" with scenarios {
-  command = "report --leave-out spans.txt"
+  command = "{each("report", "upsets")} --leave-out spans.txt"
   with_tool(() => {
     scenarios.write_file("spans.txt", "2.5 4.5\n")
     expect run_command(command, input: "0\n1\n2\n3\n3\n4\n5\n6\n7\n")
@@ -308,5 +308,23 @@ test "a span excuses no bad line, and three ticks have to be left" with scenario
       == refusal(1, "line 5: expected a time in seconds, such as 12.345, from 0 to 9000000000")
     expect run_command(command, input: each("2\n3\n4\n5\n", "3\n3.5\n4\n"))
       == refusal(1, "a log needs at least three ticks, each on a line with an ending")
+  })
+}
+
+test "with its jolts left out, a log has a stop only where the clock was moved" with scenarios {
+  with_tool(() => {
+    scenarios.write_file("upsets.txt", "6 14 jolt, 0.2 s late\n26 32.9 jolt, 0.1 s early\n")
+    expect run_command("upsets --leave-out upsets.txt", input: upset_log())
+      == CommandResult { stdout: "# stop from 25 to 33.9, slipped\n" }
+  })
+}
+
+test "upsets refuses just what report does" (position: u8, byte: u8) with scenarios {
+  var input = copy small_log.bytes
+  input[Int(position) % input.size] = byte
+  with_tool(() => {
+    (listed, reported) = (run_command("upsets", input: input), run_command("report", input: input))
+    expect listed.exit_code == reported.exit_code and listed.stderr == reported.stderr
+    expect listed.stdout.is_empty() == reported.stdout.is_empty()
   })
 }

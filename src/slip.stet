@@ -117,13 +117,30 @@ pub fn is_allowed(stretch: Stretch, end: Tick, max_slip: Duration) -> Bool {
   proved require timing.are_in_order(stretch.runs, stretch.starts)
   claim result == is_on_time(stretch.row(), end.beat, end.time, max_slip)
 
-  a = latest_tick(stretch, end.beat - 2) else return false
+  slip = measure(stretch, end) else return false
+  not slip.is_over(max_slip) and 4 * slip.scaled.abs() < slip.elapsed
+}
+
+// A tick is `scaled / beats` nanoseconds late. It's kept as a fraction, so that nothing is rounded.
+pub data Slip {
+  scaled: i128,
+  beats: Int,    // from B to A
+  elapsed: Int,  // the nanoseconds that those took
+}
+
+pub fn Slip.is_over(self, max_slip: Duration) -> Bool {
+  @scaled.abs() > 1000 * i128(max_slip.micros()) * @beats
+}
+
+// Returns none if the tick lacks an A and a B.
+pub fn measure(stretch: Stretch, end: Tick) -> Slip? {
+  proved require timing.are_in_order(stretch.runs, stretch.starts)
+
+  a = try latest_tick(stretch, end.beat - 2)
   ahead = end.beat - a.beat
-  b = (latest_tick(stretch, a.beat - ahead) else earliest_tick(stretch, a.beat - 2))
-    else return false
-  (beats, elapsed) = (i128(a.beat - b.beat), i128(a.time - b.time))
-  slip = ((end.time - a.time) * beats - ahead * elapsed).abs()
-  slip <= 1000 * i128(max_slip.micros()) * beats and 4 * slip < elapsed
+  b = try (latest_tick(stretch, a.beat - ahead) else earliest_tick(stretch, a.beat - 2))
+  (beats, elapsed) = (a.beat - b.beat, a.time - b.time)
+  Slip { scaled: i128(end.time - a.time) * beats - i128(ahead) * elapsed, beats, elapsed }
 }
 
 // Tells whether every long gap within the stretch's last run is allowed.
