@@ -124,12 +124,19 @@ pub fn is_allowed(stretch: Stretch, end: Tick, max_slip: Duration) -> Bool {
 // A tick is `scaled / beats` nanoseconds late. It's kept as a fraction, so that nothing is rounded.
 pub data Slip {
   scaled: i128,
+  since: Nanos,  // B's time
   beats: Int,    // from B to A
   elapsed: Int,  // the nanoseconds that those took
 }
 
 pub fn Slip.is_over(self, max_slip: Duration) -> Bool {
   @scaled.abs() > 1000 * i128(max_slip.micros()) * @beats
+}
+
+// How far the tick is early or late, rounded up.
+pub fn Slip.micros(self) -> Int {
+  per_micro = 1000 * i128(@beats)
+  Int((@scaled.abs() + per_micro - 1) / per_micro)
 }
 
 // Returns none if the tick lacks an A and a B.
@@ -140,7 +147,8 @@ pub fn measure(stretch: Stretch, end: Tick) -> Slip? {
   ahead = end.beat - a.beat
   b = try (latest_tick(stretch, a.beat - ahead) else earliest_tick(stretch, a.beat - 2))
   (beats, elapsed) = (a.beat - b.beat, a.time - b.time)
-  Slip { scaled: i128(end.time - a.time) * beats - i128(ahead) * elapsed, beats, elapsed }
+  scaled = i128(end.time - a.time) * beats - i128(ahead) * elapsed
+  Slip { scaled, since: b.time, beats, elapsed }
 }
 
 // Tells whether every long gap within the stretch's last run is allowed.
