@@ -141,7 +141,7 @@ pub fn split_by_guess(ticks: [Nanos], zeros: Zeros) -> List<Run> {
   runs
 }
 
-fn uncounted(ticks: [Nanos], zeros: Zeros) -> Run {
+pub fn uncounted(ticks: [Nanos], zeros: Zeros) -> Run {
   require not ticks.is_empty()
   proved require is_rising(ticks) and times.all_end_in_zeros(ticks, zeros)
   claim result.ticks() == ticks

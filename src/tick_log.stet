@@ -314,8 +314,9 @@ pub fn Log.leave_out(edit self, left_out: Spans, piece_size: Size = ticks_per_pi
   removed
 }
 
+// A guess at the beat could take twice the memory, and a run with a span in it is counted again.
 fn Piece.move_into(edit self, edit runs: List<Run>) {
-  runs.append(run.split_by_guess(@ticks, @zeros))
+  if not @ticks.is_empty() { runs.push(run.uncounted(@ticks, @zeros)) }
   @clear()
 }
 

@@ -1,6 +1,6 @@
 #!/usr/bin/env python3
 # Checks that the built program, $PROGRAM, refuses damaged logs of ten million lines with the right
-# message and in under 300 MB, from a file and from a pipe.
+# message and in under 300 MB, from a file and from a pipe, and with 10,000 spans left out.
 #
 # To draw more logs than the usual 8, give their number.
 import os
@@ -27,7 +27,7 @@ def write_log(ticks, places):
 
 def refusal_of(args, stdin):
     pipes = {"stdout": subprocess.PIPE, "stderr": subprocess.PIPE}
-    report = subprocess.Popen([PROGRAM, "report", *args], stdin=stdin, text=True, **pipes)
+    report = subprocess.Popen([PROGRAM, *args], stdin=stdin, text=True, **pipes)
     output, message = report.stdout.read(), report.stderr.read()
     _, status, usage = os.wait4(report.pid, 0)
     assert os.waitstatus_to_exitcode(status) == 1 and not output, (status, output, message)
@@ -36,9 +36,10 @@ def refusal_of(args, stdin):
 
 
 def refusal():
-    message = refusal_of(["ticks.log"], None)
+    message = refusal_of(["report", "ticks.log"], None)
+    assert refusal_of(["upsets", "ticks.log", "--leave-out", "spans.txt"], None) == message
     with subprocess.Popen(["cat", "ticks.log"], stdout=subprocess.PIPE) as cat:
-        assert refusal_of([], cat.stdout) == message
+        assert refusal_of(["report"], cat.stdout) == message
 
     return message
 
@@ -70,6 +71,10 @@ def stray_ticks(rng, kind):
 
     return ticks[:-1]
 
+
+# No tick falls in these, so they change no message.
+with open("spans.txt", "w") as spans:
+    spans.writelines(f"{250 * i}.123456789 {250 * i}.123456789\n" for i in range(10_000))
 
 write_log([i // 2 * SECOND + i % 2 * 20_000_000 for i in range(2000)], places=2)
 expect_refusal(STRAY.format("0.02", "0.02", "0.98"))
