@@ -1,7 +1,8 @@
 #!/usr/bin/env python3
-# Runs the built program, $PROGRAM, on logs of many odd kinds, and checks each whole report against
-# one that's worked out here from README.md and NOTES.md, in exact numbers. This covers what the
-# proofs leave out: the rounding, the printing, the order of a file's pieces, and any panic.
+# Runs the built program, $PROGRAM, on logs of many odd kinds, and checks each whole report and
+# list of upsets against one that's worked out here from README.md and NOTES.md, in exact numbers,
+# with and without some spans left out. This covers what the proofs leave out: the rounding, the
+# printing, the order of a file's pieces, and any panic.
 #
 # To try more logs than the usual 250, give their number.
 import math
@@ -62,8 +63,8 @@ def write_log(rng, ticks, places):
                 log.write(f"# wound{ending}")
 
 
-def is_on_time(stretch, end, tick, max_slip):
-    """Tells whether a long gap may be counted, if this tick ends it at the beat `end`."""
+def slip_of(stretch, end, tick):
+    """Returns how late a tick at the beat `end` is, the beat from B to A, and B. Or else None."""
     in_step = (n for n in reversed(stretch) if (end - n) % 2 == 0)
     a, b = next(in_step, None), None
     for b in in_step:
@@ -71,33 +72,65 @@ def is_on_time(stretch, end, tick, max_slip):
             break
 
     if b is None:
-        return False
+        return None
 
     beat = Fraction(stretch[a] - stretch[b], a - b)
-    slip = abs(tick - stretch[a] - (end - a) * beat)
-    return slip <= max_slip and slip < beat / 4
+    return tick - stretch[a] - (end - a) * beat, beat, stretch[b]
 
 
-def plain_stretches(ticks, max_missed, max_slip):
-    """Returns the beat, and each stretch as {the number of a beat: its tick}."""
+def plain_stretches(ticks, max_missed, max_slip, spans):
+    """Returns the beat, each stretch as {the number of a beat: its tick}, and each stop's line."""
     gaps = [late - early for early, late in zip(ticks, ticks[1:])]
     middle = max(sorted(gaps)[(len(gaps) - 1) // 2], min(map(max, gaps, gaps[1:])))
     usual = [gap for gap in gaps if Fraction(3, 5) * middle < gap < Fraction(3, 2) * middle]
     beat = round(Fraction(sum(usual), len(usual)))
 
-    stretches, number = [{0: ticks[0]}], 0
+    def reason_to_stop(gap, beats, tick):
+        if beats > max_missed + 1:
+            return "too long"
+        if 4 * abs(gap - beats * beat) > beat:
+            return "off the beat"
+        if beats <= 11 and not any(tick - gap < start and end < tick for start, end in spans):
+            return None
+        if not (found := slip_of(stretches[-1], number + beats, tick)):
+            return "no rate"
+
+        slip, own_beat, _ = found
+        return None if abs(slip) <= max_slip and abs(slip) < own_beat / 4 else "slipped"
+
+    stretches, stops, number = [{0: ticks[0]}], [], 0
     for gap, tick in zip(gaps, ticks[1:]):
         beats = (gap + beat // 2) // beat
-        is_counted = 4 * abs(gap - beats * beat) <= beat and beats <= max_missed + 1
-        if is_counted and (beats <= 11 or is_on_time(stretches[-1], number + beats, tick, max_slip)):
-            number += beats
-        else:
+        if reason := reason_to_stop(gap, beats, tick):
+            stops.append(f"# stop from {in_seconds(tick - gap)} to {in_seconds(tick)}, {reason}\n")
             stretches.append({})
             number = 0
+        else:
+            number += beats
 
         stretches[-1][number] = tick
 
-    return beat, stretches
+    return beat, stretches, stops
+
+
+def in_seconds(nanos):
+    return f"{nanos // SECOND}.{nanos % SECOND:09}".rstrip("0").rstrip(".")
+
+
+def plain_jolts(stretch, max_slip):
+    """Returns the lines for a stretch's jolts."""
+    earlier, jolts, last_jolted = {}, [], -math.inf
+    for number, tick in stretch.items():
+        slip, _, b = slip_of(earlier, number, tick) or (0, None, None)
+        earlier[number] = tick
+        if abs(slip) > max_slip:
+            if number - last_jolted > 10:
+                size = in_seconds(1000 * math.ceil(abs(slip) / 1000))
+                jolts.append([b, tick, f"{size} s {'late' if slip > 0 else 'early'}"])
+
+            jolts[-1][1], last_jolted = tick, number
+
+    return "".join(f"{in_seconds(b)} {in_seconds(end)} jolt, {size}\n" for b, end, size in jolts)
 
 
 def plain_figure(stretches, beat, lag):
@@ -127,8 +160,7 @@ def number_in(text, pattern):
     return Fraction(found[1].replace(",", "")) if found else 0
 
 
-def check_report(text, ticks, max_missed, max_slip):
-    beat, stretches = plain_stretches(ticks, max_missed, max_slip)
+def check_report(text, ticks, beat, stretches):
     assert number_in(text, r"^([\d,]+) ticks") == len(ticks)
     assert number_in(text, r"one every ([\d.]+) s") * SECOND == beat
     assert number_in(text, r"Skipped ([\d,]+)") == sum(max(s) + 1 - len(s) for s in stretches)
@@ -155,6 +187,45 @@ def check_report(text, ticks, max_missed, max_slip):
         assert row[5] in [f"{edge * 86_400:.6f}" for edge in edges], (row, figure)
 
 
+def odd_spans(rng, ticks):
+    """Returns a few spans that end on or beside ticks, and leave most of the log."""
+    spans = []
+    for _ in range(rng.randint(1, min(len(ticks) // 30, 12))):
+        at = rng.choice([0, len(ticks) - 1, *rng.sample(range(len(ticks)), 8)])
+        last = min(at + rng.choice([0, 0, 1, 3, len(ticks) // 50]), len(ticks) - 1)
+        ends = [min(max(ticks[i] + rng.randint(-1, 1), 0), LATEST) for i in (at, last)]
+        spans.append(sorted(ends))
+
+    return spans
+
+
+def run(command, max_missed, max_slip, spans):
+    options = ["--max-missed", str(max_missed), "--max-slip", f"{max_slip // 1000}us"]
+    if spans:
+        options += ["--leave-out", "spans.txt"]
+        with open("spans.txt", "w") as file:
+            file.writelines(f"{in_seconds(start)} {in_seconds(end)}\n" for start, end in spans)
+
+    return subprocess.check_output([PROGRAM, command, "odd.log", *options], encoding="utf-8")
+
+
+def check_log(kept, max_missed, max_slip, spans=()):
+    """Checks both commands on odd.log, which has these ticks outside the spans."""
+    beat, stretches, stops = plain_stretches(kept, max_missed, max_slip, spans)
+    lines = [stop + plain_jolts(each, max_slip) for stop, each in zip(["", *stops], stretches)]
+    listed = run("upsets", max_missed, max_slip, spans)
+    assert listed == ("".join(lines) or "# no stops or jolts\n"), listed[:1000]
+
+    report = run("report", max_missed, max_slip, spans)
+    try:
+        check_report(report, kept, beat, stretches)
+    except AssertionError:
+        print(report)
+        raise
+
+    return report
+
+
 for seed in range(int(sys.argv[1]) if sys.argv[1:] else 250):
     rng = random.Random(seed)
     places = rng.choice([9, 9, 9, 6, 6, 3, 0, rng.randrange(10)])
@@ -164,12 +235,19 @@ for seed in range(int(sys.argv[1]) if sys.argv[1:] else 250):
 
     max_missed = rng.choice([0, 2, 31, 32, 1000, 1000])
     max_slip = rng.choice([0, 1000, SECOND // 100, SECOND // 100, 86_400 * SECOND])
-    command = [PROGRAM, "report", "odd.log", "--max-missed", str(max_missed)]
-    command += ["--max-slip", f"{max_slip // 1000}us"]
-    text = ""
     try:
-        text = subprocess.check_output(command, encoding="utf-8")
-        check_report(text, ticks, max_missed, max_slip)
+        check_log(ticks, max_missed, max_slip)
+
+        spans = odd_spans(rng, ticks)
+        kept = [tick for tick in ticks if not any(start <= tick <= end for start, end in spans)]
+        report = check_log(kept, max_missed, max_slip, spans).splitlines()
+        assert number_in(report.pop(1), r"Left out ([\d,]+) tick") == len(ticks) - len(kept)
+
+        # Other ticks in the spans change nothing but that line.
+        others = {rng.randint(start, end) for start, end in spans for _ in range(rng.randrange(99))}
+        write_log(rng, sorted(others.union(kept)), places=9)
+        first, _, *rest = run("report", max_missed, max_slip, spans).splitlines()
+        assert [first, *rest] == report
     except (AssertionError, subprocess.CalledProcessError):
-        print(f"The log of seed {seed} got this report:\n{text}")
+        print(f"That was the log of seed {seed}.")
         raise
