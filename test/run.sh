@@ -50,7 +50,17 @@ cat large.log | "$PROGRAM" report /dev/stdin | cmp - expected
 expect_exit 1 sh -c 'cat damaged.log | "$PROGRAM" report'
 expect_text err 'line 65537:'
 
+# The spans may come through a pipe, but a folder can't be read.
+{ seq 0 9; echo 10.2; seq 11 30; } > misread.log
+expect_exit 0 sh -c '"$PROGRAM" upsets misread.log |
+  "$PROGRAM" report --leave-out /dev/stdin misread.log'
+expect_text out 'Left out 9 ticks'
+mkdir folder
+expect_exit 2 "$PROGRAM" report --leave-out folder damaged.log
+expect_text err '"folder"'
+
 if [ -e /dev/full ]; then
+  expect_exit 3 sh -c '"$PROGRAM" upsets small.log > /dev/full'
   expect_exit 3 sh -c '"$PROGRAM" invent > /dev/full'
   expect_text err 'the output is incomplete'
 fi

@@ -1,0 +1,54 @@
+#!/usr/bin/env python3
+# Has the built program, $PROGRAM, list 10,000 upsets in ten million ticks, and then leave them out.
+# Each command has three seconds and 300 MB.
+import os
+import subprocess
+import time
+
+PROGRAM = os.environ["PROGRAM"]
+UPSETS = 10_000
+
+
+def run(*args):
+    start = time.perf_counter()
+    process = subprocess.Popen([PROGRAM, *args, "ticks.log"], stdout=subprocess.PIPE)
+    output = process.stdout.read()
+    _, status, usage = os.wait4(process.pid, 0)
+
+    # Other scripts may be running too, and time that's spent waiting for a core isn't counted.
+    seconds = min(time.perf_counter() - start, usage.ru_utime + usage.ru_stime)
+    assert status == 0 and seconds < 3, (args, status, seconds)
+    assert usage.ru_maxrss * 1024 < 300_000_000, (args, usage.ru_maxrss)
+    return output.decode().splitlines()
+
+
+# One tick in each thousand is misread, and at one of those the clock is also knocked back.
+KNOCK = 7_000_500
+misread = range(500, 1000 * UPSETS, 1000)
+with open("ticks.log", "w") as log:
+    for n in misread:
+        before, after = (".1" if n > KNOCK else ""), (".1" if n >= KNOCK else "")
+        log.write("".join(f"{i}{before}\n" for i in range(n - 500, n)) + f"{n}.2\n")
+        log.write("".join(f"{i}{after}\n" for i in range(n + 1, n + 500)))
+
+listed = run("upsets")
+assert listed == [
+    *(f"{n - 4} {n + 4} jolt, 0.2 s late" for n in misread if n < KNOCK),
+    f"{KNOCK - 4} {KNOCK + 4}.1 jolt, 0.2 s late",
+    *(f"{n - 4}.1 {n + 4}.1 jolt, 0.1 s late" for n in misread if n > KNOCK),
+]
+
+with open("upsets.txt", "w") as file:
+    file.write("\n".join(reversed(listed)))
+
+stop = f"# stop from {KNOCK - 5} to {KNOCK + 5}.1, slipped"
+assert run("upsets", "--leave-out", "upsets.txt") == [stop]
+
+report = run("report", "--leave-out", "upsets.txt")
+assert report[:4] == [
+    "9,910,000 ticks over 16.53 weeks, one every 1 s.",
+    "Left out 90,000 ticks on request, as if missed.",
+    "Skipped 89,991 missed ticks.",
+    "Lost count of the ticks at 1 gap, which no sample crosses.",
+], report
+assert [row.split()[4] for row in report[6:-2]] == ["0.000e+00"] * 31, report
