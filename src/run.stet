@@ -100,6 +100,7 @@ pub fn split(
   proved require is_rising(ticks) and times.all_end_in_zeros(ticks, zeros)
   claim all_ticks(result) == ticks
   claim every run in result { run.is_counted_by(beat, max_missed) }
+  claim every run in result { left_out.meet_no_gap(run.ticks()) }
 
   var runs = List<Run>(), rest = ticks
   while not rest.is_empty() {

@@ -6,14 +6,53 @@ import ./times { Nanos }
 // It includes both of its ends.
 pub data Span { from: Nanos, to: Nanos } where from <= to
 
+pub spec fn any_meets(spans: [Span], from: Int, to: Int) -> Bool {
+  any span in spans { span.from <= to and from <= span.to }
+}
+
 // Spans that overlap are kept as one, so that they can be searched by halves.
 pub type Spans { merged: List<Span> }
+  claim are_apart(@merged)
 
-pub fn Spans.empty() -> Spans { Spans { merged: [] } }
+spec fn are_apart(spans: [Span]) -> Bool {
+  every late in 0..spans.size {
+    every early in 0..late { spans[early].to < spans[late].from }
+  }
+}
+
+pub spec fn Spans.meet(self, from: Int, to: Int) -> Bool { any_meets(@merged, from, to) }
+
+pub spec fn Spans.meet_no_gap(self, ticks: [Nanos]) -> Bool {
+  every i in 1..ticks.size { not @meet(ticks[i - 1], ticks[i]) }
+}
+
+pub spec fn Spans.outside(self, ticks: [Nanos]) -> List<Nanos> {
+  ticks.filter(tick => not @meet(tick, tick))
+}
+
+pub fn Spans.empty() -> Spans {
+  claim every from: Int, to: Int { not result.meet(from, to) }
+
+  Spans { merged: [] }
+}
 
 pub fn Spans.of(given: [Span]) -> Spans {
+  // Merging neither loses a time nor adds one.
+  claim every from: Int, to: Int {
+    if from <= to { result.meet(from, to) == any_meets(given, from, to) }
+  }
+
+  sorted = given.sorted_by(span => span.from)
   var merged = List<Span>()
-  for next in given.sorted_by(span => span.from) {
+  for i, next in sorted {
+    invariant are_apart(merged)
+    invariant if merged.last() is some(last) { i > 0 and last.from <= sorted[i - 1].from }
+    invariant every from: Int, to: Int {
+      if from <= to {
+        any_meets(merged, from, to) == any_meets(sorted[..i], from, to)
+      }
+    }
+
     if merged.last() is some(last) and next.from <= last.to {
       merged[merged.size - 1] = Span { from: last.from, to: max(last.to, next.to) }
     } else {
@@ -26,12 +65,16 @@ pub fn Spans.of(given: [Span]) -> Spans {
 
 // Tells whether a span has any of the times from `from` to `to`.
 pub fn Spans.touch(self, from: Nanos, to: Nanos) -> Bool {
+  claim result == @meet(from, to)
+
   @next_start(from) is some(start) and start <= to
 }
 
 // Returns how many of some rising ticks come before the first gap that a span touches.
 pub fn Spans.count_untouched(self, ticks: [Nanos]) -> Size {
   require not ticks.is_empty()
+  proved require times.is_rising(ticks)
+  claim 1 <= result <= ticks.size and @meet_no_gap(ticks[..result])
 
   start = @next_start(ticks[0]) else return ticks.size
   1 + ticks[1..].partition_point(tick => tick < start)

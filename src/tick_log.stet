@@ -178,6 +178,9 @@ fn Piece.add_line(edit self, line: [u8]) -> Nanos? {
 }
 
 inline fn Piece.push(edit self, time: Nanos) {
+  proved require if @ticks.last() is some(last) { last < time }
+  claim @reading() == Reading { ..(old self).reading(), ticks: old @ticks + [time] }
+
   while @zeros > 0 and time % times.unit(@zeros) != 0 {
     invariant @zeros <= old @zeros
 
@@ -296,9 +299,25 @@ const ticks_per_piece = 1 << 15
 // Removes the ticks that are in a span, and returns how many there were. The rest are all cut into
 // new pieces, since otherwise the removed ones would still decide how the sums are rounded.
 pub fn Log.leave_out(edit self, left_out: Spans, piece_size: Size = ticks_per_piece) -> Size {
+  spec given = old @runs
+  claim @ticks() == left_out.outside((old self).ticks()) and @is_cut_short == old @is_cut_short
+  claim result == (old self).ticks().size - @ticks().size
+
   var runs = List<Run>(), piece = Piece {}, removed: Size = 0
-  for next in take @runs.take() {
-    for tick in next.slots.ticks() {
+  for i, next in take @runs.take() {
+    spec done = run.all_ticks(given[..i])
+
+    invariant run.all_ticks(runs) + piece.ticks == left_out.outside(done)
+    invariant removed == done.size - left_out.outside(done).size
+
+    proof run.next_run(given, i)
+    ticks = next.slots.ticks()
+    for k, tick in ticks {
+      spec seen = done + ticks[..k]
+
+      invariant run.all_ticks(runs) + piece.ticks == left_out.outside(seen)
+      invariant removed == seen.size - left_out.outside(seen).size
+
       if left_out.touch(tick, tick) {
         removed += 1
         continue
@@ -316,6 +335,8 @@ pub fn Log.leave_out(edit self, left_out: Spans, piece_size: Size = ticks_per_pi
 
 // A guess at the beat could take twice the memory, and a run with a span in it is counted again.
 fn Piece.move_into(edit self, edit runs: List<Run>) {
+  claim run.all_ticks(runs) == run.all_ticks(old runs) + old @ticks and @ticks.is_empty()
+
   if not @ticks.is_empty() { runs.push(run.uncounted(@ticks, @zeros)) }
   @clear()
 }

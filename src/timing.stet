@@ -64,7 +64,7 @@ pub spec fn goes_on(
 ) -> Bool {
   missed = nearest_beats(next - previous, usual) - 1
   is_counted(next - previous, usual, limits.max_missed)
-    and ((missed <= max_briefly_missed and not limits.left_out.touch(previous, next))
+    and ((missed <= max_briefly_missed and not limits.left_out.meet(previous, next))
       or slip.is_on_time(row, row.size + missed, next, limits.max_slip))
 }
 
@@ -293,6 +293,27 @@ pub proof fn no_row_has_a_slip(log: Log, limits: Limits) {
   if Timing.of(log, limits) returns timing { rows_have_no_slip(log.ticks(), timing.beat, limits) }
 }
 
+// Nor does one cross a span that was left out, unless the next tick was on time.
+pub proof fn no_row_slips_over_a_span(log: Log, limits: Limits) {
+  claim if Timing.of(log, limits) returns timing {
+    every row in timing.rows() { is_on_time_after_spans(row, limits) }
+  }
+
+  if Timing.of(log, limits) returns timing { rows_keep_time(log.ticks(), timing.beat, limits) }
+}
+
+spec fn is_on_time_after_spans(row: [Nanos?], limits: Limits) -> Bool {
+  opaque
+
+  every end, found in row {
+    if found is some(tick)
+        and slots.ticks_in(row[..end]).last() is some(previous)
+        and limits.left_out.meet(previous, tick) {
+      slip.is_on_time(row, end, tick, limits.max_slip)
+    }
+  }
+}
+
 // This comes before any counting, since a damaged log's beat may cut it into a run for each tick.
 fn refuse_strays(runs: [Run], usual: Beat) {
   spec ticks = all_ticks(runs)
@@ -343,8 +364,10 @@ fn first_stray(part: Run, usual: Beat) -> (Nanos, Int)? {
 
 fn is_too_short(gap: Int, usual: Beat) -> Bool { gap < usual - usual / 4 }
 
-spec fn are_counted(runs: [Run], usual: Beat, max_missed: Int) -> Bool {
-  every each in runs { each.is_counted_by(usual, max_missed) }
+spec fn are_counted(runs: [Run], usual: Beat, limits: Limits) -> Bool {
+  every each in runs {
+    each.is_counted_by(usual, limits.max_missed) and limits.left_out.meet_no_gap(each.ticks())
+  }
 }
 
 spec fn ticks_of_groups(groups: [List<Run>]) -> List<Nanos> {
@@ -356,7 +379,7 @@ spec fn ticks_of_groups(groups: [List<Run>]) -> List<Nanos> {
 fn recount(take runs: List<Run>, usual: Beat, limits: Limits) -> List<List<Run>> {
   spec given = old runs
   claim ticks_of_groups(result) == all_ticks(given)
-  claim every group in result { are_counted(group, usual, limits.max_missed) }
+  claim every group in result { are_counted(group, usual, limits) }
 
   if runs.all(each => can_keep(each, usual, limits)) { return [runs] }
 
@@ -379,12 +402,14 @@ fn recount(take runs: List<Run>, usual: Beat, limits: Limits) -> List<List<Run>>
 }
 
 fn can_keep(part: Run, usual: Beat, limits: Limits) -> Bool {
+  claim if result { are_counted([part], usual, limits) }
+
   part.holds_for(usual, limits.max_missed) and not limits.left_out.touch(part.first, part.last)
 }
 
 fn join(take groups: List<List<Run>>, usual: Beat, limits: Limits) -> Joined {
   spec given = old groups
-  proved require every group in groups { are_counted(group, usual, limits.max_missed) }
+  proved require every group in groups { are_counted(group, usual, limits) }
   claim result.holds(ticks_of_groups(given), usual, limits)
 
   var joined = Joined {}
@@ -412,8 +437,7 @@ spec fn Joined.has_rows(self, rows: [List<Nanos?>]) -> Bool {
 fn Joined.add_all(edit self, take more: List<Run>, usual: Beat, limits: Limits) {
   spec before = all_ticks(old @runs)
   spec given = old more
-  proved require @holds(all_ticks(@runs), usual, limits)
-    and are_counted(more, usual, limits.max_missed)
+  proved require @holds(all_ticks(@runs), usual, limits) and are_counted(more, usual, limits)
   claim @holds(before + all_ticks(given), usual, limits)
 
   for i, next in take more {
@@ -439,6 +463,7 @@ fn Joined.try_add(edit self, take next: Run, usual: Beat, limits: Limits) -> Run
   spec given = old next
   proved require @holds(all_ticks(@runs), usual, limits)
     and next.is_counted_by(usual, limits.max_missed)
+    and limits.left_out.meet_no_gap(next.ticks())
   claim if result is some(slipped) {
     identical(slipped, given) and identical(self, was)
   } else {

@@ -63,6 +63,7 @@ spec fn ends_without_slip(rows: [List<Nanos?>], count: Int, limits: Limits) -> B
 // goes on.
 proof fn counted_ticks_stay_together(before: [Nanos], ticks: [Nanos], usual: Beat, limits: Limits) {
   require ticks.size > 0, are_within(ticks, usual, limits.max_missed)
+  require limits.left_out.meet_no_gap(ticks)
 
   spec placed = run.placed(ticks, usual)
   spec rows = plain_rows(before, usual, limits)
@@ -129,7 +130,7 @@ spec fn rows_with_run(runs: [Run], next: Run, usual: Beat, limits: Limits) -> Li
 proof fn rows_of_next_run(runs: [Run], next: Run, usual: Beat, limits: Limits) {
   spec rows = rows_with_run(runs, next, usual, limits)
 
-  require next.is_counted_by(usual, limits.max_missed)
+  require next.is_counted_by(usual, limits.max_missed), limits.left_out.meet_no_gap(next.ticks())
   require next.is_counted_by(usual, max_briefly_missed)
     or ends_without_slip(rows, next.slots.size, limits)
 
@@ -160,6 +161,52 @@ proof fn rows_have_no_slip(ticks: [Nanos], usual: Beat, limits: Limits) {
         0,
         limits.max_slip,
       )
+    }
+  }
+}
+
+proof fn rows_keep_time(ticks: [Nanos], usual: Beat, limits: Limits) {
+  decreases ticks.size
+
+  spec rows = plain_rows(ticks, usual, limits)
+  claim every row in rows { is_on_time_after_spans(row, limits) }
+  claim if ticks.last() is some(last) { rows[rows.size - 1].last() == some(some(last)) }
+
+  if ticks.size > 1 {
+    (before, previous, last) =
+      (ticks[..ticks.size - 1], ticks[ticks.size - 2], ticks[ticks.size - 1])
+    earlier = plain_rows(before, usual, limits)
+    rows_keep_time(before, usual, limits)
+    if goes_on(earlier[earlier.size - 1], previous, last, usual, limits) {
+      missed = nearest_beats(last - previous, usual) - 1
+      row_keeps_time(earlier[earlier.size - 1], previous, missed, last, limits)
+    }
+  }
+}
+
+proof fn row_keeps_time(row: [Nanos?], previous: Nanos, missed: Int, tick: Nanos, limits: Limits) {
+  spec (longer, end) = (row + slots.missed(missed) + [some(tick)], row.size + missed)
+
+  require missed >= 0, row.last() == some(some(previous)), is_on_time_after_spans(row, limits)
+  require not limits.left_out.meet(previous, tick)
+    or slip.is_on_time(row, end, tick, limits.max_slip)
+
+  claim is_on_time_after_spans(longer, limits)
+
+  prove longer[..row.size] == row and longer[..end] == row + slots.missed(missed)
+  slots.none_is_made_up(missed)
+  slots.ticks_join(row, slots.missed(missed))
+  prove slots.ticks_in(longer[..end]).last() == previous
+  slip.only_earlier_ticks_matter(longer, row.size, end, tick, limits.max_slip)
+  prove every slot in 0..row.size {
+    if row[slot] is some(time) {
+      longer[..slot] == row[..slot]
+        and slip.is_on_time(longer, slot, time, limits.max_slip)
+          == slip.is_on_time(row, slot, time, limits.max_slip)
+    }
+  } by {
+    if row[slot] is some(time) {
+      slip.only_earlier_ticks_matter(longer, row.size, slot, time, limits.max_slip)
     }
   }
 }
