@@ -22,6 +22,7 @@ pub type Run {
 }
   claim @tick_count == @ticks().size and is_rising(@ticks())
   claim @ticks().first() == @first and @ticks().last() == @last
+  claim @slots.row.first() == some(some(@first)) and @slots.row.last() == some(some(@last))
   claim if @gaps is some(known) {
     @slots.row == placed(@ticks(), known.beat) and known.describe(gaps_in(@ticks()))
   }
@@ -31,6 +32,9 @@ pub spec fn Run.ticks(self) -> List<Nanos> { slots.ticks_in(@slots.row) }
 // Puts each tick the nearest whole number of beats after the one before it.
 pub spec fn placed(ticks: [Nanos], usual: Beat) -> List<Nanos?> {
   decreases ticks.size
+  claim if ticks.size > 0 {
+    result.first() == some(ticks.first()) and result.last() == some(ticks.last())
+  }
 
   last = ticks.last() else return []
   before = ticks[..ticks.size - 1]

@@ -11,17 +11,37 @@ import ./timing { Stretch }
 // A gap of more missed ticks than this is long, and is a stop if it slips.
 pub const max_briefly_missed = 10
 
+// A Slip, in numbers of any size.
+pub spec data PlainSlip { scaled: Int, since: Int, beats: Int, elapsed: Int }
+
 // The rule, for a tick that would go in slot `end` of the row since the last stop.
+pub spec fn plain_slip(row: [Nanos?], end: Int, tick: Nanos) -> PlainSlip? {
+  opaque
+
+  a = try latest(row, end - 2)
+  b = try (latest(row, a - (end - a)) else earliest(row, a - 2))
+  elapsed = time_at(row, a) - time_at(row, b)
+  scaled = (tick - time_at(row, a)) * (a - b) - (end - a) * elapsed
+  PlainSlip { scaled, since: time_at(row, b), beats: a - b, elapsed }
+}
+
+pub spec fn PlainSlip.is_within(self, max_slip: Duration) -> Bool {
+  @scaled.abs() <= 1000 * max_slip.micros() * @beats
+}
+
 pub spec fn is_on_time(row: [Nanos?], end: Int, tick: Nanos, max_slip: Duration) -> Bool {
   opaque
 
-  a = latest(row, end - 2) else return false
-  b = (latest(row, a - (end - a)) else earliest(row, a - 2)) else return false
-  elapsed = time_at(row, a) - time_at(row, b)
+  slip = plain_slip(row, end, tick) else return false
+  slip.is_within(max_slip) and 4 * slip.scaled.abs() < slip.elapsed
+}
 
-  // It's multiplied by a - b, so that nothing is rounded.
-  slip = ((tick - time_at(row, a)) * (a - b) - (end - a) * elapsed).abs()
-  slip <= 1000 * max_slip.micros() * (a - b) and 4 * slip < elapsed
+pub spec fn is_jolted(row: [Nanos?], slot: Int, max_slip: Duration) -> Bool {
+  opaque
+
+  row.get(slot) is some(some(tick))
+    and plain_slip(row, slot, tick) is some(slip)
+    and not slip.is_within(max_slip)
 }
 
 // Each long gap in the row that ends at this slot or later is on time.
@@ -110,6 +130,22 @@ pub proof fn exact_clock_has_real_slip(
   }
 }
 
+// So none of its ticks is ever jolted, however little slip is allowed.
+pub proof fn exact_clock_is_not_jolted(
+  clock: ExactClock,
+  row: [Nanos?],
+  end: Int,
+  max_slip: Duration,
+) {
+  require clock.made(row), max_slip >= 0s
+  claim not is_jolted(row, end, max_slip)
+
+  if latest(row, end - 2) is some(a)
+      and (latest(row, a - (end - a)) else earliest(row, a - 2)) is some(b) {
+    slip_between(clock, b, a, end, clock.due(end), 1000 * max_slip.micros())
+  }
+}
+
 // A tick's time, and the number of its beat in a stretch.
 pub data Tick { beat: Size, time: Nanos }
 
@@ -142,6 +178,7 @@ pub fn Slip.micros(self) -> Int {
 // Returns none if the tick lacks an A and a B.
 pub fn measure(stretch: Stretch, end: Tick) -> Slip? {
   proved require timing.are_in_order(stretch.runs, stretch.starts)
+  claim is_same_slip(result, plain_slip(stretch.row(), end.beat, end.time))
 
   a = try latest_tick(stretch, end.beat - 2)
   ahead = end.beat - a.beat
@@ -149,6 +186,34 @@ pub fn measure(stretch: Stretch, end: Tick) -> Slip? {
   (beats, elapsed) = (a.beat - b.beat, a.time - b.time)
   scaled = i128(end.time - a.time) * beats - i128(ahead) * elapsed
   Slip { scaled, since: b.time, beats, elapsed }
+}
+
+// Returns the slip of a tick in one of the stretch's runs, if that tick is jolted.
+pub fn jolt_of(stretch: Stretch, run: Size, tick: Tick, max_slip: Duration) -> Slip? {
+  spec row = stretch.row()
+  proved require timing.are_in_order(stretch.runs, stretch.starts) and run < stretch.runs.size
+  proved require tick.beat < end_of_runs(stretch, run + 1)
+    and row.get(tick.beat) == some(some(tick.time))
+  claim (result is not none) == is_jolted(row, tick.beat, max_slip)
+  claim if result is some(slip) {
+    any b in 0..tick.beat { row[b] == slip.since }
+  }
+
+  // A and B are searched for from the last run back, so the later runs are left off.
+  so_far = Stretch {
+    runs: stretch.runs[..run + 1],
+    starts: stretch.starts[..run + 1],
+    size: stretch.starts[run] + stretch.runs[run].size(),
+  }
+
+  proof {
+    timing.first_runs_begin_row(stretch.runs, stretch.starts, run + 1)
+    timing.size_of_row(so_far.runs, so_far.starts)
+    only_earlier_ticks_matter(row, so_far.size, tick.beat, tick.time, max_slip)
+  }
+
+  slip = try measure(so_far, tick)
+  if slip.is_over(max_slip) { slip } else { none }
 }
 
 // Tells whether every long gap within the stretch's last run is allowed.

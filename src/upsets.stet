@@ -1,8 +1,11 @@
 // Lists a log's stops and jolts. A tick is jolted if it slips by more than is allowed, and a jolt
 // is some of those that are close together.
+part proofs/upsets
+
 import decimal
 import ./beat { Beat }
 import ./slip { Tick }
+import ./slots
 import ./times { Nanos }
 import ./timing { Limits, Stretch, Timing }
 
@@ -19,28 +22,72 @@ pub type Kind = stop(Reason) | jolt(micros: Int, is_late: Bool)
 // Both times are those of ticks.
 pub data Upset { from: Nanos, to: Nanos, kind: Kind }
 
+spec fn stops_in(found: [Upset]) -> List<Upset> { found.filter(upset => upset.kind is :stop(_)) }
+
+// There's a stop between each two rows, from the last tick of one to the first of the next.
+spec fn are_between(stops: [Upset], rows: [List<Nanos?>]) -> Bool {
+  stops.size == max(rows.size - 1, 0) and every i, stop in stops {
+    rows[i].last() == some(some(stop.from)) and rows[i + 1].first() == some(some(stop.to))
+  }
+}
+
+// Each jolted tick before this slot lies in one of the jolts.
+spec fn covers(found: [Upset], row: [Nanos?], end: Int, max_slip: Duration) -> Bool {
+  opaque
+
+  every slot in 0..end {
+    if slip.is_jolted(row, slot, max_slip) and row.get(slot) is some(some(tick)) {
+      any upset in found { upset.kind is :jolt(_, _) and upset.from <= tick <= upset.to }
+    }
+  }
+}
+
+spec fn Upset.ends_jolted(self, row: [Nanos?], max_slip: Duration) -> Bool {
+  opaque
+
+  any slot in 0..row.size { row[slot] == @to and slip.is_jolted(row, slot, max_slip) }
+}
+
 // The limits are those that the timing was made by.
 pub fn find(counted: Timing, limits: Limits) -> List<Upset> {
+  spec rows = counted.rows()
   proved require counted.is_valid()
+
+  // The list has exactly the stops that the report counts, and misses no jolted tick.
+  claim are_between(stops_in(result), rows)
+  claim every row in rows { covers(result, row, row.size, limits.max_slip) }
+
+  // Nor is a jolt made up.
+  claim every upset in result {
+    upset.kind is :stop(_) or any row in rows { upset.ends_jolted(row, limits.max_slip) }
+  }
 
   var found = List<Upset>()
   for i, extent in counted.stretches {
+    invariant are_upsets_of(found, rows[..i], limits.max_slip)
+
+    spec earlier = found
     stretch = counted.stretch(extent)
+    prove stretch.is_valid() and stretch.row() == rows[i]
     if i > 0 {
       before = counted.stretch(counted.stretches[i - 1])
-      found.push(stop_after(before, stretch.runs[0].first, counted.beat, limits))
+      found.push(stop_between(before, stretch, counted.beat, limits))
     }
 
-    add_jolts(edit found, stretch, limits.max_slip)
+    jolts = jolts_in(stretch, limits.max_slip)
+    proof lists_row(earlier, found, jolts, rows, i, limits.max_slip)
+    found.append(jolts)
   }
 
   found
 }
 
-fn stop_after(before: Stretch, next: Nanos, usual: Beat, limits: Limits) -> Upset {
-  proved require before.is_valid()
+fn stop_between(before: Stretch, after: Stretch, usual: Beat, limits: Limits) -> Upset {
+  proved require before.is_valid() and after.is_valid()
+  claim is_stop_between(result, before.row(), after.row())
 
-  last = before.runs[before.runs.size - 1].last
+  (last, next) = (before.runs[before.runs.size - 1].last, after.runs[0].first)
+  proof timing.run_in_row(after.runs, after.starts, 0)
   beats = Int((2 * i128(next - last) + usual) / (2 * i128(usual)))
   reason: Reason = if beats - 1 > limits.max_missed {
     :too_long
@@ -58,34 +105,43 @@ fn stop_after(before: Stretch, next: Nanos, usual: Beat, limits: Limits) -> Upse
 // A jolted tick joins the jolt before it if it's at most so many beats after that one's last.
 const max_beats_apart = 10
 
-fn add_jolts(edit found: List<Upset>, stretch: Stretch, max_slip: Duration) {
+fn jolts_in(stretch: Stretch, max_slip: Duration) -> List<Upset> {
+  spec row = stretch.row()
   proved require stretch.is_valid()
+  claim are_jolts_before(result, row, row.size, max_slip)
 
-  var last_jolted: Size? = none
+  var jolts = List<Upset>(), last_jolted: Size? = none
+  proof timing.size_of_row(stretch.runs, stretch.starts)
   for i, start in stretch.starts {
-    // A and B are searched for from the last run back, so the later runs are left off.
-    held = stretch.runs[i].slots
-    so_far = Stretch {
-      runs: stretch.runs[..i + 1],
-      starts: stretch.starts[..i + 1],
-      size: start + held.size,
-    }
+    invariant has_listed(jolts, last_jolted, row, slip.end_of_runs(stretch, i), max_slip)
 
+    proof slip.run_has_ticks(stretch, i)
+    proof passes_over(jolts, last_jolted, row, slip.end_of_runs(stretch, i), start, max_slip)
+    held = stretch.runs[i].slots
     for slot in 0..held.size {
+      invariant has_listed(jolts, last_jolted, row, start + slot, max_slip)
+
+      spec (before, last_before) = (jolts, last_jolted)
+      proof if not slip.is_jolted(row, start + slot, max_slip) {
+        passes_over(jolts, last_jolted, row, start + slot, start + slot + 1, max_slip)
+      }
+
       if not held.is_filled(slot) { continue }
       tick = Tick { beat: start + slot, time: held.time(slot) }
-      if slip.measure(so_far, tick) is some(slipped) and slipped.is_over(max_slip) {
-        if last_jolted is some(last) and tick.beat - last <= max_beats_apart {
-          found[found.size - 1].to = tick.time
-        } else {
-          kind = Kind.jolt(slipped.micros(), slipped.scaled > 0)
-          found.push(Upset { from: slipped.since, to: tick.time, kind })
-        }
-
-        last_jolted = tick.beat
+      slipped = slip.jolt_of(stretch, i, tick, max_slip) else continue
+      if last_jolted is some(last) and tick.beat - last <= max_beats_apart {
+        jolts[jolts.size - 1].to = tick.time
+      } else {
+        kind = Kind.jolt(slipped.micros(), slipped.scaled > 0)
+        jolts.push(Upset { from: slipped.since, to: tick.time, kind })
       }
+
+      last_jolted = tick.beat
+      proof lists_tick(before, last_before, jolts, row, tick, slipped.since, max_slip)
     }
   }
+
+  jolts
 }
 
 // To --leave-out, a stop is a comment, since no sample crosses it anyway.

@@ -5,16 +5,26 @@ spec fn is_tick_at(found: Tick?, row: [Nanos?], slot: Int?) -> Bool {
   slot is some(beat) and tick.beat == beat and tick.time == time_at(row, beat)
 }
 
+spec fn is_same_slip(found: Slip?, plain: PlainSlip?) -> Bool {
+  slip = found else return plain is none
+  plain == PlainSlip {
+    scaled: slip.scaled,
+    since: slip.since,
+    beats: slip.beats,
+    elapsed: slip.elapsed,
+  }
+}
+
 spec fn none_in_step(row: [Nanos?], from: Int, to: Int, last: Int) -> Bool {
   every slot in from..to { not is_in_step(row, slot, last) }
 }
 
 // The slot just after the stretch's first few runs.
-spec fn end_of_runs(stretch: Stretch, count: Int) -> Int {
+pub spec fn end_of_runs(stretch: Stretch, count: Int) -> Int {
   (stretch.starts.get(count - 1) else 0) + (stretch.runs.get(count - 1)?.slots.size else 0)
 }
 
-proof fn run_has_ticks(stretch: Stretch, i: Int) {
+pub proof fn run_has_ticks(stretch: Stretch, i: Int) {
   require timing.are_in_order(stretch.runs, stretch.starts), 0 <= i < stretch.runs.size
 
   spec (row, start, held) = (stretch.row(), stretch.starts[i], stretch.runs[i].slots)
@@ -71,6 +81,7 @@ pub proof fn only_earlier_ticks_matter(
   max_slip: Duration,
 ) {
   require 0 <= size <= row.size, end <= row.size, every slot in size..end { row[slot] is none }
+  claim plain_slip(row[..size], end, tick) == plain_slip(row, end, tick)
   claim is_on_time(row[..size], end, tick, max_slip) == is_on_time(row, end, tick, max_slip)
 
   if latest(row, end - 2) is some(a) {

@@ -335,3 +335,15 @@ pub proof fn run_in_row(runs: [Run], starts: [Size], i: Int) {
     run_in_row(runs[..runs.size - 1], starts[..runs.size - 1], i)
   }
 }
+
+pub proof fn first_runs_begin_row(runs: [Run], starts: [Size], count: Int) {
+  require are_in_order(runs, starts), 0 <= count <= runs.size
+  decreases runs.size
+
+  spec (row, first) = (row_of(runs, starts), row_of(runs[..count], starts[..count]))
+  claim first.size <= row.size and first == row[..first.size]
+
+  if count < runs.size {
+    first_runs_begin_row(runs[..runs.size - 1], starts[..runs.size - 1], count)
+  }
+}
