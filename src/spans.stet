@@ -45,7 +45,6 @@ pub fn Spans.of(given: [Span]) -> Spans {
   sorted = given.sorted_by(span => span.from)
   var merged = List<Span>()
   for i, next in sorted {
-    invariant are_apart(merged)
     invariant if merged.last() is some(last) { i > 0 and last.from <= sorted[i - 1].from }
     invariant every from: Int, to: Int {
       if from <= to {

@@ -181,11 +181,7 @@ inline fn Piece.push(edit self, time: Nanos) {
   proved require if @ticks.last() is some(last) { last < time }
   claim @reading() == Reading { ..(old self).reading(), ticks: old @ticks + [time] }
 
-  while @zeros > 0 and time % times.unit(@zeros) != 0 {
-    invariant @zeros <= old @zeros
-
-    @zeros -= 1
-  }
+  while @zeros > 0 and time % times.unit(@zeros) != 0 { @zeros -= 1 }
 
   @ticks.push(time)
 }

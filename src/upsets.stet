@@ -64,11 +64,11 @@ pub fn find(counted: Timing, limits: Limits) -> List<Upset> {
 
   var found = List<Upset>()
   for i, extent in counted.stretches {
+    // The claims hold of the stretches so far.
     invariant are_upsets_of(found, rows[..i], limits.max_slip)
 
     spec earlier = found
     stretch = counted.stretch(extent)
-    prove stretch.is_valid() and stretch.row() == rows[i]
     if i > 0 {
       before = counted.stretch(counted.stretches[i - 1])
       found.push(stop_between(before, stretch, counted.beat, limits))
@@ -116,7 +116,6 @@ fn jolts_in(stretch: Stretch, max_slip: Duration) -> List<Upset> {
     invariant has_listed(jolts, last_jolted, row, slip.end_of_runs(stretch, i), max_slip)
 
     proof slip.run_has_ticks(stretch, i)
-    proof passes_over(jolts, last_jolted, row, slip.end_of_runs(stretch, i), start, max_slip)
     held = stretch.runs[i].slots
     for slot in 0..held.size {
       invariant has_listed(jolts, last_jolted, row, start + slot, max_slip)

@@ -83,20 +83,6 @@ pub proof fn only_earlier_ticks_matter(
   require 0 <= size <= row.size, end <= row.size, every slot in size..end { row[slot] is none }
   claim plain_slip(row[..size], end, tick) == plain_slip(row, end, tick)
   claim is_on_time(row[..size], end, tick, max_slip) == is_on_time(row, end, tick, max_slip)
-
-  if latest(row, end - 2) is some(a) {
-    same_ticks_are_found(row, size, a - (end - a))
-    same_ticks_are_found(row, size, a - 2)
-  }
-}
-
-proof fn same_ticks_are_found(row: [Nanos?], size: Int, last: Int) {
-  require 0 <= size <= row.size, last < row.size, every slot in size..=last { row[slot] is none }
-  decreases last + 2
-  claim latest(row[..size], last) == latest(row, last)
-  claim earliest(row[..size], last) == earliest(row, last)
-
-  if last >= 0 { same_ticks_are_found(row, size, last - 2) }
 }
 
 pub proof fn next_gap(row: [Nanos?], missed: Int, tick: Nanos, from: Int, max_slip: Duration) {

@@ -193,10 +193,8 @@ proof fn row_keeps_time(row: [Nanos?], previous: Nanos, missed: Int, tick: Nanos
 
   claim is_on_time_after_spans(longer, limits)
 
-  prove longer[..row.size] == row and longer[..end] == row + slots.missed(missed)
   slots.none_is_made_up(missed)
   slots.ticks_join(row, slots.missed(missed))
-  prove slots.ticks_in(longer[..end]).last() == previous
   slip.only_earlier_ticks_matter(longer, row.size, end, tick, limits.max_slip)
   prove every slot in 0..row.size {
     if row[slot] is some(time) {

@@ -60,19 +60,11 @@ proof fn lists_tick(
 
   claim has_listed(jolts, tick.beat, row, tick.beat + 1, max_slip)
 
-  unfold has_listed(before, last, row, tick.beat, max_slip)
   prove every b in 0..tick.beat {
     if row[b] is some(time) { time < tick.time }
   } by {
     slots.row_rises(row, b, tick.beat)
   }
-
-  prove open.from <= open.to and open.kind is :jolt(_, _) and open.ends_jolted(row, max_slip)
-  prove every i, was in before {
-    jolts[i].kind == was.kind and jolts[i].from == was.from and was.to <= jolts[i].to
-  }
-
-  prove covers(jolts, row, tick.beat + 1, max_slip)
 }
 
 spec fn is_stop_between(stop: Upset, before: [Nanos?], after: [Nanos?]) -> Bool {
@@ -110,7 +102,4 @@ proof fn lists_row(
   claim are_upsets_of(found + jolts, rows[..i + 1], max_slip)
 
   prove stops_in(jolts).is_empty()
-  prove stops_in(found + jolts) == stops_in(found)
-  prove every row in rows[..i] { covers(found + jolts, row, row.size, max_slip) }
-  prove covers(found + jolts, rows[i], rows[i].size, max_slip)
 }
