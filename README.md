@@ -1,7 +1,8 @@
 # pendulum
 
 Reads a pendulum's logged tick times, and shows its overlapping Allan deviation at a few dozen
-intervals from seconds to weeks. It can also invent a log to try.
+intervals from seconds to weeks. It can also list the upsets in a log and leave them out, or invent a
+log to try.
 
     stet build -o tmp/pendulum
     tmp/pendulum invent > tmp/ticks.log
@@ -60,8 +61,52 @@ the beat, or a longer one that happens to end within the allowed slip, still pas
 ticks, and its jump spoils the figures. If you know of one, set `--max-missed` below that gap. And
 jitter or rounding can look like a slip, so a noisy or coarse log may need a larger `--max-slip`.
 
-The exit code is 1 for a log that can't be used, 2 for a wrong option or a file that can't be read,
-and 3 if output was lost.
+The exit code is 1 for a log that can't be used, 2 for a wrong option, a bad span or a file that
+can't be read, and 3 if output was lost.
+
+## Finding upsets and leaving them out
+A clock that's wound or knocked, or a sensor that misreads, can spoil every figure. List the upsets,
+edit the list, and report without them:
+
+    tmp/pendulum upsets ticks.log > upsets.txt
+    tmp/pendulum report --leave-out upsets.txt ticks.log
+
+`upsets` has the same input, options and refusals as `report`. This fortnight had a bad reading, a
+knock and a stop:
+
+    199995.837281 200003.837208 jolt, 0.200046 s late
+    499994.072991 500000.972955 jolt, 0.099959 s early
+    # stop from 899994.583148 to 900025.683165, slipped
+
+Leaving out those 17 ticks takes its 4 h figure from 7.767e-07 to 3.636e-09. With no upsets at all,
+the same clock shows 3.635e-09.
+
+- **A stop** has the ticks on either side, and the first reason that applies: `too long`,
+  `off the beat`, `no rate` (it has no A and B) or `slipped`. It's a comment, since no sample crosses
+  it anyway.
+- **A jolt** is some jolted ticks, each at most 10 beats after the last, with no stop between. A tick
+  is jolted if its slip, by its own A and B, is more than `--max-slip`. The jolt runs from the first
+  one's B to the last one. Its size is the first one's slip, rounded up to a microsecond.
+- **A span** is a line of the `--leave-out` file: two times, the first no later than the second, and
+  then any note, with spaces or tabs between. Add your own, such as `86400 86460 wound it`. They may
+  overlap and come in any order. Blank lines and comments are skipped, as in a log.
+- **The ticks in a span,** its ends included, are treated as never logged, so a bounce there doesn't
+  refuse the log. A line that isn't a time, or isn't later than the last, still does.
+- **A gap with a span in it** is checked for slip however short it is, even if the span held no tick.
+  So a bad reading costs a few samples, and a knock that moved the clock becomes a stop.
+  `upsets --leave-out` shows which did.
+
+This has its limits:
+- An upset within the allowed slip isn't listed, and leaving it out by hand makes no stop, so it can
+  still spoil the figures. Lower `--max-slip` for both commands to catch it. Too low a limit lists
+  jitter as jolts.
+- Nor is a tick jolted if it has no A and B, as the first four of a log or after a stop don't.
+- Each new stop may cost the longest intervals, since one has to fit three times between two stops.
+  The fortnight above loses its rows for 2 and 3 days.
+
+With ten million ticks and 10,000 spans, either command takes 0.4 to 1.4 s, and usually 100 to
+210 MB. A log that's costly without spans still is: one with a million stops, or a rough one with 70%
+of its ticks missed, takes up to 2 s and 340 to 570 MB.
 
 ## Inventing a log
 `invent --help` lists the options. This clock has some of everything:
@@ -85,7 +130,7 @@ the claims themselves, and their lemmas are in src/proofs/.
 - Each piece of a large file has just the lines that begin in it, if nobody changes them meanwhile.
 - The times in an accepted log always rise. Every tick that was read is kept, and packing and
   unpacking lose nothing.
-- A log that's refused gets no report.
+- A log that's refused gets no report, and no list of upsets.
 
 That all the pieces are added, in order, is only tested. So are cutting up a pipe or a small file,
 and skipping a byte-order mark.
@@ -109,6 +154,18 @@ and skipping a byte-order mark.
   the clock kept one exact rate from its last stop to the end of the gap. With jitter or a rate that
   changes slowly, that's only tested. A sudden change of rate within a gap can still be miscounted.
 
+**Upsets and spans**
+- Just the ticks that are in a span are left out, however the spans overlap or are ordered, and the
+  count of them is right. What's proved of the beats and the figures then goes by the other ticks.
+- A gap with a span in it is a stop if it slips by more than `--max-slip`, or has no A and B.
+- The list has exactly the stops that the report counts, each with the ticks on either side.
+- Every jolted tick lies in a listed jolt, and every listed jolt ends at a jolted tick.
+- A clock that keeps one exact rate between stops has no jolted tick, in beat or not, if its beats
+  were counted right.
+
+Reading the file of spans and handing them to each of those steps are only tested. So are a stop's
+reason, a jolt's start and size, and which jolted ticks are joined.
+
 **The figures**
 - For each interval, every sample whose three ticks are there is taken once, none crosses a stop,
   and the count of them is right.
@@ -128,14 +185,17 @@ working out the deviation are only tested. So is all of the printing.
 - The sums agree with a plain running sum to one part in 10^12, on generated logs with missed ticks,
   however their times are packed. The figures also match NIST's published test case, and on ten
   million ticks, both theory and a sum in exact integers.
-- On 250 odd logs, the built program prints the counts, the beat, the intervals and the figures that
-  a separate program works out in exact numbers (test/odd_logs.py).
+- On 250 odd logs, the built program prints the counts, the beat, the intervals, the figures and
+  the upsets that a separate program works out in exact numbers, with and without spans left out
+  (test/odd_logs.py). With other ticks in those spans, the figures are the same to the last digit.
+- Listing 10,000 upsets in ten million ticks, or leaving them out, takes under three seconds and
+  300 MB (test/many_upsets.py).
 - A file that's read on several cores, or through a pipe, gives what reading it whole does, and a
   damaged one is refused at the right line.
 - A clock that's out of beat by less than a quarter gets its real beat. One that's further out is
   refused, and so is a log that has every tick twice.
 - Damaged logs of ten million lines, of several kinds, are refused in under 300 MB, from a file or a
-  pipe (test/refusals.py).
+  pipe, and with 10,000 spans (test/refusals.py).
 - A constant gain whose times have to be rounded shows only that rounding.
 - Missing 999 ticks in a row doesn't make a clock look worse, though its rate drifts up to 200
   seconds a day from its mean.
