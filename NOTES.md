@@ -1,7 +1,11 @@
 # Notes
 
 ## Open questions about the spec
-None.
+- Should `--debounce` drop the bounce of a tick that's left out? It doesn't, if the bounce is past the
+  span's end: the wait runs from the last tick kept, and by rule 9 a tick in a span can't decide
+  what's kept outside it. But a listed jolt ends right at a tick, so leaving it out unedited keeps
+  that tick's bounce as a tick. README.md says to end such a span later. `upsets` could add TIME to
+  each jolt's end, but the ticket's case has it print `6 14`.
 
 ## Rules that must always hold
 1. Each figure is the one that a plain running sum gives, apart from rounding.
@@ -10,7 +14,8 @@ None.
 3. An interval that's too long for my log is never given a figure.
 4. A tick that my sensor missed is never made up, and never makes my clock look worse.
 5. A damaged log is refused, with the place of the damage. It never gets a report or a list of
-   upsets. A stray tick in a span that I leave out isn't damage, but a bad line there still is.
+   upsets. A stray tick in a span that I leave out isn't damage, and nor is a bounce that's
+   dropped, but a bad line always is.
 6. An invented log has the jitter and drift that I asked for.
 7. No sample crosses a gap of more than 10 missed ticks that slipped by more than I allow.
 8. A clock that keeps one exact rate has no slip, even if it's out of beat.
@@ -18,6 +23,8 @@ None.
 10. No sample crosses a span over which the clock slipped by more than I allow.
 11. The list of upsets has exactly the stops that the report counts, and every jolted tick lies in a
     listed jolt.
+12. With `--debounce TIME`, no two ticks that are kept are less than TIME apart.
+13. The report counts each tick of my log just once: as kept, as left out or as dropped.
 
 ## Other rules
 - A last line with no line ending is left out, and the report says so, since a logger may have
@@ -32,7 +39,7 @@ None.
   rate changes sharply within it, or is over 6% from its mean in one of 10 missed ticks or fewer.
 - A gap's beats are counted by the log's beat before its slip is measured. That's a mean, so in a
   short log of a clock that's far out of beat, a long gap may be wrongly taken for a stop.
-- Like `--jitter`, `--max-slip` is a whole number of microseconds.
+- Like `--jitter`, `--max-slip` and `--debounce` are whole numbers of microseconds.
 - An interval needs three intervals' worth of log, though the formula could give a number from two.
 - A constant gain is so many seconds a day, every day. A rate that itself changes is drift, which is
   shown and not removed.
@@ -45,5 +52,7 @@ None.
 - A span's times are rounded to the nanosecond before they're compared. Its note may be any bytes.
 - A gap with a span in it is a stop if it has no A and B, as just after a log's start or a stop.
   If it's under three quarters of a beat, it still refuses the log.
+- A stray tick that `--debounce` keeps still refuses the log. The gap in the message is from the last
+  tick kept.
 - `invent` refuses jitter of more than a hundredth of the beat, a rate that's ever off by more than
   4,320 seconds a day, and a log of more than 250 years. The same options give the same log.
