@@ -14,7 +14,7 @@ import ./input
 import ./invent
 import ./report
 import ./spans { BadSpan, Spans }
-import ./tick_log { BadLine }
+import ./tick_log { BadLine, Removed }
 import ./times
 import ./timing { Limits, Timing, Unusable }
 import ./upsets { Upset }
@@ -37,10 +37,16 @@ data Options {
 
   // treat the ticks in FILE's spans of time as never logged
   leave_out: cli.File?,
+
+  // drop each tick that comes less than TIME after the last one kept
+  debounce: Duration?,
 }
 
 Options is cli.Cli {
-  max_missed as "--max-missed N", max_slip as "--max-slip TIME", leave_out as "--leave-out FILE"
+  max_missed as "--max-missed N",
+  max_slip as "--max-slip TIME",
+  leave_out as "--leave-out FILE",
+  debounce as "--debounce TIME"
 }
 
 fn explain(problem: Unusable) -> Text {
@@ -80,10 +86,15 @@ fn run_on_log(path: Path?, options: Options, output: Output) -> u8 {
     }
   }
 
-  removed: Size? = if options.leave_out is none { none } else { log.leave_out(limits.left_out) }
+  keeps_all = options.leave_out is none and options.debounce is none
+  removed = if keeps_all { Removed {} } else { log.sift(limits.left_out, options.debounce else 0s) }
   timing = Timing.of(log, limits) catch e { return complain(1, explain(e)) }
   match output {
-    :report => io.write_stdout(report.text(timing, removed)) catch e { return lost_output(e) }
+    :report => {
+      left_out = options.leave_out.map(_ => removed.left_out)
+      bounces = options.debounce.map(_ => removed.bounces)
+      io.write_stdout(report.text(timing, left_out, bounces)) catch e { return lost_output(e) }
+    }
     :upsets => print_upsets(upsets.find(timing, limits)) catch e { return lost_output(e) }
   }
 

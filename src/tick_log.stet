@@ -4,6 +4,7 @@
 // core, and they're then added to a Log in order.
 part proofs/tick_log
 
+import ./bounces
 import ./layout { Layout }
 import ./run { Run }
 import ./spans { Spans }
@@ -292,33 +293,54 @@ pub fn Log.add(edit self, take section: Section) {
 // About as many as a piece of a file has.
 const ticks_per_piece = 1 << 15
 
-// Removes the ticks that are in a span, and returns how many there were. The rest are all cut into
-// new pieces, since otherwise the removed ones would still decide how the sums are rounded.
-pub fn Log.leave_out(edit self, left_out: Spans, piece_size: Size = ticks_per_piece) -> Size {
-  spec given = old @runs
-  claim @ticks() == left_out.outside((old self).ticks()) and @is_cut_short == old @is_cut_short
-  claim result == (old self).ticks().size - @ticks().size
+// How many ticks were taken out of a log, for each reason.
+pub data Removed { left_out: Size = 0, bounces: Size = 0 }
 
-  var runs = List<Run>(), piece = Piece {}, removed: Size = 0
+// Removes the ticks that are in a span, and those that come less than `wait` after the last one
+// kept. The rest are all cut into new pieces, since otherwise the removed ones would still decide
+// how the sums are rounded.
+pub fn Log.sift(
+  edit self,
+  left_out: Spans,
+  wait: Duration,
+  piece_size: Size = ticks_per_piece,
+) -> Removed {
+  spec given = old @runs
+  spec outside = left_out.outside((old self).ticks())
+  claim @ticks() == bounces.kept(outside, wait) and @is_cut_short == old @is_cut_short
+  claim result.left_out == (old self).ticks().size - outside.size
+  claim result.bounces == outside.size - @ticks().size
+
+  var runs = List<Run>(), piece = Piece {}, removed = Removed {}, last_kept: Nanos? = none
   for i, next in take @runs.take() {
     spec done = run.all_ticks(given[..i])
+    spec kept = bounces.kept(left_out.outside(done), wait)
 
-    invariant run.all_ticks(runs) + piece.ticks == left_out.outside(done)
-    invariant removed == done.size - left_out.outside(done).size
+    invariant run.all_ticks(runs) + piece.ticks == kept and last_kept == kept.last()
+    invariant removed.left_out == done.size - left_out.outside(done).size
+    invariant removed.bounces == left_out.outside(done).size - kept.size
 
     proof run.next_run(given, i)
     ticks = next.slots.ticks()
     for k, tick in ticks {
       spec seen = done + ticks[..k]
+      spec so_far = bounces.kept(left_out.outside(seen), wait)
 
-      invariant run.all_ticks(runs) + piece.ticks == left_out.outside(seen)
-      invariant removed == seen.size - left_out.outside(seen).size
+      invariant run.all_ticks(runs) + piece.ticks == so_far and last_kept == so_far.last()
+      invariant removed.left_out == seen.size - left_out.outside(seen).size
+      invariant removed.bounces == left_out.outside(seen).size - so_far.size
 
       if left_out.touch(tick, tick) {
-        removed += 1
+        removed.left_out += 1
         continue
       }
 
+      if last_kept is some(last) and bounces.is_bounce(tick - last, wait) {
+        removed.bounces += 1
+        continue
+      }
+
+      last_kept = tick
       piece.push(tick)
       if piece.ticks.size == piece_size { piece.move_into(edit runs) }
     }

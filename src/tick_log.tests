@@ -126,7 +126,8 @@ test "just the ticks in a span are left out, its ends included" (pairs: List<(u8
   ticks = List.filled_by(80, i => 3 * i + 9)
   kept = ticks.filter(tick => not given.any(span => span.from <= tick <= span.to))
   var log = logs.of(ticks, 30)
-  expect log.leave_out(Spans.of(given), each(1, 7, 100)) == ticks.size - kept.size
+  expect log.sift(Spans.of(given), 0s, each(1, 7, 100))
+    == Removed { left_out: ticks.size - kept.size }
   expect logs.ticks(log) == kept
 }
 
@@ -135,9 +136,30 @@ test "the ticks that were left out leave no trace in the runs" {
   (before, after) = (List.filled_by(150, i => 1000 * i), List.filled_by(150, i => 1000 * (i + 160)))
   shapes = [0, 1, 70].map(count => {
     var log = logs.of(before + List.filled_by(count, i => 150_001 + 7 * i) + after, 90)
-    _ = log.leave_out(Spans.of([spans.Span { from: 150_000, to: 159_000 }]), 100)
+    _ = log.sift(Spans.of([spans.Span { from: 150_000, to: 159_000 }]), 0s, 100)
     log.runs.map(part => (part.first, part.last, part.slots.zeros))
   })
 
   expect shapes[0].size == 3 and shapes[1] == shapes[0] and shapes[2] == shapes[0]
+}
+
+test "bounces are dropped from the ticks outside the spans, wherever the log is cut" (
+  steps: List<(u8, Bool)>,
+) {
+  micros = each(0, 1, 3)
+  var ticks = List<Int>(), given = List<spans.Span>(), kept = List<Int>()
+  for (step, is_left_out) in steps {
+    tick = (ticks.last() else 0) + 250 * (1 + Int(step) % 8)
+    ticks.push(tick)
+    if is_left_out {
+      given.push(spans.Span { from: tick, to: tick })
+    } else if kept.all(earlier => tick - earlier >= 1000 * micros) {
+      kept.push(tick)
+    }
+  }
+
+  var log = logs.of(ticks, each(1, 5))
+  expect log.sift(Spans.of(given), micros * 1us, each(1, 3, 100))
+    == Removed { left_out: given.size, bounces: ticks.size - given.size - kept.size }
+  expect logs.ticks(log) == kept
 }

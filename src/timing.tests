@@ -230,7 +230,7 @@ test "the timing is the plain one, wherever the log is cut into pieces" (seed: I
 
 fn timing_without(given: [Span], take log: Log, max_slip: Duration) -> Timing {
   left_out = Spans.of(given)
-  _ = log.leave_out(left_out, 200)
+  _ = log.sift(left_out, 0s, 200)
   Timing.of(log, Limits { max_slip, left_out })
 }
 
