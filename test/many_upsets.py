@@ -1,6 +1,6 @@
 #!/usr/bin/env python3
 # Has the built program, $PROGRAM, list 10,000 upsets in ten million ticks, and then leave them out.
-# Each command has three seconds and 300 MB.
+# Then it drops five million bounces. Each command has three seconds and 300 MB.
 import os
 import subprocess
 import time
@@ -52,3 +52,32 @@ assert report[:4] == [
     "Lost count of the ticks at 1 gap, which no sample crosses.",
 ], report
 assert [row.split()[4] for row in report[6:-2]] == ["0.000e+00"] * 31, report
+
+# Each of five million ticks has some jitter, and bounces once, after 1 to 19 ms.
+block = "".join(
+    f"@{i:03}.{i % 3 * 12_347:09}\n@{i:03}.{1_050_000 + i**3 % 17_900_000:09}\n"
+    for i in range(1000)
+)
+with open("ticks.log", "w") as log:
+    log.writelines(block.replace("@", str(thousands)) for thousands in range(5000))
+
+assert run("upsets", "--debounce", "20ms") == ["# no stops or jolts"]
+report = run("report", "--debounce", "20ms")
+assert report[:3] == [
+    "5,000,000 ticks over 8.27 weeks, one every 1 s.",
+    "Dropped 5,000,000 bounces.",
+    "",
+], report
+
+# Each span has four ticks and their bounces. Those gaps take 12,347 ns from each 990 single beats.
+with open("upsets.txt", "w") as file:
+    file.writelines(f"{n} {n + 3}.02\n" for n in range(250, 500 * UPSETS, 500))
+
+report = run("report", "--debounce", "20ms", "--leave-out", "upsets.txt")
+assert report[:5] == [
+    "4,960,000 ticks over 8.27 weeks, one every 0.999999988 s.",
+    "Left out 80,000 ticks on request, as if missed.",
+    "Dropped 4,960,000 bounces.",
+    "Skipped 40,000 missed ticks.",
+    "",
+], report

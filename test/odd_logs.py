@@ -1,8 +1,8 @@
 #!/usr/bin/env python3
 # Runs the built program, $PROGRAM, on logs of many odd kinds, and checks each whole report and
 # list of upsets against one that's worked out here from README.md and NOTES.md, in exact numbers,
-# with and without some spans left out. This covers what the proofs leave out: the rounding, the
-# printing, the order of a file's pieces, and any panic.
+# with and without some spans left out and bounces dropped. This covers what the proofs leave out:
+# the rounding, the printing, the order of a file's pieces, and any panic.
 #
 # To try more logs than the usual 250, give their number.
 import math
@@ -11,6 +11,7 @@ import random
 import re
 import subprocess
 import sys
+from bisect import bisect
 from fractions import Fraction
 
 PROGRAM = os.environ["PROGRAM"]
@@ -199,8 +200,19 @@ def odd_spans(rng, ticks):
     return spans
 
 
-def run(command, max_missed, max_slip, spans):
+def odd_bounces(rng, ticks):
+    """Returns a wait that keeps all of these ticks, and some more times that it drops."""
+    shortest = min(late - early for early, late in zip(ticks, ticks[1:])) // 1000
+    wait = 1000 * rng.choice([1, shortest, rng.randint(1, shortest)])
+    delays = [1, wait - 1, rng.randrange(1, wait)]
+    bouncing = rng.choices(ticks, k=rng.choice([1, 30, len(ticks)]))
+    return wait, {min(tick + rng.choice(delays), LATEST) for tick in bouncing}
+
+
+def run(command, max_missed, max_slip, spans, wait=None):
     options = ["--max-missed", str(max_missed), "--max-slip", f"{max_slip // 1000}us"]
+    if wait is not None:
+        options += ["--debounce", f"{wait // 1000}us"]
     if spans:
         options += ["--leave-out", "spans.txt"]
         with open("spans.txt", "w") as file:
@@ -248,6 +260,18 @@ for seed in range(int(sys.argv[1]) if sys.argv[1:] else 250):
         write_log(rng, sorted(others.union(kept)), places=9)
         first, _, *rest = run("report", max_missed, max_slip, spans).splitlines()
         assert [first, *rest] == report
+
+        # Nor do bounces change anything but the counts, which have each tick just once.
+        listed = run("upsets", max_missed, max_slip, spans)
+        wait, bounces = odd_bounces(rng, kept)
+        logged = sorted(bounces.union(others, kept))
+        in_spans = {t for a, b in spans for t in logged[bisect(logged, a - 1) : bisect(logged, b)]}
+        write_log(rng, logged, places=9)
+        assert run("upsets", max_missed, max_slip, spans, wait) == listed
+        first, second, third, *rest = run("report", max_missed, max_slip, spans, wait).splitlines()
+        assert [first, *rest] == report
+        assert number_in(second, r"Left out ([\d,]+) tick") == len(in_spans)
+        assert number_in(third, r"Dropped ([\d,]+)") == len(logged) - len(kept) - len(in_spans)
     except (AssertionError, subprocess.CalledProcessError):
         print(f"That was the log of seed {seed}.")
         raise
