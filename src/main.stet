@@ -10,11 +10,12 @@ import io
 import streams
 import system
 import ./beat { MaxMissed }
+import ./bounces
 import ./input
 import ./invent
 import ./report
 import ./spans { BadSpan, Spans }
-import ./tick_log { BadLine, Removed }
+import ./tick_log { BadLine }
 import ./times
 import ./timing { Limits, Timing, Unusable }
 import ./upsets { Upset }
@@ -67,6 +68,17 @@ fn run_on_log(path: Path?, options: Options, output: Output) -> u8 {
   claim before io.write_stdout(_) { input.read_log returned _ and Timing.of returned _ }
   claim if result == 0 { io.write_stdout returned _ }
 
+  // Both go by ticks that are at least --debounce apart.
+  claim before Timing.of(kept, _) {
+    if options.debounce is some(wait) { bounces.are_apart(kept.ticks(), wait) }
+  }
+
+  // The report counts each tick just once.
+  claim before report.text(counted, in_spans, too_soon) {
+    last input.read_log returned whole
+      and counted.ticks + (in_spans else 0) + (too_soon else 0) == whole.ticks().size
+  }
+
   var limits = Limits { max_missed: options.max_missed, max_slip: options.max_slip }
   if options.leave_out is some(file) {
     limits.left_out = read_spans(file.path()) catch e {
@@ -86,19 +98,35 @@ fn run_on_log(path: Path?, options: Options, output: Output) -> u8 {
     }
   }
 
-  keeps_all = options.leave_out is none and options.debounce is none
-  removed = if keeps_all { Removed {} } else { log.sift(limits.left_out, options.debounce else 0s) }
+  (left_out, dropped) = remove_ticks(edit log, options, limits.left_out)
   timing = Timing.of(log, limits) catch e { return complain(1, explain(e)) }
   match output {
-    :report => {
-      left_out = options.leave_out.map(_ => removed.left_out)
-      bounces = options.debounce.map(_ => removed.bounces)
-      io.write_stdout(report.text(timing, left_out, bounces)) catch e { return lost_output(e) }
+    :report => io.write_stdout(report.text(timing, left_out, dropped)) catch e {
+      return lost_output(e)
     }
     :upsets => print_upsets(upsets.find(timing, limits)) catch e { return lost_output(e) }
   }
 
   0
+}
+
+// Returns how many were left out and how many were dropped, each only if its option was given.
+fn remove_ticks(edit log: tick_log.Log, options: Options, left_out: Spans) -> (Size?, Size?) {
+  spec logged = (old log).ticks()
+  proved require if options.leave_out is none {
+    every time: Int { not left_out.meet(time, time) }
+  }
+
+  claim log.ticks().size + (result.0 else 0) + (result.1 else 0) == logged.size
+  claim if options.debounce is some(wait) { bounces.are_apart(log.ticks(), wait) }
+
+  if options.leave_out is none and options.debounce is none { return (none, none) }
+
+  wait = options.debounce else 0s
+  removed = log.sift(left_out, wait)
+  proof if wait >= 0s { bounces.kept_are_apart(left_out.outside(logged), wait) }
+  proof bounces.no_wait_keeps_all(left_out.outside(logged))
+  (options.leave_out.map(_ => removed.left_out), options.debounce.map(_ => removed.bounces))
 }
 
 // A noisy log's whole list could take more memory than its ticks do.

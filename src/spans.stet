@@ -27,6 +27,8 @@ pub spec fn Spans.meet_no_gap(self, ticks: [Nanos]) -> Bool {
 }
 
 pub spec fn Spans.outside(self, ticks: [Nanos]) -> List<Nanos> {
+  claim if times.is_rising(ticks) { times.is_rising(result) }
+
   ticks.filter(tick => not @meet(tick, tick))
 }
 

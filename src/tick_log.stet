@@ -317,6 +317,7 @@ pub fn Log.sift(
     spec kept = bounces.kept(left_out.outside(done), wait)
 
     invariant run.all_ticks(runs) + piece.ticks == kept and last_kept == kept.last()
+    invariant is_rising(kept) and (last_kept else -1) <= (done.last() else -1)
     invariant removed.left_out == done.size - left_out.outside(done).size
     invariant removed.bounces == left_out.outside(done).size - kept.size
 
@@ -327,9 +328,11 @@ pub fn Log.sift(
       spec so_far = bounces.kept(left_out.outside(seen), wait)
 
       invariant run.all_ticks(runs) + piece.ticks == so_far and last_kept == so_far.last()
+      invariant is_rising(so_far) and (last_kept else -1) <= (seen.last() else -1)
       invariant removed.left_out == seen.size - left_out.outside(seen).size
       invariant removed.bounces == left_out.outside(seen).size - so_far.size
 
+      prove (seen.last() else -1) < tick
       if left_out.touch(tick, tick) {
         removed.left_out += 1
         continue
