@@ -1,8 +1,8 @@
 # pendulum
 
 Reads a pendulum's logged tick times, and shows its overlapping Allan deviation at a few dozen
-intervals from seconds to weeks. It can also list the upsets in a log and leave them out, or invent a
-log to try.
+intervals from seconds to weeks. It can also list the upsets in a log and leave them out, drop a
+sensor's bounces, or invent a log to try.
 
     stet build -o tmp/pendulum
     tmp/pendulum invent > tmp/ticks.log
@@ -52,7 +52,8 @@ it's damage. With no file, `report` reads standard input. The beat is found from
   gap is a stop if there aren't two such ticks, or if its slip is more than 10 ms
   (`--max-slip TIME`), or at least a quarter of a beat at that rate.
 - **Damage** is a line that isn't a time, a time that isn't later than the last, or a tick less than
-  three quarters of a beat after the last. The log is refused, and the message says where.
+  three quarters of a beat after the last. The log is refused, and the message says where. If your
+  sensor bounces, see `--debounce` below.
 - **An interval is too long** unless the log runs for three of them without a stop, and gives it as
   many samples as it has ticks.
 
@@ -108,6 +109,29 @@ With ten million ticks and 10,000 spans, either command takes 0.4 to 1.4 s, and 
 210 MB. A log that's costly without spans still is: one with a million stops, or a rough one with 70%
 of its ticks missed, takes up to 2 s and 340 to 570 MB.
 
+## Dropping a sensor's bounces
+A sensor may fire again just after a tick, or log both edges of every tick. `report` and `upsets`
+both take `--debounce TIME` for that, along with their other options:
+
+    tmp/pendulum report --debounce 20ms ticks.log
+
+A tick that comes less than TIME after the last tick kept is a bounce, and is dropped. A bounce
+doesn't extend the wait: with `50ms`, of the ticks 5, 5.03 and 5.06, only 5.03 is dropped. Everything
+else goes by the ticks kept, so a bounce isn't a missed tick, and doesn't get its gap checked for
+slip. The report has a line such as `Dropped 3 bounces.`, and `upsets` doesn't mention them.
+
+- **A TIME longer than the beat drops real ticks,** and you may get no error: with `1.5s`, a clock
+  that ticks every second is reported as ticking every two. So can one that's close to the beat, if
+  the clock jitters or is out of beat. Choose a little more than your longest bounce.
+- **End a span after its last tick's bounce.** The ticks in a span are left out first, and start no
+  wait, so a bounce just past its end is kept as a tick. That can spoil the figures, make a stop or
+  get the log refused. A listed jolt ends right at a tick, so if that one may have bounced, add TIME
+  before you leave it out: with `20ms`, change `6 14` to `6 14.02`.
+- If the sensor misses a tick but logs its bounce, the bounce is taken for the tick.
+- A time that's the same as the last one logged, or earlier, is still damage.
+
+With five million ticks that each bounce once, either command takes 0.1 to 0.5 s and up to 150 MB.
+
 ## Inventing a log
 `invent --help` lists the options. This clock has some of everything:
 
@@ -156,7 +180,7 @@ and skipping a byte-order mark.
 
 **Upsets and spans**
 - Just the ticks that are in a span are left out, however the spans overlap or are ordered, and the
-  count of them is right. What's proved of the beats and the figures then goes by the other ticks.
+  count of them is right. What's proved of the beats and the figures then goes by the ticks kept.
 - A gap with a span in it is a stop if it slips by more than `--max-slip`, or has no A and B.
 - The list has exactly the stops that the report counts, each with the ticks on either side.
 - Every jolted tick lies in a listed jolt, and every listed jolt ends at a jolted tick.
@@ -165,6 +189,16 @@ and skipping a byte-order mark.
 
 Reading the file of spans and handing them to each of those steps are only tested. So are a stop's
 reason, a jolt's start and size, and which jolted ticks are joined.
+
+**Bounces**
+- Of the ticks outside the spans, just the bounces are dropped, by the rule above. One with no other
+  in the TIME before it is always kept.
+- With `--debounce`, no two of the ticks that either command goes by are less than TIME apart.
+- The counts that the report is given, of ticks kept, left out and dropped, add up to the ticks that
+  were read.
+
+That main asks for no longer a wait than TIME, and that each count is printed on its own line, are
+only tested.
 
 **The figures**
 - For each interval, every sample whose three ticks are there is taken once, none crosses a stop,
@@ -188,12 +222,13 @@ working out the deviation are only tested. So is all of the printing.
 - On 250 odd logs, the built program prints the counts, the beat, the intervals, the figures and
   the upsets that a separate program works out in exact numbers, with and without spans left out
   (test/odd_logs.py). With other ticks in those spans, the figures are the same to the last digit.
+  So are they, and the upsets, when bounces are added and then dropped.
 - Listing 10,000 upsets in ten million ticks, or leaving them out, takes under three seconds and
-  300 MB (test/many_upsets.py).
+  300 MB. So does dropping five million bounces (test/many_upsets.py).
 - A file that's read on several cores, or through a pipe, gives what reading it whole does, and a
   damaged one is refused at the right line.
 - A clock that's out of beat by less than a quarter gets its real beat. One that's further out is
-  refused, and so is a log that has every tick twice.
+  refused, and so is a log that has every tick twice, without `--debounce`.
 - Damaged logs of ten million lines, of several kinds, are refused in under 300 MB, from a file or a
   pipe, and with 10,000 spans (test/refusals.py).
 - A constant gain whose times have to be rounded shows only that rounding.
