@@ -338,7 +338,8 @@ pub fn Log.sift(
         continue
       }
 
-      if last_kept is some(last) and bounces.is_bounce(tick - last, wait) {
+      // The first test only saves time, when there are just spans to leave out.
+      if wait > 0s and last_kept is some(last) and bounces.is_bounce(tick - last, wait) {
         removed.bounces += 1
         continue
       }
