@@ -121,8 +121,8 @@ else goes by the ticks kept, so a bounce isn't a missed tick, and doesn't get it
 slip. The report has a line such as `Dropped 3 bounces.`, and `upsets` doesn't mention them.
 
 - **A TIME longer than the beat drops real ticks,** and you may get no error: with `1.5s`, a clock
-  that ticks every second is reported as ticking every two. So can one that's close to the beat, if
-  the clock jitters or is out of beat. Choose a little more than your longest bounce.
+  that ticks every second is reported as ticking every two. A TIME just under the beat can drop
+  them too, if the clock jitters or is out of beat. Choose a little more than your longest bounce.
 - **End a span after its last tick's bounce.** The ticks in a span are left out first, and start no
   wait, so a bounce just past its end is kept as a tick. That can spoil the figures, make a stop or
   get the log refused. A listed jolt ends right at a tick, so if that one may have bounced, add TIME
@@ -197,8 +197,7 @@ reason, a jolt's start and size, and which jolted ticks are joined.
 - The counts that the report is given, of ticks kept, left out and dropped, add up to the ticks that
   were read.
 
-That main asks for no longer a wait than TIME, and that each count is printed on its own line, are
-only tested.
+Reading TIME and handing it to that rule are only tested. So is which count is printed on which line.
 
 **The figures**
 - For each interval, every sample whose three ticks are there is taken once, none crosses a stop,
