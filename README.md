@@ -130,7 +130,7 @@ slip. The report has a line such as `Dropped 3 bounces.`, and `upsets` doesn't m
 - If the sensor misses a tick but logs its bounce, the bounce is taken for the tick.
 - A time that's the same as the last one logged, or earlier, is still damage.
 
-With five million ticks that each bounce once, either command takes 0.1 to 0.5 s and up to 150 MB.
+With five million ticks that each bounce once, either command takes 0.1 to 0.7 s and up to 150 MB.
 
 ## Inventing a log
 `invent --help` lists the options. This clock has some of everything:
