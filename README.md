@@ -146,58 +146,59 @@ each time to a nanosecond shows, as less than 1e-09 at one second.
 These hold for every log, on any run that ends without a panic. `stet prove --list-claims` prints
 the claims themselves, and their lemmas are in src/proofs/.
 
+Two jobs around these rules are only tested. One is reading the options and the file of spans, and
+handing them to the rules. The other is all of the printing, such as which count goes on which line.
+
 **Reading**
 - A time is accepted just if it's written as above and is in range, and is read to the nearest
   nanosecond.
 - Reading many lines at once gives the ticks, or the damage and its line, that reading them one by
   one does. So does cutting the log into pieces of whole lines and adding those in order.
 - Each piece of a large file has just the lines that begin in it, if nobody changes them meanwhile.
-- The times in an accepted log always rise. Every tick that was read is kept, and packing and
-  unpacking lose nothing.
+- The times in an accepted log always rise, and storing them loses or changes none.
 - A log that's refused gets no report, and no list of upsets.
 
 That all the pieces are added, in order, is only tested. So are cutting up a pipe or a small file,
 and skipping a byte-order mark.
 
 **Counting the beats**
-- The beat is the mean of the gaps that are near the median. In a long log, a gap from a sample may
-  stand in for the median, but only if over three quarters of the gaps are near it.
+- The log's beat is the mean of the gaps that are near a typical one. That's the median, or in a log
+  of over about 1,000 ticks, it may be any gap that over three quarters of them are near.
 - Suppose that a log has some single beats, and its other gaps are two beats or more, all give or
   take an eighth. If it's accepted, its beat is the mean of its single beats, however many ticks
   were missed. And it is accepted if those are more than half of its gaps, with two in a row.
+  For other logs, the beat isn't proved to be the clock's: with 40% of the ticks missed, one stop of
+  half a beat can, rarely, make it far too long (REVIEWS.md).
 - By the log's beat, each gap is counted or taken for a stop by the rule above, however the log was
   cut into pieces. No tick is lost, repeated or made up.
 - A log whose lines are sound is refused just if it has fewer than three ticks or a stray one, and
   the first stray one is named.
 - Every gap of more than 10 missed ticks that slips by more than `--max-slip` is a stop.
-- Suppose that a clock has kept one exact rate since its last stop, in beat or not. Then a gap's slip
-  is just how far the next tick is from when that clock was due, at the beat that it's counted as.
-  So if the clock was left alone, and the count is right, there's none.
+- If a clock has kept one exact rate since its last stop, in beat or not, and a gap's beats are
+  counted right, its slip is just what the clock was set forward or back by, if anything.
 - A gap is never given the wrong number of beats, unless the clock gained or lost three quarters of
   a beat in it against the log's beat. Even then, a count of more than 10 missed ticks is right if
-  the clock kept one exact rate from its last stop to the end of the gap. With jitter or a rate that
-  changes slowly, that's only tested. A sudden change of rate within a gap can still be miscounted.
+  the clock kept one exact rate, in beat, from its last stop to the end of the gap. With jitter, a
+  rate that changes slowly or a clock that's out of beat, that's only tested. A sudden change of
+  rate within a gap can still be miscounted.
 
 **Upsets and spans**
 - Just the ticks that are in a span are left out, however the spans overlap or are ordered, and the
   count of them is right. What's proved of the beats and the figures then goes by the ticks kept.
-- A gap with a span in it is a stop if it slips by more than `--max-slip`, or has no A and B.
+- A gap with a span in it is a stop if the first tick after it slips by more than `--max-slip`, or
+  has no A and B. So an upset that moves only every other tick may make no stop.
 - The list has exactly the stops that the report counts, each with the ticks on either side.
 - Every jolted tick lies in a listed jolt, and every listed jolt ends at a jolted tick.
 - A clock that keeps one exact rate between stops has no jolted tick, in beat or not, if its beats
   were counted right.
 
-Reading the file of spans and handing them to each of those steps are only tested. So are a stop's
-reason, a jolt's start and size, and which jolted ticks are joined.
+A stop's reason, a jolt's start and size, and which jolted ticks are joined are only tested.
 
 **Bounces**
-- Of the ticks outside the spans, just the bounces are dropped, by the rule above. One with no other
-  in the TIME before it is always kept.
+- Of the ticks outside the spans, just the bounces are dropped, by the rule above. A tick with no
+  other in the TIME before it is never dropped.
 - With `--debounce`, no two of the ticks that either command goes by are less than TIME apart.
-- The counts that the report is given, of ticks kept, left out and dropped, add up to the ticks that
-  were read.
-
-Reading TIME and handing it to that rule are only tested. So is which count is printed on which line.
+- The report's counts of ticks kept, left out and dropped add up to the ticks that were read.
 
 **The figures**
 - For each interval, every sample whose three ticks are there is taken once, none crosses a stop,
@@ -206,13 +207,14 @@ Reading TIME and handing it to that rule are only tested. So is which count is p
   arithmetic wraps.
 - An interval gets a figure just if it isn't too long, as above. Whatever was missed, a log that has
   a figure lasts more than twice the interval, less a beat.
-- If every gap but the stops is an exact number of the log's beats, every figure is exactly zero,
-  whenever the log starts. If all of three or more ticks are the same time apart, the log is
-  accepted and that's its beat.
+- If every gap is an exact number of the log's beats, or is a stop that's `too long` or
+  `off the beat`, every figure is exactly zero, whenever the log starts. With other kinds of stop,
+  that's only tested.
+- A log of three or more evenly spaced ticks is accepted, and that spacing is its beat.
 - Each round time becomes the nearest even number of ticks, or a single tick.
 
-These proofs stop where the squares become floats. Unless the figure is zero, adding those up and
-working out the deviation are only tested. So is all of the printing.
+A figure is proved to be zero if all of its samples are. Otherwise its value is only tested, since
+the squares are added up and the deviation is worked out in floating point.
 
 ## What's only tested
 - The sums agree with a plain running sum to one part in 10^12, on generated logs with missed ticks,
