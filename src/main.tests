@@ -193,6 +193,34 @@ test "a clock that's out of beat shows it only at one tick" with scenarios {
   })
 }
 
+test "and gets its real beat, though its logger pauses regularly" with scenarios {
+  stdout = """
+    40 ticks over 1.65 min, one every 1 s.
+    Skipped 60 missed ticks.
+
+    interval  ticks  samples  deviation        s/day  1e-02 log scale  1e-01
+         1 s      1       32  2.828e-02  2443.761036  █████████▉
+         2 s      2       24  0.000e+00     0.000000
+         4 s      4        8  0.000e+00     0.000000
+
+    The log has too few ticks for intervals of 6 s or more.
+
+    """
+  numbers = List.filled_by(100, i => i).filter(i => i % 30 < 10)
+  input = numbers.map(i => "{i}.0{i % 2 * 2}\n").join("")
+  with_tool(() => {
+    expect run_command("report", input: input) == CommandResult { stdout }
+  })
+}
+
+test "so a long pause isn't a stop, even in a short log that's far out of beat" with scenarios {
+  numbers = List.filled_by(50, i => i).filter(i => i % 40 < 10)
+  input = numbers.map(i => "{i}.{i % 2 * 2}\n").join("")
+  with_tool(() => {
+    expect run_command("upsets", input: input) == CommandResult { stdout: "# no stops or jolts\n" }
+  })
+}
+
 test "an impossible clock gets no log" with scenarios {
   with_tool(() => {
     result = run_command("invent --jitter 1s")
