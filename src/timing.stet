@@ -4,7 +4,7 @@ part proofs/timing
 import parallel
 import ./beat { Beat, MaxMissed, is_counted, nearest_beats }
 import ./run { Run, all_ticks }
-import ./slip { Tick, max_briefly_missed }
+import ./slip { ExactClock, Tick, max_briefly_missed }
 import ./slots
 import ./spans { Spans }
 import ./tick_log { Log }
@@ -282,6 +282,27 @@ pub proof fn sound_log_is_accepted(log: Log, limits: Limits, real: Beat) {
   } by {
     beat.mostly_single_means_no_stray(gaps, found, real)
   }
+}
+
+// A clock that keeps one exact rate, in beat or out by under a quarter, gets its real beat if most
+// of its gaps are single and two are in a row. `heard` has the numbers of the beats in its log.
+pub proof fn exact_clock_gets_real_beat(
+  log: Log,
+  limits: Limits,
+  clock: ExactClock,
+  heard: [Size],
+) {
+  spec (swing, steps) = (clock.tick + clock.tock, gaps_in(heard))
+
+  require 4 * (clock.tick - clock.tock).abs() < swing
+  require log.ticks().size == heard.size,
+    every i, tick in log.ticks() { tick == clock.due(heard[i]) }
+  require 2 * steps.count(step => step == 1) > steps.size
+  require any i in 1..steps.size { steps[i - 1] == 1 and steps[i] == 1 }
+
+  // The real beat may end in half a nanosecond.
+  claim if Timing.of(log, limits) returns timing { (2 * timing.beat - swing).abs() <= 1 }
+  claim if Timing.of(log, limits) fails _ { swing % 2 != 0 }
 }
 
 // Samples are only taken within a row, so none crosses a long gap that slipped too far.

@@ -135,6 +135,26 @@ test "however a tick and a tock share two beats, the beat is real or the log is 
   expect found.missed == 0 and found.stretches.size == 1
 }
 
+test "an exact clock gets its real beat and no stop, whichever ticks were missed" (seed: Int) {
+  var rng = random.new(seed)
+  real = rng.between(1000, 2_000_000_000)
+  out_of_beat = each(0, rng.below(real / 4), real / 4 - 1)
+
+  // The logger's pattern repeats. It has more single gaps than others, and begins with four.
+  var steps = List.filled(4, 1)
+  for _ in 0..rng.below(8) {
+    steps.push(rng.choice([2, 3, 4, 5, 31, 900, 901]) else 2)
+    steps.grow_by(rng.between(1, 6), 1)
+  }
+
+  var heard: List<Int> = [rng.below(2)]
+  for i in 0..each(steps.size, 1500) { heard.push(heard[i] + steps[i % steps.size]) }
+
+  ticks = heard.map(number => number * real + number % 2 * out_of_beat)
+  found = Timing.of(logs.of(ticks, rng.between(1, ticks.size)), Limits { max_slip: 0s })
+  expect found.beat == real and found.stretches.size == 1
+}
+
 // A jittery clock whose rate swings slowly by so many seconds a day, and whose sensor has spells of
 // up to 1,000 missed ticks. Returns each logged tick's time, with the number of its beat.
 fn swinging_ticks(edit rng: random.Rng, seconds_a_day: Int) -> Map<Int, Int> {
