@@ -25,20 +25,23 @@
     listed jolt.
 12. With `--debounce TIME`, no two ticks that are kept are less than TIME apart.
 13. The report counts each tick of my log just once: as kept, as left out or as dropped.
+14. A clock that keeps one exact rate, in beat or out by under a quarter, gets its real beat if most
+    of its gaps are single and two are in a row, whichever ticks were missed.
 
 ## Other rules
 - A last line with no line ending is left out, and the report says so, since a logger may have
   written only part of it. `upsets` leaves it out too, and says nothing.
 - A time is from 0 to 9,000,000,000 seconds, with no sign or exponent. Places past the ninth are
   rounded. A log needs three ticks.
-- The beat is the mean of the gaps that are between 0.6 and 1.5 times the median gap. If short and
-  long gaps take turns, a long one stands for the median. So more than half of the gaps have to be
-  single beats, with two of them in a row. Otherwise the single ones are taken for damage.
+- The single gaps are those between 0.6 and 1.5 times the median gap. If short and long gaps take
+  turns, a long one stands for the median. So more than half of the gaps have to be single beats,
+  with two of them in a row. Otherwise the single ones are taken for damage.
+- Every two single gaps in a row are a swing. The beat is half of the mean swing, or if there's none,
+  the mean of the single gaps. It's rounded to the nanosecond, with a half going to the even one.
 - A log with over half of its ticks missed at random is refused, though `invent --miss 0.6` will make one.
 - A gap isn't checked against the rate after it. That limits rule 4: a gap can be miscounted if the
   rate changes sharply within it, or is over 6% from its mean in one of 10 missed ticks or fewer.
-- A gap's beats are counted by the log's beat before its slip is measured. That's a mean, so in a
-  short log of a clock that's far out of beat, a long gap may be wrongly taken for a stop.
+- A gap's beats are counted by the log's beat before its slip is measured.
 - Like `--jitter`, `--max-slip` and `--debounce` are whole numbers of microseconds.
 - An interval needs three intervals' worth of log, though the formula could give a number from two.
 - A constant gain is so many seconds a day, every day. A rate that itself changes is drift, which is

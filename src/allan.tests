@@ -107,9 +107,13 @@ data Tick { stops: Int, number: Int, time: Int }
 // The definition, worked straight from the tick times.
 fn plain_figure(ticks: [Tick], lag: Int) -> Figure? {
   time_of = Map.of(ticks, tick => ((tick.stops, tick.number), tick.time))
-  var squares = 0.0, samples = 0, beats = List<Int>(), is_long_enough = false
+  var squares = 0.0, samples = 0, swings = List<Int>(), is_long_enough = false
   for tick in ticks {
-    if time_of.get((tick.stops, tick.number + 1)) is some(next) { beats.push(next - tick.time) }
+    if time_of.has((tick.stops, tick.number + 1))
+        and time_of.get((tick.stops, tick.number + 2)) is some(end) {
+      swings.push(end - tick.time)
+    }
+
     if tick.number + 1 >= 3 * lag { is_long_enough = true }
     middle = time_of.get((tick.stops, tick.number + lag)) else continue
     late = time_of.get((tick.stops, tick.number + 2 * lag)) else continue
@@ -118,7 +122,7 @@ fn plain_figure(ticks: [Tick], lag: Int) -> Figure? {
   }
 
   if samples < lag or not is_long_enough { return none }
-  interval = F64(lag) * F64(beats.sum()) / F64(beats.size)
+  interval = F64(lag) * F64(swings.sum()) / F64(2 * swings.size)
   Figure { deviation: (squares / F64(samples) / 2.0).sqrt() / interval, samples }
 }
 

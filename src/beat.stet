@@ -4,6 +4,7 @@ part proofs/beat
 import parallel
 import random
 import ./run { Run }
+import ./tally { Lengths, Tally, swings_in }
 import ./times { Nanos, gaps_in, is_rising }
 
 pub type Beat = Nanos where it >= 1
@@ -43,9 +44,16 @@ spec fn is_mean(beat: Int, gaps: [Int]) -> Bool {
   gaps.size > 0 and 2 * (beat * gaps.size - gaps.sum()).abs() <= gaps.size
 }
 
+// It's half of the mean swing, or if there's none, the mean of the single gaps.
+spec fn is_beat_by(beat: Int, gaps: [Int], is_one_beat: fn(Int) -> Bool) -> Bool {
+  swings = swings_in(gaps, is_one_beat)
+  if swings.is_empty() { return is_mean(beat, gaps.filter(is_one_beat)) }
+  (2 * beat * swings.size - swings.sum()).abs() <= swings.size
+}
+
 pub spec fn is_beat_of(gaps: [Int], beat: Beat) -> Bool {
   any typical in gaps {
-    is_typical(gaps, typical) and is_mean(beat, usual_gaps(gaps, typical))
+    is_typical(gaps, typical) and is_beat_by(beat, gaps, gap => is_usual(gap, typical))
   }
 }
 
@@ -63,13 +71,12 @@ pub spec fn are_mostly_single(gaps: [Int], real: Beat) -> Bool {
     and any i in 1..gaps.size { is_single(gaps[i - 1], real) and is_single(gaps[i], real) }
 }
 
-pub spec fn is_mean_of_singles(beat: Int, gaps: [Int], real: Beat) -> Bool {
-  is_mean(beat, gaps.filter(gap => is_single(gap, real)))
+pub spec fn is_beat_of_singles(beat: Int, gaps: [Int], real: Beat) -> Bool {
+  is_beat_by(beat, gaps, gap => is_single(gap, real))
 }
 
-// Returns the mean of the gaps that have no missed tick in them. A typical one tells which those
-// are, but wouldn't do by itself: a clock that's out of beat has a long gap and a short one by
-// turns.
+// Goes by the gaps that have no missed tick in them. A typical one tells which those are, but
+// wouldn't do by itself: a clock that's out of beat has a long gap and a short one by turns.
 pub fn find(runs: [Run]) -> Beat {
   spec gaps = gaps_in(run.all_ticks(runs))
   proved require is_rising(run.all_ticks(runs)) and gaps.size > 0
@@ -80,11 +87,11 @@ pub fn find(runs: [Run]) -> Beat {
   gap_count = runs.sum(each => each.tick_count) - 1
   proof run.counts_add_up(runs)
   if gap_count > sample_size {
-    sampled = Usual.of(runs, sampled_gap(runs))
-    if 4 * sampled.count > 3 * gap_count { return sampled.mean() }
+    sampled = Tally.of(runs, near(sampled_gap(runs)))
+    if 4 * sampled.count > 3 * gap_count { return beat_by(sampled) }
   }
 
-  Usual.of(runs, middle_gap(all_gaps(runs))).mean()
+  beat_by(Tally.of(runs, near(middle_gap(all_gaps(runs)))))
 }
 
 // Guesses the beat from the first few of some rising ticks. So few gaps might have missed ticks in
@@ -98,99 +105,27 @@ pub fn guess(ticks: [Nanos]) -> Beat {
   // If the clock is out of beat, go by its longer gap, which is still well short of a missed
   // tick's.
   pair = shortest_pair(gaps)
-  var usual = Usual { typical: if 0 < pair - short < short - short / 4 { pair } else { short } }
-  usual.add_gaps(few)
-  usual.mean()
+  typical = if 0 < pair - short < short - short / 4 { pair } else { short }
+  beat_by(Tally.among(few, near(typical)))
 }
 
-// Adds up the gaps that are about as long as a typical one.
-type Usual { typical: Int, total: Int = 0, count: Int = 0 }
+// Returns the lengths of the usual gaps.
+fn near(typical: Nanos) -> Lengths {
+  claim every gap: Int { result.include(gap) == is_usual(gap, typical) }
 
-fn Usual.of(runs: [Run], typical: Int) -> Usual {
-  proved require is_rising(run.all_ticks(runs))
-  claim result.typical == typical and result.adds_up(gaps_in(run.all_ticks(runs)))
+  longest = (3 * i128(typical) - 1) / 2
+  Lengths { shortest: Int(3 * i128(typical) / 5 + 1), longest: Int(min(longest, Int.max_value())) }
+}
 
-  parts = parallel.map(runs, each => Usual.within(each, typical))
-  var usual = Usual { typical }
-  for i, next in runs {
-    invariant usual.typical == typical and usual.adds_up(gaps_in(run.all_ticks(runs[..i])))
-
-    proof gaps_of_next_run(runs, i)
-    spec before = gaps_in(run.all_ticks(runs[..i])) + gap_before(runs, i)
-    if i > 0 { usual.add_gap(next.first - runs[i - 1].last) }
-    prove usual.adds_up(before)
-
-    proof usual_gaps_join(before, gaps_in(next.ticks()), typical)
-    usual.total += parts[i].total
-    usual.count += parts[i].count
+// A swing has a tick and a tock, so missed ticks can't leave more of one than of the other.
+fn beat_by(singles: Tally) -> Beat {
+  (total, beats) = if singles.swings > 0 {
+    (i128(singles.swings_total), 2 * singles.swings)
+  } else {
+    (i128(singles.total), singles.count)
   }
 
-  usual
-}
-
-fn Usual.within(part: Run, typical: Int) -> Usual {
-  claim result.typical == typical and result.adds_up(gaps_in(part.ticks()))
-
-  var usual = Usual { typical }
-  if part.gaps is some(known) and usual.are_the_singles(known.beat) {
-    proof singles_are_usual(part, known, typical)
-    return Usual { typical, total: known.singles_total, count: known.singles }
-  }
-
-  usual.add_gaps(part.slots.ticks())
-  usual
-}
-
-spec fn Usual.adds_up(self, gaps: [Int]) -> Bool {
-  @count == usual_gaps(gaps, @typical).size and @total == usual_gaps(gaps, @typical).sum()
-}
-
-fn Usual.has(self, gap: Int) -> Bool {
-  claim result == is_usual(gap, @typical)
-
-  5 * i128(gap) > 3 * i128(@typical) and 2 * i128(gap) < 3 * i128(@typical)
-}
-
-fn Usual.add_gap(edit self, gap: Int) {
-  if @has(gap) {
-    @total += gap
-    @count += 1
-  }
-}
-
-fn Usual.add_gaps(edit self, ticks: [Nanos]) {
-  spec added = usual_gaps(gaps_in(ticks), old @typical)
-  claim @typical == old @typical
-    and @count == old @count + added.size
-    and @total == old @total + added.sum()
-
-  for i in 1..ticks.size {
-    spec done = usual_gaps(gaps_in(ticks)[..i - 1], old @typical)
-
-    invariant @typical == old @typical
-      and @count == old @count + done.size
-      and @total == old @total + done.sum()
-
-    @add_gap(ticks[i] - ticks[i - 1])
-  }
-}
-
-// Every gap of one such beat is usual, and none of two or more beats is.
-spec fn only_singles_are_usual(beat: Beat, typical: Int) -> Bool {
-  (every gap in beat - beat / 4..=beat + beat / 4 { is_usual(gap, typical) })
-    and every gap in 2 * beat - beat / 4..2 * typical { not is_usual(gap, typical) }
-}
-
-fn Usual.are_the_singles(self, beat: Beat) -> Bool {
-  claim if result { only_singles_are_usual(beat, @typical) }
-
-  slack = i128(beat / 4)
-  5 * (beat - slack) > 3 * i128(@typical)
-    and 2 * (beat + slack) < 3 * i128(@typical) <= 2 * (2 * i128(beat) - slack)
-}
-
-fn Usual.mean(self) -> Beat {
-  @total.mul_div(1, @count, :half_even) else panic("the typical gap is one of the gaps")
+  Int(total.div_round(beats, :half_even) else panic("the typical gap is one of the gaps"))
 }
 
 const sample_size = 1001

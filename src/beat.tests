@@ -46,18 +46,35 @@ test "so does one that misses many ticks as well" {
   expect beat_of(ticks_with(pattern, 700 * each(1..10))) == 1000
 }
 
-test "the beat is the mean of the single beats, whatever their mix" (seed: Int) {
+test "the beat is exact, whatever the mix of ticks and tocks" (seed: Int) {
   var rng = random.new(seed)
   out_of_beat = each(rng.below(240), 240)
   miss = each(0.42 * rng.float(), 0.42)
   numbers = List.filled_by(5000, i => i).filter(_ => not rng.chance(miss))
   ticks: List<Nanos> = numbers.map(number => 1000 * number + number % 2 * out_of_beat)
-  singles = List.filled_by(ticks.size - 1, i => ticks[i + 1] - ticks[i]).filter(gap => gap < 1500)
-  expect (beat_of(ticks) - singles.sum() / singles.size).abs() <= 1
+  expect beat_of(ticks) == 1000
+}
+
+// The swings are 2,060 and 2,040, and the last gap is in none.
+test "three single gaps in a row make two swings, wherever the log is cut" {
+  ticks = [0, 1000, 2060, 3040, 5040, 5940]
+  expect find(logs.of(ticks, each(1..=6)).runs) == 1025
+}
+
+test "a half is rounded to the even nanosecond" {
+  expect beat_of([0, 1000, 2001]) == 1000 and beat_of([0, 1001, 2003]) == 1002
+}
+
+test "a log with no swing gets the mean of its single gaps" {
+  expect beat_of(ticks_with([1000, 100, 1020, 3000], 4)) == 1010
 }
 
 test "the longest possible gap is a beat" {
   expect beat_of([0, 9_000_000_000_000_000_000]) == 9_000_000_000_000_000_000
+}
+
+test "the swings may add up to more than an Int holds" {
+  expect beat_of(ticks_with([1_000_000_000_000_000_000], 9)) == 1_000_000_000_000_000_000
 }
 
 test "a guess isn't thrown by missed ticks in most of its gaps" {

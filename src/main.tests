@@ -287,7 +287,7 @@ test "a bad reading that's left out costs a few samples, and a knock is a stop" 
 
 test "a bounce can be left out, and a span with no tick can be a stop" with scenarios {
   stdout = """
-    20 ticks over 19.05 s, one every 1.002631579 s.
+    20 ticks over 19.05 s, one every 1.002777778 s.
     Left out 1 tick on request, as if missed.
     Lost count of the ticks at 1 gap, which no sample crosses.
 
@@ -400,13 +400,13 @@ test "an exact clock has no upsets, though it's out of beat and ticks were misse
 
 test "bounces are dropped, and their gap isn't checked for slip" with scenarios {
   stdout = """
-    13 ticks over 12.05 s, one every 1.004166667 s.
+    13 ticks over 12.05 s, one every 1.004545455 s.
     Dropped 3 bounces.
 
     interval  ticks  samples  deviation        s/day  1e-03 log scale  1e-01
-         1 s      1       11  1.501e-02  1297.124323  █████████████
-      2.01 s      2        9  1.174e-02  1014.008728  ███████████▊
-      4.02 s      4        5  8.802e-03   760.506546  ██████████▍
+         1 s      1       11  1.501e-02  1296.635212  █████████████
+      2.01 s      2        9  1.173e-02  1013.626372  ███████████▊
+      4.02 s      4        5  8.799e-03   760.219779  ██████████▍
 
     The log has too few ticks for intervals of 6.03 s or more.
 
@@ -420,14 +420,14 @@ test "bounces are dropped, and their gap isn't checked for slip" with scenarios 
 
 test "a log of both edges of each tick goes by the first ones" with scenarios {
   stdout = """
-    13 ticks over 13 s, one every 0.999994545 s.
+    13 ticks over 13 s, one every 0.999998889 s.
     Dropped 13 bounces.
     Skipped 1 missed tick.
 
     interval  ticks  samples  deviation     s/day  1e-05 log scale  1e-04
-         1 s      1        9  3.902e-05  3.370972  █████████████
-         2 s      2        7  1.982e-05  1.712511  ██████▌
-         4 s      4        5  1.289e-05  1.114030  ██▍
+         1 s      1        9  3.902e-05  3.370957  █████████████
+         2 s      2        7  1.982e-05  1.712504  ██████▌
+         4 s      4        5  1.289e-05  1.114025  ██▍
 
     The log has too few ticks for intervals of 6 s or more.
 
@@ -467,7 +467,7 @@ test "a bounce doesn't extend the wait" with scenarios {
     expect run_command("{each("report", "upsets")} --debounce 50ms", input: input) == refusal(
       1,
       "the tick at 5.06 comes only 0.06 s after the one before it, "
-        + "where the usual gap is 0.993333333 s",
+        + "where the usual gap is 0.995714286 s",
     )
   })
 }
@@ -514,7 +514,7 @@ test "a bounce in a span is left out, and a tick in a span starts no wait" with 
   (span, kept, usual, left_out, dropped) = each(
     ("7 7.02", "1,200", "1", "2 ticks", "1,200"),
     ("7.004 7.004", "1,201", "1", "1 tick", "1,200"),
-    ("6 7", "1,200", "0.999996661", "3 ticks", "1,199"),  // This keeps 7.004.
+    ("6 7", "1,200", "0.999998328", "3 ticks", "1,199"),  // This keeps 7.004.
   )
   with_tool(() => {
     scenarios.write_file("spans.txt", span)

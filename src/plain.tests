@@ -8,18 +8,25 @@ import ./timing { Limits, Unusable }
 pub fn find_beat(ticks: [Int]) -> Int {
   gaps = List.filled_by(ticks.size - 1, i => ticks[i + 1] - ticks[i])
   pair = List.filled_by(gaps.size - 1, i => max(gaps[i], gaps[i + 1])).min() else 0
-  var usual = near(gaps, max(gaps.sorted()[(gaps.size - 1) / 2], pair))
+  var typical = max(gaps.sorted()[(gaps.size - 1) / 2], pair)
   if gaps.size > 1001 {
     var rng = random.new(0)
-    sampled = near(gaps, List.filled_by(1001, _ => gaps[rng.below(gaps.size)]).sorted()[600])
-    if 4 * sampled.size > 3 * gaps.size { usual = sampled }
+    sampled = List.filled_by(1001, _ => gaps[rng.below(gaps.size)]).sorted()[600]
+    if 4 * gaps.count(gap => is_near(gap, sampled)) > 3 * gaps.size { typical = sampled }
   }
 
-  usual.sum().mul_div(1, usual.size, :half_even) else panic("the typical gap is one of the gaps")
+  // A gap is listed once for each swing that it's in.
+  swings = List
+    .filled_by(gaps.size - 1, i => [gaps[i], gaps[i + 1]])
+    .filter(swing => swing.all(gap => is_near(gap, typical)))
+  var singles = swings.flat_map(swing => copy swing[..])
+  if swings.is_empty() { singles = gaps.filter(gap => is_near(gap, typical)) }
+  singles.sum().mul_div(1, singles.size, :half_even)
+    else panic("the typical gap is one of the gaps")
 }
 
-fn near(gaps: [Int], typical: Int) -> List<Int> {
-  gaps.filter(gap => 5 * i128(gap) > 3 * i128(typical) and 2 * i128(gap) < 3 * i128(typical))
+fn is_near(gap: Int, typical: Int) -> Bool {
+  5 * i128(gap) > 3 * i128(typical) and 2 * i128(gap) < 3 * i128(typical)
 }
 
 // Returns each stretch's timing errors, with NaN for a missed tick.

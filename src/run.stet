@@ -8,6 +8,7 @@ import masks
 import ./beat { Beat, MaxMissed, is_counted, is_near, nearest_beats }
 import ./slots { Slots, Span }
 import ./spans { Spans }
+import ./tally { Tally }
 import ./times { Nanos, Zeros, gaps_in, is_rising }
 
 // A longer gap ends the run, so that a few ticks can't take much memory.
@@ -53,11 +54,8 @@ pub spec fn Run.is_counted_by(self, usual: Beat, max_missed: Int) -> Bool {
 
 // What's known of the gaps in a run, without going over them again.
 pub data Gaps {
-  beat: Beat,  // what they were counted by
-
-  // The gaps that are one beat long.
-  singles: Size = 0,
-  singles_total: Nanos = 0,
+  beat: Beat,                 // what they were counted by
+  singles: Tally = Tally {},  // the gaps that are one beat long
 
   // The most beats, and the most nanoseconds early or late, in any gap that isn't regular.
   max_beats: Int = 1,
@@ -65,15 +63,9 @@ pub data Gaps {
 }
 
 pub spec fn Gaps.describe(self, gaps: [Int]) -> Bool {
-  singles = singles_in(gaps, @beat)
-  @singles == singles.size
-    and @singles_total == singles.sum()
+  @singles.adds_up(gaps, gap => nearest_beats(gap, @beat) == 1)
     and @max_beats >= 1
     and every gap in gaps { is_bounded(gap, @beat, @max_beats, @max_off) }
-}
-
-pub spec fn singles_in(gaps: [Int], usual: Beat) -> List<Int> {
-  gaps.filter(gap => nearest_beats(gap, usual) == 1)
 }
 
 pub spec fn is_bounded(gap: Int, usual: Beat, max_beats: Int, max_off: Int) -> Bool {
@@ -201,6 +193,7 @@ fn first_run(ticks: [Nanos], zeros: Zeros, usual: Beat, max_missed: MaxMissed) -
     if beats > 1 {
       span = Span { slot, ticks: ticks[start..end] }
       proof long_gap(ticks, usual, spans, span, start, end)
+      gaps.singles.add(Tally.of_all(span.ticks))
       spans.push(span)
       slot += end - start + beats - 1
       start = end
@@ -213,11 +206,9 @@ fn first_run(ticks: [Nanos], zeros: Zeros, usual: Beat, max_missed: MaxMissed) -
 
   span = Span { slot, ticks: ticks[start..end] }
   proof last_span(ticks, usual, spans, span, start, end)
+  gaps.singles.add(Tally.of_all(span.ticks))
   spans.push(span)
-  gaps.singles = end - spans.size
-  gaps.singles_total = spans.sum(each => each.ticks[each.ticks.size - 1] - each.ticks[0])
   proof placing_keeps_ticks(ticks[..end], usual)
-  prove gaps.singles_total == spans.sum(each => length_of(each.ticks))
   prove gaps.describe(gaps_in(ticks[..end])) by {
     unfold are_bounded(ticks, end, usual, gaps.max_beats, gaps.max_off)
   }

@@ -255,15 +255,14 @@ pub fn Timing.of(take log: Log, limits: Limits) -> Timing {
   timing
 }
 
-// However many ticks were missed, a log that's accepted has the mean of its single beats as its
-// own.
+// However many ticks were missed, a log that's accepted gets its beat from just its single beats.
 pub proof fn accepted_beat_is_real(log: Log, limits: Limits, real: Beat) {
   spec gaps = gaps_in(log.ticks())
 
   require beat.are_gaps_of(gaps, real), any gap in gaps { beat.is_single(gap, real) }
 
   claim if Timing.of(log, limits) returns timing {
-    beat.is_mean_of_singles(timing.beat, gaps, real)
+    beat.is_beat_of_singles(timing.beat, gaps, real)
   }
 
   if Timing.of(log, limits) returns timing { beat.no_stray_means_real(gaps, timing.beat, real) }

@@ -25,7 +25,7 @@ fn errors_of(ticks: [Int], max_missed: MaxMissed = 2) -> Text {
 }
 
 test "an error is how late a tick is" {
-  expect errors_of([500, 603, 698, 800]) == "[[0, 3, -2, 0]]"
+  expect errors_of([500, 603, 698, 800]) == "[[0, 4, 0, 3]]"  // The beat is 99.
 }
 
 test "a missed tick keeps its place, and isn't made up" {

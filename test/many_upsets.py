@@ -69,13 +69,13 @@ assert report[:3] == [
     "",
 ], report
 
-# Each span has four ticks and their bounces. Those gaps take 12,347 ns from each 990 single beats.
+# Each span has four ticks and their bounces.
 with open("upsets.txt", "w") as file:
     file.writelines(f"{n} {n + 3}.02\n" for n in range(250, 500 * UPSETS, 500))
 
 report = run("report", "--debounce", "20ms", "--leave-out", "upsets.txt")
 assert report[:5] == [
-    "4,960,000 ticks over 8.27 weeks, one every 0.999999988 s.",
+    "4,960,000 ticks over 8.27 weeks, one every 1 s.",
     "Left out 80,000 ticks on request, as if missed.",
     "Dropped 4,960,000 bounces.",
     "Skipped 40,000 missed ticks.",

@@ -13,6 +13,7 @@ import subprocess
 import sys
 from bisect import bisect
 from fractions import Fraction
+from statistics import mean
 
 PROGRAM = os.environ["PROGRAM"]
 SECOND = 10**9
@@ -83,8 +84,9 @@ def plain_stretches(ticks, max_missed, max_slip, spans):
     """Returns the beat, each stretch as {the number of a beat: its tick}, and each stop's line."""
     gaps = [late - early for early, late in zip(ticks, ticks[1:])]
     middle = max(sorted(gaps)[(len(gaps) - 1) // 2], min(map(max, gaps, gaps[1:])))
-    usual = [gap for gap in gaps if Fraction(3, 5) * middle < gap < Fraction(3, 2) * middle]
-    beat = round(Fraction(sum(usual), len(usual)))
+    singles = [gap if 3 * middle < 5 * gap and 2 * gap < 3 * middle else None for gap in gaps]
+    halves = [Fraction(a + b, 2) for a, b in zip(singles, singles[1:]) if a and b]
+    beat = round(mean(halves or [Fraction(gap) for gap in singles if gap]))
 
     def reason_to_stop(gap, beats, tick):
         if beats > max_missed + 1:

@@ -85,7 +85,7 @@ expect_refusal(STRAY.format("0.7", "0.7", "1.3"))
 with open("ticks.log", "wb") as log:
     subprocess.run([PROGRAM, "invent", "--miss", "0.6"], stdout=log, check=True)
 
-expect_refusal(STRAY.format("6.99997017", "0.999988246", "2.183704785"))
+expect_refusal(STRAY.format("6.99997017", "0.999988246", "2.170260355"))
 
 for seed in range(int(sys.argv[1]) if sys.argv[1:] else 8):
     kind = ["two edges", "bounces", "mostly missed", "no beat"][seed % 4]

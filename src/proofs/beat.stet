@@ -21,22 +21,6 @@ proof fn gaps_of_next_run(runs: [Run], i: Int) {
   if i > 0 { times.gaps_join(run.all_ticks(runs[..i]), runs[i].ticks()) }
 }
 
-proof fn usual_gaps_join(first: [Int], second: [Int], typical: Int) {
-  claim usual_gaps(first + second, typical)
-    == usual_gaps(first, typical) + usual_gaps(second, typical)
-}
-
-proof fn singles_are_usual(part: Run, known: run.Gaps, typical: Int) {
-  require part.gaps == known, only_singles_are_usual(known.beat, typical)
-
-  spec gaps = gaps_in(part.ticks())
-  claim usual_gaps(gaps, typical) == run.singles_in(gaps, known.beat)
-
-  prove every gap in gaps {
-    is_usual(gap, typical) == (nearest_beats(gap, known.beat) == 1)
-  }
-}
-
 proof fn next_end(runs: [Run], i: Int, ends: [Size]) {
   require 0 <= i < runs.size, are_ends(runs[..i], ends)
   claim (ends.last() else 0) + runs[i].tick_count == run.all_ticks(runs[..i + 1]).size
@@ -64,7 +48,7 @@ proof fn single_is_real(gaps: [Int], typical: Int, real: Beat) {
 // If the typical gap isn't a single beat, then nor is any usual one, so the single ones are strays.
 proof fn longer_makes_strays(gaps: [Int], typical: Int, found: Beat, real: Beat) {
   require are_gaps_of(gaps, real), 8 * typical >= 15 * real
-  require is_mean(found, usual_gaps(gaps, typical))
+  require is_beat_by(found, gaps, gap => is_usual(gap, typical))
   claim 8 * found >= 15 * real
 
   kept = usual_gaps(gaps, typical)
@@ -76,14 +60,16 @@ proof fn longer_makes_strays(gaps: [Int], typical: Int, found: Beat, real: Beat)
 pub proof fn no_stray_means_real(gaps: [Int], found: Beat, real: Beat) {
   require are_gaps_of(gaps, real), any gap in gaps { is_single(gap, real) }
   require is_beat_of(gaps, found), every gap in gaps { 4 * gap >= 3 * found }
-  claim is_mean_of_singles(found, gaps, real)
+  claim is_beat_of_singles(found, gaps, real)
 
   prove every typical in gaps {
-    if is_mean(found, usual_gaps(gaps, typical)) { is_mean_of_singles(found, gaps, real) }
+    if is_beat_by(found, gaps, gap => is_usual(gap, typical)) {
+      is_beat_of_singles(found, gaps, real)
+    }
   } by {
     if is_single(typical, real) {
       single_is_real(gaps, typical, real)
-    } else if is_mean(found, usual_gaps(gaps, typical)) {
+    } else if is_beat_by(found, gaps, gap => is_usual(gap, typical)) {
       longer_makes_strays(gaps, typical, found, real)
     }
   }
@@ -99,8 +85,8 @@ proof fn typical_is_single(gaps: [Int], typical: Int, real: Beat) {
   counts_overlap(gaps, gap => is_single(gap, real), gap => not gap <= typical - 1)
 }
 
-proof fn mean_of_singles_is_single(gaps: [Int], found: Beat, real: Beat) {
-  require is_mean_of_singles(found, gaps, real)
+proof fn beat_of_singles_is_single(gaps: [Int], found: Beat, real: Beat) {
+  require is_beat_of_singles(found, gaps, real)
   claim 8 * found <= 9 * real
 
   kept = gaps.filter(gap => is_single(gap, real))
@@ -113,13 +99,13 @@ pub proof fn mostly_single_means_no_stray(gaps: [Int], found: Beat, real: Beat) 
   claim every gap in gaps { 4 * gap >= 3 * found }
 
   prove every typical in gaps {
-    if is_typical(gaps, typical) and is_mean(found, usual_gaps(gaps, typical)) {
-      is_mean_of_singles(found, gaps, real)
+    if is_typical(gaps, typical) and is_beat_by(found, gaps, gap => is_usual(gap, typical)) {
+      is_beat_of_singles(found, gaps, real)
     }
   } by {
     typical_is_single(gaps, typical, real)
     single_is_real(gaps, typical, real)
   }
 
-  mean_of_singles_is_single(gaps, found, real)
+  beat_of_singles_is_single(gaps, found, real)
 }

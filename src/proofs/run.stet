@@ -14,20 +14,15 @@ proof fn placing_keeps_ticks(ticks: [Nanos], usual: Beat) {
   }
 }
 
-spec fn length_of(ticks: [Nanos]) -> Int { (ticks.last() else 0) - (ticks.first() else 0) }
-
 // The ticks before `start` are in these spans, and the rest are in one more that begins at `slot`.
 spec fn are_spans_of(ticks: [Nanos], usual: Beat, spans: [Span], slot: Int, start: Int) -> Bool {
   opaque
 
   row = slots.row_of(spans)
-  singles = singles_in(gaps_in(ticks), usual)
   0 <= start < ticks.size
     and slots.are_in_order(spans)
     and (if spans.is_empty() { slot == 0 } else { row.size <= slot })
     and placed(ticks, usual) == row + slots.missed(slot - row.size) + slots.heard(ticks[start..])
-    and singles.size == ticks.size - spans.size - 1
-    and singles.sum() == spans.sum(span => length_of(span.ticks)) + length_of(ticks[start..])
 }
 
 spec fn are_bounded(ticks: [Nanos], end: Int, usual: Beat, max_beats: Int, max_off: Int) -> Bool {
@@ -55,12 +50,8 @@ proof fn single_gap(ticks: [Nanos], usual: Beat, spans: [Span], slot: Int, start
 proof fn last_span(ticks: [Nanos], usual: Beat, spans: [Span], span: Span, start: Int, end: Int) {
   require 0 <= start < end <= ticks.size, span.ticks == ticks[start..end]
   require are_spans_of(ticks[..end], usual, spans, span.slot, start)
-
-  spec singles = singles_in(gaps_in(ticks[..end]), usual)
   claim slots.are_in_order(spans + [span])
     and slots.row_of(spans + [span]) == placed(ticks[..end], usual)
-  claim singles.size == end - spans.size - 1
-  claim singles.sum() == (spans + [span]).sum(each => length_of(each.ticks))
 }
 
 proof fn long_gap(ticks: [Nanos], usual: Beat, spans: [Span], span: Span, start: Int, end: Int) {

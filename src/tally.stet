@@ -1,0 +1,129 @@
+// Adds up those of a log's gaps that have some lengths, and the swings among them. Every two such
+// gaps in a row are a swing, so three in a row make two.
+part proofs/tally
+
+import parallel
+import ./beat { Beat }
+import ./run { Run, all_ticks }
+import ./times { Nanos, gaps_in, is_rising }
+
+// It includes both of its ends.
+pub data Lengths { shortest: Int, longest: Int }
+
+pub spec fn Lengths.include(self, gap: Int) -> Bool { @shortest <= gap <= @longest }
+
+fn Lengths.has(self, gap: Int) -> Bool { @shortest <= gap <= @longest }
+
+pub spec fn swings_in(gaps: [Int], is_taken: fn(Int) -> Bool) -> List<Int> {
+  decreases gaps.size
+
+  if gaps.size < 2 { return [] }
+  (first, second) = (gaps[gaps.size - 2], gaps[gaps.size - 1])
+  before = swings_in(gaps[..gaps.size - 1], is_taken)
+  if is_taken(first) and is_taken(second) { before + [first + second] } else { before }
+}
+
+pub data Tally {
+  count: Size = 0,
+  total: Nanos = 0,
+  swings: Size = 0,
+  swings_total: u64 = 0,  // Most gaps are in two swings, so this may not fit in an Int.
+}
+
+pub spec fn Tally.adds_up(self, gaps: [Int], is_taken: fn(Int) -> Bool) -> Bool {
+  (taken, swings) = (gaps.filter(is_taken), swings_in(gaps, is_taken))
+  @count == taken.size
+    and @total == taken.sum()
+    and @swings == swings.size
+    and @swings_total == swings.sum()
+}
+
+pub fn Tally.of(runs: [Run], lengths: Lengths) -> Tally {
+  proved require is_rising(all_ticks(runs))
+  claim result.adds_up(gaps_in(all_ticks(runs)), gap => lengths.include(gap))
+
+  parts = parallel.map(runs, each => Tally.within(each, lengths))
+  var tally = Tally {}
+  for i, next in runs {
+    if i > 0 { tally.add(Tally.between(runs[..i], next, lengths)) }
+    tally.add(parts[i])
+  }
+
+  tally
+}
+
+// Takes the gap from some runs to the next, and the swings on either side of it.
+fn Tally.between(before: [Run], next: Run, lengths: Lengths) -> Tally {
+  gap = next.first - before[before.size - 1].last
+  if not lengths.has(gap) { return Tally {} }
+
+  var tally = Tally { count: 1, total: gap }
+  for beside in [last_gap(before), first_gap(next)] {
+    if beside is some(other) and lengths.has(other) {
+      tally.swings += 1
+      tally.swings_total += u64(gap + other)
+    }
+  }
+
+  tally
+}
+
+fn first_gap(part: Run) -> Int? {
+  if part.tick_count > 1 { part.slots.tick(1) - part.first } else { none }
+}
+
+fn last_gap(runs: [Run]) -> Int? {
+  part = runs[runs.size - 1]
+  if part.tick_count > 1 { return part.last - part.slots.tick(part.tick_count - 2) }
+  part.last - (try runs.get(runs.size - 2)).last
+}
+
+fn Tally.within(part: Run, lengths: Lengths) -> Tally {
+  claim result.adds_up(gaps_in(part.ticks()), gap => lengths.include(gap))
+
+  if part.gaps is some(known) and lengths.are_the_singles(known.beat) { return known.singles }
+  Tally.among(part.slots.ticks(), lengths)
+}
+
+// Every gap of one such beat has one of these lengths, and none of two or more beats does.
+fn Lengths.are_the_singles(self, usual: Beat) -> Bool {
+  slack = i128(usual / 4)
+  @shortest <= usual - slack and usual + slack <= @longest < 2 * i128(usual) - slack
+}
+
+pub fn Tally.among(ticks: [Nanos], lengths: Lengths) -> Tally {
+  claim result.adds_up(gaps_in(ticks), gap => lengths.include(gap))
+
+  var tally = Tally {}
+  for i in 1..ticks.size {
+    if not lengths.has(ticks[i] - ticks[i - 1]) { continue }
+    tally.count += 1
+    tally.total += ticks[i] - ticks[i - 1]
+    if i > 1 and lengths.has(ticks[i - 1] - ticks[i - 2]) {
+      tally.swings += 1
+      tally.swings_total += u64(ticks[i] - ticks[i - 2])
+    }
+  }
+
+  tally
+}
+
+// Takes every gap between some rising ticks, without going over them.
+pub fn Tally.of_all(ticks: [Nanos]) -> Tally {
+  last = ticks.size - 1
+  if last < 1 { return Tally {} }
+  Tally {
+    count: last,
+    total: ticks[last] - ticks[0],
+    swings: last - 1,
+    swings_total: u64(ticks[last - 1] - ticks[0]) + u64(ticks[last] - ticks[1]),
+  }
+}
+
+// No swing is made of a gap from each.
+pub fn Tally.add(edit self, other: Tally) {
+  @count += other.count
+  @total += other.total
+  @swings += other.swings
+  @swings_total += other.swings_total
+}
