@@ -221,6 +221,37 @@ test "so a long pause isn't a stop, even in a short log that's far out of beat" 
   })
 }
 
+test "one brief stop doesn't change the beat, though 40% of the ticks were missed" with scenarios {
+  stdout = """
+    2,108 ticks over 1 h, one every 1 s.
+    Skipped 1,491 missed ticks.
+    Lost count of the ticks at 1 gap, which no sample crosses.
+
+    interval  ticks  samples  deviation     s/day
+         1 s      1      735  0.000e+00  0.000000
+         2 s      2      712  0.000e+00  0.000000
+         4 s      4      729  0.000e+00  0.000000
+         6 s      6      685  0.000e+00  0.000000
+        10 s     10      690  0.000e+00  0.000000
+        14 s     14      741  0.000e+00  0.000000
+        20 s     20      712  0.000e+00  0.000000
+        30 s     30      703  0.000e+00  0.000000
+       1 min     60      679  0.000e+00  0.000000
+       2 min    120      672  0.000e+00  0.000000
+       3 min    180      588  0.000e+00  0.000000
+       5 min    300      474  0.000e+00  0.000000
+
+    The log has too few ticks for intervals of 10 min or more.
+
+    """
+  with_tool(() => {
+    log = run_command("invent --ticks 3600 --miss 0.4 --seed 98 --jitter 0s --gain 0 --drift 0")
+    (before, after) = (log.stdout.lines()[..1000], log.stdout.lines()[1000..])
+    input = "{before.join("\n")}\n{after.join("\n").replace(".0", ".5")}\n"
+    expect run_command("report", input: input) == CommandResult { stdout }
+  })
+}
+
 test "an impossible clock gets no log" with scenarios {
   with_tool(() => {
     result = run_command("invent --jitter 1s")
