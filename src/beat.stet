@@ -16,16 +16,6 @@ pub type MaxMissed = Int where 0 <= it <= 1_000_000
 // The lower limit is well above a half, so that single beats are never mixed with double ones.
 spec fn is_usual(gap: Int, typical: Int) -> Bool { 5 * gap > 3 * typical and 2 * gap < 3 * typical }
 
-spec fn usual_gaps(gaps: [Int], typical: Int) -> List<Int> {
-  gaps.filter(gap => is_usual(gap, typical))
-}
-
-// It's the middle gap, or in a long log, it may be any gap that over three quarters are near.
-spec fn is_typical(gaps: [Int], typical: Int) -> Bool {
-  is_near_most = 4 * usual_gaps(gaps, typical).size > 3 * gaps.size
-  gaps.has(typical) and (is_middle(gaps, typical) or (gaps.size > sample_size and is_near_most))
-}
-
 // The middle gap is the median, unless gaps that short never come twice in a row. Then they're a
 // tick without its tock, or a sensor's echo, and it's the shortest length that does.
 spec fn is_middle(gaps: [Int], middle: Int) -> Bool {
@@ -51,9 +41,10 @@ spec fn is_beat_by(beat: Int, gaps: [Int], is_one_beat: fn(Int) -> Bool) -> Bool
   (2 * beat * swings.size - swings.sum()).abs() <= swings.size
 }
 
+// However long the log is, its single gaps are those near the middle one.
 pub spec fn is_beat_of(gaps: [Int], beat: Beat) -> Bool {
   any typical in gaps {
-    is_typical(gaps, typical) and is_beat_by(beat, gaps, gap => is_usual(gap, typical))
+    is_middle(gaps, typical) and is_beat_by(beat, gaps, gap => is_usual(gap, typical))
   }
 }
 

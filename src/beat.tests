@@ -1,4 +1,5 @@
 import ./logs
+import ./plain
 
 fn beat_of(ticks: [Nanos]) -> Beat { find(logs.of(ticks.map(tick => Int(tick))).runs) }
 
@@ -67,6 +68,27 @@ test "a half is rounded to the even nanosecond" {
 
 test "a log with no swing gets the mean of its single gaps" {
   expect beat_of(ticks_with([1000, 100, 1020, 3000], 4)) == 1010
+}
+
+// Some gaps are just about 0.6 or 1.5 times the median, so its last digit decides if they're
+// single.
+test "however long a log is, its single gaps are those near its true median" (seed: Int) {
+  var rng = random.new(seed)
+  (jitter, out_of_beat) = (rng.choice([0, 3, 3000]) else 0, rng.choice([0, 0, 2000, 22_000]) else 0)
+  (miss, odd_share) = (rng.choice([0.0, 0.1, 0.4, 0.5]) else 0.0, each(0.001, 0.05))
+  var ticks: List<Int> = [0]
+  for i in 0..each(rng.between(2, 200), rng.between(1002, 2500)) {
+    tenths = if rng.chance(odd_share) {
+      rng.choice([6, 15, rng.between(1, 30)]) else 0
+    } else {
+      10 + 10 * Int(rng.chance(miss))
+    }
+
+    tick_or_tock = 100_000 + (i % 2 * 2 - 1) * out_of_beat
+    ticks.push(ticks[i] + tick_or_tock * tenths / 10 + rng.between(-jitter, jitter))
+  }
+
+  expect find(logs.of(ticks, rng.between(1, ticks.size)).runs) == plain.find_beat(ticks)
 }
 
 test "the longest possible gap is a beat" {

@@ -1,6 +1,5 @@
 // The plain way to work out a log's timing and its sums, one tick at a time, for other modules'
 // tests to compare with.
-import random
 import ./beat
 import ./spans { Span }
 import ./timing { Limits, Unusable }
@@ -8,12 +7,7 @@ import ./timing { Limits, Unusable }
 pub fn find_beat(ticks: [Int]) -> Int {
   gaps = List.filled_by(ticks.size - 1, i => ticks[i + 1] - ticks[i])
   pair = List.filled_by(gaps.size - 1, i => max(gaps[i], gaps[i + 1])).min() else 0
-  var typical = max(gaps.sorted()[(gaps.size - 1) / 2], pair)
-  if gaps.size > 1001 {
-    var rng = random.new(0)
-    sampled = List.filled_by(1001, _ => gaps[rng.below(gaps.size)]).sorted()[600]
-    if 4 * gaps.count(gap => is_near(gap, sampled)) > 3 * gaps.size { typical = sampled }
-  }
+  typical = max(gaps.sorted()[(gaps.size - 1) / 2], pair)
 
   // A gap is listed once for each swing that it's in.
   swings = List

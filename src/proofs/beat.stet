@@ -36,13 +36,13 @@ pub proof fn even_gaps_are_the_beat(gaps: [Int], usual: Beat, found: Beat) {
   require is_beat_of(gaps, found), every gap in gaps { gap == usual }
   claim found == usual
 
-  kept = usual_gaps(gaps, usual)
+  kept = gaps.filter(gap => is_usual(gap, usual))
   prove kept.sum() == usual * kept.size
 }
 
 proof fn single_is_real(gaps: [Int], typical: Int, real: Beat) {
   require are_gaps_of(gaps, real), is_single(typical, real)
-  claim usual_gaps(gaps, typical) == gaps.filter(gap => is_single(gap, real))
+  claim gaps.filter(gap => is_usual(gap, typical)) == gaps.filter(gap => is_single(gap, real))
 }
 
 // If the typical gap isn't a single beat, then nor is any usual one, so the single ones are strays.
@@ -51,7 +51,7 @@ proof fn longer_makes_strays(gaps: [Int], typical: Int, found: Beat, real: Beat)
   require is_beat_by(found, gaps, gap => is_usual(gap, typical))
   claim 8 * found >= 15 * real
 
-  kept = usual_gaps(gaps, typical)
+  kept = gaps.filter(gap => is_usual(gap, typical))
   least = (15 * real + 7) / 8
   prove every gap in kept { gap >= least }
   prove kept.sum() >= least * kept.size
@@ -77,11 +77,11 @@ pub proof fn no_stray_means_real(gaps: [Int], found: Beat, real: Beat) {
 
 // Two majorities have a gap in common.
 proof fn typical_is_single(gaps: [Int], typical: Int, real: Beat) {
-  require are_gaps_of(gaps, real), are_mostly_single(gaps, real), is_typical(gaps, typical)
+  require are_gaps_of(gaps, real),
+    are_mostly_single(gaps, real),
+    gaps.has(typical) and is_middle(gaps, typical)
   claim is_single(typical, real)
 
-  // The first is for a gap from the sample, and the second for the middle gap.
-  counts_overlap(gaps, gap => is_single(gap, real), gap => is_usual(gap, typical))
   counts_overlap(gaps, gap => is_single(gap, real), gap => not gap <= typical - 1)
 }
 
@@ -99,7 +99,9 @@ pub proof fn mostly_single_means_no_stray(gaps: [Int], found: Beat, real: Beat) 
   claim every gap in gaps { 4 * gap >= 3 * found }
 
   prove every typical in gaps {
-    if is_typical(gaps, typical) and is_beat_by(found, gaps, gap => is_usual(gap, typical)) {
+    if gaps.has(typical)
+        and is_middle(gaps, typical)
+        and is_beat_by(found, gaps, gap => is_usual(gap, typical)) {
       is_beat_of_singles(found, gaps, real)
     }
   } by {
