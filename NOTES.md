@@ -33,9 +33,9 @@
   written only part of it. `upsets` leaves it out too, and says nothing.
 - A time is from 0 to 9,000,000,000 seconds, with no sign or exponent. Places past the ninth are
   rounded. A log needs three ticks.
-- The single gaps are those between 0.6 and 1.5 times the median gap. If short and long gaps take
-  turns, a long one stands for the median. So more than half of the gaps have to be single beats,
-  with two of them in a row. Otherwise the single ones are taken for damage.
+- The single gaps are those between 0.6 and 1.5 times the median of all the log's gaps. If short and
+  long gaps take turns, a long one stands for the median. So more than half of the gaps have to be
+  single beats, with two of them in a row. Otherwise the single ones are taken for damage.
 - Every two single gaps in a row are a swing. The beat is half of the mean swing, or if there's none,
   the mean of the single gaps. It's rounded to the nanosecond, with a half going to the even one.
 - A log with over half of its ticks missed at random is refused, though `invent --miss 0.6` will make one.

@@ -73,16 +73,32 @@ pub fn find(runs: [Run]) -> Beat {
   proved require is_rising(run.all_ticks(runs)) and gaps.size > 0
   claim is_beat_of(gaps, result)
 
-  // A sample nearly always tells which gaps are usual, and is much quicker than the median.
-  // A bare majority wouldn't confirm it, since long tocks and double gaps can make one together.
   gap_count = runs.sum(each => each.tick_count) - 1
   proof run.counts_add_up(runs)
-  if gap_count > sample_size {
-    sampled = Tally.of(runs, near(sampled_gap(runs)))
-    if 4 * sampled.count > 3 * gap_count { return beat_by(sampled) }
-  }
+  var low: Nanos = 1, high: Nanos = runs[runs.size - 1].last - runs[0].first
+  var likely = likely_bounds(runs)
 
-  beat_by(Tally.of(runs, near(middle_gap(all_gaps(runs)))))
+  // Narrows down where the middle gap is, until that leaves no doubt about which gaps are usual.
+  // Finding it exactly would take many passes over the log.
+  loop {
+    invariant low <= high and is_long_enough(gaps, high) and not is_long_enough(gaps, low - 1)
+
+    third = (high - low) / 3
+    for limit in likely.pop() else [low + third, high - third - 1] {
+      if not low <= limit < high { continue }
+      within = Tally.of(runs, Lengths { shortest: 0, longest: limit })
+      if 2 * within.count >= gap_count and within.swings > 0 {
+        high = limit
+      } else {
+        low = limit + 1
+      }
+    }
+
+    (lowest, highest) = (near(low), near(high))
+    surely = Tally.of(runs, Lengths { shortest: highest.shortest, longest: lowest.longest })
+    perhaps = Tally.of(runs, Lengths { shortest: lowest.shortest, longest: highest.longest })
+    if surely.count == perhaps.count { return beat_by(surely) }
+  }
 }
 
 // Guesses the beat from the first few of some rising ticks. So few gaps might have missed ticks in
@@ -119,55 +135,9 @@ fn beat_by(singles: Tally) -> Beat {
   Int(total.div_round(beats, :half_even) else panic("the typical gap is one of the gaps"))
 }
 
-const sample_size = 1001
-
-// Halves the range that it's in, since sorting the gaps would take room for them all again.
-fn middle_gap(gaps: [Int]) -> Int {
-  require gaps.size > 0
-  claim gaps.has(result) and is_middle(gaps, result)
-
-  pair = shortest_pair(gaps)
-  var low = pair, high = gaps.max() else pair
-  while low < high {
-    invariant pair <= low <= high
-    invariant is_long_enough(gaps, high) and not is_long_enough(gaps, low - 1)
-
-    limit = low + (high - low) / 2
-    if 2 * count_within(gaps, limit) >= gaps.size { high = limit } else { low = limit + 1 }
-  }
-
-  low
-}
-
-simd fn count_within(gaps: [Int], limit: Int) -> Int {
-  claim result == gaps.count(gap => gap <= limit)
-
-  gaps.count(gap => gap <= limit)
-}
-
-// Unpacks one run at a time, so that there's never a list of all the ticks as well.
-fn all_gaps(runs: [Run]) -> List<Int> {
-  claim result == gaps_in(run.all_ticks(runs))
-
-  var gaps = List<Int>()
-  gaps.reserve_exact(runs.sum(each => each.tick_count))
-  for i, next in runs {
-    invariant gaps == gaps_in(run.all_ticks(runs[..i]))
-
-    proof gaps_of_next_run(runs, i)
-    if i > 0 { gaps.push(next.first - runs[i - 1].last) }
-    ticks = next.slots.ticks()
-    inner = List.filled_by(ticks.size - 1, k => ticks[k + 1] - ticks[k])
-    gaps.extend(inner)
-  }
-
-  gaps
-}
-
 // Returns the shortest length that two gaps in a row keep within, or the only gap.
 fn shortest_pair(gaps: [Int]) -> Int {
   require gaps.size > 0
-  claim is_shortest_pair(gaps, result)
 
   var shortest = max(gaps[0], gaps[min(1, gaps.size - 1)])
   for i in 1..gaps.size { shortest = min(shortest, max(gaps[i - 1], gaps[i])) }
@@ -175,45 +145,33 @@ fn shortest_pair(gaps: [Int]) -> Int {
   shortest
 }
 
-// Returns a gap that's a little above the median, so that it's the longer one if two take turns.
+const sample_size = 1001
+
+// Returns two pairs of lengths that the middle gap is likely to be between. They only save time.
+// The last pair is far enough apart that most runs can be tallied without going over their gaps.
+fn likely_bounds(runs: [Run]) -> List<[Int; 2]> {
+  sample = sampled_gaps(runs).sorted()
+
+  // If two gaps take turns, the one above the median is the longer.
+  (below, above) = (sample[sample_size * 9 / 20], sample[sample_size * 11 / 20])
+  [[below - 1, above], [above - above / 16, above.saturating_add(above / 16)]]
+}
+
 // The sample is random, since even steps could fall in time with a sensor that misses every nth
 // tick.
-fn sampled_gap(runs: [Run]) -> Int {
-  spec all = gaps_in(run.all_ticks(runs))
-  proved require all.size > 0
-  claim all.has(result)
-
+fn sampled_gaps(runs: [Run]) -> List<Int> {
   var ends = List<Size>()
-  for i, next in runs {
-    invariant are_ends(runs[..i], ends)
+  for next in runs { ends.push((ends.last() else 0) + next.tick_count) }
 
-    proof next_end(runs, i, ends)
-    ends.push((ends.last() else 0) + next.tick_count)
-  }
-
-  prove runs[..runs.size] == runs
-  proof run.ends_of_runs(runs)
   gap_count = ends[ends.size - 1] - 1
   var rng = random.new(0)
   sample = List.filled_by(sample_size, _ => rng.below(gap_count))
-  var gaps = parallel.map(sample, at => gap_after(runs, ends, at))
-  prove every gap in gaps { all.has(gap) }
-  gaps.sort()
-  gaps[sample_size * 3 / 5]
+  parallel.map(sample, at => gap_after(runs, ends, at))
 }
 
-// Each is the number of ticks up to the end of a run.
-spec fn are_ends(runs: [Run], ends: [Size]) -> Bool {
-  ends.size == runs.size and every i, end in ends { end == run.all_ticks(runs[..i + 1]).size }
-}
-
+// Each of `ends` is the number of ticks up to the end of a run.
 fn gap_after(runs: [Run], ends: [Size], tick: Size) -> Int {
-  proved require are_ends(runs, ends) and tick + 1 < run.all_ticks(runs).size
-  claim result == gaps_in(run.all_ticks(runs))[tick]
-
   i = ends.partition_point(end => end <= tick)
-  proof run.ends_of_runs(runs)
-  proof run.next_run(runs, i)
   if tick + 1 == ends[i] { return runs[i + 1].first - runs[i].last }
   number = tick - (ends[i] - runs[i].tick_count)
   runs[i].slots.tick(number + 1) - runs[i].slots.tick(number)

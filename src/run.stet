@@ -57,7 +57,7 @@ pub data Gaps {
   beat: Beat,                 // what they were counted by
   singles: Tally = Tally {},  // the gaps that are one beat long
 
-  // The most beats, and the most nanoseconds early or late, in any gap that isn't regular.
+  // The most beats, and the most nanoseconds early or late, in any gap.
   max_beats: Int = 1,
   max_off: Nanos = 0,
 }
@@ -71,16 +71,8 @@ pub spec fn Gaps.describe(self, gaps: [Int]) -> Bool {
 pub spec fn is_bounded(gap: Int, usual: Beat, max_beats: Int, max_off: Int) -> Bool {
   beats = nearest_beats(gap, usual)
   off = (gap - beats * usual).abs()
-  1 <= beats <= max_beats
-    and is_near(gap, beats, usual)
-    and (off <= max_off or is_regular(gap, usual))
+  1 <= beats <= max_beats and is_near(gap, beats, usual) and off <= max_off
 }
-
-pub spec fn is_regular(gap: Int, usual: Beat) -> Bool { (gap - usual).abs() <= usual / 5 }
-
-// A gap is regular if it's this close to one beat. That's less than `beat.measure` allows, so it
-// would still be one beat if the guess were a little off.
-fn regular_slack(beat: Beat) -> Nanos { beat / 5 }
 
 pub spec fn all_ticks(runs: [Run]) -> List<Nanos> { runs.flat_map(run => run.ticks()) }
 
@@ -167,11 +159,12 @@ fn first_run(ticks: [Nanos], zeros: Zeros, usual: Beat, max_missed: MaxMissed) -
     invariant start < end <= ticks.size
       and gaps.beat == usual
       and 1 <= gaps.max_beats <= max_missed + 1
+      and gaps.max_off <= usual / 4
     invariant are_spans_of(ticks[..end], usual, spans, slot, start)
     invariant are_bounded(ticks, end, usual, gaps.max_beats, gaps.max_off)
     invariant every span in spans { times.all_end_in_zeros(span.ticks, zeros) }
 
-    regular = count_regular(ticks[end - 1..], usual)
+    regular = count_regular(ticks[end - 1..], usual, gaps.max_off)
     proof regular_gaps(
       ticks,
       usual,
@@ -222,13 +215,13 @@ fn first_run(ticks: [Nanos], zeros: Zeros, usual: Beat, max_missed: MaxMissed) -
   }
 }
 
-// Returns how many gaps in a row are regular.
-simd fn count_regular(ticks: [Nanos], beat: Beat) -> Size {
+// Returns how many gaps in a row are regular, which is within `slack` of one beat.
+simd fn count_regular(ticks: [Nanos], beat: Beat, slack: Nanos) -> Size {
+  require slack <= beat / 4
   proved require is_rising(ticks)
   claim result < max(ticks.size, 1)
-  claim every i in 0..result { is_regular(ticks[i + 1] - ticks[i], beat) }
+  claim every i in 0..result { (ticks[i + 1] - ticks[i] - beat).abs() <= slack }
 
-  slack = regular_slack(beat)
   var at: Size = 0
   while at + 17 <= ticks.size {
     row = ticks[at..at + 17]
@@ -244,7 +237,7 @@ simd fn count_regular(ticks: [Nanos], beat: Beat) -> Size {
 
 // A gap that's too short wraps around, so one comparison tests both ends.
 inline fn is_within(gap: Int, beat: Beat, slack: Nanos) -> Bool {
-  claim if gap >= 0 and slack <= beat / 5 { result == ((gap - beat).abs() <= slack) }
+  claim if gap >= 0 and slack <= beat / 4 { result == ((gap - beat).abs() <= slack) }
 
   u64.wrap(gap) -% u64(beat - slack) <= 2 * u64(slack)
 }
@@ -257,7 +250,6 @@ pub fn Run.holds_for(self, beat: Beat, max_missed: MaxMissed = max_empty_slots) 
   error = (beat - gaps.beat).abs()
   proof counted_by_close_beat(self, gaps, beat, max_missed)
   gaps.max_beats <= min(max_missed, max_empty_slots) + 1
-    and error <= beat / 4 - regular_slack(gaps.beat)
     and i128(error) * gaps.max_beats <= beat / 4 - gaps.max_off
 }
 

@@ -3,7 +3,6 @@
 part proofs/tally
 
 import parallel
-import ./beat { Beat }
 import ./run { Run, all_ticks }
 import ./times { Nanos, gaps_in, is_rising }
 
@@ -81,14 +80,15 @@ fn last_gap(runs: [Run]) -> Int? {
 fn Tally.within(part: Run, lengths: Lengths) -> Tally {
   claim result.adds_up(gaps_in(part.ticks()), gap => lengths.include(gap))
 
-  if part.gaps is some(known) and lengths.are_the_singles(known.beat) { return known.singles }
-  Tally.among(part.slots.ticks(), lengths)
-}
+  if part.gaps is some(known) {
+    (usual, off) = (i128(known.beat), known.max_off)
+    if lengths.longest < usual - off { return Tally {} }
+    if lengths.shortest <= usual - off and usual + off <= lengths.longest < 2 * usual - off {
+      return known.singles
+    }
+  }
 
-// Every gap of one such beat has one of these lengths, and none of two or more beats does.
-fn Lengths.are_the_singles(self, usual: Beat) -> Bool {
-  slack = i128(usual / 4)
-  @shortest <= usual - slack and usual + slack <= @longest < 2 * i128(usual) - slack
+  Tally.among(part.slots.ticks(), lengths)
 }
 
 pub fn Tally.among(ticks: [Nanos], lengths: Lengths) -> Tally {

@@ -7,31 +7,6 @@ pub proof fn near_is_nearest(gap: Int, beats: Int, beat: Beat) {
   claim nearest_beats(gap, beat) == beats and gap > 0
 }
 
-spec fn gap_before(runs: [Run], i: Int) -> List<Int> {
-  if 0 < i < runs.size { [runs[i].first - runs[i - 1].last] } else { [] }
-}
-
-proof fn gaps_of_next_run(runs: [Run], i: Int) {
-  require 0 <= i < runs.size
-  claim gaps_in(run.all_ticks(runs[..i + 1]))
-    == gaps_in(run.all_ticks(runs[..i])) + gap_before(runs, i) + gaps_in(runs[i].ticks())
-
-  // Joining two lists of ticks adds one gap, between them.
-  run.ends_of_runs(runs[..i])
-  if i > 0 { times.gaps_join(run.all_ticks(runs[..i]), runs[i].ticks()) }
-}
-
-proof fn next_end(runs: [Run], i: Int, ends: [Size]) {
-  require 0 <= i < runs.size, are_ends(runs[..i], ends)
-  claim (ends.last() else 0) + runs[i].tick_count == run.all_ticks(runs[..i + 1]).size
-  claim every k in 0..i + 1 { runs[..i + 1][..k + 1] == runs[..k + 1] }
-  claim every k in 0..i { ends[k] == run.all_ticks(runs[..k + 1]).size }
-}
-
-spec fn is_shortest_pair(gaps: [Int], pair: Int) -> Bool {
-  gaps.has(pair) and (gaps.size < 2 or has_pair(gaps, pair)) and not has_pair(gaps, pair - 1)
-}
-
 pub proof fn even_gaps_are_the_beat(gaps: [Int], usual: Beat, found: Beat) {
   require is_beat_of(gaps, found), every gap in gaps { gap == usual }
   claim found == usual

@@ -79,10 +79,10 @@ proof fn regular_gaps(
   max_beats: Int,
   max_off: Int,
 ) {
-  require 1 <= from <= to <= ticks.size, max_beats >= 1
+  require 1 <= from <= to <= ticks.size, max_beats >= 1, max_off <= usual / 4
   require are_spans_of(ticks[..from], usual, spans, slot, start),
     are_bounded(ticks, from, usual, max_beats, max_off)
-  require every i in from..to { is_regular(ticks[i] - ticks[i - 1], usual) }
+  require every i in from..to { (ticks[i] - ticks[i - 1] - usual).abs() <= max_off }
   decreases to
   claim are_spans_of(ticks[..to], usual, spans, slot, start)
     and are_bounded(ticks, to, usual, max_beats, max_off)
@@ -131,9 +131,7 @@ proof fn same_places(ticks: [Nanos], a: Beat, b: Beat) {
 
 spec fn Gaps.allow(self, usual: Beat, max_missed: Int) -> Bool {
   error = (usual - @beat).abs()
-  @max_beats <= min(max_missed, max_empty_slots) + 1
-    and error <= usual / 4 - @beat / 5
-    and error * @max_beats <= usual / 4 - @max_off
+  @max_beats <= min(max_missed, max_empty_slots) + 1 and error * @max_beats <= usual / 4 - @max_off
 }
 
 proof fn gap_keeps_count(gaps: Gaps, gap: Int, usual: Beat, max_missed: Int) {
