@@ -74,31 +74,51 @@ pub fn find(runs: [Run]) -> Beat {
   claim is_beat_of(gaps, result)
 
   gap_count = runs.sum(each => each.tick_count) - 1
-  proof run.counts_add_up(runs)
   var low: Nanos = 1, high: Nanos = runs[runs.size - 1].last - runs[0].first
   var likely = likely_bounds(runs)
+  proof {
+    run.counts_add_up(runs)
+    run.ends_of_runs(runs)
+    gaps_fit_log(run.all_ticks(runs))
+  }
 
   // Narrows down where the middle gap is, until that leaves no doubt about which gaps are usual.
   // Finding it exactly would take many passes over the log.
   loop {
-    invariant low <= high and is_long_enough(gaps, high) and not is_long_enough(gaps, low - 1)
+    invariant has_middle(gaps, low, high)
 
     third = (high - low) / 3
     for limit in likely.pop() else [low + third, high - third - 1] {
+      invariant has_middle(gaps, low, high)
+
       if not low <= limit < high { continue }
-      within = Tally.of(runs, Lengths { shortest: 0, longest: limit })
-      if 2 * within.count >= gap_count and within.swings > 0 {
-        high = limit
-      } else {
-        low = limit + 1
-      }
+      if reaches_middle(runs, gap_count, limit) { high = limit } else { low = limit + 1 }
     }
 
     (lowest, highest) = (near(low), near(high))
-    surely = Tally.of(runs, Lengths { shortest: highest.shortest, longest: lowest.longest })
-    perhaps = Tally.of(runs, Lengths { shortest: lowest.shortest, longest: highest.longest })
-    if surely.count == perhaps.count { return beat_by(surely) }
+    surely = Lengths { shortest: highest.shortest, longest: lowest.longest }
+    perhaps = Lengths { shortest: lowest.shortest, longest: highest.longest }
+    singles = Tally.of(runs, surely)
+    if singles.count == Tally.of(runs, perhaps).count {
+      found = beat_by(singles)
+      proof no_doubt_is_left(gaps, low, high, surely, perhaps, singles, found)
+      return found
+    }
   }
+}
+
+// Tells whether the middle gap is no longer than the limit.
+fn reaches_middle(runs: [Run], gap_count: Size, limit: Nanos) -> Bool {
+  spec gaps = gaps_in(run.all_ticks(runs))
+  proved require is_rising(run.all_ticks(runs)) and gap_count == gaps.size
+  claim result == is_long_enough(gaps, limit)
+
+  lengths = Lengths { shortest: 0, longest: limit }
+  within = Tally.of(runs, lengths)
+  proof tally.same_swings(gaps, gap => lengths.include(gap), gap => gap <= limit)
+  proof tally.swings_are_pairs(gaps, gap => gap <= limit)
+  prove within.count == gaps.count(gap => gap <= limit)
+  2 * within.count >= gap_count and (gap_count < 2 or within.swings > 0)
 }
 
 // Guesses the beat from the first few of some rising ticks. So few gaps might have missed ticks in
@@ -118,14 +138,14 @@ pub fn guess(ticks: [Nanos]) -> Beat {
 
 // Returns the lengths of the usual gaps.
 fn near(typical: Nanos) -> Lengths {
-  claim every gap: Int { result.include(gap) == is_usual(gap, typical) }
-
   longest = (3 * i128(typical) - 1) / 2
   Lengths { shortest: Int(3 * i128(typical) / 5 + 1), longest: Int(min(longest, Int.max_value())) }
 }
 
 // A swing has a tick and a tock, so missed ticks can't leave more of one than of the other.
 fn beat_by(singles: Tally) -> Beat {
+  claim gives_beat(singles, result)
+
   (total, beats) = if singles.swings > 0 {
     (i128(singles.swings_total), 2 * singles.swings)
   } else {

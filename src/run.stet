@@ -162,6 +162,7 @@ fn first_run(ticks: [Nanos], zeros: Zeros, usual: Beat, max_missed: MaxMissed) -
       and gaps.max_off <= usual / 4
     invariant are_spans_of(ticks[..end], usual, spans, slot, start)
     invariant are_bounded(ticks, end, usual, gaps.max_beats, gaps.max_off)
+    invariant has_singles(gaps.singles, ticks[..end], usual, start)
     invariant every span in spans { times.all_end_in_zeros(span.ticks, zeros) }
 
     regular = count_regular(ticks[end - 1..], usual, gaps.max_off)
@@ -176,6 +177,7 @@ fn first_run(ticks: [Nanos], zeros: Zeros, usual: Beat, max_missed: MaxMissed) -
       gaps.max_beats,
       gaps.max_off,
     )
+    proof tallies_regular(gaps.singles, ticks, usual, start, end, end + regular)
     end += regular
     if end == ticks.size { break }
     gap = ticks[end] - ticks[end - 1]
@@ -186,12 +188,15 @@ fn first_run(ticks: [Nanos], zeros: Zeros, usual: Beat, max_missed: MaxMissed) -
     if beats > 1 {
       span = Span { slot, ticks: ticks[start..end] }
       proof long_gap(ticks, usual, spans, span, start, end)
-      gaps.singles.add(Tally.of_all(span.ticks))
+      spec before = gaps.singles
+      gaps.singles.add_all(span.ticks)
+      proof tallies_span(before, gaps.singles, ticks, usual, start, end)
       spans.push(span)
       slot += end - start + beats - 1
       start = end
     } else {
       proof single_gap(ticks, usual, spans, slot, start, end)
+      proof tallies_regular(gaps.singles, ticks, usual, start, end, end + 1)
     }
 
     end += 1
@@ -199,7 +204,9 @@ fn first_run(ticks: [Nanos], zeros: Zeros, usual: Beat, max_missed: MaxMissed) -
 
   span = Span { slot, ticks: ticks[start..end] }
   proof last_span(ticks, usual, spans, span, start, end)
-  gaps.singles.add(Tally.of_all(span.ticks))
+  spec before = gaps.singles
+  gaps.singles.add_all(span.ticks)
+  proof tallies_span(before, gaps.singles, ticks, usual, start, end)
   spans.push(span)
   proof placing_keeps_ticks(ticks[..end], usual)
   prove gaps.describe(gaps_in(ticks[..end])) by {

@@ -3,6 +3,7 @@
 part proofs/tally
 
 import parallel
+import ./beat
 import ./run { Run, all_ticks }
 import ./times { Nanos, gaps_in, is_rising }
 
@@ -44,8 +45,13 @@ pub fn Tally.of(runs: [Run], lengths: Lengths) -> Tally {
   parts = parallel.map(runs, each => Tally.within(each, lengths))
   var tally = Tally {}
   for i, next in runs {
-    if i > 0 { tally.add(Tally.between(runs[..i], next, lengths)) }
+    invariant tally.adds_up(gaps_in(all_ticks(runs[..i])), gap => lengths.include(gap))
+
+    spec before = tally
+    bridge = if i > 0 { Tally.between(runs[..i], next, lengths) } else { Tally {} }
+    tally.add(bridge)
     tally.add(parts[i])
+    proof if i > 0 { adds_run(runs, i, lengths, before, bridge, parts[i], tally) }
   }
 
   tally
@@ -53,6 +59,14 @@ pub fn Tally.of(runs: [Run], lengths: Lengths) -> Tally {
 
 // Takes the gap from some runs to the next, and the swings on either side of it.
 fn Tally.between(before: [Run], next: Run, lengths: Lengths) -> Tally {
+  require not before.is_empty()
+  claim result.bridges(
+    gaps_in(all_ticks(before)),
+    next.first - before[before.size - 1].last,
+    gaps_in(next.ticks()),
+    lengths,
+  )
+
   gap = next.first - before[before.size - 1].last
   if not lengths.has(gap) { return Tally {} }
 
@@ -68,11 +82,18 @@ fn Tally.between(before: [Run], next: Run, lengths: Lengths) -> Tally {
 }
 
 fn first_gap(part: Run) -> Int? {
+  claim result == gaps_in(part.ticks()).first()
+
   if part.tick_count > 1 { part.slots.tick(1) - part.first } else { none }
 }
 
 fn last_gap(runs: [Run]) -> Int? {
+  require not runs.is_empty()
+  claim result == gaps_in(all_ticks(runs)).last()
+
   part = runs[runs.size - 1]
+  proof run.next_run(runs, runs.size - 1)
+  proof run.ends_of_runs(runs[..runs.size - 1])
   if part.tick_count > 1 { return part.last - part.slots.tick(part.tick_count - 2) }
   part.last - (try runs.get(runs.size - 2)).last
 }
@@ -81,6 +102,7 @@ fn Tally.within(part: Run, lengths: Lengths) -> Tally {
   claim result.adds_up(gaps_in(part.ticks()), gap => lengths.include(gap))
 
   if part.gaps is some(known) {
+    proof known_gaps(part, known, lengths)
     (usual, off) = (i128(known.beat), known.max_off)
     if lengths.longest < usual - off { return Tally {} }
     if lengths.shortest <= usual - off and usual + off <= lengths.longest < 2 * usual - off {
@@ -96,6 +118,8 @@ pub fn Tally.among(ticks: [Nanos], lengths: Lengths) -> Tally {
 
   var tally = Tally {}
   for i in 1..ticks.size {
+    invariant tally.adds_up(gaps_in(ticks)[..i - 1], gap => lengths.include(gap))
+
     if not lengths.has(ticks[i] - ticks[i - 1]) { continue }
     tally.count += 1
     tally.total += ticks[i] - ticks[i - 1]
@@ -108,20 +132,20 @@ pub fn Tally.among(ticks: [Nanos], lengths: Lengths) -> Tally {
   tally
 }
 
-// Takes every gap between some rising ticks, without going over them.
-pub fn Tally.of_all(ticks: [Nanos]) -> Tally {
+// Adds every gap between some rising ticks, without going over them. They follow no gap that's
+// in the tally.
+pub fn Tally.add_all(edit self, ticks: [Nanos]) {
+  claim @adds_all(old self, ticks)
+
   last = ticks.size - 1
-  if last < 1 { return Tally {} }
-  Tally {
-    count: last,
-    total: ticks[last] - ticks[0],
-    swings: last - 1,
-    swings_total: u64(ticks[last - 1] - ticks[0]) + u64(ticks[last] - ticks[1]),
-  }
+  if last < 1 { return }
+  @count += last
+  @total += ticks[last] - ticks[0]
+  @swings += last - 1
+  @swings_total += u64(ticks[last - 1] - ticks[0]) + u64(ticks[last] - ticks[1])
 }
 
-// No swing is made of a gap from each.
-pub fn Tally.add(edit self, other: Tally) {
+fn Tally.add(edit self, other: Tally) {
   @count += other.count
   @total += other.total
   @swings += other.swings

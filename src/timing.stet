@@ -302,6 +302,17 @@ pub proof fn exact_clock_gets_real_beat(
   // The real beat may end in half a nanosecond.
   claim if Timing.of(log, limits) returns timing { (2 * timing.beat - swing).abs() <= 1 }
   claim if Timing.of(log, limits) fails _ { swing % 2 != 0 }
+
+  (gaps, short, long) =
+    (gaps_in(log.ticks()), min(clock.tick, clock.tock), max(clock.tick, clock.tock))
+  gaps_of_exact_clock(log.ticks(), clock, heard)
+  prove every found: Beat {
+    if beat.is_beat_of(gaps, found) {
+      (2 * found - swing).abs() <= 1 and (swing % 2 != 0 or has_no_stray(log.ticks(), found))
+    }
+  } by {
+    beat.swing_is_real(gaps, short, long, found)
+  }
 }
 
 // Samples are only taken within a row, so none crosses a long gap that slipped too far.

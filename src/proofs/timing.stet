@@ -345,3 +345,35 @@ pub proof fn first_runs_begin_row(runs: [Run], starts: [Size], count: Int) {
     first_runs_begin_row(runs[..runs.size - 1], starts[..runs.size - 1], count)
   }
 }
+
+proof fn gap_of_exact_clock(clock: ExactClock, from: Size, to: Size) {
+  require clock.tick > 0, clock.tock > 0, clock.due(from) < clock.due(to)
+
+  spec gap = clock.due(to) - clock.due(from)
+  claim if to == from + 1 {
+    gap == if from % 2 == 0 { clock.tick } else { clock.tock }
+  } else {
+    gap >= clock.tick + clock.tock
+  }
+}
+
+proof fn gaps_of_exact_clock(ticks: [Nanos], clock: ExactClock, heard: [Size]) {
+  require clock.tick > 0, clock.tock > 0, times.is_rising(ticks), ticks.size == heard.size
+  require every i, tick in ticks { tick == clock.due(heard[i]) }
+
+  spec (gaps, steps) = (gaps_in(ticks), gaps_in(heard))
+  spec (short, long) = (min(clock.tick, clock.tock), max(clock.tick, clock.tock))
+  claim beat.take_turns(gaps, short, long)
+  claim every i, gap in gaps { (gap <= long) == (steps[i] == 1) }
+  claim gaps.count(gap => gap <= long) == steps.count(step => step == 1)
+
+  prove every i, gap in gaps {
+    if steps[i] == 1 {
+      gap == if heard[i] % 2 == 0 { clock.tick } else { clock.tock }
+    } else {
+      gap >= clock.tick + clock.tock
+    }
+  } by {
+    gap_of_exact_clock(clock, heard[i], heard[i + 1])
+  }
+}
