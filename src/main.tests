@@ -357,6 +357,43 @@ test "a bad or missing file of spans outranks a damaged log" with scenarios {
   })
 }
 
+test "the spans of two files are both left out, and a tick in both counts once" with scenarios {
+  stdout = """
+    36 ticks over 44.1 s, one every 1 s.
+    Left out 9 ticks on request, as if missed.
+    Skipped 1 missed tick.
+    Lost count of the ticks at 1 gap, which no sample crosses.
+
+    interval  ticks  samples  deviation     s/day
+         1 s      1       30  0.000e+00  0.000000
+         2 s      2       26  0.000e+00  0.000000
+         4 s      4       18  0.000e+00  0.000000
+         6 s      6       12  0.000e+00  0.000000
+
+    The log has too few ticks for intervals of 10 s or more.
+
+    """
+  log = ticks_from(0, 10) + "10.2\n" + ticks_from(11, 19) + ticks_from(30, 15, ".1")
+  with_tool(() => {
+    scenarios.write_file("ticks.log", log)
+    scenarios.write_file("upsets.txt", "26 33.1 jolt, 0.1 s late\n")
+    scenarios.write_file("diary.txt", "# diary\n9.5 10.5 a moth\n32 33.5 wound it\n")
+    expect run_command("report --leave-out upsets.txt --leave-out diary.txt ticks.log")
+      == CommandResult { stdout }
+  })
+}
+
+test "a bad span in the first of two files is refused" with scenarios {
+  with_tool(() => {
+    scenarios.write_file("first.txt", "1 2\n5 4\n")
+    scenarios.write_file("second.txt", "7 8\n")
+    expect run_command(
+      "upsets --leave-out first.txt --leave-out second.txt",
+      input: ticks_from(0, 12),
+    ) == refusal(2, "\"first.txt\": line 2: the first time is later than the second")
+  })
+}
+
 test "a span excuses no bad line, and three ticks have to be left" with scenarios {
   command = "{each("report", "upsets")} --leave-out spans.txt"
   with_tool(() => {
