@@ -394,6 +394,41 @@ test "a bad span in the first of two files is refused" with scenarios {
   })
 }
 
+const three_files = "--leave-out 0.txt --leave-out 1.txt --leave-out 2.txt"
+
+// Each file begins with a byte-order mark, and its last line has no ending.
+test "spans work as if they were in one file, however they're shared out" (
+  given: List<(u8, u8, u8)>,
+) with scenarios {
+  var files: List<Text> = List.filled(3, "\u{feff}# notes")
+  for (file, start, length) in given.first_items(6) {
+    files[file % 3].add("\n{start % 45} {start % 45 + length % 4}.5")
+  }
+
+  command = each("report", "upsets")
+  with_tool(() => {
+    for i, file in files { scenarios.write_file("{i}.txt", file) }
+    scenarios.write_file("all.txt", files.join("\n").replace("\u{feff}", ""))
+    expect run_command("{command} {three_files}", input: upset_log())
+      == run_command("{command} --leave-out all.txt", input: upset_log())
+  })
+}
+
+test "a bad or missing file is named, whichever it is" with scenarios {
+  (command, bad) = ("{each("report", "upsets")} {three_files}", each(0..3))
+  with_tool(() => {
+    for i in 0..3 {
+      if i != bad { scenarios.write_file("{i}.txt", "1 2\n3 4\n") }
+    }
+
+    expect run_command(command, input: upset_log())
+      == refusal(2, "\"{bad}.txt\": no such file or folder")
+    scenarios.write_file("{bad}.txt", "9 8\n")
+    expect run_command(command, input: upset_log())
+      == refusal(2, "\"{bad}.txt\": line 1: the first time is later than the second")
+  })
+}
+
 test "a span excuses no bad line, and three ticks have to be left" with scenarios {
   command = "{each("report", "upsets")} --leave-out spans.txt"
   with_tool(() => {
