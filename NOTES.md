@@ -52,6 +52,8 @@
 - An interval with no figure has a row of dashes if a longer one has a figure, and otherwise no row.
 - Jolts are listed in the order of their jolted ticks. One may begin before the one above it ends.
 - Only `--max-slip` makes a tick jolted. The limit of a quarter of a beat is for stops alone.
+- Files of spans are read in the order given, before the log, and the first bad one is named. Of any
+  other option that's given twice, the last counts.
 - A span's times are rounded to the nanosecond before they're compared. Its note may be any bytes.
 - A gap with a span in it is a stop if it has no A and B, as just after a log's start or a stop.
   If it's under three quarters of a beat, it still refuses the log.

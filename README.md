@@ -90,7 +90,8 @@ the same clock shows 3.635e-09.
   one's B to the last one. Its size is the first one's slip, rounded up to a microsecond.
 - **A span** is a line of the `--leave-out` file: two times, the first no later than the second, and
   then any note, with spaces or tabs between. Add your own, such as `86400 86460 wound it`. They may
-  overlap and come in any order. Blank lines and comments are skipped, as in a log.
+  overlap and come in any order. Blank lines and comments are skipped, as in a log. Give
+  `--leave-out` again for another file, such as a diary, and the spans of all of them are used.
 - **The ticks in a span,** its ends included, are treated as never logged, so a bounce there doesn't
   refuse the log. A line that isn't a time, or isn't later than the last, still does.
 - **A gap with a span in it** is checked for slip however short it is, even if the span held no tick.

@@ -14,7 +14,7 @@ import ./bounces
 import ./input
 import ./invent
 import ./report
-import ./spans { BadSpan, Spans }
+import ./spans { BadSpan, Span, Spans }
 import ./tick_log { BadLine }
 import ./times
 import ./timing { Limits, Timing, Unusable }
@@ -37,7 +37,7 @@ data Options {
   max_slip: Duration = timing.default_max_slip,
 
   // treat the ticks in FILE's spans of time as never logged
-  leave_out: cli.File?,
+  leave_out: List<cli.File>,
 
   // drop each tick that comes less than TIME after the last one kept
   debounce: Duration?,
@@ -59,7 +59,7 @@ fn explain(problem: Unusable) -> Text {
 }
 
 // A Reader can read a pipe too.
-fn read_spans(path: Path) -> Spans { Spans.of(spans.parse(io.reader(path).read_all())) }
+fn read_spans(path: Path) -> List<Span> { spans.parse(io.reader(path).read_all()) }
 
 type Output = report | upsets
 
@@ -79,15 +79,23 @@ fn run_on_log(path: Path?, options: Options, output: Output) -> u8 {
       and counted.ticks + (in_spans else 0) + (too_soon else 0) == whole.ticks().size
   }
 
-  var limits = Limits { max_missed: options.max_missed, max_slip: options.max_slip }
-  if options.leave_out is some(file) {
-    limits.left_out = read_spans(file.path()) catch e {
+  var given = List<Span>()
+  for file in options.leave_out {
+    more = read_spans(file.path()) catch e {
       return match e {
         BadSpan(bad) =>
           complain(2, "\"{file.text()}\": line {bad.line_number}: {bad.problem.message}")
         io.Error(error) => complain(2, "{error}")
       }
     }
+
+    given.append(more)
+  }
+
+  limits = Limits {
+    max_missed: options.max_missed,
+    max_slip: options.max_slip,
+    left_out: Spans.of(given),
   }
 
   var log = input.read_log(path) catch e {
@@ -113,20 +121,20 @@ fn run_on_log(path: Path?, options: Options, output: Output) -> u8 {
 // Returns how many were left out and how many were dropped, each only if its option was given.
 fn remove_ticks(edit log: tick_log.Log, options: Options, left_out: Spans) -> (Size?, Size?) {
   spec logged = (old log).ticks()
-  proved require if options.leave_out is none {
+  proved require if options.leave_out.is_empty() {
     every time: Int { not left_out.meet(time, time) }
   }
 
   claim log.ticks().size + (result.0 else 0) + (result.1 else 0) == logged.size
   claim if options.debounce is some(wait) { bounces.are_apart(log.ticks(), wait) }
 
-  if options.leave_out is none and options.debounce is none { return (none, none) }
+  if options.leave_out.is_empty() and options.debounce is none { return (none, none) }
 
   wait = options.debounce else 0s
   removed = log.sift(left_out, wait)
   proof if wait >= 0s { bounces.kept_are_apart(left_out.outside(logged), wait) }
   proof bounces.no_wait_keeps_all(left_out.outside(logged))
-  (options.leave_out.map(_ => removed.left_out), options.debounce.map(_ => removed.bounces))
+  (options.leave_out.first().map(_ => removed.left_out), options.debounce.map(_ => removed.bounces))
 }
 
 // A noisy log's whole list could take more memory than its ticks do.
