@@ -450,6 +450,45 @@ test "with its jolts left out, a log has a stop only where the clock was moved" 
   })
 }
 
+// The clock goes 40 ms out of beat at its 12th tick.
+fn log_with_late_tocks() -> Text {
+  List.filled_by(61, i => if i >= 12 and i % 2 == 0 { "{i}.04\n" } else { "{i}\n" }).join("")
+}
+
+test "a knock that moves only the tocks is a stop, once it's left out" with scenarios {
+  stdout = """
+    54 ticks over 1 min, one every 1 s.
+    Left out 7 ticks on request, as if missed.
+    Skipped 7 missed ticks.
+    Lost count of the ticks at 1 gap, which no sample crosses.
+
+    interval  ticks  samples  deviation        s/day  1e-02 log scale  1e-01
+         1 s      1       49  5.299e-02  4578.517931  ███████████████▉
+         2 s      2       45  0.000e+00     0.000000
+         4 s      4       37  0.000e+00     0.000000
+         6 s      6       33  0.000e+00     0.000000
+        10 s     10       25  0.000e+00     0.000000
+        14 s     14       17  0.000e+00     0.000000
+
+    The log has too few ticks for intervals of 20 s or more.
+
+    """
+  with_tool(() => {
+    scenarios.write_file("upsets.txt", "8 14.04 jolt, 0.04 s late\n")
+    expect run_command("report --leave-out upsets.txt", input: log_with_late_tocks())
+      == CommandResult { stdout }
+  })
+}
+
+test "that stop comes just before the first tock that was logged" with scenarios {
+  input = log_with_late_tocks().replace("\n16.04\n", "\n")
+  with_tool(() => {
+    scenarios.write_file("upsets.txt", "8 14.04 jolt, 0.04 s late\n")
+    expect run_command("upsets --leave-out upsets.txt", input: input)
+      == CommandResult { stdout: "# stop from 17 to 18.04, slipped\n" }
+  })
+}
+
 test "upsets refuses just what report does" (position: u8, byte: u8) with scenarios {
   var input = copy small_log.bytes
   input[Int(position) % input.size] = byte
