@@ -1,5 +1,6 @@
 import random
 import ./logs
+import ./spans
 
 const second = 1_000_000_000
 
@@ -150,4 +151,23 @@ test "the figures are those of a plain running sum over the tick times" (count: 
       expect (a.deviation - b.deviation).abs() <= 1e-9 * b.deviation
     }
   }
+}
+
+// At an even lag, a sample is of ticks alone or of tocks alone, so only the jump could show.
+test "no sample has a jump in it, if the ticks or the tocks slipped over a span" (seed: Int) {
+  var rng = random.new(seed)
+  jumps =
+    each([0, 1], [1, 0], [1, 1], [1, -1]).map(sign => sign * rng.between(10_000_001, 90_000_000))
+  (from, length, lost) = (rng.between(1, 150), rng.below(14), rng.below(2))
+
+  // For a while on either side, the sensor may lose all of the ticks or all of the tocks.
+  (lost_from, lost_to) = (from - rng.below(6), from + length + rng.below(40))
+  ticks = List
+    .filled_by(300, i => i)
+    .filter(i => not from <= i < from + length and not (lost_from < i < lost_to and i % 2 == lost))
+    .map(i => i * second + (if i >= from { jumps[i % 2] } else { 0 }))
+  moment = from * second - second / 2
+  left_out = spans.Spans.of([spans.Span { from: moment, to: moment + length * second }])
+  found = Timing.of(logs.of(ticks, rng.between(1, 300)), Limits { left_out })
+  expect figures(found, [2, 4, 10, 30]).all(figure => figure?.deviation == 0.0)
 }

@@ -324,7 +324,8 @@ pub proof fn no_row_has_a_slip(log: Log, limits: Limits) {
   if Timing.of(log, limits) returns timing { rows_have_no_slip(log.ticks(), timing.beat, limits) }
 }
 
-// Nor does one cross a span that was left out, unless the next tick was on time.
+// Nor does one cross a span that was left out, unless the next tick and the next tock were both on
+// time.
 pub proof fn no_row_slips_over_a_span(log: Log, limits: Limits) {
   claim if Timing.of(log, limits) returns timing {
     every row in timing.rows() { is_on_time_after_spans(row, limits) }
@@ -337,10 +338,13 @@ spec fn is_on_time_after_spans(row: [Nanos?], limits: Limits) -> Bool {
   opaque
 
   every end, found in row {
-    if found is some(tick)
-        and slots.ticks_in(row[..end]).last() is some(previous)
-        and limits.left_out.meet(previous, tick) {
-      slip.is_on_time(row, end, tick, limits.max_slip)
+    every start, earlier in row[..end] {
+      if found is some(tick)
+          and earlier is some(before)
+          and limits.left_out.meet(before, tick)
+          and every slot in start + 1..end { row[slot] is none or (end - slot) % 2 != 0 } {
+        slip.is_on_time(row, end, tick, limits.max_slip)
+      }
     }
   }
 }
