@@ -20,7 +20,8 @@
 7. No sample crosses a gap of more than 10 missed ticks that slipped by more than I allow.
 8. A clock that keeps one exact rate has no slip, even if it's out of beat.
 9. Whatever ticks my log has in a span that I leave out, the figures are the same.
-10. No sample crosses a span over which the clock slipped by more than I allow.
+10. If the ticks or the tocks slipped over a span by more than I allow, no sample has that jump in
+    it, whichever file gave the span.
 11. The list of upsets has exactly the stops that the report counts, and every jolted tick lies in a
     listed jolt.
 12. With `--debounce TIME`, no two ticks that are kept are less than TIME apart.
@@ -55,8 +56,9 @@
 - Files of spans are read in the order given, before the log, and the first bad one is named. Of any
   other option that's given twice, the last counts.
 - A span's times are rounded to the nanosecond before they're compared. Its note may be any bytes.
-- A gap with a span in it is a stop if it has no A and B, as just after a log's start or a stop.
-  If it's under three quarters of a beat, it still refuses the log.
+- Either tick that's checked after a span makes a stop if it has no A and B, as just after a log's
+  start or a stop. A span before the log's first tick or within a stop gets no check.
+- A gap with a span in it still refuses the log if it's under three quarters of a beat.
 - A stray tick that `--debounce` keeps still refuses the log. The gap in the message is from the last
   tick kept.
 - `invent` refuses jitter of more than a hundredth of the beat, a rate that's ever off by more than

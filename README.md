@@ -94,9 +94,10 @@ the same clock shows 3.635e-09.
   `--leave-out` again for another file, such as a diary, and the spans of all of them are used.
 - **The ticks in a span,** its ends included, are treated as never logged, so a bounce there doesn't
   refuse the log. A line that isn't a time, or isn't later than the last, still does.
-- **A gap with a span in it** is checked for slip however short it is, even if the span held no tick.
-  So a bad reading costs a few samples, and a knock that moved the clock becomes a stop.
-  `upsets --leave-out` shows which did.
+- **After a span,** even one that held no tick, two ticks are checked for slip: the first, and the
+  first that's an odd number of beats after that one, unless a stop comes sooner. If one slips too
+  far, or has no A and B, the gap just before it is a stop. So a bad reading costs a few samples,
+  and a knock that moved the ticks or the tocks becomes a stop. `upsets --leave-out` shows which did.
 
 This has its limits:
 - An upset within the allowed slip isn't listed, and leaving it out by hand makes no stop, so it can

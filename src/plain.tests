@@ -27,19 +27,22 @@ fn is_near(gap: Int, typical: Int) -> Bool {
 pub fn errors(ticks: [Int], limits: Limits, left_out: [Span] = []) -> List<List<F64>> {
   usual = find_beat(ticks)
   var stretches = List<List<F64>>(), stretch: List<F64> = [0.0], error = 0
+  var awaits_tock = false  // All of the ticks since a span are an even number of beats apart.
   for i in 1..ticks.size {
     gap = ticks[i] - ticks[i - 1]
     has_span = left_out.any(span => ticks[i - 1] < span.from and span.to < ticks[i])
     match beat.measure(gap, usual, limits.max_missed) {
       :counted(beats, late_by)
-          if (beats <= 11 and not has_span)
+          if (beats <= 11 and not has_span and not (awaits_tock and beats % 2 == 1))
             or is_on_time(stretch, usual, beats, error + late_by, limits.max_slip) => {
         stretch.grow_by(beats - 1, F64.nan())
         error += late_by
+        awaits_tock = has_span or (awaits_tock and beats % 2 == 0)
       }
       :counted(_, _) | :uncountable => {
         stretches.push(replace(edit stretch, []))
         error = 0
+        awaits_tock = false
       }
       :too_short => fail Unusable.stray_tick(ticks[i], gap, usual)
     }

@@ -5,6 +5,7 @@ part proofs/slip
 
 import parallel
 import ./slots { Slots }
+import ./spans { Spans }
 import ./times { Nanos }
 import ./timing { Stretch }
 
@@ -57,6 +58,23 @@ pub spec fn ends_long_gap(row: [Nanos?], end: Int) -> Bool {
   opaque
 
   10 < end < row.size and row[end] is not none and every slot in end - 11..end { row[slot] is none }
+}
+
+// A span comes between the tick and its A, or if it has none, between it and the row's first tick.
+// So two ticks follow a span: the first after it, and the first an odd number of beats after that.
+pub spec fn follows_span(row: [Nanos?], end: Int, tick: Nanos, left_out: Spans) -> Bool {
+  opaque
+
+  left_out.meet(time_at(row, latest(row, end - 2) else 0), tick)
+}
+
+// Each tick that follows a span is on time, from this slot on.
+pub spec fn keeps_time(row: [Nanos?], from: Int, left_out: Spans, max_slip: Duration) -> Bool {
+  every end, found in row {
+    if end >= from and found is some(tick) and follows_span(row, end, tick, left_out) {
+      is_on_time(row, end, tick, max_slip)
+    }
+  }
 }
 
 spec fn time_at(row: [Nanos?], slot: Int) -> Int {
@@ -157,6 +175,14 @@ pub fn is_allowed(stretch: Stretch, end: Tick, max_slip: Duration) -> Bool {
   not slip.is_over(max_slip) and 4 * slip.scaled.abs() < slip.elapsed
 }
 
+pub fn is_after_span(stretch: Stretch, end: Tick, left_out: Spans) -> Bool {
+  require not stretch.runs.is_empty()
+  proved require timing.are_in_order(stretch.runs, stretch.starts)
+  claim result == follows_span(stretch.row(), end.beat, end.time, left_out)
+
+  left_out.touch(latest_tick(stretch, end.beat - 2)?.time else stretch.runs[0].first, end.time)
+}
+
 // A tick is `scaled / beats` nanoseconds late. It's kept as a fraction, so that nothing is rounded.
 pub data Slip {
   scaled: i128,
@@ -236,6 +262,31 @@ pub fn allows_last_run(stretch: Stretch, max_slip: Duration) -> Bool {
   }
 
   not allowed.has(false)
+}
+
+// Tells whether the ticks that follow a span are allowed, in the stretch's last run. No span is
+// within a run, so apart from its first tick, only its first tock can follow one.
+pub fn allows_first_tock(stretch: Stretch, left_out: Spans, max_slip: Duration) -> Bool {
+  spec last = stretch.runs.size - 1
+  proved require timing.are_in_order(stretch.runs, stretch.starts) and stretch.runs.size > 0
+  proved require left_out.meet_no_gap(stretch.runs[last].ticks())
+  claim if result {
+    keeps_time(stretch.row(), stretch.starts[last] + 1, left_out, max_slip)
+  }
+
+  (start, held) = (stretch.starts[stretch.runs.size - 1], stretch.runs[stretch.runs.size - 1].slots)
+  slot = first_tock(held) else return true
+  tock = Tick { beat: start + slot, time: held.time(slot) }
+  not is_after_span(stretch, tock, left_out) or is_allowed(stretch, tock, max_slip)
+}
+
+// Returns the slot of the first tick that's an odd number of beats after the first of all.
+pub fn first_tock(held: Slots) -> Size? {
+  for slot in 1..held.size by 2 {
+    if held.is_filled(slot) { return slot }
+  }
+
+  none
 }
 
 const shortest_long_gap = max_briefly_missed + 1

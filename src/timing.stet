@@ -17,7 +17,7 @@ pub const default_max_slip = 10ms
 pub data Limits {
   max_missed: MaxMissed = default_max_missed,
   max_slip: Duration = default_max_slip,
-  left_out: Spans = Spans.empty(),  // A gap that these touch is checked for slip, however short.
+  left_out: Spans = Spans.empty(),  // After each, a tick and a tock are checked for slip.
 }
 
 // The plain way to divide a log, which gives each stretch's row of beats. A tick goes on the last
@@ -53,8 +53,8 @@ pub spec fn after_gap(
 }
 
 // A stop may happen to end near the log's beat, and the rate may have wandered far from that. So a
-// long gap is only counted if it also ends on time by the row before it. The same goes for a gap
-// with a span in it, where the clock may have been knocked.
+// long gap is only counted if it also ends on time by the row before it. The same goes for the
+// gaps before a tick and a tock that follow a span, where the clock may have been knocked.
 pub spec fn goes_on(
   row: [Nanos?],
   previous: Nanos,
@@ -63,9 +63,10 @@ pub spec fn goes_on(
   limits: Limits,
 ) -> Bool {
   missed = nearest_beats(next - previous, usual) - 1
+  end = row.size + missed
+  is_checked = missed > max_briefly_missed or slip.follows_span(row, end, next, limits.left_out)
   is_counted(next - previous, usual, limits.max_missed)
-    and ((missed <= max_briefly_missed and not limits.left_out.meet(previous, next))
-      or slip.is_on_time(row, row.size + missed, next, limits.max_slip))
+    and (not is_checked or slip.is_on_time(row, end, next, limits.max_slip))
 }
 
 // No tick is lost, repeated or made up.
@@ -479,16 +480,27 @@ fn Joined.add_all(edit self, take more: List<Run>, usual: Beat, limits: Limits) 
     invariant @holds(before + all_ticks(given[..i]), usual, limits)
 
     if @try_add(next, usual, limits) is some(slipped) {
-      // A stop has to be between two runs. These have no long gaps, so none is given back.
-      brief: MaxMissed = min(limits.max_missed, max_briefly_missed)
-      parts = run.split(slipped.slots.ticks(), slipped.slots.zeros, usual, brief, limits.left_out)
-      prove every part in parts { part.is_counted_by(usual, limits.max_missed) } by {
-        counted_by_more(part, usual, brief, limits.max_missed)
-      }
-
-      @add_all(parts, usual, limits)
+      @add_all(cut_at_checks(slipped, usual, limits), usual, limits)
     }
   }
+}
+
+// A stop has to be between two runs. This cuts a run at its long gaps and before its first tock, so
+// that none of its parts is given back.
+fn cut_at_checks(whole: Run, usual: Beat, limits: Limits) -> List<Run> {
+  claim all_ticks(result) == whole.ticks() and are_counted(result, usual, limits)
+
+  (ticks, zeros) = (whole.slots.ticks(), whole.slots.zeros)
+  tock = slip.first_tock(whole.slots).map(slot => whole.slots.time(slot))
+  cut = ticks.find_where(tick => tick == tock) else ticks.size
+  brief: MaxMissed = min(limits.max_missed, max_briefly_missed)
+  var parts = run.split(ticks[..cut], zeros, usual, brief, limits.left_out)
+  parts.append(run.split(ticks[cut..], zeros, usual, brief, limits.left_out))
+  prove every part in parts { part.is_counted_by(usual, limits.max_missed) } by {
+    counted_by_more(part, usual, brief, limits.max_missed)
+  }
+
+  parts
 }
 
 // Gives the run back if a gap within it slips. Runs aren't cut at every long gap beforehand, since
@@ -510,7 +522,8 @@ fn Joined.try_add(edit self, take next: Run, usual: Beat, limits: Limits) -> Run
   @push(next, usual, limits)
   spec rows = rows_with_run(was.runs, given, usual, limits)
   proof last_run_ends_row(self, rows)
-  if is_brief or slip.allows_last_run(@last_stretch(), limits.max_slip) {
+  if (is_brief or slip.allows_last_run(@last_stretch(), limits.max_slip))
+      and slip.allows_first_tock(@last_stretch(), limits.left_out, limits.max_slip) {
     proof rows_of_next_run(was.runs, given, usual, limits)
     return none
   }
@@ -567,7 +580,7 @@ fn Joined.beat_of(self, time: Nanos, usual: Beat, limits: Limits) -> Size? {
   :counted(beats, _) = beat.measure(time - before.last, usual, limits.max_missed) else return none
   so_far = @last_stretch()
   end = Tick { beat: so_far.size + beats - 1, time }
-  is_checked = beats - 1 > max_briefly_missed or limits.left_out.touch(before.last, time)
+  is_checked = beats - 1 > max_briefly_missed or slip.is_after_span(so_far, end, limits.left_out)
   if not is_checked or slip.is_allowed(so_far, end, limits.max_slip) { end.beat } else { none }
 }
 

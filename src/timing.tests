@@ -254,12 +254,20 @@ fn timing_without(given: [Span], take log: Log, max_slip: Duration) -> Timing {
   Timing.of(log, Limits { max_slip, left_out })
 }
 
-test "a gap with a span in it is checked for slip, even if the span held no tick" {
+test "the two ticks after a span are checked for slip, even if it held no tick" {
   late = each(1000, 1001)
   log = logs.of(List.filled_by(10, i => 100_000 * i + (if i > 5 { late } else { 0 })))
-  (before, within) = (Span { from: 450_000, to: 450_000 }, Span { from: 550_000, to: 550_000 })
-  expect timing_without([before], log, 1us).stretches.size == 1
-  expect timing_without([within], log, 1us).stretches.size == 1 + Int(late > 1000)
+  (at, is_checked) = each((350_000, false), (450_000, true), (550_000, true))
+  expect timing_without([Span { from: at, to: at }], log, 1us).stretches.size
+    == 1 + Int(is_checked and late > 1000)
+}
+
+test "the second of them needs its own A and B, unless a stop comes sooner" {
+  span = Span { from: 350, to: 350 }
+  expect timing_without([span], logs.of([0, 100, 200, 400, 600, 700, 800, 900, 1000]), 1h).errors()
+    == "[[0, 0, 0, NaN, 0, NaN, 0], [0, 0, 0, 0]]"
+  expect timing_without([span], logs.of([0, 100, 200, 400, 650, 750, 850, 950]), 1h).errors()
+    == "[[0, 0, 0, NaN, 0], [0, 0, 0, 0]]"
 }
 
 test "with spans left out, the timing is still the plain one" (seed: Int, span_count: u8) {

@@ -1,4 +1,5 @@
 import ./logs
+import ./spans { Span, Spans }
 
 // The ticks are in milliseconds.
 fn listed(ticks: [Int], limits: Limits = Limits {}) -> Text {
@@ -24,6 +25,11 @@ test "a stop gets the first reason that applies" {
   )
   expect listed(each_second(0, count) + each_second(next, 9), Limits { max_missed: 20 })
     == "# stop from {line}\n"
+}
+
+test "so does a stop before the second tick after a span" {
+  limits = Limits { left_out: Spans.of([Span { from: 3_000_000_000, to: 3_000_000_000 }]) }
+  expect listed(each_second(0, 3) + each_second(4000, 9), limits) == "# stop from 4 to 5, no rate\n"
 }
 
 test "a stop may last as long as a log can" {

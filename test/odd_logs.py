@@ -88,12 +88,12 @@ def plain_stretches(ticks, max_missed, max_slip, spans):
     halves = [Fraction(a + b, 2) for a, b in zip(singles, singles[1:]) if a and b]
     beat = round(mean(halves or [Fraction(gap) for gap in singles if gap]))
 
-    def reason_to_stop(gap, beats, tick):
+    def reason_to_stop(gap, beats, tick, is_after_span):
         if beats > max_missed + 1:
             return "too long"
         if 4 * abs(gap - beats * beat) > beat:
             return "off the beat"
-        if beats <= 11 and not any(tick - gap < start and end < tick for start, end in spans):
+        if beats <= 11 and not is_after_span:
             return None
         if not (found := slip_of(stretches[-1], number + beats, tick)):
             return "no rate"
@@ -102,12 +102,16 @@ def plain_stretches(ticks, max_missed, max_slip, spans):
         return None if abs(slip) <= max_slip and abs(slip) < own_beat / 4 else "slipped"
 
     stretches, stops, number = [{0: ticks[0]}], [], 0
+    firsts = []  # the beat of the first tick after each span, until its second is checked too
     for gap, tick in zip(gaps, ticks[1:]):
         beats = (gap + beat // 2) // beat
-        if reason := reason_to_stop(gap, beats, tick):
+        is_first = any(tick - gap < start and end < tick for start, end in spans)
+        is_second = any((number + beats - first) % 2 for first in firsts)
+        firsts = ([] if is_second else firsts) + [number + beats] * is_first
+        if reason := reason_to_stop(gap, beats, tick, is_first or is_second):
             stops.append(f"# stop from {in_seconds(tick - gap)} to {in_seconds(tick)}, {reason}\n")
             stretches.append({})
-            number = 0
+            number, firsts = 0, []
         else:
             number += beats
 
