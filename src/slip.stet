@@ -4,6 +4,7 @@
 part proofs/slip
 
 import parallel
+import ./run { Run }
 import ./slots { Slots }
 import ./spans { Spans }
 import ./times { Nanos }
@@ -180,6 +181,7 @@ pub fn is_after_span(stretch: Stretch, end: Tick, left_out: Spans) -> Bool {
   proved require timing.are_in_order(stretch.runs, stretch.starts)
   claim result == follows_span(stretch.row(), end.beat, end.time, left_out)
 
+  proof run_has_ticks(stretch, 0)
   left_out.touch(latest_tick(stretch, end.beat - 2)?.time else stretch.runs[0].first, end.time)
 }
 
@@ -275,14 +277,24 @@ pub fn allows_first_tock(stretch: Stretch, left_out: Spans, max_slip: Duration) 
   }
 
   (start, held) = (stretch.starts[stretch.runs.size - 1], stretch.runs[stretch.runs.size - 1].slots)
-  slot = first_tock(held) else return true
+  found = first_tock(held)
+  proof {
+    timing.size_of_row(stretch.runs, stretch.starts)
+    only_first_tock_follows_span(stretch.row(), start, stretch.runs[last], found, left_out)
+  }
+
+  slot = found else return true
   tock = Tick { beat: start + slot, time: held.time(slot) }
   not is_after_span(stretch, tock, left_out) or is_allowed(stretch, tock, max_slip)
 }
 
 // Returns the slot of the first tick that's an odd number of beats after the first of all.
 pub fn first_tock(held: Slots) -> Size? {
+  claim is_first_tock(held.row, result)
+
   for slot in 1..held.size by 2 {
+    invariant slot % 2 == 1 and has_no_tock(held.row, slot)
+
     if held.is_filled(slot) { return slot }
   }
 

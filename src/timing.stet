@@ -332,7 +332,12 @@ pub proof fn no_row_slips_over_a_span(log: Log, limits: Limits) {
     every row in timing.rows() { is_on_time_after_spans(row, limits) }
   }
 
-  if Timing.of(log, limits) returns timing { rows_keep_time(log.ticks(), timing.beat, limits) }
+  if Timing.of(log, limits) returns timing {
+    rows_keep_time(log.ticks(), timing.beat, limits)
+    prove every row in timing.rows() { is_on_time_after_spans(row, limits) } by {
+      row_keeps_time(row, limits)
+    }
+  }
 }
 
 spec fn is_on_time_after_spans(row: [Nanos?], limits: Limits) -> Bool {

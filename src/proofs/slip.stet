@@ -102,3 +102,104 @@ pub proof fn next_gap(row: [Nanos?], missed: Int, tick: Nanos, from: Int, max_sl
     }
   }
 }
+
+spec fn has_no_tock(row: [Nanos?], end: Int) -> Bool {
+  every slot, found in row { slot >= end or slot % 2 == 0 or found is none }
+}
+
+spec fn is_first_tock(row: [Nanos?], found: Size?) -> Bool {
+  slot = found else return has_no_tock(row, row.size)
+  slot % 2 == 1 and row.get(slot) is some(some(_)) and has_no_tock(row, slot)
+}
+
+// Each of a run's other ticks has its A in the run.
+proof fn only_first_tock_follows_span(
+  row: [Nanos?],
+  start: Int,
+  part: Run,
+  tock: Size?,
+  left_out: Spans,
+) {
+  require 0 <= start <= row.size,
+    row[start..] == part.slots.row,
+    is_first_tock(part.slots.row, tock)
+  require left_out.meet_no_gap(part.ticks())
+  claim every end, found in row {
+    if end > start and found is some(tick) and follows_span(row, end, tick, left_out) {
+      tock is some(slot) and end == start + slot
+    }
+  }
+
+  held = part.slots.row
+  prove every end, found in row {
+    if end > start and found is some(tick) and not (tock is some(slot) and end == start + slot) {
+      not follows_span(row, end, tick, left_out)
+    }
+  } by {
+    witness = if (end - start) % 2 == 0 { 0 } else { tock else 0 }
+    prove is_in_step(row, start + witness, end - 2)
+    if latest(row, end - 2) is some(a) {
+      if a > start { slots.row_rises(held, 0, a - start) }
+      if end < row.size - 1 { slots.row_rises(held, end - start, held.size - 1) }
+      slots.row_rises(held, 0, held.size - 1)
+      spans.no_gap_means_none_within(left_out, part.ticks())
+    }
+  }
+}
+
+proof fn only_earlier_ticks_follow(
+  row: [Nanos?],
+  size: Int,
+  end: Int,
+  tick: Nanos,
+  left_out: Spans,
+) {
+  require 0 < size <= row.size, end <= row.size, every slot in size..end { row[slot] is none }
+  claim follows_span(row[..size], end, tick, left_out) == follows_span(row, end, tick, left_out)
+}
+
+pub proof fn next_tick(
+  row: [Nanos?],
+  missed: Int,
+  tick: Nanos,
+  from: Int,
+  left_out: Spans,
+  max_slip: Duration,
+) {
+  require missed >= 0, row.size > 0
+
+  spec (longer, end) = (row + slots.missed(missed) + [some(tick)], row.size + missed)
+  claim keeps_time(longer, from, left_out, max_slip)
+    == (keeps_time(row, from, left_out, max_slip)
+      and (end < from
+        or not follows_span(row, end, tick, left_out)
+        or is_on_time(row, end, tick, max_slip)))
+
+  prove longer[..row.size] == row
+  only_earlier_ticks_matter(longer, row.size, end, tick, max_slip)
+  only_earlier_ticks_follow(longer, row.size, end, tick, left_out)
+
+  prove every slot in 0..row.size {
+    if row[slot] is some(time) {
+      is_on_time(longer, slot, time, max_slip) == is_on_time(row, slot, time, max_slip)
+        and follows_span(longer, slot, time, left_out) == follows_span(row, slot, time, left_out)
+    }
+  } by {
+    if row[slot] is some(time) {
+      only_earlier_ticks_matter(longer, row.size, slot, time, max_slip)
+      only_earlier_ticks_follow(longer, row.size, slot, time, left_out)
+    }
+  }
+}
+
+// The tick is the first of its kind since a span, so its A is before that.
+pub proof fn first_of_kind_follows_span(row: [Nanos?], start: Int, end: Int, left_out: Spans) {
+  require times.is_rising(slots.ticks_in(row)), 0 <= start < end < row.size
+  require every slot in start + 1..end { row[slot] is none or (end - slot) % 2 != 0 }
+  claim if row[start] is some(before) and row[end] is some(tick) and left_out.meet(before, tick) {
+    follows_span(row, end, tick, left_out)
+  }
+
+  a = latest(row, end - 2) else 0
+  if a < start { slots.row_rises(row, a, start) }
+}

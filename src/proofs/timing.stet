@@ -59,11 +59,16 @@ spec fn ends_without_slip(rows: [List<Nanos?>], count: Int, limits: Limits) -> B
     and slip.has_no_slip(row, row.size - count + max_briefly_missed + 1, limits.max_slip)
 }
 
+// Nor does a tick that follows a span, but for the first of those slots.
+spec fn ends_in_time(rows: [List<Nanos?>], count: Int, limits: Limits) -> Bool {
+  rows.last() is some(row)
+    and slip.keeps_time(row, row.size - count + 1, limits.left_out, limits.max_slip)
+}
+
 // Ticks whose gaps are all counted, and don't slip, stay together on the row that the first of them
 // goes on.
 proof fn counted_ticks_stay_together(before: [Nanos], ticks: [Nanos], usual: Beat, limits: Limits) {
   require ticks.size > 0, are_within(ticks, usual, limits.max_missed)
-  require limits.left_out.meet_no_gap(ticks)
 
   spec placed = run.placed(ticks, usual)
   spec rows = plain_rows(before, usual, limits)
@@ -71,6 +76,7 @@ proof fn counted_ticks_stay_together(before: [Nanos], ticks: [Nanos], usual: Bea
 
   require are_within(ticks, usual, max_briefly_missed)
     or ends_without_slip(joined, placed.size, limits)
+  require ends_in_time(joined, placed.size, limits)
   decreases ticks.size
 
   claim plain_rows(before + ticks, usual, limits) == joined
@@ -91,6 +97,7 @@ proof fn counted_ticks_stay_together(before: [Nanos], ticks: [Nanos], usual: Bea
       )
     }
 
+    slip.next_tick(row, missed, last, row.size - fewer.size + 1, limits.left_out, limits.max_slip)
     counted_ticks_stay_together(before, most, usual, limits)
     unfold after_gap(shorter, previous, last, usual, limits, [last])
   }
@@ -130,7 +137,7 @@ spec fn rows_with_run(runs: [Run], next: Run, usual: Beat, limits: Limits) -> Li
 proof fn rows_of_next_run(runs: [Run], next: Run, usual: Beat, limits: Limits) {
   spec rows = rows_with_run(runs, next, usual, limits)
 
-  require next.is_counted_by(usual, limits.max_missed), limits.left_out.meet_no_gap(next.ticks())
+  require next.is_counted_by(usual, limits.max_missed), ends_in_time(rows, next.slots.size, limits)
   require next.is_counted_by(usual, max_briefly_missed)
     or ends_without_slip(rows, next.slots.size, limits)
 
@@ -167,45 +174,38 @@ proof fn rows_have_no_slip(ticks: [Nanos], usual: Beat, limits: Limits) {
 
 proof fn rows_keep_time(ticks: [Nanos], usual: Beat, limits: Limits) {
   decreases ticks.size
-
-  spec rows = plain_rows(ticks, usual, limits)
-  claim every row in rows { is_on_time_after_spans(row, limits) }
-  claim if ticks.last() is some(last) { rows[rows.size - 1].last() == some(some(last)) }
+  claim every row in plain_rows(ticks, usual, limits) {
+    row.size > 0 and slip.keeps_time(row, 1, limits.left_out, limits.max_slip)
+  }
 
   if ticks.size > 1 {
     (before, previous, last) =
       (ticks[..ticks.size - 1], ticks[ticks.size - 2], ticks[ticks.size - 1])
-    earlier = plain_rows(before, usual, limits)
+    rows = plain_rows(before, usual, limits)
     rows_keep_time(before, usual, limits)
-    if goes_on(earlier[earlier.size - 1], previous, last, usual, limits) {
+    if goes_on(rows[rows.size - 1], previous, last, usual, limits) {
       missed = nearest_beats(last - previous, usual) - 1
-      row_keeps_time(earlier[earlier.size - 1], previous, missed, last, limits)
+      slip.next_tick(rows[rows.size - 1], missed, last, 1, limits.left_out, limits.max_slip)
     }
   }
 }
 
-proof fn row_keeps_time(row: [Nanos?], previous: Nanos, missed: Int, tick: Nanos, limits: Limits) {
-  spec (longer, end) = (row + slots.missed(missed) + [some(tick)], row.size + missed)
+proof fn row_keeps_time(row: [Nanos?], limits: Limits) {
+  require times.is_rising(slots.ticks_in(row))
+  require slip.keeps_time(row, 1, limits.left_out, limits.max_slip)
+  claim is_on_time_after_spans(row, limits)
 
-  require missed >= 0, row.last() == some(some(previous)), is_on_time_after_spans(row, limits)
-  require not limits.left_out.meet(previous, tick)
-    or slip.is_on_time(row, end, tick, limits.max_slip)
-
-  claim is_on_time_after_spans(longer, limits)
-
-  slots.none_is_made_up(missed)
-  slots.ticks_join(row, slots.missed(missed))
-  slip.only_earlier_ticks_matter(longer, row.size, end, tick, limits.max_slip)
-  prove every slot in 0..row.size {
-    if row[slot] is some(time) {
-      longer[..slot] == row[..slot]
-        and slip.is_on_time(longer, slot, time, limits.max_slip)
-          == slip.is_on_time(row, slot, time, limits.max_slip)
+  prove every end, found in row {
+    every start, earlier in row[..end] {
+      if found is some(tick)
+          and earlier is some(before)
+          and limits.left_out.meet(before, tick)
+          and every slot in start + 1..end { row[slot] is none or (end - slot) % 2 != 0 } {
+        slip.follows_span(row, end, tick, limits.left_out)
+      }
     }
   } by {
-    if row[slot] is some(time) {
-      slip.only_earlier_ticks_matter(longer, row.size, slot, time, limits.max_slip)
-    }
+    slip.first_of_kind_follows_span(row, start, end, limits.left_out)
   }
 }
 
