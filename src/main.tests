@@ -669,6 +669,18 @@ test "a bounce in a span is left out, and a tick in a span starts no wait" with 
   })
 }
 
+test "a jolt ends at its last tick's last bounce" with scenarios {
+  input = List
+    .filled_by(25, i => "{i}\n{i}.005\n")
+    .join("")
+    .replace("10\n10.005\n", "10.2\n10.205\n")
+    .replace("14.005\n", "14.005\n14.012\n")
+  with_tool(() => {
+    expect run_command("upsets --debounce 20ms", input: input)
+      == CommandResult { stdout: "6 14.012 jolt, 0.2 s late\n" }
+  })
+}
+
 test "a TIME longer than the beat drops real ticks" with scenarios {
   with_tool(() => {
     expect run_command("report --debounce 1.5s", input: ticks_from(0, 9)).stdout
