@@ -1,4 +1,5 @@
 // These tests run the real main on a simulated machine.
+import random
 import server/scenarios { CommandResult, run_command, start_command }
 
 const small_log = "0\n1.001\n2\n3.001\n4\n5.001\n6\n"
@@ -678,6 +679,32 @@ test "a jolt ends at its last tick's last bounce" with scenarios {
   with_tool(() => {
     expect run_command("upsets --debounce 20ms", input: input)
       == CommandResult { stdout: "6 14.012 jolt, 0.2 s late\n" }
+  })
+}
+
+test "leaving out the list unedited never turns a bounce into a tick" (seed: Int) with scenarios {
+  var rng = random.new(seed), clean = "", bouncing = ""
+  for i in 0..80 {
+    is_misread = i == 40 or (i > 70 and rng.chance(0.2)) or rng.chance(0.02)
+    var time = i * times.second + (if is_misread { 100_000_000 } else { 0 })
+    last_bounce = time + 49_999_999
+    clean.add("{times.text(time)}\n")
+    bouncing.add("{times.text(time)}\n")
+    while time < last_bounce and rng.chance(0.6) {
+      time = min(time + rng.between(1, 40_000_000), last_bounce)
+      bouncing.add("{times.text(time)}\n")
+    }
+  }
+
+  // Only the counts of ticks left out and dropped may differ.
+  with_tool(() => {
+    reports = [clean, bouncing].map(input => {
+      scenarios.write_file("upsets.txt", run_command("upsets --debounce 50ms", input: input).stdout)
+      report = run_command("report --debounce 50ms --leave-out upsets.txt", input: input).stdout
+      "{report.lines()[0]}\n{report.lines()[3..].join("\n")}"
+    })
+
+    expect reports[1] == reports[0]
   })
 }
 
