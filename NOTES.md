@@ -1,11 +1,7 @@
 # Notes
 
 ## Open questions about the spec
-- Should `--debounce` drop the bounce of a tick that's left out? It doesn't, if the bounce is past the
-  span's end: the wait runs from the last tick kept, and by rule 9 a tick in a span can't decide
-  what's kept outside it. But a listed jolt ends right at a tick, so leaving it out unedited keeps
-  that tick's bounce as a tick. README.md says to end such a span later. `upsets` could add TIME to
-  each jolt's end, but the ticket's case has it print `6 14`.
+None.
 
 ## Rules that must always hold
 1. Each figure is the one that a plain running sum gives, apart from rounding.
@@ -28,6 +24,7 @@
 13. The report counts each tick of my log just once: as kept, as left out or as dropped.
 14. A clock that keeps one exact rate, in beat or out by under a quarter, gets its real beat if most
     of its gaps are single and two are in a row, whichever ticks were missed.
+15. Leaving out the list of upsets unedited never turns a bounce into a tick.
 
 ## Other rules
 - A last line with no line ending is left out, and the report says so, since a logger may have

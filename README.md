@@ -87,7 +87,8 @@ the same clock shows 3.635e-09.
   it anyway.
 - **A jolt** is some jolted ticks, each at most 10 beats after the last, with no stop between. A tick
   is jolted if its slip, by its own A and B, is more than `--max-slip`. The jolt runs from the first
-  one's B to the last one. Its size is the first one's slip, rounded up to a microsecond.
+  one's B to the last one, or to that one's last bounce with `--debounce`. Its size is the first
+  one's slip, rounded up to a microsecond.
 - **A span** is a line of the `--leave-out` file: two times, the first no later than the second, and
   then any note, with spaces or tabs between. Add your own, such as `86400 86460 wound it`. They may
   overlap and come in any order. Blank lines and comments are skipped, as in a log. Give
@@ -120,15 +121,16 @@ both take `--debounce TIME` for that, along with their other options:
 A tick that comes less than TIME after the last tick kept is a bounce, and is dropped. A bounce
 doesn't extend the wait: with `50ms`, of the ticks 5, 5.03 and 5.06, only 5.03 is dropped. Everything
 else goes by the ticks kept, so a bounce isn't a missed tick, and doesn't get its gap checked for
-slip. The report has a line such as `Dropped 3 bounces.`, and `upsets` doesn't mention them.
+slip. The report has a line such as `Dropped 3 bounces.`, and `upsets` doesn't list them, but a
+jolt ends at the last bounce dropped after its last tick. So you can leave out the list unedited.
 
 - **A TIME longer than the beat drops real ticks,** and you may get no error: with `1.5s`, a clock
   that ticks every second is reported as ticking every two. A TIME just under the beat can drop
   them too, if the clock jitters or is out of beat. Choose a little more than your longest bounce.
-- **End a span after its last tick's bounce.** The ticks in a span are left out first, and start no
-  wait, so a bounce just past its end is kept as a tick. That can spoil the figures, make a stop or
-  get the log refused. A listed jolt ends right at a tick, so if that one may have bounced, add TIME
-  before you leave it out: with `20ms`, change `6 14` to `6 14.02`.
+- **End a span of your own after its last tick's bounce.** The ticks in a span are left out first,
+  and start no wait, so a bounce just past its end is kept as a tick. That can spoil the figures, make
+  a stop or get the log refused. If it ends right at a tick that may have bounced, add TIME: with
+  `20ms`, change `6 14` to `6 14.02`.
 - If the sensor misses a tick but logs its bounce, the bounce is taken for the tick.
 - A time that's the same as the last one logged, or earlier, is still damage.
 

@@ -13,6 +13,17 @@ pub spec fn kept(ticks: [Nanos], wait: Duration) -> List<Nanos> {
   before + [next]
 }
 
+// The rest of the ticks.
+pub spec fn dropped(ticks: [Nanos], wait: Duration) -> List<Nanos> {
+  decreases ticks.size
+  claim result.size == ticks.size - kept(ticks, wait).size
+
+  next = ticks.last() else return []
+  before = ticks[..ticks.size - 1]
+  is_dropped = kept(before, wait).last() is some(last) and next - last < 1000 * wait.micros()
+  if is_dropped { dropped(before, wait) + [next] } else { dropped(before, wait) }
+}
+
 pub spec fn are_apart(ticks: [Nanos], wait: Duration) -> Bool {
   every late in 0..ticks.size {
     every early in 0..late { ticks[late] - ticks[early] >= 1000 * wait.micros() }
@@ -48,3 +59,9 @@ pub proof fn no_wait_keeps_all(ticks: [Nanos]) {
 
 // The gap is the nanoseconds since the last tick kept. A long wait has too many for an Int.
 pub fn is_bounce(gap: Int, wait: Duration) -> Bool { gap < 1000 * i128(wait.micros()) }
+
+// Returns the last of a kept tick's bounces, or the tick if it had none.
+pub fn last_of(tick: Nanos, bounces: [Nanos], wait: Duration) -> Nanos {
+  end = bounces.partition_point(time => is_bounce(time - tick, wait))
+  if bounces[..end].last() is some(last) and last > tick { last } else { tick }
+}

@@ -16,7 +16,7 @@ import ./invent
 import ./report
 import ./spans { BadSpan, Span, Spans }
 import ./tick_log { BadLine }
-import ./times
+import ./times { Nanos }
 import ./timing { Limits, Timing, Unusable }
 import ./upsets { Upset }
 
@@ -109,23 +109,34 @@ fn run_on_log(path: Path?, options: Options, output: Output) -> u8 {
   (left_out, dropped) = remove_ticks(edit log, options, limits.left_out)
   timing = Timing.of(log, limits) catch e { return complain(1, explain(e)) }
   match output {
-    :report => io.write_stdout(report.text(timing, left_out, dropped)) catch e {
+    :report => io.write_stdout(report.text(timing, left_out, dropped?.size)) catch e {
       return lost_output(e)
     }
-    :upsets => print_upsets(upsets.find(timing, limits)) catch e { return lost_output(e) }
+    :upsets => {
+      var found = upsets.find(timing, limits)
+      if options.debounce is some(wait) and dropped is some(all) {
+        found = upsets.with_bounces(found, all, wait)
+      }
+
+      print_upsets(found) catch e { return lost_output(e) }
+    }
   }
 
   0
 }
 
-// Returns how many were left out and how many were dropped, each only if its option was given.
-fn remove_ticks(edit log: tick_log.Log, options: Options, left_out: Spans) -> (Size?, Size?) {
+// Returns how many were left out and which were dropped, each only if its option was given.
+fn remove_ticks(
+  edit log: tick_log.Log,
+  options: Options,
+  left_out: Spans,
+) -> (Size?, List<Nanos>?) {
   spec logged = (old log).ticks()
   proved require if options.leave_out.is_empty() {
     every time: Int { not left_out.meet(time, time) }
   }
 
-  claim log.ticks().size + (result.0 else 0) + (result.1 else 0) == logged.size
+  claim log.ticks().size + (result.0 else 0) + (result.1?.size else 0) == logged.size
   claim if options.debounce is some(wait) { bounces.are_apart(log.ticks(), wait) }
 
   if options.leave_out.is_empty() and options.debounce is none { return (none, none) }
@@ -134,7 +145,8 @@ fn remove_ticks(edit log: tick_log.Log, options: Options, left_out: Spans) -> (S
   removed = log.sift(left_out, wait)
   proof if wait >= 0s { bounces.kept_are_apart(left_out.outside(logged), wait) }
   proof bounces.no_wait_keeps_all(left_out.outside(logged))
-  (options.leave_out.first().map(_ => removed.left_out), options.debounce.map(_ => removed.bounces))
+  count = options.leave_out.first().map(_ => removed.left_out)
+  (count, if options.debounce is none { none } else { take removed.bounces })
 }
 
 // A noisy log's whole list could take more memory than its ticks do.

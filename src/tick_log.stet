@@ -293,8 +293,8 @@ pub fn Log.add(edit self, take section: Section) {
 // About as many as a piece of a file has.
 const ticks_per_piece = 1 << 15
 
-// How many ticks were taken out of a log, for each reason.
-pub data Removed { left_out: Size = 0, bounces: Size = 0 }
+// How many ticks were left out of a log, and which were dropped.
+pub data Removed { left_out: Size = 0, bounces: List<Nanos> = [] }
 
 // Removes the ticks that are in a span, and those that come less than `wait` after the last one
 // kept. The rest are all cut into new pieces, since otherwise the removed ones would still decide
@@ -309,7 +309,7 @@ pub fn Log.sift(
   spec outside = left_out.outside((old self).ticks())
   claim @ticks() == bounces.kept(outside, wait) and @is_cut_short == old @is_cut_short
   claim result.left_out == (old self).ticks().size - outside.size
-  claim result.bounces == outside.size - @ticks().size
+  claim result.bounces == bounces.dropped(outside, wait)
 
   var runs = List<Run>(), piece = Piece {}, removed = Removed {}, last_kept: Nanos? = none
   for i, next in take @runs.take() {
@@ -319,7 +319,7 @@ pub fn Log.sift(
     invariant run.all_ticks(runs) + piece.ticks == kept and last_kept == kept.last()
     invariant is_rising(kept) and (last_kept else -1) <= (done.last() else -1)
     invariant removed.left_out == done.size - left_out.outside(done).size
-    invariant removed.bounces == left_out.outside(done).size - kept.size
+    invariant removed.bounces == bounces.dropped(left_out.outside(done), wait)
 
     proof run.next_run(given, i)
     ticks = next.slots.ticks()
@@ -330,7 +330,7 @@ pub fn Log.sift(
       invariant run.all_ticks(runs) + piece.ticks == so_far and last_kept == so_far.last()
       invariant is_rising(so_far) and (last_kept else -1) <= (seen.last() else -1)
       invariant removed.left_out == seen.size - left_out.outside(seen).size
-      invariant removed.bounces == left_out.outside(seen).size - so_far.size
+      invariant removed.bounces == bounces.dropped(left_out.outside(seen), wait)
 
       prove (seen.last() else -1) < tick
       if left_out.touch(tick, tick) {
@@ -340,7 +340,7 @@ pub fn Log.sift(
 
       // The first test only saves time, when there are just spans to leave out.
       if wait > 0s and last_kept is some(last) and bounces.is_bounce(tick - last, wait) {
-        removed.bounces += 1
+        removed.bounces.push(tick)
         continue
       }
 

@@ -158,8 +158,11 @@ test "bounces are dropped from the ticks outside the spans, wherever the log is 
     }
   }
 
+  dropped: List<Nanos> = ticks
+    .filter(tick => not kept.has(tick) and not given.any(span => span.from == tick))
+    .map(tick => tick)
   var log = logs.of(ticks, each(1, 5))
   expect log.sift(Spans.of(given), micros * 1us, each(1, 3, 100))
-    == Removed { left_out: given.size, bounces: ticks.size - given.size - kept.size }
+    == Removed { left_out: given.size, bounces: dropped }
   expect logs.ticks(log) == kept
 }

@@ -4,6 +4,7 @@ part proofs/upsets
 
 import decimal
 import ./beat { Beat }
+import ./bounces
 import ./slip { Tick }
 import ./slots
 import ./times { Nanos }
@@ -19,7 +20,7 @@ pub table Reason | text: Str {
 
 pub type Kind = stop(Reason) | jolt(micros: Int, is_late: Bool)
 
-// Both times are those of ticks.
+// Both times are in the log.
 pub data Upset { from: Nanos, to: Nanos, kind: Kind }
 
 spec fn stops_in(found: [Upset]) -> List<Upset> { found.filter(upset => upset.kind is :stop(_)) }
@@ -141,6 +142,16 @@ fn jolts_in(stretch: Stretch, max_slip: Duration) -> List<Upset> {
   }
 
   jolts
+}
+
+// Ends each jolt at its last tick's last bounce. Otherwise leaving it out would keep that as a
+// tick.
+pub fn with_bounces(take found: List<Upset>, dropped: [Nanos], wait: Duration) -> List<Upset> {
+  for edit upset in found {
+    if upset.kind is :jolt(_, _) { upset.to = bounces.last_of(upset.to, dropped, wait) }
+  }
+
+  found
 }
 
 // To --leave-out, a stop is a comment, since no sample crosses it anyway.

@@ -215,6 +215,12 @@ def odd_bounces(rng, ticks):
     return wait, {min(tick + rng.choice(delays), LATEST) for tick in bouncing}
 
 
+def with_bounces(listed, kept, dropped):
+    """Moves each jolt's end to the last time that's dropped before the next tick kept."""
+    ends = {in_seconds(kept[bisect(kept, time) - 1]): in_seconds(time) for time in sorted(dropped)}
+    return re.sub(r"\S+(?= jolt,)", lambda end: ends.get(end[0], end[0]), listed)
+
+
 def run(command, max_missed, max_slip, spans, wait=None):
     options = ["--max-missed", str(max_missed), "--max-slip", f"{max_slip // 1000}us"]
     if wait is not None:
@@ -267,12 +273,13 @@ for seed in range(int(sys.argv[1]) if sys.argv[1:] else 250):
         first, _, *rest = run("report", max_missed, max_slip, spans).splitlines()
         assert [first, *rest] == report
 
-        # Nor do bounces change anything but the counts, which have each tick just once.
+        # Nor do bounces change anything but the jolts' ends, and the counts, which have each tick once.
         listed = run("upsets", max_missed, max_slip, spans)
         wait, bounces = odd_bounces(rng, kept)
         logged = sorted(bounces.union(others, kept))
         in_spans = {t for a, b in spans for t in logged[bisect(logged, a - 1) : bisect(logged, b)]}
         write_log(rng, logged, places=9)
+        listed = with_bounces(listed, kept, bounces.difference(kept, in_spans))
         assert run("upsets", max_missed, max_slip, spans, wait) == listed
         first, second, third, *rest = run("report", max_missed, max_slip, spans, wait).splitlines()
         assert [first, *rest] == report
