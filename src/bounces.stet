@@ -1,4 +1,7 @@
 // A sensor may fire again just after a tick. That's a bounce, which the user can ask to drop.
+part proofs/bounces
+
+import ./spans { Spans }
 import ./times { Nanos }
 
 // The plain way to drop bounces. A tick is kept unless it's less than `wait` after the last kept.
@@ -17,6 +20,8 @@ pub spec fn kept(ticks: [Nanos], wait: Duration) -> List<Nanos> {
 pub spec fn dropped(ticks: [Nanos], wait: Duration) -> List<Nanos> {
   decreases ticks.size
   claim result.size == ticks.size - kept(ticks, wait).size
+  claim every tick in result { ticks.has(tick) }
+  claim if times.is_rising(ticks) { times.is_rising(result) }
 
   next = ticks.last() else return []
   before = ticks[..ticks.size - 1]
@@ -60,8 +65,16 @@ pub proof fn no_wait_keeps_all(ticks: [Nanos]) {
 // The gap is the nanoseconds since the last tick kept. A long wait has too many for an Int.
 pub fn is_bounce(gap: Int, wait: Duration) -> Bool { gap < 1000 * i128(wait.micros()) }
 
+pub spec fn is_last_of(last: Nanos, tick: Nanos, bounces: [Nanos], wait: Duration) -> Bool {
+  (last == tick or (bounces.has(last) and 0 < last - tick < 1000 * wait.micros()))
+    and every time in bounces { time <= last or time - tick >= 1000 * wait.micros() }
+}
+
 // Returns the last of a kept tick's bounces, or the tick if it had none.
 pub fn last_of(tick: Nanos, bounces: [Nanos], wait: Duration) -> Nanos {
+  proved require times.is_rising(bounces)
+  claim is_last_of(result, tick, bounces, wait)
+
   end = bounces.partition_point(time => is_bounce(time - tick, wait))
   if bounces[..end].last() is some(last) and last > tick { last } else { tick }
 }

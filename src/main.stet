@@ -137,6 +137,7 @@ fn remove_ticks(
   }
 
   claim log.ticks().size + (result.0 else 0) + (result.1?.size else 0) == logged.size
+  claim if result.1 is some(dropped) { times.is_rising(dropped) }
   claim if options.debounce is some(wait) { bounces.are_apart(log.ticks(), wait) }
 
   if options.leave_out.is_empty() and options.debounce is none { return (none, none) }

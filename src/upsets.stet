@@ -7,6 +7,8 @@ import ./beat { Beat }
 import ./bounces
 import ./slip { Tick }
 import ./slots
+import ./spans { Spans }
+import ./tick_log { Log }
 import ./times { Nanos }
 import ./timing { Limits, Stretch, Timing }
 
@@ -144,14 +146,62 @@ fn jolts_in(stretch: Stretch, max_slip: Duration) -> List<Upset> {
   jolts
 }
 
+// Only a jolt's end may have moved.
+spec fn Upset.extends(self, was: Upset, dropped: [Nanos], wait: Duration) -> Bool {
+  if was.kind is :stop(_) { return self == was }
+  @from == was.from and @kind == was.kind and bounces.is_last_of(@to, was.to, dropped, wait)
+}
+
 // Ends each jolt at its last tick's last bounce. Otherwise leaving it out would keep that as a
 // tick.
 pub fn with_bounces(take found: List<Upset>, dropped: [Nanos], wait: Duration) -> List<Upset> {
+  spec given = old found
+  proved require times.is_rising(dropped)
+  claim result.size == given.size
+  claim every i, upset in result { upset.extends(given[i], dropped, wait) }
+
   for edit upset in found {
     if upset.kind is :jolt(_, _) { upset.to = bounces.last_of(upset.to, dropped, wait) }
   }
 
   found
+}
+
+// The spans are just the list's jolts.
+spec fn are_spans_of(listed: [Upset], left_out: Spans) -> Bool {
+  every time: Int {
+    left_out.meet(time, time)
+      == any upset in listed { upset.kind is :jolt(_, _) and upset.from <= time <= upset.to }
+  }
+}
+
+// Leaving out the list unedited never turns a bounce into a tick, nor loses a tick outside a jolt.
+// `log` and `dropped` are what sifting the logged times gave, when the list was made.
+pub proof fn unedited_list_keeps_no_bounce(
+  logged: [Nanos],
+  wait: Duration,
+  log: Log,
+  dropped: [Nanos],
+  limits: Limits,
+  left_out: Spans,
+) {
+  require times.is_rising(logged), wait >= 0s
+  require log.ticks() == bounces.kept(logged, wait), dropped == bounces.dropped(logged, wait)
+  claim if Timing.of(log, limits) returns counted
+      and are_spans_of(with_bounces(find(counted, limits), dropped, wait), left_out) {
+    bounces.kept(left_out.outside(logged), wait) == left_out.outside(log.ticks())
+  }
+
+  if Timing.of(log, limits) returns counted {
+    found = find(counted, limits)
+    listed = with_bounces(found, dropped, wait)
+    timing.rows_have_the_ticks(log.ticks(), counted.beat, limits)
+    jolts_end_at_ticks(found, counted.rows(), limits.max_slip)
+    if are_spans_of(listed, left_out) {
+      jolts_have_their_bounces(found, listed, logged, wait, left_out)
+      bounces.either_may_go_first(logged, wait, left_out)
+    }
+  }
 }
 
 // To --leave-out, a stop is a comment, since no sample crosses it anyway.

@@ -103,3 +103,42 @@ proof fn lists_row(
 
   prove stops_in(jolts).is_empty()
 }
+
+proof fn jolts_end_at_ticks(found: [Upset], rows: [List<Nanos?>], max_slip: Duration) {
+  require every upset in found {
+    upset.kind is :stop(_) or any row in rows { upset.ends_jolted(row, max_slip) }
+  }
+
+  claim every upset in found {
+    upset.kind is :stop(_) or timing.ticks_in_all(rows).has(upset.to)
+  }
+
+  prove every row in rows {
+    every upset in found {
+      if upset.ends_jolted(row, max_slip) { slots.ticks_in(row).has(upset.to) }
+    }
+  }
+}
+
+proof fn jolts_have_their_bounces(
+  found: [Upset],
+  listed: [Upset],
+  logged: [Nanos],
+  wait: Duration,
+  left_out: Spans,
+) {
+  require times.is_rising(logged), wait >= 0s, listed.size == found.size
+  require every upset in found {
+    upset.kind is :stop(_) or bounces.kept(logged, wait).has(upset.to)
+  }
+
+  require every i, upset in listed { upset.extends(found[i], bounces.dropped(logged, wait), wait) }
+  require are_spans_of(listed, left_out)
+  claim bounces.go_with_their_ticks(logged, wait, left_out)
+
+  prove every i, upset in listed {
+    if upset.kind is :jolt(_, _) { bounces.are_over_by(upset.to, logged, wait) }
+  } by {
+    bounces.end_has_bounces(logged, wait, found[i].to, upset.to)
+  }
+}
