@@ -1,6 +1,7 @@
 #!/usr/bin/env python3
 # Has the built program, $PROGRAM, list 10,000 upsets in ten million ticks, and then leave them out.
-# Then it drops five million bounces. Each command has three seconds and 300 MB.
+# Then it drops five million bounces, and does both at once. Each command has three seconds and
+# 300 MB.
 import os
 import subprocess
 import time
@@ -81,3 +82,28 @@ assert report[:5] == [
     "Skipped 40,000 missed ticks.",
     "",
 ], report
+
+# The clock is knocked out of beat and back every 1,000 ticks, and both edges of each are logged.
+late = [40 * (i % 2 == 1 and 250 < i < 750) for i in range(1000)]
+block = "".join(f"@{i:03}.{late[i] + edge:03}\n" for i in range(1000) for edge in (0, 30))
+with open("ticks.log", "w") as log:
+    log.writelines(block.replace("@", str(thousands)) for thousands in range(5000))
+
+listed = run("upsets", "--debounce", "50ms")
+starts = range(0, 500 * UPSETS, 1000)
+assert listed[::2] == [f"{n + 247} {n + 253}.07 jolt, 0.04 s late" for n in starts]
+assert listed[1::2] == [f"{n + 747}.04 {n + 753}.03 jolt, 0.04 s early" for n in starts]
+
+for name, lines in [("late.txt", listed[::2]), ("early.txt", listed[1::2])]:
+    with open(name, "w") as file:
+        file.write("\n".join(lines))
+
+report = run("report", "--debounce", "50ms", "--leave-out", "late.txt", "--leave-out", "early.txt")
+assert report[:5] == [
+    "4,930,000 ticks over 8.27 weeks, one every 1 s.",
+    "Left out 140,000 ticks on request, as if missed.",
+    "Dropped 4,930,000 bounces.",
+    "Skipped 70,000 missed ticks.",
+    "Lost count of the ticks at 10,000 gaps, which no sample crosses.",
+], report
+assert [row.split()[4] for row in report[8:-2]] == ["0.000e+00"] * 9, report
