@@ -196,7 +196,6 @@ fn first_run(ticks: [Nanos], zeros: Zeros, usual: Beat, max_missed: MaxMissed) -
       start = end
     } else {
       proof single_gap(ticks, usual, spans, slot, start, end)
-      proof tallies_regular(gaps.singles, ticks, usual, start, end, end + 1)
     }
 
     end += 1

@@ -26,14 +26,6 @@ pub spec fn Spans.meet_no_gap(self, ticks: [Nanos]) -> Bool {
   every i in 1..ticks.size { not @meet(ticks[i - 1], ticks[i]) }
 }
 
-pub proof fn no_gap_means_none_within(spans: Spans, ticks: [Nanos]) {
-  require ticks.size > 1, spans.meet_no_gap(ticks)
-  decreases ticks.size
-  claim not spans.meet(ticks[0], ticks[ticks.size - 1])
-
-  if ticks.size > 2 { no_gap_means_none_within(spans, ticks[..ticks.size - 1]) }
-}
-
 pub spec fn Spans.outside(self, ticks: [Nanos]) -> List<Nanos> {
   claim if times.is_rising(ticks) { times.is_rising(result) }
 

@@ -92,7 +92,6 @@ fn last_gap(runs: [Run]) -> Int? {
   claim result == gaps_in(all_ticks(runs)).last()
 
   part = runs[runs.size - 1]
-  proof run.next_run(runs, runs.size - 1)
   proof run.ends_of_runs(runs[..runs.size - 1])
   if part.tick_count > 1 { return part.last - part.slots.tick(part.tick_count - 2) }
   part.last - (try runs.get(runs.size - 2)).last

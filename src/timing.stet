@@ -525,8 +525,6 @@ fn Joined.try_add(edit self, take next: Run, usual: Beat, limits: Limits) -> Run
   is_brief = next.holds_for(usual, max_briefly_missed)
   (count, open) = (@stretches.size, @stretches.last())
   @push(next, usual, limits)
-  spec rows = rows_with_run(was.runs, given, usual, limits)
-  proof last_run_ends_row(self, rows)
   if (is_brief or slip.allows_last_run(@last_stretch(), limits.max_slip))
       and slip.allows_first_tock(@last_stretch(), limits.left_out, limits.max_slip) {
     proof rows_of_next_run(was.runs, given, usual, limits)

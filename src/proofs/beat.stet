@@ -26,11 +26,7 @@ proof fn middle_is_a_gap(gaps: [Int], low: Int, high: Int) {
   decreases high - low
   claim any middle in gaps { low <= middle <= high and is_middle(gaps, middle) }
 
-  if is_long_enough(gaps, high - 1) {
-    middle_is_a_gap(gaps, low, high - 1)
-  } else if not gaps.has(high) {
-    count_same(gaps, gap => gap <= high, gap => gap <= high - 1)
-  }
+  if is_long_enough(gaps, high - 1) { middle_is_a_gap(gaps, low, high - 1) }
 }
 
 spec fn gives_beat(singles: Tally, beat: Int) -> Bool {
@@ -174,7 +170,6 @@ pub spec fn take_turns(gaps: [Int], short: Int, long: Int) -> Bool {
     }
 }
 
-// The middle gap is the long one, and the short one is near enough to it.
 pub proof fn swing_is_real(gaps: [Int], short: Int, long: Int, found: Beat) {
   require 0 < short <= long, 3 * long < 5 * short, take_turns(gaps, short, long)
   require 2 * gaps.count(gap => gap <= long) >= gaps.size,
@@ -182,6 +177,7 @@ pub proof fn swing_is_real(gaps: [Int], short: Int, long: Int, found: Beat) {
     is_beat_of(gaps, found)
   claim (2 * found - (short + long)).abs() <= 1
 
+  // The middle gap is the long one, and the short one is near enough to it.
   prove every middle in gaps {
     if is_middle(gaps, middle) { middle == long }
   }

@@ -54,8 +54,6 @@ proof fn tallies_regular(
   require 1 <= from <= to <= ticks.size, has_singles(singles, ticks[..from], usual, start)
   require every i in from..to { is_near(ticks[i] - ticks[i - 1], 1, usual) }
   claim has_singles(singles, ticks[..to], usual, start)
-
-  prove ticks[..to][..start + 1] == ticks[..from][..start + 1]
 }
 
 proof fn tallies_span(

@@ -136,26 +136,11 @@ proof fn only_first_tock_follows_span(
       not follows_span(row, end, tick, left_out)
     }
   } by {
-    witness = if (end - start) % 2 == 0 { 0 } else { tock else 0 }
-    prove is_in_step(row, start + witness, end - 2)
     if latest(row, end - 2) is some(a) {
       if a > start { slots.row_rises(held, 0, a - start) }
       if end < row.size - 1 { slots.row_rises(held, end - start, held.size - 1) }
-      slots.row_rises(held, 0, held.size - 1)
-      spans.no_gap_means_none_within(left_out, part.ticks())
     }
   }
-}
-
-proof fn only_earlier_ticks_follow(
-  row: [Nanos?],
-  size: Int,
-  end: Int,
-  tick: Nanos,
-  left_out: Spans,
-) {
-  require 0 < size <= row.size, end <= row.size, every slot in size..end { row[slot] is none }
-  claim follows_span(row[..size], end, tick, left_out) == follows_span(row, end, tick, left_out)
 }
 
 pub proof fn next_tick(
@@ -175,9 +160,7 @@ pub proof fn next_tick(
         or not follows_span(row, end, tick, left_out)
         or is_on_time(row, end, tick, max_slip)))
 
-  prove longer[..row.size] == row
   only_earlier_ticks_matter(longer, row.size, end, tick, max_slip)
-  only_earlier_ticks_follow(longer, row.size, end, tick, left_out)
 
   prove every slot in 0..row.size {
     if row[slot] is some(time) {
@@ -187,7 +170,6 @@ pub proof fn next_tick(
   } by {
     if row[slot] is some(time) {
       only_earlier_ticks_matter(longer, row.size, slot, time, max_slip)
-      only_earlier_ticks_follow(longer, row.size, slot, time, left_out)
     }
   }
 }
