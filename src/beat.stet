@@ -87,10 +87,10 @@ pub fn find(runs: [Run]) -> Beat {
   loop {
     invariant has_middle(gaps, low, high)
 
-    third = (high - low) / 3
-    for limit in likely.pop() else [low + third, high - third - 1] {
+    for _ in 0..2 {
       invariant has_middle(gaps, low, high)
 
+      limit = likely.pop() else (low + (high - low) / 2)
       if not low <= limit < high { continue }
       if reaches_middle(runs, gap_count, limit) { high = limit } else { low = limit + 1 }
     }
@@ -168,13 +168,13 @@ fn shortest_pair(gaps: [Int]) -> Int {
 const sample_size = 1001
 
 // Returns two pairs of lengths that the middle gap is likely to be between. They only save time.
-// The last pair is far enough apart that most runs can be tallied without going over their gaps.
-fn likely_bounds(runs: [Run]) -> List<[Int; 2]> {
+// The last two, which are tried first, are wide enough that most runs need no pass over their gaps.
+fn likely_bounds(runs: [Run]) -> List<Int> {
   sample = sampled_gaps(runs).sorted()
 
   // If two gaps take turns, the one above the median is the longer.
   (below, above) = (sample[sample_size * 9 / 20], sample[sample_size * 11 / 20])
-  [[below - 1, above], [above - above / 16, above.saturating_add(above / 16)]]
+  [below - 1, above, above - above / 16, above.saturating_add(above / 16)]
 }
 
 // The sample is random, since even steps could fall in time with a sensor that misses every nth

@@ -57,7 +57,7 @@ pub data Gaps {
   beat: Beat,                 // what they were counted by
   singles: Tally = Tally {},  // the gaps that are one beat long
 
-  // The most beats, and the most nanoseconds early or late, in any gap.
+  // No gap has more beats than this, or is more nanoseconds early or late.
   max_beats: Int = 1,
   max_off: Nanos = 0,
 }
@@ -152,7 +152,8 @@ fn first_run(ticks: [Nanos], zeros: Zeros, usual: Beat, max_missed: MaxMissed) -
   claim result.tick_count <= ticks.size and result.ticks() == ticks[..result.tick_count]
   claim result.gaps is some(known) and known.beat == usual and known.max_beats <= max_missed + 1
 
-  var gaps = Gaps { beat: usual }, spans = List<Span>()
+  // If max_off began at 0, a smooth drift could make every gap irregular, which is slower.
+  var gaps = Gaps { beat: usual, max_off: usual / 1024 }, spans = List<Span>()
   var start: Size = 0, slot: Size = 0, end: Size = 1
   proof first_tick(ticks, usual)
   while end < ticks.size {

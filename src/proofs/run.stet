@@ -78,7 +78,7 @@ proof fn tallies_span(
 proof fn first_tick(ticks: [Nanos], usual: Beat) {
   require ticks.size > 0
   claim has_singles(Tally {}, ticks[..1], usual, 0)
-  claim are_spans_of(ticks[..1], usual, [], 0, 0) and are_bounded(ticks, 1, usual, 1, 0)
+  claim are_spans_of(ticks[..1], usual, [], 0, 0) and are_bounded(ticks, 1, usual, 1, usual / 1024)
 }
 
 proof fn single_gap(ticks: [Nanos], usual: Beat, spans: [Span], slot: Int, start: Int, end: Int) {
