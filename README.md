@@ -35,14 +35,17 @@ On four cores with AVX-512, a report on ten million ticks takes about 45 ms and 
 `slow/load.py` times those. It's quickest for a file whose lines all have the same number of places,
 and whose ticks keep within a millisecond or so of an even beat for hours at a time. Other logs take
 80 to 240 ms and up to 100 MB, or up to a second and 280 MB if over a quarter of the ticks were
-missed. Each stop takes about 400 bytes more. A damaged log of that size is refused in under 300 MB.
+missed. Each stop, or gap of over 31 missed ticks, takes about 400 bytes more, and a million of them
+take up to 3.5 s. A damaged log of that size is refused in about a second or less, and under 300 MB.
 
 ## The log
 Each line has one tick's time in seconds, such as `12.345` or `1799193600.123456789`, from any
 starting point. Times are kept to the nanosecond. Blank lines and lines that start with `#` are
 skipped. So is one UTF-8 byte-order mark at the very start, though anywhere else outside a comment
-it's damage. With no file, `report` reads standard input. The beat is found from the log.
+it's damage. With no file, `report` reads standard input.
 
+- **The beat** is half of the mean swing. A swing is any two single gaps in a row, and a gap is
+  single if it's near the log's median gap.
 - **Missed ticks** are counted and never filled in. The samples that need one are left out.
 - **A stop** is a gap of more than 1,000 missed ticks (`--max-missed N`), or one that ends more than
   a quarter of a beat off the beat, or one of more than 10 that slips. No sample crosses a stop.
@@ -89,7 +92,7 @@ the same clock shows 3.635e-09.
   is jolted if its slip, by its own A and B, is more than `--max-slip`. The jolt runs from the first
   one's B to the last one, or to that one's last bounce with `--debounce`. Its size is the first
   one's slip, rounded up to a microsecond.
-- **A span** is a line of the `--leave-out` file: two times, the first no later than the second, and
+- **A span** is a line of a `--leave-out` file: two times, the first no later than the second, and
   then any note, with spaces or tabs between. Add your own, such as `86400 86460 wound it`. They may
   overlap and come in any order. Blank lines and comments are skipped, as in a log. Give
   `--leave-out` again for another file, such as a diary, and the spans of all of them are used.
@@ -134,7 +137,7 @@ jolt ends at the last bounce dropped after its last tick. So you can leave out t
 - If the sensor misses a tick but logs its bounce, the bounce is taken for the tick.
 - A time that's the same as the last one logged, or earlier, is still damage.
 
-With five million ticks that each bounce once, either command takes 0.1 to 0.7 s and up to 150 MB.
+With five million ticks that each bounce once, either command takes 0.1 to 0.7 s and up to 200 MB.
 
 ## Inventing a log
 `invent --help` lists the options. This clock has some of everything:
@@ -150,7 +153,7 @@ each time to a nanosecond shows, as less than 1e-09 at one second.
 These hold for every log, on any run that ends without a panic. `stet prove --list-claims` prints
 the claims themselves, and their lemmas are in src/proofs/.
 
-Two jobs around these rules are only tested. One is reading the options and the file of spans, and
+Two jobs around these rules are only tested. One is reading the options and the files of spans, and
 handing them to the rules. The other is all of the printing, such as which count goes on which line.
 
 **Reading**
@@ -166,13 +169,16 @@ That all the pieces are added, in order, is only tested. So are cutting up a pip
 and skipping a byte-order mark.
 
 **Counting the beats**
-- The log's beat is the mean of the gaps that are near a typical one. That's the median, or in a log
-  of over about 1,000 ticks, it may be any gap that over three quarters of them are near.
+- However long a log is, its single gaps are those near its true median, or near a long gap if short
+  and long ones take turns. Its beat is half of their mean swing, or their mean if there's no swing,
+  to the nearest nanosecond. Which way a half is rounded is only tested.
+- Suppose that a clock keeps one exact rate, in beat or out by under a quarter, and most of its gaps
+  are single, with two in a row. Then it gets its real beat, to the nearest nanosecond, whichever
+  ticks were missed. And its log is accepted, if that beat is a whole number of nanoseconds.
 - Suppose that a log has some single beats, and its other gaps are two beats or more, all give or
-  take an eighth. If it's accepted, its beat is the mean of its single beats, however many ticks
+  take an eighth. If it's accepted, its beat comes from just its single beats, however many ticks
   were missed. And it is accepted if those are more than half of its gaps, with two in a row.
-  For other logs, the beat isn't proved to be the clock's: with 40% of the ticks missed, one stop of
-  half a beat can, rarely, make it far too long (REVIEWS.md).
+  For other logs, the beat isn't proved to be the clock's.
 - By the log's beat, each gap is counted or taken for a stop by the rule above, however the log was
   cut into pieces. No tick is lost, repeated or made up.
 - A log whose lines are sound is refused just if it has fewer than three ticks or a stray one, and
@@ -189,10 +195,12 @@ and skipping a byte-order mark.
 **Upsets and spans**
 - Just the ticks that are in a span are left out, however the spans overlap or are ordered, and the
   count of them is right. What's proved of the beats and the figures then goes by the ticks kept.
-- A gap with a span in it is a stop if the first tick after it slips by more than `--max-slip`, or
-  has no A and B. So an upset that moves only every other tick may make no stop.
+- After a span, the first tick and the first that's an odd number of beats after that one each have a
+  stop just before them if they slip by more than `--max-slip`, or have no A and B, unless a stop
+  comes sooner. That the figures then show no jump is only tested.
 - The list has exactly the stops that the report counts, each with the ticks on either side.
-- Every jolted tick lies in a listed jolt, and every listed jolt ends at a jolted tick.
+- Every jolted tick lies in a listed jolt, and every listed jolt ends at a jolted tick, or at its
+  last bounce.
 - A clock that keeps one exact rate between stops has no jolted tick, in beat or not, if its beats
   were counted right.
 
@@ -202,6 +210,8 @@ A stop's reason, a jolt's start and size, and which jolted ticks are joined are 
 - Of the ticks outside the spans, just the bounces are dropped, by the rule above. A tick with no
   other in the TIME before it is never dropped.
 - With `--debounce`, no two of the ticks that either command goes by are less than TIME apart.
+- Leaving out the list unedited, with the same options, keeps just the ticks outside its jolts that
+  were kept before. So it never turns a bounce into a tick.
 - The report's counts of ticks kept, left out and dropped add up to the ticks that were read.
 
 **The figures**
@@ -227,13 +237,14 @@ the squares are added up and the deviation is worked out in floating point.
 - On 250 odd logs, the built program prints the counts, the beat, the intervals, the figures and
   the upsets that a separate program works out in exact numbers, with and without spans left out
   (test/odd_logs.py). With other ticks in those spans, the figures are the same to the last digit.
-  So are they, and the upsets, when bounces are added and then dropped.
+  So are they when bounces are added and then dropped, and only the jolts' ends move.
+- Several files of spans work as one, and a bad one is named, whichever it is.
 - Listing 10,000 upsets in ten million ticks, or leaving them out, takes under three seconds and
-  300 MB. So does dropping five million bounces (test/many_upsets.py).
+  300 MB. So does dropping five million bounces, with or without upsets (test/many_upsets.py).
 - A file that's read on several cores, or through a pipe, gives what reading it whole does, and a
   damaged one is refused at the right line.
-- A clock that's out of beat by less than a quarter gets its real beat. One that's further out is
-  refused, and so is a log that has every tick twice, without `--debounce`.
+- A jittery clock that's out of beat by less than a quarter gets its real beat. One that's further
+  out is refused, and so is a log that has every tick twice, without `--debounce`.
 - Damaged logs of ten million lines, of several kinds, are refused in under 300 MB, from a file or a
   pipe, and with 10,000 spans (test/refusals.py).
 - A constant gain whose times have to be rounded shows only that rounding.
