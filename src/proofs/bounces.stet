@@ -17,7 +17,33 @@ pub proof fn either_may_go_first(ticks: [Nanos], wait: Duration, left_out: Spans
   decreases ticks.size
   claim kept(left_out.outside(ticks), wait) == left_out.outside(kept(ticks, wait))
 
-  if ticks.size > 0 { either_may_go_first(ticks[..ticks.size - 1], wait, left_out) }
+  if ticks.last() is some(next) {
+    before = ticks[..ticks.size - 1]
+    prove go_with_their_ticks(before, wait, left_out)
+    either_may_go_first(before, wait, left_out)
+
+    // If it's a bounce and is outside the spans, then so is its tick.
+    if kept(before, wait).last() is some(last) { prove kept(ticks, wait).has(last) and last < next }
+
+    next_is_sifted(before, next, wait, left_out)
+  }
+}
+
+proof fn next_is_sifted(before: [Nanos], next: Nanos, wait: Duration, left_out: Spans) {
+  spec so_far = kept(before, wait)
+
+  require times.is_rising(so_far), kept(left_out.outside(before), wait) == left_out.outside(so_far)
+  require if so_far.last() is some(last) and next - last < 1000 * wait.micros() {
+    left_out.meet(next, next) or not left_out.meet(last, last)
+  }
+
+  claim kept(left_out.outside(before + [next]), wait)
+    == left_out.outside(kept(before + [next], wait))
+
+  if so_far.last() is some(last) {
+    prove every tick in left_out.outside(so_far) { tick <= last }
+    prove left_out.meet(last, last) or left_out.outside(so_far).last() == last
+  }
 }
 
 proof fn each_is_kept_or_dropped(ticks: [Nanos], wait: Duration) {
