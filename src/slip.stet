@@ -1,6 +1,9 @@
 // Tells a short stop from missed ticks. A gap's slip is how far the tick that ends it is from where
 // the clock's rate before the gap puts it. That rate is taken from ticks that are an even number of
 // beats earlier, so it doesn't matter if the clock is out of beat.
+//
+// Two checks go by the slip. The long-gap check is of each tick that ends a long gap, and the span
+// check is of the first tick and the first tock after each span that was left out.
 part proofs/slip
 
 import parallel
@@ -47,7 +50,7 @@ pub spec fn is_jolted(row: [Nanos?], slot: Int, max_slip: Duration) -> Bool {
 }
 
 // Each long gap in the row that ends at this slot or later is on time.
-pub spec fn has_no_slip(row: [Nanos?], from: Int, max_slip: Duration) -> Bool {
+pub spec fn passes_long_gap_check(row: [Nanos?], from: Int, max_slip: Duration) -> Bool {
   every end, found in row {
     if end >= from and found is some(tick) and ends_long_gap(row, end) {
       is_on_time(row, end, tick, max_slip)
@@ -70,7 +73,12 @@ pub spec fn follows_span(row: [Nanos?], end: Int, tick: Nanos, left_out: Spans) 
 }
 
 // Each tick that follows a span is on time, from this slot on.
-pub spec fn keeps_time(row: [Nanos?], from: Int, left_out: Spans, max_slip: Duration) -> Bool {
+pub spec fn passes_span_check(
+  row: [Nanos?],
+  from: Int,
+  left_out: Spans,
+  max_slip: Duration,
+) -> Bool {
   every end, found in row {
     if end >= from and found is some(tick) and follows_span(row, end, tick, left_out) {
       is_on_time(row, end, tick, max_slip)
@@ -244,11 +252,15 @@ pub fn jolt_of(stretch: Stretch, run: Size, tick: Tick, max_slip: Duration) -> S
   if slip.is_over(max_slip) { slip } else { none }
 }
 
-// Tells whether every long gap within the stretch's last run is allowed.
-pub fn allows_last_run(stretch: Stretch, max_slip: Duration) -> Bool {
+// Looks only at the long gaps within the run, and not at the gap before it.
+pub fn last_run_passes_long_gap_check(stretch: Stretch, max_slip: Duration) -> Bool {
   proved require timing.are_in_order(stretch.runs, stretch.starts) and stretch.runs.size > 0
   claim if result {
-    has_no_slip(stretch.row(), stretch.starts[stretch.runs.size - 1] + shortest_long_gap, max_slip)
+    passes_long_gap_check(
+      stretch.row(),
+      stretch.starts[stretch.runs.size - 1] + shortest_long_gap,
+      max_slip,
+    )
   }
 
   last = stretch.runs.size - 1
@@ -260,20 +272,20 @@ pub fn allows_last_run(stretch: Stretch, max_slip: Duration) -> Bool {
 
   proof timing.size_of_row(stretch.runs, stretch.starts)
   proof if not allowed.has(false) {
-    run_has_no_slip(stretch.row(), start, held.row, ends, max_slip)
+    run_passes_long_gap_check(stretch.row(), start, held.row, ends, max_slip)
   }
 
   not allowed.has(false)
 }
 
-// Tells whether the ticks that follow a span are allowed, in the stretch's last run. No span is
-// within a run, so apart from its first tick, only its first tock can follow one.
-pub fn allows_first_tock(stretch: Stretch, left_out: Spans, max_slip: Duration) -> Bool {
+// Leaves out the run's first tick, which is checked with the gap before it. No span is within a
+// run, so of its other ticks, only its first tock can follow one.
+pub fn last_run_passes_span_check(stretch: Stretch, left_out: Spans, max_slip: Duration) -> Bool {
   spec last = stretch.runs.size - 1
   proved require timing.are_in_order(stretch.runs, stretch.starts) and stretch.runs.size > 0
   proved require left_out.meet_no_gap(stretch.runs[last].ticks())
   claim if result {
-    keeps_time(stretch.row(), stretch.starts[last] + 1, left_out, max_slip)
+    passes_span_check(stretch.row(), stretch.starts[last] + 1, left_out, max_slip)
   }
 
   (start, held) = (stretch.starts[stretch.runs.size - 1], stretch.runs[stretch.runs.size - 1].slots)

@@ -317,12 +317,14 @@ pub proof fn exact_clock_gets_real_beat(
 }
 
 // Samples are only taken within a row, so none crosses a long gap that slipped too far.
-pub proof fn no_row_has_a_slip(log: Log, limits: Limits) {
+pub proof fn no_row_slips_over_a_long_gap(log: Log, limits: Limits) {
   claim if Timing.of(log, limits) returns timing {
-    every row in timing.rows() { slip.has_no_slip(row, 0, limits.max_slip) }
+    every row in timing.rows() { slip.passes_long_gap_check(row, 0, limits.max_slip) }
   }
 
-  if Timing.of(log, limits) returns timing { rows_have_no_slip(log.ticks(), timing.beat, limits) }
+  if Timing.of(log, limits) returns timing {
+    rows_pass_long_gap_check(log.ticks(), timing.beat, limits)
+  }
 }
 
 // Nor does one cross a span that was left out, unless the next tick and the next tock were both on
@@ -333,9 +335,9 @@ pub proof fn no_row_slips_over_a_span(log: Log, limits: Limits) {
   }
 
   if Timing.of(log, limits) returns timing {
-    rows_keep_time(log.ticks(), timing.beat, limits)
+    rows_pass_span_check(log.ticks(), timing.beat, limits)
     prove every row in timing.rows() { is_on_time_after_spans(row, limits) } by {
-      row_keeps_time(row, limits)
+      span_check_covers_tick_and_tock(row, limits)
     }
   }
 }
@@ -525,8 +527,8 @@ fn Joined.try_add(edit self, take next: Run, usual: Beat, limits: Limits) -> Run
   is_brief = next.holds_for(usual, max_briefly_missed)
   (count, open) = (@stretches.size, @stretches.last())
   @push(next, usual, limits)
-  if (is_brief or slip.allows_last_run(@last_stretch(), limits.max_slip))
-      and slip.allows_first_tock(@last_stretch(), limits.left_out, limits.max_slip) {
+  if (is_brief or slip.last_run_passes_long_gap_check(@last_stretch(), limits.max_slip))
+      and slip.last_run_passes_span_check(@last_stretch(), limits.left_out, limits.max_slip) {
     proof rows_of_next_run(was.runs, given, usual, limits)
     return none
   }

@@ -51,7 +51,7 @@ proof fn slip_between(clock: ExactClock, b: Int, a: Int, end: Int, tick: Int, li
   prove scaled == slip * (a - b)
 }
 
-proof fn run_has_no_slip(
+proof fn run_passes_long_gap_check(
   row: [Nanos?],
   start: Int,
   held: [Nanos?],
@@ -69,7 +69,7 @@ proof fn run_has_no_slip(
     if held.get(end) is some(some(tick)) { is_on_time(row, start + end, tick, max_slip) }
   }
 
-  claim has_no_slip(row, start + shortest_long_gap, max_slip)
+  claim passes_long_gap_check(row, start + shortest_long_gap, max_slip)
 }
 
 // What comes after a gap has no part in judging it.
@@ -85,12 +85,18 @@ pub proof fn only_earlier_ticks_matter(
   claim is_on_time(row[..size], end, tick, max_slip) == is_on_time(row, end, tick, max_slip)
 }
 
-pub proof fn next_gap(row: [Nanos?], missed: Int, tick: Nanos, from: Int, max_slip: Duration) {
+pub proof fn long_gap_check_of_next_tick(
+  row: [Nanos?],
+  missed: Int,
+  tick: Nanos,
+  from: Int,
+  max_slip: Duration,
+) {
   require missed >= 0, row.last() is some(some(_))
 
   spec (longer, end) = (row + slots.missed(missed) + [some(tick)], row.size + missed)
-  claim has_no_slip(longer, from, max_slip)
-    == (has_no_slip(row, from, max_slip)
+  claim passes_long_gap_check(longer, from, max_slip)
+    == (passes_long_gap_check(row, from, max_slip)
       and (end < from or missed <= max_briefly_missed or is_on_time(row, end, tick, max_slip)))
 
   prove longer[..row.size] == row
@@ -143,7 +149,7 @@ proof fn only_first_tock_follows_span(
   }
 }
 
-pub proof fn next_tick(
+pub proof fn span_check_of_next_tick(
   row: [Nanos?],
   missed: Int,
   tick: Nanos,
@@ -154,8 +160,8 @@ pub proof fn next_tick(
   require missed >= 0, row.size > 0
 
   spec (longer, end) = (row + slots.missed(missed) + [some(tick)], row.size + missed)
-  claim keeps_time(longer, from, left_out, max_slip)
-    == (keeps_time(row, from, left_out, max_slip)
+  claim passes_span_check(longer, from, left_out, max_slip)
+    == (passes_span_check(row, from, left_out, max_slip)
       and (end < from
         or not follows_span(row, end, tick, left_out)
         or is_on_time(row, end, tick, max_slip)))

@@ -54,15 +54,15 @@ spec fn are_within(ticks: [Nanos], usual: Beat, max_missed: Int) -> Bool {
 }
 
 // No long gap slips within the last so many slots of the last row.
-spec fn ends_without_slip(rows: [List<Nanos?>], count: Int, limits: Limits) -> Bool {
+spec fn end_passes_long_gap_check(rows: [List<Nanos?>], count: Int, limits: Limits) -> Bool {
   rows.last() is some(row)
-    and slip.has_no_slip(row, row.size - count + max_briefly_missed + 1, limits.max_slip)
+    and slip.passes_long_gap_check(row, row.size - count + max_briefly_missed + 1, limits.max_slip)
 }
 
 // Nor does a tick that follows a span, but for the first of those slots.
-spec fn ends_in_time(rows: [List<Nanos?>], count: Int, limits: Limits) -> Bool {
+spec fn end_passes_span_check(rows: [List<Nanos?>], count: Int, limits: Limits) -> Bool {
   rows.last() is some(row)
-    and slip.keeps_time(row, row.size - count + 1, limits.left_out, limits.max_slip)
+    and slip.passes_span_check(row, row.size - count + 1, limits.left_out, limits.max_slip)
 }
 
 // Ticks whose gaps are all counted, and don't slip, stay together on the row that the first of them
@@ -75,8 +75,8 @@ proof fn counted_ticks_stay_together(before: [Nanos], ticks: [Nanos], usual: Bea
   spec joined = after_gap(rows, before.last() else 0, ticks[0], usual, limits, placed)
 
   require are_within(ticks, usual, max_briefly_missed)
-    or ends_without_slip(joined, placed.size, limits)
-  require ends_in_time(joined, placed.size, limits)
+    or end_passes_long_gap_check(joined, placed.size, limits)
+  require end_passes_span_check(joined, placed.size, limits)
   decreases ticks.size
 
   claim plain_rows(before + ticks, usual, limits) == joined
@@ -88,7 +88,7 @@ proof fn counted_ticks_stay_together(before: [Nanos], ticks: [Nanos], usual: Bea
     row = shorter[shorter.size - 1]
     last_row_grows(rows, before.last() else 0, ticks[0], usual, limits, fewer, missed, last)
     if not are_within(ticks, usual, max_briefly_missed) {
-      slip.next_gap(
+      slip.long_gap_check_of_next_tick(
         row,
         missed,
         last,
@@ -97,7 +97,14 @@ proof fn counted_ticks_stay_together(before: [Nanos], ticks: [Nanos], usual: Bea
       )
     }
 
-    slip.next_tick(row, missed, last, row.size - fewer.size + 1, limits.left_out, limits.max_slip)
+    slip.span_check_of_next_tick(
+      row,
+      missed,
+      last,
+      row.size - fewer.size + 1,
+      limits.left_out,
+      limits.max_slip,
+    )
     counted_ticks_stay_together(before, most, usual, limits)
     unfold after_gap(shorter, previous, last, usual, limits, [last])
   }
@@ -137,9 +144,10 @@ spec fn rows_with_run(runs: [Run], next: Run, usual: Beat, limits: Limits) -> Li
 proof fn rows_of_next_run(runs: [Run], next: Run, usual: Beat, limits: Limits) {
   spec rows = rows_with_run(runs, next, usual, limits)
 
-  require next.is_counted_by(usual, limits.max_missed), ends_in_time(rows, next.slots.size, limits)
+  require next.is_counted_by(usual, limits.max_missed),
+    end_passes_span_check(rows, next.slots.size, limits)
   require next.is_counted_by(usual, max_briefly_missed)
-    or ends_without_slip(rows, next.slots.size, limits)
+    or end_passes_long_gap_check(rows, next.slots.size, limits)
 
   claim all_ticks(runs + [next]) == all_ticks(runs) + next.ticks()
   claim plain_rows(all_ticks(runs) + next.ticks(), usual, limits) == rows
@@ -149,19 +157,19 @@ proof fn rows_of_next_run(runs: [Run], next: Run, usual: Beat, limits: Limits) {
   counted_ticks_stay_together(all_ticks(runs), next.ticks(), usual, limits)
 }
 
-proof fn rows_have_no_slip(ticks: [Nanos], usual: Beat, limits: Limits) {
+proof fn rows_pass_long_gap_check(ticks: [Nanos], usual: Beat, limits: Limits) {
   decreases ticks.size
   claim every row in plain_rows(ticks, usual, limits) {
-    row.last() is some(some(_)) and slip.has_no_slip(row, 0, limits.max_slip)
+    row.last() is some(some(_)) and slip.passes_long_gap_check(row, 0, limits.max_slip)
   }
 
   if ticks.size > 1 {
     (before, previous, last) =
       (ticks[..ticks.size - 1], ticks[ticks.size - 2], ticks[ticks.size - 1])
     rows = plain_rows(before, usual, limits)
-    rows_have_no_slip(before, usual, limits)
+    rows_pass_long_gap_check(before, usual, limits)
     if goes_on(rows[rows.size - 1], previous, last, usual, limits) {
-      slip.next_gap(
+      slip.long_gap_check_of_next_tick(
         rows[rows.size - 1],
         nearest_beats(last - previous, usual) - 1,
         last,
@@ -172,27 +180,34 @@ proof fn rows_have_no_slip(ticks: [Nanos], usual: Beat, limits: Limits) {
   }
 }
 
-proof fn rows_keep_time(ticks: [Nanos], usual: Beat, limits: Limits) {
+proof fn rows_pass_span_check(ticks: [Nanos], usual: Beat, limits: Limits) {
   decreases ticks.size
   claim every row in plain_rows(ticks, usual, limits) {
-    row.size > 0 and slip.keeps_time(row, 1, limits.left_out, limits.max_slip)
+    row.size > 0 and slip.passes_span_check(row, 1, limits.left_out, limits.max_slip)
   }
 
   if ticks.size > 1 {
     (before, previous, last) =
       (ticks[..ticks.size - 1], ticks[ticks.size - 2], ticks[ticks.size - 1])
     rows = plain_rows(before, usual, limits)
-    rows_keep_time(before, usual, limits)
+    rows_pass_span_check(before, usual, limits)
     if goes_on(rows[rows.size - 1], previous, last, usual, limits) {
       missed = nearest_beats(last - previous, usual) - 1
-      slip.next_tick(rows[rows.size - 1], missed, last, 1, limits.left_out, limits.max_slip)
+      slip.span_check_of_next_tick(
+        rows[rows.size - 1],
+        missed,
+        last,
+        1,
+        limits.left_out,
+        limits.max_slip,
+      )
     }
   }
 }
 
-proof fn row_keeps_time(row: [Nanos?], limits: Limits) {
+proof fn span_check_covers_tick_and_tock(row: [Nanos?], limits: Limits) {
   require times.is_rising(slots.ticks_in(row))
-  require slip.keeps_time(row, 1, limits.left_out, limits.max_slip)
+  require slip.passes_span_check(row, 1, limits.left_out, limits.max_slip)
   claim is_on_time_after_spans(row, limits)
 
   prove every end, found in row {
