@@ -9,9 +9,10 @@ import ./samples { plain_sum }
 import ./slip
 import ./slots
 import ./squares { Sum }
+import ./stop_rule { Limits, plain_rows }
 import ./tick_log { Log }
 import ./times { Nanos, gaps_in }
-import ./timing { Limits, Timing, plain_rows }
+import ./timing { Timing }
 
 pub data Figure { deviation: F64, samples: Int }
 

@@ -1,8 +1,9 @@
 import ./allan
 import ./differences { Lag }
 import ./logs
+import ./stop_rule { Limits }
 import ./tick_log { Log, Piece }
-import ./timing { Limits, Timing }
+import ./timing { Timing }
 
 const perfect = Clock { ticks: 3000, jitter: 0s, gain: 0.0, drift: 0.0 }
 

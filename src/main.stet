@@ -15,9 +15,10 @@ import ./input
 import ./invent
 import ./report
 import ./spans { BadSpan, Span, Spans }
+import ./stop_rule { Limits }
 import ./tick_log { BadLine }
 import ./times { Nanos }
-import ./timing { Limits, Timing, Unusable }
+import ./timing { Timing, Unusable }
 import ./upsets { Upset }
 
 // Shows how steady a pendulum is, over intervals from seconds to weeks.
@@ -31,10 +32,10 @@ Command is cli.Cli
 // The comments are the command's help.
 data Options {
   // take more than N missed ticks in a row as a stop
-  max_missed: MaxMissed = timing.default_max_missed,
+  max_missed: MaxMissed = stop_rule.default_max_missed,
 
   // or more than 10, if the next is early or late by more than TIME
-  max_slip: Duration = timing.default_max_slip,
+  max_slip: Duration = stop_rule.default_max_slip,
 
   // treat the ticks in FILE's spans of time as never logged
   leave_out: List<cli.File>,

@@ -2,7 +2,8 @@
 // tests to compare with.
 import ./beat
 import ./spans { Span }
-import ./timing { Limits, Unusable }
+import ./stop_rule { Limits }
+import ./timing { Unusable }
 
 pub fn find_beat(ticks: [Int]) -> Int {
   gaps = List.filled_by(ticks.size - 1, i => ticks[i + 1] - ticks[i])

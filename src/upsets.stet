@@ -8,9 +8,10 @@ import ./bounces
 import ./slip { Tick }
 import ./slots
 import ./spans { Spans }
+import ./stop_rule { Limits }
 import ./tick_log { Log }
 import ./times { Nanos }
-import ./timing { Limits, Stretch, Timing }
+import ./timing { Stretch, Timing }
 
 // A stop gets the first of these that applies.
 pub table Reason | text: Str {
@@ -195,7 +196,7 @@ pub proof fn unedited_list_keeps_no_bounce(
   if Timing.of(log, limits) returns counted {
     found = find(counted, limits)
     listed = with_bounces(found, dropped, wait)
-    timing.rows_have_the_ticks(log.ticks(), counted.beat, limits)
+    stop_rule.rows_have_the_ticks(log.ticks(), counted.beat, limits)
     jolts_end_at_ticks(found, counted.rows(), limits.max_slip)
     if are_spans_of(listed, left_out) {
       jolts_have_their_bounces(found, listed, logged, wait, left_out)

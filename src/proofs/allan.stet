@@ -30,7 +30,7 @@ proof fn samples_need_ticks(row: [Nanos?], lag: Int, end: Int) {
 
 proof fn all_samples_need_ticks(rows: [List<Nanos?>], lag: Int) {
   decreases rows.size
-  claim plain_sum(rows, lag).samples <= timing.ticks_in_all(rows).size
+  claim plain_sum(rows, lag).samples <= stop_rule.ticks_in_all(rows).size
 
   if rows.last() is some(last) {
     all_samples_need_ticks(rows[..rows.size - 1], lag)
@@ -48,7 +48,7 @@ proof fn supported_lag_fits(ticks: [Nanos], usual: Beat, limits: Limits, lag: La
 
   rows_fit_log(ticks, usual, limits)
   all_samples_need_ticks(rows, lag)
-  timing.rows_have_the_ticks(ticks, usual, limits)
+  stop_rule.rows_have_the_ticks(ticks, usual, limits)
 }
 
 // Each of the row's ticks is a whole number of beats before its last one, as its slot says.

@@ -110,7 +110,7 @@ proof fn jolts_end_at_ticks(found: [Upset], rows: [List<Nanos?>], max_slip: Dura
   }
 
   claim every upset in found {
-    upset.kind is :stop(_) or timing.ticks_in_all(rows).has(upset.to)
+    upset.kind is :stop(_) or stop_rule.ticks_in_all(rows).has(upset.to)
   }
 
   prove every row in rows {
