@@ -6,8 +6,9 @@ import parallel
 import ./samples { Tally, plain_sum }
 import ./slots
 import ./squares { Place, Sum }
+import ./stretches { Stretch }
 import ./times { Nanos }
-import ./timing { Stretch, Timing }
+import ./timing { Timing }
 
 // An averaging interval, in ticks.
 pub type Lag = Int where 1 <= it <= 1 << 56
@@ -239,8 +240,8 @@ inline fn place_of(stretch: Stretch, beat: Size) -> Place {
   var i = stretch.starts.partition_point(start => start <= beat) - 1
   if beat - stretch.starts[i] >= stretch.runs[i].size() { i += 1 }
   proof {
-    timing.size_of_row(stretch.runs, stretch.starts)
-    timing.run_in_row(stretch.runs, stretch.starts, i)
+    stretches.size_of_row(stretch.runs, stretch.starts)
+    stretches.run_in_row(stretch.runs, stretch.starts, i)
   }
 
   Place { slots: stretch.runs[i].slots, slot: beat - stretch.starts[i] }

@@ -2,8 +2,9 @@ import random
 import ./intervals
 import ./plain
 import ./run
+import ./stretches { Extent }
 import ./times { Nanos }
-import ./timing { Extent }
+import ./timing
 
 const usual = 10_000_000_000
 

@@ -10,8 +10,8 @@ import parallel
 import ./run { Run }
 import ./slots { Slots }
 import ./spans { Spans }
+import ./stretches { Stretch }
 import ./times { Nanos }
-import ./timing { Stretch }
 
 // A gap of more missed ticks than this is long, and is a stop if it slips.
 pub const max_briefly_missed = 10
@@ -177,7 +177,7 @@ pub proof fn exact_clock_is_not_jolted(
 pub data Tick { beat: Size, time: Nanos }
 
 pub fn is_allowed(stretch: Stretch, end: Tick, max_slip: Duration) -> Bool {
-  proved require timing.are_in_order(stretch.runs, stretch.starts)
+  proved require stretches.are_in_order(stretch.runs, stretch.starts)
   claim result == is_on_time(stretch.row(), end.beat, end.time, max_slip)
 
   slip = measure(stretch, end) else return false
@@ -186,7 +186,7 @@ pub fn is_allowed(stretch: Stretch, end: Tick, max_slip: Duration) -> Bool {
 
 pub fn is_after_span(stretch: Stretch, end: Tick, left_out: Spans) -> Bool {
   require not stretch.runs.is_empty()
-  proved require timing.are_in_order(stretch.runs, stretch.starts)
+  proved require stretches.are_in_order(stretch.runs, stretch.starts)
   claim result == follows_span(stretch.row(), end.beat, end.time, left_out)
 
   proof run_has_ticks(stretch, 0)
@@ -213,7 +213,7 @@ pub fn Slip.micros(self) -> Int {
 
 // Returns none if the tick lacks an A and a B.
 pub fn measure(stretch: Stretch, end: Tick) -> Slip? {
-  proved require timing.are_in_order(stretch.runs, stretch.starts)
+  proved require stretches.are_in_order(stretch.runs, stretch.starts)
   claim is_same_slip(result, plain_slip(stretch.row(), end.beat, end.time))
 
   a = try latest_tick(stretch, end.beat - 2)
@@ -227,7 +227,7 @@ pub fn measure(stretch: Stretch, end: Tick) -> Slip? {
 // Returns the slip of a tick in one of the stretch's runs, if that tick is jolted.
 pub fn jolt_of(stretch: Stretch, run: Size, tick: Tick, max_slip: Duration) -> Slip? {
   spec row = stretch.row()
-  proved require timing.are_in_order(stretch.runs, stretch.starts) and run < stretch.runs.size
+  proved require stretches.are_in_order(stretch.runs, stretch.starts) and run < stretch.runs.size
   proved require tick.beat < end_of_runs(stretch, run + 1)
     and row.get(tick.beat) == some(some(tick.time))
   claim (result is not none) == is_jolted(row, tick.beat, max_slip)
@@ -243,8 +243,8 @@ pub fn jolt_of(stretch: Stretch, run: Size, tick: Tick, max_slip: Duration) -> S
   }
 
   proof {
-    timing.first_runs_begin_row(stretch.runs, stretch.starts, run + 1)
-    timing.size_of_row(so_far.runs, so_far.starts)
+    stretches.first_runs_begin_row(stretch.runs, stretch.starts, run + 1)
+    stretches.size_of_row(so_far.runs, so_far.starts)
     only_earlier_ticks_matter(row, so_far.size, tick.beat, tick.time, max_slip)
   }
 
@@ -254,7 +254,7 @@ pub fn jolt_of(stretch: Stretch, run: Size, tick: Tick, max_slip: Duration) -> S
 
 // Looks only at the long gaps within the run, and not at the gap before it.
 pub fn last_run_passes_long_gap_check(stretch: Stretch, max_slip: Duration) -> Bool {
-  proved require timing.are_in_order(stretch.runs, stretch.starts) and stretch.runs.size > 0
+  proved require stretches.are_in_order(stretch.runs, stretch.starts) and stretch.runs.size > 0
   claim if result {
     passes_long_gap_check(
       stretch.row(),
@@ -270,7 +270,7 @@ pub fn last_run_passes_long_gap_check(stretch: Stretch, max_slip: Duration) -> B
     is_allowed(stretch, Tick { beat: start + end, time: held.time(end) }, max_slip)
   })
 
-  proof timing.size_of_row(stretch.runs, stretch.starts)
+  proof stretches.size_of_row(stretch.runs, stretch.starts)
   proof if not allowed.has(false) {
     run_passes_long_gap_check(stretch.row(), start, held.row, ends, max_slip)
   }
@@ -282,7 +282,7 @@ pub fn last_run_passes_long_gap_check(stretch: Stretch, max_slip: Duration) -> B
 // run, so of its other ticks, only its first tock can follow one.
 pub fn last_run_passes_span_check(stretch: Stretch, left_out: Spans, max_slip: Duration) -> Bool {
   spec last = stretch.runs.size - 1
-  proved require timing.are_in_order(stretch.runs, stretch.starts) and stretch.runs.size > 0
+  proved require stretches.are_in_order(stretch.runs, stretch.starts) and stretch.runs.size > 0
   proved require left_out.meet_no_gap(stretch.runs[last].ticks())
   claim if result {
     passes_span_check(stretch.row(), stretch.starts[last] + 1, left_out, max_slip)
@@ -291,7 +291,7 @@ pub fn last_run_passes_span_check(stretch: Stretch, left_out: Spans, max_slip: D
   (start, held) = (stretch.starts[stretch.runs.size - 1], stretch.runs[stretch.runs.size - 1].slots)
   found = first_tock(held)
   proof {
-    timing.size_of_row(stretch.runs, stretch.starts)
+    stretches.size_of_row(stretch.runs, stretch.starts)
     only_first_tock_follows_span(stretch.row(), start, stretch.runs[last], found, left_out)
   }
 
@@ -347,10 +347,10 @@ fn ends_of_long_gaps(held: Slots) -> List<Size> {
 // These two look only at `last`, and at every other beat before it.
 fn latest_tick(stretch: Stretch, last: Int) -> Tick? {
   spec row = stretch.row()
-  proved require timing.are_in_order(stretch.runs, stretch.starts)
+  proved require stretches.are_in_order(stretch.runs, stretch.starts)
   claim is_tick_at(result, row, latest(row, last))
 
-  proof timing.size_of_row(stretch.runs, stretch.starts)
+  proof stretches.size_of_row(stretch.runs, stretch.starts)
   for i, start in reverse stretch.starts {
     invariant none_in_step(row, end_of_runs(stretch, i), row.size, last)
 
@@ -372,10 +372,10 @@ fn latest_tick(stretch: Stretch, last: Int) -> Tick? {
 
 fn earliest_tick(stretch: Stretch, last: Int) -> Tick? {
   spec row = stretch.row()
-  proved require timing.are_in_order(stretch.runs, stretch.starts)
+  proved require stretches.are_in_order(stretch.runs, stretch.starts)
   claim is_tick_at(result, row, earliest(row, last))
 
-  proof timing.size_of_row(stretch.runs, stretch.starts)
+  proof stretches.size_of_row(stretch.runs, stretch.starts)
   for i, start in stretch.starts {
     invariant none_in_step(row, 0, end_of_runs(stretch, i), last)
 

@@ -6,8 +6,8 @@ import ./beat { Beat, MaxMissed, is_counted, nearest_beats }
 import ./run { Run, all_ticks }
 import ./slip { ExactClock, Tick, max_briefly_missed }
 import ./slots
-import ./spans { Spans }
 import ./stop_rule { Limits, after_gap, goes_on, plain_rows }
+import ./stretches { Extent, Stretch, have_rows }
 import ./tick_log { Log }
 import ./times { Nanos, gaps_in }
 
@@ -20,56 +20,6 @@ pub spec fn is_first_stray(ticks: [Nanos], usual: Beat, at: Nanos, gap: Int) -> 
   4 * gap < 3 * usual and any i in 1..ticks.size {
     ticks[i] == at and ticks[i] - ticks[i - 1] == gap and has_no_stray(ticks[..i], usual)
   }
-}
-
-// So many beats in a row that were all counted. Those between two of its runs were missed.
-pub data Stretch {
-  runs: [Run],
-  starts: [Size],  // the number of each run's first beat
-  size: Size,
-}
-
-pub spec fn row_of(runs: [Run], starts: [Size]) -> List<Nanos?> {
-  decreases runs.size
-
-  last = runs.last() else return []
-  start = starts.last() else return []
-  before = row_of(runs[..runs.size - 1], starts[..starts.size - 1])
-  before + slots.missed(start - before.size) + last.slots.row
-}
-
-pub spec fn are_in_order(runs: [Run], starts: [Size]) -> Bool {
-  runs.size == starts.size and every i, start in starts {
-    if i == 0 { start == 0 } else { starts[i - 1] + runs[i - 1].slots.size <= start }
-  }
-}
-
-pub spec fn Stretch.row(self) -> List<Nanos?> { row_of(@runs, @starts) }
-
-pub spec fn Stretch.is_valid(self) -> Bool {
-  are_in_order(@runs, @starts) and @size == @row().size and times.is_rising(slots.ticks_in(@row()))
-}
-
-// A Stretch, by where its runs are among the log's.
-pub data Extent { first_run: Size, run_count: Size, size: Size }
-
-pub spec fn Extent.has_row(self, runs: [Run], starts: [Size], row: [Nanos?]) -> Bool {
-  opaque
-
-  end = @first_run + @run_count
-  end <= min(runs.size, starts.size)
-    and are_in_order(runs[@first_run..end], starts[@first_run..end])
-    and row == row_of(runs[@first_run..end], starts[@first_run..end])
-    and @size == row.size
-}
-
-pub spec fn have_rows(
-  extents: [Extent],
-  runs: [Run],
-  starts: [Size],
-  rows: [List<Nanos?>],
-) -> Bool {
-  extents.size == rows.size and every i, extent in extents { extent.has_row(runs, starts, rows[i]) }
 }
 
 pub data Timing {
@@ -90,12 +40,6 @@ pub spec fn Timing.rows(self) -> List<List<Nanos?>> {
   claim result.size == @stretches.size
 
   @stretches.map(extent => extent.row(@runs, @starts))
-}
-
-pub spec fn Extent.row(self, runs: [Run], starts: [Size]) -> List<Nanos?> {
-  end = @first_run + @run_count
-  if end > min(runs.size, starts.size) { return [] }
-  row_of(runs[@first_run..end], starts[@first_run..end])
 }
 
 pub spec fn Timing.is_valid(self) -> Bool {
@@ -468,18 +412,26 @@ fn Joined.push(edit self, take next: Run, usual: Beat, limits: Limits) {
     and @has_rows(rows_with_run(was.runs, given, usual, limits))
 
   spec rows = plain_rows(all_ticks(@runs), usual, limits)
-  proof more_runs(@runs, next, @starts, @stretches, rows)
+  proof stretches.more_runs(@runs, next, @starts, @stretches, rows)
   if @beat_of(next.first, usual, limits) is some(start) {
     edit open = @stretches[@stretches.size - 1]
     open.run_count += 1
     open.size = start + next.size()
     spec (done, before) =
       (was.stretches[..was.stretches.size - 1], was.stretches[was.stretches.size - 1])
-    proof continues_stretch(was.runs + [given], was.starts, done, rows, before, start, open)
+    proof stretches.continues_stretch(
+      was.runs + [given],
+      was.starts,
+      done,
+      rows,
+      before,
+      start,
+      open,
+    )
     @starts.push(start)
   } else {
     extent = Extent { first_run: @runs.size, run_count: 1, size: next.size() }
-    proof begins_stretch(was.runs + [given], was.starts, was.stretches, rows, extent)
+    proof stretches.begins_stretch(was.runs + [given], was.starts, was.stretches, rows, extent)
     @stretches.push(extent)
     @starts.push(0)
   }

@@ -1,7 +1,7 @@
 import random
 import ./logs
 import ./plain
-import ./spans { Span }
+import ./spans { Span, Spans }
 
 // How late each tick is against an even beat from the stretch's first, with NaN for a missed tick.
 fn Stretch.errors(self, usual: Beat) -> List<F64> {

@@ -9,9 +9,10 @@ import ./slip { Tick }
 import ./slots
 import ./spans { Spans }
 import ./stop_rule { Limits }
+import ./stretches { Stretch }
 import ./tick_log { Log }
 import ./times { Nanos }
-import ./timing { Stretch, Timing }
+import ./timing { Timing }
 
 // A stop gets the first of these that applies.
 pub table Reason | text: Str {
@@ -91,7 +92,7 @@ fn stop_between(before: Stretch, after: Stretch, usual: Beat, limits: Limits) ->
   claim is_stop_between(result, before.row(), after.row())
 
   (last, next) = (before.runs[before.runs.size - 1].last, after.runs[0].first)
-  proof timing.run_in_row(after.runs, after.starts, 0)
+  proof stretches.run_in_row(after.runs, after.starts, 0)
   beats = Int((2 * i128(next - last) + usual) / (2 * i128(usual)))
   reason: Reason = if beats - 1 > limits.max_missed {
     :too_long
@@ -115,7 +116,7 @@ fn jolts_in(stretch: Stretch, max_slip: Duration) -> List<Upset> {
   claim are_jolts_before(result, row, row.size, max_slip)
 
   var jolts = List<Upset>(), last_jolted: Size? = none
-  proof timing.size_of_row(stretch.runs, stretch.starts)
+  proof stretches.size_of_row(stretch.runs, stretch.starts)
   for i, start in stretch.starts {
     invariant has_listed(jolts, last_jolted, row, slip.end_of_runs(stretch, i), max_slip)
 

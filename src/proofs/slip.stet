@@ -25,7 +25,7 @@ pub spec fn end_of_runs(stretch: Stretch, count: Int) -> Int {
 }
 
 pub proof fn run_has_ticks(stretch: Stretch, i: Int) {
-  require timing.are_in_order(stretch.runs, stretch.starts), 0 <= i < stretch.runs.size
+  require stretches.are_in_order(stretch.runs, stretch.starts), 0 <= i < stretch.runs.size
 
   spec (row, start, held) = (stretch.row(), stretch.starts[i], stretch.runs[i].slots)
   claim end_of_runs(stretch, i) <= start
@@ -34,7 +34,7 @@ pub proof fn run_has_ticks(stretch: Stretch, i: Int) {
     row[slot] == if slot < start { none } else { held.row[slot - start] }
   }
 
-  timing.run_in_row(stretch.runs, stretch.starts, i)
+  stretches.run_in_row(stretch.runs, stretch.starts, i)
 }
 
 proof fn slip_between(clock: ExactClock, b: Int, a: Int, end: Int, tick: Int, limit: Int) {
