@@ -1,26 +1,15 @@
 // Gives each tick of a log the number of its beat, and splits the log where the count is lost.
 part proofs/timing
 
-import parallel
 import ./beat { Beat, MaxMissed, is_counted, nearest_beats }
 import ./run { Run, all_ticks }
 import ./slip { ExactClock, Tick, max_briefly_missed }
 import ./slots
 import ./stop_rule { Limits, after_gap, goes_on, plain_rows }
+import ./strays { has_no_stray, is_first_stray }
 import ./stretches { Extent, Stretch, have_rows }
 import ./tick_log { Log }
 import ./times { Nanos, gaps_in }
-
-// No tick comes less than three quarters of a beat after the one before it.
-pub spec fn has_no_stray(ticks: [Nanos], usual: Beat) -> Bool {
-  every i in 1..ticks.size { 4 * (ticks[i] - ticks[i - 1]) >= 3 * usual }
-}
-
-pub spec fn is_first_stray(ticks: [Nanos], usual: Beat, at: Nanos, gap: Int) -> Bool {
-  4 * gap < 3 * usual and any i in 1..ticks.size {
-    ticks[i] == at and ticks[i] - ticks[i - 1] == gap and has_no_stray(ticks[..i], usual)
-  }
-}
 
 pub data Timing {
   beat: Beat,
@@ -98,7 +87,10 @@ pub fn Timing.of(take log: Log, limits: Limits) -> Timing {
 
   span = runs[runs.size - 1].last - runs[0].first
   usual = beat.find(runs)
-  refuse_strays(runs, usual)
+
+  // This comes before any counting, since a damaged log's beat may cut it into a run for each tick.
+  if strays.first(runs, usual) is some((at, gap)) { fail Unusable.stray_tick(at, gap, usual) }
+
   joined = join(recount(runs, usual, limits), usual, limits)
   missed = joined.stretches.sum(stretch => stretch.size) - ticks
   timing = Timing {
@@ -220,56 +212,6 @@ spec fn is_on_time_after_spans(row: [Nanos?], limits: Limits) -> Bool {
     }
   }
 }
-
-// This comes before any counting, since a damaged log's beat may cut it into a run for each tick.
-fn refuse_strays(runs: [Run], usual: Beat) {
-  spec ticks = all_ticks(runs)
-  claim if succeeds { has_no_stray(ticks, usual) }
-  claim never fails :too_few_ticks
-  claim if fails :stray_tick(at, gap, named) {
-    named == usual and is_first_stray(ticks, usual, at, gap)
-  }
-
-  strays = parallel.map(runs, each => first_stray(each, usual))
-  for i, next in runs {
-    invariant has_no_stray(all_ticks(runs[..i]), usual)
-
-    proof run.next_run(runs, i)
-    proof run.ends_of_runs(runs[..i])
-    if i > 0 and is_too_short(next.first - runs[i - 1].last, usual) {
-      fail Unusable.stray_tick(next.first, next.first - runs[i - 1].last, usual)
-    }
-
-    if strays[i] is some((at, gap)) {
-      proof stray_is_first(runs, i, usual, at, gap)
-      fail Unusable.stray_tick(at, gap, usual)
-    }
-  }
-}
-
-// Returns its time, and the gap before it.
-fn first_stray(part: Run, usual: Beat) -> (Nanos, Int)? {
-  claim if result is some((at, gap)) {
-    is_first_stray(part.ticks(), usual, at, gap)
-  } else {
-    has_no_stray(part.ticks(), usual)
-  }
-
-  if part.holds_for(usual) {
-    proof counted_has_no_stray(part, usual, run.max_empty_slots)
-    return none
-  }
-
-  ticks = part.slots.ticks()
-  for i in 1..ticks.size {
-    gap = ticks[i] - ticks[i - 1]
-    if is_too_short(gap, usual) { return (ticks[i], gap) }
-  }
-
-  none
-}
-
-fn is_too_short(gap: Int, usual: Beat) -> Bool { gap < usual - usual / 4 }
 
 spec fn are_counted(runs: [Run], usual: Beat, limits: Limits) -> Bool {
   every each in runs {
