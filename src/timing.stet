@@ -2,6 +2,7 @@
 part proofs/timing
 
 import ./beat { Beat, MaxMissed, is_counted, nearest_beats }
+import ./recount { are_counted, ticks_of_groups }
 import ./run { Run, all_ticks }
 import ./slip { ExactClock, Tick, max_briefly_missed }
 import ./slots
@@ -91,7 +92,7 @@ pub fn Timing.of(take log: Log, limits: Limits) -> Timing {
   // This comes before any counting, since a damaged log's beat may cut it into a run for each tick.
   if strays.first(runs, usual) is some((at, gap)) { fail Unusable.stray_tick(at, gap, usual) }
 
-  joined = join(recount(runs, usual, limits), usual, limits)
+  joined = join(recount.by_beat(runs, usual, limits), usual, limits)
   missed = joined.stretches.sum(stretch => stretch.size) - ticks
   timing = Timing {
     beat: usual,
@@ -211,49 +212,6 @@ spec fn is_on_time_after_spans(row: [Nanos?], limits: Limits) -> Bool {
       }
     }
   }
-}
-
-spec fn are_counted(runs: [Run], usual: Beat, limits: Limits) -> Bool {
-  every each in runs {
-    each.is_counted_by(usual, limits.max_missed) and limits.left_out.meet_no_gap(each.ticks())
-  }
-}
-
-spec fn ticks_of_groups(groups: [List<Run>]) -> List<Nanos> {
-  groups.flat_map(group => all_ticks(group))
-}
-
-// Returns runs of the same ticks, in groups, whose gaps all have the counts that this beat gives
-// them. A gap with a span in it is left between two runs.
-fn recount(take runs: List<Run>, usual: Beat, limits: Limits) -> List<List<Run>> {
-  spec given = old runs
-  claim ticks_of_groups(result) == all_ticks(given)
-  claim every group in result { are_counted(group, usual, limits) }
-
-  if runs.all(each => can_keep(each, usual, limits)) { return [runs] }
-
-  var groups = List<List<Run>>()
-  for i, each in take runs {
-    invariant groups.size == i and every k in 0..i { identical(groups[k], [given[k]]) }
-
-    groups.push([each])
-  }
-
-  groups.parallel_each((i, edit group) => {
-    if not can_keep(group[0], usual, limits) {
-      held = group[0].slots
-      group = run.split(held.ticks(), held.zeros, usual, limits.max_missed, limits.left_out)
-    }
-  })
-
-  proof groups_keep_ticks(groups, given)
-  groups
-}
-
-fn can_keep(part: Run, usual: Beat, limits: Limits) -> Bool {
-  claim if result { are_counted([part], usual, limits) }
-
-  part.holds_for(usual, limits.max_missed) and not limits.left_out.touch(part.first, part.last)
 }
 
 fn join(take groups: List<List<Run>>, usual: Beat, limits: Limits) -> Joined {

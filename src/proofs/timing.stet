@@ -143,16 +143,6 @@ proof fn span_check_covers_tick_and_tock(row: [Nanos?], limits: Limits) {
   }
 }
 
-proof fn groups_keep_ticks(groups: [List<Run>], runs: [Run]) {
-  require groups.size == runs.size, every i, group in groups { all_ticks(group) == runs[i].ticks() }
-  decreases runs.size
-  claim ticks_of_groups(groups) == all_ticks(runs)
-
-  if runs.size > 0 {
-    groups_keep_ticks(groups[..runs.size - 1], runs[..runs.size - 1])
-  }
-}
-
 proof fn last_run_ends_row(joined: Joined, rows: [List<Nanos?>]) {
   require joined.has_rows(rows), rows.size > 0
 
