@@ -1,4 +1,5 @@
 import random
+import ./beat { MaxMissed }
 import ./logs
 import ./plain
 import ./spans { Span, Spans }
@@ -20,7 +21,7 @@ fn Stretch.errors(self, usual: Beat) -> List<F64> {
 
 fn Timing.errors(self) -> Text { "{@stretches.map(extent => @stretch(extent).errors(@beat))}" }
 
-fn errors_of(ticks: [Int], max_missed: beat.MaxMissed = 2) -> Text {
+fn errors_of(ticks: [Int], max_missed: MaxMissed = 2) -> Text {
   Timing.of(logs.of(ticks), Limits { max_missed }).errors()
 }
 

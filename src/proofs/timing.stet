@@ -6,25 +6,6 @@ proof fn rows_are_known(timing: Timing, rows: [List<Nanos?>]) {
     and timing.stretches.sum(extent => extent.size) == rows.sum(row => row.size)
 }
 
-proof fn span_check_covers_tick_and_tock(row: [Nanos?], limits: Limits) {
-  require times.is_rising(slots.ticks_in(row))
-  require slip.passes_span_check(row, 1, limits.left_out, limits.max_slip)
-  claim is_on_time_after_spans(row, limits)
-
-  prove every end, found in row {
-    every start, earlier in row[..end] {
-      if found is some(tick)
-          and earlier is some(before)
-          and limits.left_out.meet(before, tick)
-          and every slot in start + 1..end { row[slot] is none or (end - slot) % 2 != 0 } {
-        slip.follows_span(row, end, tick, limits.left_out)
-      }
-    }
-  } by {
-    slip.first_of_kind_follows_span(row, start, end, limits.left_out)
-  }
-}
-
 proof fn gap_of_exact_clock(clock: ExactClock, from: Size, to: Size) {
   require clock.tick > 0, clock.tock > 0, clock.due(from) < clock.due(to)
 
@@ -54,5 +35,24 @@ proof fn gaps_of_exact_clock(ticks: [Nanos], clock: ExactClock, heard: [Size]) {
     }
   } by {
     gap_of_exact_clock(clock, heard[i], heard[i + 1])
+  }
+}
+
+proof fn span_check_covers_tick_and_tock(row: [Nanos?], limits: Limits) {
+  require times.is_rising(slots.ticks_in(row))
+  require slip.passes_span_check(row, 1, limits.left_out, limits.max_slip)
+  claim is_on_time_after_spans(row, limits)
+
+  prove every end, found in row {
+    every start, earlier in row[..end] {
+      if found is some(tick)
+          and earlier is some(before)
+          and limits.left_out.meet(before, tick)
+          and every slot in start + 1..end { row[slot] is none or (end - slot) % 2 != 0 } {
+        slip.follows_span(row, end, tick, limits.left_out)
+      }
+    }
+  } by {
+    slip.first_of_kind_follows_span(row, start, end, limits.left_out)
   }
 }
