@@ -24,7 +24,16 @@ fn timing_with(errors: [F64], run_size: Int = 1 << 20) -> Timing {
   starts: List<Size> = runs.map(part => (part.first - runs[0].first + usual / 2) / usual)
   size = (starts.last() else 0) + (runs.last()?.size() else 0)
   stretches: List<Extent> = [Extent { first_run: 0, run_count: runs.size, size }]
-  Timing { beat: usual, runs, starts, stretches, ticks: 0, missed: 0, span: 0, is_cut_short: false }
+  Timing {
+    beat: usual,
+    runs,
+    starts,
+    stretches,
+    ticks: 0,
+    missed: 0,
+    elapsed: 0,
+    is_cut_short: false,
+  }
 }
 
 fn expect_plain_sums(errors: [F64], lags: [Lag], run_size: Int = 1 << 20) {

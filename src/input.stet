@@ -8,7 +8,8 @@ import streams
 import system
 import ./tick_log { Log, Piece, Reading, Section }
 
-// Each piece of this many bytes becomes one run of ticks, unless it has a long gap.
+// Each piece of this many bytes becomes one run of ticks, unless it has a gap that a run can't
+// hold.
 const piece_bytes = 1 << 19
 
 // A piece is read a little at a time, so that its text is parsed while it's in the cache.

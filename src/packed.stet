@@ -5,7 +5,7 @@
 // All arithmetic on those bits is meant to wrap.
 part proofs/packed
 
-import ./slots { Span }
+import ./slots { Spell }
 import ./times { Nanos, Zeros }
 
 // A time is counted in units of its last decimal place. Then its lowest 16 bits are kept, or if
@@ -86,49 +86,49 @@ fn Packed.line(self, slot: Size) -> Int { @floor + slot * @slope }
 pub fn Packed.center(self, slot: Size) -> Int { @line(slot) + @spread / 2 }
 
 // Returns none if the ticks are too few to be worth packing, or too far from a straight line.
-pub fn Packed.of(spans: [Span], size: Size, zeros: Zeros) -> Packed? {
-  proved require slots.can_keep(spans, zeros) and size == slots.row_of(spans).size
-  claim if result is some(packed) { packed.row == slots.row_of(spans) }
+pub fn Packed.of(spells: [Spell], size: Size, zeros: Zeros) -> Packed? {
+  proved require slots.can_keep(spells, zeros) and size == slots.row_of(spells).size
+  claim if result is some(packed) { packed.row == slots.row_of(spells) }
 
   if size < row_size { return none }
 
   // Few clocks are steady to a few thousand nanoseconds, so two bytes aren't tried for those.
-  if zeros > 0 and pack(spans, size, Format { zeros, has_low: false }) is some(packed) {
+  if zeros > 0 and pack(spells, size, Format { zeros, has_low: false }) is some(packed) {
     return packed
   }
 
-  pack(spans, size, Format { zeros, has_low: true })
+  pack(spells, size, Format { zeros, has_low: true })
 }
 
-simd fn pack(spans: [Span], size: Size, format: Format) -> Packed? {
+simd fn pack(spells: [Spell], size: Size, format: Format) -> Packed? {
   require size >= row_size
-  proved require slots.can_keep(spans, format.zeros) and size == slots.row_of(spans).size
-  claim if result is some(packed) { packed.row == slots.row_of(spans) }
+  proved require slots.can_keep(spells, format.zeros) and size == slots.row_of(spells).size
+  claim if result is some(packed) { packed.row == slots.row_of(spells) }
 
-  first = spans[0].ticks[0]
-  last_ticks = spans[spans.size - 1].ticks
+  first = spells[0].ticks[0]
+  last_ticks = spells[spells.size - 1].ticks
   slope: Nanos = (last_ticks[last_ticks.size - 1] - first) / (size - 1)
   var high = List.filled(size + row_size, i16(0))
   var low = List.filled(if format.has_low { size + row_size } else { 0 }, u8(0))
   var least = 0, most = 0
-  for i, span in spans {
-    invariant format.keeps_row(slots.row_of(spans[..i]), high, low)
+  for i, spell in spells {
+    invariant format.keeps_row(slots.row_of(spells[..i]), high, low)
 
-    proof slots.next_span(spans, i)
+    proof slots.next_spell(spells, i)
     spec (high_before, low_before, least_before, most_before) = (high, low, least, most)
-    (span_least, span_most) = distances(span.ticks, first + span.slot * slope, slope)
-    (least, most) = (min(least, span_least), max(most, span_most))
+    (spell_least, spell_most) = distances(spell.ticks, first + spell.slot * slope, slope)
+    (least, most) = (min(least, spell_least), max(most, spell_most))
     if most - least > max_spread_in_steps * format.step() { return none }
     if format.has_low {
-      keep_23_bits(span.ticks, format.zeros, edit high[span.slot..], edit low[span.slot..])
+      keep_23_bits(spell.ticks, format.zeros, edit high[spell.slot..], edit low[spell.slot..])
     } else {
-      keep_16_bits(span.ticks, format.zeros, edit high[span.slot..])
+      keep_16_bits(spell.ticks, format.zeros, edit high[spell.slot..])
     }
 
     proof {
-      span_is_near(
-        slots.row_of(spans[..i]),
-        span,
+      spell_is_near(
+        slots.row_of(spells[..i]),
+        spell,
         first,
         slope,
         least_before,
@@ -139,7 +139,7 @@ simd fn pack(spans: [Span], size: Size, format: Format) -> Packed? {
     }
   }
 
-  row: ProofOnly<List<Nanos?>> = proof_only(slots.row_of(spans))
+  row: ProofOnly<List<Nanos?>> = proof_only(slots.row_of(spells))
   Packed { format, floor: first + least, slope, spread: most - least, high, low, row }
 }
 

@@ -12,7 +12,7 @@ fn ticks_with(zeros: Zeros, jitter: Int, start: u32, seed: Int) -> List<Nanos> {
 
 fn packed_of(ticks: [Nanos], zeros: Zeros) -> Packed? {
   Packed.of(
-    [Span { slot: 0, ticks: ticks[..70] }, Span { slot: 75, ticks: ticks[75..] }],
+    [Spell { slot: 0, ticks: ticks[..70] }, Spell { slot: 75, ticks: ticks[75..] }],
     200,
     zeros,
   )

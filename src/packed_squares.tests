@@ -1,10 +1,10 @@
-import ./slots { Span }
+import ./slots { Spell }
 import ./times { Nanos }
 
 // A clock that starts so late and has such a beat, with 40 us between its tick and its tock.
 fn packed_clock(start: Int, beat: Int, zeros: times.Zeros) -> Packed {
   ticks: List<Nanos> = List.filled_by(129, i => start + i * beat + i % 2 * 40_000)
-  Packed.of([Span { slot: 0, ticks }], ticks.size, zeros) else panic("they weren't packed")
+  Packed.of([Spell { slot: 0, ticks }], ticks.size, zeros) else panic("they weren't packed")
 }
 
 fn sum_of(early: Packed, middle: Packed, late: Packed) -> i128? {

@@ -30,8 +30,9 @@ pub fn text(timing: Timing, left_out: Size?, bounces: Size?) -> Text {
 }
 
 fn summary(timing: Timing, left_out: Size?, bounces: Size?) -> Text {
-  span = intervals.label(F64(timing.span))
-  var out = "{timing.ticks.with_noun("tick")} over {span}, one every {times.text(timing.beat)} s.\n"
+  elapsed = intervals.label(F64(timing.elapsed))
+  var out =
+    "{timing.ticks.with_noun("tick")} over {elapsed}, one every {times.text(timing.beat)} s.\n"
   if left_out is some(count) {
     out.add("Left out {count.with_noun("tick")} on request, as if missed.\n")
   }

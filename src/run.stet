@@ -6,7 +6,7 @@ part proofs/run
 
 import masks
 import ./beat { Beat, MaxMissed, is_counted, is_near, nearest_beats }
-import ./slots { Slots, Span }
+import ./slots { Slots, Spell }
 import ./spans { Spans }
 import ./tally { Tally }
 import ./times { Nanos, Zeros, gaps_in, is_rising }
@@ -43,8 +43,8 @@ pub spec fn placed(ticks: [Nanos], usual: Beat) -> List<Nanos?> {
   placed(before, usual) + slots.missed(nearest_beats(last - previous, usual) - 1) + [last]
 }
 
-// Each gap in the run is brief, and the rule for a gap counts it and gives it the slots that it
-// has.
+// Each gap is one that a run can hold, and the rule for a gap counts it and gives it the slots that
+// it has.
 pub spec fn Run.is_counted_by(self, usual: Beat, max_missed: Int) -> Bool {
   opaque
 
@@ -135,14 +135,14 @@ pub fn uncounted(ticks: [Nanos], zeros: Zeros) -> Run {
   proved require is_rising(ticks) and times.all_end_in_zeros(ticks, zeros)
   claim result.ticks() == ticks
 
-  spans = [Span { slot: 0, ticks }]
+  spells = [Spell { slot: 0, ticks }]
   proof slots.all_are_heard(ticks)
   Run {
     first: ticks[0],
     last: ticks[ticks.size - 1],
     tick_count: ticks.size,
     gaps: none,
-    slots: Slots.of(spans, zeros),
+    slots: Slots.of(spells, zeros),
   }
 }
 
@@ -153,7 +153,7 @@ fn first_run(ticks: [Nanos], zeros: Zeros, usual: Beat, max_missed: MaxMissed) -
   claim result.gaps is some(known) and known.beat == usual and known.max_beats <= max_missed + 1
 
   // If max_off began at 0, a smooth drift could make every gap irregular, which is slower.
-  var gaps = Gaps { beat: usual, max_off: usual / 1024 }, spans = List<Span>()
+  var gaps = Gaps { beat: usual, max_off: usual / 1024 }, spells = List<Spell>()
   var start: Size = 0, slot: Size = 0, end: Size = 1
   proof first_tick(ticks, usual)
   while end < ticks.size {
@@ -161,16 +161,16 @@ fn first_run(ticks: [Nanos], zeros: Zeros, usual: Beat, max_missed: MaxMissed) -
       and gaps.beat == usual
       and 1 <= gaps.max_beats <= max_missed + 1
       and gaps.max_off <= usual / 4
-    invariant are_spans_of(ticks[..end], usual, spans, slot, start)
+    invariant are_spells_of(ticks[..end], usual, spells, slot, start)
     invariant are_bounded(ticks, end, usual, gaps.max_beats, gaps.max_off)
     invariant has_singles(gaps.singles, ticks[..end], usual, start)
-    invariant every span in spans { times.all_end_in_zeros(span.ticks, zeros) }
+    invariant every spell in spells { times.all_end_in_zeros(spell.ticks, zeros) }
 
     regular = count_regular(ticks[end - 1..], usual, gaps.max_off)
     proof regular_gaps(
       ticks,
       usual,
-      spans,
+      spells,
       slot,
       start,
       end,
@@ -187,27 +187,27 @@ fn first_run(ticks: [Nanos], zeros: Zeros, usual: Beat, max_missed: MaxMissed) -
     gaps.max_beats = max(gaps.max_beats, beats)
     gaps.max_off = max(gaps.max_off, late_by.abs())
     if beats > 1 {
-      span = Span { slot, ticks: ticks[start..end] }
-      proof long_gap(ticks, usual, spans, span, start, end)
+      spell = Spell { slot, ticks: ticks[start..end] }
+      proof gap_ends_spell(ticks, usual, spells, spell, start, end)
       spec before = gaps.singles
-      gaps.singles.add_all(span.ticks)
-      proof tallies_span(before, gaps.singles, ticks, usual, start, end)
-      spans.push(span)
+      gaps.singles.add_all(spell.ticks)
+      proof tallies_spell(before, gaps.singles, ticks, usual, start, end)
+      spells.push(spell)
       slot += end - start + beats - 1
       start = end
     } else {
-      proof single_gap(ticks, usual, spans, slot, start, end)
+      proof gap_extends_spell(ticks, usual, spells, slot, start, end)
     }
 
     end += 1
   }
 
-  span = Span { slot, ticks: ticks[start..end] }
-  proof last_span(ticks, usual, spans, span, start, end)
+  spell = Spell { slot, ticks: ticks[start..end] }
+  proof last_spell(ticks, usual, spells, spell, start, end)
   spec before = gaps.singles
-  gaps.singles.add_all(span.ticks)
-  proof tallies_span(before, gaps.singles, ticks, usual, start, end)
-  spans.push(span)
+  gaps.singles.add_all(spell.ticks)
+  proof tallies_spell(before, gaps.singles, ticks, usual, start, end)
+  spells.push(spell)
   proof placing_keeps_ticks(ticks[..end], usual)
   prove gaps.describe(gaps_in(ticks[..end])) by {
     unfold are_bounded(ticks, end, usual, gaps.max_beats, gaps.max_off)
@@ -218,7 +218,7 @@ fn first_run(ticks: [Nanos], zeros: Zeros, usual: Beat, max_missed: MaxMissed) -
     last: ticks[end - 1],
     tick_count: end,
     gaps,
-    slots: Slots.of(spans, zeros),
+    slots: Slots.of(spells, zeros),
   }
 }
 

@@ -5,15 +5,16 @@ import ./bits
 import ./packed { Packed }
 import ./times { Nanos, Zeros }
 
-// Ticks with none missed among them, and the slot of the first.
-pub data Span { slot: Size, ticks: [Nanos] }
+// Ticks in a row with none missed among them, and the slot of the first.
+pub data Spell { slot: Size, ticks: [Nanos] }
 
-pub spec fn Span.end(self) -> Int { @slot + @ticks.size }
+pub spec fn Spell.end(self) -> Int { @slot + @ticks.size }
 
 // The first begins at slot 0, and none is empty.
-pub spec fn are_in_order(spans: [Span]) -> Bool {
-  every i, span in spans {
-    span.ticks.size > 0 and if i == 0 { span.slot == 0 } else { spans[i - 1].end() <= span.slot }
+pub spec fn are_in_order(spells: [Spell]) -> Bool {
+  every i, spell in spells {
+    spell.ticks.size > 0
+      and if i == 0 { spell.slot == 0 } else { spells[i - 1].end() <= spell.slot }
   }
 }
 
@@ -30,13 +31,13 @@ pub spec fn heard(ticks: [Nanos]) -> List<Nanos?> {
   ticks.map(tick => some(tick))
 }
 
-pub spec fn row_of(spans: [Span]) -> List<Nanos?> {
-  claim if are_in_order(spans) {
-    result.size == if spans.last() is some(last) { last.end() } else { 0 }
+pub spec fn row_of(spells: [Spell]) -> List<Nanos?> {
+  claim if are_in_order(spells) {
+    result.size == if spells.last() is some(last) { last.end() } else { 0 }
   }
 
-  last = spans.last() else return []
-  before = row_of(spans[..spans.size - 1])
+  last = spells.last() else return []
+  before = row_of(spells[..spells.size - 1])
   before + missed(last.slot - before.size) + heard(last.ticks)
 }
 
@@ -47,10 +48,10 @@ pub spec fn has_times(found: [Int], row: [Nanos?], slot: Int) -> Bool {
   }
 }
 
-pub spec fn can_keep(spans: [Span], zeros: Zeros) -> Bool {
-  spans.size > 0
-    and are_in_order(spans)
-    and every span in spans { times.all_end_in_zeros(span.ticks, zeros) }
+pub spec fn can_keep(spells: [Spell], zeros: Zeros) -> Bool {
+  spells.size > 0
+    and are_in_order(spells)
+    and every spell in spells { times.all_end_in_zeros(spell.ticks, zeros) }
 }
 
 pub spec fn ticks_in(row: [Nanos?]) -> List<Nanos> {
@@ -87,42 +88,42 @@ pub spec fn bits_match(words: [u32], row: [Nanos?]) -> Bool {
 // An empty slot's time means nothing. The Box keeps a log of many short runs smaller.
 pub type Times = packed(Box<Packed>) | whole(List<Int>)
 
-pub fn Slots.of(spans: [Span], zeros: Zeros) -> Slots {
-  proved require can_keep(spans, zeros)
-  claim result.row == row_of(spans)
+pub fn Slots.of(spells: [Spell], zeros: Zeros) -> Slots {
+  proved require can_keep(spells, zeros)
+  claim result.row == row_of(spells)
 
-  last = spans[spans.size - 1]
+  last = spells[spells.size - 1]
   size = last.slot + last.ticks.size
-  row: ProofOnly<List<Nanos?>> = proof_only(row_of(spans))
-  proof row_keeps_zeros(spans, zeros)
+  row: ProofOnly<List<Nanos?>> = proof_only(row_of(spells))
+  proof row_keeps_zeros(spells, zeros)
 
   var filled = List.filled(size / 32 + spare_words, u32(0))
-  for i, span in spans {
-    invariant bits_match(filled, row_of(spans[..i]))
-    invariant bits.are_clear_from(filled, row_of(spans[..i]).size)
+  for i, spell in spells {
+    invariant bits_match(filled, row_of(spells[..i]))
+    invariant bits.are_clear_from(filled, row_of(spells[..i]).size)
 
-    bits.set_range(edit filled, span.slot, span.slot + span.ticks.size)
+    bits.set_range(edit filled, spell.slot, spell.slot + spell.ticks.size)
   }
 
-  if Packed.of(spans, size, zeros) is some(small) {
+  if Packed.of(spells, size, zeros) is some(small) {
     return Slots { size, zeros, filled, times: :packed(Box.of(small)), row }
   }
 
-  Slots { size, zeros, filled, times: :whole(whole_times(spans, size)), row }
+  Slots { size, zeros, filled, times: :whole(whole_times(spells, size)), row }
 }
 
-fn whole_times(spans: [Span], size: Size) -> List<Int> {
-  proved require are_in_order(spans)
-  claim result.size == row_of(spans).size and has_times(result, row_of(spans), 0)
+fn whole_times(spells: [Spell], size: Size) -> List<Int> {
+  proved require are_in_order(spells)
+  claim result.size == row_of(spells).size and has_times(result, row_of(spells), 0)
 
   var whole = List<Int>()
   whole.reserve_exact(size)
-  for i, span in spans {
-    invariant whole.size == row_of(spans[..i]).size and has_times(whole, row_of(spans[..i]), 0)
+  for i, spell in spells {
+    invariant whole.size == row_of(spells[..i]).size and has_times(whole, row_of(spells[..i]), 0)
 
-    whole.grow_to(span.slot, 0)
-    for k, tick in span.ticks {
-      invariant whole.size == span.slot + k and has_times(whole, row_of(spans[..i + 1]), 0)
+    whole.grow_to(spell.slot, 0)
+    for k, tick in spell.ticks {
+      invariant whole.size == spell.slot + k and has_times(whole, row_of(spells[..i + 1]), 0)
 
       whole.push(tick)
     }

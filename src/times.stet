@@ -109,7 +109,7 @@ pub fn write_line(edit out: List<u8>, time: Nanos) {
 pub const max_line_bytes = 21
 
 // Times in the same thousand seconds differ only in their last twelve digits.
-const span = 1000 * second
+const thousand_seconds = 1000 * second
 
 // Adds a line for each time, as `write_line` would.
 pub simd fn write_lines(edit out: List<u8>, times: [Nanos]) {
@@ -118,10 +118,11 @@ pub simd fn write_lines(edit out: List<u8>, times: [Nanos]) {
     start = out.size
     write_line(edit out, first)
     rest = rest[1..]
-    if first < span { continue }  // These lines differ in length.
+    if first < thousand_seconds { continue }  // These lines differ in length.
 
-    base = first - first % span
-    count = rest.find_where(time => (time < base) | (time >= base + span)) else rest.size
+    base = first - first % thousand_seconds
+    count =
+      rest.find_where(time => (time < base) | (time >= base + thousand_seconds)) else rest.size
     width = out.size - start
     leading_digits = out.load_le64(start)
     out.grow_by(count * width, 0)

@@ -33,7 +33,12 @@ test "a written line reads back the same" (time: Nanos) {
 
 test "lines that are written together are those that are written singly" (steps: List<i32>) {
   round = Int(10).pow(each(0..=18))
-  var times: List<Nanos> = [round - 1, round, round + span - 1, round + span]
+  var times: List<Nanos> = [
+    round - 1,
+    round,
+    round + thousand_seconds - 1,
+    round + thousand_seconds,
+  ]
   for step in steps { times.push((round + 997 * Int(step)).abs()) }
   times.extend([max_seconds * second - 1, max_seconds * second, max_seconds * second])
 

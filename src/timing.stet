@@ -20,7 +20,7 @@ pub data Timing {
   stretches: List<Extent>,  // Nothing is known of one's timing against another's.
   ticks: Size,
   missed: Size,
-  span: Nanos,  // from the first tick to the last
+  elapsed: Nanos,  // from the first tick to the last
   is_cut_short: Bool,
 }
 
@@ -76,7 +76,7 @@ pub fn Timing.of(take log: Log, limits: Limits) -> Timing {
   claim if succeeds {
     result.ticks == logged.size
       and result.ticks + result.missed == result.rows().sum(row => row.size)
-      and result.span == (logged.last() else 0) - (logged.first() else 0)
+      and result.elapsed == (logged.last() else 0) - (logged.first() else 0)
       and result.is_cut_short == (old log).is_cut_short
   }
 
@@ -87,7 +87,7 @@ pub fn Timing.of(take log: Log, limits: Limits) -> Timing {
   proof run.ends_of_runs(runs)
   if ticks < min_ticks { fail Unusable.too_few_ticks }
 
-  span = runs[runs.size - 1].last - runs[0].first
+  elapsed = runs[runs.size - 1].last - runs[0].first
   usual = beat.find(runs)
 
   // This comes before any counting, since a damaged log's beat may cut it into a run for each tick.
@@ -102,7 +102,7 @@ pub fn Timing.of(take log: Log, limits: Limits) -> Timing {
     stretches: take joined.stretches,
     ticks,
     missed,
-    span,
+    elapsed,
     is_cut_short,
   }
 

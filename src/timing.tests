@@ -246,7 +246,7 @@ test "the timing is the plain one, wherever the log is cut into pieces" (seed: I
   timing = Timing.of(log, limits)
   expect timing.beat == plain.find_beat(ticks) and timing.errors() == expected
   expect timing.ticks == ticks.size and timing.missed == expected.count("NaN")
-  expect timing.span == ticks[ticks.size - 1] - ticks[0]
+  expect timing.elapsed == ticks[ticks.size - 1] - ticks[0]
 }
 
 fn timing_without(given: [Span], take log: Log, max_slip: Duration) -> Timing {

@@ -15,10 +15,10 @@ spec fn has_middle(gaps: [Int], low: Int, high: Int) -> Bool {
 proof fn gaps_fit_log(ticks: [Nanos]) {
   require is_rising(ticks), ticks.size > 1
 
-  spec span = ticks[ticks.size - 1] - ticks[0]
-  claim has_middle(gaps_in(ticks), 1, span)
+  spec elapsed = ticks[ticks.size - 1] - ticks[0]
+  claim has_middle(gaps_in(ticks), 1, elapsed)
 
-  prove every gap in gaps_in(ticks) { 1 <= gap <= span }
+  prove every gap in gaps_in(ticks) { 1 <= gap <= elapsed }
 }
 
 proof fn middle_is_a_gap(gaps: [Int], low: Int, high: Int) {

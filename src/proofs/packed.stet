@@ -44,9 +44,9 @@ proof fn splits_23_bits(format: Format, tick: Nanos, units: u32) {
   claim format.keeps(tick, i16.wrap(units >> low_bits), u8.wrap(units) <<% 1)
 }
 
-proof fn span_is_near(
+proof fn spell_is_near(
   row: [Nanos?],
-  span: Span,
+  spell: Spell,
   first: Int,
   slope: Int,
   least_before: Int,
@@ -54,13 +54,13 @@ proof fn span_is_near(
   least: Int,
   most: Int,
 ) {
-  require row.size <= span.slot, least <= least_before, most_before <= most
+  require row.size <= spell.slot, least <= least_before, most_before <= most
   require is_near_line(row, first + least_before, slope, most_before - least_before)
-  require every i, tick in span.ticks {
-    least <= above_line(tick, i, slope) - (first + span.slot * slope) <= most
+  require every i, tick in spell.ticks {
+    least <= above_line(tick, i, slope) - (first + spell.slot * slope) <= most
   }
 
-  claim is_near_line(slots.with_span(row, span), first + least, slope, most - least)
+  claim is_near_line(slots.with_spell(row, spell), first + least, slope, most - least)
 }
 
 // The line in units, so many slots after another, when its slope is rounded to a unit too.

@@ -14,14 +14,14 @@ proof fn placing_keeps_ticks(ticks: [Nanos], usual: Beat) {
   }
 }
 
-// The ticks before `start` are in these spans, and the rest are in one more that begins at `slot`.
-spec fn are_spans_of(ticks: [Nanos], usual: Beat, spans: [Span], slot: Int, start: Int) -> Bool {
+// The ticks before `start` are in these spells, and the rest are in one more that begins at `slot`.
+spec fn are_spells_of(ticks: [Nanos], usual: Beat, spells: [Spell], slot: Int, start: Int) -> Bool {
   opaque
 
-  row = slots.row_of(spans)
+  row = slots.row_of(spells)
   0 <= start < ticks.size
-    and slots.are_in_order(spans)
-    and (if spans.is_empty() { slot == 0 } else { row.size <= slot })
+    and slots.are_in_order(spells)
+    and (if spells.is_empty() { slot == 0 } else { row.size <= slot })
     and placed(ticks, usual) == row + slots.missed(slot - row.size) + slots.heard(ticks[start..])
 }
 
@@ -56,7 +56,7 @@ proof fn tallies_regular(
   claim has_singles(singles, ticks[..to], usual, start)
 }
 
-proof fn tallies_span(
+proof fn tallies_spell(
   before: Tally,
   after: Tally,
   ticks: [Nanos],
@@ -78,43 +78,64 @@ proof fn tallies_span(
 proof fn first_tick(ticks: [Nanos], usual: Beat) {
   require ticks.size > 0
   claim has_singles(Tally {}, ticks[..1], usual, 0)
-  claim are_spans_of(ticks[..1], usual, [], 0, 0) and are_bounded(ticks, 1, usual, 1, usual / 1024)
+  claim are_spells_of(ticks[..1], usual, [], 0, 0) and are_bounded(ticks, 1, usual, 1, usual / 1024)
 }
 
-proof fn single_gap(ticks: [Nanos], usual: Beat, spans: [Span], slot: Int, start: Int, end: Int) {
-  require 1 <= end < ticks.size, are_spans_of(ticks[..end], usual, spans, slot, start)
+proof fn gap_extends_spell(
+  ticks: [Nanos],
+  usual: Beat,
+  spells: [Spell],
+  slot: Int,
+  start: Int,
+  end: Int,
+) {
+  require 1 <= end < ticks.size, are_spells_of(ticks[..end], usual, spells, slot, start)
   require nearest_beats(ticks[end] - ticks[end - 1], usual) == 1
-  claim are_spans_of(ticks[..end + 1], usual, spans, slot, start)
+  claim are_spells_of(ticks[..end + 1], usual, spells, slot, start)
 
-  unfold are_spans_of(ticks[..end], usual, spans, slot, start)
+  unfold are_spells_of(ticks[..end], usual, spells, slot, start)
   times.next_gap(ticks, end)
 }
 
-proof fn last_span(ticks: [Nanos], usual: Beat, spans: [Span], span: Span, start: Int, end: Int) {
-  require 0 <= start < end <= ticks.size, span.ticks == ticks[start..end]
-  require are_spans_of(ticks[..end], usual, spans, span.slot, start)
-  claim slots.are_in_order(spans + [span])
-    and slots.row_of(spans + [span]) == placed(ticks[..end], usual)
+proof fn last_spell(
+  ticks: [Nanos],
+  usual: Beat,
+  spells: [Spell],
+  spell: Spell,
+  start: Int,
+  end: Int,
+) {
+  require 0 <= start < end <= ticks.size, spell.ticks == ticks[start..end]
+  require are_spells_of(ticks[..end], usual, spells, spell.slot, start)
+  claim slots.are_in_order(spells + [spell])
+    and slots.row_of(spells + [spell]) == placed(ticks[..end], usual)
 }
 
-proof fn long_gap(ticks: [Nanos], usual: Beat, spans: [Span], span: Span, start: Int, end: Int) {
-  require 0 <= start < end < ticks.size, span.ticks == ticks[start..end]
-  require are_spans_of(ticks[..end], usual, spans, span.slot, start)
+proof fn gap_ends_spell(
+  ticks: [Nanos],
+  usual: Beat,
+  spells: [Spell],
+  spell: Spell,
+  start: Int,
+  end: Int,
+) {
+  require 0 <= start < end < ticks.size, spell.ticks == ticks[start..end]
+  require are_spells_of(ticks[..end], usual, spells, spell.slot, start)
 
   spec beats = nearest_beats(ticks[end] - ticks[end - 1], usual)
 
   require beats > 1
 
-  claim are_spans_of(ticks[..end + 1], usual, spans + [span], span.end() + beats - 1, end)
+  claim are_spells_of(ticks[..end + 1], usual, spells + [spell], spell.end() + beats - 1, end)
 
-  last_span(ticks, usual, spans, span, start, end)
+  last_spell(ticks, usual, spells, spell, start, end)
   times.next_gap(ticks, end)
 }
 
 proof fn regular_gaps(
   ticks: [Nanos],
   usual: Beat,
-  spans: [Span],
+  spells: [Spell],
   slot: Int,
   start: Int,
   from: Int,
@@ -123,16 +144,16 @@ proof fn regular_gaps(
   max_off: Int,
 ) {
   require 1 <= from <= to <= ticks.size, max_beats >= 1, max_off <= usual / 4
-  require are_spans_of(ticks[..from], usual, spans, slot, start),
+  require are_spells_of(ticks[..from], usual, spells, slot, start),
     are_bounded(ticks, from, usual, max_beats, max_off)
   require every i in from..to { (ticks[i] - ticks[i - 1] - usual).abs() <= max_off }
   decreases to
-  claim are_spans_of(ticks[..to], usual, spans, slot, start)
+  claim are_spells_of(ticks[..to], usual, spells, slot, start)
     and are_bounded(ticks, to, usual, max_beats, max_off)
 
   if from < to {
-    regular_gaps(ticks, usual, spans, slot, start, from, to - 1, max_beats, max_off)
-    single_gap(ticks, usual, spans, slot, start, to - 1)
+    regular_gaps(ticks, usual, spells, slot, start, from, to - 1, max_beats, max_off)
+    gap_extends_spell(ticks, usual, spells, slot, start, to - 1)
   }
 }
 

@@ -1,27 +1,27 @@
 part of slots
 
-pub spec fn with_span(row: [Nanos?], span: Span) -> List<Nanos?> {
+pub spec fn with_spell(row: [Nanos?], spell: Spell) -> List<Nanos?> {
   opaque
 
-  claim if row.size <= span.slot {
-    result.size == span.end() and every i, beat in result {
+  claim if row.size <= spell.slot {
+    result.size == spell.end() and every i, beat in result {
       if i < row.size {
         beat == row[i]
-      } else if i < span.slot {
+      } else if i < spell.slot {
         beat is none
       } else {
-        beat == span.ticks[i - span.slot]
+        beat == spell.ticks[i - spell.slot]
       }
     }
   }
 
-  row + missed(span.slot - row.size) + heard(span.ticks)
+  row + missed(spell.slot - row.size) + heard(spell.ticks)
 }
 
-pub proof fn next_span(spans: [Span], i: Int) {
-  require are_in_order(spans), 0 <= i < spans.size
-  claim row_of(spans[..i]).size <= spans[i].slot and spans[i].end() <= row_of(spans).size
-  claim row_of(spans[..i + 1]) == with_span(row_of(spans[..i]), spans[i])
+pub proof fn next_spell(spells: [Spell], i: Int) {
+  require are_in_order(spells), 0 <= i < spells.size
+  claim row_of(spells[..i]).size <= spells[i].slot and spells[i].end() <= row_of(spells).size
+  claim row_of(spells[..i + 1]) == with_spell(row_of(spells[..i]), spells[i])
 }
 
 pub proof fn ticks_join(first: [Nanos?], second: [Nanos?]) {
@@ -45,14 +45,14 @@ pub proof fn all_are_heard(ticks: [Nanos]) {
   if ticks.size > 0 { all_are_heard(ticks[..ticks.size - 1]) }
 }
 
-proof fn row_keeps_zeros(spans: [Span], zeros: Zeros) {
-  require every span in spans { times.all_end_in_zeros(span.ticks, zeros) }
-  decreases spans.size
-  claim times.all_end_in_zeros(ticks_in(row_of(spans)), zeros)
+proof fn row_keeps_zeros(spells: [Spell], zeros: Zeros) {
+  require every spell in spells { times.all_end_in_zeros(spell.ticks, zeros) }
+  decreases spells.size
+  claim times.all_end_in_zeros(ticks_in(row_of(spells)), zeros)
 
-  if spans.last() is some(last) {
-    before = row_of(spans[..spans.size - 1])
-    row_keeps_zeros(spans[..spans.size - 1], zeros)
+  if spells.last() is some(last) {
+    before = row_of(spells[..spells.size - 1])
+    row_keeps_zeros(spells[..spells.size - 1], zeros)
     ticks_join(before + missed(last.slot - before.size), heard(last.ticks))
     none_is_made_up(last.slot - before.size)
     all_are_heard(last.ticks)
