@@ -3,7 +3,7 @@
 part proofs/differences
 
 import parallel
-import ./samples { Tally, plain_sum }
+import ./samples { ExactSum, plain_sum }
 import ./slots
 import ./squares { Place, Sum }
 import ./stretches { Stretch }
@@ -69,7 +69,7 @@ fn add_all(edit totals: [Sum], more: [Sum]) {
 fn add_stretch(edit totals: [Sum], stretch: Stretch, lags: [Lag]) {
   proved require stretch.is_valid() and totals.size == lags.size
   claim every i, lag in lags {
-    totals[i].exact == (old totals)[i].exact.plus(whole_tally(stretch.row(), lag))
+    totals[i].exact == (old totals)[i].exact.plus(exact_total(stretch.row(), lag))
   }
 
   if stretch.size > block_size {
@@ -82,7 +82,7 @@ fn add_stretch(edit totals: [Sum], stretch: Stretch, lags: [Lag]) {
     invariant every j, total in totals {
       total.exact
         == if j < i {
-          (old totals)[j].exact.plus(whole_tally(stretch.row(), lags[j]))
+          (old totals)[j].exact.plus(exact_total(stretch.row(), lags[j]))
         } else {
           (old totals)[j].exact
         }
@@ -107,7 +107,7 @@ const columns = 16
 fn sums_by_period(stretch: Stretch, lags: [Lag], period: Lag) -> List<Sum> {
   proved require stretch.is_valid()
   claim result.size == lags.size
-    and every i, lag in lags { result[i].exact == whole_tally(stretch.row(), lag) }
+    and every i, lag in lags { result[i].exact == exact_total(stretch.row(), lag) }
 
   spec row = stretch.row()
   column_count = if 2 * period < stretch.size { columns } else { 0 }
@@ -130,7 +130,7 @@ fn sums_by_period(stretch: Stretch, lags: [Lag], period: Lag) -> List<Sum> {
     add_all(edit totals, part)
   }
 
-  prove every i, lag in lags { totals[i].exact == whole_tally(row, lag) } by {
+  prove every i, lag in lags { totals[i].exact == exact_total(row, lag) } by {
     parts_cover_row(row, lag, period, column_count)
   }
 
@@ -193,14 +193,14 @@ fn is_near_multiple(lag: Lag, period: Lag) -> Bool {
 fn sum_between(stretch: Stretch, start: Size, end: Size, lag: Lag) -> Sum {
   proved require stretch.is_valid() and start <= end
   spec row = stretch.row()
-  claim tally_before(row, lag, start).plus(result.exact) == tally_before(row, lag, end)
+  claim exact_before(row, lag, start).plus(result.exact) == exact_before(row, lag, end)
 
   var total = Sum.empty(), at: Size = max(start, lag)
   stop = min(end, stretch.size - lag)
   proof samples.none_between(samples.at_lag(row, lag), start, min(at, end))
   while at < stop {
     invariant at >= lag
-      and tally_before(row, lag, start).plus(total.exact) == tally_before(row, lag, min(at, end))
+      and exact_before(row, lag, start).plus(total.exact) == exact_before(row, lag, min(at, end))
 
     early = place_of(stretch, at - lag)
     middle = place_of(stretch, at)

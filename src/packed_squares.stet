@@ -6,7 +6,7 @@ part proofs/range, proofs/products
 
 import ./bits
 import ./packed { Packed, low_bits, row_size }
-import ./samples { Tally }
+import ./samples
 import ./times { Nanos }
 
 // Packed times, from one slot on.
@@ -36,10 +36,10 @@ pub fn sum(
   require 1 <= count <= max_count
   spec wanted = samples_of(early, middle, late, count)
   spec unit = middle.times.format.unit()
-  proved require wanted.size == count and known_count == samples.tally(wanted, count).samples
+  proved require wanted.size == count and known_count == samples.exact_sum(wanted, count).samples
   proved require samples.are_marked(wanted, known, count.round_up(row_size))
   claim if result is some(squares) {
-    squares * (unit * unit) == samples.tally(wanted, count).squares
+    squares * (unit * unit) == samples.exact_sum(wanted, count).squares
   }
 
   format = middle.times.format

@@ -32,21 +32,21 @@ pub spec fn part_of(row: [Nanos?], slot: Int, count: Int) -> List<Nanos?> {
   if 0 <= slot <= slot + count <= row.size { row[slot..slot + count] } else { [] }
 }
 
-pub spec data Tally { squares: Int = 0, samples: Int = 0 }
+pub spec data ExactSum { squares: Int = 0, samples: Int = 0 }
 
-pub spec fn Tally.plus(self, other: Tally) -> Tally {
-  Tally { squares: @squares + other.squares, samples: @samples + other.samples }
+pub spec fn ExactSum.plus(self, other: ExactSum) -> ExactSum {
+  ExactSum { squares: @squares + other.squares, samples: @samples + other.samples }
 }
 
 // Adds up the samples before `end`.
-pub spec fn tally(samples: [Int?], end: Int) -> Tally {
+pub spec fn exact_sum(samples: [Int?], end: Int) -> ExactSum {
   decreases end
   claim result.squares >= 0 and result.samples >= 0
 
-  if end <= 0 { return Tally {} }
-  before = tally(samples, end - 1)
+  if end <= 0 { return ExactSum {} }
+  before = exact_sum(samples, end - 1)
   some(some(sample)) = samples.get(end - 1) else return before
-  before.plus(Tally { squares: sample * sample, samples: 1 })
+  before.plus(ExactSum { squares: sample * sample, samples: 1 })
 }
 
 // The sample around each beat of a row, for an interval of so many ticks.
@@ -63,11 +63,11 @@ pub spec fn at_lag(row: [Nanos?], lag: Int) -> List<Int?> {
 }
 
 // Pools every sample in each of the rows. None has ticks from two of them.
-pub spec fn plain_sum(rows: [List<Nanos?>], lag: Int) -> Tally {
+pub spec fn plain_sum(rows: [List<Nanos?>], lag: Int) -> ExactSum {
   claim result.squares >= 0 and result.samples >= 0
 
-  last = rows.last() else return Tally {}
-  plain_sum(rows[..rows.size - 1], lag).plus(tally(at_lag(last, lag), last.size))
+  last = rows.last() else return ExactSum {}
+  plain_sum(rows[..rows.size - 1], lag).plus(exact_sum(at_lag(last, lag), last.size))
 }
 
 // A bit is set for each sample, and for nothing else before `end`.

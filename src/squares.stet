@@ -5,7 +5,7 @@ part proofs/squares
 import ./bits
 import ./packed
 import ./packed_squares { Part }
-import ./samples { Tally, are_marked, tally }
+import ./samples { ExactSum, are_marked, exact_sum }
 import ./slots { Slots }
 
 // The sum of some squared second differences, in square nanoseconds, and how many there were.
@@ -14,13 +14,13 @@ pub type Sum {
   pub readonly samples: Int = 0,
 
   // The same sum, with nothing rounded. How close `squares` is to it is only tested.
-  pub readonly exact: ProofOnly<Tally> = proof_only(Tally {}),
+  pub readonly exact: ProofOnly<ExactSum> = proof_only(ExactSum {}),
 }
   claim @samples == @exact.samples and @exact.squares >= 0
   claim if @exact.squares == 0 { @squares == 0.0 }
 
 pub fn Sum.empty() -> Sum {
-  claim result.exact == Tally {}
+  claim result.exact == ExactSum {}
 
   Sum {}
 }
@@ -60,7 +60,7 @@ const max_batch = packed_squares.max_count
 pub fn sum(early: Place, middle: Place, late: Place, count: Size) -> Sum {
   proved require can_sum(early, middle, late, count)
   spec wanted = samples_at(early, middle, late, count)
-  claim result.exact == tally(wanted, count)
+  claim result.exact == exact_sum(wanted, count)
 
   var total = Sum {}, known = [u32(0); max_batch / 32], at: Size = 0
   while at < count {
@@ -86,8 +86,8 @@ fn sum_batch(
   spec wanted = samples_at(early, middle, late, count)
   proved require can_sum(early, middle, late, count)
   proved require are_marked(wanted, known, count.round_up(packed.row_size))
-  proved require known_count == tally(wanted, count).samples
-  claim result.exact == tally(wanted, count)
+  proved require known_count == exact_sum(wanted, count).samples
+  claim result.exact == exact_sum(wanted, count)
 
   if early.part() is some(a)
       and middle.part() is some(b)
@@ -97,7 +97,7 @@ fn sum_batch(
     return Sum {
       squares: F64(squares) * F64(unit * unit),
       samples: known_count,
-      exact: proof_only(Tally { squares: squares * (unit * unit), samples: known_count }),
+      exact: proof_only(ExactSum { squares: squares * (unit * unit), samples: known_count }),
     }
   }
 
@@ -147,8 +147,8 @@ fn sum_copies(
 ) -> Sum {
   spec wanted = samples_at(early, middle, late, count)
   proved require can_sum(early, middle, late, count) and are_marked(wanted, known, count)
-  proved require known_count == tally(wanted, count).samples
-  claim result.exact == tally(wanted, count)
+  proved require known_count == exact_sum(wanted, count).samples
+  claim result.exact == exact_sum(wanted, count)
 
   var a = [0; max_copied], b = [0; max_copied], c = [0; max_copied]
   early.slots.copy_times(early.slot, edit a[..count])
@@ -169,7 +169,8 @@ simd fn find_known(
   require count <= max_batch
   proved require can_sum(early, middle, late, count)
   spec wanted = samples_at(early, middle, late, count)
-  claim are_marked(wanted, known, count.round_up(512)) and result == tally(wanted, count).samples
+  claim are_marked(wanted, known, count.round_up(512))
+    and result == exact_sum(wanted, count).samples
 
   rows = count.ceil_div(512)
   a = early.slots.filled[early.slot / 32..][..16 * rows + 1]
@@ -263,20 +264,20 @@ simd fn sum_times(
 ) -> Sum {
   require middle.size == early.size, late.size == early.size, early.size <= 32 * known.size
   proved require give_samples(early, middle, late, wanted) and are_marked(wanted, known, early.size)
-  proved require known_count == tally(wanted, early.size).samples
-  claim result.exact == tally(wanted, early.size)
+  proved require known_count == exact_sum(wanted, early.size).samples
+  claim result.exact == exact_sum(wanted, early.size)
 
   var squares = [0.0; 32]
   spec var exact = 0
   for row in 0..early.size / 32 {
-    invariant exact == tally(wanted, 32 * row).squares
+    invariant exact == exact_sum(wanted, 32 * row).squares
     invariant if exact == 0 {
       every square in squares { square == 0.0 }
     }
 
     marks = known[row]
     for k in 0..32 {
-      invariant exact == tally(wanted, 32 * row + k).squares
+      invariant exact == exact_sum(wanted, 32 * row + k).squares
       invariant if exact == 0 {
         every square in squares { square == 0.0 }
       }
@@ -296,7 +297,7 @@ simd fn sum_times(
   }
 
   for i in early.size / 32 * 32..early.size {
-    invariant exact == tally(wanted, i).squares and (exact != 0 or total == 0.0)
+    invariant exact == exact_sum(wanted, i).squares and (exact != 0 or total == 0.0)
 
     if known[i / 32] >> (i % 32) & 1 != 0 {
       difference = second_difference(early[i], middle[i], late[i])
@@ -308,7 +309,7 @@ simd fn sum_times(
   Sum {
     squares: total,
     samples: known_count,
-    exact: proof_only(Tally { squares: exact, samples: known_count }),
+    exact: proof_only(ExactSum { squares: exact, samples: known_count }),
   }
 }
 

@@ -23,7 +23,7 @@ proof fn rows_fit_log(ticks: [Nanos], usual: Beat, limits: Limits) {
 proof fn samples_need_ticks(row: [Nanos?], lag: Int, end: Int) {
   require 0 <= end <= row.size
   decreases end
-  claim samples.tally(samples.at_lag(row, lag), end).samples <= slots.ticks_in(row[..end]).size
+  claim samples.exact_sum(samples.at_lag(row, lag), end).samples <= slots.ticks_in(row[..end]).size
 
   if end > 0 { samples_need_ticks(row, lag, end - 1) }
 }
@@ -83,7 +83,7 @@ proof fn rows_are_even(ticks: [Nanos], usual: Beat, limits: Limits) {
 proof fn even_row_sums_to_zero(row: [Nanos?], usual: Beat, lag: Int, end: Int) {
   require is_even(row, usual), end <= row.size
   decreases end
-  claim samples.tally(samples.at_lag(row, lag), end).squares == 0
+  claim samples.exact_sum(samples.at_lag(row, lag), end).squares == 0
 
   if end > 0 { even_row_sums_to_zero(row, usual, lag, end - 1) }
 }

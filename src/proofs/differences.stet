@@ -2,11 +2,11 @@
 part of differences
 
 // The samples whose middle beat is before `end`.
-spec fn tally_before(row: [Nanos?], lag: Int, end: Int) -> Tally {
-  samples.tally(samples.at_lag(row, lag), end)
+spec fn exact_before(row: [Nanos?], lag: Int, end: Int) -> ExactSum {
+  samples.exact_sum(samples.at_lag(row, lag), end)
 }
 
-spec fn whole_tally(row: [Nanos?], lag: Int) -> Tally { tally_before(row, lag, row.size) }
+spec fn exact_total(row: [Nanos?], lag: Int) -> ExactSum { exact_before(row, lag, row.size) }
 
 spec fn are_sums_between(
   totals: [Sum],
@@ -21,7 +21,7 @@ spec fn are_sums_between(
 }
 
 proof fn long_lag_has_no_samples(row: [Nanos?], lag: Int) {
-  claim if 2 * lag >= row.size { whole_tally(row, lag) == Tally {} }
+  claim if 2 * lag >= row.size { exact_total(row, lag) == ExactSum {} }
 
   if 2 * lag >= row.size { samples.none_between(samples.at_lag(row, lag), 0, row.size) }
 }
@@ -48,7 +48,7 @@ proof fn missed_ticks_give_no_samples(
     is_place_of(middle, row, at),
     is_place_of(late, row, at + lag)
   require at <= end <= at - min(early.slot, min(middle.slot, late.slot))
-  claim tally_before(row, lag, end) == tally_before(row, lag, at)
+  claim exact_before(row, lag, end) == exact_before(row, lag, at)
 }
 
 proof fn beats_of_place(place: Place, row: [Nanos?], beat: Int, count: Int) {
@@ -77,8 +77,8 @@ proof fn places_give_samples(
 
   spec part = squares.samples_at(early, middle, late, count)
   claim squares.can_sum(early, middle, late, count)
-  claim tally_before(row, lag, at + count)
-    == tally_before(row, lag, at).plus(samples.tally(part, count))
+  claim exact_before(row, lag, at + count)
+    == exact_before(row, lag, at).plus(samples.exact_sum(part, count))
 
   beats_of_place(early, row, at - lag, count)
 
@@ -88,25 +88,25 @@ proof fn places_give_samples(
     slots.row_rises(row, at + i - lag, at + i)
   }
 
-  samples.tally_of_part(samples.at_lag(row, lag), part, at, count)
+  samples.exact_sum_of_part(samples.at_lag(row, lag), part, at, count)
 }
 
 // Adds up what's before the same point in each of so many periods. A column is the difference
 // between this at its two edges, so all but the outer edges cancel.
-spec fn at_each_period(row: [Nanos?], lag: Int, period: Int, offset: Int, count: Int) -> Tally {
+spec fn at_each_period(row: [Nanos?], lag: Int, period: Int, offset: Int, count: Int) -> ExactSum {
   decreases count
 
-  if count <= 0 { return Tally {} }
+  if count <= 0 { return ExactSum {} }
   at_each_period(row, lag, period, offset, count - 1)
-    .plus(tally_before(row, lag, (count - 1) * period + offset))
+    .plus(exact_before(row, lag, (count - 1) * period + offset))
 }
 
-spec fn at_edge(row: [Nanos?], lag: Int, period: Int, column: Int, count: Int) -> Tally {
+spec fn at_edge(row: [Nanos?], lag: Int, period: Int, column: Int, count: Int) -> ExactSum {
   at_each_period(row, lag, period, period * column / columns, count)
 }
 
 spec fn is_column_sum(
-  sum: Tally,
+  sum: ExactSum,
   row: [Nanos?],
   lag: Int,
   period: Int,
@@ -115,9 +115,9 @@ spec fn is_column_sum(
 ) -> Bool {
   opaque
 
-  claim if count == 0 and sum == Tally {} { result }
+  claim if count == 0 and sum == ExactSum {} { result }
 
-  if lag < period { return sum == Tally {} }
+  if lag < period { return sum == ExactSum {} }
   at_edge(row, lag, period, column, count).plus(sum) == at_edge(row, lag, period, column + 1, count)
 }
 
@@ -135,8 +135,8 @@ spec fn are_column_sums(
 }
 
 proof fn column_goes_on(
-  before: Tally,
-  after: Tally,
+  before: ExactSum,
+  after: ExactSum,
   row: [Nanos?],
   lag: Int,
   period: Int,
@@ -145,8 +145,8 @@ proof fn column_goes_on(
 ) {
   require count >= 0, is_column_sum(before, row, lag, period, column, count)
 
-  spec left = tally_before(row, lag, count * period + period * column / columns)
-  spec right = tally_before(row, lag, count * period + period * (column + 1) / columns)
+  spec left = exact_before(row, lag, count * period + period * column / columns)
+  spec right = exact_before(row, lag, count * period + period * (column + 1) / columns)
 
   require if lag < period { after == before } else { left.plus(after) == right.plus(before) }
 
@@ -156,20 +156,20 @@ proof fn column_goes_on(
 spec fn are_block_sums(totals: [Sum], row: [Nanos?], lags: [Lag], period: Int, block: Int) -> Bool {
   totals.size == lags.size and every i, lag in lags {
     if lag < period {
-      tally_before(row, lag, block * block_size).plus(totals[i].exact)
-        == tally_before(row, lag, (block + 1) * block_size)
+      exact_before(row, lag, block * block_size).plus(totals[i].exact)
+        == exact_before(row, lag, (block + 1) * block_size)
     } else {
-      totals[i].exact == Tally {}
+      totals[i].exact == ExactSum {}
     }
   }
 }
 
 // This grows by each part's sum for the lag.
-spec fn progress(row: [Nanos?], lag: Int, period: Lag, column_count: Int, parts: Int) -> Tally {
+spec fn progress(row: [Nanos?], lag: Int, period: Lag, column_count: Int, parts: Int) -> ExactSum {
   opaque
 
   if lag < period {
-    tally_before(row, lag, max(parts - column_count, 0) * block_size)
+    exact_before(row, lag, max(parts - column_count, 0) * block_size)
   } else {
     at_edge(row, lag, period, min(parts, column_count), row.size.ceil_div(period))
   }
@@ -198,7 +198,7 @@ proof fn part_makes_progress(
 proof fn periods_join(row: [Nanos?], lag: Int, period: Int, count: Int) {
   require count >= 0
   decreases count
-  claim at_each_period(row, lag, period, 0, count).plus(tally_before(row, lag, count * period))
+  claim at_each_period(row, lag, period, 0, count).plus(exact_before(row, lag, count * period))
     == at_each_period(row, lag, period, period, count)
 
   if count > 0 { periods_join(row, lag, period, count - 1) }
@@ -208,7 +208,7 @@ proof fn parts_cover_row(row: [Nanos?], lag: Int, period: Lag, column_count: Int
   require column_count == if 2 * period < row.size { columns } else { 0 }
 
   spec parts = column_count + row.size.ceil_div(block_size)
-  claim progress(row, lag, period, column_count, 0).plus(whole_tally(row, lag))
+  claim progress(row, lag, period, column_count, 0).plus(exact_total(row, lag))
     == progress(row, lag, period, column_count, parts)
 
   samples.none_between(

@@ -272,7 +272,7 @@ proof fn squares_expand(
   require rests.give(wanted, has_low, offset, unit), 0 <= end <= rests.high.size
   decreases end
 
-  spec exact = samples.tally(wanted, end)
+  spec exact = samples.exact_sum(wanted, end)
   claim exact.squares
     == (
       rests.squares(has_low, end)

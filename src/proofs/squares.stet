@@ -20,9 +20,9 @@ proof fn part_of_samples(
 
   spec (all, part) = (samples_at(early, middle, late, count), samples_at(a, b, c, size))
   claim part == all[at..at + size] and can_sum(a, b, c, size)
-  claim tally(all, at + size) == tally(all, at).plus(tally(part, size))
+  claim exact_sum(all, at + size) == exact_sum(all, at).plus(exact_sum(part, size))
 
-  samples.tally_of_part(all, part, at, size)
+  samples.exact_sum_of_part(all, part, at, size)
 }
 
 proof fn marks_split(wanted: [Int?], known: [u32], half: Int) {
@@ -31,7 +31,7 @@ proof fn marks_split(wanted: [Int?], known: [u32], half: Int) {
     half % 64 == 0
   claim are_marked(wanted[..half], known, half)
   claim are_marked(wanted[half..], known[half / 32..], (wanted.size - half).round_up(64))
-  claim known[..half / 32].sum(word => word.count_ones()) == tally(wanted, half).samples
+  claim known[..half / 32].sum(word => word.count_ones()) == exact_sum(wanted, half).samples
 
   bits.count_of_words(known, half / 32)
   samples.marks_count_samples(wanted, known, wanted.size.round_up(64), half)
@@ -60,8 +60,8 @@ proof fn next_square(
     0 <= i < wanted.size
 
   spec difference = second_difference(early[i], middle[i], late[i])
-  claim tally(wanted, i + 1).squares
-    == tally(wanted, i).squares
+  claim exact_sum(wanted, i + 1).squares
+    == exact_sum(wanted, i).squares
       + if has_bit32(known[i / 32], i % 32) { difference * difference } else { 0 }
   claim difference * difference >= difference.abs()
 }
