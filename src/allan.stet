@@ -4,6 +4,7 @@
 part proofs/allan
 
 import ./beat { Beat }
+import ./counting
 import ./differences { Lag }
 import ./samples { plain_sum }
 import ./slip
@@ -98,7 +99,7 @@ pub proof fn steady_clock_shows_zero(log: Log, limits: Limits, lags: [Lag]) {
 pub spec fn keeps_beat(ticks: [Nanos], usual: Beat, max_missed: Int) -> Bool {
   every i in 1..ticks.size {
     gap = ticks[i] - ticks[i - 1]
-    gap % usual == 0 or not beat.is_counted(gap, usual, max_missed)
+    gap % usual == 0 or not counting.is_counted(gap, usual, max_missed)
   }
 }
 
@@ -133,12 +134,12 @@ pub proof fn long_gap_is_not_miscounted(
   spec after = plain_rows(ticks + [next], usual, limits)
 
   require is_even(before[before.size - 1], own), 4 * (gap - real_beats * own).abs() <= 3 * own
-  require beat.nearest_beats(gap, usual) - 1 > slip.max_briefly_missed
+  require counting.nearest_beats(gap, usual) - 1 > slip.max_briefly_missed
 
   claim after.size > before.size
     or after[after.size - 1].size == before[before.size - 1].size + real_beats
 
-  (row, beats) = (before[before.size - 1], beat.nearest_beats(gap, usual))
+  (row, beats) = (before[before.size - 1], counting.nearest_beats(gap, usual))
   if slip.is_on_time(row, row.size + beats - 1, next, limits.max_slip) {
     even_row_gives_real_count(
       row,

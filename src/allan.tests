@@ -52,7 +52,7 @@ test "a stop doesn't lengthen a log" {
 
 // A clock whose rate drifts evenly, and is so many seconds a day from its mean at the end. Near the
 // end, its sensor misses 999 ticks in a row.
-fn drifting_timing(seconds_a_day: Int, max_missed: beat.MaxMissed) -> Timing {
+fn drifting_timing(seconds_a_day: Int, max_missed: counting.MaxMissed) -> Timing {
   drift = seconds_a_day * second / 86_400 / 6000
   kept = List.filled_by(6000, i => i).filter(i => not 4900 <= i < 5899)
   Timing.of(logs.of(kept.map(i => i * second + drift * i * i)), Limits { max_missed })

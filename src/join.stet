@@ -1,7 +1,8 @@
 // Joins counted runs into stretches, and begins a new one at each stop.
 part proofs/join
 
-import ./beat { Beat, MaxMissed, is_counted, nearest_beats }
+import ./beat { Beat }
+import ./counting { MaxMissed, is_counted, nearest_beats }
 import ./recount { are_counted, ticks_of_groups }
 import ./run { Run, all_ticks }
 import ./slip { Tick, max_briefly_missed }
@@ -150,7 +151,8 @@ fn Joined.beat_of(self, time: Nanos, usual: Beat, limits: Limits) -> Size? {
   proof run.ends_of_runs(@runs)
   before = try @runs.last()
   proof last_run_ends_row(self, rows)
-  :counted(beats, _) = beat.measure(time - before.last, usual, limits.max_missed) else return none
+  :counted(beats, _) =
+    counting.measure(time - before.last, usual, limits.max_missed) else return none
   so_far = @last_stretch()
   end = Tick { beat: so_far.size + beats - 1, time }
   is_checked = beats - 1 > max_briefly_missed or slip.is_after_span(so_far, end, limits.left_out)

@@ -9,8 +9,8 @@ import cores
 import io
 import streams
 import system
-import ./beat { MaxMissed }
 import ./bounces
+import ./counting { MaxMissed }
 import ./input
 import ./invent
 import ./report

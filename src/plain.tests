@@ -1,6 +1,6 @@
 // The plain way to work out a log's timing and its sums, one tick at a time, for other modules'
 // tests to compare with.
-import ./beat
+import ./counting
 import ./spans { Span }
 import ./stop_rule { Limits }
 import ./timing { Unusable }
@@ -32,7 +32,7 @@ pub fn errors(ticks: [Int], limits: Limits, left_out: [Span] = []) -> List<List<
   for i in 1..ticks.size {
     gap = ticks[i] - ticks[i - 1]
     has_span = left_out.any(span => ticks[i - 1] < span.from and span.to < ticks[i])
-    match beat.measure(gap, usual, limits.max_missed) {
+    match counting.measure(gap, usual, limits.max_missed) {
       :counted(beats, late_by)
           if (beats <= 11 and not has_span and not (awaits_tock and beats % 2 == 1))
             or is_on_time(stretch, usual, beats, error + late_by, limits.max_slip) => {

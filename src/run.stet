@@ -5,7 +5,8 @@
 part proofs/run
 
 import masks
-import ./beat { Beat, MaxMissed, is_counted, is_near, nearest_beats }
+import ./beat { Beat }
+import ./counting { MaxMissed, is_counted, is_near, nearest_beats }
 import ./slots { Slots, Spell }
 import ./spans { Spans }
 import ./tally { Tally }
@@ -182,7 +183,7 @@ fn first_run(ticks: [Nanos], zeros: Zeros, usual: Beat, max_missed: MaxMissed) -
     end += regular
     if end == ticks.size { break }
     gap = ticks[end] - ticks[end - 1]
-    :counted(beats, late_by) = beat.measure(gap, usual, max_missed) else break
+    :counted(beats, late_by) = counting.measure(gap, usual, max_missed) else break
     proof bounds_grow(ticks, end, usual, gaps.max_beats, gaps.max_off, beats, late_by)
     gaps.max_beats = max(gaps.max_beats, beats)
     gaps.max_off = max(gaps.max_off, late_by.abs())

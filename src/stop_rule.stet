@@ -2,7 +2,8 @@
 // limits are compiled. `Timing.of` is proved to give the same rows.
 part proofs/stop_rule
 
-import ./beat { Beat, MaxMissed, is_counted, nearest_beats }
+import ./beat { Beat }
+import ./counting { MaxMissed, is_counted, nearest_beats }
 import ./slip { max_briefly_missed }
 import ./slots
 import ./spans { Spans }

@@ -2,7 +2,8 @@
 part proofs/strays
 
 import parallel
-import ./beat { Beat, is_counted }
+import ./beat { Beat }
+import ./counting { is_counted }
 import ./run { Run, all_ticks }
 import ./times { Nanos, gaps_in }
 

@@ -3,7 +3,7 @@
 part proofs/tally
 
 import parallel
-import ./beat
+import ./counting
 import ./run { Run, all_ticks }
 import ./times { Nanos, gaps_in, is_rising }
 

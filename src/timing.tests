@@ -1,5 +1,5 @@
 import random
-import ./beat { MaxMissed }
+import ./counting { MaxMissed }
 import ./logs
 import ./plain
 import ./spans { Span, Spans }

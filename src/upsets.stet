@@ -5,6 +5,7 @@ part proofs/upsets
 import decimal
 import ./beat { Beat }
 import ./bounces
+import ./counting
 import ./slip { Tick }
 import ./slots
 import ./spans { Spans }
@@ -96,7 +97,7 @@ fn stop_between(before: Stretch, after: Stretch, usual: Beat, limits: Limits) ->
   beats = Int((2 * i128(next - last) + usual) / (2 * i128(usual)))
   reason: Reason = if beats - 1 > limits.max_missed {
     :too_long
-  } else if beat.measure(next - last, usual, limits.max_missed) is not :counted(_, _) {
+  } else if counting.measure(next - last, usual, limits.max_missed) is not :counted(_, _) {
     :off_the_beat
   } else if slip.measure(before, Tick { beat: before.size + beats - 1, time: next }) is none {
     :no_rate

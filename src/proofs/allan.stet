@@ -73,8 +73,8 @@ proof fn rows_are_even(ticks: [Nanos], usual: Beat, limits: Limits) {
     if before.last() is some(previous) {
       (gap, earlier) = (last - previous, plain_rows(before, usual, limits))
       rows_are_even(before, usual, limits)
-      if beat.is_counted(gap, usual, limits.max_missed) {
-        beat.near_is_nearest(gap, gap / usual, usual)
+      if counting.is_counted(gap, usual, limits.max_missed) {
+        counting.near_is_nearest(gap, gap / usual, usual)
       }
     }
   }

@@ -1,12 +1,5 @@
 part of beat
 
-pub proof fn near_is_nearest(gap: Int, beats: Int, beat: Beat) {
-  require beats >= 1, is_near(gap, beats, beat)
-
-  about is_near(gap, beats, beat)
-  claim nearest_beats(gap, beat) == beats and gap > 0
-}
-
 // The middle gap is from `low` to `high`.
 spec fn has_middle(gaps: [Int], low: Int, high: Int) -> Bool {
   low <= high and is_long_enough(gaps, high) and not is_long_enough(gaps, low - 1)

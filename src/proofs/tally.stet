@@ -149,7 +149,7 @@ proof fn known_gaps(part: Run, known: run.Gaps, lengths: Lengths) {
   }
 
   prove every gap in gaps {
-    if beat.nearest_beats(gap, usual) == 1 {
+    if counting.nearest_beats(gap, usual) == 1 {
       (gap - usual).abs() <= off
     } else {
       gap >= 2 * usual - off
@@ -159,6 +159,6 @@ proof fn known_gaps(part: Run, known: run.Gaps, lengths: Lengths) {
   if lengths.longest < usual - off {
     swings_are_pairs(gaps, gap => lengths.include(gap))
   } else if lengths.shortest <= usual - off and usual + off <= lengths.longest < 2 * usual - off {
-    same_swings(gaps, gap => lengths.include(gap), gap => beat.nearest_beats(gap, usual) == 1)
+    same_swings(gaps, gap => lengths.include(gap), gap => counting.nearest_beats(gap, usual) == 1)
   }
 }
