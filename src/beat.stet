@@ -91,12 +91,12 @@ pub fn find(runs: [Run]) -> Beat {
       if reaches_middle(runs, gap_count, limit) { high = limit } else { low = limit + 1 }
     }
 
-    (lowest, highest) = (near(low), near(high))
+    (lowest, highest) = (single_lengths(low), single_lengths(high))
     surely = Lengths { shortest: highest.shortest, longest: lowest.longest }
     perhaps = Lengths { shortest: lowest.shortest, longest: highest.longest }
     singles = Tally.of(runs, surely)
     if singles.count == Tally.of(runs, perhaps).count {
-      found = beat_by(singles)
+      found = of_singles(singles)
       proof no_doubt_is_left(gaps, low, high, surely, perhaps, singles, found)
       return found
     }
@@ -117,29 +117,14 @@ fn reaches_middle(runs: [Run], gap_count: Size, limit: Nanos) -> Bool {
   2 * within.count >= gap_count and (gap_count < 2 or within.swings > 0)
 }
 
-// Guesses the beat from the first few of some rising ticks. So few gaps might have missed ticks in
-// half of them, so it goes by a shorter one than the median.
-pub fn guess(ticks: [Nanos]) -> Beat {
-  few = ticks.first_items(65)
-  if few.size < 2 { return times.second }
-  gaps = List.filled_by(few.size - 1, i => few[i + 1] - few[i])
-  short = gaps.sorted()[gaps.size / 4]
-
-  // If the clock is out of beat, go by its longer gap, which is still well short of a missed
-  // tick's.
-  pair = shortest_pair(gaps)
-  typical = if 0 < pair - short < short - short / 4 { pair } else { short }
-  beat_by(Tally.among(few, near(typical)))
-}
-
-// Returns the lengths of the usual gaps.
-fn near(typical: Nanos) -> Lengths {
+// Returns the lengths that are single, in a log with this typical gap.
+pub fn single_lengths(typical: Nanos) -> Lengths {
   longest = (3 * i128(typical) - 1) / 2
   Lengths { shortest: Int(3 * i128(typical) / 5 + 1), longest: Int(min(longest, Int.max_value())) }
 }
 
 // A swing has a tick and a tock, so missed ticks can't leave more of one than of the other.
-fn beat_by(singles: Tally) -> Beat {
+pub fn of_singles(singles: Tally) -> Beat {
   claim gives_beat(singles, result)
 
   (total, beats) = if singles.swings > 0 {
@@ -149,16 +134,6 @@ fn beat_by(singles: Tally) -> Beat {
   }
 
   Int(total.div_round(beats, :half_even) else panic("the typical gap is one of the gaps"))
-}
-
-// Returns the shortest length that two gaps in a row keep within, or the only gap.
-fn shortest_pair(gaps: [Int]) -> Int {
-  require gaps.size > 0
-
-  var shortest = max(gaps[0], gaps[min(1, gaps.size - 1)])
-  for i in 1..gaps.size { shortest = min(shortest, max(gaps[i - 1], gaps[i])) }
-
-  shortest
 }
 
 const sample_size = 1001

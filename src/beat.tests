@@ -1,14 +1,7 @@
-import ./logs
+import ./logs { ticks_with }
 import ./plain
 
 fn beat_of(ticks: [Nanos]) -> Beat { find(logs.of(ticks.map(tick => Int(tick))).runs) }
-
-// The ticks of a clock whose gaps go round and round the pattern.
-fn ticks_with(pattern: [Int], gap_count: Size) -> List<Nanos> {
-  var ticks: List<Nanos> = [0]
-  for i in 0..gap_count { ticks.push(ticks[i] + pattern[i % pattern.size]) }
-  ticks
-}
 
 test "a steady clock's beat is found exactly" (beat: u32, gap_count: u8) {
   expect beat_of(ticks_with([Int(beat) + 1], Int(gap_count) + 1)) == Int(beat) + 1
@@ -98,9 +91,3 @@ test "the longest possible gap is a beat" {
 test "the swings may add up to more than an Int holds" {
   expect beat_of(ticks_with([1_000_000_000_000_000_000], 9)) == 1_000_000_000_000_000_000
 }
-
-test "a guess isn't thrown by missed ticks in most of its gaps" {
-  expect guess(ticks_with([2000, 1010, 3000, 990, 2000], 60)) == 1000
-}
-
-test "nor by a clock that's far out of beat" { expect guess(ticks_with([760, 1240], 64)) == 1000 }

@@ -1,5 +1,6 @@
 // Logs for other modules' tests.
 import ./tick_log { Log, Piece }
+import ./times { Nanos }
 
 // The ticks are in nanoseconds. They're read in pieces of so many.
 pub fn of(ticks: [Int], piece_size: Int = 1 << 20) -> Log {
@@ -18,4 +19,11 @@ pub fn of(ticks: [Int], piece_size: Int = 1 << 20) -> Log {
 
 pub fn ticks(log: Log) -> List<Int> {
   log.runs.flat_map(run => run.slots.ticks().map(tick => Int(tick)))
+}
+
+// The ticks of a clock whose gaps go round and round the pattern.
+pub fn ticks_with(pattern: [Int], gap_count: Size) -> List<Nanos> {
+  var ticks: List<Nanos> = [0]
+  for i in 0..gap_count { ticks.push(ticks[i] + pattern[i % pattern.size]) }
+  ticks
 }

@@ -6,6 +6,7 @@ part proofs/run
 
 import masks
 import ./beat { Beat }
+import ./beat_guess
 import ./counting { MaxMissed, is_counted, is_near, nearest_beats }
 import ./slots { Slots, Spell }
 import ./spans { Spans }
@@ -116,7 +117,7 @@ pub fn split_by_guess(ticks: [Nanos], zeros: Zeros) -> List<Run> {
   proved require is_rising(ticks) and times.all_end_in_zeros(ticks, zeros)
   claim all_ticks(result) == ticks
 
-  guess = beat.guess(ticks)
+  guess = beat_guess.of(ticks)
   var runs = List<Run>(), rest = ticks, room = spare_bytes
   while not rest.is_empty() {
     invariant all_ticks(runs) + rest == ticks
