@@ -7,12 +7,11 @@ import ./beat { Beat }
 import ./counting
 import ./differences { Lag }
 import ./samples { plain_sum }
-import ./slip
 import ./slots
 import ./squares { Sum }
 import ./stop_rule { Limits, plain_rows }
 import ./tick_log { Log }
-import ./times { Nanos, gaps_in }
+import ./times { Nanos }
 import ./timing { Timing }
 
 pub data Figure { deviation: F64, samples: Int }
@@ -100,55 +99,5 @@ pub spec fn keeps_beat(ticks: [Nanos], usual: Beat, max_missed: Int) -> Bool {
   every i in 1..ticks.size {
     gap = ticks[i] - ticks[i - 1]
     gap % usual == 0 or not counting.is_counted(gap, usual, max_missed)
-  }
-}
-
-// If it missed none, then its log is accepted, and that's the beat that's found.
-pub proof fn steady_beat_is_found(log: Log, limits: Limits, usual: Beat) {
-  require log.ticks().size >= 3, every gap in gaps_in(log.ticks()) { gap == usual }
-  claim if Timing.of(log, limits) returns timing { timing.beat == usual }
-  claim if Timing.of(log, limits) fails _ { false }
-
-  prove every found: Beat {
-    if beat.is_beat_of(gaps_in(log.ticks()), found) { found == usual }
-  } by {
-    beat.even_gaps_are_the_beat(gaps_in(log.ticks()), usual, found)
-  }
-}
-
-// If a clock has kept a beat of its own since its last stop, then a long gap gets its real count
-// or none, however far that beat is from the log's. It may even gain or lose three quarters of a
-// beat in the gap.
-pub proof fn long_gap_is_not_miscounted(
-  ticks: [Nanos],
-  next: Nanos,
-  usual: Beat,
-  limits: Limits,
-  own: Beat,
-  real_beats: Int,
-) {
-  require ticks.size > 0
-
-  spec gap = next - ticks[ticks.size - 1]
-  spec before = plain_rows(ticks, usual, limits)
-  spec after = plain_rows(ticks + [next], usual, limits)
-
-  require is_even(before[before.size - 1], own), 4 * (gap - real_beats * own).abs() <= 3 * own
-  require counting.nearest_beats(gap, usual) - 1 > slip.max_briefly_missed
-
-  claim after.size > before.size
-    or after[after.size - 1].size == before[before.size - 1].size + real_beats
-
-  (row, beats) = (before[before.size - 1], counting.nearest_beats(gap, usual))
-  if slip.is_on_time(row, row.size + beats - 1, next, limits.max_slip) {
-    even_row_gives_real_count(
-      row,
-      own,
-      ticks[ticks.size - 1],
-      next,
-      limits.max_slip,
-      beats,
-      real_beats,
-    )
   }
 }

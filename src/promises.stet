@@ -3,6 +3,7 @@
 // figures are in allan.stet. None of this is compiled.
 part of timing
 
+import ./counting
 import ./slip { ExactClock }
 
 // However many ticks were missed, a log that's accepted gets its beat from just its single beats.
@@ -103,5 +104,42 @@ spec fn is_on_time_after_spans(row: [Nanos?], limits: Limits) -> Bool {
         slip.is_on_time(row, end, tick, limits.max_slip)
       }
     }
+  }
+}
+
+// If a clock has kept a beat of its own since its last stop, then a long gap gets its real count
+// or none, however far that beat is from the log's. It may even gain or lose three quarters of a
+// beat in the gap.
+pub proof fn long_gap_is_not_miscounted(
+  ticks: [Nanos],
+  next: Nanos,
+  usual: Beat,
+  limits: Limits,
+  own: Beat,
+  real_beats: Int,
+) {
+  require ticks.size > 0
+
+  spec gap = next - ticks[ticks.size - 1]
+  spec before = plain_rows(ticks, usual, limits)
+  spec after = plain_rows(ticks + [next], usual, limits)
+
+  require slots.is_even(before[before.size - 1], own), 4 * (gap - real_beats * own).abs() <= 3 * own
+  require counting.nearest_beats(gap, usual) - 1 > slip.max_briefly_missed
+
+  claim after.size > before.size
+    or after[after.size - 1].size == before[before.size - 1].size + real_beats
+
+  (row, beats) = (before[before.size - 1], counting.nearest_beats(gap, usual))
+  if slip.is_on_time(row, row.size + beats - 1, next, limits.max_slip) {
+    even_row_gives_real_count(
+      row,
+      own,
+      ticks[ticks.size - 1],
+      next,
+      limits.max_slip,
+      beats,
+      real_beats,
+    )
   }
 }

@@ -1,6 +1,7 @@
 // Holds a tick's time for each of a row of beats, apart from those whose ticks were missed.
 part proofs/slots
 
+import ./beat { Beat }
 import ./bits
 import ./packed { Packed }
 import ./times { Nanos, Zeros }
@@ -60,6 +61,15 @@ pub spec fn ticks_in(row: [Nanos?]) -> List<Nanos> {
   last = row.last() else return []
   before = ticks_in(row[..row.size - 1])
   if last is some(tick) { before + [tick] } else { before }
+}
+
+// Each of the row's ticks is a whole number of beats before its last one, as its slot says.
+pub spec fn is_even(row: [Nanos?], usual: Beat) -> Bool {
+  opaque
+
+  row.last() is some(some(last)) and every slot, found in row {
+    if found is some(tick) { last - tick == (row.size - 1 - slot) * usual }
+  }
 }
 
 // Vector code may read this many words past the last slot's.

@@ -51,21 +51,12 @@ proof fn supported_lag_fits(ticks: [Nanos], usual: Beat, limits: Limits, lag: La
   stop_rule.rows_have_the_ticks(ticks, usual, limits)
 }
 
-// Each of the row's ticks is a whole number of beats before its last one, as its slot says.
-spec fn is_even(row: [Nanos?], usual: Beat) -> Bool {
-  opaque
-
-  row.last() is some(some(last)) and every slot, found in row {
-    if found is some(tick) { last - tick == (row.size - 1 - slot) * usual }
-  }
-}
-
 proof fn rows_are_even(ticks: [Nanos], usual: Beat, limits: Limits) {
   require keeps_beat(ticks, usual, limits.max_missed)
   decreases ticks.size
 
   spec rows = plain_rows(ticks, usual, limits)
-  claim every row in rows { is_even(row, usual) }
+  claim every row in rows { slots.is_even(row, usual) }
   claim if ticks.last() is some(last) { rows[rows.size - 1].last() == some(some(last)) }
 
   if ticks.last() is some(last) {
@@ -81,7 +72,7 @@ proof fn rows_are_even(ticks: [Nanos], usual: Beat, limits: Limits) {
 }
 
 proof fn even_row_sums_to_zero(row: [Nanos?], usual: Beat, lag: Int, end: Int) {
-  require is_even(row, usual), end <= row.size
+  require slots.is_even(row, usual), end <= row.size
   decreases end
   claim samples.exact_sum(samples.at_lag(row, lag), end).squares == 0
 
@@ -89,7 +80,7 @@ proof fn even_row_sums_to_zero(row: [Nanos?], usual: Beat, lag: Int, end: Int) {
 }
 
 proof fn even_rows_sum_to_zero(rows: [List<Nanos?>], usual: Beat, lag: Int) {
-  require every row in rows { is_even(row, usual) }
+  require every row in rows { slots.is_even(row, usual) }
   decreases rows.size
   claim plain_sum(rows, lag).squares == 0
 
@@ -97,22 +88,4 @@ proof fn even_rows_sum_to_zero(rows: [List<Nanos?>], usual: Beat, lag: Int) {
     even_rows_sum_to_zero(rows[..rows.size - 1], usual, lag)
     even_row_sums_to_zero(last, usual, lag, last.size)
   }
-}
-
-proof fn even_row_gives_real_count(
-  row: [Nanos?],
-  own: Beat,
-  last: Nanos,
-  next: Nanos,
-  max_slip: Duration,
-  beats: Int,
-  real_beats: Int,
-) {
-  require is_even(row, own), row.last() == some(some(last))
-  require slip.is_on_time(row, row.size + beats - 1, next, max_slip), beats > 0
-  require 4 * (next - last - real_beats * own).abs() <= 3 * own
-  claim beats == real_beats
-
-  clock = slip.ExactClock { start: last - (row.size - 1) * own, tick: own, tock: own }
-  slip.exact_clock_has_real_slip(clock, row, row.size + beats - 1, next, max_slip)
 }

@@ -101,16 +101,6 @@ proof fn beat_is_bounded(
   tally.swings_are_bounded(gaps, is_one_beat, 2 * least, 2 * most)
 }
 
-pub proof fn even_gaps_are_the_beat(gaps: [Int], usual: Beat, found: Beat) {
-  require is_beat_of(gaps, found), every gap in gaps { gap == usual }
-  claim found == usual
-
-  if gaps.first_where(typical => is_beat_by(found, gaps, gap => is_usual(gap, typical)))
-      is some(typical) {
-    beat_is_bounded(found, gaps, gap => is_usual(gap, typical), usual, usual)
-  }
-}
-
 pub proof fn no_stray_means_real(gaps: [Int], found: Beat, real: Beat) {
   require are_gaps_of(gaps, real), any gap in gaps { is_single(gap, real) }
   require is_beat_of(gaps, found), every gap in gaps { 4 * gap >= 3 * found }

@@ -56,3 +56,21 @@ proof fn span_check_covers_tick_and_tock(row: [Nanos?], limits: Limits) {
     slip.first_of_kind_follows_span(row, start, end, limits.left_out)
   }
 }
+
+proof fn even_row_gives_real_count(
+  row: [Nanos?],
+  own: Beat,
+  last: Nanos,
+  next: Nanos,
+  max_slip: Duration,
+  beats: Int,
+  real_beats: Int,
+) {
+  require slots.is_even(row, own), row.last() == some(some(last))
+  require slip.is_on_time(row, row.size + beats - 1, next, max_slip), beats > 0
+  require 4 * (next - last - real_beats * own).abs() <= 3 * own
+  claim beats == real_beats
+
+  clock = ExactClock { start: last - (row.size - 1) * own, tick: own, tock: own }
+  slip.exact_clock_has_real_slip(clock, row, row.size + beats - 1, next, max_slip)
+}
