@@ -9,8 +9,11 @@ import ./times { Nanos, gaps_in, is_rising }
 
 pub type Beat = Nanos where it >= 1
 
-// The lower limit is well above a half, so that single beats are never mixed with double ones.
-spec fn is_usual(gap: Int, typical: Int) -> Bool { 5 * gap > 3 * typical and 2 * gap < 3 * typical }
+// A gap is single if it's near the log's typical one. The lower limit is well above a half, so that
+// single beats are never mixed with double ones.
+spec fn is_single(gap: Int, typical: Int) -> Bool {
+  5 * gap > 3 * typical and 2 * gap < 3 * typical
+}
 
 // The middle gap is the median, unless gaps that short never come twice in a row. Then they're a
 // tick without its tock, or a sensor's echo, and it's the shortest length that does.
@@ -31,35 +34,36 @@ spec fn is_mean(beat: Int, gaps: [Int]) -> Bool {
 }
 
 // It's half of the mean swing, or if there's none, the mean of the single gaps.
-spec fn is_beat_by(beat: Int, gaps: [Int], is_one_beat: fn(Int) -> Bool) -> Bool {
-  swings = swings_in(gaps, is_one_beat)
-  if swings.is_empty() { return is_mean(beat, gaps.filter(is_one_beat)) }
+spec fn is_beat_by(beat: Int, gaps: [Int], is_taken: fn(Int) -> Bool) -> Bool {
+  swings = swings_in(gaps, is_taken)
+  if swings.is_empty() { return is_mean(beat, gaps.filter(is_taken)) }
   (2 * beat * swings.size - swings.sum()).abs() <= swings.size
 }
 
 // However long the log is, its single gaps are those near the middle one.
 pub spec fn is_beat_of(gaps: [Int], beat: Beat) -> Bool {
   any typical in gaps {
-    is_middle(gaps, typical) and is_beat_by(beat, gaps, gap => is_usual(gap, typical))
+    is_middle(gaps, typical) and is_beat_by(beat, gaps, gap => is_single(gap, typical))
   }
 }
 
-// Claims about harm go by the beat that the clock really has.
-pub spec fn is_single(gap: Int, real: Beat) -> Bool { 8 * (gap - real).abs() <= real }
+// Claims about harm go by the beat that the clock really has, and not by the log's typical gap.
+pub spec fn is_one_real_beat(gap: Int, real: Beat) -> Bool { 8 * (gap - real).abs() <= real }
 
 // Each gap is one beat, or at least two, give or take an eighth of a beat.
 pub spec fn are_gaps_of(gaps: [Int], real: Beat) -> Bool {
-  every gap in gaps { is_single(gap, real) or 8 * gap >= 15 * real }
+  every gap in gaps { is_one_real_beat(gap, real) or 8 * gap >= 15 * real }
 }
 
 // Two of them are in a row, so they can't be the shorter half of a longer beat.
-pub spec fn are_mostly_single(gaps: [Int], real: Beat) -> Bool {
-  2 * gaps.count(gap => is_single(gap, real)) > gaps.size
-    and any i in 1..gaps.size { is_single(gaps[i - 1], real) and is_single(gaps[i], real) }
+pub spec fn are_mostly_one_real_beat(gaps: [Int], real: Beat) -> Bool {
+  2 * gaps.count(gap => is_one_real_beat(gap, real)) > gaps.size and any i in 1..gaps.size {
+    is_one_real_beat(gaps[i - 1], real) and is_one_real_beat(gaps[i], real)
+  }
 }
 
-pub spec fn is_beat_of_singles(beat: Int, gaps: [Int], real: Beat) -> Bool {
-  is_beat_by(beat, gaps, gap => is_single(gap, real))
+pub spec fn is_beat_by_real_beats(beat: Int, gaps: [Int], real: Beat) -> Bool {
+  is_beat_by(beat, gaps, gap => is_one_real_beat(gap, real))
 }
 
 // Goes by the gaps that have no missed tick in them. A typical one tells which those are, but
@@ -78,7 +82,7 @@ pub fn find(runs: [Run]) -> Beat {
     gaps_fit_log(run.all_ticks(runs))
   }
 
-  // Narrows down where the middle gap is, until that leaves no doubt about which gaps are usual.
+  // Narrows down where the middle gap is, until that leaves no doubt about which gaps are single.
   // Finding it exactly would take many passes over the log.
   loop {
     invariant has_middle(gaps, low, high)

@@ -13,14 +13,14 @@ pub fn find_beat(ticks: [Int]) -> Int {
   // A gap is listed once for each swing that it's in.
   swings = List
     .filled_by(gaps.size - 1, i => [gaps[i], gaps[i + 1]])
-    .filter(swing => swing.all(gap => is_near(gap, typical)))
+    .filter(swing => swing.all(gap => is_single(gap, typical)))
   var singles = swings.flat_map(swing => copy swing[..])
-  if swings.is_empty() { singles = gaps.filter(gap => is_near(gap, typical)) }
+  if swings.is_empty() { singles = gaps.filter(gap => is_single(gap, typical)) }
   singles.sum().mul_div(1, singles.size, :half_even)
     else panic("the typical gap is one of the gaps")
 }
 
-fn is_near(gap: Int, typical: Int) -> Bool {
+fn is_single(gap: Int, typical: Int) -> Bool {
   5 * i128(gap) > 3 * i128(typical) and 2 * i128(gap) < 3 * i128(typical)
 }
 

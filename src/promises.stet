@@ -6,31 +6,34 @@ part of timing
 import ./counting
 import ./slip { ExactClock }
 
-// However many ticks were missed, a log that's accepted gets its beat from just its single beats.
+// However many ticks were missed, a log that's accepted gets its beat from just its gaps of one
+// real beat.
 pub proof fn accepted_beat_is_real(log: Log, limits: Limits, real: Beat) {
   spec gaps = gaps_in(log.ticks())
 
-  require beat.are_gaps_of(gaps, real), any gap in gaps { beat.is_single(gap, real) }
+  require beat.are_gaps_of(gaps, real), any gap in gaps { beat.is_one_real_beat(gap, real) }
 
   claim if Timing.of(log, limits) returns timing {
-    beat.is_beat_of_singles(timing.beat, gaps, real)
+    beat.is_beat_by_real_beats(timing.beat, gaps, real)
   }
 
   if Timing.of(log, limits) returns timing { beat.no_stray_means_real(gaps, timing.beat, real) }
 }
 
-// If most of its gaps are single beats, then it is accepted, however long it is.
+// If most of its gaps are one real beat, then it is accepted, however long it is.
 pub proof fn sound_log_is_accepted(log: Log, limits: Limits, real: Beat) {
   spec gaps = gaps_in(log.ticks())
 
-  require log.ticks().size >= 3, beat.are_gaps_of(gaps, real), beat.are_mostly_single(gaps, real)
+  require log.ticks().size >= 3,
+    beat.are_gaps_of(gaps, real),
+    beat.are_mostly_one_real_beat(gaps, real)
 
   claim if Timing.of(log, limits) fails _ { false }
 
   prove every found: Beat {
     if beat.is_beat_of(gaps, found) { has_no_stray(log.ticks(), found) }
   } by {
-    beat.mostly_single_means_no_stray(gaps, found, real)
+    beat.mostly_one_beat_means_no_stray(gaps, found, real)
   }
 }
 

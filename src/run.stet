@@ -56,8 +56,8 @@ pub spec fn Run.is_counted_by(self, usual: Beat, max_missed: Int) -> Bool {
 
 // What's known of the gaps in a run, without going over them again.
 pub data Gaps {
-  beat: Beat,                 // what they were counted by
-  singles: Tally = Tally {},  // the gaps that are one beat long
+  beat: Beat,                  // what they were counted by
+  one_beat: Tally = Tally {},  // the gaps that are one beat long
 
   // No gap has more beats than this, or is more nanoseconds early or late.
   max_beats: Int = 1,
@@ -65,7 +65,7 @@ pub data Gaps {
 }
 
 pub spec fn Gaps.describe(self, gaps: [Int]) -> Bool {
-  @singles.adds_up(gaps, gap => nearest_beats(gap, @beat) == 1)
+  @one_beat.adds_up(gaps, gap => nearest_beats(gap, @beat) == 1)
     and @max_beats >= 1
     and every gap in gaps { is_bounded(gap, @beat, @max_beats, @max_off) }
 }
@@ -165,7 +165,7 @@ fn first_run(ticks: [Nanos], zeros: Zeros, usual: Beat, max_missed: MaxMissed) -
       and gaps.max_off <= usual / 4
     invariant are_spells_of(ticks[..end], usual, spells, slot, start)
     invariant are_bounded(ticks, end, usual, gaps.max_beats, gaps.max_off)
-    invariant has_singles(gaps.singles, ticks[..end], usual, start)
+    invariant has_one_beat_gaps(gaps.one_beat, ticks[..end], usual, start)
     invariant every spell in spells { times.all_end_in_zeros(spell.ticks, zeros) }
 
     regular = count_regular(ticks[end - 1..], usual, gaps.max_off)
@@ -180,7 +180,7 @@ fn first_run(ticks: [Nanos], zeros: Zeros, usual: Beat, max_missed: MaxMissed) -
       gaps.max_beats,
       gaps.max_off,
     )
-    proof tallies_regular(gaps.singles, ticks, usual, start, end, end + regular)
+    proof tallies_regular(gaps.one_beat, ticks, usual, start, end, end + regular)
     end += regular
     if end == ticks.size { break }
     gap = ticks[end] - ticks[end - 1]
@@ -191,9 +191,9 @@ fn first_run(ticks: [Nanos], zeros: Zeros, usual: Beat, max_missed: MaxMissed) -
     if beats > 1 {
       spell = Spell { slot, ticks: ticks[start..end] }
       proof gap_ends_spell(ticks, usual, spells, spell, start, end)
-      spec before = gaps.singles
-      gaps.singles.add_all(spell.ticks)
-      proof tallies_spell(before, gaps.singles, ticks, usual, start, end)
+      spec before = gaps.one_beat
+      gaps.one_beat.add_all(spell.ticks)
+      proof tallies_spell(before, gaps.one_beat, ticks, usual, start, end)
       spells.push(spell)
       slot += end - start + beats - 1
       start = end
@@ -206,9 +206,9 @@ fn first_run(ticks: [Nanos], zeros: Zeros, usual: Beat, max_missed: MaxMissed) -
 
   spell = Spell { slot, ticks: ticks[start..end] }
   proof last_spell(ticks, usual, spells, spell, start, end)
-  spec before = gaps.singles
-  gaps.singles.add_all(spell.ticks)
-  proof tallies_spell(before, gaps.singles, ticks, usual, start, end)
+  spec before = gaps.one_beat
+  gaps.one_beat.add_all(spell.ticks)
+  proof tallies_spell(before, gaps.one_beat, ticks, usual, start, end)
   spells.push(spell)
   proof placing_keeps_ticks(ticks[..end], usual)
   prove gaps.describe(gaps_in(ticks[..end])) by {

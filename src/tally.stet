@@ -105,7 +105,7 @@ fn Tally.within(part: Run, lengths: Lengths) -> Tally {
     (usual, off) = (i128(known.beat), known.max_off)
     if lengths.longest < usual - off { return Tally {} }
     if lengths.shortest <= usual - off and usual + off <= lengths.longest < 2 * usual - off {
-      return known.singles
+      return known.one_beat
     }
   }
 

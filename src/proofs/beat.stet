@@ -65,7 +65,7 @@ proof fn no_doubt_is_left(
   require has_middle(gaps, low, high)
   require perhaps.shortest <= surely.shortest, surely.longest <= perhaps.longest
   require every gap in gaps {
-    surely.include(gap) == (is_usual(gap, low) and is_usual(gap, high))
+    surely.include(gap) == (is_single(gap, low) and is_single(gap, high))
       and perhaps.include(gap) == (5 * gap > 3 * low and 2 * gap < 3 * high)
   }
 
@@ -76,72 +76,66 @@ proof fn no_doubt_is_left(
   middle_is_a_gap(gaps, low, high)
   same_count_means_same_gaps(gaps, surely, perhaps)
   prove every middle in gaps {
-    if low <= middle <= high { is_beat_by(found, gaps, gap => is_usual(gap, middle)) }
+    if low <= middle <= high { is_beat_by(found, gaps, gap => is_single(gap, middle)) }
   } by {
-    same_beat(found, gaps, gap => surely.include(gap), gap => is_usual(gap, middle))
+    same_beat(found, gaps, gap => surely.include(gap), gap => is_single(gap, middle))
   }
 }
 
-proof fn beat_is_bounded(
-  beat: Int,
-  gaps: [Int],
-  is_one_beat: fn(Int) -> Bool,
-  least: Int,
-  most: Int,
-) {
-  require is_beat_by(beat, gaps, is_one_beat)
+proof fn beat_is_bounded(beat: Int, gaps: [Int], is_taken: fn(Int) -> Bool, least: Int, most: Int) {
+  require is_beat_by(beat, gaps, is_taken)
   require every gap in gaps {
-    if is_one_beat(gap) { least <= gap <= most }
+    if is_taken(gap) { least <= gap <= most }
   }
 
   claim least <= beat <= most
 
-  kept = gaps.filter(is_one_beat)
+  kept = gaps.filter(is_taken)
   prove least * kept.size <= kept.sum() <= most * kept.size
-  tally.swings_are_bounded(gaps, is_one_beat, 2 * least, 2 * most)
+  tally.swings_are_bounded(gaps, is_taken, 2 * least, 2 * most)
 }
 
 pub proof fn no_stray_means_real(gaps: [Int], found: Beat, real: Beat) {
-  require are_gaps_of(gaps, real), any gap in gaps { is_single(gap, real) }
+  require are_gaps_of(gaps, real), any gap in gaps { is_one_real_beat(gap, real) }
   require is_beat_of(gaps, found), every gap in gaps { 4 * gap >= 3 * found }
-  claim is_beat_of_singles(found, gaps, real)
+  claim is_beat_by_real_beats(found, gaps, real)
 
   prove every typical in gaps {
-    if is_beat_by(found, gaps, gap => is_usual(gap, typical)) {
-      is_beat_of_singles(found, gaps, real)
+    if is_beat_by(found, gaps, gap => is_single(gap, typical)) {
+      is_beat_by_real_beats(found, gaps, real)
     }
   } by {
-    if is_single(typical, real) {
-      same_beat(found, gaps, gap => is_usual(gap, typical), gap => is_single(gap, real))
+    if is_one_real_beat(typical, real) {
+      same_beat(found, gaps, gap => is_single(gap, typical), gap => is_one_real_beat(gap, real))
     } else {
-      // Then no usual gap is a single beat, so the single ones are strays.
-      beat_is_bounded(found, gaps, gap => is_usual(gap, typical), (15 * real + 7) / 8, 2 * typical)
+      // Then no single gap is one real beat, so those that are end in strays.
+      beat_is_bounded(found, gaps, gap => is_single(gap, typical), (15 * real + 7) / 8, 2 * typical)
     }
   }
 }
 
 // Two majorities have a gap in common.
-proof fn middle_is_single(gaps: [Int], middle: Int, real: Beat) {
+proof fn middle_is_one_real_beat(gaps: [Int], middle: Int, real: Beat) {
   require are_gaps_of(gaps, real),
-    are_mostly_single(gaps, real),
+    are_mostly_one_real_beat(gaps, real),
     gaps.has(middle),
     is_middle(gaps, middle)
-  claim is_single(middle, real)
+  claim is_one_real_beat(middle, real)
 
-  counts_overlap(gaps, gap => is_single(gap, real), gap => not gap <= middle - 1)
+  counts_overlap(gaps, gap => is_one_real_beat(gap, real), gap => not gap <= middle - 1)
 }
 
-pub proof fn mostly_single_means_no_stray(gaps: [Int], found: Beat, real: Beat) {
-  require are_gaps_of(gaps, real), are_mostly_single(gaps, real), is_beat_of(gaps, found)
+pub proof fn mostly_one_beat_means_no_stray(gaps: [Int], found: Beat, real: Beat) {
+  require are_gaps_of(gaps, real), are_mostly_one_real_beat(gaps, real), is_beat_of(gaps, found)
   claim every gap in gaps { 4 * gap >= 3 * found }
 
   prove every middle in gaps {
-    if is_middle(gaps, middle) and is_beat_by(found, gaps, gap => is_usual(gap, middle)) {
+    if is_middle(gaps, middle) and is_beat_by(found, gaps, gap => is_single(gap, middle)) {
       8 * found <= 9 * real
     }
   } by {
-    middle_is_single(gaps, middle, real)
-    beat_is_bounded(found, gaps, gap => is_usual(gap, middle), 0, 9 * real / 8)
+    middle_is_one_real_beat(gaps, middle, real)
+    beat_is_bounded(found, gaps, gap => is_single(gap, middle), 0, 9 * real / 8)
   }
 }
 
@@ -165,8 +159,8 @@ pub proof fn swing_is_real(gaps: [Int], short: Int, long: Int, found: Beat) {
     if is_middle(gaps, middle) { middle == long }
   }
 
-  prove is_beat_by(found, gaps, gap => is_usual(gap, long))
+  prove is_beat_by(found, gaps, gap => is_single(gap, long))
 
-  tally.swings_are_pairs(gaps, gap => is_usual(gap, long))
-  tally.swings_are_bounded(gaps, gap => is_usual(gap, long), short + long, short + long)
+  tally.swings_are_pairs(gaps, gap => is_single(gap, long))
+  tally.swings_are_bounded(gaps, gap => is_single(gap, long), short + long, short + long)
 }

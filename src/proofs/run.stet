@@ -33,27 +33,27 @@ spec fn are_bounded(ticks: [Nanos], end: Int, usual: Beat, max_beats: Int, max_o
   }
 }
 
-// The tally has the single gaps before tick `start`. Those after it are all single too.
-spec fn has_singles(singles: Tally, ticks: [Nanos], usual: Beat, start: Int) -> Bool {
+// The tally has the gaps of one beat before tick `start`. Those after it are all one beat too.
+spec fn has_one_beat_gaps(one_beat: Tally, ticks: [Nanos], usual: Beat, start: Int) -> Bool {
   opaque
 
   0 <= start < ticks.size
-    and singles.adds_up(gaps_in(ticks[..start + 1]), gap => nearest_beats(gap, usual) == 1)
+    and one_beat.adds_up(gaps_in(ticks[..start + 1]), gap => nearest_beats(gap, usual) == 1)
     and (start == 0 or nearest_beats(ticks[start] - ticks[start - 1], usual) != 1)
     and every i in start + 1..ticks.size { nearest_beats(ticks[i] - ticks[i - 1], usual) == 1 }
 }
 
 proof fn tallies_regular(
-  singles: Tally,
+  one_beat: Tally,
   ticks: [Nanos],
   usual: Beat,
   start: Int,
   from: Int,
   to: Int,
 ) {
-  require 1 <= from <= to <= ticks.size, has_singles(singles, ticks[..from], usual, start)
+  require 1 <= from <= to <= ticks.size, has_one_beat_gaps(one_beat, ticks[..from], usual, start)
   require every i in from..to { is_near(ticks[i] - ticks[i - 1], 1, usual) }
-  claim has_singles(singles, ticks[..to], usual, start)
+  claim has_one_beat_gaps(one_beat, ticks[..to], usual, start)
 }
 
 proof fn tallies_spell(
@@ -64,11 +64,11 @@ proof fn tallies_spell(
   start: Int,
   end: Int,
 ) {
-  require 0 <= start < end <= ticks.size, has_singles(before, ticks[..end], usual, start)
+  require 0 <= start < end <= ticks.size, has_one_beat_gaps(before, ticks[..end], usual, start)
   require after.adds_all(before, ticks[start..end])
   claim after.adds_up(gaps_in(ticks[..end]), gap => nearest_beats(gap, usual) == 1)
   claim if end < ticks.size and nearest_beats(ticks[end] - ticks[end - 1], usual) != 1 {
-    has_singles(after, ticks[..end + 1], usual, end)
+    has_one_beat_gaps(after, ticks[..end + 1], usual, end)
   }
 
   tally.adds_spell(before, after, ticks[..end], start, gap => nearest_beats(gap, usual) == 1)
@@ -77,7 +77,7 @@ proof fn tallies_spell(
 
 proof fn first_tick(ticks: [Nanos], usual: Beat) {
   require ticks.size > 0
-  claim has_singles(Tally {}, ticks[..1], usual, 0)
+  claim has_one_beat_gaps(Tally {}, ticks[..1], usual, 0)
   claim are_spells_of(ticks[..1], usual, [], 0, 0) and are_bounded(ticks, 1, usual, 1, usual / 1024)
 }
 

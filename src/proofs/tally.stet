@@ -137,15 +137,14 @@ proof fn adds_run(
   swings_join(before + [gap], after, each => lengths.include(each))
 }
 
-// A run's single gaps are within `max_off` of a beat, and its others are at least two beats less
-// that.
+// Each of a run's gaps is within `max_off` of one beat, or else is at least two beats less that.
 proof fn known_gaps(part: Run, known: run.Gaps, lengths: Lengths) {
   require part.gaps == known
 
   spec (gaps, usual, off) = (gaps_in(part.ticks()), known.beat, known.max_off)
   claim if lengths.longest < usual - off { Tally {}.adds_up(gaps, gap => lengths.include(gap)) }
   claim if lengths.shortest <= usual - off and usual + off <= lengths.longest < 2 * usual - off {
-    known.singles.adds_up(gaps, gap => lengths.include(gap))
+    known.one_beat.adds_up(gaps, gap => lengths.include(gap))
   }
 
   prove every gap in gaps {
