@@ -95,9 +95,9 @@ pub proof fn steady_clock_shows_zero(log: Log, limits: Limits, lags: [Lag]) {
   }
 }
 
-pub spec fn keeps_beat(ticks: [Nanos], usual: Beat, max_missed: Int) -> Bool {
+pub spec fn keeps_beat(ticks: [Nanos], beat: Beat, max_missed: Int) -> Bool {
   every i in 1..ticks.size {
     gap = ticks[i] - ticks[i - 1]
-    gap % usual == 0 or not counting.is_counted(gap, usual, max_missed)
+    gap % beat == 0 or not counting.is_counted(gap, beat, max_missed)
   }
 }

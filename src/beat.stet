@@ -68,7 +68,7 @@ pub spec fn is_beat_by_real_beats(beat: Int, gaps: [Int], real: Beat) -> Bool {
 
 // Goes by the gaps that have no missed tick in them. A typical one tells which those are, but
 // wouldn't do by itself: a clock that's out of beat has a long gap and a short one by turns.
-pub fn find(runs: [Run]) -> Beat {
+pub fn find_beat(runs: [Run]) -> Beat {
   spec gaps = gaps_in(run.all_ticks(runs))
   proved require is_rising(run.all_ticks(runs)) and gaps.size > 0
   claim is_beat_of(gaps, result)

@@ -1,7 +1,7 @@
 import ./logs { ticks_with }
 import ./plain
 
-fn beat_of(ticks: [Nanos]) -> Beat { find(logs.of(ticks.map(tick => Int(tick))).runs) }
+fn beat_of(ticks: [Nanos]) -> Beat { find_beat(logs.of(ticks.map(tick => Int(tick))).runs) }
 
 test "a steady clock's beat is found exactly" (beat: u32, gap_count: u8) {
   expect beat_of(ticks_with([Int(beat) + 1], Int(gap_count) + 1)) == Int(beat) + 1
@@ -52,7 +52,7 @@ test "the beat is exact, whatever the mix of ticks and tocks" (seed: Int) {
 // The swings are 2,060 and 2,040, and the last gap is in none.
 test "three single gaps in a row make two swings, wherever the log is cut" {
   ticks = [0, 1000, 2060, 3040, 5040, 5940]
-  expect find(logs.of(ticks, each(1..=6)).runs) == 1025
+  expect find_beat(logs.of(ticks, each(1..=6)).runs) == 1025
 }
 
 test "a half is rounded to the even nanosecond" {
@@ -81,7 +81,7 @@ test "however long a log is, its single gaps are those near its true median" (se
     ticks.push(ticks[i] + tick_or_tock * tenths / 10 + rng.between(-jitter, jitter))
   }
 
-  expect find(logs.of(ticks, rng.between(1, ticks.size)).runs) == plain.find_beat(ticks)
+  expect find_beat(logs.of(ticks, rng.between(1, ticks.size)).runs) == plain.find_beat(ticks)
 }
 
 test "the longest possible gap is a beat" {

@@ -6,7 +6,7 @@ import ./stretches { Extent }
 import ./times { Nanos }
 import ./timing
 
-const usual = 10_000_000_000
+const beat = 10_000_000_000
 
 // One stretch with these timing errors, in runs of at most so many beats. NaN is a missed tick.
 fn timing_with(errors: [F64], run_size: Int = 1 << 20) -> Timing {
@@ -14,26 +14,17 @@ fn timing_with(errors: [F64], run_size: Int = 1 << 20) -> Timing {
   for start in 0..errors.size by run_size {
     var ticks = List<Nanos>()
     for i in start..min(start + run_size, errors.size) {
-      if errors[i].to_int() is some(error) { ticks.push((i + 1) * usual + error) }
+      if errors[i].to_int() is some(error) { ticks.push((i + 1) * beat + error) }
     }
 
     zeros = if ticks.all(tick => tick % 1000 == 0) { 3 } else { 0 }
-    runs.append(run.split(ticks, zeros, usual))
+    runs.append(run.split(ticks, zeros, beat))
   }
 
-  starts: List<Size> = runs.map(part => (part.first - runs[0].first + usual / 2) / usual)
+  starts: List<Size> = runs.map(part => (part.first - runs[0].first + beat / 2) / beat)
   size = (starts.last() else 0) + (runs.last()?.size() else 0)
   stretches: List<Extent> = [Extent { first_run: 0, run_count: runs.size, size }]
-  Timing {
-    beat: usual,
-    runs,
-    starts,
-    stretches,
-    ticks: 0,
-    missed: 0,
-    elapsed: 0,
-    is_cut_short: false,
-  }
+  Timing { beat, runs, starts, stretches, ticks: 0, missed: 0, elapsed: 0, is_cut_short: false }
 }
 
 fn expect_plain_sums(errors: [F64], lags: [Lag], run_size: Int = 1 << 20) {

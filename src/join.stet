@@ -14,8 +14,8 @@ import ./times { Nanos }
 // Runs that have been put in stretches, and where each starts in its own.
 pub data Joined { runs: List<Run> = [], starts: List<Size> = [], stretches: List<Extent> = [] }
 
-pub spec fn Joined.holds(self, ticks: [Nanos], usual: Beat, limits: Limits) -> Bool {
-  all_ticks(@runs) == ticks and @has_rows(plain_rows(ticks, usual, limits))
+pub spec fn Joined.holds(self, ticks: [Nanos], beat: Beat, limits: Limits) -> Bool {
+  all_ticks(@runs) == ticks and @has_rows(plain_rows(ticks, beat, limits))
 }
 
 spec fn Joined.has_rows(self, rows: [List<Nanos?>]) -> Bool {
@@ -26,46 +26,46 @@ spec fn Joined.has_rows(self, rows: [List<Nanos?>]) -> Bool {
     }
 }
 
-pub fn Joined.of(take groups: List<List<Run>>, usual: Beat, limits: Limits) -> Joined {
+pub fn Joined.of(take groups: List<List<Run>>, beat: Beat, limits: Limits) -> Joined {
   spec given = old groups
-  proved require every group in groups { are_counted(group, usual, limits) }
-  claim result.holds(ticks_of_groups(given), usual, limits)
+  proved require every group in groups { are_counted(group, beat, limits) }
+  claim result.holds(ticks_of_groups(given), beat, limits)
 
   var joined = Joined {}
   joined.runs.reserve_exact(groups.sum(group => group.size))
-  for group in take groups { joined.add_all(group, usual, limits) }
+  for group in take groups { joined.add_all(group, beat, limits) }
 
   joined
 }
 
-fn Joined.add_all(edit self, take more: List<Run>, usual: Beat, limits: Limits) {
+fn Joined.add_all(edit self, take more: List<Run>, beat: Beat, limits: Limits) {
   spec before = all_ticks(old @runs)
   spec given = old more
-  proved require @holds(all_ticks(@runs), usual, limits) and are_counted(more, usual, limits)
-  claim @holds(before + all_ticks(given), usual, limits)
+  proved require @holds(all_ticks(@runs), beat, limits) and are_counted(more, beat, limits)
+  claim @holds(before + all_ticks(given), beat, limits)
 
   for i, next in take more {
-    invariant @holds(before + all_ticks(given[..i]), usual, limits)
+    invariant @holds(before + all_ticks(given[..i]), beat, limits)
 
-    if @try_add(next, usual, limits) is some(slipped) {
-      @add_all(cut_at_checks(slipped, usual, limits), usual, limits)
+    if @try_add(next, beat, limits) is some(slipped) {
+      @add_all(cut_at_checks(slipped, beat, limits), beat, limits)
     }
   }
 }
 
 // A stop has to be between two runs. This cuts a run at its long gaps and before its first tock, so
 // that none of its parts is given back.
-fn cut_at_checks(whole: Run, usual: Beat, limits: Limits) -> List<Run> {
-  claim all_ticks(result) == whole.ticks() and are_counted(result, usual, limits)
+fn cut_at_checks(whole: Run, beat: Beat, limits: Limits) -> List<Run> {
+  claim all_ticks(result) == whole.ticks() and are_counted(result, beat, limits)
 
   (ticks, zeros) = (whole.slots.ticks(), whole.slots.zeros)
   tock = slip.first_tock(whole.slots).map(slot => whole.slots.time(slot))
   cut = ticks.find_where(tick => tick == tock) else ticks.size
   brief: MaxMissed = min(limits.max_missed, max_briefly_missed)
-  var parts = run.split(ticks[..cut], zeros, usual, brief, limits.left_out)
-  parts.append(run.split(ticks[cut..], zeros, usual, brief, limits.left_out))
-  prove every part in parts { part.is_counted_by(usual, limits.max_missed) } by {
-    counted_by_more(part, usual, brief, limits.max_missed)
+  var parts = run.split(ticks[..cut], zeros, beat, brief, limits.left_out)
+  parts.append(run.split(ticks[cut..], zeros, beat, brief, limits.left_out))
+  prove every part in parts { part.is_counted_by(beat, limits.max_missed) } by {
+    counted_by_more(part, beat, brief, limits.max_missed)
   }
 
   parts
@@ -73,24 +73,24 @@ fn cut_at_checks(whole: Run, usual: Beat, limits: Limits) -> List<Run> {
 
 // Gives the run back if a gap within it slips. Runs aren't cut at every long gap beforehand, since
 // short ones are many times slower to sum.
-fn Joined.try_add(edit self, take next: Run, usual: Beat, limits: Limits) -> Run? {
+fn Joined.try_add(edit self, take next: Run, beat: Beat, limits: Limits) -> Run? {
   spec was = old self
   spec given = old next
-  proved require @holds(all_ticks(@runs), usual, limits)
-    and next.is_counted_by(usual, limits.max_missed)
+  proved require @holds(all_ticks(@runs), beat, limits)
+    and next.is_counted_by(beat, limits.max_missed)
     and limits.left_out.meet_no_gap(next.ticks())
   claim if result is some(slipped) {
     identical(slipped, given) and identical(self, was)
   } else {
-    @holds(all_ticks(was.runs) + given.ticks(), usual, limits)
+    @holds(all_ticks(was.runs) + given.ticks(), beat, limits)
   }
 
-  is_brief = next.holds_for(usual, max_briefly_missed)
+  is_brief = next.holds_for(beat, max_briefly_missed)
   (count, open) = (@stretches.size, @stretches.last())
-  @push(next, usual, limits)
+  @push(next, beat, limits)
   if (is_brief or slip.last_run_passes_long_gap_check(@last_stretch(), limits.max_slip))
       and slip.last_run_passes_span_check(@last_stretch(), limits.left_out, limits.max_slip) {
-    proof rows_of_next_run(was.runs, given, usual, limits)
+    proof rows_of_next_run(was.runs, given, beat, limits)
     return none
   }
 
@@ -101,16 +101,16 @@ fn Joined.try_add(edit self, take next: Run, usual: Beat, limits: Limits) -> Run
 }
 
 // Goes only by the gap before the run.
-fn Joined.push(edit self, take next: Run, usual: Beat, limits: Limits) {
+fn Joined.push(edit self, take next: Run, beat: Beat, limits: Limits) {
   spec was = old self
   spec given = old next
-  proved require @holds(all_ticks(@runs), usual, limits)
+  proved require @holds(all_ticks(@runs), beat, limits)
   claim identical(@runs, was.runs + [given])
-    and @has_rows(rows_with_run(was.runs, given, usual, limits))
+    and @has_rows(rows_with_run(was.runs, given, beat, limits))
 
-  spec rows = plain_rows(all_ticks(@runs), usual, limits)
+  spec rows = plain_rows(all_ticks(@runs), beat, limits)
   proof stretches.more_runs(@runs, next, @starts, @stretches, rows)
-  if @beat_of(next.first, usual, limits) is some(start) {
+  if @number_of(next.first, beat, limits) is some(start) {
     edit open = @stretches[@stretches.size - 1]
     open.run_count += 1
     open.size = start + next.size()
@@ -136,15 +136,15 @@ fn Joined.push(edit self, take next: Run, usual: Beat, limits: Limits) {
   @runs.push(next)
 }
 
-// Returns the next tick's beat in the last stretch, or none if it begins a new one.
-fn Joined.beat_of(self, time: Nanos, usual: Beat, limits: Limits) -> Size? {
-  spec rows = plain_rows(all_ticks(@runs), usual, limits)
+// Returns the number of the next tick's beat in the last stretch, or none if it begins a new one.
+fn Joined.number_of(self, time: Nanos, beat: Beat, limits: Limits) -> Size? {
+  spec rows = plain_rows(all_ticks(@runs), beat, limits)
   spec previous = all_ticks(@runs).last() else 0
-  proved require @holds(all_ticks(@runs), usual, limits)
+  proved require @holds(all_ticks(@runs), beat, limits)
   claim (result is not none)
-    == (rows.last() is some(row) and goes_on(row, previous, time, usual, limits))
+    == (rows.last() is some(row) and goes_on(row, previous, time, beat, limits))
   claim if result is some(start) {
-    start == rows[rows.size - 1].size + nearest_beats(time - previous, usual) - 1
+    start == rows[rows.size - 1].size + nearest_beats(time - previous, beat) - 1
       and start >= rows[rows.size - 1].size == @stretches[rows.size - 1].size
   }
 
@@ -152,11 +152,11 @@ fn Joined.beat_of(self, time: Nanos, usual: Beat, limits: Limits) -> Size? {
   before = try @runs.last()
   proof last_run_ends_row(self, rows)
   :counted(beats, _) =
-    counting.measure(time - before.last, usual, limits.max_missed) else return none
+    counting.measure(time - before.last, beat, limits.max_missed) else return none
   so_far = @last_stretch()
-  end = Tick { beat: so_far.size + beats - 1, time }
+  end = Tick { number: so_far.size + beats - 1, time }
   is_checked = beats - 1 > max_briefly_missed or slip.is_after_span(so_far, end, limits.left_out)
-  if not is_checked or slip.is_allowed(so_far, end, limits.max_slip) { end.beat } else { none }
+  if not is_checked or slip.is_allowed(so_far, end, limits.max_slip) { end.number } else { none }
 }
 
 fn Joined.last_stretch(self) -> Stretch {

@@ -54,8 +54,8 @@ Options is cli.Cli {
 fn explain(problem: Unusable) -> Text {
   match problem {
     :too_few_ticks => "a log needs at least three ticks, each on a line with an ending"
-    :stray_tick(at, gap, usual) => "the tick at {times.text(at)} comes only {times.text(gap)} s "
-      + "after the one before it, where the usual gap is {times.text(usual)} s"
+    :stray_tick(at, gap, beat) => "the tick at {times.text(at)} comes only {times.text(gap)} s "
+      + "after the one before it, where the usual gap is {times.text(beat)} s"
   }
 }
 

@@ -654,7 +654,7 @@ test "the bounces are counted after the ticks that were left out" with scenarios
 fn bouncing_log(count: Size) -> Text { List.filled_by(count, i => "{i}\n{i}.004\n").join("") }
 
 test "a bounce in a span is left out, and a tick in a span starts no wait" with scenarios {
-  (span, kept, usual, left_out, dropped) = each(
+  (span, kept, beat, left_out, dropped) = each(
     ("7 7.02", "1,200", "1", "2 ticks", "1,200"),
     ("7.004 7.004", "1,201", "1", "1 tick", "1,200"),
     ("6 7", "1,200", "0.999998328", "3 ticks", "1,199"),  // This keeps 7.004.
@@ -663,7 +663,7 @@ test "a bounce in a span is left out, and a tick in a span starts no wait" with 
     scenarios.write_file("spans.txt", span)
     result = run_command("report --debounce 20ms --leave-out spans.txt", input: bouncing_log(1201))
     expect result.stdout.lines()[..3] == [
-      "{kept} ticks over 20 min, one every {usual} s.",
+      "{kept} ticks over 20 min, one every {beat} s.",
       "Left out {left_out} on request, as if missed.",
       "Dropped {dropped} bounces.",
     ]

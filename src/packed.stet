@@ -61,16 +61,16 @@ pub type Packed {
   claim is_near_line(@row, @floor, @slope, @spread)
 
 pub spec fn Format.keeps_row(self, row: [Nanos?], high: [i16], low: [u8]) -> Bool {
-  row.size <= high.size and every slot, beat in row {
-    if beat is some(tick) {
+  row.size <= high.size and every slot, found in row {
+    if found is some(tick) {
       times.ends_in_zeros(tick, @zeros) and @keeps(tick, high[slot], low.get(slot) else 0)
     }
   }
 }
 
 pub spec fn is_near_line(row: [Nanos?], floor: Int, slope: Int, spread: Int) -> Bool {
-  every slot, beat in row {
-    if beat is some(tick) { 0 <= above_line(tick, slot, slope) - floor <= spread }
+  every slot, found in row {
+    if found is some(tick) { 0 <= above_line(tick, slot, slope) - floor <= spread }
   }
 }
 

@@ -26,16 +26,16 @@ fn is_single(gap: Int, typical: Int) -> Bool {
 
 // Returns each stretch's timing errors, with NaN for a missed tick.
 pub fn errors(ticks: [Int], limits: Limits, left_out: [Span] = []) -> List<List<F64>> {
-  usual = find_beat(ticks)
+  beat = find_beat(ticks)
   var stretches = List<List<F64>>(), stretch: List<F64> = [0.0], error = 0
   var awaits_tock = false  // All of the ticks since a span are an even number of beats apart.
   for i in 1..ticks.size {
     gap = ticks[i] - ticks[i - 1]
     has_span = left_out.any(span => ticks[i - 1] < span.from and span.to < ticks[i])
-    match counting.measure(gap, usual, limits.max_missed) {
+    match counting.measure(gap, beat, limits.max_missed) {
       :counted(beats, late_by)
           if (beats <= 11 and not has_span and not (awaits_tock and beats % 2 == 1))
-            or is_on_time(stretch, usual, beats, error + late_by, limits.max_slip) => {
+            or is_on_time(stretch, beat, beats, error + late_by, limits.max_slip) => {
         stretch.grow_by(beats - 1, F64.nan())
         error += late_by
         awaits_tock = has_span or (awaits_tock and beats % 2 == 0)
@@ -45,7 +45,7 @@ pub fn errors(ticks: [Int], limits: Limits, left_out: [Span] = []) -> List<List<
         error = 0
         awaits_tock = false
       }
-      :too_short => fail Unusable.stray_tick(ticks[i], gap, usual)
+      :too_short => fail Unusable.stray_tick(ticks[i], gap, beat)
     }
 
     stretch.push(F64(error))
@@ -56,7 +56,7 @@ pub fn errors(ticks: [Int], limits: Limits, left_out: [Span] = []) -> List<List<
 }
 
 // Judges a tick with this error, which comes so many beats after the stretch's last.
-fn is_on_time(late_by: [F64], usual: Int, beats: Int, error: Int, max_slip: Duration) -> Bool {
+fn is_on_time(late_by: [F64], beat: Int, beats: Int, error: Int, max_slip: Duration) -> Bool {
   end = late_by.size - 1 + beats
   in_step =
     List.filled_by(late_by.size, i => i).filter(i => (end - i) % 2 == 0 and not late_by[i].is_nan())
@@ -65,8 +65,7 @@ fn is_on_time(late_by: [F64], usual: Int, beats: Int, error: Int, max_slip: Dura
   b = in_step.last_where(i => a - i >= end - a) else in_step[0]
   (some(at_a), some(at_b)) = (late_by[a].to_int(), late_by[b].to_int()) else panic("both are ticks")
   slip = (i128(error - at_a) * (a - b) - i128(at_a - at_b) * (end - a)).abs()
-  slip <= i128(max_slip.micros()) * 1000 * (a - b)
-    and 4 * slip < i128(usual) * (a - b) + at_a - at_b
+  slip <= i128(max_slip.micros()) * 1000 * (a - b) and 4 * slip < i128(beat) * (a - b) + at_a - at_b
 }
 
 pub data Sum { squares: F64, samples: Int }

@@ -116,7 +116,7 @@ spec fn is_on_time_after_spans(row: [Nanos?], limits: Limits) -> Bool {
 pub proof fn long_gap_is_not_miscounted(
   ticks: [Nanos],
   next: Nanos,
-  usual: Beat,
+  beat: Beat,
   limits: Limits,
   own: Beat,
   real_beats: Int,
@@ -124,16 +124,16 @@ pub proof fn long_gap_is_not_miscounted(
   require ticks.size > 0
 
   spec gap = next - ticks[ticks.size - 1]
-  spec before = plain_rows(ticks, usual, limits)
-  spec after = plain_rows(ticks + [next], usual, limits)
+  spec before = plain_rows(ticks, beat, limits)
+  spec after = plain_rows(ticks + [next], beat, limits)
 
   require slots.is_even(before[before.size - 1], own), 4 * (gap - real_beats * own).abs() <= 3 * own
-  require counting.nearest_beats(gap, usual) - 1 > slip.max_briefly_missed
+  require counting.nearest_beats(gap, beat) - 1 > slip.max_briefly_missed
 
   claim after.size > before.size
     or after[after.size - 1].size == before[before.size - 1].size + real_beats
 
-  (row, beats) = (before[before.size - 1], counting.nearest_beats(gap, usual))
+  (row, beats) = (before[before.size - 1], counting.nearest_beats(gap, beat))
   if slip.is_on_time(row, row.size + beats - 1, next, limits.max_slip) {
     even_row_gives_real_count(
       row,

@@ -7,9 +7,9 @@ import ./run { Run, all_ticks }
 import ./stop_rule { Limits }
 import ./times { Nanos }
 
-pub spec fn are_counted(runs: [Run], usual: Beat, limits: Limits) -> Bool {
+pub spec fn are_counted(runs: [Run], beat: Beat, limits: Limits) -> Bool {
   every each in runs {
-    each.is_counted_by(usual, limits.max_missed) and limits.left_out.meet_no_gap(each.ticks())
+    each.is_counted_by(beat, limits.max_missed) and limits.left_out.meet_no_gap(each.ticks())
   }
 }
 
@@ -19,12 +19,12 @@ pub spec fn ticks_of_groups(groups: [List<Run>]) -> List<Nanos> {
 
 // Returns runs of the same ticks, in groups, whose gaps all have the counts that this beat gives
 // them. A gap with a span in it is left between two runs.
-pub fn by_beat(take runs: List<Run>, usual: Beat, limits: Limits) -> List<List<Run>> {
+pub fn by_beat(take runs: List<Run>, beat: Beat, limits: Limits) -> List<List<Run>> {
   spec given = old runs
   claim ticks_of_groups(result) == all_ticks(given)
-  claim every group in result { are_counted(group, usual, limits) }
+  claim every group in result { are_counted(group, beat, limits) }
 
-  if runs.all(each => can_keep(each, usual, limits)) { return [runs] }
+  if runs.all(each => can_keep(each, beat, limits)) { return [runs] }
 
   var groups = List<List<Run>>()
   for i, each in take runs {
@@ -34,9 +34,9 @@ pub fn by_beat(take runs: List<Run>, usual: Beat, limits: Limits) -> List<List<R
   }
 
   groups.parallel_each((i, edit group) => {
-    if not can_keep(group[0], usual, limits) {
+    if not can_keep(group[0], beat, limits) {
       held = group[0].slots
-      group = run.split(held.ticks(), held.zeros, usual, limits.max_missed, limits.left_out)
+      group = run.split(held.ticks(), held.zeros, beat, limits.max_missed, limits.left_out)
     }
   })
 
@@ -44,8 +44,8 @@ pub fn by_beat(take runs: List<Run>, usual: Beat, limits: Limits) -> List<List<R
   groups
 }
 
-fn can_keep(part: Run, usual: Beat, limits: Limits) -> Bool {
-  claim if result { are_counted([part], usual, limits) }
+fn can_keep(part: Run, beat: Beat, limits: Limits) -> Bool {
+  claim if result { are_counted([part], beat, limits) }
 
-  part.holds_for(usual, limits.max_missed) and not limits.left_out.touch(part.first, part.last)
+  part.holds_for(beat, limits.max_missed) and not limits.left_out.touch(part.first, part.last)
 }

@@ -33,7 +33,7 @@ pub type Run {
 pub spec fn Run.ticks(self) -> List<Nanos> { slots.ticks_in(@slots.row) }
 
 // Puts each tick the nearest whole number of beats after the one before it.
-pub spec fn placed(ticks: [Nanos], usual: Beat) -> List<Nanos?> {
+pub spec fn placed(ticks: [Nanos], beat: Beat) -> List<Nanos?> {
   decreases ticks.size
   claim if ticks.size > 0 {
     result.first() == some(ticks.first()) and result.last() == some(ticks.last())
@@ -42,16 +42,16 @@ pub spec fn placed(ticks: [Nanos], usual: Beat) -> List<Nanos?> {
   last = ticks.last() else return []
   before = ticks[..ticks.size - 1]
   previous = before.last() else return [last]
-  placed(before, usual) + slots.missed(nearest_beats(last - previous, usual) - 1) + [last]
+  placed(before, beat) + slots.missed(nearest_beats(last - previous, beat) - 1) + [last]
 }
 
 // Each gap is one that a run can hold, and the rule for a gap counts it and gives it the slots that
 // it has.
-pub spec fn Run.is_counted_by(self, usual: Beat, max_missed: Int) -> Bool {
+pub spec fn Run.is_counted_by(self, beat: Beat, max_missed: Int) -> Bool {
   opaque
 
-  @slots.row == placed(@ticks(), usual)
-    and every gap in gaps_in(@ticks()) { is_counted(gap, usual, min(max_missed, max_empty_slots)) }
+  @slots.row == placed(@ticks(), beat)
+    and every gap in gaps_in(@ticks()) { is_counted(gap, beat, min(max_missed, max_empty_slots)) }
 }
 
 // What's known of the gaps in a run, without going over them again.
@@ -70,10 +70,10 @@ pub spec fn Gaps.describe(self, gaps: [Int]) -> Bool {
     and every gap in gaps { is_bounded(gap, @beat, @max_beats, @max_off) }
 }
 
-pub spec fn is_bounded(gap: Int, usual: Beat, max_beats: Int, max_off: Int) -> Bool {
-  beats = nearest_beats(gap, usual)
-  off = (gap - beats * usual).abs()
-  1 <= beats <= max_beats and is_near(gap, beats, usual) and off <= max_off
+pub spec fn is_bounded(gap: Int, beat: Beat, max_beats: Int, max_off: Int) -> Bool {
+  beats = nearest_beats(gap, beat)
+  off = (gap - beats * beat).abs()
+  1 <= beats <= max_beats and is_near(gap, beats, beat) and off <= max_off
 }
 
 pub spec fn all_ticks(runs: [Run]) -> List<Nanos> { runs.flat_map(run => run.ticks()) }
@@ -148,30 +148,30 @@ pub fn uncounted(ticks: [Nanos], zeros: Zeros) -> Run {
   }
 }
 
-fn first_run(ticks: [Nanos], zeros: Zeros, usual: Beat, max_missed: MaxMissed) -> Run {
+fn first_run(ticks: [Nanos], zeros: Zeros, beat: Beat, max_missed: MaxMissed) -> Run {
   require not ticks.is_empty()
   proved require is_rising(ticks) and times.all_end_in_zeros(ticks, zeros)
   claim result.tick_count <= ticks.size and result.ticks() == ticks[..result.tick_count]
-  claim result.gaps is some(known) and known.beat == usual and known.max_beats <= max_missed + 1
+  claim result.gaps is some(known) and known.beat == beat and known.max_beats <= max_missed + 1
 
   // If max_off began at 0, a smooth drift could make every gap irregular, which is slower.
-  var gaps = Gaps { beat: usual, max_off: usual / 1024 }, spells = List<Spell>()
+  var gaps = Gaps { beat, max_off: beat / 1024 }, spells = List<Spell>()
   var start: Size = 0, slot: Size = 0, end: Size = 1
-  proof first_tick(ticks, usual)
+  proof first_tick(ticks, beat)
   while end < ticks.size {
     invariant start < end <= ticks.size
-      and gaps.beat == usual
+      and gaps.beat == beat
       and 1 <= gaps.max_beats <= max_missed + 1
-      and gaps.max_off <= usual / 4
-    invariant are_spells_of(ticks[..end], usual, spells, slot, start)
-    invariant are_bounded(ticks, end, usual, gaps.max_beats, gaps.max_off)
-    invariant has_one_beat_gaps(gaps.one_beat, ticks[..end], usual, start)
+      and gaps.max_off <= beat / 4
+    invariant are_spells_of(ticks[..end], beat, spells, slot, start)
+    invariant are_bounded(ticks, end, beat, gaps.max_beats, gaps.max_off)
+    invariant has_one_beat_gaps(gaps.one_beat, ticks[..end], beat, start)
     invariant every spell in spells { times.all_end_in_zeros(spell.ticks, zeros) }
 
-    regular = count_regular(ticks[end - 1..], usual, gaps.max_off)
+    regular = count_regular(ticks[end - 1..], beat, gaps.max_off)
     proof regular_gaps(
       ticks,
-      usual,
+      beat,
       spells,
       slot,
       start,
@@ -180,39 +180,39 @@ fn first_run(ticks: [Nanos], zeros: Zeros, usual: Beat, max_missed: MaxMissed) -
       gaps.max_beats,
       gaps.max_off,
     )
-    proof tallies_regular(gaps.one_beat, ticks, usual, start, end, end + regular)
+    proof tallies_regular(gaps.one_beat, ticks, beat, start, end, end + regular)
     end += regular
     if end == ticks.size { break }
     gap = ticks[end] - ticks[end - 1]
-    :counted(beats, late_by) = counting.measure(gap, usual, max_missed) else break
-    proof bounds_grow(ticks, end, usual, gaps.max_beats, gaps.max_off, beats, late_by)
+    :counted(beats, late_by) = counting.measure(gap, beat, max_missed) else break
+    proof bounds_grow(ticks, end, beat, gaps.max_beats, gaps.max_off, beats, late_by)
     gaps.max_beats = max(gaps.max_beats, beats)
     gaps.max_off = max(gaps.max_off, late_by.abs())
     if beats > 1 {
       spell = Spell { slot, ticks: ticks[start..end] }
-      proof gap_ends_spell(ticks, usual, spells, spell, start, end)
+      proof gap_ends_spell(ticks, beat, spells, spell, start, end)
       spec before = gaps.one_beat
       gaps.one_beat.add_all(spell.ticks)
-      proof tallies_spell(before, gaps.one_beat, ticks, usual, start, end)
+      proof tallies_spell(before, gaps.one_beat, ticks, beat, start, end)
       spells.push(spell)
       slot += end - start + beats - 1
       start = end
     } else {
-      proof gap_extends_spell(ticks, usual, spells, slot, start, end)
+      proof gap_extends_spell(ticks, beat, spells, slot, start, end)
     }
 
     end += 1
   }
 
   spell = Spell { slot, ticks: ticks[start..end] }
-  proof last_spell(ticks, usual, spells, spell, start, end)
+  proof last_spell(ticks, beat, spells, spell, start, end)
   spec before = gaps.one_beat
   gaps.one_beat.add_all(spell.ticks)
-  proof tallies_spell(before, gaps.one_beat, ticks, usual, start, end)
+  proof tallies_spell(before, gaps.one_beat, ticks, beat, start, end)
   spells.push(spell)
-  proof placing_keeps_ticks(ticks[..end], usual)
+  proof placing_keeps_ticks(ticks[..end], beat)
   prove gaps.describe(gaps_in(ticks[..end])) by {
-    unfold are_bounded(ticks, end, usual, gaps.max_beats, gaps.max_off)
+    unfold are_bounded(ticks, end, beat, gaps.max_beats, gaps.max_off)
   }
 
   Run {

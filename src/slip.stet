@@ -174,11 +174,11 @@ pub proof fn exact_clock_is_not_jolted(
 }
 
 // A tick's time, and the number of its beat in a stretch.
-pub data Tick { beat: Size, time: Nanos }
+pub data Tick { number: Size, time: Nanos }
 
 pub fn is_allowed(stretch: Stretch, end: Tick, max_slip: Duration) -> Bool {
   proved require stretches.are_in_order(stretch.runs, stretch.starts)
-  claim result == is_on_time(stretch.row(), end.beat, end.time, max_slip)
+  claim result == is_on_time(stretch.row(), end.number, end.time, max_slip)
 
   slip = measure(stretch, end) else return false
   not slip.is_over(max_slip) and 4 * slip.scaled.abs() < slip.elapsed
@@ -187,10 +187,10 @@ pub fn is_allowed(stretch: Stretch, end: Tick, max_slip: Duration) -> Bool {
 pub fn is_after_span(stretch: Stretch, end: Tick, left_out: Spans) -> Bool {
   require not stretch.runs.is_empty()
   proved require stretches.are_in_order(stretch.runs, stretch.starts)
-  claim result == follows_span(stretch.row(), end.beat, end.time, left_out)
+  claim result == follows_span(stretch.row(), end.number, end.time, left_out)
 
   proof run_has_ticks(stretch, 0)
-  left_out.touch(latest_tick(stretch, end.beat - 2)?.time else stretch.runs[0].first, end.time)
+  left_out.touch(latest_tick(stretch, end.number - 2)?.time else stretch.runs[0].first, end.time)
 }
 
 // A tick is `scaled / beats` nanoseconds late. It's kept as a fraction, so that nothing is rounded.
@@ -214,12 +214,12 @@ pub fn Slip.micros(self) -> Int {
 // Returns none if the tick lacks an A and a B.
 pub fn measure(stretch: Stretch, end: Tick) -> Slip? {
   proved require stretches.are_in_order(stretch.runs, stretch.starts)
-  claim is_same_slip(result, plain_slip(stretch.row(), end.beat, end.time))
+  claim is_same_slip(result, plain_slip(stretch.row(), end.number, end.time))
 
-  a = try latest_tick(stretch, end.beat - 2)
-  ahead = end.beat - a.beat
-  b = try (latest_tick(stretch, a.beat - ahead) else earliest_tick(stretch, a.beat - 2))
-  (beats, elapsed) = (a.beat - b.beat, a.time - b.time)
+  a = try latest_tick(stretch, end.number - 2)
+  ahead = end.number - a.number
+  b = try (latest_tick(stretch, a.number - ahead) else earliest_tick(stretch, a.number - 2))
+  (beats, elapsed) = (a.number - b.number, a.time - b.time)
   scaled = i128(end.time - a.time) * beats - i128(ahead) * elapsed
   Slip { scaled, since: b.time, beats, elapsed }
 }
@@ -228,11 +228,11 @@ pub fn measure(stretch: Stretch, end: Tick) -> Slip? {
 pub fn jolt_of(stretch: Stretch, run: Size, tick: Tick, max_slip: Duration) -> Slip? {
   spec row = stretch.row()
   proved require stretches.are_in_order(stretch.runs, stretch.starts) and run < stretch.runs.size
-  proved require tick.beat < end_of_runs(stretch, run + 1)
-    and row.get(tick.beat) == some(some(tick.time))
-  claim (result is not none) == is_jolted(row, tick.beat, max_slip)
+  proved require tick.number < end_of_runs(stretch, run + 1)
+    and row.get(tick.number) == some(some(tick.time))
+  claim (result is not none) == is_jolted(row, tick.number, max_slip)
   claim if result is some(slip) {
-    any b in 0..tick.beat { row[b] == slip.since }
+    any b in 0..tick.number { row[b] == slip.since }
   }
 
   // A and B are searched for from the last run back, so the later runs are left off.
@@ -245,7 +245,7 @@ pub fn jolt_of(stretch: Stretch, run: Size, tick: Tick, max_slip: Duration) -> S
   proof {
     stretches.first_runs_begin_row(stretch.runs, stretch.starts, run + 1)
     stretches.size_of_row(so_far.runs, so_far.starts)
-    only_earlier_ticks_matter(row, so_far.size, tick.beat, tick.time, max_slip)
+    only_earlier_ticks_matter(row, so_far.size, tick.number, tick.time, max_slip)
   }
 
   slip = try measure(so_far, tick)
@@ -267,7 +267,7 @@ pub fn last_run_passes_long_gap_check(stretch: Stretch, max_slip: Duration) -> B
   (start, held) = (stretch.starts[last], stretch.runs[last].slots)
   ends = ends_of_long_gaps(held)
   allowed = parallel.map(ends, end => {
-    is_allowed(stretch, Tick { beat: start + end, time: held.time(end) }, max_slip)
+    is_allowed(stretch, Tick { number: start + end, time: held.time(end) }, max_slip)
   })
 
   proof stretches.size_of_row(stretch.runs, stretch.starts)
@@ -296,7 +296,7 @@ pub fn last_run_passes_span_check(stretch: Stretch, left_out: Spans, max_slip: D
   }
 
   slot = found else return true
-  tock = Tick { beat: start + slot, time: held.time(slot) }
+  tock = Tick { number: start + slot, time: held.time(slot) }
   not is_after_span(stretch, tock, left_out) or is_allowed(stretch, tock, max_slip)
 }
 
@@ -362,7 +362,7 @@ fn latest_tick(stretch: Stretch, last: Int) -> Tick? {
       invariant slot < held.size and start + slot <= last and (last - (start + slot)) % 2 == 0
       invariant none_in_step(row, start + slot + 1, row.size, last)
 
-      if held.is_filled(slot) { return Tick { beat: start + slot, time: held.time(slot) } }
+      if held.is_filled(slot) { return Tick { number: start + slot, time: held.time(slot) } }
       slot -= 2
     }
   }
@@ -386,7 +386,7 @@ fn earliest_tick(stretch: Stretch, last: Int) -> Tick? {
       invariant slot >= 0 and (last - (start + slot)) % 2 == 0
       invariant none_in_step(row, 0, start + slot, last)
 
-      if held.is_filled(slot) { return Tick { beat: start + slot, time: held.time(slot) } }
+      if held.is_filled(slot) { return Tick { number: start + slot, time: held.time(slot) } }
       slot += 2
     }
   }

@@ -21,7 +21,7 @@ pub spec fn are_in_order(spells: [Spell]) -> Bool {
 
 // For claims, a row of beats has each one's tick, or none if that was missed.
 pub spec fn missed(count: Int) -> List<Nanos?> {
-  claim result.size == max(count, 0) and every beat in result { beat is none }
+  claim result.size == max(count, 0) and every found in result { found is none }
 
   if count <= 0 { [] } else { missed(count - 1) + [none] }
 }
@@ -64,11 +64,11 @@ pub spec fn ticks_in(row: [Nanos?]) -> List<Nanos> {
 }
 
 // Each of the row's ticks is a whole number of beats before its last one, as its slot says.
-pub spec fn is_even(row: [Nanos?], usual: Beat) -> Bool {
+pub spec fn is_even(row: [Nanos?], beat: Beat) -> Bool {
   opaque
 
   row.last() is some(some(last)) and every slot, found in row {
-    if found is some(tick) { last - tick == (row.size - 1 - slot) * usual }
+    if found is some(tick) { last - tick == (row.size - 1 - slot) * beat }
   }
 }
 
@@ -92,7 +92,7 @@ pub type Slots {
   }
 
 pub spec fn bits_match(words: [u32], row: [Nanos?]) -> Bool {
-  every slot, beat in row { bits.has(words, slot) == (beat is not none) }
+  every slot, found in row { bits.has(words, slot) == (found is not none) }
 }
 
 // An empty slot's time means nothing. The Box keeps a log of many short runs smaller.

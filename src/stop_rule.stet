@@ -21,14 +21,14 @@ pub data Limits {
 
 // The plain way to divide a log, which gives each stretch's row of beats. A tick goes on the last
 // row if the gap before it can be counted, and otherwise begins a new one.
-pub spec fn plain_rows(ticks: [Nanos], usual: Beat, limits: Limits) -> List<List<Nanos?>> {
+pub spec fn plain_rows(ticks: [Nanos], beat: Beat, limits: Limits) -> List<List<Nanos?>> {
   decreases ticks.size
   claim result.is_empty() == ticks.is_empty()
 
   last = ticks.last() else return []
   before = ticks[..ticks.size - 1]
   previous = before.last() else return [[last]]
-  after_gap(plain_rows(before, usual, limits), previous, last, usual, limits, [last])
+  after_gap(plain_rows(before, beat, limits), previous, last, beat, limits, [last])
 }
 
 // Adds `more`, which begins with the tick `next`.
@@ -36,7 +36,7 @@ pub spec fn after_gap(
   rows: [List<Nanos?>],
   previous: Nanos,
   next: Nanos,
-  usual: Beat,
+  beat: Beat,
   limits: Limits,
   more: [Nanos?],
 ) -> List<List<Nanos?>> {
@@ -44,8 +44,8 @@ pub spec fn after_gap(
 
   claim not result.is_empty()
 
-  if rows.last() is some(row) and goes_on(row, previous, next, usual, limits) {
-    rows[..rows.size - 1] + [row + slots.missed(nearest_beats(next - previous, usual) - 1) + more]
+  if rows.last() is some(row) and goes_on(row, previous, next, beat, limits) {
+    rows[..rows.size - 1] + [row + slots.missed(nearest_beats(next - previous, beat) - 1) + more]
   } else {
     rows + [more]
   }
@@ -58,29 +58,29 @@ pub spec fn goes_on(
   row: [Nanos?],
   previous: Nanos,
   next: Nanos,
-  usual: Beat,
+  beat: Beat,
   limits: Limits,
 ) -> Bool {
-  missed = nearest_beats(next - previous, usual) - 1
+  missed = nearest_beats(next - previous, beat) - 1
   end = row.size + missed
   is_checked = missed > max_briefly_missed or slip.follows_span(row, end, next, limits.left_out)
-  is_counted(next - previous, usual, limits.max_missed)
+  is_counted(next - previous, beat, limits.max_missed)
     and (not is_checked or slip.is_on_time(row, end, next, limits.max_slip))
 }
 
 // No tick is lost, repeated or made up.
-pub proof fn rows_have_the_ticks(ticks: [Nanos], usual: Beat, limits: Limits) {
+pub proof fn rows_have_the_ticks(ticks: [Nanos], beat: Beat, limits: Limits) {
   decreases ticks.size
-  claim ticks_in_all(plain_rows(ticks, usual, limits)) == ticks
+  claim ticks_in_all(plain_rows(ticks, beat, limits)) == ticks
 
   if ticks.size == 1 {} else if ticks.size > 1 {
     before = ticks[..ticks.size - 1]
-    rows_have_the_ticks(before, usual, limits)
+    rows_have_the_ticks(before, beat, limits)
     tick_is_added(
-      plain_rows(before, usual, limits),
+      plain_rows(before, beat, limits),
       ticks[ticks.size - 1],
       ticks[ticks.size - 2],
-      usual,
+      beat,
       limits,
     )
   }

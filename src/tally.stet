@@ -102,9 +102,9 @@ fn Tally.within(part: Run, lengths: Lengths) -> Tally {
 
   if part.gaps is some(known) {
     proof known_gaps(part, known, lengths)
-    (usual, off) = (i128(known.beat), known.max_off)
-    if lengths.longest < usual - off { return Tally {} }
-    if lengths.shortest <= usual - off and usual + off <= lengths.longest < 2 * usual - off {
+    (beat, off) = (i128(known.beat), known.max_off)
+    if lengths.longest < beat - off { return Tally {} }
+    if lengths.shortest <= beat - off and beat + off <= lengths.longest < 2 * beat - off {
       return known.one_beat
     }
   }

@@ -2,7 +2,7 @@
 // The rule is in stop_rule.stet, and each step that follows it has a module of its own.
 part promises, proofs/timing
 
-import ./beat { Beat }
+import ./beat { Beat, find_beat, is_beat_of }
 import ./join { Joined }
 import ./recount
 import ./run { Run }
@@ -60,7 +60,7 @@ pub fn Timing.of(take log: Log, limits: Limits) -> Timing {
 
   // Each tick has the place that the plain way gives it, by the log's beat.
   claim if succeeds {
-    beat.is_beat_of(gaps_in(logged), result.beat)
+    is_beat_of(gaps_in(logged), result.beat)
       and result.is_valid()
       and result.rows() == plain_rows(logged, result.beat, limits)
   }
@@ -68,8 +68,8 @@ pub fn Timing.of(take log: Log, limits: Limits) -> Timing {
   // A log is refused just if it has fewer than three ticks, or a stray one.
   claim if succeeds { logged.size >= 3 and has_no_stray(logged, result.beat) }
   claim if fails :too_few_ticks { logged.size < 3 }
-  claim if fails :stray_tick(at, gap, usual) {
-    beat.is_beat_of(gaps_in(logged), usual) and is_first_stray(logged, usual, at, gap)
+  claim if fails :stray_tick(at, gap, beat) {
+    is_beat_of(gaps_in(logged), beat) and is_first_stray(logged, beat, at, gap)
   }
 
   // The summary is right.
@@ -88,15 +88,15 @@ pub fn Timing.of(take log: Log, limits: Limits) -> Timing {
   if ticks < min_ticks { fail Unusable.too_few_ticks }
 
   elapsed = runs[runs.size - 1].last - runs[0].first
-  usual = beat.find(runs)
+  beat = find_beat(runs)
 
   // This comes before any counting, since a damaged log's beat may cut it into a run for each tick.
-  if strays.first(runs, usual) is some((at, gap)) { fail Unusable.stray_tick(at, gap, usual) }
+  if strays.first(runs, beat) is some((at, gap)) { fail Unusable.stray_tick(at, gap, beat) }
 
-  joined = Joined.of(recount.by_beat(runs, usual, limits), usual, limits)
+  joined = Joined.of(recount.by_beat(runs, beat, limits), beat, limits)
   missed = joined.stretches.sum(stretch => stretch.size) - ticks
   timing = Timing {
-    beat: usual,
+    beat,
     runs: take joined.runs,
     starts: take joined.starts,
     stretches: take joined.stretches,
@@ -107,8 +107,8 @@ pub fn Timing.of(take log: Log, limits: Limits) -> Timing {
   }
 
   proof {
-    rows_are_known(timing, plain_rows(logged, usual, limits))
-    stop_rule.rows_rise(logged, usual, limits)
+    rows_are_known(timing, plain_rows(logged, beat, limits))
+    stop_rule.rows_rise(logged, beat, limits)
   }
 
   timing

@@ -5,13 +5,13 @@ import ./plain
 import ./spans { Span, Spans }
 
 // How late each tick is against an even beat from the stretch's first, with NaN for a missed tick.
-fn Stretch.errors(self, usual: Beat) -> List<F64> {
+fn Stretch.errors(self, beat: Beat) -> List<F64> {
   var errors = List.filled(@size, F64.nan())
   for i, part in @runs {
     var number = @starts[i]
     for tick in part.slots.ticks() {
       while not part.slots.is_filled(number - @starts[i]) { number += 1 }
-      errors[number] = F64(tick - @runs[0].first - number * usual)
+      errors[number] = F64(tick - @runs[0].first - number * beat)
       number += 1
     }
   }
@@ -210,19 +210,19 @@ test "nor when a slow swing makes a gap slip just over 10 ms" {
 // The gaps are near the edges of what's counted, and the rate may change partway, so that a piece's
 // guess at the beat can count them differently from the whole log's beat.
 fn awkward_ticks(edit rng: random.Rng, count: Int) -> List<Int> {
-  var usual = rng.choice([3, 40, 1000, 1_000_000_000]) else 1
-  off = usual * (rng.choice([0, 1, 12, 21, 26]) else 0) / 100
+  var beat = rng.choice([3, 40, 1000, 1_000_000_000]) else 1
+  off = beat * (rng.choice([0, 1, 12, 21, 26]) else 0) / 100
   odd_share = rng.choice([0.0, 0.01, 0.3]) else 0.0
   var ticks: List<Int> = [rng.below(1 << 60)]
   for i in 1..count {
-    if rng.below(count) == 0 { usual += usual * rng.between(0, 30) / 100 }
+    if rng.below(count) == 0 { beat += beat * rng.between(0, 30) / 100 }
     beats = if rng.chance(odd_share) {
       rng.choice([2, 2, 3, 4, 11, 12, 13, 32, 33, 50]) else 1
     } else {
       1
     }
 
-    ticks.push(ticks[i - 1] + beats * usual + rng.between(-off, off))
+    ticks.push(ticks[i - 1] + beats * beat + rng.between(-off, off))
   }
 
   ticks

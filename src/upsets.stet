@@ -88,18 +88,18 @@ pub fn find(counted: Timing, limits: Limits) -> List<Upset> {
   found
 }
 
-fn stop_between(before: Stretch, after: Stretch, usual: Beat, limits: Limits) -> Upset {
+fn stop_between(before: Stretch, after: Stretch, beat: Beat, limits: Limits) -> Upset {
   proved require before.is_valid() and after.is_valid()
   claim is_stop_between(result, before.row(), after.row())
 
   (last, next) = (before.runs[before.runs.size - 1].last, after.runs[0].first)
   proof stretches.run_in_row(after.runs, after.starts, 0)
-  beats = Int((2 * i128(next - last) + usual) / (2 * i128(usual)))
+  beats = Int((2 * i128(next - last) + beat) / (2 * i128(beat)))
   reason: Reason = if beats - 1 > limits.max_missed {
     :too_long
-  } else if counting.measure(next - last, usual, limits.max_missed) is not :counted(_, _) {
+  } else if counting.measure(next - last, beat, limits.max_missed) is not :counted(_, _) {
     :off_the_beat
-  } else if slip.measure(before, Tick { beat: before.size + beats - 1, time: next }) is none {
+  } else if slip.measure(before, Tick { number: before.size + beats - 1, time: next }) is none {
     :no_rate
   } else {
     :slipped
@@ -132,16 +132,16 @@ fn jolts_in(stretch: Stretch, max_slip: Duration) -> List<Upset> {
       }
 
       if not held.is_filled(slot) { continue }
-      tick = Tick { beat: start + slot, time: held.time(slot) }
+      tick = Tick { number: start + slot, time: held.time(slot) }
       slipped = slip.jolt_of(stretch, i, tick, max_slip) else continue
-      if last_jolted is some(last) and tick.beat - last <= max_beats_apart {
+      if last_jolted is some(last) and tick.number - last <= max_beats_apart {
         jolts[jolts.size - 1].to = tick.time
       } else {
         kind = Kind.jolt(slipped.micros(), slipped.scaled > 0)
         jolts.push(Upset { from: slipped.since, to: tick.time, kind })
       }
 
-      last_jolted = tick.beat
+      last_jolted = tick.number
       proof lists_tick(before, last_before, jolts, row, tick, slipped.since, max_slip)
     }
   }

@@ -1,17 +1,17 @@
 part of join
 
-proof fn counted_by_more(part: Run, usual: Beat, fewer: Int, more: Int) {
-  require part.is_counted_by(usual, fewer), fewer <= more
-  claim part.is_counted_by(usual, more) and part.slots.row == run.placed(part.ticks(), usual)
-  claim are_within(part.ticks(), usual, fewer)
+proof fn counted_by_more(part: Run, beat: Beat, fewer: Int, more: Int) {
+  require part.is_counted_by(beat, fewer), fewer <= more
+  claim part.is_counted_by(beat, more) and part.slots.row == run.placed(part.ticks(), beat)
+  claim are_within(part.ticks(), beat, fewer)
 
   prove every i in 1..part.ticks().size {
-    is_counted(part.ticks()[i] - part.ticks()[i - 1], usual, fewer)
+    is_counted(part.ticks()[i] - part.ticks()[i - 1], beat, fewer)
   }
 }
 
-spec fn are_within(ticks: [Nanos], usual: Beat, max_missed: Int) -> Bool {
-  every i in 1..ticks.size { is_counted(ticks[i] - ticks[i - 1], usual, max_missed) }
+spec fn are_within(ticks: [Nanos], beat: Beat, max_missed: Int) -> Bool {
+  every i in 1..ticks.size { is_counted(ticks[i] - ticks[i - 1], beat, max_missed) }
 }
 
 // No long gap slips within the last so many slots of the last row.
@@ -28,27 +28,27 @@ spec fn end_passes_span_check(rows: [List<Nanos?>], count: Int, limits: Limits) 
 
 // Ticks whose gaps are all counted, and don't slip, stay together on the row that the first of them
 // goes on.
-proof fn counted_ticks_stay_together(before: [Nanos], ticks: [Nanos], usual: Beat, limits: Limits) {
-  require ticks.size > 0, are_within(ticks, usual, limits.max_missed)
+proof fn counted_ticks_stay_together(before: [Nanos], ticks: [Nanos], beat: Beat, limits: Limits) {
+  require ticks.size > 0, are_within(ticks, beat, limits.max_missed)
 
-  spec placed = run.placed(ticks, usual)
-  spec rows = plain_rows(before, usual, limits)
-  spec joined = after_gap(rows, before.last() else 0, ticks[0], usual, limits, placed)
+  spec placed = run.placed(ticks, beat)
+  spec rows = plain_rows(before, beat, limits)
+  spec joined = after_gap(rows, before.last() else 0, ticks[0], beat, limits, placed)
 
-  require are_within(ticks, usual, max_briefly_missed)
+  require are_within(ticks, beat, max_briefly_missed)
     or end_passes_long_gap_check(joined, placed.size, limits)
   require end_passes_span_check(joined, placed.size, limits)
   decreases ticks.size
 
-  claim plain_rows(before + ticks, usual, limits) == joined
+  claim plain_rows(before + ticks, beat, limits) == joined
 
   (most, last) = (ticks[..ticks.size - 1], ticks[ticks.size - 1])
   if most.last() is some(previous) {
-    (fewer, missed) = (run.placed(most, usual), nearest_beats(last - previous, usual) - 1)
-    shorter = after_gap(rows, before.last() else 0, ticks[0], usual, limits, fewer)
+    (fewer, missed) = (run.placed(most, beat), nearest_beats(last - previous, beat) - 1)
+    shorter = after_gap(rows, before.last() else 0, ticks[0], beat, limits, fewer)
     row = shorter[shorter.size - 1]
-    last_row_grows(rows, before.last() else 0, ticks[0], usual, limits, fewer, missed, last)
-    if not are_within(ticks, usual, max_briefly_missed) {
+    last_row_grows(rows, before.last() else 0, ticks[0], beat, limits, fewer, missed, last)
+    if not are_within(ticks, beat, max_briefly_missed) {
       slip.long_gap_check_of_next_tick(
         row,
         missed,
@@ -66,8 +66,8 @@ proof fn counted_ticks_stay_together(before: [Nanos], ticks: [Nanos], usual: Bea
       limits.left_out,
       limits.max_slip,
     )
-    counted_ticks_stay_together(before, most, usual, limits)
-    unfold after_gap(shorter, previous, last, usual, limits, [last])
+    counted_ticks_stay_together(before, most, beat, limits)
+    unfold after_gap(shorter, previous, last, beat, limits, [last])
   }
 }
 
@@ -75,7 +75,7 @@ proof fn last_row_grows(
   rows: [List<Nanos?>],
   previous: Nanos,
   next: Nanos,
-  usual: Beat,
+  beat: Beat,
   limits: Limits,
   more: [Nanos?],
   missed: Int,
@@ -83,39 +83,39 @@ proof fn last_row_grows(
 ) {
   require more.last() is some(some(_))
 
-  spec shorter = after_gap(rows, previous, next, usual, limits, more)
+  spec shorter = after_gap(rows, previous, next, beat, limits, more)
   spec row = shorter[shorter.size - 1]
   claim row.last() is some(some(_))
-  claim after_gap(rows, previous, next, usual, limits, more + slots.missed(missed) + [some(last)])
+  claim after_gap(rows, previous, next, beat, limits, more + slots.missed(missed) + [some(last)])
     == shorter[..shorter.size - 1] + [row + slots.missed(missed) + [some(last)]]
 }
 
-spec fn rows_with_run(runs: [Run], next: Run, usual: Beat, limits: Limits) -> List<List<Nanos?>> {
+spec fn rows_with_run(runs: [Run], next: Run, beat: Beat, limits: Limits) -> List<List<Nanos?>> {
   before = all_ticks(runs)
   after_gap(
-    plain_rows(before, usual, limits),
+    plain_rows(before, beat, limits),
     before.last() else 0,
     next.first,
-    usual,
+    beat,
     limits,
     next.slots.row,
   )
 }
 
-proof fn rows_of_next_run(runs: [Run], next: Run, usual: Beat, limits: Limits) {
-  spec rows = rows_with_run(runs, next, usual, limits)
+proof fn rows_of_next_run(runs: [Run], next: Run, beat: Beat, limits: Limits) {
+  spec rows = rows_with_run(runs, next, beat, limits)
 
-  require next.is_counted_by(usual, limits.max_missed),
+  require next.is_counted_by(beat, limits.max_missed),
     end_passes_span_check(rows, next.slots.size, limits)
-  require next.is_counted_by(usual, max_briefly_missed)
+  require next.is_counted_by(beat, max_briefly_missed)
     or end_passes_long_gap_check(rows, next.slots.size, limits)
 
   claim all_ticks(runs + [next]) == all_ticks(runs) + next.ticks()
-  claim plain_rows(all_ticks(runs) + next.ticks(), usual, limits) == rows
+  claim plain_rows(all_ticks(runs) + next.ticks(), beat, limits) == rows
 
-  counted_by_more(next, usual, limits.max_missed, limits.max_missed)
+  counted_by_more(next, beat, limits.max_missed, limits.max_missed)
 
-  counted_ticks_stay_together(all_ticks(runs), next.ticks(), usual, limits)
+  counted_ticks_stay_together(all_ticks(runs), next.ticks(), beat, limits)
 }
 
 proof fn last_run_ends_row(joined: Joined, rows: [List<Nanos?>]) {

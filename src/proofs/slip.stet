@@ -2,7 +2,7 @@ part of slip
 
 spec fn is_tick_at(found: Tick?, row: [Nanos?], slot: Int?) -> Bool {
   tick = found else return slot is none
-  slot is some(beat) and tick.beat == beat and tick.time == time_at(row, beat)
+  slot is some(number) and tick.number == number and tick.time == time_at(row, number)
 }
 
 spec fn is_same_slip(found: Slip?, plain: PlainSlip?) -> Bool {

@@ -4,13 +4,13 @@ pub spec fn with_spell(row: [Nanos?], spell: Spell) -> List<Nanos?> {
   opaque
 
   claim if row.size <= spell.slot {
-    result.size == spell.end() and every i, beat in result {
+    result.size == spell.end() and every i, found in result {
       if i < row.size {
-        beat == row[i]
+        found == row[i]
       } else if i < spell.slot {
-        beat is none
+        found is none
       } else {
-        beat == spell.ticks[i - spell.slot]
+        found == spell.ticks[i - spell.slot]
       }
     }
   }

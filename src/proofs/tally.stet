@@ -141,23 +141,23 @@ proof fn adds_run(
 proof fn known_gaps(part: Run, known: run.Gaps, lengths: Lengths) {
   require part.gaps == known
 
-  spec (gaps, usual, off) = (gaps_in(part.ticks()), known.beat, known.max_off)
-  claim if lengths.longest < usual - off { Tally {}.adds_up(gaps, gap => lengths.include(gap)) }
-  claim if lengths.shortest <= usual - off and usual + off <= lengths.longest < 2 * usual - off {
+  spec (gaps, beat, off) = (gaps_in(part.ticks()), known.beat, known.max_off)
+  claim if lengths.longest < beat - off { Tally {}.adds_up(gaps, gap => lengths.include(gap)) }
+  claim if lengths.shortest <= beat - off and beat + off <= lengths.longest < 2 * beat - off {
     known.one_beat.adds_up(gaps, gap => lengths.include(gap))
   }
 
   prove every gap in gaps {
-    if counting.nearest_beats(gap, usual) == 1 {
-      (gap - usual).abs() <= off
+    if counting.nearest_beats(gap, beat) == 1 {
+      (gap - beat).abs() <= off
     } else {
-      gap >= 2 * usual - off
+      gap >= 2 * beat - off
     }
   }
 
-  if lengths.longest < usual - off {
+  if lengths.longest < beat - off {
     swings_are_pairs(gaps, gap => lengths.include(gap))
-  } else if lengths.shortest <= usual - off and usual + off <= lengths.longest < 2 * usual - off {
-    same_swings(gaps, gap => lengths.include(gap), gap => counting.nearest_beats(gap, usual) == 1)
+  } else if lengths.shortest <= beat - off and beat + off <= lengths.longest < 2 * beat - off {
+    same_swings(gaps, gap => lengths.include(gap), gap => counting.nearest_beats(gap, beat) == 1)
   }
 }

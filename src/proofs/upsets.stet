@@ -46,9 +46,9 @@ proof fn lists_tick(
   since: Nanos,
   max_slip: Duration,
 ) {
-  require times.is_rising(slots.ticks_in(row)), has_listed(before, last, row, tick.beat, max_slip)
-  require row.get(tick.beat) == some(some(tick.time)), slip.is_jolted(row, tick.beat, max_slip)
-  require jolts.size > 0, any b in 0..tick.beat { row[b] == since }
+  require times.is_rising(slots.ticks_in(row)), has_listed(before, last, row, tick.number, max_slip)
+  require row.get(tick.number) == some(some(tick.time)), slip.is_jolted(row, tick.number, max_slip)
+  require jolts.size > 0, any b in 0..tick.number { row[b] == since }
 
   spec (done, open) = (jolts[..jolts.size - 1], jolts[jolts.size - 1])
 
@@ -58,12 +58,12 @@ proof fn lists_tick(
       and before.last() is some(was)
       and before == done + [Upset { ..open, to: was.to }])
 
-  claim has_listed(jolts, tick.beat, row, tick.beat + 1, max_slip)
+  claim has_listed(jolts, tick.number, row, tick.number + 1, max_slip)
 
-  prove every b in 0..tick.beat {
+  prove every b in 0..tick.number {
     if row[b] is some(time) { time < tick.time }
   } by {
-    slots.row_rises(row, b, tick.beat)
+    slots.row_rises(row, b, tick.number)
   }
 }
 
