@@ -65,16 +65,19 @@ pub proof fn no_wait_keeps_all(ticks: [Nanos]) {
 // The gap is the nanoseconds since the last tick kept. A long wait has too many for an Int.
 pub fn is_bounce(gap: Int, wait: Duration) -> Bool { gap < 1000 * i128(wait.micros()) }
 
-pub spec fn is_last_of(last: Nanos, tick: Nanos, bounces: [Nanos], wait: Duration) -> Bool {
-  (last == tick or (bounces.has(last) and 0 < last - tick < 1000 * wait.micros()))
-    and every time in bounces { time <= last or time - tick >= 1000 * wait.micros() }
+// The bounces that were dropped from a log, and the wait that they came within.
+pub data Dropped { times: List<Nanos>, wait: Duration }
+
+pub spec fn is_last_of(last: Nanos, tick: Nanos, too_soon: [Nanos], wait: Duration) -> Bool {
+  (last == tick or (too_soon.has(last) and 0 < last - tick < 1000 * wait.micros()))
+    and every time in too_soon { time <= last or time - tick >= 1000 * wait.micros() }
 }
 
 // Returns the last of a kept tick's bounces, or the tick if it had none.
-pub fn last_of(tick: Nanos, bounces: [Nanos], wait: Duration) -> Nanos {
-  proved require times.is_rising(bounces)
-  claim is_last_of(result, tick, bounces, wait)
+pub fn last_of(tick: Nanos, too_soon: [Nanos], wait: Duration) -> Nanos {
+  proved require times.is_rising(too_soon)
+  claim is_last_of(result, tick, too_soon, wait)
 
-  end = bounces.partition_point(time => is_bounce(time - tick, wait))
-  if bounces[..end].last() is some(last) and last > tick { last } else { tick }
+  end = too_soon.partition_point(time => is_bounce(time - tick, wait))
+  if too_soon[..end].last() is some(last) and last > tick { last } else { tick }
 }

@@ -17,7 +17,7 @@ import ./report
 import ./spans { BadSpan, Span, Spans }
 import ./stop_rule { Limits }
 import ./tick_log { BadLine }
-import ./times { Nanos }
+import ./times
 import ./timing { Timing, Unusable }
 import ./upsets { Upset }
 
@@ -75,9 +75,8 @@ fn run_on_log(path: Path?, options: Options, output: Output) -> u8 {
   }
 
   // The report counts each tick just once.
-  claim before report.text(counted, in_spans, too_soon) {
-    last input.read_log returned whole
-      and counted.ticks + (in_spans else 0) + (too_soon else 0) == whole.ticks().size
+  claim before report.text(counted, removed) {
+    last input.read_log returned whole and counted.ticks + removed.count() == whole.ticks().size
   }
 
   var given = List<Span>()
@@ -93,12 +92,7 @@ fn run_on_log(path: Path?, options: Options, output: Output) -> u8 {
     given.append(more)
   }
 
-  limits = Limits {
-    max_missed: options.max_missed,
-    max_slip: options.max_slip,
-    left_out: Spans.of(given),
-  }
-
+  left_out = if options.leave_out.is_empty() { none } else { some(Spans.of(given)) }
   var log = input.read_log(path) catch e {
     return match e {
       BadLine(line) => complain(1, "line {line.number}: {line.problem.message}")
@@ -107,48 +101,20 @@ fn run_on_log(path: Path?, options: Options, output: Output) -> u8 {
     }
   }
 
-  (left_out, dropped) = remove_ticks(edit log, options, limits.left_out)
+  removed = log.sift(left_out, options.debounce)
+  limits = Limits {
+    max_missed: options.max_missed,
+    max_slip: options.max_slip,
+    left_out: left_out else Spans.empty(),
+  }
+
   timing = Timing.of(log, limits) catch e { return complain(1, explain(e)) }
   match output {
-    :report => io.write_stdout(report.text(timing, left_out, dropped?.size)) catch e {
-      return lost_output(e)
-    }
-    :upsets => {
-      var found = upsets.find(timing, limits)
-      if options.debounce is some(wait) and dropped is some(all) {
-        found = upsets.with_bounces(found, all, wait)
-      }
-
-      print_upsets(found) catch e { return lost_output(e) }
-    }
+    :report => io.write_stdout(report.text(timing, removed)) catch e { return lost_output(e) }
+    :upsets => print_upsets(upsets.list(timing, limits, removed)) catch e { return lost_output(e) }
   }
 
   0
-}
-
-// Returns how many were left out and which were dropped, each only if its option was given.
-fn remove_ticks(
-  edit log: tick_log.Log,
-  options: Options,
-  left_out: Spans,
-) -> (Size?, List<Nanos>?) {
-  spec logged = (old log).ticks()
-  proved require if options.leave_out.is_empty() {
-    every time: Int { not left_out.meet(time, time) }
-  }
-
-  claim log.ticks().size + (result.0 else 0) + (result.1?.size else 0) == logged.size
-  claim if result.1 is some(dropped) { times.is_rising(dropped) }
-  claim if options.debounce is some(wait) { bounces.are_apart(log.ticks(), wait) }
-
-  if options.leave_out.is_empty() and options.debounce is none { return (none, none) }
-
-  wait = options.debounce else 0s
-  removed = log.sift(left_out, wait)
-  proof if wait >= 0s { bounces.kept_are_apart(left_out.outside(logged), wait) }
-  proof bounces.no_wait_keeps_all(left_out.outside(logged))
-  count = options.leave_out.first().map(_ => removed.left_out)
-  (count, if options.debounce is none { none } else { take removed.bounces })
 }
 
 // A noisy log's whole list could take more memory than its ticks do.

@@ -5,11 +5,11 @@ import ./allan { Figure }
 import ./chart { Scale }
 import ./differences { Lag }
 import ./intervals
+import ./tick_log { Removed }
 import ./times
 import ./timing { Timing }
 
-// `left_out` and `bounces` are counts of ticks, if the user asked to remove that kind.
-pub fn text(timing: Timing, left_out: Size?, bounces: Size?) -> Text {
+pub fn text(timing: Timing, removed: Removed) -> Text {
   proved require timing.is_valid()
 
   lags = intervals.lags(timing.beat)
@@ -17,7 +17,7 @@ pub fn text(timing: Timing, left_out: Size?, bounces: Size?) -> Text {
 
   // The intervals after the last figure share one line, instead of each having an empty row.
   shown = if figures.find_last_where(figure => figure is not none) is some(i) { i + 1 } else { 0 }
-  var out = summary(timing, left_out, bounces)
+  var out = summary(timing, removed)
   if shown > 0 {
     out.add("\n{table_of(timing, lags[..shown], figures[..shown])}")
   }
@@ -29,15 +29,17 @@ pub fn text(timing: Timing, left_out: Size?, bounces: Size?) -> Text {
   out
 }
 
-fn summary(timing: Timing, left_out: Size?, bounces: Size?) -> Text {
+fn summary(timing: Timing, removed: Removed) -> Text {
   elapsed = intervals.label(F64(timing.elapsed))
   var out =
     "{timing.ticks.with_noun("tick")} over {elapsed}, one every {times.text(timing.beat)} s.\n"
-  if left_out is some(count) {
+  if removed.left_out is some(count) {
     out.add("Left out {count.with_noun("tick")} on request, as if missed.\n")
   }
 
-  if bounces is some(count) { out.add("Dropped {count.with_noun("bounce")}.\n") }
+  if removed.dropped is some(dropped) {
+    out.add("Dropped {dropped.times.size.with_noun("bounce")}.\n")
+  }
 
   if timing.missed > 0 {
     out.add("Skipped {timing.missed.with_noun("missed tick")}.\n")

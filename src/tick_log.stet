@@ -4,7 +4,7 @@
 // core, and they're then added to a Log in order.
 part proofs/tick_log
 
-import ./bounces
+import ./bounces { Dropped }
 import ./layout { Layout }
 import ./run { Run }
 import ./spans { Spans }
@@ -293,33 +293,52 @@ pub fn Log.add(edit self, take section: Section) {
 // About as many as a piece of a file has.
 const ticks_per_piece = 1 << 15
 
-// How many ticks were left out of a log, and which were dropped.
-pub data Removed { left_out: Size = 0, bounces: List<Nanos> = [] }
+// What was removed from a log. Each kind is none if the user didn't ask for it.
+pub data Removed {
+  left_out: Size? = none,  // how many ticks were in a span
+  dropped: Dropped? = none,
+}
 
-// Removes the ticks that are in a span, and those that come less than `wait` after the last one
+pub spec fn Removed.count(self) -> Int { (@left_out else 0) + (@dropped?.times.size else 0) }
+
+// Removes the ticks that are in a span, and those that come less than `debounce` after the last one
 // kept. The rest are all cut into new pieces, since otherwise the removed ones would still decide
 // how the sums are rounded.
 pub fn Log.sift(
   edit self,
-  left_out: Spans,
-  wait: Duration,
+  spans: Spans?,
+  debounce: Duration?,
   piece_size: Size = ticks_per_piece,
 ) -> Removed {
   spec given = old @runs
-  spec outside = left_out.outside((old self).ticks())
-  claim @ticks() == bounces.kept(outside, wait) and @is_cut_short == old @is_cut_short
-  claim result.left_out == (old self).ticks().size - outside.size
-  claim result.bounces == bounces.dropped(outside, wait)
+  spec logged = (old self).ticks()
+  spec outside = if spans is some(asked) { asked.outside(logged) } else { logged }
+  claim @ticks() == bounces.kept(outside, debounce else 0s) and @is_cut_short == old @is_cut_short
+  claim result.left_out == if spans is none { none } else { some(logged.size - outside.size) }
+  claim result.dropped?.wait == debounce
+  claim if result.dropped is some(all) { all.times == bounces.dropped(outside, all.wait) }
 
-  var runs = List<Run>(), piece = Piece {}, removed = Removed {}, last_kept: Nanos? = none
+  // Each tick is counted just once, and those that are kept are at least `debounce` apart.
+  claim @ticks().size + result.count() == logged.size
+  claim if debounce is some(least) { bounces.are_apart(@ticks(), least) }
+
+  proof bounces.no_wait_keeps_all(outside)
+  if spans is none and debounce is none { return Removed {} }
+
+  (left_out, wait) = (spans else Spans.empty(), debounce else 0s)
+  prove left_out.outside(logged) == outside  // Without this, the proof needs a long search.
+  proof if wait >= 0s { bounces.kept_are_apart(outside, wait) }
+
+  var runs = List<Run>(), piece = Piece {}, last_kept: Nanos? = none
+  var in_spans: Size = 0, too_soon = List<Nanos>()
   for i, next in take @runs.take() {
     spec done = run.all_ticks(given[..i])
     spec kept = bounces.kept(left_out.outside(done), wait)
 
     invariant run.all_ticks(runs) + piece.ticks == kept and last_kept == kept.last()
     invariant is_rising(kept) and (last_kept else -1) <= (done.last() else -1)
-    invariant removed.left_out == done.size - left_out.outside(done).size
-    invariant removed.bounces == bounces.dropped(left_out.outside(done), wait)
+    invariant in_spans == done.size - left_out.outside(done).size
+    invariant too_soon == bounces.dropped(left_out.outside(done), wait)
 
     proof run.next_run(given, i)
     ticks = next.slots.ticks()
@@ -329,18 +348,18 @@ pub fn Log.sift(
 
       invariant run.all_ticks(runs) + piece.ticks == so_far and last_kept == so_far.last()
       invariant is_rising(so_far) and (last_kept else -1) <= (seen.last() else -1)
-      invariant removed.left_out == seen.size - left_out.outside(seen).size
-      invariant removed.bounces == bounces.dropped(left_out.outside(seen), wait)
+      invariant in_spans == seen.size - left_out.outside(seen).size
+      invariant too_soon == bounces.dropped(left_out.outside(seen), wait)
 
       prove (seen.last() else -1) < tick
       if left_out.touch(tick, tick) {
-        removed.left_out += 1
+        in_spans += 1
         continue
       }
 
       // The first test only saves time, when there are just spans to leave out.
       if wait > 0s and last_kept is some(last) and bounces.is_bounce(tick - last, wait) {
-        removed.bounces.push(tick)
+        too_soon.push(tick)
         continue
       }
 
@@ -352,7 +371,10 @@ pub fn Log.sift(
 
   piece.move_into(edit runs)
   @runs = runs
-  removed
+  Removed {
+    left_out: if spans is none { none } else { in_spans },
+    dropped: if debounce is none { none } else { Dropped { times: too_soon, wait } },
+  }
 }
 
 // A guess at the beat could take twice the memory, and a run with a span in it is counted again.

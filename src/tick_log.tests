@@ -126,8 +126,12 @@ test "just the ticks in a span are left out, its ends included" (pairs: List<(u8
   ticks = List.filled_by(80, i => 3 * i + 9)
   kept = ticks.filter(tick => not given.any(span => span.from <= tick <= span.to))
   var log = logs.of(ticks, 30)
-  expect log.sift(Spans.of(given), 0s, each(1, 7, 100))
-    == Removed { left_out: ticks.size - kept.size }
+  debounce = each(none, some(0s))
+  expect log.sift(Spans.of(given), debounce, each(1, 7, 100)) == Removed {
+    left_out: ticks.size - kept.size,
+    dropped: debounce.map(wait => Dropped { times: [], wait }),
+  }
+
   expect logs.ticks(log) == kept
 }
 
@@ -163,6 +167,6 @@ test "bounces are dropped from the ticks outside the spans, wherever the log is 
     .map(tick => tick)
   var log = logs.of(ticks, each(1, 5))
   expect log.sift(Spans.of(given), micros * 1us, each(1, 3, 100))
-    == Removed { left_out: given.size, bounces: dropped }
+    == Removed { left_out: given.size, dropped: Dropped { times: dropped, wait: micros * 1us } }
   expect logs.ticks(log) == kept
 }

@@ -11,7 +11,7 @@ import ./slots
 import ./spans { Spans }
 import ./stop_rule { Limits }
 import ./stretches { Stretch }
-import ./tick_log { Log }
+import ./tick_log { Log, Removed }
 import ./times { Nanos }
 import ./timing { Timing }
 
@@ -55,7 +55,17 @@ spec fn Upset.ends_jolted(self, row: [Nanos?], max_slip: Duration) -> Bool {
 }
 
 // The limits are those that the timing was made by.
-pub fn find(counted: Timing, limits: Limits) -> List<Upset> {
+pub fn list(counted: Timing, limits: Limits, removed: Removed) -> List<Upset> {
+  proved require counted.is_valid()
+  proved require if removed.dropped is some(all) { times.is_rising(all.times) }
+
+  found = find(counted, limits)
+  dropped = removed.dropped else return found
+  with_bounces(found, dropped.times, dropped.wait)
+}
+
+// Each of these jolts ends at its last jolted tick.
+fn find(counted: Timing, limits: Limits) -> List<Upset> {
   spec rows = counted.rows()
   proved require counted.is_valid()
 
@@ -157,7 +167,7 @@ spec fn Upset.extends(self, was: Upset, dropped: [Nanos], wait: Duration) -> Boo
 
 // Ends each jolt at its last tick's last bounce. Otherwise leaving it out would keep that as a
 // tick.
-pub fn with_bounces(take found: List<Upset>, dropped: [Nanos], wait: Duration) -> List<Upset> {
+fn with_bounces(take found: List<Upset>, dropped: [Nanos], wait: Duration) -> List<Upset> {
   spec given = old found
   proved require times.is_rising(dropped)
   claim result.size == given.size
