@@ -16,7 +16,7 @@ import ./invent
 import ./report
 import ./spans { BadSpan, Span, Spans }
 import ./stop_rule { Limits }
-import ./tick_log { BadLine }
+import ./tick_log { BadLine, Log, Removed }
 import ./times
 import ./timing { Timing, Unusable }
 import ./upsets { Upset }
@@ -51,17 +51,6 @@ Options is cli.Cli {
   debounce as "--debounce TIME"
 }
 
-fn explain(problem: Unusable) -> Text {
-  match problem {
-    :too_few_ticks => "a log needs at least three ticks, each on a line with an ending"
-    :stray_tick(at, gap, beat) => "the tick at {times.text(at)} comes only {times.text(gap)} s "
-      + "after the one before it, where the usual gap is {times.text(beat)} s"
-  }
-}
-
-// A Reader can read a pipe too.
-fn read_spans(path: Path) -> List<Span> { spans.parse(io.reader(path).read_all()) }
-
 type Output = report | upsets
 
 fn run_on_log(path: Path?, options: Options, output: Output) -> u8 {
@@ -79,28 +68,20 @@ fn run_on_log(path: Path?, options: Options, output: Output) -> u8 {
     last input.read_log returned whole and counted.ticks + removed.count() == whole.ticks().size
   }
 
-  var given = List<Span>()
-  for file in options.leave_out {
-    more = read_spans(file.path()) catch e {
-      return match e {
-        BadSpan(bad) =>
-          complain(2, "\"{file.text()}\": line {bad.line_number}: {bad.problem.message}")
-        io.Error(error) => complain(2, "{error}")
-      }
-    }
+  analysis = analyze(path, options) catch e { return complain(e.exit_code, e.message) }
+  print(analysis, output) catch e { return lost_output(e) }
+  0
+}
 
-    given.append(more)
-  }
+// All that a report or a list of upsets is made from.
+data Analysis { timing: Timing, limits: Limits, removed: Removed }
 
-  left_out = if options.leave_out.is_empty() { none } else { some(Spans.of(given)) }
-  var log = input.read_log(path) catch e {
-    return match e {
-      BadLine(line) => complain(1, "line {line.number}: {line.problem.message}")
-      streams.LineTooLong(line) => complain(1, "line {line.number} is too long")
-      io.Error(error) => complain(2, "{error}")
-    }
-  }
+// Why nothing can be printed. Each step of `analyze` words its own.
+data Refusal { exit_code: u8, message: Text }
 
+fn analyze(path: Path?, options: Options) -> Analysis {
+  left_out = read_spans(options.leave_out)
+  var log = read_log(path)
   removed = log.sift(left_out, options.debounce)
   limits = Limits {
     max_missed: options.max_missed,
@@ -108,13 +89,64 @@ fn run_on_log(path: Path?, options: Options, output: Output) -> u8 {
     left_out: left_out else Spans.empty(),
   }
 
-  timing = Timing.of(log, limits) catch e { return complain(1, explain(e)) }
-  match output {
-    :report => io.write_stdout(report.text(timing, removed)) catch e { return lost_output(e) }
-    :upsets => print_upsets(upsets.list(timing, limits, removed)) catch e { return lost_output(e) }
+  timing = Timing.of(log, limits) catch e { fail Refusal { exit_code: 1, message: explain(e) } }
+  Analysis { timing, limits, removed }
+}
+
+// Returns none if there are no files.
+fn read_spans(files: [cli.File]) -> Spans? {
+  if files.is_empty() { return none }
+
+  var given = List<Span>()
+  for file in files {
+    // A Reader can read a pipe too.
+    more = spans.parse(io.reader(file.path()).read_all()) catch e {
+      message = match e {
+        BadSpan(bad) => "\"{file.text()}\": line {bad.line_number}: {bad.problem.message}"
+        io.Error(error) => "{error}"
+      }
+
+      fail Refusal { exit_code: 2, message }
+    }
+
+    given.append(more)
   }
 
-  0
+  Spans.of(given)
+}
+
+fn read_log(path: Path?) -> Log {
+  input.read_log(path) catch e {
+    fail match e {
+      BadLine(line) => Refusal {
+        exit_code: 1,
+        message: "line {line.number}: {line.problem.message}",
+      }
+      streams.LineTooLong(line) => Refusal {
+        exit_code: 1,
+        message: "line {line.number} is too long",
+      }
+      io.Error(error) => Refusal { exit_code: 2, message: "{error}" }
+    }
+  }
+}
+
+fn explain(problem: Unusable) -> Text {
+  match problem {
+    :too_few_ticks => "a log needs at least three ticks, each on a line with an ending"
+    :stray_tick(at, gap, beat) => "the tick at {times.text(at)} comes only {times.text(gap)} s "
+      + "after the one before it, where the usual gap is {times.text(beat)} s"
+  }
+}
+
+fn print(analysis: Analysis, output: Output) {
+  proved require analysis.timing.is_valid()
+  proved require if analysis.removed.dropped is some(all) { times.is_rising(all.times) }
+
+  match output {
+    :report => io.write_stdout(report.text(analysis.timing, analysis.removed))
+    :upsets => print_upsets(upsets.list(analysis.timing, analysis.limits, analysis.removed))
+  }
 }
 
 // A noisy log's whole list could take more memory than its ticks do.
