@@ -148,6 +148,7 @@ pub fn uncounted(ticks: [Nanos], zeros: Zeros) -> Run {
   }
 }
 
+// Takes ticks up to the first gap that can't be counted, a spell at a time.
 fn first_run(ticks: [Nanos], zeros: Zeros, beat: Beat, max_missed: MaxMissed) -> Run {
   require not ticks.is_empty()
   proved require is_rising(ticks) and times.all_end_in_zeros(ticks, zeros)
@@ -156,9 +157,11 @@ fn first_run(ticks: [Nanos], zeros: Zeros, beat: Beat, max_missed: MaxMissed) ->
 
   // If max_off began at 0, a smooth drift could make every gap irregular, which is slower.
   var gaps = Gaps { beat, max_off: beat / 1024 }, spells = List<Spell>()
+
+  // The open spell is `ticks[start..end]`, and its first tick goes in `slot`.
   var start: Size = 0, slot: Size = 0, end: Size = 1
   proof first_tick(ticks, beat)
-  while end < ticks.size {
+  loop {
     invariant start < end <= ticks.size
       and gaps.beat == beat
       and 1 <= gaps.max_beats <= max_missed + 1
@@ -182,34 +185,38 @@ fn first_run(ticks: [Nanos], zeros: Zeros, beat: Beat, max_missed: MaxMissed) ->
     )
     proof tallies_regular(gaps.one_beat, ticks, beat, start, end, end + regular)
     end += regular
-    if end == ticks.size { break }
-    gap = ticks[end] - ticks[end - 1]
-    :counted(beats, late_by) = counting.measure(gap, beat, max_missed) else break
-    proof bounds_grow(ticks, end, beat, gaps.max_beats, gaps.max_off, beats, late_by)
-    gaps.max_beats = max(gaps.max_beats, beats)
-    gaps.max_off = max(gaps.max_off, late_by.abs())
-    if beats > 1 {
-      spell = Spell { slot, ticks: ticks[start..end] }
-      proof gap_ends_spell(ticks, beat, spells, spell, start, end)
-      spec before = gaps.one_beat
-      gaps.one_beat.add_all(spell.ticks)
-      proof tallies_spell(before, gaps.one_beat, ticks, beat, start, end)
-      spells.push(spell)
-      slot += end - start + beats - 1
-      start = end
-    } else {
-      proof gap_extends_spell(ticks, beat, spells, slot, start, end)
+
+    // The next gap has so many beats, or the run ends here.
+    var beats: Int? = none
+    if end < ticks.size
+        and counting.measure(ticks[end] - ticks[end - 1], beat, max_missed)
+          is :counted(count, late_by) {
+      proof bounds_grow(ticks, end, beat, gaps.max_beats, gaps.max_off, count, late_by)
+      gaps.max_beats = max(gaps.max_beats, count)
+      gaps.max_off = max(gaps.max_off, late_by.abs())
+      beats = count
     }
 
+    if beats == 1 {
+      proof gap_extends_spell(ticks, beat, spells, slot, start, end)
+      end += 1
+      continue
+    }
+
+    spell = Spell { slot, ticks: ticks[start..end] }
+    proof closes_spell(ticks, beat, spells, spell, start, end)
+    proof if beats is not none { gap_ends_spell(ticks, beat, spells, spell, start, end) }
+    spec before = gaps.one_beat
+    gaps.one_beat.add_all(spell.ticks)
+    proof tallies_spell(before, gaps.one_beat, ticks, beat, start, end)
+    spells.push(spell)
+
+    missed = (beats else break) - 1
+    slot += spell.ticks.size + missed
+    start = end
     end += 1
   }
 
-  spell = Spell { slot, ticks: ticks[start..end] }
-  proof last_spell(ticks, beat, spells, spell, start, end)
-  spec before = gaps.one_beat
-  gaps.one_beat.add_all(spell.ticks)
-  proof tallies_spell(before, gaps.one_beat, ticks, beat, start, end)
-  spells.push(spell)
   proof placing_keeps_ticks(ticks[..end], beat)
   prove gaps.describe(gaps_in(ticks[..end])) by {
     unfold are_bounded(ticks, end, beat, gaps.max_beats, gaps.max_off)

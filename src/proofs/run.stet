@@ -97,7 +97,7 @@ proof fn gap_extends_spell(
   times.next_gap(ticks, end)
 }
 
-proof fn last_spell(
+proof fn closes_spell(
   ticks: [Nanos],
   beat: Beat,
   spells: [Spell],
@@ -128,7 +128,7 @@ proof fn gap_ends_spell(
 
   claim are_spells_of(ticks[..end + 1], beat, spells + [spell], spell.end() + beats - 1, end)
 
-  last_spell(ticks, beat, spells, spell, start, end)
+  closes_spell(ticks, beat, spells, spell, start, end)
   times.next_gap(ticks, end)
 }
 
