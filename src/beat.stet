@@ -87,6 +87,8 @@ pub fn find_beat(runs: [Run]) -> Beat {
   loop {
     invariant has_middle(gaps, low, high)
 
+    // It takes a limit on each side to close in on the middle gap, and the likely ones come in such
+    // pairs. So the test below, which costs two passes itself, waits until two have been tried.
     for _ in 0..2 {
       invariant has_middle(gaps, low, high)
 
@@ -95,6 +97,8 @@ pub fn find_beat(runs: [Run]) -> Beat {
       if reaches_middle(runs, gap_count, limit) { high = limit } else { low = limit + 1 }
     }
 
+    // Some lengths are single wherever the middle gap is, and others only may be. No doubt is left
+    // if no gap has one of those.
     (lowest, highest) = (single_lengths(low), single_lengths(high))
     surely = Lengths { shortest: highest.shortest, longest: lowest.longest }
     perhaps = Lengths { shortest: lowest.shortest, longest: highest.longest }
@@ -153,7 +157,7 @@ fn likely_bounds(runs: [Run]) -> List<Int> {
 }
 
 // The sample is random, since even steps could fall in time with a sensor that misses every nth
-// tick.
+// tick. That would give the same beat, but after more passes.
 fn sampled_gaps(runs: [Run]) -> List<Int> {
   var ends = List<Size>()
   for next in runs { ends.push((ends.last() else 0) + next.tick_count) }

@@ -17,8 +17,8 @@ test "short gaps that never come twice in a row aren't the beat" {
   expect beat_of(ticks_with([1000, 2000], each(2, 3, 5001))) == 2000
 }
 
-test "a sensor that misses ticks in a pattern doesn't fool the sample" {
-  expect beat_of(ticks_with([2000, 1000, 1000, 1000], 4 * sample_size)) == 1000
+test "a sensor that misses ticks in a pattern doesn't change the beat" {
+  expect beat_of(ticks_with([2000, 1000, 1000, 1000], 4004)) == 1000
 }
 
 test "a long log's beat is found if just over half of its gaps are single beats" {
@@ -30,12 +30,12 @@ test "a clock that's out of beat gets the mean of its tick and its tock" {
   expect beat_of(ticks_with([850, 1150], each(2, 5000))) == 1000
 }
 
-test "so does one that's more than a fifth of a beat out" {
+test "a clock that's more than a fifth of a beat out gets its real beat" {
   expect beat_of(ticks_with([790, 1210], each(2, 1000, 5000))) == 1000
 }
 
 // Its tocks and its double gaps are within reach of each other, and together they're a majority.
-test "so does one that misses many ticks as well" {
+test "a clock that's far out of beat gets its real beat, though many ticks were missed" {
   pattern = [780, 1220, 2000, 780, 1220, 2000, 2000]
   expect beat_of(ticks_with(pattern, 700 * each(1..10))) == 1000
 }

@@ -262,8 +262,6 @@ pub simd fn Packed.unpack(self, slot: Size, edit out: [Int]) {
       // kept.
       invariant @is_guess(guess, slot, i) and slots.has_times(out[..i], @row, slot)
 
-      invariant @is_guess(guess, slot, i) and slots.has_times(out[..i], @row, slot)
-
       bits = i32(high[i]) << low_bits | i32(low[i] >> 1)
       off_by = ((bits -% i32.wrap(guess)) <<% (16 - low_bits)) >> (16 - low_bits)
       proof guess_is_close(self, guess, slot, i)

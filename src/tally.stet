@@ -97,13 +97,19 @@ fn last_gap(runs: [Run]) -> Int? {
   part.last - (try runs.get(runs.size - 2)).last
 }
 
+// Most runs need no pass over their gaps. A counted one knows that each gap is within `off` of a
+// whole number of the beat that it was counted by, and has a tally of those that are one beat.
 fn Tally.within(part: Run, lengths: Lengths) -> Tally {
   claim result.adds_up(gaps_in(part.ticks()), gap => lengths.include(gap))
 
   if part.gaps is some(known) {
     proof known_gaps(part, known, lengths)
     (beat, off) = (i128(known.beat), known.max_off)
+
+    // No gap is shorter than `beat - off`, so these lengths take none.
     if lengths.longest < beat - off { return Tally {} }
+
+    // These take every gap of one beat and no other, since the rest are at least `2 * beat - off`.
     if lengths.shortest <= beat - off and beat + off <= lengths.longest < 2 * beat - off {
       return known.one_beat
     }
