@@ -12,6 +12,27 @@ fn refusal(exit_code: u8, message: Str) -> CommandResult {
   CommandResult { exit_code, stderr: "pendulum: {message}\n" }
 }
 
+fn not_a_time(line: Int) -> CommandResult {
+  refusal(1, "line {line}: expected a time in seconds, such as 12.345, from 0 to 9000000000")
+}
+
+fn not_later(line: Int) -> CommandResult {
+  refusal(1, "line {line}: this tick isn't later than the one before it")
+}
+
+fn too_few_ticks() -> CommandResult {
+  refusal(1, "a log needs at least three ticks, each on a line with an ending")
+}
+
+fn stray_tick(at: Str, gap: Str, beat: Str) -> CommandResult {
+  refusal(
+    1,
+    "the tick at {at} comes only {gap} s after the one before it, where the usual gap is {beat} s",
+  )
+}
+
+fn missing_file(name: Str) -> CommandResult { refusal(2, "\"{name}\": no such file or folder") }
+
 test "a log is read from a file or from standard input" with scenarios {
   // Each second difference at one tick is 2 ms, and 0.002 / sqrt(2) is 1.414e-03.
   stdout = """
@@ -56,20 +77,24 @@ fn ticks_from(first: Int, count: Size, fraction: Str = "") -> Text {
   List.filled_by(count, i => "{first + i}{fraction}\n").join("")
 }
 
-// The report on a short log of a perfect clock.
-fn steady_report(summary: [Str], samples: [Int; 3]) -> CommandResult {
-  counts = samples.map(count => "{count}".pad_start(7))
-  stdout = """
-    {summary.join("\n")}
+const first_intervals_in_seconds = [1, 2, 4, 6, 10, 14, 20, 30, 60, 120, 180, 300, 600]
 
-    interval  ticks  samples  deviation     s/day
-         1 s      1  {counts[0]}  0.000e+00  0.000000
-         2 s      2  {counts[1]}  0.000e+00  0.000000
-         4 s      4  {counts[2]}  0.000e+00  0.000000
+fn interval_of(row: Size) -> Text {
+  seconds = first_intervals_in_seconds[row]
+  if seconds < 60 { "{seconds} s" } else { "{seconds / 60} min" }
+}
 
-    The log has too few ticks for intervals of 6 s or more.
+// The report on a perfect clock that ticks every second. It has a row for each count of samples.
+fn steady_report(summary: [Str], samples: [Int]) -> CommandResult {
+  var stdout = "{summary.join("\n")}\n\ninterval  ticks  samples  deviation     s/day\n"
+  for row, count in samples {
+    stdout.add(interval_of(row).pad_start(8))
+    stdout.add("{first_intervals_in_seconds[row]}".pad_start(7))
+    stdout.add("{count}".pad_start(9))
+    stdout.add("  0.000e+00  0.000000\n")
+  }
 
-    """
+  stdout.add("\nThe log has too few ticks for intervals of {interval_of(samples.size)} or more.\n")
   CommandResult { stdout }
 }
 
@@ -145,35 +170,20 @@ test "--max-slip has to be a time, from zero up" with scenarios {
 
 test "a log that can't be used gets no report" with scenarios {
   with_tool(() => {
-    expect run_command("report", input: "1\n2\ntick\n4\n")
-      == refusal(1, "line 3: expected a time in seconds, such as 12.345, from 0 to 9000000000")
-    expect run_command("report", input: "1\n3\n2\n4\n")
-      == refusal(1, "line 3: this tick isn't later than the one before it")
-    expect run_command("report", input: "1\n2\n3\n4\n4.02\n5.02\n") == refusal(
-      1,
-      "the tick at 4.02 comes only 0.02 s after the one before it, where the usual gap is 1 s",
-    )
-    expect run_command("report", input: each("", "1\n2\n", "1\n2\n3"))
-      == refusal(1, "a log needs at least three ticks, each on a line with an ending")
+    expect run_command("report", input: "1\n2\ntick\n4\n") == not_a_time(3)
+    expect run_command("report", input: "1\n3\n2\n4\n") == not_later(3)
+    expect run_command("report", input: "1\n2\n3\n4\n4.02\n5.02\n")
+      == stray_tick(at: "4.02", gap: "0.02", beat: "1")
+    expect run_command("report", input: each("", "1\n2\n", "1\n2\n3")) == too_few_ticks()
   })
 }
 
 test "a log may begin with a byte-order mark" with scenarios {
-  stdout = """
-    6 ticks over 5 s, one every 1 s.
-
-    interval  ticks  samples  deviation     s/day
-         1 s      1        4  0.000e+00  0.000000
-         2 s      2        2  0.000e+00  0.000000
-
-    The log has too few ticks for intervals of 4 s or more.
-
-    """
+  expected = steady_report(["6 ticks over 5 s, one every 1 s."], [4, 2])
   with_tool(() => {
     scenarios.write_file("ticks.log", "\u{feff}# hall clock\r\n0\r\n1\r\n2\r\n3\r\n4\r\n5\r\n")
-    expect run_command("report ticks.log") == CommandResult { stdout }
-    expect run_command("report", input: "\u{feff}0\n1\n\u{feff}2\n3\n")
-      == refusal(1, "line 3: expected a time in seconds, such as 12.345, from 0 to 9000000000")
+    expect run_command("report ticks.log") == expected
+    expect run_command("report", input: "\u{feff}0\n1\n\u{feff}2\n3\n") == not_a_time(3)
   })
 }
 
@@ -223,33 +233,15 @@ test "so a long pause isn't a stop, even in a short log that's far out of beat" 
 }
 
 test "one brief stop doesn't change the beat, though 40% of the ticks were missed" with scenarios {
-  stdout = """
-    2,108 ticks over 1 h, one every 1 s.
-    Skipped 1,491 missed ticks.
-    Lost count of the ticks at 1 gap, which no sample crosses.
-
-    interval  ticks  samples  deviation     s/day
-         1 s      1      735  0.000e+00  0.000000
-         2 s      2      712  0.000e+00  0.000000
-         4 s      4      729  0.000e+00  0.000000
-         6 s      6      685  0.000e+00  0.000000
-        10 s     10      690  0.000e+00  0.000000
-        14 s     14      741  0.000e+00  0.000000
-        20 s     20      712  0.000e+00  0.000000
-        30 s     30      703  0.000e+00  0.000000
-       1 min     60      679  0.000e+00  0.000000
-       2 min    120      672  0.000e+00  0.000000
-       3 min    180      588  0.000e+00  0.000000
-       5 min    300      474  0.000e+00  0.000000
-
-    The log has too few ticks for intervals of 10 min or more.
-
-    """
+  expected = steady_report(
+    ["2,108 ticks over 1 h, one every 1 s.", "Skipped 1,491 missed ticks.", one_stop],
+    [735, 712, 729, 685, 690, 741, 712, 703, 679, 672, 588, 474],
+  )
   with_tool(() => {
     log = run_command("invent --ticks 3600 --miss 0.4 --seed 98 --jitter 0s --gain 0 --drift 0")
     (before, after) = (log.stdout.lines()[..1000], log.stdout.lines()[1000..])
     input = "{before.join("\n")}\n{after.join("\n").replace(".0", ".5")}\n"
-    expect run_command("report", input: input) == CommandResult { stdout }
+    expect run_command("report", input: input) == expected
   })
 }
 
@@ -263,7 +255,7 @@ test "an impossible clock gets no log" with scenarios {
 
 test "a wrong command line, or a missing file" with scenarios {
   with_tool(() => {
-    expect run_command("report x") == refusal(2, "\"x\": no such file or folder")
+    expect run_command("report x") == missing_file("x")
     expect run_command(each("", "report a b", "report --max-missed -1")).exit_code == 2
     expect run_command("--help").stdout.contains("usage")
   })
@@ -294,26 +286,20 @@ fn upset_log() -> Text {
 }
 
 test "a bad reading that's left out costs a few samples, and a knock is a stop" with scenarios {
-  stdout = """
-    37 ticks over 44.9 s, one every 1 s.
-    Left out 9 ticks on request, as if missed.
-    Skipped 1 missed tick.
-    Lost count of the ticks at 1 gap, which no sample crosses.
-
-    interval  ticks  samples  deviation     s/day
-         1 s      1       31  0.000e+00  0.000000
-         2 s      2       27  0.000e+00  0.000000
-         4 s      4       19  0.000e+00  0.000000
-         6 s      6       12  0.000e+00  0.000000
-
-    The log has too few ticks for intervals of 10 s or more.
-
-    """
+  expected = steady_report(
+    [
+      "37 ticks over 44.9 s, one every 1 s.",
+      "Left out 9 ticks on request, as if missed.",
+      "Skipped 1 missed tick.",
+      one_stop,
+    ],
+    [31, 27, 19, 12],
+  )
   file = "# my notes\n26 32.9 jolt, 0.1 s early\n\n10.2\t10.2 a moth\n27 28\n900 901"
   with_tool(() => {
     scenarios.write_file("ticks.log", upset_log())
     scenarios.write_file("spans.txt", file)
-    expect run_command("report --leave-out spans.txt ticks.log") == CommandResult { stdout }
+    expect run_command("report --leave-out spans.txt ticks.log") == expected
   })
 }
 
@@ -359,28 +345,21 @@ test "a bad or missing file of spans outranks a damaged log" with scenarios {
 }
 
 test "the spans of two files are both left out, and a tick in both counts once" with scenarios {
-  stdout = """
-    36 ticks over 44.1 s, one every 1 s.
-    Left out 9 ticks on request, as if missed.
-    Skipped 1 missed tick.
-    Lost count of the ticks at 1 gap, which no sample crosses.
-
-    interval  ticks  samples  deviation     s/day
-         1 s      1       30  0.000e+00  0.000000
-         2 s      2       26  0.000e+00  0.000000
-         4 s      4       18  0.000e+00  0.000000
-         6 s      6       12  0.000e+00  0.000000
-
-    The log has too few ticks for intervals of 10 s or more.
-
-    """
+  expected = steady_report(
+    [
+      "36 ticks over 44.1 s, one every 1 s.",
+      "Left out 9 ticks on request, as if missed.",
+      "Skipped 1 missed tick.",
+      one_stop,
+    ],
+    [30, 26, 18, 12],
+  )
   log = ticks_from(0, 10) + "10.2\n" + ticks_from(11, 19) + ticks_from(30, 15, ".1")
   with_tool(() => {
     scenarios.write_file("ticks.log", log)
     scenarios.write_file("upsets.txt", "26 33.1 jolt, 0.1 s late\n")
     scenarios.write_file("diary.txt", "# diary\n9.5 10.5 a moth\n32 33.5 wound it\n")
-    expect run_command("report --leave-out upsets.txt --leave-out diary.txt ticks.log")
-      == CommandResult { stdout }
+    expect run_command("report --leave-out upsets.txt --leave-out diary.txt ticks.log") == expected
   })
 }
 
@@ -434,12 +413,9 @@ test "a span excuses no bad line, and three ticks have to be left" with scenario
   command = "{each("report", "upsets")} --leave-out spans.txt"
   with_tool(() => {
     scenarios.write_file("spans.txt", "2.5 4.5\n")
-    expect run_command(command, input: "0\n1\n2\n3\n3\n4\n5\n6\n7\n")
-      == refusal(1, "line 5: this tick isn't later than the one before it")
-    expect run_command(command, input: "0\n1\n2\n3\nmoth\n4\n5\n")
-      == refusal(1, "line 5: expected a time in seconds, such as 12.345, from 0 to 9000000000")
-    expect run_command(command, input: each("2\n3\n4\n5\n", "3\n3.5\n4\n"))
-      == refusal(1, "a log needs at least three ticks, each on a line with an ending")
+    expect run_command(command, input: "0\n1\n2\n3\n3\n4\n5\n6\n7\n") == not_later(5)
+    expect run_command(command, input: "0\n1\n2\n3\nmoth\n4\n5\n") == not_a_time(5)
+    expect run_command(command, input: each("2\n3\n4\n5\n", "3\n3.5\n4\n")) == too_few_ticks()
   })
 }
 
@@ -607,11 +583,8 @@ test "a tick that comes exactly TIME after the last isn't a bounce" with scenari
 test "a bounce doesn't extend the wait" with scenarios {
   input = ticks_from(0, 6) + "5.03\n5.06\n" + ticks_from(6, 4)
   with_tool(() => {
-    expect run_command("{each("report", "upsets")} --debounce 50ms", input: input) == refusal(
-      1,
-      "the tick at 5.06 comes only 0.06 s after the one before it, "
-        + "where the usual gap is 0.995714286 s",
-    )
+    expect run_command("{each("report", "upsets")} --debounce 50ms", input: input)
+      == stray_tick(at: "5.06", gap: "0.06", beat: "0.995714286")
   })
 }
 
@@ -628,25 +601,19 @@ test "upsets goes by the ticks kept, and doesn't mention bounces" with scenarios
 }
 
 test "the bounces are counted after the ticks that were left out" with scenarios {
-  stdout = """
-    13 ticks over 13 s, one every 1 s.
-    Left out 1 tick on request, as if missed.
-    Dropped 0 bounces.
-    Skipped 1 missed tick.
-
-    interval  ticks  samples  deviation     s/day
-         1 s      1        9  0.000e+00  0.000000
-         2 s      2        7  0.000e+00  0.000000
-         4 s      4        4  0.000e+00  0.000000
-
-    The log has too few ticks for intervals of 6 s or more.
-
-    """
+  expected = steady_report(
+    [
+      "13 ticks over 13 s, one every 1 s.",
+      "Left out 1 tick on request, as if missed.",
+      "Dropped 0 bounces.",
+      "Skipped 1 missed tick.",
+    ],
+    [9, 7, 4],
+  )
   input = ticks_from(0, 8) + "8.2\n" + ticks_from(9, 5)
   with_tool(() => {
     scenarios.write_file("spans.txt", "7.5 8.5 a moth\n")
-    expect run_command("report --debounce 0s --leave-out spans.txt", input: input)
-      == CommandResult { stdout }
+    expect run_command("report --debounce 0s --leave-out spans.txt", input: input) == expected
   })
 }
 
@@ -717,12 +684,12 @@ test "a TIME longer than the beat drops real ticks" with scenarios {
 
 test "--debounce excuses no bad line, and three ticks have to be kept" with scenarios {
   command = "{each("report", "upsets")} --debounce"
-  too_few = refusal(1, "a log needs at least three ticks, each on a line with an ending")
   with_tool(() => {
     expect run_command("{command} 20ms", input: "0\n1\n{each("2", "2.01")}\n2\n3\n4\n")
-      == refusal(1, "line 4: this tick isn't later than the one before it")
-    expect run_command("{command} 20ms", input: each("", "0\n0.01\n1\n1.01\n")) == too_few
-    expect run_command("{command} 300000000h", input: "0\n4500000000\n9000000000\n") == too_few
+      == not_later(4)
+    expect run_command("{command} 20ms", input: each("", "0\n0.01\n1\n1.01\n")) == too_few_ticks()
+    expect run_command("{command} 300000000h", input: "0\n4500000000\n9000000000\n")
+      == too_few_ticks()
   })
 }
 
