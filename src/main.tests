@@ -110,7 +110,7 @@ test "a short stop that ends near the beat isn't taken for missed ticks" with sc
   })
 }
 
-test "unless --max-slip allows it" with scenarios {
+test "a short stop that slips no more than --max-slip is taken for missed ticks" with scenarios {
   input = ticks_from(0, 12) + ticks_from(42, 12, ".1")
   with_tool(() => {
     expect run_command("report --max-slip {each("100ms", "300000000h")}", input: input)
@@ -131,7 +131,8 @@ test "a gap of 11 missed ticks may slip 10 ms by default" with scenarios {
   })
 }
 
-test "but no more, though a gap of 10 may" with scenarios {
+test "a gap of 11 missed ticks may not slip more than 10 ms, though a gap of 10 may"
+    with scenarios {
   input = ticks_from(0, 14) + ticks_from(24, 6, ".989999999") + ticks_from(41, 6, ".089999999")
   with_tool(() => {
     expect run_command("report", input: input) == steady_report(
@@ -161,10 +162,12 @@ test "being out of beat isn't a slip" with scenarios {
   })
 }
 
-test "--max-slip has to be a time, from zero up" with scenarios {
+test "--max-slip and --debounce each have to be a time, from zero up" with scenarios {
+  command = "{each("report", "upsets")}{each(" small.log", "")}"
+  (option, value) = (each("--max-slip", "--debounce"), each(" soon", "=-1us", " 5", "=", ""))
   with_tool(() => {
-    result = run_command("report small.log --max-slip{each(" soon", "=-1us", " 5", "=", "")}")
-    expect result.exit_code == 2 and result.stdout.is_empty() and result.stderr.contains("max-slip")
+    result = run_command("{command} {option}{value}", input: small_log)
+    expect result.exit_code == 2 and result.stdout.is_empty() and result.stderr.contains(option)
   })
 }
 
@@ -204,7 +207,8 @@ test "a clock that's out of beat shows it only at one tick" with scenarios {
   })
 }
 
-test "and gets its real beat, though its logger pauses regularly" with scenarios {
+test "a clock that's out of beat gets its real beat, though its logger pauses regularly"
+    with scenarios {
   stdout = """
     40 ticks over 1.65 min, one every 1 s.
     Skipped 60 missed ticks.
@@ -224,7 +228,7 @@ test "and gets its real beat, though its logger pauses regularly" with scenarios
   })
 }
 
-test "so a long pause isn't a stop, even in a short log that's far out of beat" with scenarios {
+test "a long pause isn't a stop, even in a short log that's far out of beat" with scenarios {
   numbers = List.filled_by(50, i => i).filter(i => i % 40 < 10)
   input = numbers.map(i => "{i}.{i % 2 * 2}\n").join("")
   with_tool(() => {
@@ -253,7 +257,8 @@ test "an impossible clock gets no log" with scenarios {
   })
 }
 
-test "a wrong command line, or a missing file" with scenarios {
+test "a wrong command line or a missing log exits with 2, and --help shows the usage"
+    with scenarios {
   with_tool(() => {
     expect run_command("report x") == missing_file("x")
     expect run_command(each("", "report a b", "report --max-missed -1")).exit_code == 2
@@ -333,14 +338,22 @@ test "the report counts the ticks that were left out, even if there are none" wi
   })
 }
 
-test "a bad or missing file of spans outranks a damaged log" with scenarios {
-  command = "{each("report", "upsets")} --leave-out spans.txt"
+test "a bad or missing file of spans is named, whichever it is, and outranks a damaged log"
+    with scenarios {
+  count = each(1..=3)
+  bad = each(0..count)
+  (text, line) = each(("9 8\n", 1), ("1 2\n5 4\n", 2), ("# my notes\n1 2\n9 8 backwards\n", 3))
+  command = "{each("report", "upsets")} {leave_out_files(count)}"
+  input = each(upset_log(), "oops\n0\n1\n2\n")
   with_tool(() => {
-    expect run_command(command, input: "oops\n0\n1\n2\n")
-      == refusal(2, "\"spans.txt\": no such file or folder")
-    scenarios.write_file("spans.txt", "# my notes\n1 2\n9 8 backwards\n")
-    expect run_command(command, input: "oops\n0\n1\n2\n")
-      == refusal(2, "\"spans.txt\": line 3: the first time is later than the second")
+    for i in 0..count {
+      if i != bad { scenarios.write_file("{i}.txt", "1 2\n3 4\n") }
+    }
+
+    expect run_command(command, input: input) == missing_file("{bad}.txt")
+    scenarios.write_file("{bad}.txt", text)
+    expect run_command(command, input: input)
+      == refusal(2, "\"{bad}.txt\": line {line}: the first time is later than the second")
   })
 }
 
@@ -363,18 +376,10 @@ test "the spans of two files are both left out, and a tick in both counts once" 
   })
 }
 
-test "a bad span in the first of two files is refused" with scenarios {
-  with_tool(() => {
-    scenarios.write_file("first.txt", "1 2\n5 4\n")
-    scenarios.write_file("second.txt", "7 8\n")
-    expect run_command(
-      "upsets --leave-out first.txt --leave-out second.txt",
-      input: ticks_from(0, 12),
-    ) == refusal(2, "\"first.txt\": line 2: the first time is later than the second")
-  })
+// The options for 0.txt, 1.txt and so on.
+fn leave_out_files(count: Size) -> Text {
+  List.filled_by(count, i => "--leave-out {i}.txt").join(" ")
 }
-
-const three_files = "--leave-out 0.txt --leave-out 1.txt --leave-out 2.txt"
 
 // Each file begins with a byte-order mark, and its last line has no ending.
 test "spans work as if they were in one file, however they're shared out" (
@@ -389,23 +394,8 @@ test "spans work as if they were in one file, however they're shared out" (
   with_tool(() => {
     for i, file in files { scenarios.write_file("{i}.txt", file) }
     scenarios.write_file("all.txt", files.join("\n").replace("\u{feff}", ""))
-    expect run_command("{command} {three_files}", input: upset_log())
+    expect run_command("{command} {leave_out_files(3)}", input: upset_log())
       == run_command("{command} --leave-out all.txt", input: upset_log())
-  })
-}
-
-test "a bad or missing file is named, whichever it is" with scenarios {
-  (command, bad) = ("{each("report", "upsets")} {three_files}", each(0..3))
-  with_tool(() => {
-    for i in 0..3 {
-      if i != bad { scenarios.write_file("{i}.txt", "1 2\n3 4\n") }
-    }
-
-    expect run_command(command, input: upset_log())
-      == refusal(2, "\"{bad}.txt\": no such file or folder")
-    scenarios.write_file("{bad}.txt", "9 8\n")
-    expect run_command(command, input: upset_log())
-      == refusal(2, "\"{bad}.txt\": line 1: the first time is later than the second")
   })
 }
 
@@ -457,7 +447,8 @@ test "a knock that moves only the tocks is a stop, once it's left out" with scen
   })
 }
 
-test "that stop comes just before the first tock that was logged" with scenarios {
+test "the stop for a knock that moved the tocks comes just before the first one logged"
+    with scenarios {
   input = log_with_late_tocks().replace("\n16.04\n", "\n")
   with_tool(() => {
     scenarios.write_file("upsets.txt", "8 14.04 jolt, 0.04 s late\n")
@@ -563,7 +554,7 @@ test "a log of both edges of each tick goes by the first ones" with scenarios {
   })
 }
 
-test "a tick that comes exactly TIME after the last isn't a bounce" with scenarios {
+test "a tick that comes exactly --debounce after the last isn't a bounce" with scenarios {
   stdout = """
     8 ticks over 3.5 s, one every 0.5 s.
     Dropped 1 bounce.
@@ -675,7 +666,7 @@ test "leaving out the list unedited never turns a bounce into a tick" (seed: Int
   })
 }
 
-test "a TIME longer than the beat drops real ticks" with scenarios {
+test "a --debounce longer than the beat drops real ticks" with scenarios {
   with_tool(() => {
     expect run_command("report --debounce 1.5s", input: ticks_from(0, 9)).stdout
       .starts_with("5 ticks over 8 s, one every 2 s.\nDropped 4 bounces.\n\n")
@@ -690,14 +681,5 @@ test "--debounce excuses no bad line, and three ticks have to be kept" with scen
     expect run_command("{command} 20ms", input: each("", "0\n0.01\n1\n1.01\n")) == too_few_ticks()
     expect run_command("{command} 300000000h", input: "0\n4500000000\n9000000000\n")
       == too_few_ticks()
-  })
-}
-
-test "--debounce has to be a time, from zero up" with scenarios {
-  option = "--debounce{each(" soon", "=-1us", " 5", "=", "")}"
-  with_tool(() => {
-    result = run_command("{each("report", "upsets")} {option}", input: "0\n1\n2\n3\n")
-    expect result.exit_code == 2 and result.stdout.is_empty()
-    expect result.stderr.contains("--debounce")
   })
 }
