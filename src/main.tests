@@ -1,6 +1,6 @@
 // These tests run the real main on a simulated machine. Those here are of the command line and the
 // exit codes, and commands/ has a file of them for each job.
-import server/scenarios { run_command, start_command }
+import server/scenarios { CommandResult, run_command, start_command }
 import ./commands/helpers { missing_file, small_log }
 
 pub fn with_tool(scene: fn()) {
@@ -30,5 +30,12 @@ test "a reader that goes away ends the tool with 141" with scenarios {
     process = start_command(each("report small.log", "upsets small.log", "invent --ticks 100"))
     process.close_output()
     expect process.wait_for_exit(1m) == 141
+  })
+}
+
+test "of an option that's given twice, the last counts" with scenarios {
+  with_tool(() => {
+    expect run_command("upsets --max-missed 5 --max-missed 0", input: "0\n1\n2\n3\n5\n6\n7\n8\n")
+      == CommandResult { stdout: "# stop from 3 to 5, too long\n" }
   })
 }

@@ -172,3 +172,19 @@ test "a bad or missing file of spans is named, whichever it is, and outranks a d
       == refusal(2, "\"{bad}.txt\": line {line}: the first time is later than the second")
   })
 }
+
+test "a span before the log or within a stop gets no check, but one just after a stop does"
+    with scenarios {
+  stdout = """
+    # stop from 19 to 23.5, off the beat
+    # stop from 32.5 to 40, off the beat
+    # stop from 41 to 42, no rate
+
+    """
+  input = ticks_from(10, 10) + ticks_from(23, 10, ".5") + ticks_from(40, 12)
+  diary = "0 5 before the log\n21 22 while it was stopped\n41.6 41.7 just after a stop\n"
+  with_tool(() => {
+    scenarios.write_file("diary.txt", diary)
+    expect run_command("upsets --leave-out diary.txt", input: input) == CommandResult { stdout }
+  })
+}

@@ -60,3 +60,9 @@ test "upsets refuses just what report does" (position: u8, byte: u8) with scenar
     expect listed.stdout.is_empty() == reported.stdout.is_empty()
   })
 }
+
+test "times are rounded to the nanosecond before they're compared" with scenarios {
+  with_tool(() => {
+    expect run_command("report", input: "0\n1\n2.0000000005\n2.0000000014\n3\n4\n") == not_later(4)
+  })
+}

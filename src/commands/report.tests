@@ -65,3 +65,64 @@ test "one brief stop doesn't change the beat, though 40% of the ticks were misse
     expect run_command("report", input: input) == expected
   })
 }
+
+test "an interval with no figure has no bar, in a padded log with CR LF endings" with scenarios {
+  stdout = """
+    13 ticks over 1.68 min, one every 1 s.
+    Skipped 6 missed ticks.
+    Lost count of the ticks at 1 gap, which no sample crosses.
+    Left out the last line, which has no line ending.
+
+    interval  ticks  samples  deviation      s/day  1e-04 log scale  1e-03
+         1 s      1        3  0.000e+00   0.000000
+         2 s      2  too few          -          -
+         4 s      4        4  3.953e-04  34.152599  █████████████▏
+
+    The log has too few ticks for intervals of 6 s or more.
+
+    """
+  input =
+    " 0\r\n 1\r\n 4\r\n 5\r\n 8.002\r\n 9\r\n 12\r\n 13\r\n 97\r\n 98\r\n 99\r\n 100\r\n 101\r\n10"
+  with_tool(() => {
+    expect run_command("report --max-missed 5", input: input) == CommandResult { stdout }
+  })
+}
+
+test "three years of daily ticks get a row for each interval up to 52 weeks" with scenarios {
+  stdout = """
+    1,092 ticks over 155.86 weeks, one every 86401.091 s.
+
+       interval  ticks  samples  deviation     s/day  1e-08 log scale  1e-05
+          1 day      1    1,090  1.637e-08  0.001414  █▋
+         2 days      2    1,088  3.274e-08  0.002828  ███▊
+         4 days      4    1,084  6.547e-08  0.005657  ██████
+         6 days      6    1,080  9.821e-08  0.008485  ███████▎
+        2 weeks     14    1,064  2.292e-07  0.019799  ██████████
+     2.86 weeks     20    1,052  3.274e-07  0.028284  ███████████▏
+        4 weeks     28    1,036  4.583e-07  0.039597  ████████████▏
+     4.86 weeks     34    1,024  5.565e-07  0.048083  ████████████▊
+        6 weeks     42    1,008  6.875e-07  0.059396  █████████████▌
+        8 weeks     56      980  9.166e-07  0.079195  ██████████████▍
+    12.86 weeks     90      912  1.473e-06  0.127278  ███████████████▉
+       26 weeks    182      728  2.979e-06  0.257384  ██████████████████▏
+       52 weeks    364      364  5.958e-06  0.514767  ████████████████████▍
+
+    """
+  input =
+    List.filled_by(1092, i => "{86_400 * i + i * i / 1000}.{(i * i % 1000).zero_pad(3)}\n").join("")
+  with_tool(() => {
+    expect run_command("report", input: input) == CommandResult { stdout }
+  })
+}
+
+test "a log that's too short for any interval gets no table" with scenarios {
+  stdout = """
+    3 ticks over 0.5 s, one every 0.250000002 s.
+
+    The log has too few ticks for intervals of 1 s or more.
+
+    """
+  with_tool(() => {
+    expect run_command("report", input: "0\n0.25\n0.500000003\n") == CommandResult { stdout }
+  })
+}

@@ -44,3 +44,12 @@ test "an exact clock has no upsets, though it's out of beat and ticks were misse
       == CommandResult { stdout: "# no stops or jolts\n" }
   })
 }
+
+test "a jolt may begin before the one above it, and an unfinished last line is left out"
+    with scenarios {
+  input = ticks_from(0, 10) + "10.2\n" + ticks_from(11, 5) + ticks_from(26, 34, ".05") + "60.2"
+  with_tool(() => {
+    expect run_command("upsets", input: input)
+      == CommandResult { stdout: "6 14 jolt, 0.2 s late\n2 27.05 jolt, 0.05 s late\n" }
+  })
+}
