@@ -3,15 +3,14 @@
 # message and in under 300 MB, from a file and from a pipe, and with 10,000 spans left out.
 #
 # To draw more logs than the usual 8, give their number.
-import os
 import random
 import subprocess
 import sys
 from decimal import Decimal
 
-PROGRAM = os.environ["PROGRAM"]
+from harness import MAX_BYTES, PROGRAM, measure, write_repeated_log
+
 LINES = 10_000_000
-MAX_BYTES = 300_000_000
 SECOND = 10**9
 STRAY = "the tick at {} comes only {} s after the one before it, where the usual gap is {} s"
 
@@ -20,26 +19,21 @@ def write_log(ticks, places):
     """Repeats the ticks of the first 1,000 seconds until there are enough lines."""
     lines = (f"@{tick // SECOND:03}.{tick % SECOND:09}" for tick in ticks)
     block = "".join(line[: 5 + places] + "\n" for line in lines)
-    with open("ticks.log", "w") as log:
-        for thousands in range(LINES // len(ticks)):
-            log.write(block.replace("@", str(thousands)))
+    write_repeated_log(block, LINES // len(ticks))
 
 
-def refusal_of(args, stdin):
-    pipes = {"stdout": subprocess.PIPE, "stderr": subprocess.PIPE}
-    report = subprocess.Popen([PROGRAM, *args], stdin=stdin, text=True, **pipes)
-    output, message = report.stdout.read(), report.stderr.read()
-    _, status, usage = os.wait4(report.pid, 0)
-    assert os.waitstatus_to_exitcode(status) == 1 and not output, (status, output, message)
-    assert usage.ru_maxrss * 1024 < MAX_BYTES, f"{usage.ru_maxrss:,} KB for {message}"
-    return message.removeprefix("pendulum: ").removesuffix("\n")
+def refusal_of(*args, stdin=None):
+    run = measure(*args, stdin=stdin)
+    assert run.exit_code == 1 and not run.stdout, run
+    assert run.peak_bytes < MAX_BYTES, run
+    return run.stderr.removeprefix("pendulum: ").removesuffix("\n")
 
 
 def refusal():
-    message = refusal_of(["report", "ticks.log"], None)
-    assert refusal_of(["upsets", "ticks.log", "--leave-out", "spans.txt"], None) == message
+    message = refusal_of("report", "ticks.log")
+    assert refusal_of("upsets", "ticks.log", "--leave-out", "spans.txt") == message
     with subprocess.Popen(["cat", "ticks.log"], stdout=subprocess.PIPE) as cat:
-        assert refusal_of(["report"], cat.stdout) == message
+        assert refusal_of("report", stdin=cat.stdout) == message
 
     return message
 
