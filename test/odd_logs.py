@@ -6,16 +6,17 @@
 #
 # To try more logs than the usual 250, give their number.
 import math
-import os
 import random
 import re
 import subprocess
 import sys
 from bisect import bisect
+from dataclasses import dataclass, replace
 from fractions import Fraction
 from statistics import mean
 
-PROGRAM = os.environ["PROGRAM"]
+from harness import PROGRAM
+
 SECOND = 10**9
 LATEST = 9_000_000_000 * SECOND
 ROUND_SECONDS = [
@@ -29,6 +30,16 @@ ROUND_SECONDS = [
     ]
     for count in counts
 ]
+
+
+@dataclass(frozen=True)
+class Options:
+    """What both commands are run with. The times are in nanoseconds."""
+
+    max_missed: int
+    max_slip: int
+    spans: tuple = ()
+    wait: int | None = None
 
 
 def odd_ticks(rng, count, unit):
@@ -80,7 +91,7 @@ def slip_of(stretch, end, tick):
     return tick - stretch[a] - (end - a) * beat, beat, stretch[b]
 
 
-def plain_stretches(ticks, max_missed, max_slip, spans):
+def plain_stretches(ticks, options):
     """Returns the beat, each stretch as {the number of a beat: its tick}, and each stop's line."""
     gaps = [late - early for early, late in zip(ticks, ticks[1:])]
     middle = max(sorted(gaps)[(len(gaps) - 1) // 2], min(map(max, gaps, gaps[1:])))
@@ -89,7 +100,7 @@ def plain_stretches(ticks, max_missed, max_slip, spans):
     beat = round(mean(halves or [Fraction(gap) for gap in singles if gap]))
 
     def reason_to_stop(gap, beats, tick, is_after_span):
-        if beats > max_missed + 1:
+        if beats > options.max_missed + 1:
             return "too long"
         if 4 * abs(gap - beats * beat) > beat:
             return "off the beat"
@@ -99,13 +110,13 @@ def plain_stretches(ticks, max_missed, max_slip, spans):
             return "no rate"
 
         slip, own_beat, _ = found
-        return None if abs(slip) <= max_slip and abs(slip) < own_beat / 4 else "slipped"
+        return None if abs(slip) <= options.max_slip and abs(slip) < own_beat / 4 else "slipped"
 
     stretches, stops, number = [{0: ticks[0]}], [], 0
     firsts = []  # the beat of the first tick after each span, until its second is checked too
     for gap, tick in zip(gaps, ticks[1:]):
         beats = (gap + beat // 2) // beat
-        is_first = any(tick - gap < start and end < tick for start, end in spans)
+        is_first = any(tick - gap < start and end < tick for start, end in options.spans)
         is_second = any((number + beats - first) % 2 for first in firsts)
         firsts = ([] if is_second else firsts) + [number + beats] * is_first
         if reason := reason_to_stop(gap, beats, tick, is_first or is_second):
@@ -203,7 +214,7 @@ def odd_spans(rng, ticks):
         ends = [min(max(ticks[i] + rng.randint(-1, 1), 0), LATEST) for i in (at, last)]
         spans.append(sorted(ends))
 
-    return spans
+    return tuple(spans)
 
 
 def odd_bounces(rng, ticks):
@@ -221,26 +232,27 @@ def with_bounces(listed, kept, dropped):
     return re.sub(r"\S+(?= jolt,)", lambda end: ends.get(end[0], end[0]), listed)
 
 
-def run(command, max_missed, max_slip, spans, wait=None):
-    options = ["--max-missed", str(max_missed), "--max-slip", f"{max_slip // 1000}us"]
-    if wait is not None:
-        options += ["--debounce", f"{wait // 1000}us"]
-    if spans:
-        options += ["--leave-out", "spans.txt"]
+def run(command, options):
+    args = ["--max-missed", str(options.max_missed), "--max-slip", f"{options.max_slip // 1000}us"]
+    if options.wait is not None:
+        args += ["--debounce", f"{options.wait // 1000}us"]
+    if options.spans:
+        args += ["--leave-out", "spans.txt"]
         with open("spans.txt", "w") as file:
-            file.writelines(f"{in_seconds(start)} {in_seconds(end)}\n" for start, end in spans)
+            file.writelines(f"{in_seconds(a)} {in_seconds(b)}\n" for a, b in options.spans)
 
-    return subprocess.check_output([PROGRAM, command, "odd.log", *options], encoding="utf-8")
+    return subprocess.check_output([PROGRAM, command, "odd.log", *args], encoding="utf-8")
 
 
-def check_log(kept, max_missed, max_slip, spans=()):
+def check_against_model(kept, options):
     """Checks both commands on odd.log, which has these ticks outside the spans."""
-    beat, stretches, stops = plain_stretches(kept, max_missed, max_slip, spans)
-    lines = [stop + plain_jolts(each, max_slip) for stop, each in zip(["", *stops], stretches)]
-    listed = run("upsets", max_missed, max_slip, spans)
+    beat, stretches, stops = plain_stretches(kept, options)
+    jolts = [plain_jolts(stretch, options.max_slip) for stretch in stretches]
+    lines = [stop + each for stop, each in zip(["", *stops], jolts)]
+    listed = run("upsets", options)
     assert listed == ("".join(lines) or "# no stops or jolts\n"), listed[:1000]
 
-    report = run("report", max_missed, max_slip, spans)
+    report = run("report", options)
     try:
         check_report(report, kept, beat, stretches)
     except AssertionError:
@@ -250,41 +262,65 @@ def check_log(kept, max_missed, max_slip, spans=()):
     return report
 
 
-for seed in range(int(sys.argv[1]) if sys.argv[1:] else 250):
+def check_spans(ticks, kept, options):
+    """Returns the report's lines, but for the one that counts the ticks left out."""
+    report = check_against_model(kept, options).splitlines()
+    assert number_in(report.pop(1), r"Left out ([\d,]+) tick") == len(ticks) - len(kept)
+    return report
+
+
+def check_other_ticks_in_spans(rng, kept, others, options, report):
+    """They change nothing but that line."""
+    write_log(rng, sorted(others.union(kept)), places=9)
+    first, _, *rest = run("report", options).splitlines()
+    assert [first, *rest] == report
+
+
+def check_bounces(rng, kept, others, options, report):
+    """They change nothing but the jolts' ends, and the counts, which have each tick once."""
+    listed = run("upsets", options)
+    wait, bounces = odd_bounces(rng, kept)
+    logged = sorted(bounces.union(others, kept))
+    in_spans = {
+        time for a, b in options.spans for time in logged[bisect(logged, a - 1) : bisect(logged, b)]
+    }
+    write_log(rng, logged, places=9)
+
+    debounced = replace(options, wait=wait)
+    dropped = bounces.difference(kept, in_spans)
+    assert run("upsets", debounced) == with_bounces(listed, kept, dropped)
+    first, second, third, *rest = run("report", debounced).splitlines()
+    assert [first, *rest] == report
+    assert number_in(second, r"Left out ([\d,]+) tick") == len(in_spans)
+    assert number_in(third, r"Dropped ([\d,]+)") == len(logged) - len(kept) - len(in_spans)
+
+
+def check_seed(seed):
+    """Makes four checks. Each starts from the odd.log that the one before it left."""
     rng = random.Random(seed)
     places = rng.choice([9, 9, 9, 6, 6, 3, 0, rng.randrange(10)])
     count = 70_000 if seed % 25 == 0 else rng.randrange(30, 1 << rng.randrange(6, 14))
     ticks = odd_ticks(rng, count, unit=10 ** (9 - places))
     write_log(rng, ticks, places)
+    options = Options(
+        max_missed=rng.choice([0, 2, 31, 32, 1000, 1000]),
+        max_slip=rng.choice([0, 1000, SECOND // 100, SECOND // 100, 86_400 * SECOND]),
+    )
+    check_against_model(ticks, options)
 
-    max_missed = rng.choice([0, 2, 31, 32, 1000, 1000])
-    max_slip = rng.choice([0, 1000, SECOND // 100, SECOND // 100, 86_400 * SECOND])
+    spans = odd_spans(rng, ticks)
+    options = replace(options, spans=spans)
+    kept = [tick for tick in ticks if not any(start <= tick <= end for start, end in spans)]
+    report = check_spans(ticks, kept, options)
+
+    others = {rng.randint(start, end) for start, end in spans for _ in range(rng.randrange(99))}
+    check_other_ticks_in_spans(rng, kept, others, options, report)
+    check_bounces(rng, kept, others, options, report)
+
+
+for seed in range(int(sys.argv[1]) if sys.argv[1:] else 250):
     try:
-        check_log(ticks, max_missed, max_slip)
-
-        spans = odd_spans(rng, ticks)
-        kept = [tick for tick in ticks if not any(start <= tick <= end for start, end in spans)]
-        report = check_log(kept, max_missed, max_slip, spans).splitlines()
-        assert number_in(report.pop(1), r"Left out ([\d,]+) tick") == len(ticks) - len(kept)
-
-        # Other ticks in the spans change nothing but that line.
-        others = {rng.randint(start, end) for start, end in spans for _ in range(rng.randrange(99))}
-        write_log(rng, sorted(others.union(kept)), places=9)
-        first, _, *rest = run("report", max_missed, max_slip, spans).splitlines()
-        assert [first, *rest] == report
-
-        # Nor do bounces change anything but the jolts' ends, and the counts, which have each tick once.
-        listed = run("upsets", max_missed, max_slip, spans)
-        wait, bounces = odd_bounces(rng, kept)
-        logged = sorted(bounces.union(others, kept))
-        in_spans = {t for a, b in spans for t in logged[bisect(logged, a - 1) : bisect(logged, b)]}
-        write_log(rng, logged, places=9)
-        listed = with_bounces(listed, kept, bounces.difference(kept, in_spans))
-        assert run("upsets", max_missed, max_slip, spans, wait) == listed
-        first, second, third, *rest = run("report", max_missed, max_slip, spans, wait).splitlines()
-        assert [first, *rest] == report
-        assert number_in(second, r"Left out ([\d,]+) tick") == len(in_spans)
-        assert number_in(third, r"Dropped ([\d,]+)") == len(logged) - len(kept) - len(in_spans)
+        check_seed(seed)
     except (AssertionError, subprocess.CalledProcessError):
         print(f"That was the log of seed {seed}.")
         raise
