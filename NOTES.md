@@ -5,7 +5,8 @@
 2. A clock that gains at a constant rate shows zero deviation, to within rounding, however long it
    runs and whenever its log starts.
 3. An interval that's too long for my log is never given a figure.
-4. A tick that my sensor missed is never made up, and never makes my clock look worse.
+4. A tick that my sensor missed is never made up, and never makes my clock look worse. The limits in
+   README.md say when a gap can still be miscounted.
 5. A damaged log is refused, with the place of the damage. It never gets a report or a list of
    upsets. A stray tick in a span that I leave out isn't damage, and nor is a bounce that's
    dropped, but a bad line always is.
@@ -32,10 +33,6 @@
   single beats, with two of them in a row. Otherwise the single ones are taken for damage.
 - A log with no swing gets the mean of its single gaps as its beat. Any beat is rounded to the
   nanosecond, with a half going to the even one.
-- A log with over half of its ticks missed at random is refused, though `invent --miss 0.6` will
-  make one.
-- A gap isn't checked against the rate after it. That limits rule 4: a gap can be miscounted if the
-  rate changes sharply within it, or is over 6% from its mean in one of 10 missed ticks or fewer.
 - A gap's beats are counted by the log's beat before its slip is measured.
 - The message about a stray tick gives its gap from the last tick kept.
 - `--jitter`, `--max-slip` and `--debounce` are whole numbers of microseconds.

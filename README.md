@@ -1,8 +1,13 @@
 # pendulum
 
-Reads a pendulum's logged tick times, and shows its overlapping Allan deviation at a few dozen
-intervals from seconds to weeks. It can also list the upsets in a log and leave them out, drop a
-sensor's bounces, or invent a log to try.
+A pendulum can be steady from minute to minute and still wander over a month. This command shows a
+clockmaker both. It reads a log of tick times, and reports their overlapping Allan deviation at a
+few dozen intervals from seconds to weeks. It can also list the upsets in a log and leave them out,
+drop a sensor's bounces, or invent a log to try.
+
+## Making a report
+These commands build the program, invent four months of ticks, and report on them. Run them from
+this folder, and run the later examples in order after them.
 
     stet build -o tmp/pendulum
     tmp/pendulum invent > tmp/ticks.log
@@ -30,15 +35,7 @@ The deviation is how much the clock's rate typically changes from one interval t
 fraction and in seconds a day. A shorter bar is steadier. Jitter averages away, so it makes the bars
 shrink down the page, and drift makes them grow again. This clock is at its best over four hours.
 
-On four cores with AVX-512, a report on ten million ticks takes about 45 ms and 43 MB, or 36 ms and
-32 MB if they're logged to the microsecond. Inventing them takes about 75 ms and 10 MB.
-`slow/load.py` times those. It's quickest for a file whose lines all have the same number of places,
-and whose ticks keep within a millisecond or so of an even beat for hours at a time. Other logs take
-80 to 240 ms and up to 100 MB, or up to a second and 280 MB if over a quarter of the ticks were
-missed. Each stop, or gap of over 31 missed ticks, takes about 400 bytes more, and a million of them
-take up to 3.5 s. A damaged log of that size is refused in about a second or less, and under 300 MB.
-
-## The log
+## How a log is read
 Each line has one tick's time in seconds, such as `12.345` or `1799193600.123456789`, from any
 starting point. Times are kept to the nanosecond. Blank lines and lines that start with `#` are
 skipped. So is one UTF-8 byte-order mark at the very start, though anywhere else outside a comment
@@ -60,26 +57,26 @@ it's damage. With no file, `report` reads standard input.
 - **An interval is too long** unless the log runs for three of them without a stop, and gives it as
   many samples as it has ticks.
 
-A log can't always tell a stop from missed ticks. A stop of 10 missed ticks or fewer that ends near
-the beat, or a longer one that happens to end within the allowed slip, still passes for missed
-ticks, and its jump spoils the figures. If you know of one, set `--max-missed` below that gap. And
-jitter or rounding can look like a slip, so a noisy or coarse log may need a larger `--max-slip`.
-
 The exit code is 1 for a log that can't be used, 2 for a wrong option, a bad span or a file that
 can't be read, and 3 if output was lost.
 
 ## Finding upsets and leaving them out
-A clock that's wound or knocked, or a sensor that misreads, can spoil every figure. List the upsets,
-edit the list, and report without them:
+A clock that's wound or knocked, or a sensor that misreads, can spoil every figure. To see that,
+invent a fortnight of ticks, and give a copy of it a bad reading, a knock and a stop:
 
-    tmp/pendulum upsets ticks.log > upsets.txt
-    tmp/pendulum report --leave-out upsets.txt ticks.log
+    tmp/pendulum invent --ticks 1209600 > tmp/fortnight.log
+    awk '{ late = 0.2 * (NR == 200001) - 0.1 * (NR > 500000) + 30.1 * (NR > 900000)
+           printf "%.6f\n", $1 + late }' tmp/fortnight.log > tmp/upset.log
 
-`upsets` has the same input, options and refusals as `report`. This fortnight had a bad reading, a
-knock and a stop:
+Then list the upsets, edit the list if you like, and report without them:
 
-    199995.837281 200003.837208 jolt, 0.200046 s late
-    499994.072991 500000.972955 jolt, 0.099959 s early
+    tmp/pendulum upsets tmp/upset.log > tmp/upsets.txt
+    tmp/pendulum report --leave-out tmp/upsets.txt tmp/upset.log
+
+`upsets` has the same input, options and refusals as `report`. This is its list:
+
+    199995.837282 200003.837209 jolt, 0.200046 s late
+    499994.072992 500000.972955 jolt, 0.099959 s early
     # stop from 899994.583148 to 900025.683165, slipped
 
 Leaving out those 17 ticks takes its 4 h figure from 7.767e-07 to 3.636e-09. With no upsets at all,
@@ -103,41 +100,26 @@ the same clock shows 3.635e-09.
   far, or has no A and B, the gap just before it is a stop. So a bad reading costs a few samples,
   and a knock that moved the ticks or the tocks becomes a stop. `upsets --leave-out` shows which did.
 
-This has its limits:
-- An upset within the allowed slip isn't listed, and leaving it out by hand makes no stop, so it can
-  still spoil the figures. Lower `--max-slip` for both commands to catch it. Too low a limit lists
-  jitter as jolts.
-- Nor is a tick jolted if it has no A and B, as the first four of a log or after a stop don't.
-- Each new stop may cost the longest intervals, since one has to fit three times between two stops.
-  The fortnight above loses its rows for 2 and 3 days.
-
-With ten million ticks and 10,000 spans, either command takes 0.4 to 1.4 s, and usually 100 to
-210 MB. A log that's costly without spans still is: one with a million stops, or a rough one with 70%
-of its ticks missed, takes up to 2 s and 340 to 570 MB.
-
 ## Dropping a sensor's bounces
 A sensor may fire again just after a tick, or log both edges of every tick. `report` and `upsets`
-both take `--debounce TIME` for that, along with their other options:
+both take `--debounce TIME` for that, along with their other options. Here every hundredth tick of
+the fortnight bounces after 4 ms, which would get the log refused without it:
 
-    tmp/pendulum report --debounce 20ms ticks.log
+    awk '{ print }
+         NR % 100 == 0 { printf "%.6f\n", $1 + 0.004 }' tmp/fortnight.log > tmp/bouncy.log
+    tmp/pendulum report --debounce 20ms tmp/bouncy.log
 
-A tick that comes less than TIME after the last tick kept is a bounce, and is dropped. A bounce
-doesn't extend the wait: with `50ms`, of the ticks 5, 5.03 and 5.06, only 5.03 is dropped. Everything
-else goes by the ticks kept, so a bounce isn't a missed tick, and doesn't get its gap checked for
-slip. The report has a line such as `Dropped 3 bounces.`, and `upsets` doesn't list them, but a
+A tick that comes less than TIME after the last tick kept is a bounce, and is dropped. Choose a TIME
+that's a little more than your longest bounce. A bounce doesn't extend the wait: with `50ms`, of the
+ticks 5, 5.03 and 5.06, only 5.03 is dropped. A time that's the same as the last one logged, or
+earlier, is still damage.
+
+Everything else goes by the ticks kept, so a bounce isn't a missed tick, and doesn't get its gap
+checked for slip. That report says `Dropped 12,096 bounces.` `upsets` doesn't list them, but a
 jolt ends at the last bounce dropped after its last tick. So you can leave out the list unedited.
 
-- **A TIME longer than the beat drops real ticks,** and you may get no error: with `1.5s`, a clock
-  that ticks every second is reported as ticking every two. A TIME just under the beat can drop
-  them too, if the clock jitters or is out of beat. Choose a little more than your longest bounce.
-- **End a span of your own after its last tick's bounce.** The ticks in a span are left out first,
-  and start no wait, so a bounce just past its end is kept as a tick. That can spoil the figures, make
-  a stop or get the log refused. If it ends right at a tick that may have bounced, add TIME: with
-  `20ms`, change `6 14` to `6 14.02`.
-- If the sensor misses a tick but logs its bounce, the bounce is taken for the tick.
-- A time that's the same as the last one logged, or earlier, is still damage.
-
-With five million ticks that each bounce once, either command takes 0.1 to 0.7 s and up to 200 MB.
+The ticks in a span are left out first, and start no wait. So if a span of your own ends right at a
+tick that may have bounced, add TIME to its end: with `20ms`, change `6 14` to `6 14.02`.
 
 ## Inventing a log
 `invent --help` lists the options. This clock has some of everything:
@@ -149,110 +131,108 @@ each time to a nanosecond shows, as less than 1e-09 at one second.
 
     tmp/pendulum invent --gain 8.64 --jitter 0s --drift 0 | tmp/pendulum report
 
-## What's proved
-These hold for every log, on any run that ends without a panic. `stet prove --list-claims` prints
-the claims themselves, and their lemmas are in src/proofs/.
+## Limits
+**The beat**
+- A log with over half of its ticks missed at random is refused, though `invent --miss 0.6` will
+  make one.
+- A stop of a quarter to a half of a beat is averaged into the beat, though not into any sample.
 
-Two jobs around these rules are only tested. One is reading the options and the files of spans, and
-handing them to the rules. The other is all of the printing, such as which count goes on which line.
-
-**Reading**
-- A time is accepted just if it's written as above and is in range, and is read to the nearest
-  nanosecond.
-- Reading many lines at once gives the ticks, or the damage and its line, that reading them one by
-  one does. So does cutting the log into pieces of whole lines and adding those in order.
-- Each piece of a large file has just the lines that begin in it, if nobody changes them meanwhile.
-- The times in an accepted log always rise, and storing them loses or changes none.
-- A log that's refused gets no report, and no list of upsets.
-
-That all the pieces are added, in order, is only tested. So are cutting up a pipe or a small file,
-and skipping a byte-order mark.
-
-**Counting the beats**
-- However long a log is, its single gaps are those near its true median, or near a long gap if short
-  and long ones take turns. Its beat is half of their mean swing, or their mean if there's no swing,
-  to the nearest nanosecond. Which way a half is rounded is only tested.
-- Suppose that a clock keeps one exact rate, in beat or out by under a quarter, and most of its gaps
-  are single, with two in a row. Then it gets its real beat, to the nearest nanosecond, whichever
-  ticks were missed. And its log is accepted, if that beat is a whole number of nanoseconds.
-- Suppose that a log has some single beats, and its other gaps are two beats or more, all give or
-  take an eighth. If it's accepted, its beat comes from just its single beats, however many ticks
-  were missed. And it is accepted if those are more than half of its gaps, with two in a row.
-  For other logs, the beat isn't proved to be the clock's.
-- By the log's beat, each gap is counted or taken for a stop by the rule above, however the log was
-  cut into pieces. No tick is lost, repeated or made up.
-- A log whose lines are sound is refused just if it has fewer than three ticks or a stray one, and
-  the first stray one is named.
-- Every gap of more than 10 missed ticks that slips by more than `--max-slip` is a stop.
-- If a clock has kept one exact rate since its last stop, in beat or not, and a gap's beats are
-  counted right, its slip is just what the clock was set forward or back by, if anything.
-- A gap is never given the wrong number of beats, unless the clock gained or lost three quarters of
-  a beat in it against the log's beat. Even then, a count of more than 10 missed ticks is right if
-  the clock kept one exact rate, in beat, from its last stop to the end of the gap. With jitter, a
-  rate that changes slowly or a clock that's out of beat, that's only tested. A sudden change of
-  rate within a gap can still be miscounted.
+**Stops and missed ticks**
+- A stop of 10 missed ticks or fewer that ends near the beat passes for missed ticks, and so does a
+  longer one that happens to end within the allowed slip. Its jump then spoils the figures. If you
+  know of one, set `--max-missed` below that gap.
+- A gap isn't checked against the rate after it. So it can be miscounted if the rate changes sharply
+  within it, or is over 6% from its mean in a gap of 10 missed ticks or fewer.
+- Jitter or rounding can look like a slip, so a noisy or coarse log may need a larger `--max-slip`.
+- Each stop may cost the longest intervals, since one has to fit three times between two stops. With
+  its upsets left out, the fortnight above loses its rows for 2 and 3 days.
+- The report's last line blames too few ticks even when stops are the cause.
 
 **Upsets and spans**
-- Just the ticks that are in a span are left out, however the spans overlap or are ordered, and the
-  count of them is right. What's proved of the beats and the figures then goes by the ticks kept.
-- After a span, the first tick and the first that's an odd number of beats after that one each have a
-  stop just before them if they slip by more than `--max-slip`, or have no A and B, unless a stop
-  comes sooner. That the figures then show no jump is only tested.
-- The list has exactly the stops that the report counts, each with the ticks on either side.
-- Every jolted tick lies in a listed jolt, and every listed jolt ends at a jolted tick, or at its
-  last bounce.
-- A clock that keeps one exact rate between stops has no jolted tick, in beat or not, if its beats
-  were counted right.
-
-A stop's reason, a jolt's start and size, and which jolted ticks are joined are only tested.
+- An upset within the allowed slip isn't listed, and leaving it out by hand makes no stop, so it can
+  still spoil the figures. Lower `--max-slip` for both commands to catch it. Too low a limit lists
+  jitter as jolts.
+- A tick isn't jolted if it has no A and B, as the first four of a log or after a stop don't.
+- Tocks that are lost for days can be listed as a false jolt of twice that length.
+- A file of spans whose lines end in a bare CR is read as one line.
 
 **Bounces**
-- Of the ticks outside the spans, just the bounces are dropped, by the rule above. A tick with no
-  other in the TIME before it is never dropped.
-- With `--debounce`, no two of the ticks that either command goes by are less than TIME apart.
-- Leaving out the list unedited, with the same options, keeps just the ticks outside its jolts that
-  were kept before. So it never turns a bounce into a tick.
-- The report's counts of ticks kept, left out and dropped add up to the ticks that were read.
+- A `--debounce` longer than the beat drops real ticks, and you may get no error: with `1.5s`, a
+  clock that ticks every second is reported as ticking every two. One just under the beat can drop
+  them too, if the clock jitters or is out of beat.
+- A bounce is taken for a tick if the sensor missed its tick, or if a span ends between the two.
+  That can spoil the figures, make a stop or get the log refused.
+- Without `--debounce`, two edges a third of a beat apart can pass for a faster clock, if two short
+  gaps ever come in a row.
 
-**The figures**
-- For each interval, every sample whose three ticks are there is taken once, none crosses a stop,
-  and the count of them is right.
-- Each second difference is exact, and so is the sum of each batch of packed ones, though the vector
-  arithmetic wraps.
-- An interval gets a figure just if it isn't too long, as above. Whatever was missed, a log that has
-  a figure lasts more than twice the interval, less a beat.
-- If every gap is an exact number of the log's beats, or is a stop that's `too long` or
-  `off the beat`, every figure is exactly zero, whenever the log starts. With other kinds of stop,
-  that's only tested.
-- A log of three or more evenly spaced ticks is accepted, and that spacing is its beat.
-- Each round time becomes the nearest even number of ticks, or a single tick.
+**Inventing**
+- `invent` refuses some jitters of exactly a hundredth of the beat, such as
+  `--beat 820ms --jitter 8200us`.
 
-A figure is proved to be zero if all of its samples are. Otherwise its value is only tested, since
-the squares are added up and the deviation is worked out in floating point.
+## Time and memory
+These are for a log of ten million lines, on four cores with AVX-512. `slow/load.py` times the first
+three jobs.
+
+| Job | Time | Memory |
+|-|-|-|
+| Invent the log | 75 ms | 10 MB |
+| Report on it | 45 ms | 43 MB |
+| Report on one that's logged to the microsecond | 36 ms | 32 MB |
+| Report on a rougher log | 80 to 240 ms | up to 100 MB |
+| Report on one with over a quarter of its ticks missed | up to 1 s | up to 280 MB |
+| Report on one with a million stops, or gaps of over 31 missed ticks | up to 4 s | 400 bytes more for each |
+| Run either command with 10,000 spans | 0.4 to 1.4 s | usually 100 to 210 MB |
+| Do that with a million stops, or a rough log with 70% missed | up to 2 s | 340 to 570 MB |
+| Run either command on five million ticks that each bounce once | 0.1 to 0.7 s | up to 200 MB |
+| Refuse a damaged log | about 1 s or less | under 300 MB |
+
+A report is quickest for a file whose lines all have the same number of places, and whose ticks keep
+within a millisecond or so of an even beat for hours at a time. Any other log counts as rougher.
+
+## What's proved
+A prover has checked these for every log. It hasn't checked that the program always finishes, or
+that it never halts with a panic. `stet prove --list-claims` prints the exact claims.
+
+- **Reading.** Each time is read to the nearest nanosecond. A log whose lines are sound is refused
+  just if it has fewer than three ticks, or one that comes too soon. A log that's refused gets no
+  report and no list of upsets.
+- **The beat** is worked out by the rule above. Suppose that a clock keeps one exact rate, in beat
+  or out by under a quarter, and most of its gaps are one beat, with two in a row. Then any report
+  on it goes by its real beat, to the nearest nanosecond, whichever ticks were missed.
+- **Missed ticks and stops.** Each gap is counted or taken for a stop by the rules above, and no
+  tick is lost, repeated or made up on the way. No sample crosses a stop.
+- **The figures.** Every sample whose three ticks are there is taken once, and an interval gets a
+  figure just if it isn't too long. If every gap is an exact number of the log's beats, every figure
+  is exactly zero.
+- **Upsets.** The list has exactly the stops that the report counts, and every jolted tick lies in a
+  listed jolt.
+- **Spans.** Just the ticks in a span are left out, and the two after it are checked for slip.
+- **Bounces.** Just the bounces are dropped, so no two ticks that are kept are less than TIME apart.
+  Leaving out the list unedited, with the same options, never turns a bounce into a tick. The counts
+  of ticks kept, left out and dropped add up to the ticks that were read.
 
 ## What's only tested
-- The sums agree with a plain running sum to one part in 10^12, on generated logs with missed ticks,
-  however their times are packed. The figures also match NIST's published test case, and on ten
-  million ticks, both theory and a sum in exact integers.
-- On 250 odd logs, the built program prints the counts, the beat, the intervals, the figures and
-  the upsets that a separate program works out in exact numbers, with and without spans left out
-  (test/odd_logs.py). With other ticks in those spans, the figures are the same to the last digit.
-  So are they when bounces are added and then dropped, and only the jolts' ends move.
-- Several files of spans work as one, and a bad one is named, whichever it is.
-- Listing 10,000 upsets in ten million ticks, or leaving them out, takes under three seconds and
-  300 MB. So does dropping five million bounces, with or without upsets (test/many_upsets.py).
-- A file that's read on several cores, or through a pipe, gives what reading it whole does, and a
-  damaged one is refused at the right line.
-- A jittery clock that's out of beat by less than a quarter gets its real beat. One that's further
-  out is refused, and so is a log that has every tick twice, without `--debounce`.
-- Damaged logs of ten million lines, of several kinds, are refused in under 300 MB, from a file or a
-  pipe, and with 10,000 spans (test/refusals.py).
-- A constant gain whose times have to be rounded shows only that rounding.
-- Missing 999 ticks in a row doesn't make a clock look worse, though its rate drifts up to 200
-  seconds a day from its mean.
-- An invented log has the jitter and drift that were asked for. Nothing is proved of `invent`.
-- Ordinary logs are read and summed by the quick code. The proofs would let it leave them all to the
-  slow code.
+- **The value of any other figure** is only tested, since it's worked out in floating point. The
+  sums agree with a plain running sum to one part in 10^12. The figures also match NIST's published
+  test case, and on ten million ticks, both theory and a sum in exact integers. A constant gain
+  whose times have to be rounded shows only that rounding.
+- **A clock that jitters or drifts** is tested to get its real beat, and the right count of beats in
+  a long gap. So is that missed ticks don't make it look worse, and that a knock that's left out
+  puts no jump in the figures.
+- **Getting the input to the rules** is only tested. That covers the options, the files of spans, a
+  byte-order mark, and putting the pieces of a file or a pipe together in order.
+- **All of the printing** is only tested, and so are a stop's reason, a jolt's start and size, which
+  jolted ticks are joined, and which way half a nanosecond of the beat is rounded. On 250 odd logs,
+  the program prints what a separate one works out in exact numbers (test/odd_logs.py).
+- **An invented log** is tested to have the jitter and drift that were asked for.
+- **Speed and memory** are tested at ten million lines. Listing 10,000 upsets, leaving them out or
+  dropping five million bounces has to take under three seconds and 300 MB, and a damaged log has to
+  be refused in under 300 MB.
 
-It isn't proved that the program ends, or that it never panics. Overflows and indexes that aren't
-proved safe are checked as it runs.
+## Working on the code
+Start at `analyze` in src/main.stet, and then read `Timing.of` in src/timing.stet. The lemmas are in
+src/proofs/, the tests of whole commands are in src/commands/, and the scripts in test/ run the
+built program. NOTES.md has the rules that must always hold. Check a change with these commands:
+
+    stet prove --thorough
+    stet test --thorough --scripts
