@@ -160,8 +160,8 @@ fn first_run(ticks: [Nanos], zeros: Zeros, beat: Beat, max_missed: MaxMissed) ->
 
   // The open spell is `ticks[start..end]`, and its first tick goes in `slot`.
   var start: Size = 0, slot: Size = 0, end: Size = 1
-  proof first_tick(ticks, beat)
   loop {
+    // The ticks before `end` are all placed, and `gaps` has all but the open spell's tally.
     invariant start < end <= ticks.size
       and gaps.beat == beat
       and 1 <= gaps.max_beats <= max_missed + 1
@@ -191,7 +191,6 @@ fn first_run(ticks: [Nanos], zeros: Zeros, beat: Beat, max_missed: MaxMissed) ->
     if end < ticks.size
         and counting.measure(ticks[end] - ticks[end - 1], beat, max_missed)
           is :counted(count, late_by) {
-      proof bounds_grow(ticks, end, beat, gaps.max_beats, gaps.max_off, count, late_by)
       gaps.max_beats = max(gaps.max_beats, count)
       gaps.max_off = max(gaps.max_off, late_by.abs())
       beats = count

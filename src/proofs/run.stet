@@ -75,12 +75,6 @@ proof fn tallies_spell(
   if end < ticks.size { times.next_gap(ticks, end) }
 }
 
-proof fn first_tick(ticks: [Nanos], beat: Beat) {
-  require ticks.size > 0
-  claim has_one_beat_gaps(Tally {}, ticks[..1], beat, 0)
-  claim are_spells_of(ticks[..1], beat, [], 0, 0) and are_bounded(ticks, 1, beat, 1, beat / 1024)
-}
-
 proof fn gap_extends_spell(
   ticks: [Nanos],
   beat: Beat,
@@ -92,9 +86,6 @@ proof fn gap_extends_spell(
   require 1 <= end < ticks.size, are_spells_of(ticks[..end], beat, spells, slot, start)
   require nearest_beats(ticks[end] - ticks[end - 1], beat) == 1
   claim are_spells_of(ticks[..end + 1], beat, spells, slot, start)
-
-  unfold are_spells_of(ticks[..end], beat, spells, slot, start)
-  times.next_gap(ticks, end)
 }
 
 proof fn closes_spell(
@@ -127,9 +118,6 @@ proof fn gap_ends_spell(
   require beats > 1
 
   claim are_spells_of(ticks[..end + 1], beat, spells + [spell], spell.end() + beats - 1, end)
-
-  closes_spell(ticks, beat, spells, spell, start, end)
-  times.next_gap(ticks, end)
 }
 
 proof fn regular_gaps(
@@ -153,26 +141,7 @@ proof fn regular_gaps(
 
   if from < to {
     regular_gaps(ticks, beat, spells, slot, start, from, to - 1, max_beats, max_off)
-    gap_extends_spell(ticks, beat, spells, slot, start, to - 1)
   }
-}
-
-proof fn bounds_grow(
-  ticks: [Nanos],
-  end: Int,
-  beat: Beat,
-  max_beats: Int,
-  max_off: Int,
-  beats: Int,
-  late_by: Int,
-) {
-  require 1 <= end < ticks.size, are_bounded(ticks, end, beat, max_beats, max_off)
-
-  spec gap = ticks[end] - ticks[end - 1]
-
-  require beats >= 1, is_near(gap, beats, beat), gap == beats * beat + late_by
-
-  claim are_bounded(ticks, end + 1, beat, max(max_beats, beats), max(max_off, late_by.abs()))
 }
 
 proof fn counted_by_own_beat(run: Run, beat: Beat, max_missed: Int) {
